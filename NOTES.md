@@ -1,0 +1,38 @@
+# Notes
+
+## Open questions about the spec
+Each has an answer for now, which the owner may want to change.
+
+1. **Is a cause of a cause a cause?** Yes. If a narrow stance leads to locked knees, and those to tense shoulders, the stance explains the shoulders even if nobody noted the knees.
+2. **What if two faults explain equally many?** The one that was first seen on an earlier day wins, and then the one that the teacher listed first. How often a fault was noted doesn't count, so a student's correction doesn't flip from one morning to the next.
+3. **What may a senior member see?** The students' names, the list of faults, and their own notes of today and yesterday. They don't see anyone else's notes, correction or resolved faults.
+4. **Are senior members students too?** Yes. Others note their faults, and they get a correction like anyone else.
+5. **Can a resolved fault come back?** Yes, if someone notes it again afterwards. The student's list still shows that it was once resolved.
+
+## Rules that must always hold
+Who may see and do what:
+
+| Person | Sees | Does |
+|-|-|-|
+| A newcomer, who has joined by themselves | Nothing | Waits for the teacher to let them in |
+| A student | Their own current correction, and their own resolved faults | Practices |
+| A senior member | The same, and the students' names, the list of faults and their own recent notes | Notes the faults that they saw in others |
+| The teacher | Everything | Lists faults, links them, notes them, resolves them, and gives roles |
+
+- A student is shown one correction at most, and always has one while any fault of theirs is observed and unresolved.
+- The correction is the observed, unresolved fault that explains the most of the student's other observed, unresolved faults.
+- A fault is never chosen while one of its causes is also observed and unresolved in that student.
+- No fault ever causes itself, directly or through others. The teacher can't save a link that would make it.
+- A student can't find out what else was noted about them, how much, or by whom, and can't find out anything about another student.
+- Only the teacher changes the faults and their links, and only the teacher resolves a fault.
+- Only a senior member or the teacher notes a fault. Nobody notes one in someone else's name, or about themselves.
+- Only its author can change a note. Only its author or the teacher can remove it.
+- A fault that's in anyone's record can't be deleted.
+
+## Other rules
+- Days are Taipei's, wherever the reader or the server is.
+- A note is for today's practice or yesterday's. After that its author can no longer change it.
+- One person's tick for one fault in one student on one day counts once.
+- Resolving a fault settles the notes of it that are there. A late note for a day before it was resolved doesn't bring it back.
+- The teacher isn't allowed to resolve a fault from a screen that's missing a newer note of it. She's shown the note, and can press again.
+- No two faults have the same name, whatever their capitals.
