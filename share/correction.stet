@@ -1,0 +1,55 @@
+// Reduces the faults that are open in one student to the one that they should practice next.
+import ./cause_proofs { leads_to }
+import ./causes { Links }
+import ./fault { FaultId }
+
+// Returns the open fault that explains the most others. Of several such, it's the first in `open`.
+pub fn choose(links: Links, open: [FaultId]) -> FaultId? {
+  claim (result is none) == open.is_empty()
+  claim if result is some(chosen) {
+    open.has(chosen) and every other in open {
+      explained(links, open, other) <= explained(links, open, chosen)
+    }
+  }
+
+  // Nobody is told to work on a symptom while its cause is still there.
+  claim if result is some(chosen) {
+    every other in open { not leads_to(links, other, chosen) }
+  }
+
+  chosen = try open.max_by(fault => explained_by(links, open, fault).size)
+  prove every other in open { not leads_to(links, other, chosen) } by {
+    if leads_to(links, other, chosen) { cause_explains_more(links, open, other, chosen) }
+  }
+
+  chosen
+}
+
+// The open faults that this one leads to, even by way of faults that aren't open.
+pub fn explained_by(links: Links, open: [FaultId], fault: FaultId) -> List<FaultId> {
+  claim result.size == explained(links, open, fault)
+  claim every other: FaultId {
+    result.has(other) == (open.has(other) and leads_to(links, fault, other))
+  }
+
+  effects = causes.effects_of(links, fault)
+  open.filter(other => effects.has(other))
+}
+
+spec fn explained(links: Links, open: [FaultId], fault: FaultId) -> Int {
+  open.count(other => leads_to(links, fault, other))
+}
+
+// A cause explains all that its effect does, and the effect too, which can't explain itself. That's
+// why `choose` has no need to rule out faults that have an open cause.
+proof fn cause_explains_more(links: Links, open: [FaultId], cause: FaultId, effect: FaultId) {
+  require open.has(effect), leads_to(links, cause, effect)
+  claim explained(links, open, effect) < explained(links, open, cause)
+
+  cause_proofs.chains_join(links, cause, effect)
+  cause_proofs.count_is_less(
+    open,
+    other => leads_to(links, effect, other),
+    other => leads_to(links, cause, other),
+  )
+}
