@@ -18,11 +18,10 @@ spec data Steps { count: Int }
 spec fn leads_within(links: [Link], cause: FaultId, effect: FaultId, steps: Int) -> Bool {
   decreases max(steps, 0)
 
-  steps > 0
-    and any link in links {
-      link.effect == effect
-        and (link.cause == cause or leads_within(links, cause, link.cause, steps - 1))
-    }
+  steps > 0 and any link in links {
+    link.effect == effect
+      and (link.cause == cause or leads_within(links, cause, link.cause, steps - 1))
+  }
 }
 
 proof fn chain_is_witness(links: [Link], cause: FaultId, effect: FaultId, steps: Steps) {
@@ -34,45 +33,77 @@ pub proof fn link_extends_chain(links: [Link], cause: FaultId, link: Link) {
   require links.has(link), link.cause == cause or leads_to(links, cause, link.cause)
   claim leads_to(links, cause, link.effect)
 
-  if link.cause == cause { chain_is_witness(links, cause, link.effect, Steps { count: 1 }) }
+  if link.cause == cause {
+    chain_is_witness(links, cause, link.effect, Steps { count: 1 })
+  }
+
   prove every steps: Steps {
     if leads_within(links, cause, link.cause, steps.count) { leads_to(links, cause, link.effect) }
-  } by { chain_is_witness(links, cause, link.effect, Steps { count: steps.count + 1 }) }
+  } by {
+    chain_is_witness(links, cause, link.effect, Steps { count: steps.count + 1 })
+  }
 }
 
 // Whatever is true of a cause's direct effects, and is passed on by every link, is true of all that
 // the cause leads to. The lemmas below are all cases of this induction.
 proof fn holds_of_all_effects(links: [Link], cause: FaultId, holds: fn(FaultId) -> Bool) {
-  require every link in links { if link.cause == cause or holds(link.cause) { holds(link.effect) } }
-  claim every fault: FaultId { if leads_to(links, cause, fault) { holds(fault) } }
+  require every link in links {
+    if link.cause == cause or holds(link.cause) { holds(link.effect) }
+  }
+
+  claim every fault: FaultId {
+    if leads_to(links, cause, fault) { holds(fault) }
+  }
 
   prove every steps: Steps {
-    every fault: FaultId { if leads_within(links, cause, fault, steps.count) { holds(fault) } }
-  } by { holds_within(links, cause, holds, steps.count) }
+    every fault: FaultId {
+      if leads_within(links, cause, fault, steps.count) { holds(fault) }
+    }
+  } by {
+    holds_within(links, cause, holds, steps.count)
+  }
 }
 
 proof fn holds_within(links: [Link], cause: FaultId, holds: fn(FaultId) -> Bool, steps: Int) {
-  require every link in links { if link.cause == cause or holds(link.cause) { holds(link.effect) } }
-  claim every fault: FaultId { if leads_within(links, cause, fault, steps) { holds(fault) } }
+  require every link in links {
+    if link.cause == cause or holds(link.cause) { holds(link.effect) }
+  }
+
+  claim every fault: FaultId {
+    if leads_within(links, cause, fault, steps) { holds(fault) }
+  }
+
   decreases max(steps, 0)
 
   if steps > 0 { holds_within(links, cause, holds, steps - 1) }
 }
 
 pub proof fn closed_set_has_all_effects(links: [Link], cause: FaultId, found: Set<FaultId>) {
-  require every link in links { if link.cause == cause or found.has(link.cause) { found.has(link.effect) } }
-  claim every fault: FaultId { if leads_to(links, cause, fault) { found.has(fault) } }
+  require every link in links {
+    if link.cause == cause or found.has(link.cause) { found.has(link.effect) }
+  }
+
+  claim every fault: FaultId {
+    if leads_to(links, cause, fault) { found.has(fault) }
+  }
 
   holds_of_all_effects(links, cause, fault => found.has(fault))
 }
 
 pub proof fn chains_join(links: [Link], first: FaultId, middle: FaultId) {
   require leads_to(links, first, middle)
-  claim every last: FaultId { if leads_to(links, middle, last) { leads_to(links, first, last) } }
+  claim every last: FaultId {
+    if leads_to(links, middle, last) { leads_to(links, first, last) }
+  }
 
   prove every link in links {
-    if link.cause == middle or leads_to(links, first, link.cause) { leads_to(links, first, link.effect) }
-  } by { link_extends_chain(links, first, link) }
+    if link.cause == middle or leads_to(links, first, link.cause) {
+      leads_to(links, first, link.effect)
+    }
+  } by {
+    link_extends_chain(links, first, link)
+  }
+
   holds_of_all_effects(links, middle, last => leads_to(links, first, last))
 }
 
@@ -92,20 +123,33 @@ pub proof fn new_link_makes_no_loop(links: [Link], added: Link, linked: [Link]) 
   require every link in linked { link == added or links.has(link) }
   claim every fault: FaultId { not leads_to(linked, fault, fault) } by {
     prove every link in linked {
-      if link.cause == fault or leads_with(links, added, fault, link.cause) { leads_with(links, added, fault, link.effect) }
+      if link.cause == fault or leads_with(links, added, fault, link.cause) {
+        leads_with(links, added, fault, link.effect)
+      }
     } by {
-      if link != added and is_or_leads_to(links, fault, link.cause) { link_extends_chain(links, fault, link) }
-      if link != added and is_or_leads_to(links, added.effect, link.cause) { link_extends_chain(links, added.effect, link) }
+      if link != added and is_or_leads_to(links, fault, link.cause) {
+        link_extends_chain(links, fault, link)
+      }
+
+      if link != added and is_or_leads_to(links, added.effect, link.cause) {
+        link_extends_chain(links, added.effect, link)
+      }
     }
+
     holds_of_all_effects(linked, fault, effect => leads_with(links, added, fault, effect))
     if leads_to(links, added.effect, fault) { chains_join(links, added.effect, fault) }
   }
 }
 
 pub proof fn count_is_less<T: Exact>(items: [T], fewer: fn(T) -> Bool, more: fn(T) -> Bool) {
-  require every item in items { if fewer(item) { more(item) } }
+  require every item in items {
+    if fewer(item) { more(item) }
+  }
+
   claim items.count(fewer) <= items.count(more)
-  claim if (any item in items { more(item) and not fewer(item) }) { items.count(fewer) < items.count(more) }
+  claim if (any item in items { more(item) and not fewer(item) }) {
+    items.count(fewer) < items.count(more)
+  }
 
   if items.size > 0 { count_is_less(items[..items.size - 1], fewer, more) }
 }

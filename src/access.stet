@@ -3,7 +3,7 @@
 // everything.
 import calls
 import server/backend { User }
-import ../share/fault { ListedFault }
+import ../share/fault { Fault, FaultId, ListedFault }
 import ./roles { Role }
 import ./state { State }
 
@@ -20,4 +20,9 @@ fn check_observer(user: User) {
 pub fn faults(db: State, user: User) -> List<ListedFault> {
   check_observer(user)
   db.faults.all().map(row => ListedFault { id: row.key(), fault: row.value() })
+}
+
+// The caller has to be an observer, and have been checked already.
+pub fn fault(db: State, id: FaultId) -> Fault {
+  db.faults.get(id) else fail calls.not_found("That fault is no longer on the list.")
 }

@@ -2,6 +2,7 @@ import server/access_test { Customer }
 import server/scenarios { anonymous }
 import server/two_worlds
 import ./account { joined, signed_in }
+import ./faults { add_fault }
 import ./main { play }
 import ./people { invited }
 
@@ -39,6 +40,7 @@ fn set_up_users(name: Str) -> Customer {
   expect signed_out.post("/_calls/sign_out", "").status() == 204
   ((senior, _), (leaver, leaver_id)) =
     (invited("senior-{name}", :senior), invited("left-{name}", :teacher))
+  _ = add_fault(teacher, "Slump {name}")
   Customer {
     people: [student],
     staff: [copy teacher, copy senior],

@@ -1,7 +1,44 @@
 // The teacher's list of common faults.
-import server/backend { User }
-import ../share/fault { ListedFault }
+import calls { Edit, Seen }
+import unicode
+import server/backend { Staff, User }
+import ../share/fault { Fault, FaultId, ListedFault }
 import ./access
 import ./state { State }
 
 export query list(user: User, db: State) -> List<ListedFault> { access.faults(db, user) }
+
+export query one(_: Staff, db: State, id: FaultId) -> ListedFault {
+  ListedFault { id, fault: access.fault(db, id) }
+}
+
+// allow(mass-assignment): The teacher writes all of a fault.
+export mutation add(_: Staff, edit db: State, fault: Fault) -> FaultId {
+  db.last_fault_id += 1
+  save(edit db, db.last_fault_id, fault)
+  db.last_fault_id
+}
+
+// allow(mass-assignment): The teacher writes all of a fault.
+export mutation update(_: Staff, edit db: State, id: FaultId, change: Edit<Fault>) -> Fault {
+  fault = change.over(access.fault(db, id))
+  save(edit db, id, fault)
+  fault
+}
+
+fn save(edit db: State, id: FaultId, fault: Fault) {
+  if db.faults.find(it => it.name, unicode.name_key(fault.name)) is some((other, _))
+      and other != id {
+    fail calls.invalid("Another fault already has that name.", field: "name")
+  }
+
+  db.faults.put(id, fault)
+}
+
+// allow(mass-assignment): What was seen is only compared.
+export mutation delete(_: Staff, edit db: State, seen: Seen<ListedFault>) {
+  id = seen.value.id
+  fault = db.faults.get(id) else return
+  seen.check_unchanged(ListedFault { id, fault })
+  db.faults.remove(id)
+}

@@ -1,5 +1,6 @@
 // What the server saves, and the rules that it follows. Rows are held in memory, and each change is
 // synced to a log on disk before the reply is sent.
+import unicode
 import server/members
 import server/saved_state
 import server/store
@@ -9,10 +10,19 @@ import ./roles { Role }
 pub type UserName = Text
   where not it.is_blank() and it.char_count() <= 100, "Enter a name of up to 100 characters."
 
+pub data FaultIndexes { name: store.Index<Text> }
+
+pub FaultIndexes is store.Indexes<FaultId, Fault> {
+  fn add_keys(edit self, _id: FaultId, fault: Fault) {
+    @name.add_unique(unicode.name_key(fault.name))
+  }
+}
+
 pub type State {
   // By user id. Show these to others, and not email addresses.
   pub names: store.Table<Text, UserName> = store.Table(),
-  pub faults: store.Table<FaultId, Fault> = store.Table(),
+  pub faults: store.Table<FaultId, Fault, store.InMemory, FaultIndexes> = store.Table(),
+  pub last_fault_id: FaultId = 0,  // A deleted fault's id is never used again.
 }
 
 pub State is store.Tables
@@ -36,7 +46,7 @@ pub State is saved_state.Stored {
   // This runs after every change, whichever mutation, job or sign-up made it. If a rule is broken,
   // nothing is saved.
   fn rules(before: State, after: State, edit tx: saved_state.Tx) {
-    State { names, faults } = after
+    State { names, faults, last_fault_id: _ } = after
     is_teacher = tx.role >= Role.teacher.rank()
 
     only_own_name = names.all_changes(before.names, (member_id, _, _) => member_id == tx.user_id)

@@ -5,6 +5,8 @@ import messages { translate }
 import site
 import ./layout { Layout }
 import ./account_screen
+import ./fault_screen
+import ./faults_screen
 import ./home_screen
 import ./people_screen
 import ./reset_screens

@@ -3,6 +3,8 @@ import avatar { Avatar }
 import icons { Icon }
 import messages { translate }
 import router
+import widgets/dialog
+import widgets/toasts
 import ../../src/account
 import ./sign_in { SignInAgain }
 
@@ -29,6 +31,7 @@ pub view Shell(children: view()) in Layout {
       <a class="brand" href="/">{translate("One Correction")}</a>
       <nav>
         if @me.role is :teacher {
+          <NavLink section="faults" icon={icons.workflow} label={translate("Faults")}/>
           <NavLink section="people" icon={icons.users} label={translate("People")}/>
         }
       </nav>
@@ -39,6 +42,8 @@ pub view Shell(children: view()) in Layout {
     </header>
     <main class="flow">children()</main>
   </div>
+  <dialog.ConfirmDialog/>
+  <toasts.ToastList/>
 }
 
 view NavLink(section: Str, icon: icons.Drawing, label: Str) {
@@ -52,3 +57,9 @@ view NavLink(section: Str, icon: icons.Drawing, label: Str) {
 // An input and its label. If what's typed is refused, Stet puts the reason after the label, inside
 // the div.
 pub view Field(label: Str, ...input) {<div><label>{label} <input .../></label></div>}
+
+pub view LongField(label: Str, hint: Str, ...textarea) {
+  <div><label>{label} <textarea ...></textarea></label><small class="muted">{hint}</small></div>
+}
+
+pub view BackLink(label: Str, ...a) {<a class="back" ...><Icon name={icons.arrow_left}/>{label}</a>}

@@ -1,0 +1,58 @@
+// The teacher's list of faults.
+import icons { Icon }
+import messages { translate }
+import ../../share/fault { BodyArea, ListedFault }
+import ../../src/faults
+import ./fault_forms { NewFaultDialog }
+import ./layout { Shell }
+import ./words { area_name }
+
+view FaultsScreen() at "/faults" in Shell {
+  live listed = await Server.faults.list()
+  var is_adding = false
+
+  <title>{translate("Faults")}</title>
+  <header>
+    <hgroup>
+      <h1>{translate("Faults")}</h1>
+      <p>{translate("What goes wrong, and what it leads to.")}</p>
+    </hgroup>
+    <button class="primary" on.click={@is_adding = true}>
+      <Icon name={icons.plus}/>
+      {translate("Add a fault")}
+    </button>
+  </header>
+  if @is_adding { <NewFaultDialog on.close={@is_adding = false}/> }
+  if @listed.is_empty() {
+    <div class="empty">
+      <p>
+        {translate(
+          "List the faults that you often see. Senior members choose from them after practice."
+        )}
+      </p>
+    </div>
+  } else {
+    <div class="areas">
+      for area in BodyArea.all {
+        <AreaList area={area} listed={@listed.filter(it => it.fault.area == area)}/>
+      }
+    </div>
+  }
+}
+
+view AreaList(area: BodyArea, listed: List<ListedFault>) {
+  if not listed.is_empty() {
+    <section>
+      <h2 class="eyebrow">{area_name(area)}</h2>
+      <ul class="list">
+        for each in listed {
+          <li>
+            <div>
+              <a href="/faults/{each.id}">{each.fault.name}</a><small>{each.fault.sign}</small>
+            </div>
+          </li>
+        }
+      </ul>
+    </section>
+  }
+}

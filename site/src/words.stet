@@ -1,0 +1,14 @@
+// What the page calls things, in the reader's language.
+import messages { translate }
+import ../../share/fault { BodyArea }
+
+pub fn area_name(area: BodyArea) -> Text {
+  match area {
+    :feet => translate("Feet and stance")
+    :legs => translate("Hips and knees")
+    :waist => translate("Back and waist")
+    :arms => translate("Shoulders and arms")
+    :head => translate("Head and gaze")
+    :breath => translate("Breath and pace")
+  }
+}
