@@ -1,8 +1,11 @@
 // The teacher's links between faults, and what follows from them.
+import json { Json }
 import ./cause_proofs { is_loop_free, leads_to }
 import ./fault { FaultId }
 
 pub data Link { cause: FaultId, effect: FaultId }
+
+pub Link is Json
 
 // Links by which no fault causes itself.
 pub type Links = List<Link> where has_no_loop(it)

@@ -5,6 +5,7 @@ import ./account { joined, signed_in }
 import ./faults { add_fault }
 import ./main { play }
 import ./people { invited }
+import ./links
 
 // This fails if a student can see or change what's another's, or if anyone can use what their role
 // doesn't allow. It finds each export by itself.
@@ -40,11 +41,12 @@ fn set_up_users(name: Str) -> Customer {
   expect signed_out.post("/_calls/sign_out", "").status() == 204
   ((senior, _), (leaver, leaver_id)) =
     (invited("senior-{name}", :senior), invited("left-{name}", :teacher))
-  _ = add_fault(teacher, "Slump {name}")
+  (slump, rushing) = (add_fault(teacher, "Slump {name}"), add_fault(teacher, "Rushing {name}"))
+  teacher.send(Server.links.add(slump, rushing))
   Customer {
     people: [student],
     staff: [copy teacher, copy senior],
-    staff_only: ["/_calls/people/*", "/_calls/faults/*"],
+    staff_only: ["/_calls/people/*", "/_calls/faults/*", "/_calls/links/*"],
     refused: [
       (signed_out, "/_calls/account/me"),
       (newcomer, refused_to_newcomers),

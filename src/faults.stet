@@ -41,4 +41,5 @@ export mutation delete(_: Staff, edit db: State, seen: Seen<ListedFault>) {
   fault = db.faults.get(id) else return
   seen.check_unchanged(ListedFault { id, fault })
   db.faults.remove(id)
+  db.links = db.links.filter(link => link.cause != id and link.effect != id)
 }

@@ -4,6 +4,7 @@ import unicode
 import server/members
 import server/saved_state
 import server/store
+import ../share/causes { Links }
 import ../share/fault { Fault, FaultId }
 import ./roles { Role }
 
@@ -23,6 +24,9 @@ pub type State {
   pub names: store.Table<Text, UserName> = store.Table(),
   pub faults: store.Table<FaultId, Fault, store.InMemory, FaultIndexes> = store.Table(),
   pub last_fault_id: FaultId = 0,  // A deleted fault's id is never used again.
+
+  // The links are one value, so that its type can rule out a loop.
+  pub links: Links = [],
 }
 
 pub State is store.Tables
@@ -46,7 +50,7 @@ pub State is saved_state.Stored {
   // This runs after every change, whichever mutation, job or sign-up made it. If a rule is broken,
   // nothing is saved.
   fn rules(before: State, after: State, edit tx: saved_state.Tx) {
-    State { names, faults, last_fault_id: _ } = after
+    State { names, faults, last_fault_id: _, links } = after
     is_teacher = tx.role >= Role.teacher.rank()
 
     only_own_name = names.all_changes(before.names, (member_id, _, _) => member_id == tx.user_id)
@@ -54,5 +58,13 @@ pub State is saved_state.Stored {
 
     teacher_lists = faults.all_changes(before.faults, (_, _, _) => is_teacher)
     tx.guard_rule("only the teacher changes the faults", teacher_lists)
+    tx.guard_rule("only the teacher changes the links", links == before.links or is_teacher)
+  }
+
+  // These are tested on the saved rows too, when a new release starts.
+  fn invariants(_before: State, after: State, edit checks: saved_state.Checks) {
+    State { faults, links, .. } = after
+    ends_exist = links.all(link => faults.has(link.cause) and faults.has(link.effect))
+    checks.guard_rule("a link joins two faults that are on the list", ends_exist)
   }
 }

@@ -6,12 +6,15 @@ import router
 import widgets/dialog
 import ../../share/fault { FaultId, ListedFault }
 import ../../src/faults
+import ../../src/links
 import ./fault_forms { EditFaultDialog }
 import ./layout { BackLink, Shell }
+import ./link_list { LinkList }
 import ./words { area_name }
 
 view FaultScreen(id: FaultId) at "/faults/{id}" in Shell {
   live listed = await Server.faults.one(id)
+  live chart = await Server.links.chart()
   live fault = @listed.fault
   var is_editing = false
 
@@ -28,6 +31,10 @@ view FaultScreen(id: FaultId) at "/faults/{id}" in Shell {
   <div class="columns">
     <GuidanceText title={translate("What to look for")} text={@fault.sign}/>
     <GuidanceText title={translate("How to practice")} text={@fault.cue}/>
+  </div>
+  <div class="columns">
+    <LinkList chart={@chart} id={id} side={:causes}/>
+    <LinkList chart={@chart} id={id} side={:effects}/>
   </div>
 }
 

@@ -1,0 +1,25 @@
+// Which faults lead to which, in the teacher's experience.
+import calls
+import server/backend { Staff, User }
+import ../share/causes { Link }
+import ../share/chart { Chart }
+import ../share/fault { FaultId }
+import ./access
+import ./state { State }
+
+export query chart(teacher: Staff, db: State) -> Chart {
+  Chart { faults: access.faults(db, User.of_staff(teacher)), links: db.links }
+}
+
+export mutation add(teacher: Staff, edit db: State, cause: FaultId, effect: FaultId) {
+  (name, _) = (access.fault(db, cause).name, access.fault(db, effect))
+  db.links = causes.with_link(db.links, Link { cause, effect }) else {
+    way_back = chart(teacher, db).chain_text(effect, cause)
+    fail calls.invalid(`That link would make a fault cause itself: {loop}.`)
+      .with_value("loop", "{name} → {way_back}")
+  }
+}
+
+export mutation remove(_: Staff, edit db: State, cause: FaultId, effect: FaultId) {
+  db.links = db.links.filter(link => link != Link { cause, effect })
+}

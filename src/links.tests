@@ -1,0 +1,105 @@
+import calls { Seen }
+import tasks
+import test_tabs { css }
+import server/scenarios { TestClient, kill, start }
+import ./account { signed_in }
+import ./faults { add_fault }
+import ./main { play }
+import ./people { invited }
+
+with scenarios
+
+pub const stance = 1
+pub const knees = 2
+pub const shoulders = 3
+pub const rushing = 4
+pub const breath = 5
+
+// Lists those five faults. The stance leads to the knees and those to the shoulders, and rushing
+// leads to held breath.
+pub fn teacher_with_chart() -> TestClient {
+  teacher = signed_in("teacher")
+  for name in ["Narrow stance", "Locked knees", "Tense shoulders", "Rushing", "Held breath"] {
+    _ = add_fault(teacher, name)
+  }
+
+  for (cause, effect) in [(stance, knees), (knees, shoulders), (rushing, breath)] {
+    teacher.send(Server.links.add(cause, effect))
+  }
+
+  teacher
+}
+
+fn saved_links(teacher: TestClient) -> List<(Int, Int)> {
+  teacher.send(Server.links.chart()).links.map(link => (link.cause, link.effect))
+}
+
+test "the teacher adds a cause and an effect, and removes a link" with test_tabs {
+  play(() => {
+    teacher = teacher_with_chart()
+    tab = teacher.open_tab("/faults/{knees}")
+    tab.type("Another cause", "{rushing}")
+    tab.click("Add cause")
+    tab.type("Another effect", "{breath}")
+    tab.click("Add effect")
+    expect tab.texts(css(".causes a")) == ["Narrow stance", "Rushing"]
+    expect tab.texts(css(".effects a")) == ["Tense shoulders", "Held breath"]
+
+    tab.click("Remove the link with Narrow stance")
+    expect tab.texts(css(".causes a")) == ["Rushing"]
+    expect saved_links(teacher)
+      == [(knees, shoulders), (rushing, breath), (rushing, knees), (knees, breath)]
+  })
+}
+
+test "a link that closes a loop is refused, and the teacher is shown the loop" with test_tabs {
+  play(() => {
+    teacher = teacher_with_chart()
+    tab = teacher.open_tab("/faults/{shoulders}")
+    tab.type("Another effect", "{stance}")
+    tab.click("Add effect")
+    loop_text = "Tense shoulders → Narrow stance → Locked knees → Tense shoulders"
+    expect tab.is_visible("That link would make a fault cause itself: {loop_text}.")
+    expect saved_links(teacher).size == 3
+  })
+}
+
+test "a fault can't be linked to itself, or to one that isn't listed" {
+  play(() => {
+    teacher = teacher_with_chart()
+    expect teacher.send(Server.links.add(rushing, rushing)) fails e
+      and e.message == "That link would make a fault cause itself: Rushing → Rushing."
+    (cause, effect) = each((rushing, 9), (9, rushing))
+    expect teacher.send(Server.links.add(cause, effect)) fails e and e.kind is :not_found
+  })
+}
+
+test "of two links that are sent at once and would make a loop together, just one is saved" {
+  play(() => {
+    simulate(only: [], () => {
+      teachers = [teacher_with_chart(), invited("wu", :teacher).0]
+      linking = [Server.links.add(shoulders, rushing), Server.links.add(breath, stance)]
+      replies = tasks.map_index(2, i => teachers[i].post_call(linking[i]))
+      expect replies.count(reply => reply.status() == 200) == 1
+      expect saved_links(teachers[0]).size == 4
+    })
+  })
+}
+
+test "a fault's links go with it, and the rest last through a restart" {
+  play(() => {
+    teacher = teacher_with_chart()
+    teacher.send(Server.faults.delete(Seen.of(teacher.send(Server.faults.one(knees)))))
+    kill()
+    start([])
+    expect saved_links(teacher) == [(rushing, breath)]
+  })
+}
+
+test "a senior member can't change the links" {
+  play(() => {
+    (_, (senior, _)) = (teacher_with_chart(), invited("bo", :senior))
+    expect senior.send(Server.links.add(stance, rushing)) fails e and e.kind is :forbidden
+    expect senior.send(Server.links.remove(stance, knees)) fails e and e.kind is :forbidden
+  })
+}
