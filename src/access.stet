@@ -2,8 +2,12 @@
 // test the user themselves. An export that takes `Staff` is only for the teacher, who sees
 // everything.
 import calls
+import time { Date }
 import server/backend { User }
+import server/members { Member, Members }
+import server/private_rows
 import ../share/fault { Fault, FaultId, ListedFault }
+import ./record { Note }
 import ./roles { Role }
 import ./state { State }
 
@@ -16,13 +20,55 @@ fn check_observer(user: User) {
   }
 }
 
+// ## Faults
+
 // Every fault, in the order that the teacher listed them.
 pub fn faults(db: State, user: User) -> List<ListedFault> {
   check_observer(user)
   db.faults.all().map(row => ListedFault { id: row.key(), fault: row.value() })
 }
 
-// The caller has to be an observer, and have been checked already.
+// This is for callers that have already found that the user is an observer.
 pub fn fault(db: State, id: FaultId) -> Fault {
   db.faults.get(id) else fail calls.not_found("That fault is no longer on the list.")
+}
+
+// ## Students
+
+// Senior members are students too, and so is someone who hasn't yet accepted their invitation.
+fn is_student(member: Member) -> Bool {
+  roles.with_rank(member.role) is :student | :senior and not member.disabled
+}
+
+// The ids of the students whose faults this user may note.
+pub fn observable(everyone: Members, user: User) -> List<Text> {
+  check_observer(user)
+  students = everyone.list().items.filter(member => is_student(member) and member.id != user.id)
+  students.map(member => copy member.id)
+}
+
+pub fn check_may_observe(everyone: Members, user: User, student_id: Str) {
+  check_observer(user)
+  if student_id == user.id {
+    fail calls.forbidden("Someone else has to note your own faults.")
+  }
+
+  if everyone.get(student_id) is some(member) and is_student(member) { return }
+  fail calls.not_found("That person isn't a student in the circle.")
+}
+
+// ## Records
+
+// What this user noted about a student on one day.
+pub fn own_notes(db: State, user: User, student_id: Str, day: Date) -> List<Note> {
+  claim every note in result { note.observer_id == user.id }
+
+  var notes = List<Note>()
+  for stored in db.notes.all_with_key(it => it.sheet_row, (user.id, student_id, day)).values() {
+    if stored.read(private_rows.read_as(student_id)) is some(note) and note.observer_id == user.id {
+      notes.push(note)
+    }
+  }
+
+  notes
 }

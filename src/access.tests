@@ -4,6 +4,7 @@ import server/two_worlds
 import ./account { joined, signed_in }
 import ./faults { add_fault }
 import ./main { play }
+import ./notes { noting }
 import ./people { invited }
 import ./links
 
@@ -32,21 +33,22 @@ test "only the teacher can tell what a member's email address is" with scenarios
 // Each role's routes are listed after `except`, so that a route that's added later is refused too.
 const own_account = "/_calls/account/* /_calls/reset/* /_calls/session /_calls/sign_out"
 const refused_to_newcomers = "/_calls/* except {own_account}"
-const refused_to_seniors = "{refused_to_newcomers} /_calls/faults/list"
+const refused_to_seniors = "{refused_to_newcomers} /_calls/faults/list /_calls/notes/*"
 
 // This is called for each of two students, on one server.
 fn set_up_users(name: Str) -> Customer {
-  (teacher, (student, _)) = (signed_in("teacher"), invited(name))
+  (teacher, (student, student_id)) = (signed_in("teacher"), invited(name))
   (newcomer, signed_out) = (joined("new-{name}"), joined("old-{name}"))
   expect signed_out.post("/_calls/sign_out", "").status() == 204
   ((senior, _), (leaver, leaver_id)) =
     (invited("senior-{name}", :senior), invited("left-{name}", :teacher))
   (slump, rushing) = (add_fault(teacher, "Slump {name}"), add_fault(teacher, "Rushing {name}"))
   teacher.send(Server.links.add(slump, rushing))
+  senior.send(noting(student_id, slump))
   Customer {
     people: [student],
     staff: [copy teacher, copy senior],
-    staff_only: ["/_calls/people/*", "/_calls/faults/*", "/_calls/links/*"],
+    staff_only: ["/_calls/people/*", "/_calls/faults/*", "/_calls/links/*", "/_calls/notes/*"],
     refused: [
       (signed_out, "/_calls/account/me"),
       (newcomer, refused_to_newcomers),

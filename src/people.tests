@@ -10,7 +10,7 @@ import ./faults
 // Returns someone whom the teacher has invited, and their account's id.
 pub fn invited(name: Str, role: Role = :student) -> (TestClient, Text) {
   (teacher, since) = (signed_in("teacher"), checkpoint())
-  teacher.send(Server.people.invite(name, "{name}@example.com", role))
+  teacher.send(Server.people.invite(name, "{name.lower_ascii()}@example.com", role))
   anonymous().send(Server.reset.set_password(mailed_code(name, since), "a-password"))
   (signed_in(name), id_of(teacher, name))
 }

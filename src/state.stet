@@ -1,11 +1,15 @@
 // What the server saves, and the rules that it follows. Rows are held in memory, and each change is
 // synced to a log on disk before the reply is sent.
+import time { Date }
 import unicode
 import server/members
+import server/private_rows { Private }
 import server/saved_state
 import server/store
 import ../share/causes { Links }
 import ../share/fault { Fault, FaultId }
+import ./days
+import ./record { Note }
 import ./roles { Role }
 
 pub type UserName = Text
@@ -19,6 +23,19 @@ pub FaultIndexes is store.Indexes<FaultId, Fault> {
   }
 }
 
+// A row of a student's record has the student's id and its own as its key, and the student as its
+// owner.
+pub type RecordKey = (Text, Text)
+
+pub data NoteIndexes { sheet_row: store.Index<(Text, Text, Date)> }  // by observer, student and day
+
+pub NoteIndexes is store.Indexes<RecordKey, Private<Note>> {
+  fn add_keys(edit self, _key: RecordKey, stored: Private<Note>) {
+    note = stored.read_for_index(@sheet_row)
+    @sheet_row.add((note.observer_id, stored.owner, note.day))
+  }
+}
+
 pub type State {
   // By user id. Show these to others, and not email addresses.
   pub names: store.Table<Text, UserName> = store.Table(),
@@ -27,6 +44,8 @@ pub type State {
 
   // The links are one value, so that its type can rule out a loop.
   pub links: Links = [],
+
+  pub notes: store.Table<RecordKey, Private<Note>, store.InMemory, NoteIndexes> = store.Table(),
 }
 
 pub State is store.Tables
@@ -50,7 +69,7 @@ pub State is saved_state.Stored {
   // This runs after every change, whichever mutation, job or sign-up made it. If a rule is broken,
   // nothing is saved.
   fn rules(before: State, after: State, edit tx: saved_state.Tx) {
-    State { names, faults, last_fault_id: _, links } = after
+    State { names, faults, last_fault_id: _, links, notes } = after
     is_teacher = tx.role >= Role.teacher.rank()
 
     only_own_name = names.all_changes(before.names, (member_id, _, _) => member_id == tx.user_id)
@@ -59,6 +78,33 @@ pub State is saved_state.Stored {
     teacher_lists = faults.all_changes(before.faults, (_, _, _) => is_teacher)
     tx.guard_rule("only the teacher changes the faults", teacher_lists)
     tx.guard_rule("only the teacher changes the links", links == before.links or is_teacher)
+
+    observers_note = notes.all_changes(before.notes, (key, _, added) => {
+      stored = added else return true
+      tx.role >= Role.senior.rank()
+        and stored.owner == key.0
+        and stored.owner != tx.user_id
+        and stored.read(private_rows.read_as(stored.owner))?.observer_id == tx.user_id
+    })
+
+    tx.guard_rule("only observers note faults, in their own name and about others", observers_note)
+
+    authors_edit = notes.all_changes(before.notes, (_, previous, edited) => {
+      stored = previous else return true
+      stored.read(private_rows.read_as(stored.owner))?.observer_id == tx.user_id
+        or (is_teacher and edited is none)
+    })
+
+    tx.guard_rule("only its author changes a note, though the teacher may remove it", authors_edit)
+
+    notes_fit = notes.all_changes(before.notes, (_, _, added) => {
+      stored = added else return true
+      stored.read(private_rows.read_as(stored.owner)) is some(note)
+        and faults.has(note.fault_id)
+        and days.is_recent(note.day, tx.now)
+    })
+
+    tx.guard_rule("a note is of a listed fault, seen today or yesterday", notes_fit)
   }
 
   // These are tested on the saved rows too, when a new release starts.

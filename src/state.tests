@@ -5,13 +5,23 @@ import ../share/causes { Link }
 
 fn fault_named(name: Str) -> Fault { Fault { name, sign: "", cue: "" } }
 
+// Bo has noted the first fault in Ann.
 fn sample_state() -> State {
   var sample = State {}
   sample.faults.insert(1, fault_named("Narrow stance"))
   sample.faults.insert(2, fault_named("Locked knees"))
   sample.faults.insert(3, fault_named("Rushing"))
   sample.links = [Link { cause: 1, effect: 2 }]
+  put_note(edit sample, "ann", note_by("bo"))
   sample
+}
+
+fn note_by(observer_id: Str, id: Str = "note") -> Note {
+  Note { id, fault_id: 1, observer_id, day: days.today(Moment.epoch()) }
+}
+
+fn put_note(edit db: State, student_id: Str, note: Note) {
+  db.notes.put((student_id, note.id), Private(student_id, note))
 }
 
 // Returns whether the rules let this user make this edit to the sample.
@@ -42,6 +52,34 @@ test "only the teacher changes the links" {
 }
 
 test "a link joins two faults that are on the list" {
-  expect not is_allowed("lin", :teacher, db => db.faults.remove(each(1, 2)))
+  expect not is_allowed("lin", :teacher, db => db.faults.remove(2))
   expect not is_allowed("lin", :teacher, db => db.links = [Link { cause: 1, effect: 9 }])
+}
+
+test "only observers note faults, in their own name and about others" {
+  note = note_by("cy", id: "new")
+  expect is_allowed("cy", each(Role.senior, Role.teacher), db => put_note(edit db, "ann", note))
+  expect not is_allowed("cy", :student, db => put_note(edit db, "ann", note))
+  expect not is_allowed("cy", :senior, db => put_note(edit db, "cy", note))
+  expect not is_allowed("lin", :teacher, db => put_note(edit db, "ann", note))
+  expect not is_allowed("cy", :senior, db => db.notes.put(("cy", "new"), Private("ann", note)))
+}
+
+test "only its author changes a note, though the teacher may remove it" {
+  expect is_allowed("bo", :senior, db => db.notes.remove(("ann", "note")))
+  expect is_allowed("lin", :teacher, db => db.notes.remove(("ann", "note")))
+  expect not is_allowed(each("ann", "cy"), :senior, db => db.notes.remove(("ann", "note")))
+  expect not is_allowed("lin", :teacher, db => put_note(edit db, "ann", note_by("lin")))
+}
+
+test "a note is of a listed fault, seen today or yesterday" {
+  day = days.today(Moment.epoch() + each(-48h, 24h))
+  expect not is_allowed("bo", :senior, db => put_note(edit db, "ann", Note {
+    ..note_by("bo"),
+    day,
+  }))
+
+  expect not is_allowed("bo", :senior, db => {
+    put_note(edit db, "ann", Note { ..note_by("bo"), fault_id: 9 })
+  })
 }

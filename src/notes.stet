@@ -1,0 +1,75 @@
+// What a senior member or the teacher saw at practice. Nothing here depends on anyone else's notes
+// or on what has been resolved, so no answer or refusal can give those away.
+import calls { Edit }
+import time { Date }
+import server/backend { Now, Tx, User }
+import server/private_rows { Private }
+import ../share/fault { FaultId }
+import ./access
+import ./account
+import ./days
+import ./record { Note }
+import ./state { database, State }
+
+pub type Remark = record.Remark
+pub type Practice = today | yesterday
+
+// One box on an observer's sheet.
+pub data Tick { student_id: Text, fault_id: FaultId, day: Date }
+
+pub data OwnNote { fault_id: FaultId, remark: Remark }
+pub data SheetRow { key id: Text, name: Text, notes: List<OwnNote> }
+
+// Everyone whom the user may observe, with what the user has noted about them on one day.
+pub data Sheet { day: Date, students: List<SheetRow> }
+
+export query sheet(user: User, now: Now, practice: Practice) -> Sheet {
+  db = database.state()
+  day = if practice is :today { days.today(now) } else { days.yesterday(now) }
+  students = access.observable(database.members(), user).map(id => SheetRow {
+    id,
+    name: account.name_of(db, id),
+    notes: access.own_notes(db, user, id, day)
+      .map(note => OwnNote { fault_id: note.fault_id, remark: note.remark }),
+  })
+
+  Sheet { day, students }
+}
+
+export mutation set_seen(user: User, edit db: State, edit tx: Tx, tick: Tick, is_seen: Bool) {
+  saved = find_note(db, tx, user, tick)
+  if saved is some(note) and not is_seen { db.notes.remove((tick.student_id, note.id)) }
+  if saved is none and is_seen {
+    note = Note { id: tx.new_id(), fault_id: tick.fault_id, observer_id: user.id, day: tick.day }
+    save(edit db, tick.student_id, note)
+  }
+}
+
+export mutation set_remark(
+  user: User,
+  edit db: State,
+  edit tx: Tx,
+  tick: Tick,
+  change: Edit<Remark>,
+) -> Remark {
+  note = find_note(db, tx, user, tick) else fail calls.not_found("That note has been removed.")
+  remark = change.over(note.remark)
+  save(edit db, tick.student_id, Note { ..note, remark })
+  remark
+}
+
+// Returns the user's note for this box, if it's ticked. It fails unless they may change the box.
+fn find_note(db: State, tx: Tx, user: User, tick: Tick) -> Note? {
+  access.check_may_observe(tx.members, user, tick.student_id)
+  _ = access.fault(db, tick.fault_id)
+  if not days.is_recent(tick.day, tx.now) {
+    fail calls.invalid("You can only note today's practice or yesterday's.")
+  }
+
+  notes = access.own_notes(db, user, tick.student_id, tick.day)
+  notes.first_where(note => note.fault_id == tick.fault_id)
+}
+
+fn save(edit db: State, student_id: Str, note: Note) {
+  db.notes.put((student_id, note.id), Private(student_id, note))
+}

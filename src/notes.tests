@@ -1,0 +1,110 @@
+import calls { ExportCall }
+import tasks
+import server/scenarios { TestClient, kill, start, wait }
+import ./account { joined }
+import ./links { knees, rushing, stance, teacher_with_chart }
+import ./main { play }
+import ./people { id_of, invited }
+
+with scenarios
+
+// A scene starts on the first of March, at five in the afternoon in Taipei.
+pub fn march(day: Int) -> Date {
+  Date.of(2027, 3, 1)?.plus_days(day - 1) else panic("that isn't a date")
+}
+
+pub fn noting(
+  student_id: Str,
+  fault_id: FaultId,
+  on: Int = 1,
+  is_seen: Bool = true,
+) -> ExportCall<()> {
+  Server.notes.set_seen(Tick { student_id, fault_id, day: march(on) }, is_seen)
+}
+
+// The faults that an observer has ticked for one student.
+fn ticked(observer: TestClient, name: Str, practice: Practice = :today) -> List<FaultId> {
+  students = observer.send(Server.notes.sheet(practice)).students
+  (students.first_where(it => it.name == name) else panic("not listed")).notes.map(
+    it => it.fault_id
+  )
+}
+
+test "each observer's sheet has their own ticks, for that student and that day" {
+  play(() => {
+    teacher = teacher_with_chart()
+    ((_, ann), (bo, bo_id)) = (invited("Ann"), invited("Bo", :senior))
+    bo.send(noting(ann, stance))
+    bo.send(noting(ann, rushing, on: 0))
+    teacher.send(noting(ann, knees))
+    teacher.send(noting(bo_id, rushing))
+    expect ticked(bo, "Ann") == [stance] and ticked(bo, "Ann", :yesterday) == [rushing]
+    expect ticked(teacher, "Ann") == [knees] and ticked(teacher, "Bo") == [rushing]
+
+    bo.send(noting(ann, stance, is_seen: false))
+    bo.send(noting(ann, knees, is_seen: false))
+    expect ticked(bo, "Ann").is_empty() and ticked(teacher, "Ann") == [knees]
+  })
+}
+
+test "a sheet leaves out its observer, the teacher, newcomers and those who have left" {
+  play(() => {
+    teacher = teacher_with_chart()
+    (_, (bo, _), _) = (invited("Ann"), invited("Bo", :senior), invited("Cy", :senior))
+    (_, (_, di)) = (joined("eve"), invited("Di"))
+    teacher.send(Server.people.set_disabled(di, true))
+    names = bo.send(Server.notes.sheet(:today)).students.map(it => copy it.name)
+    expect names.sorted() == ["Ann", "Cy"]
+
+    outsider = each(copy di, id_of(teacher, "eve"), id_of(teacher, "teacher"), "nobody")
+    expect bo.send(noting(outsider, stance)) fails e
+      and e.message == "That person isn't a student in the circle."
+  })
+}
+
+test "a student can't note anything, and a senior member can't note themselves" {
+  play(() => {
+    _ = teacher_with_chart()
+    ((ann, ann_id), (bo, bo_id)) = (invited("Ann"), invited("Bo", :senior))
+    expect ann.send(Server.notes.sheet(:today)) fails e and e.kind is :forbidden
+    expect ann.send(noting(bo_id, stance)) fails e and e.kind is :forbidden
+    expect bo.send(noting(bo_id, stance)) fails e
+      and e.message == "Someone else has to note your own faults."
+    expect bo.send(noting(ann_id, 9)) fails e
+      and e.message == "That fault is no longer on the list."
+  })
+}
+
+test "a note can be changed until the end of the next day in Taipei, and not made ahead" {
+  play(() => {
+    (teacher, (_, ann)) = (teacher_with_chart(), invited("Ann"))
+    too_late = "You can only note today's practice or yesterday's."
+    expect teacher.send(noting(ann, stance, on: 2)) fails e and e.message == too_late
+    wait(30h + 50m)
+    teacher.send(noting(ann, stance))
+    expect ticked(teacher, "Ann", :yesterday) == [stance]
+    wait(20m)
+    expect teacher.send(noting(ann, knees)) fails e and e.message == too_late
+    expect teacher.send(noting(ann, stance, is_seen: false)) fails e and e.message == too_late
+  })
+}
+
+test "a tick from several devices at once counts once, and lasts through a restart" {
+  play(() => {
+    (teacher, (_, ann)) = (teacher_with_chart(), invited("Ann"))
+    replies = tasks.map_index(4, _ => teacher.post_call(noting(ann, stance)))
+    expect replies.all(reply => reply.status() == 200)
+    kill()
+    start([])
+    expect ticked(teacher, "Ann") == [stance]
+  })
+}
+
+test "a remark needs a tick to go with" {
+  play(() => {
+    (teacher, (_, ann)) = (teacher_with_chart(), invited("Ann"))
+    tick = Tick { student_id: ann, fault_id: stance, day: march(1) }
+    expect teacher.send(Server.notes.set_remark(tick, Edit.of("", "Left side"))) fails e
+      and e.message == "That note has been removed."
+  })
+}
