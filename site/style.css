@@ -27,6 +27,24 @@ h2 { font-size: 1.3rem; font-weight: 500 }
 .back { display: inline-flex; align-items: center; gap: 0.4rem; justify-self: start; text-decoration: none }
 .areas { display: grid; gap: 2rem 3rem; grid-template-columns: repeat(auto-fill, minmax(min(18rem, 100%), 1fr)) }
 
+/* Taking notes. These are tapped in a park, so they're large. */
+.roster { display: grid; gap: 0.75rem; grid-template-columns: repeat(auto-fill, minmax(min(16rem, 100%), 1fr)); padding: 0; list-style: none }
+.roster a { display: flex; align-items: center; gap: 0.85rem; height: 100%; padding: 0.9rem 1rem; color: inherit; text-decoration: none }
+.roster a:hover { border-color: var(--primary) }
+.roster a > span:has(b) { flex: 1; min-width: 0 }
+.roster .is-noted { background: var(--pine-wash) }
+.roster b, .fault-box b { display: block; font-size: 1.05rem; font-weight: 500; overflow-wrap: anywhere }
+.roster small, .fault-box small { display: block; font-weight: 400; color: var(--muted-foreground) }
+
+.checklist { columns: 21rem; column-gap: 2rem }
+.checklist section { display: grid; gap: 0.5rem; padding-bottom: 1.5rem; break-inside: avoid }
+.fault-box { border: 1px solid var(--border); border-radius: var(--radius); background: var(--card) }
+.fault-box.is-seen { border-color: var(--primary); background: var(--pine-wash) }
+.fault-box label { display: flex; align-items: start; gap: 0.8rem; padding: 0.75rem 1rem; cursor: pointer }
+.fault-box [type=checkbox] { flex: none; width: 1.4rem; height: 1.4rem; margin-top: 0.1rem }
+.fault-box > :is(button, form) { margin: 0 1rem 0.75rem 3.2rem; font-size: 0.9rem; text-align: start; white-space: normal }
+.next-bar { display: flex; flex-wrap: wrap; align-items: center; justify-content: space-between; gap: 1rem }
+
 /* Signing in */
 .sign-in { width: 100%; max-width: 24rem; margin-inline: auto }
 .signed-out { visibility: hidden }

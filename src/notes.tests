@@ -1,6 +1,7 @@
 import calls { ExportCall }
 import tasks
-import server/scenarios { TestClient, kill, start, wait }
+import test_tabs { css }
+import server/scenarios { TestClient, becomes_true, kill, start, wait }
 import ./account { joined }
 import ./links { knees, rushing, stance, teacher_with_chart }
 import ./main { play }
@@ -106,5 +107,73 @@ test "a remark needs a tick to go with" {
     tick = Tick { student_id: ann, fault_id: stance, day: march(1) }
     expect teacher.send(Server.notes.set_remark(tick, Edit.of("", "Left side"))) fails e
       and e.message == "That note has been removed."
+  })
+}
+
+// ## Through the page
+
+test "a senior member goes from student to student, and the tiles count their ticks"
+    with test_tabs {
+  play(() => {
+    teacher = teacher_with_chart()
+    (_, (_, ann), (bo, _), _) =
+      (invited("Di"), invited("Ann"), invited("Bo", :senior), invited("Cy"))
+    teacher.send(noting(ann, knees))
+    tab = bo.open_tab("/")
+    tab.click("Notes")
+    tab.click(css(".roster b", text: "Ann"))
+    expect tab.texts(css("hgroup > *")) == ["Ann", "Monday, March 1, 2027"]
+    expect not tab.is_checked("Locked knees")
+    tab.click("Narrow stance")
+    tab.click("Rushing")
+    tab.click("Next: Cy")
+    expect not tab.is_checked("Rushing")
+    tab.click("Next: Di")
+    tab.click("Rushing")
+    tab.click("Finish")
+    expect tab.texts(css(".roster b")) == ["Ann", "Cy", "Di"]
+    expect tab.texts(css(".roster small")) == ["2 faults noted", "Nothing noted", "1 fault noted"]
+  })
+}
+
+test "yesterday has its own sheet, where a tick can have a remark" with test_tabs {
+  play(() => {
+    (teacher, _) = (teacher_with_chart(), invited("Ann"))
+    tab = teacher.open_tab("/notes")
+    tab.click("Yesterday")
+    tab.click(css(".roster b", text: "Ann"))
+    expect tab.is_visible("Sunday, February 28, 2027")
+    tab.click("Rushing")
+    tab.click("Remark on Rushing")
+    tab.type("Remark on Rushing", "In Cloud Hands")
+    tab.click("Save")
+    tab.reload()
+    expect tab.texts(css(".is-seen b, .is-seen q")) == ["Rushing", "In Cloud Hands"]
+    expect ticked(teacher, "Ann").is_empty() and ticked(teacher, "Ann", :yesterday) == [rushing]
+  })
+}
+
+test "a tick shows at once, and goes back if it can't be saved" with test_tabs {
+  play(() => {
+    (teacher, (_, ann)) = (teacher_with_chart(), invited("Ann"))
+    tab = teacher.open_tab("/notes/{ann}")
+    tab.set_network(:offline)
+    tab.click("Rushing")
+    expect tab.is_checked("Rushing")
+    wait(1m)
+    expect not tab.is_checked("Rushing")
+      and tab.has_text(css("body"), "The server can't be reached")
+  })
+}
+
+test "a checklist that's left open overnight moves on to the new day" with test_tabs {
+  play(() => {
+    (teacher, (_, ann)) = (teacher_with_chart(), invited("Ann"))
+    teacher.send(noting(ann, rushing))
+    wait(6h + 59m)
+    tab = teacher.open_tab("/notes/{ann}")
+    expect tab.is_checked("Rushing")
+    expect becomes_true(2m, () => tab.is_visible("Tuesday, March 2, 2027"))
+    expect not tab.is_checked("Rushing")
   })
 }

@@ -5,9 +5,11 @@ import messages { translate }
 import site
 import ./layout { Layout }
 import ./account_screen
+import ./checklist_screen
 import ./fault_screen
 import ./faults_screen
 import ./home_screen
+import ./notes_screen
 import ./people_screen
 import ./reset_screens
 import ./sign_in { SignInForm }

@@ -30,6 +30,9 @@ pub view Shell(children: view()) in Layout {
     <header>
       <a class="brand" href="/">{translate("One Correction")}</a>
       <nav>
+        if @me.role is :senior | :teacher {
+          <NavLink section="notes" icon={icons.notebook_pen} label={translate("Notes")}/>
+        }
         if @me.role is :teacher {
           <NavLink section="faults" icon={icons.workflow} label={translate("Faults")}/>
           <NavLink section="people" icon={icons.users} label={translate("People")}/>
