@@ -3,11 +3,11 @@
 // everything.
 import calls
 import time { Date }
-import server/backend { User }
+import server/backend { Staff, User }
 import server/members { Member, Members }
-import server/private_rows
+import server/private_rows { Reader }
 import ../share/fault { Fault, FaultId, ListedFault }
-import ./record { Note }
+import ./record { Note, Record }
 import ./roles { Role }
 import ./state { State }
 
@@ -58,6 +58,20 @@ pub fn check_may_observe(everyone: Members, user: User, student_id: Str) {
 }
 
 // ## Records
+
+// The teacher may read anyone's.
+pub fn record(db: State, _teacher: Staff, student_id: Str) -> Record {
+  read_record(db, private_rows.read_as(student_id))
+}
+
+fn read_record(db: State, reader: Reader) -> Record {
+  notes = db.notes.all().under(reader.owner).values()
+  resolutions = db.resolutions.all().under(reader.owner).values()
+  Record {
+    notes: notes.filter_map(stored => copy stored.read(reader)),
+    resolutions: resolutions.filter_map(stored => copy stored.read(reader)),
+  }
+}
 
 // What this user noted about a student on one day.
 pub fn own_notes(db: State, user: User, student_id: Str, day: Date) -> List<Note> {

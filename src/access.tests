@@ -6,6 +6,7 @@ import ./faults { add_fault }
 import ./main { play }
 import ./notes { noting }
 import ./people { invited }
+import ./students { resolving }
 import ./links
 
 // This fails if a student can see or change what's another's, or if anyone can use what their role
@@ -45,10 +46,15 @@ fn set_up_users(name: Str) -> Customer {
   (slump, rushing) = (add_fault(teacher, "Slump {name}"), add_fault(teacher, "Rushing {name}"))
   teacher.send(Server.links.add(slump, rushing))
   senior.send(noting(student_id, slump))
+  senior.send(noting(student_id, rushing))
+  teacher.send(resolving(teacher, student_id, slump))
   Customer {
     people: [student],
     staff: [copy teacher, copy senior],
-    staff_only: ["/_calls/people/*", "/_calls/faults/*", "/_calls/links/*", "/_calls/notes/*"],
+    staff_only: [
+      "/_calls/people/*", "/_calls/faults/*", "/_calls/links/*", "/_calls/notes/*",
+      "/_calls/students/*",
+    ],
     refused: [
       (signed_out, "/_calls/account/me"),
       (newcomer, refused_to_newcomers),

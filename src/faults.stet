@@ -36,10 +36,14 @@ fn save(edit db: State, id: FaultId, fault: Fault) {
 }
 
 // allow(mass-assignment): What was seen is only compared.
-export mutation delete(_: Staff, edit db: State, seen: Seen<ListedFault>) {
+export mutation delete(teacher: Staff, edit db: State, seen: Seen<ListedFault>) {
   id = seen.value.id
   fault = db.faults.get(id) else return
   seen.check_unchanged(ListedFault { id, fault })
+  if db.names.all().keys().any(person => access.record(db, teacher, person).mentions(id)) {
+    fail calls.invalid("That fault is in a student's record, so it can't be deleted.")
+  }
+
   db.faults.remove(id)
   db.links = db.links.filter(link => link.cause != id and link.effect != id)
 }

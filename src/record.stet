@@ -1,8 +1,64 @@
-// What the book says about one student.
+// What the book says about one student. Which faults are open, and which is the correction, are
+// worked out from this whenever they're asked for, so they can't fall out of date.
 import time { Date }
+import ../share/cause_proofs { leads_to }
+import ../share/causes { Links }
+import ../share/correction
 import ../share/fault { FaultId }
 
 pub type Remark = Text where it.char_count() <= 200, "Keep the remark to 200 characters."
 
 // One person saw one fault at one practice. Only they and the teacher read the remark.
 pub data Note { id: Text, fault_id: FaultId, observer_id: Text, day: Date, remark: Remark = "" }
+
+// The teacher found that a fault was gone. The ids of notes and resolutions sort in the order that
+// they were saved.
+pub data Resolution { id: Text, fault_id: FaultId, day: Date }
+
+pub data Record { notes: List<Note> = [], resolutions: List<Resolution> = [] }
+
+// A fault is observed and unresolved if some note of it is newer than each time that it was
+// resolved, both by when it was saved and by the day of the practice.
+spec fn Record.is_open(self, fault: FaultId) -> Bool {
+  any note in @notes {
+    note.fault_id == fault and every resolution in @resolutions {
+      if resolution.fault_id == fault { note.id >= resolution.id and note.day >= resolution.day }
+    }
+  }
+}
+
+fn settles(resolution: Resolution, note: Note) -> Bool {
+  resolution.fault_id == note.fault_id and (note.id < resolution.id or note.day < resolution.day)
+}
+
+pub fn Record.open_notes(self) -> List<Note> {
+  @notes.filter(note => not @resolutions.any(resolution => settles(resolution, note)))
+}
+
+// They're in the order that breaks a tie: by the day that each was first seen, and then as the
+// teacher listed them.
+pub fn Record.open_faults(self) -> List<FaultId> {
+  claim every fault: FaultId { result.has(fault) == @is_open(fault) }
+  claim every j in 0..result.size {
+    every i in 0..j { result[i] != result[j] }
+  }
+
+  oldest_first = @open_notes().sorted_by(note => (note.day, note.fault_id))
+  Set.of(oldest_first.map(note => note.fault_id)).keys()
+}
+
+pub fn Record.correction(self, links: Links) -> FaultId? {
+  claim (result is none) == every fault: FaultId { not @is_open(fault) }
+  claim if result is some(chosen) {
+    @is_open(chosen) and every cause: FaultId {
+      if leads_to(links, cause, chosen) { not @is_open(cause) }
+    }
+  }
+
+  correction.choose(links, @open_faults())
+}
+
+pub fn Record.mentions(self, fault_id: FaultId) -> Bool {
+  @notes.any(note => note.fault_id == fault_id)
+    or @resolutions.any(resolution => resolution.fault_id == fault_id)
+}

@@ -9,7 +9,7 @@ import server/store
 import ../share/causes { Links }
 import ../share/fault { Fault, FaultId }
 import ./days
-import ./record { Note }
+import ./record { Note, Resolution }
 import ./roles { Role }
 
 pub type UserName = Text
@@ -46,6 +46,7 @@ pub type State {
   pub links: Links = [],
 
   pub notes: store.Table<RecordKey, Private<Note>, store.InMemory, NoteIndexes> = store.Table(),
+  pub resolutions: store.Table<RecordKey, Private<Resolution>> = store.Table(),
 }
 
 pub State is store.Tables
@@ -69,7 +70,7 @@ pub State is saved_state.Stored {
   // This runs after every change, whichever mutation, job or sign-up made it. If a rule is broken,
   // nothing is saved.
   fn rules(before: State, after: State, edit tx: saved_state.Tx) {
-    State { names, faults, last_fault_id: _, links, notes } = after
+    State { names, faults, last_fault_id: _, links, notes, resolutions } = after
     is_teacher = tx.role >= Role.teacher.rank()
 
     only_own_name = names.all_changes(before.names, (member_id, _, _) => member_id == tx.user_id)
@@ -105,6 +106,22 @@ pub State is saved_state.Stored {
     })
 
     tx.guard_rule("a note is of a listed fault, seen today or yesterday", notes_fit)
+
+    teacher_resolves = resolutions.all_changes(before.resolutions, (_, _, _) => is_teacher)
+    tx.guard_rule("only the teacher resolves a fault, or undoes that", teacher_resolves)
+
+    // This reads every record, but only when a fault is deleted.
+    records_keep_faults = faults.all_changes(before.faults, (id, _, fault) => {
+      fault is not none
+        or (notes.all()
+            .values()
+            .all(stored => stored.read(private_rows.read_as(stored.owner))?.fault_id != id)
+          and resolutions.all()
+            .values()
+            .all(stored => stored.read(private_rows.read_as(stored.owner))?.fault_id != id))
+    })
+
+    tx.guard_rule("a fault that's in a record isn't deleted", records_keep_faults)
   }
 
   // These are tested on the saved rows too, when a new release starts.

@@ -5,14 +5,16 @@ import ../share/causes { Link }
 
 fn fault_named(name: Str) -> Fault { Fault { name, sign: "", cue: "" } }
 
-// Bo has noted the first fault in Ann.
+// Bo has noted the first fault in Ann, and the teacher has resolved the fourth.
 fn sample_state() -> State {
   var sample = State {}
   sample.faults.insert(1, fault_named("Narrow stance"))
   sample.faults.insert(2, fault_named("Locked knees"))
   sample.faults.insert(3, fault_named("Rushing"))
+  sample.faults.insert(4, fault_named("Held breath"))
   sample.links = [Link { cause: 1, effect: 2 }]
   put_note(edit sample, "ann", note_by("bo"))
+  put_resolution(edit sample, "ann", "resolution")
   sample
 }
 
@@ -22,6 +24,11 @@ fn note_by(observer_id: Str, id: Str = "note") -> Note {
 
 fn put_note(edit db: State, student_id: Str, note: Note) {
   db.notes.put((student_id, note.id), Private(student_id, note))
+}
+
+fn put_resolution(edit db: State, student_id: Str, id: Str) {
+  resolution = Resolution { id, fault_id: 4, day: days.today(Moment.epoch()) }
+  db.resolutions.put((student_id, id), Private(student_id, resolution))
 }
 
 // Returns whether the rules let this user make this edit to the sample.
@@ -41,7 +48,7 @@ test "only the teacher sets someone else's name" {
 
 test "only the teacher changes the faults" {
   role = each(Role.newcomer, Role.student, Role.senior, Role.teacher)
-  id = each(1, 4)
+  id = each(1, 5)
   expect is_allowed("bo", role, db => db.faults.put(id, fault_named("Slump"))) == (role is :teacher)
   expect is_allowed("bo", role, db => db.faults.remove(3)) == (role is :teacher)
 }
@@ -82,4 +89,19 @@ test "a note is of a listed fault, seen today or yesterday" {
   expect not is_allowed("bo", :senior, db => {
     put_note(edit db, "ann", Note { ..note_by("bo"), fault_id: 9 })
   })
+}
+
+test "only the teacher resolves a fault, or undoes that" {
+  role = each(Role.student, Role.senior, Role.teacher)
+  expect is_allowed("ann", role, db => put_resolution(edit db, "ann", "new")) == (role is :teacher)
+  expect is_allowed("ann", role, db => db.resolutions.remove(("ann", "resolution")))
+    == (role is :teacher)
+}
+
+test "a fault that's in a record isn't deleted" {
+  id = each(1, 2, 4)
+  expect is_allowed("lin", :teacher, db => {
+    db.links = []
+    db.faults.remove(id)
+  }) == (id == 2)
 }

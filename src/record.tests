@@ -1,0 +1,34 @@
+import ../share/causes { links_of }
+import ./notes { march }
+
+fn noted(id: Str, fault_id: FaultId, on: Int) -> Note {
+  Note { id, fault_id, observer_id: "bo", day: march(on) }
+}
+
+test "a fault that's noted many times is open once, and the oldest comes first" {
+  notes: List<Note> = [
+    noted("a", 1, on: 2),
+    noted("b", 1, on: 3),
+    noted("c", 4, on: 2),
+    noted("d", 2, on: 2),
+    noted("e", 3, on: 1),
+  ]
+
+  record = Record { notes }
+  expect record.open_faults() == [3, 1, 2, 4]
+  expect record.correction([]) == 3
+  expect record.correction(links_of([(4, 1)])) == 4
+}
+
+test "a resolution settles what was saved before it, and what was seen on an earlier day" {
+  resolutions: List<Resolution> = [Resolution { id: "m", fault_id: 1, day: march(5) }]
+  (note, is_open) = each(
+    (noted("a", 1, on: 5), false),
+    (noted("z", 1, on: 4), false),
+    (noted("z", 1, on: 5), true),
+    (noted("z", 1, on: 6), true),
+    (noted("a", 2, on: 4), true),
+  )
+
+  expect (Record { notes: [note], resolutions }.correction([]) is not none) == is_open
+}

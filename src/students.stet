@@ -1,0 +1,93 @@
+// One student's record, as the teacher sees it and changes it.
+import calls { Seen }
+import time { Date }
+import server/backend { Staff, Tx }
+import server/private_rows { Private }
+import ../share/correction
+import ../share/fault { FaultId }
+import ./access
+import ./account
+import ./days
+import ./record { Note, Record, Resolution }
+import ./state { State }
+
+pub data ShownNote { key id: Text, observer: Text, day: Date, remark: Text }
+
+// What the teacher goes by when she resolves a fault, so that she can't miss a new note of it.
+pub data Evidence { student_id: Text, fault_id: FaultId, note_ids: List<Text> }
+
+// `explains` has the student's other open faults that this one leads to. The newest note is first.
+pub data OpenFault {
+  key id: FaultId,
+  explains: List<FaultId>,
+  notes: List<ShownNote>,
+  evidence: Evidence,
+}
+
+pub data ResolvedFault { key id: Text, fault_id: FaultId, day: Date }
+
+// The open faults that explain the most come first, and so do the latest to be resolved.
+pub data StudentPage {
+  name: Text,
+  correction: FaultId?,
+  open: List<OpenFault>,
+  resolved: List<ResolvedFault>,
+}
+
+export query page(teacher: Staff, db: State, id: Text) -> StudentPage {
+  name = db.names.get(id) else fail calls.not_found("That person isn't a student in the circle.")
+  record = access.record(db, teacher, id)
+  open_ids = record.open_faults()
+  open = open_ids.map(fault_id => OpenFault {
+    id: fault_id,
+    explains: correction.explained_by(db.links, open_ids, fault_id),
+    notes: notes_of(record, fault_id).reversed().map(note => shown(db, note)),
+    evidence: evidence(record, id, fault_id),
+  })
+
+  resolved = record.resolutions.reversed()
+    .map(it => ResolvedFault { id: it.id, fault_id: it.fault_id, day: it.day })
+  StudentPage {
+    name,
+    correction: record.correction(db.links),
+    open: open.sorted_by(fault => -fault.explains.size),
+    resolved,
+  }
+}
+
+fn notes_of(record: Record, fault_id: FaultId) -> List<Note> {
+  record.open_notes().filter(note => note.fault_id == fault_id).sorted_by(note => note.day)
+}
+
+fn evidence(record: Record, student_id: Str, fault_id: FaultId) -> Evidence {
+  Evidence { student_id, fault_id, note_ids: notes_of(record, fault_id).map(note => copy note.id) }
+}
+
+fn shown(db: State, note: Note) -> ShownNote {
+  observer = account.name_of(db, note.observer_id)
+  ShownNote { id: note.id, observer, day: note.day, remark: note.remark }
+}
+
+export mutation resolve(teacher: Staff, edit db: State, edit tx: Tx, seen: Seen<Evidence>) {
+  Evidence { student_id, fault_id, .. } = seen.value
+  current = evidence(access.record(db, teacher, student_id), student_id, fault_id)
+  if current.note_ids.is_empty() { fail calls.invalid("That fault is no longer open.") }
+  seen.check_unchanged(
+    current,
+    message: "The notes of this fault have changed. Look them over, and try again.",
+  )
+
+  resolution = Resolution { id: tx.new_id(), fault_id, day: days.today(tx.now) }
+  db.resolutions.insert((student_id, resolution.id), Private(student_id, resolution))
+}
+
+// The notes that the resolution had settled count again.
+export mutation undo_resolution(_: Staff, edit db: State, student_id: Text, id: Text) {
+  db.resolutions.remove((student_id, id))
+}
+
+// This is for a note that was a mistake. Unlike resolving, it leaves nothing for the student to
+// see.
+export mutation remove_note(_: Staff, edit db: State, student_id: Text, id: Text) {
+  db.notes.remove((student_id, id))
+}

@@ -1,0 +1,107 @@
+import calls { ExportCall }
+import server/scenarios { TestClient, wait }
+import ./links { breath, knees, rushing, shoulders, stance, teacher_with_chart }
+import ./main { play }
+import ./notes { noting }
+import ./people { invited }
+import ./faults
+
+with scenarios
+
+// The call that the teacher's screen would make, if she opened it now.
+pub fn resolving(teacher: TestClient, student_id: Str, fault_id: FaultId) -> ExportCall<()> {
+  open = teacher.send(Server.students.page(student_id)).open
+  fault = open.first_where(it => it.id == fault_id) else panic("that fault isn't open")
+  Server.students.resolve(Seen.of(fault.evidence))
+}
+
+fn correction_of(teacher: TestClient, student_id: Str) -> FaultId? {
+  teacher.send(Server.students.page(student_id)).correction
+}
+
+test "the correction moves on as the teacher resolves each fault, and back if she undoes that" {
+  play(() => {
+    (teacher, (_, ann)) = (teacher_with_chart(), invited("Ann"))
+    for fault in [breath, shoulders, rushing, knees, stance] { teacher.send(noting(ann, fault)) }
+    for fault in [stance, knees, rushing, shoulders, breath] {
+      expect correction_of(teacher, ann) == fault
+      teacher.send(resolving(teacher, ann, fault))
+    }
+
+    page = teacher.send(Server.students.page(ann))
+    expect page.correction is none and page.resolved[2].fault_id == rushing
+    teacher.send(Server.students.undo_resolution(ann, page.resolved[2].id))
+    expect correction_of(teacher, ann) == rushing
+  })
+}
+
+test "a resolved fault comes back with a new note, but not with a late one for the day before" {
+  play(() => {
+    (teacher, (_, ann), (bo, _)) = (teacher_with_chart(), invited("Ann"), invited("Bo", :senior))
+    teacher.send(noting(ann, stance))
+    wait(24h)
+    teacher.send(resolving(teacher, ann, stance))
+    bo.send(noting(ann, stance, on: 1))
+    expect correction_of(teacher, ann) is none
+    bo.send(noting(ann, stance, on: 2))
+    expect correction_of(teacher, ann) == stance
+  })
+}
+
+test "a fault isn't resolved from a screen that's missing a note, or resolved twice" {
+  play(() => {
+    (teacher, (_, ann), (bo, _)) = (teacher_with_chart(), invited("Ann"), invited("Bo", :senior))
+    teacher.send(noting(ann, stance))
+    stale = resolving(teacher, ann, stance)
+    bo.send(noting(ann, stance))
+    expect teacher.send(stale) fails e and e.message.starts_with("The notes of this fault have")
+    fresh = resolving(teacher, ann, stance)
+    teacher.send(fresh)
+    expect teacher.send(fresh) fails e and e.message == "That fault is no longer open."
+  })
+}
+
+test "a fault is resolved once, even if the server crashes or its disk fails" {
+  play(() => {
+    (teacher, (_, ann)) = (teacher_with_chart(), invited("Ann"))
+    teacher.send(noting(ann, stance))
+    (call, same_key) =
+      (resolving(teacher, ann, stance), teacher.with_header("idempotency-key", "k"))
+    _ = simulate(() => same_key.post_call(call))
+    same_key.send(call)
+    expect teacher.send(Server.students.page(ann)).resolved.size == 1
+  })
+}
+
+test "neither a student nor a senior member can read a record or change it" {
+  play(() => {
+    (teacher, (student, ann), (senior, _)) =
+      (teacher_with_chart(), invited("Ann"), invited("Bo", :senior))
+    teacher.send(noting(ann, stance))
+    teacher.send(noting(ann, knees))
+    teacher.send(resolving(teacher, ann, knees))
+    page = teacher.send(Server.students.page(ann))
+    for other in [student, senior] {
+      expect other.send(Server.students.page(ann)) fails e and e.kind is :forbidden
+      for call in [
+        resolving(teacher, ann, stance),
+        Server.students.undo_resolution(ann, page.resolved[0].id),
+        Server.students.remove_note(ann, page.open[0].notes[0].id),
+      ] {
+        expect other.send(call) fails e and e.kind is :forbidden
+      }
+    }
+  })
+}
+
+test "a fault can't be deleted while it's in anyone's record, even as resolved" {
+  play(() => {
+    (teacher, (_, ann)) = (teacher_with_chart(), invited("Ann"))
+    deleting = Server.faults.delete(Seen.of(teacher.send(Server.faults.one(stance))))
+    teacher.send(noting(ann, stance))
+    expect teacher.send(deleting) fails e and e.message.contains("in a student's record")
+    teacher.send(resolving(teacher, ann, stance))
+    teacher.send(noting(ann, stance, is_seen: false))
+    expect teacher.send(deleting) fails e and e.message.contains("in a student's record")
+  })
+}
