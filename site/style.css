@@ -27,6 +27,30 @@ h2 { font-size: 1.3rem; font-weight: 500 }
 .back { display: inline-flex; align-items: center; gap: 0.4rem; justify-self: start; text-decoration: none }
 .areas { display: grid; gap: 2rem 3rem; grid-template-columns: repeat(auto-fill, minmax(min(18rem, 100%), 1fr)) }
 
+/* A student's morning */
+.seal { color: var(--seal) }
+.morning { display: grid; grid-template-columns: minmax(0, 21rem) minmax(0, 1fr); align-items: center; gap: 1.5rem 3.5rem }
+.morning, .behind { width: 100%; max-width: 54rem; margin-inline: auto }
+.morning { padding-block: 2rem }
+.morning > div { display: grid; gap: 0.75rem }
+.morning h1 { font-size: clamp(2.2rem, 6vw, 3.2rem); line-height: 1.15; overflow-wrap: anywhere }
+.cue { font: 1.3rem/1.6 var(--font-heading) }
+
+.figure { width: 100%; fill: none; stroke: var(--foreground); stroke-width: 9; stroke-linecap: round; stroke-linejoin: round }
+.figure .ring { fill: var(--primary); stroke: none; opacity: 0.3 }
+.figure .halo { fill: var(--seal); stroke: none; opacity: 0.14 }
+.figure .waist { stroke-width: 15 }
+.figure .legs { stroke-width: 11 }
+.figure .head { fill: var(--foreground); stroke: none }
+.figure .breath { stroke-width: 3 }
+.figure .marked { stroke: var(--seal) }
+.figure .head.marked { fill: var(--seal); stroke: none }
+
+@media (width < 44rem) {
+  .morning { grid-template-columns: minmax(0, 1fr); padding-block: 0 1rem; text-align: center }
+  .morning > .figure { max-width: 14rem; margin-inline: auto }
+}
+
 /* Taking notes. These are tapped in a park, so they're large. */
 .roster { display: grid; gap: 0.75rem; grid-template-columns: repeat(auto-fill, minmax(min(16rem, 100%), 1fr)); padding: 0; list-style: none }
 .roster a { display: flex; align-items: center; gap: 0.85rem; height: 100%; padding: 0.9rem 1rem; color: inherit; text-decoration: none }

@@ -7,7 +7,7 @@ import server/backend { Staff, User }
 import server/members { Member, Members }
 import server/private_rows { Reader }
 import ../share/fault { Fault, FaultId, ListedFault }
-import ./record { Note, Record }
+import ./record { Note, Record, Resolution }
 import ./roles { Role }
 import ./state { State }
 
@@ -28,7 +28,7 @@ pub fn faults(db: State, user: User) -> List<ListedFault> {
   db.faults.all().map(row => ListedFault { id: row.key(), fault: row.value() })
 }
 
-// This is for callers that have already found that the user is an observer.
+// This doesn't ask who the user is, so only pass it an id that they may see.
 pub fn fault(db: State, id: FaultId) -> Fault {
   db.faults.get(id) else fail calls.not_found("That fault is no longer on the list.")
 }
@@ -62,6 +62,14 @@ pub fn check_may_observe(everyone: Members, user: User, student_id: Str) {
 // The teacher may read anyone's.
 pub fn record(db: State, _teacher: Staff, student_id: Str) -> Record {
   read_record(db, private_rows.read_as(student_id))
+}
+
+// The part of a record that its student may see. The notes stay in this file.
+pub data Progress { correction: FaultId?, resolutions: List<Resolution> }
+
+pub fn own_progress(db: State, user: User) -> Progress {
+  own = read_record(db, private_rows.read_as(user.id))
+  Progress { correction: own.correction(db.links), resolutions: own.resolutions }
 }
 
 fn read_record(db: State, reader: Reader) -> Record {

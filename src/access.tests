@@ -1,13 +1,14 @@
+import calls { Edit, Seen }
 import server/access_test { Customer }
 import server/scenarios { anonymous }
 import server/two_worlds
 import ./account { joined, signed_in }
 import ./faults { add_fault }
+import ./links { rushing, shoulders, stance, teacher_with_chart }
 import ./main { play }
-import ./notes { noting }
+import ./notes { Tick, march, noting }
 import ./people { invited }
-import ./students { resolving }
-import ./links
+import ./students { Evidence, resolving }
 
 // This fails if a student can see or change what's another's, or if anyone can use what their role
 // doesn't allow. It finds each export by itself.
@@ -28,11 +29,53 @@ test "only the teacher can tell what a member's email address is" with scenarios
       () => teacher.post_call(Server.people.invite("Ann", "ann@example.com", :student)),
       () => teacher.post_call(Server.people.invite("Ann", "amy@example.com", :student)),
     )
+
+    guess = Evidence { student_id: "", fault_id: stance, note_ids: [] }
+    _ = bo.post_call(Server.students.resolve(Seen.of(guess)))
+  })
+}
+
+test "a student can't tell what else was noted about them, or what was resolved in another"
+    with scenarios {
+  set_time_limit(5m)
+  two_worlds.run(play, worlds => {
+    (teacher, (ann, ann_id), (_, cy_id)) = (teacher_with_chart(), invited("Ann"), invited("Cy"))
+    teacher.send(noting(ann_id, stance))
+    _ = worlds.secretly(owner: teacher, outsiders: [ann, anonymous()], () => {
+      for fault in [shoulders, rushing] { teacher.send(noting(ann_id, fault)) }
+      teacher.send(noting(cy_id, stance))
+      teacher.post_call(resolving(teacher, cy_id, stance))
+    })
+
+    guess = Evidence { student_id: ann_id, fault_id: rushing, note_ids: [] }
+    _ = ann.post_call(Server.students.resolve(Seen.of(guess)))
+  })
+}
+
+test "a senior member can't tell what others have noted, or what the teacher has resolved"
+    with scenarios {
+  set_time_limit(5m)
+  two_worlds.run(play, worlds => {
+    (teacher, (_, ann_id), (bo, _)) = (teacher_with_chart(), invited("Ann"), invited("Bo", :senior))
+    bo.send(noting(ann_id, stance))
+    _ = worlds.secretly(owner: teacher, outsiders: [bo], () => {
+      teacher.send(noting(ann_id, rushing))
+      teacher.post_call(resolving(teacher, ann_id, stance))
+    })
+
+    bo.send(noting(ann_id, rushing))
+    tick = Tick { student_id: ann_id, fault_id: rushing, day: march(1) }
+    _ = bo.send(Server.notes.set_remark(tick, Edit.of("", "In the turns")))
+    bo.send(noting(ann_id, stance, is_seen: false))
+    guess = Evidence { student_id: ann_id, fault_id: rushing, note_ids: [] }
+    _ = bo.post_call(Server.students.resolve(Seen.of(guess)))
   })
 }
 
 // Each role's routes are listed after `except`, so that a route that's added later is refused too.
-const own_account = "/_calls/account/* /_calls/reset/* /_calls/session /_calls/sign_out"
+const own_account =
+  "/_calls/account/* /_calls/morning/mine /_calls/reset/* /_calls/session /_calls/sign_out"
+
 const refused_to_newcomers = "/_calls/* except {own_account}"
 const refused_to_seniors = "{refused_to_newcomers} /_calls/faults/list /_calls/notes/*"
 
@@ -43,10 +86,10 @@ fn set_up_users(name: Str) -> Customer {
   expect signed_out.post("/_calls/sign_out", "").status() == 204
   ((senior, _), (leaver, leaver_id)) =
     (invited("senior-{name}", :senior), invited("left-{name}", :teacher))
-  (slump, rushing) = (add_fault(teacher, "Slump {name}"), add_fault(teacher, "Rushing {name}"))
-  teacher.send(Server.links.add(slump, rushing))
+  (slump, lean) = (add_fault(teacher, "Slump {name}"), add_fault(teacher, "Lean {name}"))
+  teacher.send(Server.links.add(slump, lean))
   senior.send(noting(student_id, slump))
-  senior.send(noting(student_id, rushing))
+  senior.send(noting(student_id, lean))
   teacher.send(resolving(teacher, student_id, slump))
   Customer {
     people: [student],

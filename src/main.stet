@@ -18,7 +18,12 @@ import ./routes
 import ./state { database }
 
 // Only these can look inside a student's record, and each says whom it does that for.
-claim never uses private_rows.read_as except [access.own_notes, access.record, state.State.rules]
+claim never uses private_rows.read_as except [
+  access.own_notes,
+  access.own_progress,
+  access.record,
+  state.State.rules,
+]
 
 fn main() {
   system.private_file_modes()  // so that this machine's other users can't read what it saves

@@ -5,6 +5,7 @@ import ./account
 import ./account_mail
 import ./faults
 import ./links
+import ./morning
 import ./notes
 import ./people
 import ./reset
@@ -22,6 +23,7 @@ pub fn add(edit router: backend.Router) {
   account.add_routes(edit router)
   faults.add_routes(edit router)
   links.add_routes(edit router)
+  morning.add_routes(edit router)
   notes.add_routes(edit router)
   people.add_routes(edit router)
   reset.add_routes(edit router)

@@ -30,6 +30,9 @@ pub view Shell(children: view()) in Layout {
     <header>
       <a class="brand" href="/">{translate("One Correction")}</a>
       <nav>
+        if @me.role is :senior {
+          <NavLink section="" icon={icons.sunrise} label={translate("My correction")}/>
+        }
         if @me.role is :senior | :teacher {
           <NavLink section="notes" icon={icons.notebook_pen} label={translate("Notes")}/>
         }

@@ -1,0 +1,74 @@
+import test_tabs { css }
+import server/scenarios { becomes_true, wait }
+import ./account { joined }
+import ./links { breath, knees, rushing, shoulders, stance, teacher_with_chart }
+import ./main { play }
+import ./notes { noting }
+import ./people { id_of, invited }
+import ./students { resolving }
+
+with scenarios, test_tabs
+
+test "many notes come down to one correction, and the student's tab is sent no other" {
+  play(() => {
+    (teacher, (ann, ann_id), (bo, _)) =
+      (teacher_with_chart(), invited("Ann"), invited("Bo", :senior))
+    tab = ann.open_tab("/")
+    expect tab.texts(css("h1")) == ["Nothing to correct"]
+    tab.close()
+
+    for fault in [shoulders, breath] { bo.send(noting(ann_id, fault)) }
+    for fault in [shoulders, stance] { teacher.send(noting(ann_id, fault)) }
+    later = ann.open_tab("/")
+    expect later.texts(css(".morning p, h1")) == [
+      "Monday, March 1, 2027",
+      "Your one correction · Feet and stance",
+      "Narrow stance",
+      "Practice for Narrow stance.",
+    ]
+    expect later.count(css(".marked")) == 1 and later.count(css(".feet.marked")) == 1
+    received = later.received_text()
+    expect received.contains("Narrow stance")
+    expect not received.contains("Tense shoulders") and not received.contains("Held breath")
+  })
+}
+
+test "an open screen follows the teacher's work, and lists what's resolved, newest first" {
+  play(() => {
+    (teacher, (ann, ann_id)) = (teacher_with_chart(), invited("Ann"))
+    for fault in [knees, rushing, stance] { teacher.send(noting(ann_id, fault)) }
+    teacher.send(resolving(teacher, ann_id, stance))
+    wait(24h)
+    tab = ann.open_tab("/")
+    expect tab.texts(css("h1")) == ["Locked knees"]
+
+    teacher.send(Server.links.add(rushing, stance))
+    expect becomes_true(5s, () => tab.texts(css("h1")) == ["Rushing"])
+    teacher.send(resolving(teacher, ann_id, rushing))
+    expect becomes_true(5s, () => tab.texts(css("h1")) == ["Locked knees"])
+    expect tab.texts(css(".behind li div, .behind time"))
+      == ["Rushing", "Mar 2, 2027", "Narrow stance", "Mar 1, 2027"]
+  })
+}
+
+test "a senior member has a correction of their own, and not their neighbor's" {
+  play(() => {
+    (teacher, (_, ann_id), (bo, bo_id)) =
+      (teacher_with_chart(), invited("Ann"), invited("Bo", :senior))
+    bo.send(noting(ann_id, stance))
+    teacher.send(resolving(teacher, ann_id, stance))
+    bo.send(noting(ann_id, knees))
+    teacher.send(noting(bo_id, breath))
+    tab = bo.open_tab("/")
+    expect tab.texts(css("h1")) == ["Held breath"] and tab.count(css(".behind li")) == 0
+  })
+}
+
+test "a newcomer waits until the teacher lets them in" {
+  play(() => {
+    (teacher, tab) = (teacher_with_chart(), joined("ann").open_tab("/"))
+    expect tab.texts(css("h1")) == ["Welcome to the circle"]
+    teacher.send(Server.people.set_role(id_of(teacher, "ann"), :student))
+    expect becomes_true(20s, () => tab.texts(css("h1")) == ["Nothing to correct"])
+  })
+}
