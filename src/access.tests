@@ -1,6 +1,6 @@
 import calls { Edit, Seen }
 import server/access_test { Customer }
-import server/scenarios { anonymous }
+import server/scenarios { TestClient, anonymous }
 import server/two_worlds
 import ./account { joined, signed_in }
 import ./faults { add_fault }
@@ -9,6 +9,7 @@ import ./main { play }
 import ./notes { Tick, march, noting }
 import ./people { invited }
 import ./students { Evidence, resolving }
+import ./common_faults
 
 // This fails if a student can see or change what's another's, or if anyone can use what their role
 // doesn't allow. It finds each export by itself.
@@ -30,8 +31,7 @@ test "only the teacher can tell what a member's email address is" with scenarios
       () => teacher.post_call(Server.people.invite("Ann", "amy@example.com", :student)),
     )
 
-    guess = Evidence { student_id: "", fault_id: stance, note_ids: [] }
-    _ = bo.post_call(Server.students.resolve(Seen.of(guess)))
+    try_teachers_calls(bo, "")
   })
 }
 
@@ -47,8 +47,7 @@ test "a student can't tell what else was noted about them, or what was resolved 
       teacher.post_call(resolving(teacher, cy_id, stance))
     })
 
-    guess = Evidence { student_id: ann_id, fault_id: rushing, note_ids: [] }
-    _ = ann.post_call(Server.students.resolve(Seen.of(guess)))
+    try_teachers_calls(ann, ann_id)
   })
 }
 
@@ -67,9 +66,15 @@ test "a senior member can't tell what others have noted, or what the teacher has
     tick = Tick { student_id: ann_id, fault_id: rushing, day: march(1) }
     _ = bo.send(Server.notes.set_remark(tick, Edit.of("", "In the turns")))
     bo.send(noting(ann_id, stance, is_seen: false))
-    guess = Evidence { student_id: ann_id, fault_id: rushing, note_ids: [] }
-    _ = bo.post_call(Server.students.resolve(Seen.of(guess)))
+    try_teachers_calls(bo, ann_id)
   })
+}
+
+// two_worlds can't make up working arguments for these, so each scene sends them.
+fn try_teachers_calls(outsider: TestClient, student_id: Str) {
+  guess = Evidence { student_id, fault_id: rushing, note_ids: [] }
+  _ = outsider.post_call(Server.students.resolve(Seen.of(guess)))
+  _ = outsider.post_call(Server.common_faults.load(:english))
 }
 
 // Each role's routes are listed after `except`, so that a route that's added later is refused too.
@@ -95,8 +100,8 @@ fn set_up_users(name: Str) -> Customer {
     people: [student],
     staff: [copy teacher, copy senior],
     staff_only: [
-      "/_calls/people/*", "/_calls/faults/*", "/_calls/links/*", "/_calls/notes/*",
-      "/_calls/students/*",
+      "/_calls/people/*", "/_calls/common_faults/*", "/_calls/faults/*", "/_calls/links/*",
+      "/_calls/notes/*", "/_calls/students/*",
     ],
     refused: [
       (signed_out, "/_calls/account/me"),

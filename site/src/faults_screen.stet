@@ -1,7 +1,9 @@
 // The teacher's list of faults.
 import icons { Icon }
+import locale
 import messages { translate }
 import ../../share/fault { BodyArea, ListedFault }
+import ../../src/common_faults { Language }
 import ../../src/faults
 import ./fault_forms { NewFaultDialog }
 import ./layout { Shell }
@@ -24,13 +26,7 @@ view FaultsScreen() at "/faults" in Shell {
   </header>
   if @is_adding { <NewFaultDialog on.close={@is_adding = false}/> }
   if @listed.is_empty() {
-    <div class="empty">
-      <p>
-        {translate(
-          "List the faults that you often see. Senior members choose from them after practice."
-        )}
-      </p>
-    </div>
+    <NoFaults/>
   } else {
     <div class="areas">
       for area in BodyArea.all {
@@ -38,6 +34,21 @@ view FaultsScreen() at "/faults" in Shell {
       }
     </div>
   }
+}
+
+view NoFaults() {
+  live language: Language = if locale.language().starts_with("zh") { :chinese } else { :english }
+
+  <div class="empty">
+    <p>
+      {translate(
+        "List the faults that you often see, or start from some common ones and make them your own."
+      )}
+    </p>
+    <button on.click={await Server.common_faults.load(@language)}>
+      {translate("Start from common faults")}
+    </button>
+  </div>
 }
 
 view AreaList(area: BodyArea, listed: List<ListedFault>) {
