@@ -1,13 +1,15 @@
 // All of the teacher's faults, with the links between them.
 import ./causes { Links }
-import ./fault { FaultId, ListedFault }
+import ./fault { Fault, FaultId, ListedFault }
 
 pub data Chart { faults: List<ListedFault>, links: Links }
 
-// A fault that has just been deleted has no name.
-pub fn Chart.name_of(self, id: FaultId) -> Text {
-  @faults.first_where(listed => listed.id == id)?.fault.name else ""
+pub fn Chart.fault(self, id: FaultId) -> Fault? {
+  @faults.first_where(listed => listed.id == id)?.fault
 }
+
+// A page's chart can be a moment older than the id, and then there's no name to show.
+pub fn Chart.name_of(self, id: FaultId) -> Text { @fault(id)?.name else "" }
 
 // The faults along a chain of links, as in "Narrow stance → Locked knees".
 pub fn Chart.chain_text(self, cause: FaultId, effect: FaultId) -> Text {

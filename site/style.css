@@ -51,6 +51,25 @@ h2 { font-size: 1.3rem; font-weight: 500 }
   .morning > .figure { max-width: 14rem; margin-inline: auto }
 }
 
+/* A student's record */
+.badge.seal { background: var(--seal-wash); color: var(--seal) }
+.chosen { display: flex; align-items: center; gap: 1rem 2rem }
+.chosen > .figure { flex: none; width: clamp(5rem, 20vw, 9rem) }
+.chosen > div { display: grid; flex: 1; gap: 0.4rem; min-width: 0 }
+.chosen h2 { font-size: 1.8rem }
+.open-faults { display: grid; gap: 0.75rem; padding: 0; list-style: none }
+.open-faults > li { display: grid; gap: 0.25rem; padding: 0.9rem 1.1rem }
+.open-faults h3 { font-size: 1.15rem }
+.open-faults h3 a { color: inherit; text-decoration: none }
+.resolved .list > li { align-items: start }
+.resolved b { font-weight: 500 }
+.notes, .because { font-size: 0.9rem }
+.notes { padding: 0; border: 0 }
+.notes > summary { padding: 0; font-weight: 400; color: var(--muted-foreground) }
+.notes ul { margin: 0.25rem 0 0; padding: 0; list-style: none }
+.notes li { display: flex; align-items: center; justify-content: space-between; gap: 0.5rem; margin: 0; overflow-wrap: anywhere }
+.notes q { font-style: italic }
+
 /* Taking notes. These are tapped in a park, so they're large. */
 .roster { display: grid; gap: 0.75rem; grid-template-columns: repeat(auto-fill, minmax(min(16rem, 100%), 1fr)); padding: 0; list-style: none }
 .roster a { display: flex; align-items: center; gap: 0.85rem; height: 100%; padding: 0.9rem 1rem; color: inherit; text-decoration: none }

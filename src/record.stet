@@ -35,6 +35,14 @@ pub fn Record.open_notes(self) -> List<Note> {
   @notes.filter(note => not @resolutions.any(resolution => settles(resolution, note)))
 }
 
+// A note belongs to the first resolution that settled it.
+pub fn Record.notes_settled_by(self, resolution: Resolution) -> List<Note> {
+  @notes.filter(note => {
+    settles(resolution, note)
+      and @resolutions.first_where(it => settles(it, note))?.id == resolution.id
+  })
+}
+
 // They're in the order that breaks a tie: by the day that each was first seen, and then as the
 // teacher listed them.
 pub fn Record.open_faults(self) -> List<FaultId> {

@@ -24,7 +24,7 @@ pub data OpenFault {
   evidence: Evidence,
 }
 
-pub data ResolvedFault { key id: Text, fault_id: FaultId, day: Date }
+pub data ResolvedFault { key id: Text, fault_id: FaultId, day: Date, notes: List<ShownNote> }
 
 // The open faults that explain the most come first, and so do the latest to be resolved.
 pub data StudentPage {
@@ -37,40 +37,48 @@ pub data StudentPage {
 export query page(teacher: Staff, db: State, id: Text) -> StudentPage {
   name = db.names.get(id) else fail calls.not_found("That person isn't a student in the circle.")
   record = access.record(db, teacher, id)
-  open_ids = record.open_faults()
-  open = open_ids.map(fault_id => OpenFault {
-    id: fault_id,
-    explains: correction.explained_by(db.links, open_ids, fault_id),
-    notes: notes_of(record, fault_id).reversed().map(note => shown(db, note)),
-    evidence: evidence(record, id, fault_id),
-  })
-
-  resolved = record.resolutions.reversed()
-    .map(it => ResolvedFault { id: it.id, fault_id: it.fault_id, day: it.day })
   StudentPage {
     name,
     correction: record.correction(db.links),
-    open: open.sorted_by(fault => -fault.explains.size),
-    resolved,
+    open: open_faults(db, id, record),
+    resolved: record.resolutions.reversed().map(resolution => ResolvedFault {
+      id: resolution.id,
+      fault_id: resolution.fault_id,
+      day: resolution.day,
+      notes: newest_first(db, record.notes_settled_by(resolution)),
+    }),
   }
 }
 
-fn notes_of(record: Record, fault_id: FaultId) -> List<Note> {
-  record.open_notes().filter(note => note.fault_id == fault_id).sorted_by(note => note.day)
+fn open_faults(db: State, student_id: Str, record: Record) -> List<OpenFault> {
+  (open, notes) = (record.open_faults(), record.open_notes())
+  faults = open.map(id => OpenFault {
+    id,
+    explains: correction.explained_by(db.links, open, id),
+    notes: newest_first(db, notes.filter(note => note.fault_id == id)),
+    evidence: evidence(student_id, id, notes),
+  })
+
+  faults.sorted_by(fault => -fault.explains.size)
 }
 
-fn evidence(record: Record, student_id: Str, fault_id: FaultId) -> Evidence {
-  Evidence { student_id, fault_id, note_ids: notes_of(record, fault_id).map(note => copy note.id) }
+fn evidence(student_id: Str, fault_id: FaultId, open_notes: [Note]) -> Evidence {
+  note_ids = open_notes.filter(note => note.fault_id == fault_id).map(note => copy note.id)
+  Evidence { student_id, fault_id, note_ids }
 }
 
-fn shown(db: State, note: Note) -> ShownNote {
-  observer = account.name_of(db, note.observer_id)
-  ShownNote { id: note.id, observer, day: note.day, remark: note.remark }
+fn newest_first(db: State, notes: [Note]) -> List<ShownNote> {
+  notes.sorted_by(note => note.day).reversed().map(note => ShownNote {
+    id: note.id,
+    observer: account.name_of(db, note.observer_id),
+    day: note.day,
+    remark: note.remark,
+  })
 }
 
 export mutation resolve(teacher: Staff, edit db: State, edit tx: Tx, seen: Seen<Evidence>) {
   Evidence { student_id, fault_id, .. } = seen.value
-  current = evidence(access.record(db, teacher, student_id), student_id, fault_id)
+  current = evidence(student_id, fault_id, access.record(db, teacher, student_id).open_notes())
   if current.note_ids.is_empty() { fail calls.invalid("That fault is no longer open.") }
   seen.check_unchanged(
     current,

@@ -1,8 +1,9 @@
-import calls { ExportCall }
-import server/scenarios { TestClient, wait }
+import calls { Edit, ExportCall }
+import test_tabs { css }
+import server/scenarios { TestClient, becomes_true, wait }
 import ./links { breath, knees, rushing, shoulders, stance, teacher_with_chart }
 import ./main { play }
-import ./notes { noting }
+import ./notes { Tick, march, noting }
 import ./people { invited }
 import ./faults
 
@@ -103,5 +104,85 @@ test "a fault can't be deleted while it's in anyone's record, even as resolved" 
     teacher.send(resolving(teacher, ann, stance))
     teacher.send(noting(ann, stance, is_seen: false))
     expect teacher.send(deleting) fails e and e.message.contains("in a student's record")
+  })
+}
+
+// ## Through the page
+
+test "the teacher sees the correction, why it was chosen, and who noted what" with test_tabs {
+  play(() => {
+    (teacher, (_, ann), (bo, _)) = (teacher_with_chart(), invited("Ann"), invited("Bo", :senior))
+    for fault in [shoulders, knees, stance] { bo.send(noting(ann, fault)) }
+    for fault in [shoulders, breath] { teacher.send(noting(ann, fault, on: 0)) }
+    tick = Tick { student_id: ann, fault_id: shoulders, day: march(1) }
+    _ = bo.send(Server.notes.set_remark(tick, Edit.of("", "In Cloud Hands")))
+
+    tab = teacher.open_tab("/students/{ann}")
+    expect tab.texts(css(".chosen h2, .why"))
+      == ["Narrow stance", "It explains: Tense shoulders and Locked knees."]
+    expect tab.texts(css(".open-faults :is(h3, .badge, .because, .notes p)")) == [
+      "Narrow stance",
+      "Correction",
+      "Explains 2 others",
+      "Mar 1 · Bo",
+      "Locked knees",
+      "Explains 1 other",
+      "Explained by Narrow stance",
+      "Mar 1 · Bo",
+      "Tense shoulders",
+      "Explained by Narrow stance and Locked knees",
+      "Mar 1 · Bo In Cloud Hands",
+      "Feb 28 · Teacher",
+      "Held breath",
+      "Feb 28 · Teacher",
+    ]
+  })
+}
+
+test "the teacher resolves a fault, undoes that, and removes its note as a mistake" with test_tabs {
+  play(() => {
+    (teacher, (_, ann)) = (teacher_with_chart(), invited("Ann"))
+    teacher.send(noting(ann, rushing))
+    tab = teacher.open_tab("/students/{ann}")
+    tab.click("Resolve Rushing")
+    expect tab.is_visible("No fault is open, so there's no correction.")
+    expect tab.texts(css(".resolved :is(b, small, summary)"))
+      == ["Rushing", "Mar 1, 2027", "1 note"]
+
+    tab.click("Undo resolving Rushing")
+    expect tab.texts(css(".chosen h2")) == ["Rushing"] and tab.count(css(".resolved li")) == 0
+    tab.click("Remove the note by Teacher on Mar 1")
+    tab.click("Remove it")
+    expect tab.count(css(".chosen, .open-faults li, .resolved li")) == 0
+  })
+}
+
+test "a fault that's resolved twice keeps each time's notes apart" with test_tabs {
+  play(() => {
+    (teacher, (_, ann), (bo, _)) = (teacher_with_chart(), invited("Ann"), invited("Bo", :senior))
+    teacher.send(noting(ann, rushing))
+    teacher.send(resolving(teacher, ann, rushing))
+    wait(48h)
+    for observer in [copy teacher, bo] { observer.send(noting(ann, rushing, on: 3)) }
+    teacher.send(resolving(teacher, ann, rushing))
+    expect teacher.open_tab("/students/{ann}").texts(css(".resolved :is(small, summary)"))
+      == ["Mar 3, 2027", "2 notes", "Mar 1, 2027", "1 note"]
+  })
+}
+
+test "a note that overtakes Resolve stops it once" with test_tabs {
+  play(() => {
+    (teacher, (_, ann), (bo, _)) = (teacher_with_chart(), invited("Ann"), invited("Bo", :senior))
+    teacher.send(noting(ann, rushing))
+    tab = teacher.open_tab("/students/{ann}")
+    tab.set_network(:late_request(2s))
+    tab.click("Resolve Rushing")
+    bo.send(noting(ann, rushing))
+    expect becomes_true(10s, () => tab.is_visible("2 notes"))
+    tab.set_network(:ok)
+    wait(5s)
+    expect tab.has_text(css("body"), "The notes of this fault have changed.")
+    tab.click("Resolve Rushing")
+    expect tab.is_visible("Rushing is resolved.")
   })
 }

@@ -1,0 +1,88 @@
+// One student's whole record, as the teacher sees it.
+import icons { Icon }
+import locale
+import messages { translate }
+import ../../share/chart { Chart }
+import ../../src/links
+import ../../src/students { OpenFault, StudentPage }
+import ./figure { Figure }
+import ./layout { BackLink, Shell }
+import ./record_rows { OpenFaultRow, ResolvedRow }
+
+table Say               | text: Literal? {
+  sees(name: Text)      | `{name} is working on`
+  explains(names: Text) | `It explains: {names}.`
+}
+
+Say is translated
+
+view StudentScreen(id: Text) at "/students/{id}" in Shell {
+  live student = await Server.students.page(id)
+  live chart = await Server.links.chart()
+
+  <title>{@student.name}</title>
+  <BackLink href="/students" label={translate("All students")}/>
+  <header>
+    <h1>{@student.name}</h1>
+    <a class="button" href="/notes/{id}">
+      <Icon name={icons.notebook_pen}/>{translate("Note a fault")}
+    </a>
+  </header>
+  if @student.open.first_where(fault => fault.id == @student.correction) is some(chosen) {
+    <CorrectionCard name={@student.name} chosen={chosen} chart={@chart}/>
+  }
+  <div class="columns">
+    <OpenFaults student={@student} chart={@chart}/>
+    <section class="resolved">
+      <h2>{translate("Resolved")}</h2>
+      if @student.resolved.is_empty() { <p class="muted">{translate("Nothing so far.")}</p> }
+      <ul class="list">
+        for resolved in @student.resolved {
+          <ResolvedRow
+            student_id={id}
+            resolved={resolved}
+            name={@chart.name_of(resolved.fault_id)}
+          />
+        }
+      </ul>
+    </section>
+  </div>
+}
+
+view CorrectionCard(name: Str, chosen: OpenFault, chart: Chart) {
+  <article class="card chosen">
+    <Figure area={chart.fault(chosen.id)?.area}/>
+    <div>
+      <p class="eyebrow seal">{say(:sees(name))}</p>
+      <h2>{chart.name_of(chosen.id)}</h2>
+      <p class="why">
+        if chosen.explains.is_empty() {
+          {translate("It explains no others, and none has been open for longer.")}
+        } else {
+          {say(:explains(locale.list(chosen.explains.map(id => chart.name_of(id)))))}
+        }
+      </p>
+    </div>
+  </article>
+}
+
+view OpenFaults(student: StudentPage, chart: Chart) {
+  <section class="wide">
+    <h2>{translate("Open faults")}</h2>
+    if student.open.is_empty() {
+      <p class="empty">{translate("No fault is open, so there's no correction.")}</p>
+    }
+    <ul class="open-faults">
+      for fault in student.open {
+        <OpenFaultRow
+          fault={fault}
+          name={chart.name_of(fault.id)}
+          causes={student.open
+            .filter(it => it.explains.has(fault.id))
+            .map(it => chart.name_of(it.id))}
+          is_correction={fault.id == student.correction}
+        />
+      }
+    </ul>
+  </section>
+}
