@@ -51,6 +51,18 @@ h2 { font-size: 1.3rem; font-weight: 500 }
   .morning > .figure { max-width: 14rem; margin-inline: auto }
 }
 
+/* The circle */
+.circle { display: grid; grid-template-columns: minmax(0, 1fr) 18rem; align-items: start; gap: 2rem }
+.person { display: inline-flex; align-items: center; gap: 0.6rem }
+.first-steps { display: grid; gap: 1rem; padding: 2rem 2rem 2rem 3.5rem; font-size: 1.1rem; list-style: decimal }
+.bars { display: grid; gap: 0.8rem; padding: 0; list-style: none }
+.bars li { display: grid; grid-template-columns: 1fr auto; gap: 0.25rem 1rem; margin: 0 }
+.bars i { grid-column: 1 / -1; height: 0.4rem; border-radius: 1rem; background: var(--primary) }
+
+@media (width < 62rem) {
+  .circle { grid-template-columns: minmax(0, 1fr) }
+}
+
 /* A student's record */
 .badge.seal { background: var(--seal-wash); color: var(--seal) }
 .chosen { display: flex; align-items: center; gap: 1rem 2rem }

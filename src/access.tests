@@ -100,8 +100,8 @@ fn set_up_users(name: Str) -> Customer {
     people: [student],
     staff: [copy teacher, copy senior],
     staff_only: [
-      "/_calls/people/*", "/_calls/common_faults/*", "/_calls/faults/*", "/_calls/links/*",
-      "/_calls/notes/*", "/_calls/students/*",
+      "/_calls/people/*", "/_calls/circle/*", "/_calls/common_faults/*", "/_calls/faults/*",
+      "/_calls/links/*", "/_calls/notes/*", "/_calls/students/*",
     ],
     refused: [
       (signed_out, "/_calls/account/me"),

@@ -3,6 +3,7 @@ import server/backend
 import server/http
 import ./account
 import ./account_mail
+import ./circle
 import ./common_faults
 import ./faults
 import ./links
@@ -22,6 +23,7 @@ pub fn config() -> http.Config {
 // A file's add_routes serves its queries and mutations.
 pub fn add(edit router: backend.Router) {
   account.add_routes(edit router)
+  circle.add_routes(edit router)
   common_faults.add_routes(edit router)
   faults.add_routes(edit router)
   links.add_routes(edit router)

@@ -6,6 +6,7 @@ import site
 import ./layout { Layout }
 import ./account_screen
 import ./checklist_screen
+import ./circle_screen
 import ./fault_screen
 import ./faults_screen
 import ./home_screen

@@ -2,6 +2,7 @@
 import icons { Icon }
 import locale
 import messages { translate }
+import router
 import ../../src/account
 import ../../src/morning { Correction, Morning, Resolved }
 import ./figure { Figure }
@@ -12,7 +13,17 @@ view HomeScreen() at "/" in Shell {
   live me = await Server.account.me()
   live morning = await Server.morning.mine()
 
-  if @me.role is :newcomer { <Waiting/> } else { <OwnMorning morning={@morning}/> }
+  task send_teacher_on {
+    run while @me.role is :teacher
+
+    router.replace("/students")
+  }
+
+  match @me.role {
+    :newcomer => <Waiting/>
+    :student | :senior => <OwnMorning morning={@morning}/>
+    :teacher => <a href="/students">{translate("All students")}</a>
+  }
 }
 
 view Waiting() {

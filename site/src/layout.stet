@@ -33,6 +33,9 @@ pub view Shell(children: view()) in Layout {
         if @me.role is :senior {
           <NavLink section="" icon={icons.sunrise} label={translate("My correction")}/>
         }
+        if @me.role is :teacher {
+          <NavLink section="students" icon={icons.book_open} label={translate("Students")}/>
+        }
         if @me.role is :senior | :teacher {
           <NavLink section="notes" icon={icons.notebook_pen} label={translate("Notes")}/>
         }

@@ -10,7 +10,7 @@ import ../../src/students { OpenFault, ResolvedFault, ShownNote }
 table Say                           | text: Literal? {
   resolve(name: Text)               | `Resolve {name}`
   is_resolved(name: Text)           | `{name} is resolved.`
-  undo(name: Text)                | `Undo resolving {name}`
+  undo(name: Text)                  | `Undo resolving {name}`
   explains(count: Int)              | `{count, plural, one {Explains # other} other {Explains # others}}`
   explained_by(names: Text)         | `Explained by {names}`
   notes(count: Int)                 | `{count, plural, one {# note} other {# notes}}`

@@ -1,0 +1,55 @@
+import test_tabs { css }
+import server/scenarios { becomes_true }
+import ./account { joined, signed_in }
+import ./links { breath, knees, rushing, shoulders, stance, teacher_with_chart }
+import ./main { play }
+import ./notes { noting }
+import ./people { invited }
+import ./students { resolving }
+
+with scenarios, test_tabs
+
+test "the teacher sees each student's correction, and the totals for those who haven't left" {
+  play(() => {
+    teacher = teacher_with_chart()
+    [ann, bo, cy, _, gone] = ["Ann", "Bo", "Cy", "Di", "Ed"].map(name => invited(name).1) else never
+    for fault in [stance, shoulders, breath] { teacher.send(noting(ann, fault)) }
+    teacher.send(noting(ann, stance, on: 0))
+    for fault in [rushing, breath] { teacher.send(noting(bo, fault, on: 0)) }
+    for fault in [knees, rushing] { teacher.send(noting(cy, fault)) }
+    teacher.send(resolving(teacher, cy, knees))
+    teacher.send(noting(gone, stance))
+    teacher.send(Server.people.set_disabled(gone, true))
+
+    tab = teacher.open_tab("/")
+    expect tab.address() == "/students"
+    expect tab.texts(css(".stats dd")) == ["4", "2", "6", "1"]
+    expect tab.texts(css("tbody .name")) == ["Ann", "Bo", "Cy", "Di"]
+    expect tab.texts(css("tbody td:not(:has(a))")).chunks(4).map(cells => cells.join(", ")) == [
+      "Narrow stance, 3, 0, today",
+      "Rushing, 2, 0, yesterday",
+      "Rushing, 1, 1, today",
+      "—, 0, 0, —",
+    ]
+    expect tab.texts(css(".bars span, .bars b")) == ["Rushing", "2", "Narrow stance", "1"]
+    expect tab.attribute(css(".bars li:last-child i"), "style")?.contains("50%") == true
+    tab.click("Cy")
+    expect tab.address() == "/students/{cy}"
+  })
+}
+
+test "a new circle shows the first steps, and then who is waiting" {
+  play(() => {
+    tab = signed_in("teacher").open_tab("/students")
+    expect tab.count(css(".first-steps li")) == 3 and tab.count(css(".alert")) == 0
+    _ = joined("ann")
+    expect becomes_true(5s, () => tab.is_visible("1 person is waiting to be let in."))
+  })
+}
+
+test "a senior member who opens the teacher's screen is told that they can't" {
+  play(() => {
+    (_, tab) = (invited("Ann"), invited("Bo", :senior).0.open_tab("/students"))
+    expect tab.texts(css("h1")) == ["You don't have permission to do that."]
+  })
+}
