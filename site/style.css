@@ -14,7 +14,9 @@
 }
 
 h1 { font-size: 2rem; font-weight: 500 }
-h2 { font-size: 1.3rem; font-weight: 500 }
+h2 { font: 500 1.4rem/1.3 var(--font-heading) }
+main section { border-top: 1px solid var(--border) }
+:is(.morning, .chosen, .open-faults, .resolved) :is(h1, h2, p, details) { margin-block: 0 }
 
 .eyebrow {
   font: 600 0.78rem/1.4 var(--font-sans);
@@ -25,6 +27,7 @@ h2 { font-size: 1.3rem; font-weight: 500 }
 
 .guidance { white-space: pre-line; overflow-wrap: anywhere }
 .back { display: inline-flex; align-items: center; gap: 0.4rem; justify-self: start; text-decoration: none }
+.alert { max-width: none }
 .areas { display: grid; gap: 2rem 3rem; grid-template-columns: repeat(auto-fill, minmax(min(18rem, 100%), 1fr)) }
 
 /* A student's morning */
@@ -52,7 +55,8 @@ h2 { font-size: 1.3rem; font-weight: 500 }
 }
 
 /* The circle */
-.circle { display: grid; grid-template-columns: minmax(0, 1fr) 18rem; align-items: start; gap: 2rem }
+.circle { display: grid; margin-top: 2rem; grid-template-columns: minmax(0, 1fr) 18rem; align-items: start; gap: 2rem }
+.circle td { padding-block: 0.5rem }
 .person { display: inline-flex; align-items: center; gap: 0.6rem }
 .first-steps { display: grid; gap: 1rem; padding: 2rem 2rem 2rem 3.5rem; font-size: 1.1rem; list-style: decimal }
 .bars { display: grid; gap: 0.8rem; padding: 0; list-style: none }
@@ -65,7 +69,7 @@ h2 { font-size: 1.3rem; font-weight: 500 }
 
 /* A student's record */
 .badge.seal { background: var(--seal-wash); color: var(--seal) }
-.chosen { display: flex; align-items: center; gap: 1rem 2rem }
+.chosen { display: flex; padding-block: 1rem; align-items: center; gap: 1rem 2rem }
 .chosen > .figure { flex: none; width: clamp(5rem, 20vw, 9rem) }
 .chosen > div { display: grid; flex: 1; gap: 0.4rem; min-width: 0 }
 .chosen h2 { font-size: 1.8rem }
@@ -76,9 +80,9 @@ h2 { font-size: 1.3rem; font-weight: 500 }
 .resolved .list > li { align-items: start }
 .resolved b { font-weight: 500 }
 .notes, .because { font-size: 0.9rem }
-.notes { padding: 0; border: 0 }
-.notes > summary { padding: 0; font-weight: 400; color: var(--muted-foreground) }
-.notes ul { margin: 0.25rem 0 0; padding: 0; list-style: none }
+.notes { margin: 0; padding: 0; list-style: none }
+.more-notes { padding: 0; border: 0 }
+.more-notes > summary { justify-content: start; gap: 0.5rem; padding: 0; font-size: 0.9rem; font-weight: 400; color: var(--muted-foreground) }
 .notes li { display: flex; align-items: center; justify-content: space-between; gap: 0.5rem; margin: 0; overflow-wrap: anywhere }
 .notes q { font-style: italic }
 
@@ -92,12 +96,14 @@ h2 { font-size: 1.3rem; font-weight: 500 }
 .roster small, .fault-box small { display: block; font-weight: 400; color: var(--muted-foreground) }
 
 .checklist { columns: 21rem; column-gap: 2rem }
-.checklist section { display: grid; gap: 0.5rem; padding-bottom: 1.5rem; break-inside: avoid }
+.checklist section { display: grid; gap: 0.5rem; padding-block: 0 1.5rem; border: 0; break-inside: avoid }
+.checklist section > * { margin: 0 }
 .fault-box { border: 1px solid var(--border); border-radius: var(--radius); background: var(--card) }
 .fault-box.is-seen { border-color: var(--primary); background: var(--pine-wash) }
 .fault-box label { display: flex; align-items: start; gap: 0.8rem; padding: 0.75rem 1rem; cursor: pointer }
 .fault-box [type=checkbox] { flex: none; width: 1.4rem; height: 1.4rem; margin-top: 0.1rem }
 .fault-box > :is(button, form) { margin: 0 1rem 0.75rem 3.2rem; font-size: 0.9rem; text-align: start; white-space: normal }
+.fault-box > button { display: flex; align-items: center; gap: 0.4rem }
 .next-bar { display: flex; flex-wrap: wrap; align-items: center; justify-content: space-between; gap: 1rem }
 
 /* Signing in */

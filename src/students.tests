@@ -178,7 +178,7 @@ test "a note that overtakes Resolve stops it once" with test_tabs {
     tab.set_network(:late_request(2s))
     tab.click("Resolve Rushing")
     bo.send(noting(ann, rushing))
-    expect becomes_true(10s, () => tab.is_visible("2 notes"))
+    expect becomes_true(10s, () => tab.count(css(".notes li")) == 2)
     tab.set_network(:ok)
     wait(5s)
     expect tab.has_text(css("body"), "The notes of this fault have changed.")

@@ -46,11 +46,11 @@ pub view OpenFaultRow(fault: OpenFault, name: Str, causes: List<Text>, is_correc
     if not causes.is_empty() {
       <p class="muted because">{say(:explained_by(locale.list(causes)))}</p>
     }
-    <NoteList
-      student_id={fault.evidence.student_id}
-      notes={fault.notes}
-      starts_open={fault.notes.size <= 4}
-    />
+    if fault.notes.size <= 3 {
+      <NoteList student_id={fault.evidence.student_id} notes={fault.notes}/>
+    } else {
+      <FoldedNotes student_id={fault.evidence.student_id} notes={fault.notes}/>
+    }
   </li>
 }
 
@@ -59,7 +59,9 @@ pub view ResolvedRow(student_id: Str, resolved: ResolvedFault, name: Str) {
     <div>
       <b>{name}</b>
       <small>{locale.date(resolved.day)}</small>
-      <NoteList student_id={student_id} notes={resolved.notes} starts_open={false}/>
+      if not resolved.notes.is_empty() {
+        <FoldedNotes student_id={student_id} notes={resolved.notes}/>
+      }
     </div>
     <button
       class="ghost small"
@@ -71,15 +73,17 @@ pub view ResolvedRow(student_id: Str, resolved: ResolvedFault, name: Str) {
   </li>
 }
 
-view NoteList(student_id: Str, notes: List<ShownNote>, starts_open: Bool) {
-  if not notes.is_empty() {
-    <details class="notes" open={starts_open}>
-      <summary>{say(:notes(notes.size))}</summary>
-      <ul>
-        for note in notes { <NoteRow student_id={student_id} note={note}/> }
-      </ul>
-    </details>
-  }
+view FoldedNotes(student_id: Str, notes: List<ShownNote>) {
+  <details class="more-notes">
+    <summary>{say(:notes(notes.size))}</summary>
+    <NoteList student_id={student_id} notes={notes}/>
+  </details>
+}
+
+view NoteList(student_id: Str, notes: List<ShownNote>) {
+  <ul class="notes">
+    for note in notes { <NoteRow student_id={student_id} note={note}/> }
+  </ul>
 }
 
 view NoteRow(student_id: Str, note: ShownNote) {

@@ -1,0 +1,64 @@
+// A circle after a few days of practice, which is also good for taking screenshots.
+import calls { Edit }
+import server/scenarios { TestClient, wait }
+import ./account { joined, signed_in }
+import ./circle
+import ./common_faults
+import ./main { play }
+import ./notes { Tick, march, noting }
+import ./people { invited }
+import ./students { resolving }
+
+pub data SampleCircle {
+  teacher: TestClient,
+  senior: TestClient,
+  student: TestClient,
+  student_id: Text,
+}
+
+// The numbers are the ids of the common faults.
+const seen_in_others: List<(Text, List<Int>)> = [
+  ("Chia-hao", [12, 13, 5]),
+  ("Shu-fen", [8, 9]),
+  ("Yi-ting", [12, 2, 11]),
+  ("Kuan-yu", [3, 4, 10, 12]),
+  ("Pei-shan", []),
+]
+
+pub fn sample_circle() -> SampleCircle {
+  teacher = signed_in("teacher")
+  teacher.send(Server.common_faults.load(:english))
+  ((senior, senior_id), (student, student_id)) =
+    (invited("Wen-hsiung", :senior), invited("Mei-ling"))
+  for fault in [11, 12, 8] { senior.send(noting(student_id, fault)) }
+  teacher.send(resolving(teacher, student_id, 11))
+  teacher.send(noting(senior_id, 7))
+  wait(48h)
+
+  teacher.send(resolving(teacher, student_id, 12))
+  for fault in [1, 4, 8, 9, 5] { senior.send(noting(student_id, fault, on: 3)) }
+  tick = Tick { student_id, fault_id: 8, day: march(3) }
+  _ = senior.send(Server.notes.set_remark(tick, Edit.of("", "Mostly in Cloud Hands")))
+  for (name, seen) in seen_in_others {
+    (_, id) = invited(name)
+    for fault in seen { senior.send(noting(id, fault, on: 2 + seen.size % 2)) }
+  }
+
+  _ = joined("hsin-yi")
+  SampleCircle { teacher, senior, student, student_id }
+}
+
+test "after a few days, everyone has the correction that was worked out by hand" with scenarios {
+  play(() => {
+    students = sample_circle().teacher.send(Server.circle.overview()).students
+    expect students.map(it => "{it.name}: {it.correction else "none"}").sorted() == [
+      "Chia-hao: Rushing",
+      "Kuan-yu: Tight hips",
+      "Mei-ling: Narrow stance",
+      "Pei-shan: none",
+      "Shu-fen: Tense shoulders",
+      "Wen-hsiung: Stiff waist",
+      "Yi-ting: Rushing",
+    ]
+  })
+}
