@@ -28,7 +28,8 @@ main section { border-top: 1px solid var(--border) }
 .guidance { white-space: pre-line; overflow-wrap: anywhere }
 .back { display: inline-flex; align-items: center; gap: 0.4rem; justify-self: start; text-decoration: none }
 .alert { max-width: none }
-.areas { display: grid; gap: 2rem 3rem; grid-template-columns: repeat(auto-fill, minmax(min(18rem, 100%), 1fr)) }
+.areas section { border: 0 }
+.areas { display: grid; margin-top: 2rem; gap: 2rem 3rem; grid-template-columns: repeat(auto-fill, minmax(min(18rem, 100%), 1fr)) }
 
 /* A student's morning */
 .seal { color: var(--seal) }
@@ -54,6 +55,24 @@ main section { border-top: 1px solid var(--border) }
   .morning > .figure { max-width: 14rem; margin-inline: auto }
 }
 
+/* The map of faults */
+.fault-map { border: 1px solid var(--border); border-radius: calc(var(--radius) * 1.6); background: var(--card) }
+.fault-map svg:has(foreignObject) { display: block; width: 100%; margin-inline: auto }
+.fault-map foreignObject a { display: grid; place-items: center; height: 100%; padding-inline: 8px; border: 1px solid var(--primary); border-radius: 24px; outline-offset: -3px; background: var(--pine-wash); color: var(--foreground); font-size: 15px; line-height: 1.2; text-align: center; text-decoration: none }
+.fault-map foreignObject span { display: -webkit-box; overflow: hidden; -webkit-box-orient: vertical; -webkit-line-clamp: 2; overflow-wrap: anywhere }
+.fault-map foreignObject a:hover { text-decoration: underline }
+.fault-map foreignObject .is-chosen { border: 2px solid var(--seal); background: var(--seal-wash); font-weight: 600 }
+.fault-map foreignObject .is-faint { border: 1px dashed var(--muted-foreground); background: none; color: var(--muted-foreground) }
+figcaption { margin-top: 0.5rem; font-size: 0.9rem; color: var(--muted-foreground) }
+.arrow { color: var(--muted-foreground); fill: none; stroke: currentColor; stroke-width: 1.5 }
+.arrow.marked { color: var(--seal) }
+.arrow .tip { fill: currentColor; stroke: none }
+
+/* This leaves room for the zoom buttons, which a phone needs. */
+@media (width < 72rem) {
+  .fault-map svg:has(foreignObject) { box-sizing: content-box; padding-block: 1rem 3rem }
+}
+
 /* The circle */
 .circle { display: grid; margin-top: 2rem; grid-template-columns: minmax(0, 1fr) 18rem; align-items: start; gap: 2rem }
 .circle td { padding-block: 0.5rem }
@@ -70,7 +89,7 @@ main section { border-top: 1px solid var(--border) }
 /* A student's record */
 .badge.seal { background: var(--seal-wash); color: var(--seal) }
 .chosen { display: flex; padding-block: 1rem; align-items: center; gap: 1rem 2rem }
-.chosen > .figure { flex: none; width: clamp(5rem, 20vw, 9rem) }
+.chosen > .figure { flex: none; margin: 0; width: clamp(5rem, 20vw, 9rem) }
 .chosen > div { display: grid; flex: 1; gap: 0.4rem; min-width: 0 }
 .chosen h2 { font-size: 1.8rem }
 .open-faults { display: grid; gap: 0.75rem; padding: 0; list-style: none }

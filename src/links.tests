@@ -1,6 +1,6 @@
 import calls { Seen }
 import tasks
-import test_tabs { css }
+import test_tabs { BrowserTab, css }
 import server/scenarios { TestClient, kill, start }
 import ./account { signed_in }
 import ./faults { add_fault }
@@ -32,6 +32,32 @@ pub fn teacher_with_chart() -> TestClient {
 
 fn saved_links(teacher: TestClient) -> List<(Int, Int)> {
   teacher.send(Server.links.chart()).links.map(link => (link.cause, link.effect))
+}
+
+// What a screen reader is told of the map's arrows, or of those that match `kind`.
+pub fn arrows(tab: BrowserTab, kind: Str = ".arrow") -> List<Text> {
+  positions = List.filled_by(tab.count(css(".arrow")), i => css("{kind}:nth-of-type({i + 1})"))
+  positions.filter(it => tab.count(it) == 1).map(it => tab.name_of(it))
+}
+
+test "the map has every link, and a fault's own has just its causes and effects" with test_tabs {
+  play(() => {
+    teacher = teacher_with_chart()
+    _ = add_fault(teacher, "Frowning")
+    teacher.send(Server.links.add(stance, breath))
+    tab = teacher.open_tab("/faults")
+    expect tab.count(css(".fault-map a")) == 5
+    expect arrows(tab) == [
+      "Narrow stance → Locked knees",
+      "Locked knees → Tense shoulders",
+      "Rushing → Held breath",
+      "Narrow stance → Held breath",
+    ]
+
+    tab.click(css(".fault-map a", text: "Locked knees"))
+    expect tab.texts(css(".fault-map a")) == ["Narrow stance", "Locked knees", "Tense shoulders"]
+    expect arrows(tab, ".arrow.marked") == ["Locked knees → Tense shoulders"]
+  })
 }
 
 test "the teacher adds a cause and an effect, and removes a link" with test_tabs {

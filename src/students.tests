@@ -1,7 +1,7 @@
 import calls { Edit, ExportCall }
 import test_tabs { css }
 import server/scenarios { TestClient, becomes_true, wait }
-import ./links { breath, knees, rushing, shoulders, stance, teacher_with_chart }
+import ./links { arrows, breath, knees, rushing, shoulders, stance, teacher_with_chart }
 import ./main { play }
 import ./notes { Tick, march, noting }
 import ./people { invited }
@@ -136,6 +136,19 @@ test "the teacher sees the correction, why it was chosen, and who noted what" wi
       "Held breath",
       "Feb 28 · Teacher",
     ]
+  })
+}
+
+test "a student's map has their open faults, and faintly those that link them" with test_tabs {
+  play(() => {
+    (teacher, (_, ann)) = (teacher_with_chart(), invited("Ann"))
+    for fault in [shoulders, rushing, stance] { teacher.send(noting(ann, fault)) }
+    tab = teacher.open_tab("/students/{ann}")
+    expect tab.texts(css(".fault-map a")).sorted()
+      == ["Locked knees", "Narrow stance", "Rushing", "Tense shoulders"]
+    expect tab.texts(css(".is-chosen")) == ["Narrow stance"]
+    expect tab.texts(css(".is-faint")) == ["Locked knees"]
+    expect arrows(tab) == ["Narrow stance → Locked knees", "Locked knees → Tense shoulders"]
   })
 }
 

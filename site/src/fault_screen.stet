@@ -8,6 +8,7 @@ import ../../share/fault { FaultId, ListedFault }
 import ../../src/faults
 import ../../src/links
 import ./fault_forms { EditFaultDialog }
+import ./fault_map { FaultMap }
 import ./layout { BackLink, Shell }
 import ./link_list { LinkList }
 import ./words { area_name }
@@ -16,6 +17,7 @@ view FaultScreen(id: FaultId) at "/faults/{id}" in Shell {
   live listed = await Server.faults.one(id)
   live chart = await Server.links.chart()
   live fault = @listed.fault
+  live family = @chart.family_of(id)
   var is_editing = false
 
   <title>{@fault.name}</title>
@@ -36,6 +38,7 @@ view FaultScreen(id: FaultId) at "/faults/{id}" in Shell {
     <LinkList chart={@chart} id={id} side={:causes}/>
     <LinkList chart={@chart} id={id} side={:effects}/>
   </div>
+  if not @family.is_empty() { <FaultMap chart={@chart} ids={@family} chosen={id}/> }
 }
 
 view GuidanceText(title: Str, text: Str) {

@@ -4,13 +4,14 @@ import locale
 import messages { translate }
 import ../../share/fault { BodyArea, ListedFault }
 import ../../src/common_faults { Language }
-import ../../src/faults
+import ../../src/links
 import ./fault_forms { NewFaultDialog }
+import ./fault_map { FaultMap }
 import ./layout { Shell }
 import ./words { area_name }
 
 view FaultsScreen() at "/faults" in Shell {
-  live listed = await Server.faults.list()
+  live chart = await Server.links.chart()
   var is_adding = false
 
   <title>{translate("Faults")}</title>
@@ -25,12 +26,13 @@ view FaultsScreen() at "/faults" in Shell {
     </button>
   </header>
   if @is_adding { <NewFaultDialog on.close={@is_adding = false}/> }
-  if @listed.is_empty() {
+  if @chart.faults.is_empty() {
     <NoFaults/>
   } else {
+    if not @chart.links.is_empty() { <FaultMap chart={@chart} ids={@chart.linked()}/> }
     <div class="areas">
       for area in BodyArea.all {
-        <AreaList area={area} listed={@listed.filter(it => it.fault.area == area)}/>
+        <AreaList area={area} listed={@chart.faults.filter(it => it.fault.area == area)}/>
       }
     </div>
   }

@@ -5,6 +5,7 @@ import messages { translate }
 import ../../share/chart { Chart }
 import ../../src/links
 import ../../src/students { OpenFault, StudentPage }
+import ./fault_map { FaultMap }
 import ./figure { Figure }
 import ./layout { BackLink, Shell }
 import ./record_rows { OpenFaultRow, ResolvedRow }
@@ -30,6 +31,7 @@ view StudentScreen(id: Text) at "/students/{id}" in Shell {
   </header>
   if @student.open.first_where(fault => fault.id == @student.correction) is some(chosen) {
     <CorrectionCard name={@student.name} chosen={chosen} chart={@chart}/>
+    if not chosen.explains.is_empty() { <StudentMap student={@student} chart={@chart}/> }
   }
   <div class="columns">
     <OpenFaults student={@student} chart={@chart}/>
@@ -64,6 +66,20 @@ view CorrectionCard(name: Str, chosen: OpenFault, chart: Chart) {
       </p>
     </div>
   </article>
+}
+
+view StudentMap(student: StudentPage, chart: Chart) {
+  live open = student.open.map(fault => fault.id)
+  live between = chart.between(@open)
+
+  <figure>
+    <FaultMap chart={chart} ids={@open + @between} chosen={student.correction} faint={@between}/>
+    if not @between.is_empty() {
+      <figcaption>
+        {translate("A dashed fault isn't open in this student, but links two that are.")}
+      </figcaption>
+    }
+  </figure>
 }
 
 view OpenFaults(student: StudentPage, chart: Chart) {
