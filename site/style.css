@@ -75,7 +75,8 @@ figcaption { margin-top: 0.5rem; font-size: 0.9rem; color: var(--muted-foregroun
 
 /* The circle */
 .circle { display: grid; margin-top: 2rem; grid-template-columns: minmax(0, 1fr) 18rem; align-items: start; gap: 2rem }
-.circle td { padding-block: 0.5rem }
+:is(.circle, .people) td { padding-block: 0.5rem }
+.waiting { margin-bottom: 2rem }
 .person { display: inline-flex; align-items: center; gap: 0.6rem }
 .first-steps { display: grid; gap: 1rem; padding: 2rem 2rem 2rem 3.5rem; font-size: 1.1rem; list-style: decimal }
 .bars { display: grid; gap: 0.8rem; padding: 0; list-style: none }

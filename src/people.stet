@@ -3,13 +3,13 @@
 //
 // Nothing here sets a password or an address, since whoever can do that can sign in as anyone, and
 // read what's private to them. People choose their own passwords, by a link that's mailed to them.
+import calls
+import fields
 import server/backend { After, Staff, Tx }
 import server/members
 import server/password_reset
-import ./account
 import ./account { UserName }
 import ./account_mail
-import ./roles
 import ./roles { Role }
 import ./state { database, State }
 
@@ -35,6 +35,8 @@ pub data Person {
   may_change: Bool,
 }
 
+pub Person is fields.Fields
+
 export query list(teacher: Staff) -> List<Person> {
   database.members().list().items.map(member => Person {
     id: member.id,
@@ -51,6 +53,7 @@ export query list(teacher: Staff) -> List<Person> {
 // Checking the mail settings needs a port, which a transaction can't use. So this returns `After`,
 // and Invitation's `save` is the transaction.
 export mutation invite(_: Staff, name: UserName, email: Text, role: Role) -> After<Invitation, ()> {
+  check_can_give(role)
   account_mail.check_can_send()
   After(Invitation { name, email, role })
 }
@@ -65,14 +68,25 @@ Invitation is backend.Change {
   }
 }
 
-// Removes someone who hasn't accepted, which ends their link and frees their address.
+// Removes someone who hasn't accepted, which ends their link and frees their address. Their
+// record goes with them.
 export mutation withdraw(teacher: Staff, edit db: State, edit tx: Tx, id: Text) {
   members.withdraw_invitation(edit tx, id, members.as_staff(teacher), database)
   db.names.remove(id)
+  for key in db.notes.all().under(id).keys() { db.notes.remove(key) }
+  for key in db.resolutions.all().under(id).keys() { db.resolutions.remove(key) }
 }
 
 export mutation set_role(teacher: Staff, edit _db: State, edit tx: Tx, id: Text, role: Role) {
+  check_can_give(role)
   members.set_role(edit tx, id, role.rank(), members.as_staff(teacher), database)
+}
+
+// A newcomer sees nothing because nobody can have noted them, so nobody goes back to being one.
+fn check_can_give(role: Role) {
+  if role is :newcomer {
+    fail calls.invalid("To keep someone out, disable their account.")
+  }
 }
 
 // For someone who has left. They're signed out and can't sign in, and their rows stay.

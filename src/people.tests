@@ -1,10 +1,14 @@
-import test_tabs { open_tab }
+import calls { Seen }
+import test_tabs { css }
 import server/scenarios { TestClient, anonymous, checkpoint }
-import ./account { mailed_code, signed_in }
+import ./account { joined, mailed_code, signed_in }
+import ./links { stance, teacher_with_chart }
 import ./main { play }
+import ./notes { noting }
 import ./people
 import ./reset
 import ./roles { Role }
+import ./students { resolving }
 import ./faults
 
 // Returns someone whom the teacher has invited, and their account's id.
@@ -24,8 +28,9 @@ pub fn id_of(teacher: TestClient, name: Str) -> Text {
 test "the teacher invites a senior member, makes them a student, and disables them"
     with scenarios, test_tabs {
   play(() => {
-    (tab, since) = (signed_in("teacher").open_tab("/account"), checkpoint())
+    (tab, since) = (signed_in("teacher").open_tab("/students"), checkpoint())
     tab.click("People")
+    tab.click("Invite someone")
     tab.type("Their name", "ann")
     tab.type("Their email", "ann@example.com")
     tab.type("Their role", "senior")
@@ -34,9 +39,12 @@ test "the teacher invites a senior member, makes them a student, and disables th
 
     ann = signed_in("ann")
     expect ann.send(Server.faults.list()).is_empty()
-    tab.click("Make ann@example.com student")
+    tab.click("Change ann")
+    tab.click("Student")
     expect ann.send(Server.faults.list()) fails e and e.kind is :forbidden
-    tab.click("Disable ann@example.com")
+    tab.click("Change ann")
+    tab.click("Disable the account")
+    expect tab.texts(css("tbody .row > span")) == ["Teacher", "Student", "Disabled"]
     expect ann.send(Server.account.me()) fails e and e.kind is :signed_out
   })
 }
@@ -59,5 +67,38 @@ test "a teacher can disable another, even the first, but not themselves" with sc
     ann.send(Server.people.set_disabled(id_of(ann, "teacher"), true))
     expect first.send(Server.people.list()) fails e and e.kind is :signed_out
     expect ann.send(Server.people.set_disabled(ann_id, true)) fails e and e.kind is :forbidden
+  })
+}
+
+test "the teacher lets one newcomer in and turns another away" with scenarios, test_tabs {
+  play(() => {
+    (ann, mal, teacher) = (joined("ann"), joined("mal"), signed_in("teacher"))
+    tab = teacher.open_tab("/people")
+    tab.click("Let ann in")
+    tab.click("Turn mal away")
+    expect not tab.is_visible("Waiting to be let in")
+    expect ann.send(Server.account.me()).role is :student
+    expect mal.send(Server.account.me()) fails e and e.kind is :signed_out
+    expect teacher.send(Server.people.set_role(id_of(teacher, "ann"), :newcomer)) fails e
+      and e.message == "To keep someone out, disable their account."
+  })
+}
+
+test "someone who is invited can be noted, and their record goes if that's withdrawn"
+    with scenarios, test_tabs {
+  play(() => {
+    teacher = teacher_with_chart()
+    teacher.send(Server.people.invite("Ann", "ann@example.com", :student))
+    ann = id_of(teacher, "ann")
+    teacher.send(noting(ann, stance))
+    teacher.send(resolving(teacher, ann, stance))
+    tab = teacher.open_tab("/people")
+    tab.click("Change Ann")
+    tab.click("Withdraw the invitation")
+    tab.click("Withdraw it")
+    expect teacher.send(Server.students.page(ann)) fails e and e.kind is :not_found
+
+    // The rules would refuse this if a row of Ann's were left.
+    teacher.send(Server.faults.delete(Seen.of(teacher.send(Server.faults.one(stance)))))
   })
 }

@@ -1,72 +1,98 @@
 // The teacher's list of accounts. For anyone else the query is refused, and they get the error
 // page.
+import avatar { Avatar }
+import icons { Icon }
+import messages { translate }
+import extra/data_table
 import ../../src/people { Person }
-import ../../src/roles { Role }
-import ./layout { Field, Shell }
+import ./layout { Shell }
+import ./people_controls { InviteDialog, PersonMenu }
+import ./words { role_name }
+
+table Say               | text: Literal? {
+  let_in(name: Text)    | `Let {name} in`
+  turn_away(name: Text) | `Turn {name} away`
+}
+
+Say is translated
 
 view PeopleScreen() at "/people" in Shell {
   live everyone = await Server.people.list()
+  live waiting = @everyone.filter(person => is_waiting(person))
+  var is_inviting = false
 
-  <title>"People"</title>
-  <h1>"People"</h1>
-  <ul class="list">
-    for person in @everyone { <PersonRow person={person}/> }
-  </ul>
-  <h2>"Invite someone"</h2>
-  <form
-    class="card"
-    on.submit={
-      await Server.people.invite(form)
-      form.reset()
-    }
-  >
-    <Field label="Their name" name="name" required autocomplete="off"/>
-    <Field label="Their email" name="email" type="email" required autocomplete="off"/>
-    <label>
-      "Their role"
-      <select name="role">
-        for role in Role.all.filter(it => it is not :newcomer) key role {
-          <option value={role}>{role.name}</option>
-        }
-      </select>
-    </label>
-    <button class="primary">"Invite"</button>
-  </form>
+  <title>{translate("People")}</title>
+  <header>
+    <hgroup>
+      <h1>{translate("People")}</h1>
+      <p>{translate("Senior members take notes, and are students too.")}</p>
+    </hgroup>
+    <button class="primary" on.click={@is_inviting = true}>
+      <Icon name={icons.user_plus}/>{translate("Invite someone")}
+    </button>
+  </header>
+  if @is_inviting { <InviteDialog on.close={@is_inviting = false}/> }
+  if not @waiting.is_empty() {
+    <div class="card waiting">
+      <h2>{translate("Waiting to be let in")}</h2>
+      <ul class="list">
+        for person in @waiting { <NewcomerRow person={person}/> }
+      </ul>
+    </div>
+  }
+  <PeopleTable people={@everyone.filter(person => not is_waiting(person))}/>
 }
 
-view PersonRow(person: Person) {
-  <li tabindex="-1">
-    <div>
-      "{person.name} ({person.email})"
-      <small>
-        {person.role.name}
-        if person.is_invited { ", invited" }
-      </small>
-    </div>
-    if person.may_change {
-      for role in Role.all.filter(it => it is not :newcomer and it != person.role) key role {
-        <button
-          aria-label="Make {person.email} {role.name}"
-          on.click={await Server.people.set_role(person.id, role)}
-        >
-          "Make {role.name}"
-        </button>
-      }
-      verb = if person.is_disabled { "Enable" } else { "Disable" }
-      <button
-        aria-label="{verb} {person.email}"
-        on.click={await Server.people.set_disabled(person.id, not person.is_disabled)}
-      >
-        {verb}
-      </button>
-      if person.is_invited {
-        <button
-          aria-label="Delete {person.email}"
-          on.click={await Server.people.withdraw(person.id)}
-        >
-          "Delete"
-        </button>
+fn is_waiting(person: Person) -> Bool { person.role is :newcomer and not person.is_disabled }
+
+view NewcomerRow(person: Person) {
+  <li>
+    <div>{person.name}<small>{person.email}</small></div>
+    <button
+      class="ghost"
+      aria-label={say(:turn_away(person.name))}
+      on.click={await Server.people.set_disabled(person.id, true)}
+    >
+      {translate("Turn away")}
+    </button>
+    <button
+      aria-label={say(:let_in(person.name))}
+      on.click={await Server.people.set_role(person.id, :student)}
+    >
+      {translate("Let in")}
+    </button>
+  </li>
+}
+
+view PeopleTable(people: List<Person>) {
+  live columns = [
+    data_table.column("name", translate("Name")),
+    data_table.column("email", translate("Email")),
+    data_table.column("role", translate("Role")),
+    data_table.actions_column(translate("Changes")),
+  ]
+  live table =
+    data_table.table(people, person => copy person.id, @columns, default_sort: "-role,name")
+
+  <data_table.Table table={@table} label={translate("People")} class="people">
+    view cell(person, field) {
+      match field {
+        "name" => <span class="person">
+          <Avatar name={person.name} aria-hidden="true"/>{person.name}
+        </span>
+        "email" => "{person.email}"
+        "role" => <Standing person={person}/>
+        else => if person.may_change { <PersonMenu person={person}/> }
       }
     }
-  </li>
+  </data_table.Table>
+  if @table.page_count > 1 { <data_table.Footer table={@table}/> }
+}
+
+view Standing(person: Person) {
+  <span class="row">
+    <span>{role_name(person.role)}</span>
+    if person.is_invited { <span class="badge">{translate("Invited")}</span> }
+    if person.is_disabled { <span class="badge warning">{translate("Disabled")}</span> }
+  </span>
 }

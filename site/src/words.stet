@@ -1,6 +1,7 @@
 // What the page calls things, in the reader's language.
 import messages { translate }
 import ../../share/fault { BodyArea }
+import ../../src/roles { Role }
 
 pub fn area_name(area: BodyArea) -> Text {
   match area {
@@ -10,5 +11,14 @@ pub fn area_name(area: BodyArea) -> Text {
     :arms => translate("Shoulders and arms")
     :head => translate("Head and gaze")
     :breath => translate("Breath and pace")
+  }
+}
+
+pub fn role_name(role: Role) -> Text {
+  match role {
+    :newcomer => translate("Newcomer")
+    :student => translate("Student")
+    :senior => translate("Senior member")
+    :teacher => translate("Teacher")
   }
 }

@@ -1,0 +1,104 @@
+// How the teacher invites someone, and changes their account.
+import icons { Icon }
+import messages { translate }
+import widgets/dialog { AlertDialog }
+import widgets/menus
+import widgets/toasts
+import ../../src/people { Person }
+import ../../src/roles { Role }
+import ./layout { Field }
+import ./words { role_name }
+
+table Say                  | text: Literal? {
+  change(name: Text)       | `Change {name}`
+  make_teacher(name: Text) | `Make {name} a teacher?`
+  withdraw(name: Text)     | `Withdraw the invitation to {name}?`
+}
+
+Say is translated
+
+const given_roles: List<Role> = [:student, :senior, :teacher]
+
+pub view InviteDialog(on.close) {
+  <AlertDialog aria-label={translate("Invite someone")} on.close={on.close()}>
+    <h2>{translate("Invite someone")}</h2>
+    <form
+      on.submit={
+        await Server.people.invite(form)
+        form.reset()
+        toasts.show(translate("The invitation is on its way."), kind: :success)
+        on.close()
+      }
+    >
+      <Field label={translate("Their name")} name="name" required autocomplete="off" autofocus/>
+      <Field
+        label={translate("Their email")}
+        name="email"
+        type="email"
+        required
+        autocomplete="off"
+      />
+      <label>
+        {translate("Their role")}
+        <select name="role">
+          for role in given_roles key role { <option value={role}>{role_name(role)}</option> }
+        </select>
+      </label>
+      <p class="muted">{teacher_warning()}</p>
+      <footer>
+        <button type="button" on.click={on.close()}>{translate("Cancel")}</button>
+        <button class="primary">{translate("Invite")}</button>
+      </footer>
+    </form>
+  </AlertDialog>
+}
+
+fn teacher_warning() -> Text {
+  translate("A teacher sees everything, and can change anyone's role, including yours.")
+}
+
+pub view PersonMenu(person: Person) {
+  action give(role: Role) {
+    skip if running
+
+    if role is :teacher and person.role is not :teacher {
+      if not await dialog.confirm(say(:make_teacher(person.name)), detail: teacher_warning()) {
+        return
+      }
+    }
+
+    await Server.people.set_role(person.id, role)
+  }
+
+  action withdraw() {
+    skip if running
+
+    is_sure = await dialog.confirm(
+      say(:withdraw(person.name)),
+      detail: translate("Any notes about them will be deleted."),
+      accept: translate("Withdraw it"),
+      is_destructive: true,
+    )
+    if is_sure { await Server.people.withdraw(person.id) }
+  }
+
+  <menus.Menu class="ghost icon" aria-label={say(:change(person.name))}>
+    view label() { <Icon name={icons.ellipsis}/> }
+    for role in given_roles key role {
+      <menus.RadioItem checked={role == person.role} on.click={give(role)}>
+        {role_name(role)}
+      </menus.RadioItem>
+    }
+    <hr/>
+    <menus.MenuItem on.click={Server.people.set_disabled(person.id, not person.is_disabled)}>
+      if person.is_disabled {
+        {translate("Enable the account")}
+      } else {
+        {translate("Disable the account")}
+      }
+    </menus.MenuItem>
+    if person.is_invited {
+      <menus.MenuItem on.click={withdraw()}>{translate("Withdraw the invitation")}</menus.MenuItem>
+    }
+  </menus.Menu>
+}
