@@ -38,6 +38,7 @@ main section { border-top: 1px solid var(--border) }
 .morning { padding-block: 2rem }
 .morning > div { display: grid; gap: 0.75rem }
 .morning h1 { font-size: clamp(2.2rem, 6vw, 3.2rem); line-height: 1.15; overflow-wrap: anywhere }
+.advice { margin: 0.25rem 0 0; padding: 0.75rem 1rem; border: 0; border-radius: var(--radius); background: var(--pine-wash); color: inherit; text-align: start }
 .cue { font: 1.3rem/1.6 var(--font-heading) }
 
 .figure { width: 100%; fill: none; stroke: var(--foreground); stroke-width: 9; stroke-linecap: round; stroke-linejoin: round }
@@ -92,6 +93,7 @@ figcaption { margin-top: 0.5rem; font-size: 0.9rem; color: var(--muted-foregroun
 .chosen { display: flex; padding-block: 1rem; align-items: center; gap: 1rem 2rem }
 .chosen > .figure { flex: none; margin: 0; width: clamp(5rem, 20vw, 9rem) }
 .chosen > div { display: grid; flex: 1; gap: 0.4rem; min-width: 0 }
+.chosen .link { display: flex; align-items: center; justify-self: start; gap: 0.4rem }
 .chosen h2 { font-size: 1.8rem }
 .open-faults { display: grid; gap: 0.75rem; padding: 0; list-style: none }
 .open-faults > li { display: grid; gap: 0.25rem; padding: 0.9rem 1.1rem }

@@ -65,11 +65,13 @@ pub fn record(db: State, _teacher: Staff, student_id: Str) -> Record {
 }
 
 // The part of a record that its student may see. The notes stay in this file.
-pub data Progress { correction: FaultId?, resolutions: List<Resolution> }
+pub data Progress { correction: FaultId?, advice: Text, resolutions: List<Resolution> }
 
 pub fn own_progress(db: State, user: User) -> Progress {
   own = read_record(db, private_rows.read_as(user.id))
-  Progress { correction: own.correction(db.links), resolutions: own.resolutions }
+  correction = own.correction(db.links)
+  advice = if correction is some(id) { own.advice_on(id) } else { "" }
+  Progress { correction, advice, resolutions: own.resolutions }
 }
 
 fn read_record(db: State, reader: Reader) -> Record {
@@ -78,6 +80,11 @@ fn read_record(db: State, reader: Reader) -> Record {
   Record {
     notes: notes.filter_map(stored => copy stored.read(reader)),
     resolutions: resolutions.filter_map(stored => copy stored.read(reader)),
+    advice: if db.advice.get(reader.owner) is some(stored) {
+      stored.read(reader) else Map()
+    } else {
+      Map()
+    },
   }
 }
 

@@ -43,6 +43,7 @@ test "a student can't tell what else was noted about them, or what was resolved 
     teacher.send(noting(ann_id, stance))
     _ = worlds.secretly(owner: teacher, outsiders: [ann, anonymous()], () => {
       for fault in [shoulders, rushing] { teacher.send(noting(ann_id, fault)) }
+      _ = teacher.send(Server.students.advise(ann_id, rushing, Edit.of("", "Slow down.")))
       teacher.send(noting(cy_id, stance))
       teacher.post_call(resolving(teacher, cy_id, stance))
     })
@@ -74,6 +75,7 @@ test "a senior member can't tell what others have noted, or what the teacher has
 fn try_teachers_calls(outsider: TestClient, student_id: Str) {
   guess = Evidence { student_id, fault_id: rushing, note_ids: [] }
   _ = outsider.post_call(Server.students.resolve(Seen.of(guess)))
+  _ = outsider.post_call(Server.students.advise(student_id, rushing, Edit.of("", "Hurry.")))
   _ = outsider.post_call(Server.common_faults.load(:english))
 }
 

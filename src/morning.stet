@@ -7,7 +7,7 @@ import ./days
 import ./state { State }
 
 // It says nothing of what the fault explains or who saw it, which would give away other notes.
-pub data Correction { name: Text, area: BodyArea, cue: Text }
+pub data Correction { name: Text, area: BodyArea, cue: Text, advice: Text }
 
 pub data Resolved { name: Text, day: Date }
 
@@ -20,7 +20,7 @@ export query mine(user: User, db: State, now: Now) -> Morning {
     day: days.today(now),
     correction: progress.correction.map(id => {
       fault = access.fault(db, id)
-      Correction { name: fault.name, area: fault.area, cue: fault.cue }
+      Correction { name: fault.name, area: fault.area, cue: fault.cue, advice: progress.advice }
     }),
     resolved: progress.resolutions.reversed().map(resolution => Resolved {
       name: access.fault(db, resolution.fault_id).name,

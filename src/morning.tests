@@ -72,3 +72,21 @@ test "a newcomer waits until the teacher lets them in" {
     expect becomes_true(20s, () => tab.texts(css("h1")) == ["Nothing to correct"])
   })
 }
+
+test "the teacher's word is shown with the correction that it's about, and with no other" {
+  play(() => {
+    (teacher, (ann, ann_id)) = (teacher_with_chart(), invited("Ann"))
+    teacher.send(noting(ann_id, knees))
+    record = teacher.open_tab("/students/{ann_id}")
+    record.click("Add a personal word")
+    record.type("Your word", "Go gently on the left one.")
+    record.click("Save")
+    expect record.texts(css(".advice")) == ["Go gently on the left one."]
+    tab = ann.open_tab("/")
+    expect tab.texts(css("h1, .advice .guidance")) == ["Locked knees", "Go gently on the left one."]
+
+    teacher.send(noting(ann_id, stance))
+    expect becomes_true(5s, () => tab.texts(css("h1, .advice")) == ["Narrow stance"])
+    expect becomes_true(5s, () => record.texts(css(".chosen h2, .advice")) == ["Narrow stance"])
+  })
+}

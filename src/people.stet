@@ -75,6 +75,7 @@ export mutation withdraw(teacher: Staff, edit db: State, edit tx: Tx, id: Text) 
   db.names.remove(id)
   for key in db.notes.all().under(id).keys() { db.notes.remove(key) }
   for key in db.resolutions.all().under(id).keys() { db.resolutions.remove(key) }
+  db.advice.remove(id)
 }
 
 export mutation set_role(teacher: Staff, edit _db: State, edit tx: Tx, id: Text, role: Role) {

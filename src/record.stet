@@ -4,7 +4,7 @@ import time { Date }
 import ../share/cause_proofs { leads_to }
 import ../share/causes { Links }
 import ../share/correction
-import ../share/fault { FaultId }
+import ../share/fault { FaultId, Guidance }
 
 pub type Remark = Text where it.char_count() <= 200, "Keep the remark to 200 characters."
 
@@ -15,7 +15,14 @@ pub data Note { id: Text, fault_id: FaultId, observer_id: Text, day: Date, remar
 // they were saved.
 pub data Resolution { id: Text, fault_id: FaultId, day: Date }
 
-pub data Record { notes: List<Note> = [], resolutions: List<Resolution> = [] }
+// The teacher's own word to this student about each fault.
+pub type Advice = Map<FaultId, Guidance>
+
+pub data Record {
+  notes: List<Note> = [],
+  resolutions: List<Resolution> = [],
+  advice: Advice = Map(),
+}
 
 // A fault is observed and unresolved if some note of it is newer than each time that it was
 // resolved, both by when it was saved and by the day of the practice.
@@ -70,3 +77,5 @@ pub fn Record.mentions(self, fault_id: FaultId) -> Bool {
   @notes.any(note => note.fault_id == fault_id)
     or @resolutions.any(resolution => resolution.fault_id == fault_id)
 }
+
+pub fn Record.advice_on(self, fault_id: FaultId) -> Guidance { @advice.get(fault_id) else "" }

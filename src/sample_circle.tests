@@ -39,6 +39,8 @@ pub fn sample_circle() -> SampleCircle {
   for fault in [1, 4, 8, 9, 5] { senior.send(noting(student_id, fault, on: 3)) }
   tick = Tick { student_id, fault_id: 8, day: march(3) }
   _ = senior.send(Server.notes.set_remark(tick, Edit.of("", "Mostly in Cloud Hands")))
+  word = "Your left foot crosses over in Brush Knee. Try it along the paving lines."
+  _ = teacher.send(Server.students.advise(student_id, 1, Edit.of("", word)))
   for (name, seen) in seen_in_others {
     (_, id) = invited(name)
     for fault in seen { senior.send(noting(id, fault, on: 2 + seen.size % 2)) }

@@ -9,7 +9,7 @@ import server/store
 import ../share/causes { Links }
 import ../share/fault { Fault, FaultId }
 import ./days
-import ./record { Note, Resolution }
+import ./record { Advice, Note, Resolution }
 import ./roles { Role }
 
 pub type UserName = Text
@@ -47,6 +47,7 @@ pub type State {
 
   pub notes: store.Table<RecordKey, Private<Note>, store.InMemory, NoteIndexes> = store.Table(),
   pub resolutions: store.Table<RecordKey, Private<Resolution>> = store.Table(),
+  pub advice: store.Table<Text, Private<Advice>> = store.Table(),  // by student
 }
 
 pub State is store.Tables
@@ -70,7 +71,7 @@ pub State is saved_state.Stored {
   // This runs after every change, whichever mutation, job or sign-up made it. If a rule is broken,
   // nothing is saved.
   fn rules(before: State, after: State, edit tx: saved_state.Tx) {
-    State { names, faults, last_fault_id: _, links, notes, resolutions } = after
+    State { names, faults, last_fault_id: _, links, notes, resolutions, advice } = after
     is_teacher = tx.role >= Role.teacher.rank()
 
     only_own_name = names.all_changes(before.names, (member_id, _, _) => member_id == tx.user_id)
@@ -109,6 +110,9 @@ pub State is saved_state.Stored {
 
     teacher_resolves = resolutions.all_changes(before.resolutions, (_, _, _) => is_teacher)
     tx.guard_rule("only the teacher resolves a fault, or undoes that", teacher_resolves)
+
+    teacher_advises = advice.all_changes(before.advice, (_, _, _) => is_teacher)
+    tx.guard_rule("only the teacher writes advice", teacher_advises)
 
     // This reads every record, but only when a fault is deleted.
     records_keep_faults = faults.all_changes(before.faults, (id, _, fault) => {

@@ -105,3 +105,9 @@ test "a fault that's in a record isn't deleted" {
     db.faults.remove(id)
   }) == (id == 2)
 }
+
+test "only the teacher writes advice" {
+  (role, row) =
+    (each(Role.student, Role.senior, Role.teacher), Private("ann", Map<Int, fault.Guidance>()))
+  expect is_allowed("ann", role, db => db.advice.put("ann", row)) == (role is :teacher)
+}

@@ -1,10 +1,10 @@
 // One student's record, as the teacher sees it and changes it.
-import calls { Seen }
+import calls { Edit, Seen }
 import time { Date }
 import server/backend { Staff, Tx }
 import server/private_rows { Private }
 import ../share/correction
-import ../share/fault { FaultId }
+import ../share/fault { FaultId, Guidance }
 import ./access
 import ./account
 import ./days
@@ -22,6 +22,7 @@ pub data OpenFault {
   explains: List<FaultId>,
   notes: List<ShownNote>,
   evidence: Evidence,
+  advice: Guidance,
 }
 
 pub data ResolvedFault { key id: Text, fault_id: FaultId, day: Date, notes: List<ShownNote> }
@@ -35,7 +36,7 @@ pub data StudentPage {
 }
 
 export query page(teacher: Staff, db: State, id: Text) -> StudentPage {
-  name = db.names.get(id) else fail calls.not_found("That person isn't a student in the circle.")
+  name = student_name(db, id)
   record = access.record(db, teacher, id)
   StudentPage {
     name,
@@ -50,6 +51,10 @@ export query page(teacher: Staff, db: State, id: Text) -> StudentPage {
   }
 }
 
+fn student_name(db: State, id: Str) -> Text {
+  db.names.get(id) else fail calls.not_found("That person isn't a student in the circle.")
+}
+
 fn open_faults(db: State, student_id: Str, record: Record) -> List<OpenFault> {
   (open, notes) = (record.open_faults(), record.open_notes())
   faults = open.map(id => OpenFault {
@@ -57,6 +62,7 @@ fn open_faults(db: State, student_id: Str, record: Record) -> List<OpenFault> {
     explains: correction.explained_by(db.links, open, id),
     notes: newest_first(db, notes.filter(note => note.fault_id == id)),
     evidence: evidence(student_id, id, notes),
+    advice: record.advice_on(id),
   })
 
   faults.sorted_by(fault => -fault.explains.size)
@@ -98,4 +104,18 @@ export mutation undo_resolution(_: Staff, edit db: State, student_id: Text, id: 
 // see.
 export mutation remove_note(_: Staff, edit db: State, student_id: Text, id: Text) {
   db.notes.remove((student_id, id))
+}
+
+export mutation advise(
+  teacher: Staff,
+  edit db: State,
+  student_id: Text,
+  fault_id: FaultId,
+  change: Edit<Guidance>,
+) -> Guidance {
+  _ = (student_name(db, student_id), access.fault(db, fault_id))
+  var record = access.record(db, teacher, student_id)
+  record.advice[fault_id] = change.over(record.advice_on(fault_id))
+  db.advice.put(student_id, Private(student_id, record.advice))
+  record.advice_on(fault_id)
 }

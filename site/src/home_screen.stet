@@ -60,6 +60,12 @@ view CorrectionText(correction: Correction) {
   <p class="eyebrow seal">{translate("Your one correction")} " · " {area_name(correction.area)}</p>
   <h1>{correction.name}</h1>
   if not correction.cue.is_blank() { <p class="cue guidance">{correction.cue}</p> }
+  if not correction.advice.is_blank() {
+    <blockquote class="advice">
+      <p class="eyebrow">{translate("A word from your teacher")}</p>
+      <p class="guidance">{correction.advice}</p>
+    </blockquote>
+  }
 }
 
 view ResolvedList(resolved: List<Resolved>) {

@@ -5,6 +5,7 @@ import messages { translate }
 import ../../share/chart { Chart }
 import ../../src/links
 import ../../src/students { OpenFault, StudentPage }
+import ./advice_form { AdviceEditor }
 import ./fault_map { FaultMap }
 import ./figure { Figure }
 import ./layout { BackLink, Shell }
@@ -64,6 +65,12 @@ view CorrectionCard(name: Str, chosen: OpenFault, chart: Chart) {
           {say(:explains(locale.list(chosen.explains.map(id => chart.name_of(id)))))}
         }
       </p>
+      <AdviceEditor
+        key={chosen.id}
+        student_id={chosen.evidence.student_id}
+        fault_id={chosen.id}
+        advice={chosen.advice}
+      />
     </div>
   </article>
 }
