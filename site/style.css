@@ -25,6 +25,7 @@ main section { border-top: 1px solid var(--border) }
   color: var(--muted-foreground);
 }
 
+.brand .figure { width: 2.25rem; height: 2.25rem }
 .guidance { white-space: pre-line; overflow-wrap: anywhere }
 .back { display: inline-flex; align-items: center; gap: 0.4rem; justify-self: start; text-decoration: none }
 .alert { max-width: none }
@@ -129,7 +130,11 @@ figcaption { margin-top: 0.5rem; font-size: 0.9rem; color: var(--muted-foregroun
 .next-bar { display: flex; flex-wrap: wrap; align-items: center; justify-content: space-between; gap: 1rem }
 
 /* Signing in */
-.sign-in { width: 100%; max-width: 24rem; margin-inline: auto }
+.entrance { display: flex; flex-wrap: wrap; align-content: center; align-items: center; justify-content: center; gap: 2rem 6rem; min-height: 100dvh; padding: 1.5rem }
+.entrance > div { flex: 0 1 24rem }
+.entrance > div:first-child { display: grid; justify-items: center; gap: 0.75rem; text-align: center }
+.entrance .figure { width: clamp(8rem, 22vw, 17rem) }
+.account { align-items: start; max-width: 54rem }
 .signed-out { visibility: hidden }
 .sign-in-again { width: 26rem; border: 0; background: none; box-shadow: none }
 .sign-in-again[open] { display: grid; gap: 1rem }

@@ -80,3 +80,14 @@ test "nobody joins without the code that was mailed to their address" with scena
     expect anonymous().send(Server.account.sign_in("bo@example.com", "a-password")) fails _
   })
 }
+
+test "someone joins by the form, and then changes their name" with scenarios, test_tabs {
+  play(() => {
+    tab = open_tab("/")
+    join_by_form(tab, "ann")
+    tab.click("Your account")
+    tab.type("What the circle calls you", "安安")
+    tab.click("Change name")
+    expect signed_in("ann").send(Server.account.me()).name == "安安"
+  })
+}

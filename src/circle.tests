@@ -50,6 +50,6 @@ test "a new circle shows the first steps, and then who is waiting" {
 test "a senior member who opens the teacher's screen is told that they can't" {
   play(() => {
     (_, tab) = (invited("Ann"), invited("Bo", :senior).0.open_tab("/students"))
-    expect tab.texts(css("h1")) == ["You don't have permission to do that."]
+    expect tab.texts(css("h2")) == ["You don't have permission to do that."]
   })
 }

@@ -1,9 +1,8 @@
-// The page. Each screen is a view with an address. To add one, write it in a file of its own and
-// import that file here.
+// The page. Each screen is a view with an address, in one of the files that's imported here.
 import calls { CallError }
 import messages { translate }
 import site
-import ./layout { Layout }
+import ./layout { Entrance, Layout }
 import ./account_screen
 import ./checklist_screen
 import ./circle_screen
@@ -16,17 +15,19 @@ import ./reset_screens
 import ./sign_in { SignInForm }
 import ./student_screen
 
-// The page's settings, which an ordinary app leaves as they are.
-const config = site.Config {}
+// A remark that was never saved shouldn't stay on a phone that's passed around.
+const config = site.Config { erase_unsent_at_sign_out: true }
 
 // This takes a screen's place if there's no such address, or if a query that the screen awaits is
 // refused.
 view ErrorPage(error: CallError) at else in Layout {
-  // If a session has just ended, the layout is already offering a sign-in.
-  if error.kind is :signed_out and not Server.session_ended {
-    <SignInForm/>
-  } else {
-    <h1>{error.message}</h1>
-    <a href="/">{translate("Go to the first page")}</a>
-  }
+  <Entrance>
+    // If a session has just ended, the layout is already offering a sign-in.
+    if error.kind is :signed_out and not Server.session_ended {
+      <SignInForm/>
+    } else {
+      <h2 role="alert">{error.message}</h2>
+      <a href="/">{translate("Go to the first page")}</a>
+    }
+  </Entrance>
 }

@@ -6,6 +6,7 @@ import router
 import widgets/dialog
 import widgets/toasts
 import ../../src/account
+import ./figure { Figure }
 import ./sign_in { SignInAgain }
 
 // Goes around every screen, including the sign-in form.
@@ -20,6 +21,22 @@ pub view Layout(children: view()) {
   if Server.session_ended { <title>{translate("Sign in again")}</title> }
 }
 
+// Goes around the screens for someone who hasn't signed in.
+pub view Porch(children: view()) in Layout { <Entrance>children()</Entrance> }
+
+pub view Entrance(children: view()) {
+  <main class="entrance">
+    <div>
+      <Figure/>
+      <h1>{translate("One Correction Each Morning")}</h1>
+      <p class="cue">
+        {translate("Many eyes watch the form. You take home one thing to practice.")}
+      </p>
+    </div>
+    <div class="card stack">children()</div>
+  </main>
+}
+
 // Goes around the screens that need an account.
 pub view Shell(children: view()) in Layout {
   live me = await Server.account.me()
@@ -28,7 +45,7 @@ pub view Shell(children: view()) in Layout {
 
   <div class="shell">
     <header>
-      <a class="brand" href="/">{translate("One Correction")}</a>
+      <a class="brand" href="/"><Figure/>{translate("One Correction")}</a>
       <nav>
         if @me.role is :senior {
           <NavLink section="" icon={icons.sunrise} label={translate("My correction")}/>
