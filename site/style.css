@@ -18,6 +18,7 @@ h2 { font: 500 1.4rem/1.3 var(--font-heading) }
 main section { border-top: 1px solid var(--border) }
 :is(.morning, .chosen, .open-faults, .resolved) :is(h1, h2, p, details) { margin-block: 0 }
 
+h1:lang(zh) { letter-spacing: 0.04em }
 .eyebrow {
   font: 600 0.78rem/1.4 var(--font-sans);
   letter-spacing: 0.08em;
@@ -26,6 +27,7 @@ main section { border-top: 1px solid var(--border) }
 }
 
 .brand .figure { width: 2.25rem; height: 2.25rem }
+.language { font-size: 0.9rem; color: var(--muted-foreground); text-decoration: none }
 .guidance { white-space: pre-line; overflow-wrap: anywhere }
 .back { display: inline-flex; align-items: center; gap: 0.4rem; justify-self: start; text-decoration: none }
 .alert { max-width: none }

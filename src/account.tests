@@ -1,5 +1,5 @@
 // Scenes get their users from `joined`, `signed_in` and `join_by_form`, and from people.tests.
-import test_tabs { BrowserTab, open_tab }
+import test_tabs { BrowserTab, open_blank_tab, open_tab }
 import server/scenarios {
   Checkpoint, Reply, TestClient, anonymous, as_user, becomes_true, checkpoint, last_as_reply,
 }
@@ -89,5 +89,16 @@ test "someone joins by the form, and then changes their name" with scenarios, te
     tab.type("What the circle calls you", "安安")
     tab.click("Change name")
     expect signed_in("ann").send(Server.account.me()).name == "安安"
+  })
+}
+
+test "a browser in Taiwan is greeted in Chinese, and can switch" with scenarios, test_tabs {
+  play(() => {
+    tab = open_blank_tab()
+    tab.set_language("zh-TW")
+    tab.visit("/")
+    expect tab.is_visible("每天早晨，只改一處")
+    tab.click("English")
+    expect tab.is_visible("Sign in")
   })
 }

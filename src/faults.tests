@@ -14,7 +14,7 @@ test "the teacher adds a fault, edits it and deletes it" with test_tabs {
   play(() => {
     tab = signed_in("teacher").open_tab("/faults")
     tab.click("Add a fault")
-    tab.type("Name", "Tense sholders")
+    tab.type("Fault name", "Tense sholders")
     tab.type("Part of the body", "arms")
     tab.type("How to practice", "Let the elbows hang.")
     tab.click("Save")
@@ -22,7 +22,7 @@ test "the teacher adds a fault, edits it and deletes it" with test_tabs {
     expect tab.is_visible("Let the elbows hang.")
 
     tab.click("Edit")
-    tab.type("Name", "Tense shoulders")
+    tab.type("Fault name", "Tense shoulders")
     tab.click("Save")
     tab.click("All faults")
     expect tab.texts(css(".areas h2, .areas a")) == ["Shoulders and arms", "Tense shoulders"]
@@ -41,10 +41,10 @@ test "a name that's blank or taken is explained, and what was typed stays" with 
     tab = teacher.open_tab("/faults")
     tab.click("Add a fault")
     tab.type("What to look for", "Feet on one line")
-    tab.type("Name", "\u{3000}")  // This is the wide space that a Chinese keyboard types.
+    tab.type("Fault name", "\u{3000}")  // This is the wide space that a Chinese keyboard types.
     tab.click("Save")
     expect tab.is_visible("Enter a name of up to 60 characters.")
-    tab.type("Name", "narrow STANCE ")
+    tab.type("Fault name", "narrow STANCE ")
     tab.click("Save")
     expect tab.is_visible("Another fault already has that name.")
     expect tab.value("What to look for") == "Feet on one line"
@@ -56,7 +56,7 @@ test "a fault is added once, whatever the network does" with test_tabs {
     teacher = signed_in("teacher")
     tab = teacher.open_tab("/faults")
     tab.click("Add a fault")
-    tab.type("Name", "Rushing")
+    tab.type("Fault name", "Rushing")
     tab.set_network(each(:lost_request(1), :lost_reply(1)))
     tab.click("Save")
     scenarios.wait(45s)

@@ -129,3 +129,13 @@ test "a senior member can't change the links" {
     expect senior.send(Server.links.remove(stance, knees)) fails e and e.kind is :forbidden
   })
 }
+
+test "a teacher who reads Chinese is told of a loop in Chinese" with test_tabs {
+  play(() => {
+    tab = teacher_with_chart().open_tab("/faults/{breath}")
+    tab.click("中文")
+    tab.type("另一個後果", "{rushing}")
+    tab.click("加入後果")
+    expect tab.is_visible("這個關聯會讓毛病成為自己的原因：Held breath → Rushing → Held breath。")
+  })
+}

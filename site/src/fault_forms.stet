@@ -47,7 +47,7 @@ pub view EditFaultDialog(listed: ListedFault, on.close) {
 }
 
 view FaultFields(edit fault: Draft<Fault>, on.cancel) {
-  <Field label={translate("Name")} value={edit @fault.name} required autofocus/>
+  <Field label={translate("Fault name")} value={edit @fault.name} required autofocus/>
   <label>
     {translate("Part of the body")}
     <select value={edit @fault.area}>

@@ -1,6 +1,5 @@
 // The teacher's list of faults.
 import icons { Icon }
-import locale
 import messages { translate }
 import ../../share/fault { BodyArea, ListedFault }
 import ../../src/common_faults { Language }
@@ -8,7 +7,7 @@ import ../../src/links
 import ./fault_forms { NewFaultDialog }
 import ./fault_map { FaultMap }
 import ./layout { Shell }
-import ./words { area_name }
+import ./words { area_name, is_chinese }
 
 view FaultsScreen() at "/faults" in Shell {
   live chart = await Server.links.chart()
@@ -39,7 +38,7 @@ view FaultsScreen() at "/faults" in Shell {
 }
 
 view NoFaults() {
-  live language: Language = if locale.language().starts_with("zh") { :chinese } else { :english }
+  live language: Language = if is_chinese() { :chinese } else { :english }
 
   <div class="empty">
     <p>

@@ -8,6 +8,7 @@ import widgets/toasts
 import ../../src/account
 import ./figure { Figure }
 import ./sign_in { SignInAgain }
+import ./words
 
 // Goes around every screen, including the sign-in form.
 pub view Layout(children: view()) {
@@ -32,6 +33,7 @@ pub view Entrance(children: view()) {
       <p class="cue">
         {translate("Many eyes watch the form. You take home one thing to practice.")}
       </p>
+      <LanguageLink/>
     </div>
     <div class="card stack">children()</div>
   </main>
@@ -62,6 +64,7 @@ pub view Shell(children: view()) in Layout {
         }
       </nav>
       <div class="row">
+        <LanguageLink/>
         <a href="/account" aria-label={translate("Your account")}><Avatar name={@me.name}/></a>
         <button class="ghost" on.click={Server.sign_out("/")}>{translate("Sign out")}</button>
       </div>
@@ -70,6 +73,15 @@ pub view Shell(children: view()) in Layout {
   </div>
   <dialog.ConfirmDialog/>
   <toasts.ToastList/>
+}
+
+// Each language is named in itself, for someone who can't read the other.
+view LanguageLink() {
+  if words.is_chinese() {
+    <a class="language" href="?lang=en" lang="en">"English"</a>
+  } else {
+    <a class="language" href="?lang=zh-TW" lang="zh-TW">"中文"</a>
+  }
 }
 
 view NavLink(section: Str, icon: icons.Drawing, label: Str) {

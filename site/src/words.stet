@@ -1,7 +1,10 @@
 // What the page calls things, in the reader's language.
+import locale
 import messages { translate }
 import ../../share/fault { BodyArea }
 import ../../src/roles { Role }
+
+pub fn is_chinese() -> Bool { locale.language().starts_with("zh") }
 
 pub fn area_name(area: BodyArea) -> Text {
   match area {
