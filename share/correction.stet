@@ -36,7 +36,8 @@ pub fn explained_by(links: Links, open: [FaultId], fault: FaultId) -> List<Fault
   open.filter(other => effects.has(other))
 }
 
-spec fn explained(links: Links, open: [FaultId], fault: FaultId) -> Int {
+// How many of the open faults this one leads to.
+pub spec fn explained(links: Links, open: [FaultId], fault: FaultId) -> Int {
   open.count(other => leads_to(links, fault, other))
 }
 

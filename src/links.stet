@@ -1,6 +1,7 @@
 // Which faults lead to which, in the teacher's experience.
 import calls
 import server/backend { Staff, User }
+import ../share/cause_proofs { is_loop_free, leads_to }
 import ../share/causes { Link }
 import ../share/chart { Chart }
 import ../share/fault { FaultId }
@@ -12,6 +13,13 @@ export query chart(teacher: Staff, db: State) -> Chart {
 }
 
 export mutation add(teacher: Staff, edit db: State, cause: FaultId, effect: FaultId) {
+  spec is_listed = (old db).faults.has(cause) and (old db).faults.has(effect)
+  spec closes_loop = cause == effect or leads_to(old db.links, effect, cause)
+  claim succeeds == (is_listed and not closes_loop)
+  claim if succeeds {
+    db.links.has(Link { cause, effect }) and is_loop_free(db.links)
+  }
+
   (name, _) = (access.fault(db, cause).name, access.fault(db, effect))
   db.links = causes.with_link(db.links, Link { cause, effect }) else {
     way_back = chart(teacher, db).chain_text(effect, cause)

@@ -3,7 +3,7 @@
 import time { Date }
 import ../share/cause_proofs { leads_to }
 import ../share/causes { Links }
-import ../share/correction
+import ../share/correction { explained }
 import ../share/fault { FaultId, Guidance }
 
 pub type Remark = Text where it.char_count() <= 200, "Keep the remark to 200 characters."
@@ -67,6 +67,14 @@ pub fn Record.correction(self, links: Links) -> FaultId? {
   claim if result is some(chosen) {
     @is_open(chosen) and every cause: FaultId {
       if leads_to(links, cause, chosen) { not @is_open(cause) }
+    }
+  }
+
+  claim if result is some(chosen) {
+    every other: FaultId {
+      if @is_open(other) {
+        explained(links, @open_faults(), other) <= explained(links, @open_faults(), chosen)
+      }
     }
   }
 

@@ -69,7 +69,7 @@ pub State is saved_state.Stored {
   staff_role = Role.teacher.rank()
 
   // This runs after every change, whichever mutation, job or sign-up made it. If a rule is broken,
-  // nothing is saved.
+  // nothing is saved. A `proved require` has it proved that no change breaks the rule above it.
   fn rules(before: State, after: State, edit tx: saved_state.Tx) {
     State { names, faults, last_fault_id: _, links, notes, resolutions, advice } = after
     is_teacher = tx.role >= Role.teacher.rank()
@@ -78,53 +78,48 @@ pub State is saved_state.Stored {
     tx.guard_rule("only the teacher sets someone else's name", only_own_name or is_teacher)
 
     teacher_lists = faults.all_changes(before.faults, (_, _, _) => is_teacher)
-    tx.guard_rule("only the teacher changes the faults", teacher_lists)
-    tx.guard_rule("only the teacher changes the links", links == before.links or is_teacher)
+      and (is_teacher or links == before.links)
+    kept_list = tx.keeps_rule("only the teacher changes the faults and their links", teacher_lists)
+    proved require kept_list
 
-    observers_note = notes.all_changes(before.notes, (key, _, added) => {
-      stored = added else return true
+    teacher_judges = resolutions.all_changes(before.resolutions, (_, _, _) => is_teacher)
+      and advice.all_changes(before.advice, (_, _, _) => is_teacher)
+    kept_judging =
+      tx.keeps_rule("only the teacher resolves a fault or writes advice", teacher_judges)
+    proved require kept_judging
+
+    observers_note = notes.all_changes(before.notes, (key, _, saved) => {
+      stored = saved else return true
       tx.role >= Role.senior.rank()
         and stored.owner == key.0
         and stored.owner != tx.user_id
-        and stored.read(private_rows.read_as(stored.owner))?.observer_id == tx.user_id
+        and inside(stored).observer_id == tx.user_id
     })
 
-    tx.guard_rule("only observers note faults, in their own name and about others", observers_note)
+    kept_observers = tx.keeps_rule(
+      "only observers note faults, in their own name and about others",
+      observers_note,
+    )
+    proved require kept_observers
 
-    authors_edit = notes.all_changes(before.notes, (_, previous, edited) => {
+    authors_edit = notes.all_changes(before.notes, (_, previous, saved) => {
       stored = previous else return true
-      stored.read(private_rows.read_as(stored.owner))?.observer_id == tx.user_id
-        or (is_teacher and edited is none)
+      inside(stored).observer_id == tx.user_id or (is_teacher and saved is none)
     })
 
-    tx.guard_rule("only its author changes a note, though the teacher may remove it", authors_edit)
+    tx.guard_rule("only its author changes a note, or the teacher removes it", authors_edit)
 
-    notes_fit = notes.all_changes(before.notes, (_, _, added) => {
-      stored = added else return true
-      stored.read(private_rows.read_as(stored.owner)) is some(note)
-        and faults.has(note.fault_id)
-        and days.is_recent(note.day, tx.now)
+    notes_fit = notes.all_changes(before.notes, (_, _, saved) => {
+      stored = saved else return true
+      faults.has(inside(stored).fault_id) and days.is_recent(inside(stored).day, tx.now)
     })
 
     tx.guard_rule("a note is of a listed fault, seen today or yesterday", notes_fit)
 
-    teacher_resolves = resolutions.all_changes(before.resolutions, (_, _, _) => is_teacher)
-    tx.guard_rule("only the teacher resolves a fault, or undoes that", teacher_resolves)
-
-    teacher_advises = advice.all_changes(before.advice, (_, _, _) => is_teacher)
-    tx.guard_rule("only the teacher writes advice", teacher_advises)
-
-    // This reads every record, but only when a fault is deleted.
-    records_keep_faults = faults.all_changes(before.faults, (id, _, fault) => {
-      fault is not none
-        or (notes.all()
-            .values()
-            .all(stored => stored.read(private_rows.read_as(stored.owner))?.fault_id != id)
-          and resolutions.all()
-            .values()
-            .all(stored => stored.read(private_rows.read_as(stored.owner))?.fault_id != id))
-    })
-
+    records_keep_faults = faults.all_changes(
+      before.faults,
+      (id, _, saved) => saved is not none or not after.is_in_a_record(id),
+    )
     tx.guard_rule("a fault that's in a record isn't deleted", records_keep_faults)
   }
 
@@ -134,4 +129,16 @@ pub State is saved_state.Stored {
     ends_exist = links.all(link => faults.has(link.cause) and faults.has(link.effect))
     checks.guard_rule("a link joins two faults that are on the list", ends_exist)
   }
+}
+
+// This reads every student's rows, so the claim in main.stet lets only the rules call it.
+fn inside<T>(stored: Private<T>) -> read T {
+  from stored
+
+  stored.read(private_rows.read_as(stored.owner)) else panic("its owner can read it")
+}
+
+fn State.is_in_a_record(self, fault_id: FaultId) -> Bool {
+  @notes.all().values().any(stored => inside(stored).fault_id == fault_id)
+    or @resolutions.all().values().any(stored => inside(stored).fault_id == fault_id)
 }

@@ -72,7 +72,7 @@ test "only observers note faults, in their own name and about others" {
   expect not is_allowed("cy", :senior, db => db.notes.put(("cy", "new"), Private("ann", note)))
 }
 
-test "only its author changes a note, though the teacher may remove it" {
+test "only its author changes a note, or the teacher removes it" {
   expect is_allowed("bo", :senior, db => db.notes.remove(("ann", "note")))
   expect is_allowed("lin", :teacher, db => db.notes.remove(("ann", "note")))
   expect not is_allowed(each("ann", "cy"), :senior, db => db.notes.remove(("ann", "note")))
