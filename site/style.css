@@ -26,13 +26,18 @@ h1:lang(zh) { letter-spacing: 0.04em }
   color: var(--muted-foreground);
 }
 
+.brand { white-space: nowrap }
 .brand .figure { width: 2.25rem; height: 2.25rem }
-.language { font-size: 0.9rem; color: var(--muted-foreground); text-decoration: none }
 .guidance { white-space: pre-line; overflow-wrap: anywhere }
 .back { display: inline-flex; align-items: center; gap: 0.4rem; justify-self: start; text-decoration: none }
 .alert { max-width: none }
 .areas section { border: 0 }
 .areas { display: grid; margin-top: 2rem; gap: 2rem 3rem; grid-template-columns: repeat(auto-fill, minmax(min(18rem, 100%), 1fr)) }
+
+/* A tablet has the navigation in the top bar, with no room for its icons. */
+@media (48rem <= width < 58rem) {
+  .shell nav svg { display: none }
+}
 
 /* A student's morning */
 .seal { color: var(--seal) }
@@ -45,7 +50,7 @@ h1:lang(zh) { letter-spacing: 0.04em }
 .cue { font: 1.3rem/1.6 var(--font-heading) }
 
 .figure { width: 100%; fill: none; stroke: var(--foreground); stroke-width: 9; stroke-linecap: round; stroke-linejoin: round }
-.figure .ring { fill: var(--primary); stroke: none; opacity: 0.3 }
+.figure .ring { fill: var(--primary-text); stroke: none; opacity: 0.3 }
 .figure .halo { fill: var(--seal); stroke: none; opacity: 0.14 }
 .figure .waist { stroke-width: 15 }
 .figure .legs { stroke-width: 11 }
@@ -79,13 +84,23 @@ figcaption { margin-top: 0.5rem; font-size: 0.9rem; color: var(--muted-foregroun
 
 /* The circle */
 .circle { display: grid; margin-top: 2rem; grid-template-columns: minmax(0, 1fr) 18rem; align-items: start; gap: 2rem }
-:is(.circle, .people) td { padding-block: 0.5rem }
+.waiting small { white-space: normal; overflow-wrap: anywhere }
+.waiting li { flex-wrap: wrap }
+.waiting li > div { min-width: min(20rem, 100%) }
 .waiting { margin-bottom: 2rem }
 .person { display: inline-flex; align-items: center; gap: 0.6rem }
 .first-steps { display: grid; gap: 1rem; padding: 2rem 2rem 2rem 3.5rem; font-size: 1.1rem; list-style: decimal }
 .bars { display: grid; gap: 0.8rem; padding: 0; list-style: none }
 .bars li { display: grid; grid-template-columns: 1fr auto; gap: 0.25rem 1rem; margin: 0 }
 .bars i { grid-column: 1 / -1; height: 0.4rem; border-radius: 1rem; background: var(--primary) }
+
+@media (width >= 44rem) {
+  :is(.circle, .people) td { padding-block: 0.5rem }
+}
+
+@media (width < 44rem) {
+  .stats { grid-template-columns: repeat(4, auto); gap: 0.75rem; font-size: 0.8rem }
+}
 
 @media (width < 62rem) {
   .circle { grid-template-columns: minmax(0, 1fr) }
@@ -94,7 +109,7 @@ figcaption { margin-top: 0.5rem; font-size: 0.9rem; color: var(--muted-foregroun
 /* A student's record */
 .badge.seal { background: var(--seal-wash); color: var(--seal) }
 .chosen { display: flex; padding-block: 1rem; align-items: center; gap: 1rem 2rem }
-.chosen > .figure { flex: none; margin: 0; width: clamp(5rem, 20vw, 9rem) }
+.chosen > .figure { flex: none; width: 9rem; margin: 0 }
 .chosen > div { display: grid; flex: 1; gap: 0.4rem; min-width: 0 }
 .chosen .link { display: flex; align-items: center; justify-self: start; gap: 0.4rem }
 .chosen h2 { font-size: 1.8rem }
@@ -110,6 +125,10 @@ figcaption { margin-top: 0.5rem; font-size: 0.9rem; color: var(--muted-foregroun
 .more-notes > summary { justify-content: start; gap: 0.5rem; padding: 0; font-size: 0.9rem; font-weight: 400; color: var(--muted-foreground) }
 .notes li { display: flex; align-items: center; justify-content: space-between; gap: 0.5rem; margin: 0; overflow-wrap: anywhere }
 .notes q { font-style: italic }
+
+@media (width < 44rem) {
+  .chosen > .figure { display: none }
+}
 
 /* Taking notes. These are tapped in a park, so they're large. */
 .roster { display: grid; gap: 0.75rem; grid-template-columns: repeat(auto-fill, minmax(min(16rem, 100%), 1fr)); padding: 0; list-style: none }
@@ -129,13 +148,21 @@ figcaption { margin-top: 0.5rem; font-size: 0.9rem; color: var(--muted-foregroun
 .fault-box [type=checkbox] { flex: none; width: 1.4rem; height: 1.4rem; margin-top: 0.1rem }
 .fault-box > :is(button, form) { margin: 0 1rem 0.75rem 3.2rem; font-size: 0.9rem; text-align: start; white-space: normal }
 .fault-box > button { display: flex; align-items: center; gap: 0.4rem }
-.next-bar { display: flex; flex-wrap: wrap; align-items: center; justify-content: space-between; gap: 1rem }
+.next-bar { position: sticky; bottom: 0; padding-block: 0.75rem; border-top: 1px solid var(--border); background: var(--background); display: flex; flex-wrap: wrap; align-items: center; justify-content: space-between; gap: 1rem }
+
+/* On a phone the navigation is along the bottom. */
+@media (width < 48rem) {
+  .next-bar { bottom: 3.4rem }
+  .next-bar > span { font-size: 0.85rem }
+}
 
 /* Signing in */
 .entrance { display: flex; flex-wrap: wrap; align-content: center; align-items: center; justify-content: center; gap: 2rem 6rem; min-height: 100dvh; padding: 1.5rem }
 .entrance > div { flex: 0 1 24rem }
 .entrance > div:first-child { display: grid; justify-items: center; gap: 0.75rem; text-align: center }
+.entrance > div:first-child > * { margin: 0 }
 .entrance .figure { width: clamp(8rem, 22vw, 17rem) }
+.account > form { margin: 0 }
 .account { align-items: start; max-width: 54rem }
 .signed-out { visibility: hidden }
 .sign-in-again { width: 26rem; border: 0; background: none; box-shadow: none }

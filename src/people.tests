@@ -46,6 +46,8 @@ test "the teacher invites a senior member, makes them a student, and disables th
     tab.click("Disable the account")
     expect tab.texts(css("tbody .row > span")) == ["Teacher", "Student", "Disabled"]
     expect ann.send(Server.account.me()) fails e and e.kind is :signed_out
+    tab.click("ann")
+    expect tab.is_visible("Open faults")
   })
 }
 

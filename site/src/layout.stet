@@ -6,6 +6,7 @@ import router
 import widgets/dialog
 import widgets/toasts
 import ../../src/account
+import ../../src/roles { Role }
 import ./figure { Figure }
 import ./sign_in { SignInAgain }
 import ./words
@@ -48,21 +49,7 @@ pub view Shell(children: view()) in Layout {
   <div class="shell">
     <header>
       <a class="brand" href="/"><Figure/>{translate("One Correction")}</a>
-      <nav>
-        if @me.role is :senior {
-          <NavLink section="" icon={icons.sunrise} label={translate("My correction")}/>
-        }
-        if @me.role is :teacher {
-          <NavLink section="students" icon={icons.book_open} label={translate("Students")}/>
-        }
-        if @me.role is :senior | :teacher {
-          <NavLink section="notes" icon={icons.notebook_pen} label={translate("Notes")}/>
-        }
-        if @me.role is :teacher {
-          <NavLink section="faults" icon={icons.workflow} label={translate("Faults")}/>
-          <NavLink section="people" icon={icons.users} label={translate("People")}/>
-        }
-      </nav>
+      <Navigation role={@me.role}/>
       <div class="row">
         <LanguageLink/>
         <a href="/account" aria-label={translate("Your account")}><Avatar name={@me.name}/></a>
@@ -77,10 +64,27 @@ pub view Shell(children: view()) in Layout {
 
 // Each language is named in itself, for someone who can't read the other.
 view LanguageLink() {
-  if words.is_chinese() {
-    <a class="language" href="?lang=en" lang="en">"English"</a>
-  } else {
-    <a class="language" href="?lang=zh-TW" lang="zh-TW">"中文"</a>
+  (tag, name) = if words.is_chinese() { ("en", "English") } else { ("zh-TW", "中文") }
+
+  <a class="button ghost icon" href="?lang={tag}" aria-label={name} title={name}>
+    <Icon name={icons.languages}/>
+  </a>
+}
+
+// A student has just the one screen, so there's nowhere to go.
+view Navigation(role: Role) {
+  if role is :senior {
+    <nav>
+      <NavLink section="" icon={icons.sunrise} label={translate("My correction")}/>
+      <NavLink section="notes" icon={icons.notebook_pen} label={translate("Notes")}/>
+    </nav>
+  } else if role is :teacher {
+    <nav>
+      <NavLink section="students" icon={icons.book_open} label={translate("Students")}/>
+      <NavLink section="notes" icon={icons.notebook_pen} label={translate("Notes")}/>
+      <NavLink section="faults" icon={icons.workflow} label={translate("Faults")}/>
+      <NavLink section="people" icon={icons.users} label={translate("People")}/>
+    </nav>
   }
 }
 

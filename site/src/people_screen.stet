@@ -77,9 +77,7 @@ view PeopleTable(people: List<Person>) {
   <data_table.Table table={@table} label={translate("People")} class="people">
     view cell(person, field) {
       match field {
-        "name" => <span class="person">
-          <Avatar name={person.name} aria-hidden="true"/>{person.name}
-        </span>
+        "name" => <PersonName person={person}/>
         "email" => "{person.email}"
         "role" => <Standing person={person}/>
         else => if person.may_change { <PersonMenu person={person}/> }
@@ -87,6 +85,18 @@ view PeopleTable(people: List<Person>) {
     }
   </data_table.Table>
   if @table.page_count > 1 { <data_table.Footer table={@table}/> }
+}
+
+// Someone who has left is no longer in the list of students, so this is the way to their record.
+view PersonName(person: Person) {
+  <span class="person">
+    <Avatar name={person.name} aria-hidden="true"/>
+    if person.role is :student | :senior {
+      <a href="/students/{person.id}">{person.name}</a>
+    } else {
+      "{person.name}"
+    }
+  </span>
 }
 
 view Standing(person: Person) {
