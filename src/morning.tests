@@ -59,7 +59,8 @@ test "a senior member has a correction of their own, and not their neighbor's" {
     teacher.send(resolving(teacher, ann_id, stance))
     bo.send(noting(ann_id, knees))
     teacher.send(noting(bo_id, breath))
-    tab = bo.open_tab("/")
+    tab = bo.open_tab("/notes")
+    tab.click("My correction")
     expect tab.texts(css("h1")) == ["Held breath"] and tab.count(css(".behind li")) == 0
   })
 }

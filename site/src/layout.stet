@@ -75,23 +75,29 @@ view LanguageLink() {
 view Navigation(role: Role) {
   if role is :senior {
     <nav>
-      <NavLink section="" icon={icons.sunrise} label={translate("My correction")}/>
-      <NavLink section="notes" icon={icons.notebook_pen} label={translate("Notes")}/>
+      <NavLink href="/" section="" icon={icons.sunrise} label={translate("My correction")}/>
+      <NavLink href="/notes" section="notes" icon={icons.notebook_pen} label={translate("Notes")}/>
     </nav>
   } else if role is :teacher {
     <nav>
-      <NavLink section="students" icon={icons.book_open} label={translate("Students")}/>
-      <NavLink section="notes" icon={icons.notebook_pen} label={translate("Notes")}/>
-      <NavLink section="faults" icon={icons.workflow} label={translate("Faults")}/>
-      <NavLink section="people" icon={icons.users} label={translate("People")}/>
+      <NavLink
+        href="/students"
+        section="students"
+        icon={icons.book_open}
+        label={translate("Students")}
+      />
+      <NavLink href="/notes" section="notes" icon={icons.notebook_pen} label={translate("Notes")}/>
+      <NavLink href="/faults" section="faults" icon={icons.workflow} label={translate("Faults")}/>
+      <NavLink href="/people" section="people" icon={icons.users} label={translate("People")}/>
     </nav>
   }
 }
 
-view NavLink(section: Str, icon: icons.Drawing, label: Str) {
+// `section` is how the addresses of the link's screens begin.
+view NavLink(section: Str, icon: icons.Drawing, label: Str, ...a) {
   live is_current = (router.segments().first() else "") == section
 
-  <a href="/{section}" aria-current={if @is_current { "page" }}>
+  <a aria-current={if @is_current { "page" }} ...>
     <Icon name={icon}/>{label}
   </a>
 }
