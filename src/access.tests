@@ -1,5 +1,6 @@
 import calls { Edit, Seen }
 import server/access_test { Customer }
+import server/request_search
 import server/scenarios { TestClient, anonymous }
 import server/two_worlds
 import ./account { joined, signed_in }
@@ -98,6 +99,10 @@ fn set_up_users(name: Str) -> Customer {
   senior.send(noting(student_id, slump))
   senior.send(noting(student_id, lean))
   teacher.send(resolving(teacher, student_id, slump))
+  tick = Tick { student_id, fault_id: lean, day: march(1) }
+  _ = senior.send(Server.notes.set_remark(tick, Edit.of("", "A remark on {name}")))
+  _ = teacher.send(Server.students.advise(student_id, lean, Edit.of("", "A word to {name}")))
+  teacher.send(Server.people.invite("Guest {name}", "guest-{name}@example.com", :student))
   Customer {
     people: [student],
     staff: [copy teacher, copy senior],
@@ -112,4 +117,12 @@ fn set_up_users(name: Str) -> Customer {
     ],
     leavers: [(leaver, teacher.new_call(Server.people.set_disabled(leaver_id, true)))],
   }
+}
+
+test "no request breaks a rule or gets a 500" (seed: request_search.Seed) with scenarios {
+  set_time_limit(10m)
+
+  // The first needs an empty list and the second a mailed code, so they have scenes of their own.
+  except = ["POST /_calls/common_faults/load", "POST /_calls/reset/set_password"]
+  request_search.run(play, seed, set_up_users, except: except, requests: 300)
 }

@@ -1,10 +1,10 @@
 import test_tabs { css }
-import server/scenarios { becomes_true }
+import server/scenarios { wait }
 import ./account { joined, signed_in }
 import ./links { breath, knees, rushing, shoulders, stance, teacher_with_chart }
 import ./main { play }
 import ./notes { noting }
-import ./people { invited }
+import ./people { id_of, invited }
 import ./students { resolving }
 
 with scenarios, test_tabs
@@ -38,12 +38,15 @@ test "the teacher sees each student's correction, and the totals for those who h
   })
 }
 
-test "a new circle shows the first steps, and then who is waiting" {
+test "a new circle shows the first steps, and then who is waiting but not who was turned away" {
   play(() => {
     tab = signed_in("teacher").open_tab("/students")
     expect tab.count(css(".first-steps li")) == 3 and tab.count(css(".alert")) == 0
+    (teacher, _) = (signed_in("teacher"), joined("mal"))
+    teacher.send(Server.people.set_disabled(id_of(teacher, "mal"), true))
     _ = joined("ann")
-    expect becomes_true(5s, () => tab.is_visible("1 person is waiting to be let in."))
+    wait(5s)
+    expect tab.is_visible("1 person is waiting to be let in.")
   })
 }
 

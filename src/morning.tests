@@ -1,11 +1,13 @@
 import test_tabs { css }
 import server/scenarios { becomes_true, wait }
+import ../share/fault { Fault }
 import ./account { joined }
 import ./links { breath, knees, rushing, shoulders, stance, teacher_with_chart }
 import ./main { play }
 import ./notes { noting }
 import ./people { id_of, invited }
 import ./students { resolving }
+import ./faults
 
 with scenarios, test_tabs
 
@@ -26,7 +28,7 @@ test "many notes come down to one correction, and the student's tab is sent no o
       "Narrow stance",
       "Practice for Narrow stance.",
     ]
-    expect later.count(css(".marked")) == 1 and later.count(css(".feet.marked")) == 1
+    expect later.count(css(".feet.marked")) == 1
     received = later.received_text()
     expect received.contains("Narrow stance")
     expect not received.contains("Tense shoulders") and not received.contains("Held breath")
@@ -89,5 +91,16 @@ test "the teacher's word is shown with the correction that it's about, and with 
     teacher.send(noting(ann_id, stance))
     expect becomes_true(5s, () => tab.texts(css("h1, .advice")) == ["Narrow stance"])
     expect becomes_true(5s, () => record.texts(css(".chosen h2, .advice")) == ["Narrow stance"])
+  })
+}
+
+test "the figure marks the part of the body that the correction is about, and no other" {
+  play(() => {
+    (teacher, (ann, ann_id)) = (teacher_with_chart(), invited("Ann"))
+    area = each(BodyArea.all)
+    id = teacher.send(Server.faults.add(Fault { name: "Slump", area, sign: "", cue: "" }))
+    teacher.send(noting(ann_id, id))
+    tab = ann.open_tab("/")
+    expect tab.count(css(".marked")) == 1 and tab.count(css(".marked.{area.name}")) == 1
   })
 }
