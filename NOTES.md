@@ -7,7 +7,8 @@ Each has an answer for now, which the owner may want to change.
 2. **What if two faults explain equally many?** The one that was first seen on an earlier day wins, and then the one that the teacher listed first. How often a fault was noted doesn't count, so a student's correction doesn't flip from one morning to the next.
 3. **What may a senior member see?** The students' names, the list of faults, and their own notes of today and yesterday. They don't see anyone else's notes, correction or resolved faults.
 4. **Are senior members students too?** Yes. Others note their faults, and they get a correction like anyone else.
-5. **Can a resolved fault come back?** Yes, if someone notes it again afterwards. The student's list still shows that it was once resolved.
+5. **Can a resolved fault come back?** Yes, if someone notes it again afterwards, even on the same day. The student's list still shows that it was once resolved.
+6. **Does the correction change only in the morning?** No, it changes as soon as a note, a link or a resolution does. Holding it for a day could show a fault whose cause had since been observed.
 
 ## Rules that must always hold
 Who may see and do what:
@@ -35,4 +36,10 @@ Who may see and do what:
 - One person's tick for one fault in one student on one day counts once.
 - Resolving a fault settles the notes of it that are there. A late note for a day before it was resolved doesn't bring it back.
 - The teacher isn't allowed to resolve a fault from a screen that's missing a newer note of it. She's shown the note, and can press again.
+- The teacher can undo a resolution, and the notes that it settled then count again. Removing a note as a mistake leaves nothing in the student's list.
+- The teacher's personal word about a fault is shown whenever that fault is the student's correction, including if it comes back.
+- Deleting a fault deletes its links, so its causes no longer explain its effects.
+- Someone who is invited can be noted before they accept. Withdrawing the invitation deletes their record.
+- Someone whose account is disabled leaves the lists and the totals. Their record and the notes that they made stay. Nobody goes back to being a newcomer.
+- The common faults can only be loaded into an empty list, in the language that the teacher is reading.
 - No two faults have the same name, whatever their capitals.
