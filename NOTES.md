@@ -4,7 +4,7 @@
 Each has an answer for now, which the owner may want to change.
 
 1. **Is a cause of a cause a cause?** Yes. If a narrow stance leads to locked knees, and those to tense shoulders, the stance explains the shoulders even if nobody noted the knees.
-2. **What if two faults explain equally many?** The one that was first seen on an earlier day wins, and then the one that the teacher listed first. How often a fault was noted doesn't count, so a student's correction doesn't flip from one morning to the next.
+2. **What if two faults explain equally many?** The one that was first seen on an earlier day wins, and then the one that the teacher listed first. Notes that a resolution has settled are left out, so a fault that comes back starts afresh. How often a fault was noted doesn't count, so a student's correction doesn't flip from one morning to the next.
 3. **What may a senior member see?** The students' names, the list of faults, and their own notes of today and yesterday. They don't see anyone else's notes, correction or resolved faults.
 4. **Are senior members students too?** Yes. Others note their faults, and they get a correction like anyone else.
 5. **Can a resolved fault come back?** Yes, if someone notes it again afterwards, even on the same day. The student's list still shows that it was once resolved.

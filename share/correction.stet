@@ -12,6 +12,14 @@ pub fn choose(links: Links, open: [FaultId]) -> FaultId? {
     }
   }
 
+  claim if result is some(chosen) {
+    any at in 0..open.size {
+      open[at] == chosen and every earlier in 0..at {
+        explained(links, open, open[earlier]) < explained(links, open, chosen)
+      }
+    }
+  }
+
   // Nobody is told to work on a symptom while its cause is still there.
   claim if result is some(chosen) {
     every other in open { not leads_to(links, other, chosen) }

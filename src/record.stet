@@ -1,5 +1,7 @@
 // What the book says about one student. Which faults are open, and which is the correction, are
 // worked out from this whenever they're asked for, so they can't fall out of date.
+part record_proofs
+
 import time { Date }
 import ../share/cause_proofs { leads_to }
 import ../share/causes { Links }
@@ -24,12 +26,29 @@ pub data Record {
   advice: Advice = Map(),
 }
 
-// A fault is observed and unresolved if some note of it is newer than each time that it was
-// resolved, both by when it was saved and by the day of the practice.
-spec fn Record.is_open(self, fault: FaultId) -> Bool {
-  any note in @notes {
-    note.fault_id == fault and every resolution in @resolutions {
-      if resolution.fault_id == fault { note.id >= resolution.id and note.day >= resolution.day }
+// A note counts if it's newer than each time that its fault was resolved, both by when it was saved
+// and by the day of the practice.
+spec fn Record.counts(self, note: Note) -> Bool {
+  every resolution in @resolutions {
+    if resolution.fault_id == note.fault_id {
+      note.id >= resolution.id and note.day >= resolution.day
+    }
+  }
+}
+
+// Whether a fault is observed and unresolved.
+pub spec fn Record.is_open(self, fault: FaultId) -> Bool {
+  any note in @notes { note.fault_id == fault and @counts(note) }
+}
+
+// A tie goes to the fault that was first seen on the earlier day, and then to the one that the
+// teacher listed first. Only the notes that still count are compared.
+spec fn Record.wins_tie(self, winner: FaultId, loser: FaultId) -> Bool {
+  any first in @notes {
+    first.fault_id == winner and @counts(first) and every note in @notes {
+      if note.fault_id == loser and @counts(note) {
+        first.day < note.day or (first.day == note.day and winner < loser)
+      }
     }
   }
 }
@@ -55,11 +74,27 @@ pub fn Record.notes_settled_by(self, resolution: Resolution) -> List<Note> {
 pub fn Record.open_faults(self) -> List<FaultId> {
   claim every fault: FaultId { result.has(fault) == @is_open(fault) }
   claim every j in 0..result.size {
-    every i in 0..j { result[i] != result[j] }
+    every i in 0..j { result[i] != result[j] and @wins_tie(result[i], result[j]) }
   }
 
   oldest_first = @open_notes().sorted_by(note => (note.day, note.fault_id))
-  Set.of(oldest_first.map(note => note.fault_id)).keys()
+  faults = without_repeats(oldest_first.map(note => note.fault_id))
+  prove every j in 0..faults.size {
+    every i in 0..j { @wins_tie(faults[i], faults[j]) }
+  } by {
+    first_in_order_wins(self, oldest_first, faults[i], faults[j])
+  }
+
+  faults
+}
+
+fn without_repeats(ids: [FaultId]) -> List<FaultId> {
+  claim every id: FaultId { result.has(id) == ids.has(id) }
+  claim every j in 0..result.size {
+    every i in 0..j { comes_first(ids, result[i], result[j]) }
+  }
+
+  Set.of(ids).keys()
 }
 
 pub fn Record.correction(self, links: Links) -> FaultId? {
@@ -74,6 +109,16 @@ pub fn Record.correction(self, links: Links) -> FaultId? {
     every other: FaultId {
       if @is_open(other) {
         explained(links, @open_faults(), other) <= explained(links, @open_faults(), chosen)
+      }
+    }
+  }
+
+  claim if result is some(chosen) {
+    every other: FaultId {
+      if @is_open(other)
+          and other != chosen
+          and explained(links, @open_faults(), other) == explained(links, @open_faults(), chosen) {
+        @wins_tie(chosen, other)
       }
     }
   }

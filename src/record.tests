@@ -32,3 +32,10 @@ test "a resolution settles what was saved before it, and what was seen on an ear
 
   expect (Record { notes: [note], resolutions }.correction([]) is not none) == is_open
 }
+
+test "a fault that comes back doesn't win a tie by the notes that were settled" {
+  notes: List<Note> = [noted("a", 1, on: 1), noted("b", 2, on: 2), noted("z", 1, on: 3)]
+  resolutions: List<Resolution> = [Resolution { id: "m", fault_id: 1, day: march(2) }]
+  expect Record { notes }.correction([]) == 1
+  expect Record { notes, resolutions }.correction([]) == 2
+}

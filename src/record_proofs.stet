@@ -1,0 +1,23 @@
+// The lemma behind the rule for ties. None of this is built.
+part of record
+
+spec fn comes_first(ids: [FaultId], one: FaultId, other: FaultId) -> Bool {
+  ids.find(one) is some(earlier) and ids.find(other) is some(later) and earlier < later
+}
+
+// `sorted` has the notes that count, by day and then by fault.
+proof fn first_in_order_wins(record: Record, sorted: [Note], winner: FaultId, loser: FaultId) {
+  require every note in sorted { record.notes.has(note) and record.counts(note) }
+  require every note in record.notes {
+    if record.counts(note) { sorted.has(note) }
+  }
+
+  require every j in 0..sorted.size {
+    every i in 0..j {
+      (sorted[i].day, sorted[i].fault_id) <= (sorted[j].day, sorted[j].fault_id)
+    }
+  }
+
+  require comes_first(sorted.map(note => note.fault_id), winner, loser)
+  claim record.wins_tie(winner, loser)
+}
