@@ -22,6 +22,7 @@ claim never uses private_rows.read_as except [
   access.own_notes,
   access.own_progress,
   access.record,
+  state.State.invariants,
   state.State.rules,
 ]
 

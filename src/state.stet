@@ -111,29 +111,53 @@ pub State is saved_state.Stored {
 
     notes_fit = notes.all_changes(before.notes, (_, _, saved) => {
       stored = saved else return true
-      faults.has(inside(stored).fault_id) and days.is_recent(inside(stored).day, tx.now)
+      days.is_recent(inside(stored).day, tx.now)
     })
 
-    tx.guard_rule("a note is of a listed fault, seen today or yesterday", notes_fit)
+    tx.guard_rule("a note is for today's practice or yesterday's", notes_fit)
+  }
+
+  // These are tested on the saved rows too, when a new release starts.
+  fn invariants(before: State, after: State, edit checks: saved_state.Checks) {
+    State { names: _, faults, last_fault_id: _, links, notes, resolutions, advice } = after
+    ends_exist = links.all(link => faults.has(link.cause) and faults.has(link.effect))
+    checks.guard_rule("a link joins two faults that are on the list", ends_exist)
+
+    // A record is read by its keys, so a row under another's key would be left out of it.
+    are_filed = notes.all_changes(before.notes, (key, _, saved) => {
+      saved is not some(stored) or key == (stored.owner, inside(stored).id)
+    })
+      and resolutions.all_changes(before.resolutions, (key, _, saved) => {
+        saved is not some(stored) or key == (stored.owner, inside(stored).id)
+      })
+      and advice.all_changes(before.advice, (key, _, saved) => {
+        saved is not some(stored) or key == stored.owner
+      })
+
+    kept_filing = checks.keeps_rule("a row is filed under its student and its own id", are_filed)
+    proved require kept_filing
+
+    are_listed = notes.all_new_values(before.notes, it => inside(it).fault_id, id => faults.has(id))
+      and resolutions.all_new_values(
+        before.resolutions,
+        it => inside(it).fault_id,
+        id => faults.has(id),
+      )
+    checks.guard_rule("a note or a resolution is of a listed fault", are_listed)
 
     records_keep_faults = faults.all_changes(
       before.faults,
       (id, _, saved) => saved is not none or not after.is_in_a_record(id),
     )
-    tx.guard_rule("a fault that's in a record isn't deleted", records_keep_faults)
-  }
-
-  // These are tested on the saved rows too, when a new release starts.
-  fn invariants(_before: State, after: State, edit checks: saved_state.Checks) {
-    State { faults, links, .. } = after
-    ends_exist = links.all(link => faults.has(link.cause) and faults.has(link.effect))
-    checks.guard_rule("a link joins two faults that are on the list", ends_exist)
+    checks.guard_rule("a fault that's in a record isn't deleted", records_keep_faults)
   }
 }
 
 // This reads every student's rows, so the claim in main.stet lets only the rules call it.
 fn inside<T>(stored: Private<T>) -> read T {
   from stored
+
+  claim never panics
 
   stored.read(private_rows.read_as(stored.owner)) else panic("its owner can read it")
 }

@@ -26,8 +26,8 @@ fn put_note(edit db: State, student_id: Str, note: Note) {
   db.notes.put((student_id, note.id), Private(student_id, note))
 }
 
-fn put_resolution(edit db: State, student_id: Str, id: Str) {
-  resolution = Resolution { id, fault_id: 4, day: days.today(Moment.epoch()) }
+fn put_resolution(edit db: State, student_id: Str, id: Str, fault_id: FaultId = 4) {
+  resolution = Resolution { id, fault_id, day: days.today(Moment.epoch()) }
   db.resolutions.put((student_id, id), Private(student_id, resolution))
 }
 
@@ -79,16 +79,35 @@ test "only its author changes a note, or the teacher removes it" {
   expect not is_allowed("lin", :teacher, db => put_note(edit db, "ann", note_by("lin")))
 }
 
-test "a note is of a listed fault, seen today or yesterday" {
+test "a note is for today's practice or yesterday's" {
   day = days.today(Moment.epoch() + each(-48h, 24h))
   expect not is_allowed("bo", :senior, db => put_note(edit db, "ann", Note {
     ..note_by("bo"),
     day,
   }))
+}
 
+test "a note or a resolution is of a listed fault" {
   expect not is_allowed("bo", :senior, db => {
     put_note(edit db, "ann", Note { ..note_by("bo"), fault_id: 9 })
   })
+
+  expect not is_allowed("lin", :teacher, db => put_resolution(edit db, "ann", "new", fault_id: 9))
+}
+
+test "a row is filed under its student and its own id" {
+  (student_id, id) = each(("ann", "x"), ("cy", "x"), ("ann", "y"))
+  is_right = (student_id, id) == ("ann", "x")
+  note = Private("ann", note_by("lin", id: "x"))
+  expect is_allowed("lin", :teacher, db => db.notes.put((student_id, id), note)) == is_right
+
+  resolution = Private("ann", Resolution { id: "x", fault_id: 4, day: days.today(Moment.epoch()) })
+  expect is_allowed("lin", :teacher, db => db.resolutions.put((student_id, id), resolution))
+    == is_right
+
+  advice = Private("ann", Advice())
+  expect is_allowed("lin", :teacher, db => db.advice.put(student_id, advice))
+    == (student_id == "ann")
 }
 
 test "only the teacher resolves a fault, or undoes that" {
