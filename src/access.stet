@@ -61,6 +61,8 @@ pub fn check_may_observe(everyone: Members, user: User, student_id: Str) {
 
 // The teacher may read anyone's.
 pub fn record(db: State, _teacher: Staff, student_id: Str) -> Record {
+  claim db.record_fits(student_id) and identical(result, db.record_of(student_id))
+
   read_record(db, private_rows.read_as(student_id))
 }
 
@@ -68,6 +70,13 @@ pub fn record(db: State, _teacher: Staff, student_id: Str) -> Record {
 pub data Progress { correction: FaultId?, advice: Text, resolutions: List<Resolution> }
 
 pub fn own_progress(db: State, user: User) -> Progress {
+  claim db.record_fits(user.id)
+  spec own_rows = db.record_of(user.id)
+  claim result.correction == own_rows.correction(db.links)
+  claim result.advice
+    == if result.correction is some(id) { own_rows.advice.get(id) else "" } else { "" }
+  claim result.resolutions == own_rows.resolutions
+
   own = read_record(db, private_rows.read_as(user.id))
   correction = own.correction(db.links)
   advice = if correction is some(id) { own.advice_on(id) } else { "" }
@@ -75,11 +84,15 @@ pub fn own_progress(db: State, user: User) -> Progress {
 }
 
 fn read_record(db: State, reader: Reader) -> Record {
-  notes = db.notes.all().under(reader.owner).values()
-  resolutions = db.resolutions.all().under(reader.owner).values()
+  claim db.record_fits(reader.owner) and identical(result, db.record_of(reader.owner))
+
+  notes = db.notes.all().under(reader.owner).to_list()
+  proof state.walk_is_filter(notes, db.notes.entries(), reader.owner)
+  resolutions = db.resolutions.all().under(reader.owner).to_list()
+  proof state.walk_is_filter(resolutions, db.resolutions.entries(), reader.owner)
   Record {
-    notes: notes.filter_map(stored => copy stored.read(reader)),
-    resolutions: resolutions.filter_map(stored => copy stored.read(reader)),
+    notes: notes.filter_map(row => copy row.1.read(reader)),
+    resolutions: resolutions.filter_map(row => copy row.1.read(reader)),
     advice: if db.advice.get(reader.owner) is some(stored) {
       stored.read(reader) else Map()
     } else {

@@ -3,6 +3,7 @@ import fields
 import time { Date }
 import server/backend { Now, Staff, User }
 import server/http
+import server/saved_state
 import ./access
 import ./account
 import ./days
@@ -24,17 +25,41 @@ pub StudentRow is fields.Fields
 pub data Overview { today: Date, students: List<StudentRow>, waiting: Int }
 
 export query overview(teacher: Staff, request: http.Request, now: Now) -> Overview {
+  claim if succeeds {
+    any saved_state.Database<State>.read<List<StudentRow>>(_, _, _) returned rows {
+      result.students == rows
+    }
+  }
+
   everyone = database.members()
   ids = access.observable(everyone, User.of_staff(teacher))
   Overview {
     today: days.today(now),
-    students: database.read(request, db => ids.map(id => student_row(db, teacher, id))),
+    students: database.read(request, db => {
+      claim if succeeds {
+        result.map(row => row.id) == ids and every row in result { shows_correction(db, row) }
+      }
+
+      ids.map(id => student_row(db, teacher, id))
+    }),
     waiting: everyone.list().items
       .count(member => roles.with_rank(member.role) is :newcomer and not member.disabled),
   }
 }
 
+// Whether a row has its student's name, and the name of the fault that's chosen from their record.
+spec fn shows_correction(db: State, row: StudentRow) -> Bool {
+  db.record_fits(row.id)
+    and row.name == (db.names.row(row.id) else "")
+    and match db.record_of(row.id).correction(db.links) {
+      none => row.correction is none
+      some(chosen) => db.faults.row(chosen) is some(fault) and row.correction == fault.name
+    }
+}
+
 fn student_row(db: State, teacher: Staff, id: Str) -> StudentRow {
+  claim if succeeds { result.id == id and shows_correction(db, result) }
+
   record = access.record(db, teacher, id)
   StudentRow {
     id,

@@ -15,6 +15,39 @@ pub data Resolved { name: Text, day: Date }
 pub data Morning { day: Date, correction: Correction?, resolved: List<Resolved> }
 
 export query mine(user: User, db: State, now: Now) -> Morning {
+  // These give the whole reply, so nothing else that's saved can show in it.
+  spec own = db.record_of(user.id)
+  claim if succeeds {
+    result
+      == Morning { day: days.today(now), correction: result.correction, resolved: result.resolved }
+  }
+
+  claim if succeeds {
+    match own.correction(db.links) {
+      none => result.correction is none
+      some(id) => db.faults.row(id) is some(fault)
+        and result.correction == Correction {
+          name: fault.name,
+          area: fault.area,
+          cue: fault.cue,
+          advice: own.advice.get(id) else "",
+        }
+    }
+  }
+
+  claim if succeeds {
+    result.resolved.size == own.resolutions.size
+      and every at, resolution in own.resolutions.reversed() {
+        db.faults.row(resolution.fault_id) is some(fault)
+          and result.resolved[at] == Resolved { name: fault.name, day: resolution.day }
+      }
+  }
+
+  // It's only refused if a fault that it would name isn't listed, which the invariants rule out.
+  claim succeeds
+    == ((if own.correction(db.links) is some(id) { db.faults.has(id) })
+      and every resolution in own.resolutions { db.faults.has(resolution.fault_id) })
+
   progress = access.own_progress(db, user)
   Morning {
     day: days.today(now),

@@ -1,5 +1,7 @@
 // What the server saves, and the rules that it follows. Rows are held in memory, and each change is
 // synced to a log on disk before the reply is sent.
+part state_proofs
+
 import time { Date }
 import unicode
 import server/members
@@ -9,7 +11,7 @@ import server/store
 import ../share/causes { Links }
 import ../share/fault { Fault, FaultId }
 import ./days
-import ./record { Advice, Note, Resolution }
+import ./record { Advice, Note, Record, Resolution }
 import ./roles { Role }
 
 pub type UserName = Text

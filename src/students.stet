@@ -36,6 +36,14 @@ pub data StudentPage {
 }
 
 export query page(teacher: Staff, db: State, id: Text) -> StudentPage {
+  claim succeeds == db.names.has(id)
+  claim if succeeds { result.correction == db.record_of(id).correction(db.links) }
+  claim if succeeds {
+    every fault: FaultId {
+      (any shown in result.open { shown.id == fault }) == db.record_of(id).is_open(fault)
+    }
+  }
+
   name = student_name(db, id)
   record = access.record(db, teacher, id)
   StudentPage {
@@ -56,6 +64,10 @@ fn student_name(db: State, id: Str) -> Text {
 }
 
 fn open_faults(db: State, student_id: Str, record: Record) -> List<OpenFault> {
+  claim every fault: FaultId {
+    (any shown in result { shown.id == fault }) == record.is_open(fault)
+  }
+
   (open, notes) = (record.open_faults(), record.open_notes())
   faults = open.map(id => OpenFault {
     id,

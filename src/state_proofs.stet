@@ -1,0 +1,58 @@
+// What a student's record is, in terms of the saved rows. None of this is built.
+part of state
+
+// All of this student's rows, in the order of their ids, and nobody else's.
+pub spec fn State.record_of(self, student_id: Str) -> Record {
+  Record {
+    notes: rows_of(@notes.entries(), student_id),
+    resolutions: rows_of(@resolutions.entries(), student_id),
+    advice: if @advice.row(student_id) is some(stored) and stored.owner == student_id {
+      inside(stored)
+    } else {
+      Map()
+    },
+  }
+}
+
+// A proof's lists have no limit, so a claim can only call `record_of` once this is known.
+pub spec fn State.record_fits(self, student_id: Str) -> Bool {
+  rows_of(@notes.entries(), student_id).size <= Size.max_items()
+    and rows_of(@resolutions.entries(), student_id).size <= Size.max_items()
+}
+
+spec fn rows_of<T: Copy>(rows: [(RecordKey, Private<T>)], student_id: Str) -> [T] {
+  rows
+    .filter(row => row.0.0 == student_id)
+    .filter(row => row.1.owner == student_id)
+    .map(row => inside(row.1))
+}
+
+spec fn are_in_order<T: Exact>(rows: [(RecordKey, T)]) -> Bool {
+  every j in 0..rows.size {
+    every i in 0..j { rows[i].0 < rows[j].0 }
+  }
+}
+
+// A walk under one student's id gives what filtering the whole table would.
+pub proof fn walk_is_filter<T: Exact>(
+  walked: [(RecordKey, T)],
+  all: [(RecordKey, T)],
+  student_id: Str,
+) {
+  require are_in_order(walked), are_in_order(all)
+  require every row in walked {
+    row.0.0 == student_id and any other in all { identical(row, other) }
+  }
+
+  require every row in all {
+    if row.0.0 == student_id {
+      any other in walked { identical(row, other) }
+    }
+  }
+
+  claim identical(walked, all.filter(row => row.0.0 == student_id))
+
+  prove are_in_order(all.filter(row => row.0.0 == student_id))
+
+  same_members_sorted(walked, all.filter(row => row.0.0 == student_id), (a, b) => a.0 < b.0)
+}
