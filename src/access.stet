@@ -103,14 +103,21 @@ fn read_record(db: State, reader: Reader) -> Record {
 
 // What this user noted about a student on one day.
 pub fn own_notes(db: State, user: User, student_id: Str, day: Date) -> List<Note> {
-  claim every note in result { note.observer_id == user.id }
+  claim every note in result {
+    note.observer_id == user.id and note.day == day and db.has_note(student_id, note)
+  }
 
-  var notes = List<Note>()
-  for stored in db.notes.all_with_key(it => it.sheet_row, (user.id, student_id, day)).values() {
-    if stored.read(private_rows.read_as(student_id)) is some(note) and note.observer_id == user.id {
-      notes.push(note)
+  claim every note: Note {
+    if note.observer_id == user.id and note.day == day and db.has_note(student_id, note) {
+      result.has(note)
     }
   }
 
-  notes
+  reader = private_rows.read_as(student_id)
+  rows = db.notes.all_with_key(it => it.sheet_row, (user.id, student_id, day)).to_list()
+  rows.map(((key, stored)) => {
+    note = stored.read(reader) else panic("the index only has this student's notes")
+    if key != (student_id, note.id) { panic("the invariants keep a note under its own id") }
+    copy note
+  })
 }

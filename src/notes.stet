@@ -41,7 +41,7 @@ export mutation set_seen(user: User, edit db: State, edit tx: Tx, tick: Tick, is
   if saved is some(note) and not is_seen { db.notes.remove((tick.student_id, note.id)) }
   if saved is none and is_seen {
     note = Note { id: tx.new_id(), fault_id: tick.fault_id, observer_id: user.id, day: tick.day }
-    save(edit db, tick.student_id, note)
+    db.notes.insert((tick.student_id, note.id), Private(tick.student_id, note))
   }
 }
 
@@ -52,14 +52,23 @@ export mutation set_remark(
   tick: Tick,
   change: Edit<Remark>,
 ) -> Remark {
-  note = find_note(db, tx, user, tick) else fail calls.not_found("That note has been removed.")
-  remark = change.over(note.remark)
-  save(edit db, tick.student_id, Note { ..note, remark })
-  remark
+  var note = find_note(db, tx, user, tick) else fail calls.not_found("That note has been removed.")
+  note.remark = change.over(note.remark)
+  db.notes.put((tick.student_id, note.id), Private(tick.student_id, note))
+  prove db.has_note(tick.student_id, note) and days.is_recent(note.day, tx.now)  // for the rules
+  note.remark
 }
 
 // Returns the user's note for this box, if it's ticked. It fails unless they may change the box.
 fn find_note(db: State, tx: Tx, user: User, tick: Tick) -> Note? {
+  claim if succeeds { days.is_recent(tick.day, tx.now) }
+  claim if succeeds and result is some(note) {
+    db.has_note(tick.student_id, note)
+      and note.observer_id == user.id
+      and note.day == tick.day
+      and note.fault_id == tick.fault_id
+  }
+
   access.check_may_observe(tx.members, user, tick.student_id)
   _ = access.fault(db, tick.fault_id)
   if not days.is_recent(tick.day, tx.now) {
@@ -68,8 +77,4 @@ fn find_note(db: State, tx: Tx, user: User, tick: Tick) -> Note? {
 
   notes = access.own_notes(db, user, tick.student_id, tick.day)
   notes.first_where(note => note.fault_id == tick.fault_id)
-}
-
-fn save(edit db: State, student_id: Str, note: Note) {
-  db.notes.put((student_id, note.id), Private(student_id, note))
 }

@@ -109,14 +109,23 @@ pub State is saved_state.Stored {
       inside(stored).observer_id == tx.user_id or (is_teacher and saved is none)
     })
 
-    tx.guard_rule("only its author changes a note, or the teacher removes it", authors_edit)
+    kept_authors =
+      tx.keeps_rule("only its author changes a note, or the teacher removes it", authors_edit)
+    proved require kept_authors
 
-    notes_fit = notes.all_changes(before.notes, (_, _, saved) => {
-      stored = saved else return true
-      days.is_recent(inside(stored).day, tx.now)
+    // The teacher can remove a mistake however old it is.
+    are_recent = notes.all_changes(before.notes, (_, previous, saved) => {
+      stored = previous else return true
+      days.is_recent(inside(stored).day, tx.now) or (is_teacher and saved is none)
     })
+      and notes.all_new_values(
+        before.notes,
+        it => inside(it).day,
+        day => days.is_recent(day, tx.now),
+      )
 
-    tx.guard_rule("a note is for today's practice or yesterday's", notes_fit)
+    kept_recent = tx.keeps_rule("a note is only made or changed on its day or the next", are_recent)
+    proved require kept_recent
   }
 
   // These are tested on the saved rows too, when a new release starts.

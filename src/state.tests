@@ -32,9 +32,9 @@ fn put_resolution(edit db: State, student_id: Str, id: Str, fault_id: FaultId = 
 }
 
 // Returns whether the rules let this user make this edit to the sample.
-fn is_allowed(user_id: Str, role: Role, make_edit: fn(edit State)) -> Bool {
+fn is_allowed(user_id: Str, role: Role, make_edit: fn(edit State), later: Duration = 0s) -> Bool {
   before = sample_state()
-  var after = copy before, tx = saved_state.fake_tx(user_id, Moment.epoch(), role.rank())
+  var after = copy before, tx = saved_state.fake_tx(user_id, Moment.epoch() + later, role.rank())
   make_edit(edit after)
   saved_state.run_rules(before, after, edit tx)
   tx.broken_rule is none
@@ -79,12 +79,23 @@ test "only its author changes a note, or the teacher removes it" {
   expect not is_allowed("lin", :teacher, db => put_note(edit db, "ann", note_by("lin")))
 }
 
-test "a note is for today's practice or yesterday's" {
-  day = days.today(Moment.epoch() + each(-48h, 24h))
-  expect not is_allowed("bo", :senior, db => put_note(edit db, "ann", Note {
-    ..note_by("bo"),
-    day,
-  }))
+test "a note is made for today's practice or yesterday's, and isn't moved to another day" {
+  (ahead, id) = (each(-48h, -24h, 24h), each("note", "new"))
+  note = Note { ..note_by("bo", id: id), day: days.today(Moment.epoch() + ahead) }
+  expect is_allowed("bo", each(Role.senior, Role.teacher), db => put_note(edit db, "ann", note))
+    == (ahead == -24h)
+}
+
+test "an older note isn't changed or brought forward, and only the teacher removes it" {
+  (later, role) = (each(24h, 48h), each(Role.senior, Role.teacher))
+  note = each(
+    Note { ..note_by("bo"), remark: "Left side" },
+    Note { ..note_by("bo"), day: days.today(Moment.epoch() + later) },
+  )
+  expect is_allowed("bo", role, db => put_note(edit db, "ann", note), later: later)
+    == (later == 24h)
+  expect is_allowed("bo", role, db => db.notes.remove(("ann", "note")), later: later)
+    == (later == 24h or role is :teacher)
 }
 
 test "a note or a resolution is of a listed fault" {

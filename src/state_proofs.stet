@@ -14,6 +14,12 @@ pub spec fn State.record_of(self, student_id: Str) -> Record {
   }
 }
 
+pub spec fn State.has_note(self, student_id: Str, note: Note) -> Bool {
+  @notes.row((student_id, note.id)) is some(stored)
+    and stored.owner == student_id
+    and inside(stored) == note
+}
+
 // A proof's lists have no limit, so a claim can only call `record_of` once this is known.
 pub spec fn State.record_fits(self, student_id: Str) -> Bool {
   rows_of(@notes.entries(), student_id).size <= Size.max_items()
