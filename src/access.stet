@@ -9,7 +9,7 @@ import server/private_rows { Reader }
 import ../share/fault { Fault, FaultId, ListedFault }
 import ./record { Note, Record, Resolution }
 import ./roles { Role }
-import ./state { State }
+import ./state { RecordKey, State }
 
 // The teacher observes too.
 fn check_observer(user: User) {
@@ -107,14 +107,23 @@ pub fn own_notes(db: State, user: User, student_id: Str, day: Date) -> List<Note
     note.observer_id == user.id and note.day == day and db.has_note(student_id, note)
   }
 
-  claim every note: Note {
-    if note.observer_id == user.id and note.day == day and db.has_note(student_id, note) {
-      result.has(note)
+  claim every fault_id: FaultId {
+    if db.is_ticked(user.id, student_id, day, fault_id) {
+      any note in result { note.fault_id == fault_id }
     }
   }
 
   reader = private_rows.read_as(student_id)
   rows = db.notes.all_with_key(it => it.sheet_row, (user.id, student_id, day)).to_list()
+  prove every key: RecordKey {
+    if db.notes.row(key) is some(stored)
+        and stored.read(reader) is some(note)
+        and note.observer_id == user.id
+        and note.day == day {
+      any row in rows { identical(row.1, stored) }
+    }
+  }
+
   rows.map(((key, stored)) => {
     note = stored.read(reader) else panic("the index only has this student's notes")
     if key != (student_id, note.id) { panic("the invariants keep a note under its own id") }

@@ -41,7 +41,9 @@ export mutation set_seen(user: User, edit db: State, edit tx: Tx, tick: Tick, is
   if saved is some(note) and not is_seen { db.notes.remove((tick.student_id, note.id)) }
   if saved is none and is_seen {
     note = Note { id: tx.new_id(), fault_id: tick.fault_id, observer_id: user.id, day: tick.day }
+    spec key = (tick.student_id, note.id)
     db.notes.insert((tick.student_id, note.id), Private(tick.student_id, note))
+    prove db.notes.row(key) is some(stored) and not db.is_twinned(key, stored)
   }
 }
 
@@ -62,6 +64,10 @@ export mutation set_remark(
 // Returns the user's note for this box, if it's ticked. It fails unless they may change the box.
 fn find_note(db: State, tx: Tx, user: User, tick: Tick) -> Note? {
   claim if succeeds { days.is_recent(tick.day, tx.now) }
+  claim if succeeds {
+    (result is not none) == db.is_ticked(user.id, tick.student_id, tick.day, tick.fault_id)
+  }
+
   claim if succeeds and result is some(note) {
     db.has_note(tick.student_id, note)
       and note.observer_id == user.id

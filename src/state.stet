@@ -148,6 +148,14 @@ pub State is saved_state.Stored {
     kept_filing = checks.keeps_rule("a row is filed under its student and its own id", are_filed)
     proved require kept_filing
 
+    ticks_once = notes.all_changes(before.notes, (key, previous, saved) => {
+      stored = saved else return true
+      (previous is some(was) and is_same_tick(was, stored)) or not after.has_twin(key, stored)
+    })
+
+    kept_once = checks.keeps_rule("one person's tick counts once", ticks_once)
+    proved require kept_once
+
     are_listed = notes.all_new_values(before.notes, it => inside(it).fault_id, id => faults.has(id))
       and resolutions.all_new_values(
         before.resolutions,
@@ -171,6 +179,30 @@ fn inside<T>(stored: Private<T>) -> read T {
   claim never panics
 
   stored.read(private_rows.read_as(stored.owner)) else panic("its owner can read it")
+}
+
+fn is_same_tick(one: Private<Note>, other: Private<Note>) -> Bool {
+  (a, b) = (inside(one), inside(other))
+  one.owner == other.owner
+    and a.observer_id == b.observer_id
+    and a.day == b.day
+    and a.fault_id == b.fault_id
+}
+
+// Whether another note is of the same fault in the same student, by the same person on the same
+// day.
+fn State.has_twin(self, key: RecordKey, stored: Private<Note>) -> Bool {
+  claim result == @is_twinned(key, stored)
+
+  sheet_row = (copy inside(stored).observer_id, copy stored.owner, inside(stored).day)
+  rows = @notes.all_with_key(it => it.sheet_row, sheet_row).to_list()
+  prove every other_key: RecordKey {
+    if @notes.row(other_key) is some(other) and is_same_tick(stored, other) {
+      any row in rows { row.0 == other_key and identical(row.1, other) }
+    }
+  }
+
+  rows.any(((other_key, other)) => other_key != key and is_same_tick(stored, other))
 }
 
 fn State.is_in_a_record(self, fault_id: FaultId) -> Bool {

@@ -121,6 +121,23 @@ test "a row is filed under its student and its own id" {
     == (student_id == "ann")
 }
 
+test "one person's tick counts once" {
+  again = note_by("bo", id: "new")
+  expect not is_allowed("bo", :senior, db => put_note(edit db, "ann", again))
+  expect is_allowed("bo", :senior, db => put_note(edit db, "cy", again))
+  expect is_allowed("cy", :senior, db => put_note(edit db, "ann", note_by("cy", id: "new")))
+
+  // A note that differs is allowed, until it's edited to match.
+  other = each(Note { ..again, fault_id: 2 }, Note { ..again, day: days.yesterday(Moment.epoch()) })
+  var before = sample_state(), tx = saved_state.fake_tx("bo", Moment.epoch(), Role.senior.rank())
+  expect is_allowed("bo", :senior, db => put_note(edit db, "ann", other))
+  put_note(edit before, "ann", other)
+  var after = copy before
+  put_note(edit after, "ann", again)
+  saved_state.run_rules(before, after, edit tx)
+  expect tx.broken_rule is not none
+}
+
 test "only the teacher resolves a fault, or undoes that" {
   role = each(Role.student, Role.senior, Role.teacher)
   expect is_allowed("ann", role, db => put_resolution(edit db, "ann", "new")) == (role is :teacher)

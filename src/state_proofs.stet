@@ -20,6 +20,29 @@ pub spec fn State.has_note(self, student_id: Str, note: Note) -> Bool {
     and inside(stored) == note
 }
 
+// Whether this observer has a note of this fault in this student on this day, under any key.
+pub spec fn State.is_ticked(
+  self,
+  observer_id: Str,
+  student_id: Str,
+  day: Date,
+  fault_id: FaultId,
+) -> Bool {
+  any key: RecordKey {
+    @notes.row(key) is some(stored)
+      and stored.owner == student_id
+      and inside(stored).observer_id == observer_id
+      and inside(stored).day == day
+      and inside(stored).fault_id == fault_id
+  }
+}
+
+pub spec fn State.is_twinned(self, key: RecordKey, stored: Private<Note>) -> Bool {
+  any other_key: RecordKey {
+    other_key != key and @notes.row(other_key) is some(other) and is_same_tick(stored, other)
+  }
+}
+
 // A proof's lists have no limit, so a claim can only call `record_of` once this is known.
 pub spec fn State.record_fits(self, student_id: Str) -> Bool {
   rows_of(@notes.entries(), student_id).size <= Size.max_items()
