@@ -24,6 +24,8 @@ fn check_observer(user: User) {
 
 // Every fault, in the order that the teacher listed them.
 pub fn faults(db: State, user: User) -> List<ListedFault> {
+  claim succeeds == (user.role >= Role.senior.rank())
+
   check_observer(user)
   db.faults.all().map(row => ListedFault { id: row.key(), fault: row.value() })
 }
@@ -47,7 +49,17 @@ pub fn observable(everyone: Members, user: User) -> List<Text> {
   students.map(member => copy member.id)
 }
 
+pub spec fn may_observe(everyone: Members, user: User, student_id: Str) -> Bool {
+  user.role >= Role.senior.rank()
+    and student_id != user.id
+    and everyone.get(student_id) is some(member)
+    and Role.student.rank() <= member.role < Role.teacher.rank()
+    and not member.disabled
+}
+
 pub fn check_may_observe(everyone: Members, user: User, student_id: Str) {
+  claim succeeds == may_observe(everyone, user, student_id)
+
   check_observer(user)
   if student_id == user.id {
     fail calls.forbidden("Someone else has to note your own faults.")

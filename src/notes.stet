@@ -4,11 +4,13 @@ import calls { Edit }
 import time { Date }
 import server/backend { Now, Tx, User }
 import server/private_rows { Private }
+import server/saved_state
 import ../share/fault { FaultId }
 import ./access
 import ./account
 import ./days
 import ./record { Note }
+import ./roles { Role }
 import ./state { database, State }
 
 pub type Remark = record.Remark
@@ -24,19 +26,54 @@ pub data SheetRow { key id: Text, name: Text, notes: List<OwnNote> }
 pub data Sheet { day: Date, students: List<SheetRow> }
 
 export query sheet(user: User, now: Now, practice: Practice) -> Sheet {
+  claim succeeds == (user.role >= Role.senior.rank())
+  claim if succeeds {
+    any saved_state.Database<State>.state(_) returned db {
+      every row in result.students { shows_own_notes(db, user, result.day, row) }
+    }
+  }
+
   db = database.state()
   day = if practice is :today { days.today(now) } else { days.yesterday(now) }
-  students = access.observable(database.members(), user).map(id => SheetRow {
+  students = access.observable(database.members(), user)
+  Sheet { day, students: students.map(id => sheet_row(db, user, id, day)) }
+}
+
+// Whether a row has all that this user noted about its student that day, and nothing that anyone
+// else did.
+spec fn shows_own_notes(db: State, user: User, day: Date, row: SheetRow) -> Bool {
+  (every shown in row.notes {
+    any note: Note {
+      db.has_note(row.id, note)
+        and note.observer_id == user.id
+        and note.day == day
+        and shown == OwnNote { fault_id: note.fault_id, remark: note.remark }
+    }
+  })
+    and every fault_id: FaultId {
+      if db.is_ticked(user.id, row.id, day, fault_id) {
+        any shown in row.notes { shown.fault_id == fault_id }
+      }
+    }
+}
+
+fn sheet_row(db: State, user: User, id: Str, day: Date) -> SheetRow {
+  claim shows_own_notes(db, user, day, result)
+
+  SheetRow {
     id,
     name: account.name_of(db, id),
     notes: access.own_notes(db, user, id, day)
       .map(note => OwnNote { fault_id: note.fault_id, remark: note.remark }),
-  })
-
-  Sheet { day, students }
+  }
 }
 
 export mutation set_seen(user: User, edit db: State, edit tx: Tx, tick: Tick, is_seen: Bool) {
+  claim succeeds == may_change(old db, old tx, user, tick)
+  claim if succeeds and is_seen {
+    db.is_ticked(user.id, tick.student_id, tick.day, tick.fault_id)
+  }
+
   saved = find_note(db, tx, user, tick)
   if saved is some(note) and not is_seen { db.notes.remove((tick.student_id, note.id)) }
   if saved is none and is_seen {
@@ -54,6 +91,8 @@ export mutation set_remark(
   tick: Tick,
   change: Edit<Remark>,
 ) -> Remark {
+  claim if succeeds { may_change(old db, old tx, user, tick) }
+
   var note = find_note(db, tx, user, tick) else fail calls.not_found("That note has been removed.")
   note.remark = change.over(note.remark)
   db.notes.put((tick.student_id, note.id), Private(tick.student_id, note))
@@ -61,9 +100,16 @@ export mutation set_remark(
   note.remark
 }
 
+// The rules would all hold if every tick were refused, so this says exactly when one is accepted.
+spec fn may_change(db: State, tx: Tx, user: User, tick: Tick) -> Bool {
+  access.may_observe(tx.members, user, tick.student_id)
+    and db.faults.has(tick.fault_id)
+    and days.is_recent(tick.day, tx.now)
+}
+
 // Returns the user's note for this box, if it's ticked. It fails unless they may change the box.
 fn find_note(db: State, tx: Tx, user: User, tick: Tick) -> Note? {
-  claim if succeeds { days.is_recent(tick.day, tx.now) }
+  claim succeeds == may_change(db, tx, user, tick)
   claim if succeeds {
     (result is not none) == db.is_ticked(user.id, tick.student_id, tick.day, tick.fault_id)
   }

@@ -28,7 +28,7 @@ pub data Record {
 
 // A note counts if it's newer than each time that its fault was resolved, both by when it was saved
 // and by the day of the practice.
-spec fn Record.counts(self, note: Note) -> Bool {
+pub spec fn Record.counts(self, note: Note) -> Bool {
   every resolution in @resolutions {
     if resolution.fault_id == note.fault_id {
       note.id >= resolution.id and note.day >= resolution.day
@@ -58,6 +58,8 @@ fn settles(resolution: Resolution, note: Note) -> Bool {
 }
 
 pub fn Record.open_notes(self) -> List<Note> {
+  claim identical(result, @notes.filter(note => @counts(note)))
+
   @notes.filter(note => not @resolutions.any(resolution => settles(resolution, note)))
 }
 

@@ -13,3 +13,10 @@ pub table Role.rank(self) -> Int {
 pub fn with_rank(rank: Int) -> Role {
   Role.all.filter(role => role.rank() <= rank).max_by(role => role.rank()) else :newcomer
 }
+
+// The rules and their claims all go by these ranks, so only this would notice two being swapped.
+test "each role keeps the rank that it's saved as" {
+  ranks = Role.all.map(role => "{role.name} {role.rank()}")
+  expect ranks == ["newcomer 0", "student 10", "senior 20", "teacher 30"]
+  expect Role.all.all(role => with_rank(role.rank()) == role)
+}

@@ -20,6 +20,12 @@ pub spec fn State.has_note(self, student_id: Str, note: Note) -> Bool {
     and inside(stored) == note
 }
 
+pub spec fn State.has_resolution(self, student_id: Str, resolution: Resolution) -> Bool {
+  @resolutions.row((student_id, resolution.id)) is some(stored)
+    and stored.owner == student_id
+    and inside(stored) == resolution
+}
+
 // Whether this observer has a note of this fault in this student on this day, under any key.
 pub spec fn State.is_ticked(
   self,

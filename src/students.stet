@@ -94,7 +94,27 @@ fn newest_first(db: State, notes: [Note]) -> List<ShownNote> {
   })
 }
 
+spec fn open_note_ids(record: Record, fault_id: FaultId) -> [Text] {
+  record.notes
+    .filter(note => record.counts(note))
+    .filter(note => note.fault_id == fault_id)
+    .map(note => note.id)
+}
+
 export mutation resolve(teacher: Staff, edit db: State, edit tx: Tx, seen: Seen<Evidence>) {
+  // It's accepted exactly if the fault is open, and the teacher saw just the notes that keep it so.
+  spec open_ids = open_note_ids((old db).record_of(seen.value.student_id), seen.value.fault_id)
+  claim succeeds == (open_ids.size > 0 and seen.value.note_ids == open_ids)
+  claim if succeeds {
+    any id: Text {
+      db.has_resolution(seen.value.student_id, Resolution {
+        id,
+        fault_id: seen.value.fault_id,
+        day: days.today(tx.now),
+      })
+    }
+  }
+
   Evidence { student_id, fault_id, .. } = seen.value
   current = evidence(student_id, fault_id, access.record(db, teacher, student_id).open_notes())
   if current.note_ids.is_empty() { fail calls.invalid("That fault is no longer open.") }
