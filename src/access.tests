@@ -5,10 +5,10 @@ import server/scenarios { TestClient, anonymous }
 import server/two_worlds
 import ./account { joined, signed_in }
 import ./faults { add_fault }
-import ./links { rushing, shoulders, stance, teacher_with_chart }
+import ./links { add_chart, breath, rushing, shoulders, stance, teacher_with_chart }
 import ./main { play }
 import ./notes { Tick, march, noting }
-import ./people { invited }
+import ./people { id_of, invited }
 import ./students { Evidence, resolving }
 import ./common_faults
 
@@ -72,6 +72,53 @@ test "a senior member can't tell what others have noted, or what the teacher has
   })
 }
 
+test "a senior member can't tell what else was noted about them, how often, or by whom"
+    with scenarios {
+  set_time_limit(5m)
+  two_worlds.run(play, worlds => {
+    (teacher, (_, ann_id)) = (teacher_with_chart(), invited("Ann"))
+    ((bo, bo_id), (cy, _)) = (invited("Bo", :senior), invited("Cy", :senior))
+    bo.send(noting(ann_id, stance))
+    teacher.send(noting(bo_id, stance))
+
+    // Bo's correction is the stance in both worlds.
+    _ = worlds.secretly(owner: teacher, outsiders: [bo], () => {
+      for fault in [stance, shoulders, rushing] { cy.send(noting(bo_id, fault)) }
+      tick = Tick { student_id: bo_id, fault_id: stance, day: march(1) }
+      _ = cy.send(Server.notes.set_remark(tick, Edit.of("", "In the turns")))
+      teacher.post_call(Server.students.advise(bo_id, rushing, Edit.of("", "Slow down.")))
+    })
+
+    // Being refused for a box of their own mustn't show whether someone else has ticked it.
+    for fault in [stance, rushing, breath] {
+      for is_seen in [true, false] { _ = bo.post_call(noting(bo_id, fault, is_seen: is_seen)) }
+      own_box = Tick { student_id: bo_id, fault_id: fault, day: march(1) }
+      _ = bo.post_call(Server.notes.set_remark(own_box, Edit.of("In the turns", "")))
+    }
+
+    tick = Tick { student_id: ann_id, fault_id: stance, day: march(1) }
+    _ = bo.send(Server.notes.set_remark(tick, Edit.of("", "Left side")))
+    try_teachers_calls(bo, bo_id)
+  })
+}
+
+test "a newcomer can't tell that there's a list of faults, a new student or a record"
+    with scenarios {
+  set_time_limit(5m)
+  two_worlds.run(play, worlds => {
+    (teacher, (_, ann_id), eve) = (signed_in("teacher"), invited("Ann"), joined("eve"))
+    _ = worlds.secretly(owner: teacher, outsiders: [eve], () => {
+      add_chart(teacher)
+      teacher.send(Server.people.invite("Cy", "cy@example.com", :student))
+      for fault in [stance, rushing] { teacher.send(noting(ann_id, fault)) }
+      _ = teacher.send(Server.students.advise(id_of(teacher, "eve"), rushing, Edit.of("", "Slow.")))
+      teacher.post_call(resolving(teacher, ann_id, stance))
+    })
+
+    try_teachers_calls(eve, id_of(teacher, "eve"))
+  })
+}
+
 // two_worlds can't make up working arguments for these, so each scene sends them.
 fn try_teachers_calls(outsider: TestClient, student_id: Str) {
   guess = Evidence { student_id, fault_id: rushing, note_ids: [] }
@@ -98,11 +145,13 @@ fn set_up_users(name: Str) -> Customer {
   teacher.send(Server.links.add(slump, lean))
   senior.send(noting(student_id, slump))
   senior.send(noting(student_id, lean))
-  teacher.send(resolving(teacher, student_id, slump))
   tick = Tick { student_id, fault_id: lean, day: march(1) }
   _ = senior.send(Server.notes.set_remark(tick, Edit.of("", "A remark on {name}")))
   _ = teacher.send(Server.students.advise(student_id, lean, Edit.of("", "A word to {name}")))
   teacher.send(Server.people.invite("Guest {name}", "guest-{name}@example.com", :student))
+
+  // This only works once, so it comes last, when every role has been set up to try it.
+  teacher.send(resolving(teacher, student_id, slump))
   Customer {
     people: [student],
     staff: [copy teacher, copy senior],

@@ -15,10 +15,15 @@ pub const shoulders = 3
 pub const rushing = 4
 pub const breath = 5
 
-// Lists those five faults. The stance leads to the knees and those to the shoulders, and rushing
-// leads to held breath.
 pub fn teacher_with_chart() -> TestClient {
   teacher = signed_in("teacher")
+  add_chart(teacher)
+  teacher
+}
+
+// Lists those five faults. The stance leads to the knees and those to the shoulders, and rushing
+// leads to held breath.
+pub fn add_chart(teacher: TestClient) {
   for name in ["Narrow stance", "Locked knees", "Tense shoulders", "Rushing", "Held breath"] {
     _ = add_fault(teacher, name)
   }
@@ -26,8 +31,6 @@ pub fn teacher_with_chart() -> TestClient {
   for (cause, effect) in [(stance, knees), (knees, shoulders), (rushing, breath)] {
     teacher.send(Server.links.add(cause, effect))
   }
-
-  teacher
 }
 
 fn saved_links(teacher: TestClient) -> List<(Int, Int)> {
