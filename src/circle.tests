@@ -56,3 +56,11 @@ test "a senior member who opens the teacher's screen is told that they can't" {
     expect tab.texts(css("h2")) == ["You don't have permission to do that."]
   })
 }
+
+// `stet build` doesn't list this refusal when the catalog lacks it, so only this would notice.
+test "a senior member who reads Chinese is refused the teacher's screen in Chinese" {
+  play(() => {
+    tab = invited("Bo", :senior).0.open_tab("/students?lang=zh-TW")
+    expect tab.texts(css("h2")) == ["您沒有這項權限。"]
+  })
+}

@@ -1,6 +1,6 @@
 import calls { Edit, ExportCall }
 import test_tabs { css }
-import server/scenarios { TestClient, becomes_true, wait }
+import server/scenarios { TestClient, becomes_true, move_clock, power_loss, start, wait }
 import ./links { arrows, breath, knees, rushing, shoulders, stance, teacher_with_chart }
 import ./main { play }
 import ./notes { Tick, march, noting }
@@ -46,6 +46,37 @@ test "a resolved fault comes back with a new note, but not with a late one for t
     expect correction_of(teacher, ann) is none
     bo.send(noting(ann, stance, on: 2))
     expect correction_of(teacher, ann) == stance
+  })
+}
+
+type Upset = restart | power_cut | clock_set_back | both
+
+fn cause(upset: Upset) {
+  if upset is :power_cut | :both { power_loss() }
+  if upset is :clock_set_back | :both { move_clock(-2h) }
+  if upset is not :clock_set_back { start([]) }
+}
+
+// All of this happens on one day, so only the order of the ids says which came first.
+test "notes and resolutions keep their order through a restart, or a clock that's set back" {
+  upset = each(Upset.all)
+  play(() => {
+    (teacher, (_, ann), (bo, _)) = (teacher_with_chart(), invited("Ann"), invited("Bo", :senior))
+    teacher.send(noting(ann, stance))
+    cause(upset)
+    teacher.send(resolving(teacher, ann, stance))
+    expect correction_of(teacher, ann) is none
+
+    cause(upset)
+    bo.send(noting(ann, stance))
+    expect correction_of(teacher, ann) == stance
+
+    cause(upset)
+    teacher.send(resolving(teacher, ann, stance))
+    page = teacher.send(Server.students.page(ann))
+    expect page.correction is none
+    expect page.resolved.map(it => it.notes.map(note => copy note.observer).join(", "))
+      == ["Bo", "Teacher"]
   })
 }
 
@@ -197,5 +228,21 @@ test "a note that overtakes Resolve stops it once" with test_tabs {
     expect tab.has_text(css("body"), "The notes of this fault have changed.")
     tab.click("Resolve Rushing")
     expect tab.is_visible("Rushing is resolved.")
+  })
+}
+
+// `stet build` doesn't list this refusal when the catalog lacks it, so only this would notice.
+test "a teacher who reads Chinese is told in Chinese that the notes have changed" with test_tabs {
+  play(() => {
+    (teacher, (_, ann), (bo, _)) = (teacher_with_chart(), invited("Ann"), invited("Bo", :senior))
+    teacher.send(noting(ann, rushing))
+    tab = teacher.open_tab("/students/{ann}?lang=zh-TW")
+    tab.set_network(:late_request(2s))
+    tab.click(css(".open-faults button.primary"))
+    bo.send(noting(ann, rushing))
+    expect becomes_true(
+      10s,
+      () => tab.has_text(css("body"), "這個毛病的紀錄有變動。請看過之後再試一次。"),
+    )
   })
 }
