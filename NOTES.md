@@ -34,7 +34,7 @@ Who may see and do what:
 - Days are Taipei's, wherever the reader or the server is.
 - A note is for today's practice or yesterday's. After that its author can no longer change it.
 - One person's tick for one fault in one student on one day counts once.
-- Resolving a fault settles the notes of it that are there. A late note for a day before it was resolved doesn't bring it back.
+- Resolving a fault settles the notes of it that are there. A late note for the day before it was resolved doesn't bring it back. Any other later note does, even if a wrong clock dated the resolution far ahead.
 - The teacher isn't allowed to resolve a fault from a screen that's missing a newer note of it. She's shown the note, and can press again.
 - The teacher can undo a resolution, and the notes that it settled then count again. Removing a note as a mistake leaves nothing in the student's list.
 - The teacher's personal word about a fault is shown whenever that fault is the student's correction, including if it comes back.

@@ -26,12 +26,12 @@ pub data Record {
   advice: Advice = Map(),
 }
 
-// A note counts if it's newer than each time that its fault was resolved, both by when it was saved
-// and by the day of the practice.
+// A note counts if it was saved after each time that its fault was resolved, and isn't a late one
+// for the day before.
 pub spec fn Record.counts(self, note: Note) -> Bool {
   every resolution in @resolutions {
     if resolution.fault_id == note.fault_id {
-      note.id >= resolution.id and note.day >= resolution.day
+      note.id >= resolution.id and note.day.day_number() != resolution.day.day_number() - 1
     }
   }
 }
@@ -53,8 +53,11 @@ spec fn Record.wins_tie(self, winner: FaultId, loser: FaultId) -> Bool {
   }
 }
 
+// A late note can only be for the day before. If one that was saved later has a still earlier day,
+// the clock has been set back, and that mustn't hide what's been seen since.
 fn settles(resolution: Resolution, note: Note) -> Bool {
-  resolution.fault_id == note.fault_id and (note.id < resolution.id or note.day < resolution.day)
+  resolution.fault_id == note.fault_id
+    and (note.id < resolution.id or note.day.day_number() + 1 == resolution.day.day_number())
 }
 
 pub fn Record.open_notes(self) -> List<Note> {

@@ -20,10 +20,12 @@ test "a fault that's noted many times is open once, and the oldest comes first" 
   expect record.correction(links_of([(4, 1)])) == 4
 }
 
-test "a resolution settles what was saved before it, and what was seen on an earlier day" {
+test "a resolution settles what was saved before it, and a late note for the day before" {
   resolutions: List<Resolution> = [Resolution { id: "m", fault_id: 1, day: march(5) }]
   (note, is_open) = each(
     (noted("a", 1, on: 5), false),
+    (noted("a", 1, on: 400), false),
+    (noted("z", 1, on: 3), true),  // Only a clock that was set back gives this.
     (noted("z", 1, on: 4), false),
     (noted("z", 1, on: 5), true),
     (noted("z", 1, on: 6), true),

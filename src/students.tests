@@ -1,6 +1,7 @@
 import calls { Edit, ExportCall }
 import test_tabs { css }
 import server/scenarios { TestClient, becomes_true, move_clock, power_loss, start, wait }
+import ./account { signed_in }
 import ./links { arrows, breath, knees, rushing, shoulders, stance, teacher_with_chart }
 import ./main { play }
 import ./notes { Tick, march, noting }
@@ -77,6 +78,23 @@ test "notes and resolutions keep their order through a restart, or a clock that'
     expect page.correction is none
     expect page.resolved.map(it => it.notes.map(note => copy note.observer).join(", "))
       == ["Bo", "Teacher"]
+  })
+}
+
+test "a fault that was resolved while the clock was a year fast can still come back" {
+  play(() => {
+    (_, (_, ann)) = (teacher_with_chart(), invited("Ann"))
+    signed_in("teacher").send(noting(ann, stance))
+    move_clock(365 * 24h)
+    misled = signed_in("teacher")
+    misled.send(resolving(misled, ann, stance))
+    move_clock(-364 * 24h)
+
+    teacher = signed_in("teacher")
+    page = teacher.send(Server.students.page(ann))
+    expect page.correction is none and page.resolved[0].day == march(366)
+    teacher.send(noting(ann, stance, on: 2))
+    expect correction_of(teacher, ann) == stance
   })
 }
 
