@@ -1,0 +1,195 @@
+// Plays generated days of practice on the real server and on a plain model that's written from
+// NOTES.md, and compares what everyone is sent after each step. The model has no ids: a resolution
+// marks the notes that it settles.
+import server/scenarios { TestClient, kill, move_clock, start, wait }
+import ../share/causes { Link, slowly_leads_to }
+import ./circle
+import ./faults { add_fault }
+import ./account { signed_in }
+import ./main { play }
+import ./morning
+import ./notes { march, noting }
+import ./people { invited }
+import ./students { resolving }
+import ./links
+
+// Bo is a senior member. There are few of everything, so that steps often meet.
+type Student = ann | bo
+type Observer = bo | teacher
+type Fault = Int where 1 <= it <= 4
+data TickBox { observer: Observer, student: Student, fault: Fault, is_yesterday: Bool }
+
+type Step =
+  | tick(TickBox)
+  | untick(position: u8)
+  | resolve(position: u8)
+  | undo(position: u8)
+  | link(cause: Fault, effect: Fault)
+  | unlink(position: u8)
+  | next_day
+  | restart_with_clock_set_back
+
+type Steps = List<Step> where it.size <= 20
+
+// `settled_by` and `number` count resolutions in the order that they were made.
+data ModelNote { observer: Observer, student: Student, fault: Int, day: Int, settled_by: List<Int> }
+data ModelResolution { number: Int, student: Student, fault: Int, day: Int }
+
+data Model {
+  today: Int = 1,
+  links: List<Link> = [],
+  notes: List<ModelNote> = [],
+  resolutions: List<ModelResolution> = [],
+  resolutions_made: Int = 0,
+}
+
+fn Model.open_notes(self, student: Student) -> List<ModelNote> {
+  @notes.filter(note => note.student == student and note.settled_by.is_empty())
+}
+
+fn Model.open_faults(self, student: Student) -> List<Int> {
+  [1, 2, 3, 4].filter(fault => @open_notes(student).any(note => note.fault == fault))
+}
+
+fn Model.correction(self, student: Student) -> Int? {
+  open = @open_faults(student)
+  roots = open.filter(fault => not open.any(other => slowly_leads_to(@links, other, fault)))
+  roots.min_by(
+    fault => (
+      -open.count(other => slowly_leads_to(@links, fault, other)),
+      @open_notes(student).filter(note => note.fault == fault).map(note => note.day).min() else 0,
+      fault,
+    )
+  )
+}
+
+data Circle { teacher: TestClient, students: List<(TestClient, Text)> }
+
+fn Circle.id(self, student: Student) -> Text { @students[Int(student)].1 }
+
+fn Circle.send_tick(self, note: ModelNote, is_seen: Bool) -> Bool {
+  call = noting(@id(note.student), note.fault, on: note.day, is_seen: is_seen)
+  reply = if note.observer is :teacher {
+    @teacher.post_call(call)
+  } else {
+    @students[1].0.post_call(call)
+  }
+
+  expect reply.status() < 500
+  reply.status() == 200
+}
+
+fn tick(circle: Circle, edit model: Model, box: TickBox) {
+  TickBox { observer, student, fault, is_yesterday } = box
+  day = if is_yesterday { model.today - 1 } else { model.today }
+  late_for =
+    model.resolutions.filter(it => it.student == student and it.fault == fault and day < it.day)
+  note = ModelNote { observer, student, fault, day, settled_by: late_for.map(it => it.number) }
+  is_allowed = not (observer is :bo and student is :bo)
+  expect circle.send_tick(note, is_seen: true) == is_allowed
+  is_repeat = model.notes.any(it => ModelNote { ..it, settled_by: note.settled_by } == note)
+  if is_allowed and not is_repeat { model.notes.push(note) }
+}
+
+fn untick(circle: Circle, edit model: Model, at: Int) {
+  is_recent = model.notes[at].day >= model.today - 1
+  expect circle.send_tick(model.notes[at], is_seen: false) == is_recent
+  if is_recent { model.notes.remove(at) }
+}
+
+fn resolve(circle: Circle, edit model: Model, student: Student, fault: Int) {
+  circle.teacher.send(resolving(circle.teacher, circle.id(student), fault))
+  model.resolutions_made += 1
+  number = model.resolutions_made
+  model.resolutions.push(ModelResolution { number, student, fault, day: model.today })
+  for edit note in model.notes {
+    if note.student == student and note.fault == fault { note.settled_by.push(number) }
+  }
+}
+
+fn undo(circle: Circle, edit model: Model, at: Int) {
+  ModelResolution { number, student, .. } = model.resolutions.remove(at)
+  newer = model.resolutions.count(it => it.student == student and it.number > number)
+  id = circle.teacher.send(Server.students.page(circle.id(student))).resolved[newer].id
+  circle.teacher.send(Server.students.undo_resolution(circle.id(student), id))
+  for edit note in model.notes { note.settled_by.retain(it => it != number) }
+}
+
+fn take_step(circle: Circle, edit model: Model, step: Step) {
+  match step {
+    :tick(box) => tick(circle, edit model, box)
+    :untick(position) => if model.notes.size > 0 {
+      untick(circle, edit model, Int(position) % model.notes.size)
+    }
+    :resolve(position) => {
+      open = model.notes.filter(note => note.settled_by.is_empty())
+      if open.is_empty() { return }
+      ModelNote { student, fault, .. } = open[Int(position) % open.size]
+      resolve(circle, edit model, student, fault)
+    }
+    :undo(position) => if model.resolutions.size > 0 {
+      undo(circle, edit model, Int(position) % model.resolutions.size)
+    }
+    :link(cause, effect) => {
+      closes_loop = cause == effect or slowly_leads_to(model.links, effect, cause)
+      status = circle.teacher.post_call(Server.links.add(cause, effect)).status()
+      expect status == if closes_loop { 400 } else { 200 }
+      link = Link { cause, effect }
+      if not closes_loop and not model.links.has(link) { model.links.push(link) }
+    }
+    :unlink(position) => if model.links.size > 0 {
+      Link { cause, effect } = model.links.remove(Int(position) % model.links.size)
+      circle.teacher.send(Server.links.remove(cause, effect))
+    }
+    :next_day => {
+      move_clock(24h)
+      model.today += 1
+    }
+    // A scene starts at 17:00 in Taipei, so twenty of these stay within the day.
+    :restart_with_clock_set_back => {
+      kill()
+      move_clock(-30m)
+      start([])
+    }
+  }
+}
+
+fn expect_same(circle: Circle, model: Model, student: Student) {
+  (client, id) = circle.students[Int(student)]
+  chosen = model.correction(student)
+  name = chosen.map(fault => "Fault {fault}")
+  resolved = model.resolutions.filter(it => it.student == student).reversed()
+
+  shown = client.send(Server.morning.mine())
+  expect shown.correction?.name == name
+  expect shown.resolved.map(it => "{it.name}, {it.day}")
+    == resolved.map(it => "Fault {it.fault}, {march(it.day)}")
+
+  page = circle.teacher.send(Server.students.page(id))
+  expect page.correction == chosen and page.open.first()?.id == chosen
+  expect page.open.sum(it => it.notes.size) == model.open_notes(student).size
+
+  rows = circle.teacher.send(Server.circle.overview()).students
+  row = rows.first_where(it => it.id == id) else panic("not listed")
+  expect row.correction == name and row.open == model.open_faults(student).size
+  expect row.resolved == resolved.size
+}
+
+test "the server agrees with a plain model of the book" (opening: [TickBox; 4], steps: Steps)
+    with scenarios {
+  set_time_limit(2m)
+  play(() => {
+    circle = Circle {
+      teacher: signed_in("teacher"),
+      students: [invited("Ann"), invited("Bo", :senior)],
+    }
+
+    for fault in 1..=4 { _ = add_fault(circle.teacher, "Fault {fault}") }
+    var model = Model {}
+    for box in opening { tick(circle, edit model, box) }
+    for step in steps {
+      take_step(circle, edit model, step)
+      for student in Student.all { expect_same(circle, model, student) }
+    }
+  })
+}
