@@ -27,6 +27,7 @@ pub data Sheet { day: Date, students: List<SheetRow> }
 
 export query sheet(user: User, now: Now, practice: Practice) -> Sheet {
   claim succeeds == (user.role >= Role.senior.rank())
+  claim if succeeds { days.is_recent(result.day, now) }
   claim if succeeds {
     any saved_state.Database<State>.state(_) returned db {
       every row in result.students { shows_own_notes(db, user, result.day, row) }
@@ -39,17 +40,18 @@ export query sheet(user: User, now: Now, practice: Practice) -> Sheet {
   Sheet { day, students: students.map(id => sheet_row(db, user, id, day)) }
 }
 
-// Whether a row has all that this user noted about its student that day, and nothing that anyone
-// else did.
+// Whether a row has its student's name, all that this user noted about them that day, and nothing
+// that anyone else did.
 spec fn shows_own_notes(db: State, user: User, day: Date, row: SheetRow) -> Bool {
-  (every shown in row.notes {
-    any note: Note {
-      db.has_note(row.id, note)
-        and note.observer_id == user.id
-        and note.day == day
-        and shown == OwnNote { fault_id: note.fault_id, remark: note.remark }
-    }
-  })
+  row.name == (db.names.row(row.id) else "")
+    and (every shown in row.notes {
+      any note: Note {
+        db.has_note(row.id, note)
+          and note.observer_id == user.id
+          and note.day == day
+          and shown == OwnNote { fault_id: note.fault_id, remark: note.remark }
+      }
+    })
     and every fault_id: FaultId {
       if db.is_ticked(user.id, row.id, day, fault_id) {
         any shown in row.notes { shown.fault_id == fault_id }
