@@ -32,7 +32,7 @@ Who may see and do what:
 
 ## Other rules
 - Days are Taipei's, wherever the reader or the server is.
-- A note is for today's practice or yesterday's. After that its author can no longer change it.
+- A note is for today's practice or yesterday's. After that its author can no longer change it or untick it, though the teacher can still remove it.
 - One person's tick for one fault in one student on one day counts once.
 - Resolving a fault settles the notes of it that are there. A late note for the day before it was resolved doesn't bring it back. Any other later note does, even if a wrong clock dated the resolution far ahead.
 - The teacher isn't allowed to resolve a fault from a screen that's missing a newer note of it. She's shown the note, and can press again.

@@ -10,27 +10,44 @@ NOTES.md has the rules, and the questions that the spec left open.
 
 ## How sure each rule is
 **Proved,** by `stet prove`:
-- Given a student's notes and resolutions, the correction is an observed, unresolved fault, and no other explains more. None of its causes, direct or not, is also observed and unresolved. There is a correction whenever any fault is open. Fetching that student's rows, breaking a tie and showing the answer are only tested.
-- When the teacher links two listed faults, the link is saved exactly if it wouldn't make a fault cause itself.
-- No mutation lets anyone but a teacher change the faults, their links, what's resolved or a personal word.
-- No mutation lets anyone but a senior member or a teacher note a fault, or lets them do it in another's name or about themselves.
+- *The correction.* It's chosen from all of that student's saved notes and resolutions, and nobody else's. It's an observed, unresolved fault, and no other explains more. None of its causes, direct or not, is also observed and unresolved. A tie goes to the fault that was first seen on the earlier day, and then to the one listed first. There is a correction whenever any fault is open.
+- *What a student is sent for their morning.* That's today's date, the correction with the teacher's word on it, and their own resolved faults. Nothing else that's saved can change the reply. It's refused only if one of those faults is missing from the list, which is checked below.
+- *What the teacher is sent.* A student's page and their row in the overview give that same correction, and the page lists just their open faults. The counts, the notes under each fault and who is in the overview are only tested.
+- *What an observer is sent.* Only a senior member or a teacher gets the list of faults, or a sheet. A sheet is for today or yesterday, and has all of their own ticks for each student on it, and nobody else's. Who is on it is only tested.
+- *Who changes what,* for every mutation, including any that's added later:
+  - Only a teacher changes the faults, their links, what's resolved or a personal word.
+  - Only a senior member or a teacher notes a fault, and never in another's name or about themselves.
+  - Only its author changes a note, and only its author or a teacher removes it.
+  - A note is only made, changed or removed on its day or the next, except that a teacher can always remove one.
+  - One person's tick for one fault in one student on one day is saved at most once.
+  - Each note, resolution and personal word is filed under the student that it's about.
+- *When a request is accepted:*
+  - A link between two listed faults is saved exactly if it wouldn't make a fault cause itself.
+  - A tick is accepted exactly if it's from an observer, about another student who hasn't left, of a listed fault, and for today or yesterday. It's then in the record. That unticking removes it, and that a remark is saved, are only tested.
+  - A resolution is saved exactly if the fault is open, and the teacher's screen had just the notes that keep it open.
 
-The proofs take the store and the sign-in library at their word.
+Where the proofs stop:
+- They take the store and the sign-in library at their word, including who is calling, and that an export for `Staff` refuses everyone else.
+- They're about calls that return, and end at the reply. What the page draws from it is only tested.
+- They tell whether a note came after a resolution by comparing their ids. That ids sort in the order that they were saved is the store's promise. It's tested here across a restart, a power cut and a clock that's set back.
+- They share the code's roles and its idea of today and yesterday, which are only tested.
 
 **Checked on every change,** which is refused if it fails:
 - The saved links have no loop, whichever mutation wrote them, and each joins two listed faults.
-- Only its author changes a note, and only its author or a teacher removes it.
-- A note is of a listed fault, seen today or yesterday, and a fault that's in a record isn't deleted.
+- A note or a resolution is of a listed fault, and a fault that's in a record isn't deleted.
+- No two faults have the same name, and only a teacher sets someone else's name.
 
 **Only tested:**
-- Who sees what. The compiler checks that only the rules and three functions in src/access.stet can look inside a record. Tests play a scene with a secret and without it, and compare all that a student or a senior member is then sent.
-- Everything on the page, including the map. So are stale screens, people who act at once, lost replies, crashes and midnight in Taipei.
+- That no other reply, count or refusal gives away a record. The compiler checks that only the rules and three functions in src/access.stet can look inside one, and each of the three is proved to return only the rows that it should. Any code can still count rows, though. So tests play a scene with a secret and without it, and compare all that is then sent to a student, a newcomer or a senior member, whose own record is one of the secrets. They don't compare how long a reply takes.
+- That it all fits together. src/model.tests plays generated days of ticks, links, resolutions, undoing and restarts on the server and on a plain model, and compares them after each step.
+- Accounts, invitations, and the teacher's other changes, such as editing a fault.
+- Everything on the page, including the map and the Chinese. So are people who act at once, lost replies, crashes and midnight in Taipei.
 
 No native speaker has read the Chinese, and no tai chi teacher has read the common faults. The Chinese screens are tested by their text, but nobody has looked at them in a Chinese font.
 
 ## The code
 - share/ is for both sides. causes.stet follows links, and correction.stet chooses the correction.
-- src/ is the server. Begin with state.stet, which has the data and its rules, record.stet and access.stet. The .tests files beside them open the page for several people at once.
+- src/ is the server. Begin with state.stet, which has the data and its rules, record.stet and access.stet. state_proofs.stet defines a student's record for the claims. The .tests files beside them open the page for several people at once.
 - site/ is the page, which starts in site/src/app.stet. After a change to its words, `stet build` lists what site/catalogs/zh-TW.json lacks.
 
 The page uses Stet's data table, zoomable frame, dialogs, menus, toasts, avatars and icons. It leaves out three parts that might have fit. The tree view can't show a fault that has two causes. The combobox needs typing, where a plain select of a few dozen faults takes one tap. Today and Yesterday filter one list, so they're the look's segmented buttons and not tabs.
