@@ -107,11 +107,12 @@ export mutation resolve(teacher: Staff, edit db: State, edit tx: Tx, seen: Seen<
   claim succeeds == (open_ids.size > 0 and seen.value.note_ids == open_ids)
   claim if succeeds {
     any id: Text {
-      db.has_resolution(seen.value.student_id, Resolution {
-        id,
-        fault_id: seen.value.fault_id,
-        day: days.today(tx.now),
-      })
+      db.resolutions.differs_only_at(old db.resolutions, (seen.value.student_id, id))
+        and db.has_resolution(seen.value.student_id, Resolution {
+          id,
+          fault_id: seen.value.fault_id,
+          day: days.today(tx.now),
+        })
     }
   }
 
