@@ -4,6 +4,7 @@ import server/scenarios { TestClient, anonymous, checkpoint }
 import ./account { joined, mailed_code, signed_in }
 import ./links { stance, teacher_with_chart }
 import ./main { play }
+import ./morning
 import ./notes { noting }
 import ./people
 import ./reset
@@ -102,5 +103,42 @@ test "someone who is invited can be noted, and their record goes if that's withd
 
     // The rules would refuse this if a row of Ann's were left.
     teacher.send(Server.faults.delete(Seen.of(teacher.send(Server.faults.one(stance)))))
+  })
+}
+
+test "an invited address can't be invited under another name, which would hand over its record"
+    with scenarios, test_tabs {
+  play(() => {
+    (teacher, since) = (teacher_with_chart(), checkpoint())
+    teacher.send(Server.people.invite("Ann", "home@example.com", :senior))
+    code = mailed_code("home", since)
+    teacher.send(noting(id_of(teacher, "home"), stance))
+
+    tab = teacher.open_tab("/people")
+    tab.click("Invite someone")
+    tab.type("Their name", "Bo")
+    tab.type("Their email", each("home@example.com", "Home@Example.com"))
+    tab.click("Invite")
+    expect tab.is_visible(
+      "Ann is already invited at that address. To invite them again, enter that name."
+    )
+
+    // The first invitation is as it was.
+    anonymous().send(Server.reset.set_password(code, "a-password"))
+    ann = signed_in("home")
+    expect ann.send(Server.account.me()) == account.Me { name: "Ann", role: :senior }
+    expect ann.send(Server.morning.mine()).correction?.name == "Narrow stance"
+  })
+}
+
+test "someone whose invitation has expired is invited again, and keeps their record"
+    with scenarios {
+  play(() => {
+    teacher = teacher_with_chart()
+    teacher.send(Server.people.invite("Ann", "ann@example.com", :student))
+    teacher.send(noting(id_of(teacher, "ann"), stance))
+    scenarios.wait(8 * 24h)
+    (ann, _) = invited(each("Ann", "ann"))
+    expect ann.send(Server.morning.mine()).correction?.name == "Narrow stance"
   })
 }
