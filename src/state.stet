@@ -77,7 +77,18 @@ pub State is saved_state.Stored {
     is_teacher = tx.role >= Role.teacher.rank()
 
     only_own_name = names.all_changes(before.names, (member_id, _, _) => member_id == tx.user_id)
-    tx.guard_rule("only the teacher sets someone else's name", only_own_name or is_teacher)
+    tx.guard_rule(
+      "only the teacher adds or removes someone else's name",
+      only_own_name or is_teacher,
+    )
+
+    // The circle knows whose record is whose by its name, so another name would hand it over.
+    names_stay = names.all_changes(before.names, (member_id, previous, saved) => {
+      previous is none or saved is none or saved == previous or member_id == tx.user_id
+    })
+
+    kept_names = tx.keeps_rule("nobody changes someone else's name", names_stay)
+    proved require kept_names
 
     teacher_lists = faults.all_changes(before.faults, (_, _, _) => is_teacher)
       and (is_teacher or links == before.links)

@@ -8,6 +8,7 @@ fn fault_named(name: Str) -> Fault { Fault { name, sign: "", cue: "" } }
 // Bo has noted the first fault in Ann, and the teacher has resolved the fourth.
 fn sample_state() -> State {
   var sample = State {}
+  sample.names.insert("di", "Di")
   sample.faults.insert(1, fault_named("Narrow stance"))
   sample.faults.insert(2, fault_named("Locked knees"))
   sample.faults.insert(3, fault_named("Rushing"))
@@ -40,10 +41,17 @@ fn is_allowed(user_id: Str, role: Role, make_edit: fn(edit State), later: Durati
   tx.broken_rule is none
 }
 
-test "only the teacher sets someone else's name" {
+test "only the teacher adds or removes someone else's name" {
   expect is_allowed("ann", :newcomer, db => db.names.put("ann", "Ann"))
   expect not is_allowed("bo", :senior, db => db.names.put("ann", "Ann"))
   expect is_allowed("lin", :teacher, db => db.names.put("ann", "Ann"))
+  expect not is_allowed("bo", :senior, db => db.names.remove("di"))
+  expect is_allowed("lin", :teacher, db => db.names.remove("di"))
+}
+
+test "nobody changes someone else's name" {
+  (user_id, role) = (each("di", "lin"), each(Role.all))
+  expect is_allowed(user_id, role, db => db.names.put("di", "Ed")) == (user_id == "di")
 }
 
 test "only the teacher changes the faults" {
