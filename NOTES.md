@@ -29,6 +29,7 @@ Who may see and do what:
 - Only a senior member or the teacher notes a fault. Nobody notes one in someone else's name, or about themselves.
 - Only its author can change a note. Only its author or the teacher can remove it.
 - A fault that's in anyone's record can't be deleted.
+- Nobody changes someone else's name, since that would pass their record to another person.
 
 ## Other rules
 - Days are Taipei's, wherever the reader or the server is.
@@ -40,6 +41,7 @@ Who may see and do what:
 - The teacher's personal word about a fault is shown whenever that fault is the student's correction, including if it comes back.
 - Deleting a fault deletes its links, so its causes no longer explain its effects.
 - Someone who is invited can be noted before they accept. Withdrawing the invitation deletes their record.
+- Each person needs an email address of their own. Until they accept, inviting it again under the same name, whatever its capitals, sends a new link and sets the role. Another name is refused, even to mend its spelling.
 - Someone whose account is disabled leaves the lists and the totals. Their record and the notes that they made stay. Nobody goes back to being a newcomer.
 - The common faults can only be loaded into an empty list, in the language that the teacher is reading.
 - No two faults have the same name, whatever their capitals.

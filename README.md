@@ -21,6 +21,7 @@ NOTES.md has the rules, and the questions that the spec left open.
   - A note is only made, changed or removed on its day or the next, except that a teacher can always remove one.
   - One person's tick for one fault in one student on one day is saved at most once.
   - Each note, resolution and personal word is filed under the student that it's about.
+  - Nobody changes someone else's name.
 - *When a request is accepted:*
   - A link between two listed faults is saved exactly if it wouldn't make a fault cause itself.
   - A tick is accepted exactly if it's from an observer, about another student who hasn't left, of a listed fault, and for today or yesterday. It's then in the record. That unticking removes it, and that a remark is saved, are only tested.
@@ -35,7 +36,7 @@ Where the proofs stop:
 **Checked on every change,** which is refused if it fails:
 - The saved links have no loop, whichever mutation wrote them, and each joins two listed faults.
 - A note or a resolution is of a listed fault, and a fault that's in a record isn't deleted.
-- No two faults have the same name, and only a teacher sets someone else's name.
+- No two faults have the same name, and only a teacher adds or removes someone else's name.
 
 **Only tested:**
 - That no other reply, count or refusal gives away a record. The compiler checks that only the rules and three functions in src/access.stet can look inside one, and each of the three is proved to return only the rows that it should. Any code can still count rows, though. So tests play a scene with a secret and without it, and compare all that is then sent to a student, a newcomer or a senior member, whose own record is one of the secrets. They don't compare how long a reply takes.

@@ -5,6 +5,7 @@
 // read what's private to them. People choose their own passwords, by a link that's mailed to them.
 import calls
 import fields
+import unicode
 import server/backend { After, Staff, Tx }
 import server/members
 import server/password_reset
@@ -49,9 +50,9 @@ export query list(teacher: Staff) -> List<Person> {
   })
 }
 
-// Adds a member, and mails them a link. Until they've used it, inviting them again sends a new one.
-// Checking the mail settings needs a port, which a transaction can't use. So this returns `After`,
-// and Invitation's `save` is the transaction.
+// Adds a member, and mails them a link. Until they've used it, inviting them again by the same name
+// sends a new one. Checking the mail settings needs a port, which a transaction can't use. So this
+// returns `After`, and Invitation's `save` is the transaction.
 export mutation invite(_: Staff, name: UserName, email: Text, role: Role) -> After<Invitation, ()> {
   check_can_give(role)
   account_mail.check_can_send()
@@ -64,7 +65,19 @@ Invitation is backend.Change {
   fn save(self, teacher: Staff, edit db: State, edit tx: Tx) {
     member = password_reset.invite(edit tx, @email, members.as_staff(teacher), database)
     members.set_role(edit tx, member.id, @role.rank(), members.as_staff(teacher), database)
-    db.names.put(member.id, @name)
+
+    // An address that's already invited keeps its account, and so its record.
+    invited_as = db.names.get(member.id) else {
+      db.names.insert(member.id, @name)
+      return
+    }
+
+    if unicode.name_key(invited_as) != unicode.name_key(@name) {
+      fail calls.invalid(
+        `{name} is already invited at that address. To invite them again, enter that name.`,
+        field: "email",
+      ).with_value("name", invited_as)
+    }
   }
 }
 

@@ -303,6 +303,7 @@
   "text: You've already been invited. To choose a password, open the link in your invitation. If that's lost or has expired, ask to be invited again.": "您已受邀。請開啟邀請信中的連結來設定密碼。如果信件遺失或已過期，請老師重新邀請。",
   "text: You've already begun a list of your own.": "您已經建立了自己的清單。",
   "text: Your account has been created. Please sign in.": "帳號已建立，請登入。",
+  "text: {name} is already invited at that address. To invite them again, enter that name.": "這個信箱已用來邀請{name}。如要重新邀請，請輸入相同的姓名。",
   "text: Fault name": "名稱",
   "text: The notes of this fault have changed. Look them over, and try again.": "這個毛病的紀錄有變動。請看過之後再試一次。",
   "text: You don't have permission to do that.": "您沒有這項權限。"
