@@ -153,6 +153,16 @@ test "yesterday has its own sheet, where a tick can have a remark" with test_tab
   })
 }
 
+test "a tick on yesterday's sheet is for yesterday, even after a switch to Chinese" with test_tabs {
+  play(() => {
+    (teacher, (_, ann)) = (teacher_with_chart(), invited("Ann"))
+    tab = teacher.open_tab("/notes/{ann}?practice=yesterday")
+    tab.click("中文")
+    tab.click("Rushing")
+    expect ticked(teacher, "Ann").is_empty() and ticked(teacher, "Ann", :yesterday) == [rushing]
+  })
+}
+
 test "a tick shows at once, and goes back if it can't be saved" with test_tabs {
   play(() => {
     (teacher, (_, ann)) = (teacher_with_chart(), invited("Ann"))

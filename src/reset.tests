@@ -1,7 +1,8 @@
 import test_tabs { open_tab }
 import server/scenarios { anonymous, checkpoint }
-import ./account { joined, mailed_code, sign_in_by_form }
+import ./account { joined, mailed_code, sign_in_by_form, signed_in }
 import ./main { play }
+import ./people
 
 test "a mailed link replaces a forgotten password, and works once" with scenarios, test_tabs {
   play(() => {
@@ -19,5 +20,17 @@ test "a mailed link replaces a forgotten password, and works once" with scenario
     expect tab.is_visible("Sign out")
     expect old_session.send(Server.account.me()) fails e and e.kind is :signed_out
     expect anonymous().send(Server.reset.set_password(code, "a-third-password")) fails _
+  })
+}
+
+test "an invitation still works after its reader switches to Chinese" with scenarios, test_tabs {
+  play(() => {
+    since = checkpoint()
+    signed_in("teacher").send(Server.people.invite("Ann", "ann@example.com", :student))
+    tab = open_tab("/reset#{mailed_code("ann", since)}")
+    tab.click("中文")
+    tab.type("密碼", "a-password")
+    tab.press_in("密碼", "enter")
+    expect tab.is_visible("密碼已設定。")
   })
 }
