@@ -66,7 +66,11 @@ pub view Shell(children: view()) in Layout {
 view LanguageLink() {
   (tag, name) = if words.is_chinese() { ("en", "English") } else { ("zh-TW", "中文") }
 
-  <a class="button ghost icon" href="?lang={tag}" aria-label={name} title={name}>
+  // The query says which day a checklist is for, and the fragment has the code from a mailed link.
+  fragment = router.fragment()
+  to: Href = if fragment.is_empty() { "?lang={tag}" } else { "?lang={tag}#{fragment}" }
+
+  <a class="button ghost icon" href={router.with_current_query(to)} aria-label={name} title={name}>
     <Icon name={icons.languages}/>
   </a>
 }
