@@ -142,3 +142,19 @@ test "someone whose invitation has expired is invited again, and keeps their rec
     expect ann.send(Server.morning.mine()).correction?.name == "Narrow stance"
   })
 }
+
+test "a teacher who reads Chinese is told in Chinese that it's too late to withdraw"
+    with scenarios, test_tabs {
+  play(() => {
+    (teacher, since) = (signed_in("teacher"), checkpoint())
+    teacher.send(Server.people.invite("Ann", "ann@example.com", :student))
+    code = mailed_code("ann", since)
+    tab = teacher.open_tab("/people?lang=zh-TW")
+    tab.click("變更Ann的帳號")
+    tab.click("撤回邀請")
+    anonymous().send(Server.reset.set_password(code, "a-password"))
+    scenarios.wait(5s)
+    tab.click("確定撤回")
+    expect tab.has_text(css("body"), "這個帳號可能已在使用，無法撤回。")
+  })
+}
