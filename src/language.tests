@@ -1,7 +1,11 @@
 // What has to hold on every screen, for someone who reads Chinese.
 import test_tabs { open_tab }
-import server/scenarios
+import server/scenarios { TestClient, anonymous }
+import ./account { joined, signed_in }
 import ./main { play }
+import ./people { id_of, invited }
+import ./reset
+import ./roles { Role }
 import ./sample_circle { sample_circle }
 
 with scenarios, test_tabs
@@ -43,4 +47,50 @@ fn parts_of(address: Str) -> (Text, List<Text>, Text?) {
   parameters =
     (query else "").split('&').list().filter(it => it != "" and not it.starts_with("lang="))
   (path, parameters.map(it => Text(it)).sorted(), fragment.map(it => Text(it)))
+}
+
+const catalog: [u8] = embed "../site/catalogs/zh-TW.json"
+
+type Standing = invited | withdrawn | newcomer | student | disabled | teacher | herself
+type Request = invite | withdraw | set_role | set_disabled | sign_in | join | send_link
+
+// `stet build` lists the app's own refusals when the catalog lacks them, but not all of the sign-in
+// library's. A screen can be out of date, so any of these calls can meet any account.
+test "whatever is asked about an account, a refusal has a translation" {
+  set_time_limit(2m)
+  (standing, request) = (each(Standing.all), each(Request.all))
+  play(() => {
+    teacher = signed_in("teacher")
+    (id, email) = account_that_is(standing, teacher)
+    reply = match request {
+      :invite => teacher.post_call(Server.people.invite("Bo", email, :student))
+      :withdraw => teacher.post_call(Server.people.withdraw(id))
+      :set_role => teacher.post_call(Server.people.set_role(id, each(Role.all)))
+      :set_disabled => teacher.post_call(Server.people.set_disabled(id, each(true, false)))
+      :sign_in => anonymous().post_call(Server.account.sign_in(email, "a-password"))
+      :join => anonymous().post_call(Server.account.join("Bo", email, "a-password", "000000"))
+      :send_link => anonymous().post_call(Server.reset.send_link(email))
+    }
+
+    if reply.status() == 200 { return }
+    sentence =
+      reply.text_at(if reply.contains(`"template"`) { "template.sentence" } else { "message" })
+    expect catalog.contains("\"text: {sentence}\":")
+  })
+}
+
+// Returns its id and its address.
+fn account_that_is(standing: Standing, teacher: TestClient) -> (Text, Text) {
+  match standing {
+    :invited | :withdrawn => teacher.send(Server.people.invite("Ann", "ann@example.com", :student))
+    :newcomer => _ = joined("ann")
+    :student | :disabled => _ = invited("Ann")
+    :teacher => _ = invited("Ann", :teacher)
+    :herself => return (id_of(teacher, "teacher"), "teacher@example.com")
+  }
+
+  id = id_of(teacher, "ann")
+  if standing is :withdrawn { teacher.send(Server.people.withdraw(id)) }
+  if standing is :disabled { teacher.send(Server.people.set_disabled(id, true)) }
+  (id, "ann@example.com")
 }
