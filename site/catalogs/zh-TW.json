@@ -306,5 +306,7 @@
   "text: {name} is already invited at that address. To invite them again, enter that name.": "這個信箱已用來邀請{name}。如要重新邀請，請輸入相同的姓名。",
   "text: Fault name": "名稱",
   "text: The notes of this fault have changed. Look them over, and try again.": "這個毛病的紀錄有變動。請看過之後再試一次。",
+  "text: That account may be in use, so it can't be withdrawn.": "這個帳號可能已在使用，無法撤回。",
+  "text: There's nothing here.": "找不到這項資料。",
   "text: You don't have permission to do that.": "您沒有這項權限。"
 }
