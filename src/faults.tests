@@ -51,6 +51,17 @@ test "a name that's blank or taken is explained, and what was typed stays" with 
   })
 }
 
+test "a fault can't be given a name that has only zero-width characters" {
+  play(() => {
+    teacher = signed_in("teacher")
+    ListedFault { id, fault } = teacher.send(Server.faults.one(add_fault(teacher, "Rushing")))
+    blank = Fault { ..fault, name: each("\u{200b}", " \u{2060}") }
+    expect teacher.send(Server.faults.add(blank)) fails e and e.field == "name"
+    expect teacher.send(Server.faults.update(id, Edit.of(fault, blank))) fails e
+      and e.field == "name"
+  })
+}
+
 test "a fault is added once, whatever the network does" with test_tabs {
   play(() => {
     teacher = signed_in("teacher")
