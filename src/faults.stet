@@ -27,6 +27,12 @@ export mutation update(_: Staff, edit db: State, id: FaultId, change: Edit<Fault
 }
 
 fn save(edit db: State, id: FaultId, fault: Fault) {
+  // FaultName allows zero-width characters alone, and a stricter type couldn't read such a saved
+  // row.
+  if fault.name.is_blank() {
+    fail calls.invalid("Enter a name of up to 60 characters.", field: "name")
+  }
+
   if db.faults.find(it => it.name, unicode.name_key(fault.name)) is some((other, _))
       and other != id {
     fail calls.invalid("Another fault already has that name.", field: "name")
