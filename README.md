@@ -22,6 +22,11 @@ NOTES.md has the rules, and the questions that the spec left open.
   - One person's tick for one fault in one student on one day is saved at most once.
   - Each note, resolution and personal word is filed under the student that it's about.
   - Nobody changes someone else's name.
+- *What a change leaves alone:*
+  - Adding or removing a link changes no other link.
+  - Resolving a fault or undoing that changes no other resolution, and a personal word changes no other word.
+  - Removing a note changes no other note, and a tick or an untick loses no other.
+  - Withdrawing an invitation changes nobody else's notes, resolutions or personal words.
 - *When a request is accepted:*
   - A link between two listed faults is saved exactly if it wouldn't make a fault cause itself.
   - A tick is accepted exactly if it's from an observer, about another student who hasn't left, of a listed fault, and for today or yesterday. It's then in the record. That unticking removes it, and that a remark is saved, are only tested.

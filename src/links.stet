@@ -20,6 +20,10 @@ export mutation add(teacher: Staff, edit db: State, cause: FaultId, effect: Faul
     db.links.has(Link { cause, effect }) and is_loop_free(db.links)
   }
 
+  claim every other: Link {
+    if other != Link { cause, effect } { db.links.has(other) == (old db.links).has(other) }
+  }
+
   (name, _) = (access.fault(db, cause).name, access.fault(db, effect))
   db.links = causes.with_link(db.links, Link { cause, effect }) else {
     way_back = chart(teacher, db).chain_text(effect, cause)
@@ -29,5 +33,9 @@ export mutation add(teacher: Staff, edit db: State, cause: FaultId, effect: Faul
 }
 
 export mutation remove(_: Staff, edit db: State, cause: FaultId, effect: FaultId) {
+  claim every link: Link {
+    db.links.has(link) == ((old db.links).has(link) and link != Link { cause, effect })
+  }
+
   db.links = db.links.filter(link => link != Link { cause, effect })
 }

@@ -76,6 +76,17 @@ export mutation set_seen(user: User, edit db: State, edit tx: Tx, tick: Tick, is
     db.is_ticked(user.id, tick.student_id, tick.day, tick.fault_id)
   }
 
+  // The only note that can be lost is the one whose box is unticked.
+  claim every student_id: Text {
+    every note: Note {
+      if (old db).has_note(student_id, note) and not db.has_note(student_id, note) {
+        not is_seen
+          and note.observer_id == user.id
+          and tick == Tick { student_id, fault_id: note.fault_id, day: note.day }
+      }
+    }
+  }
+
   saved = find_note(db, tx, user, tick)
   if saved is some(note) and not is_seen { db.notes.remove((tick.student_id, note.id)) }
   if saved is none and is_seen {

@@ -12,7 +12,7 @@ import server/password_reset
 import ./account { UserName }
 import ./account_mail
 import ./roles { Role }
-import ./state { database, State }
+import ./state { database, RecordKey, State }
 
 // If the role went to whoever joined first, a stranger could take over a new server. If no teacher
 // can sign in, a new ADMIN_EMAIL adds another, who can then disable the old ones.
@@ -84,6 +84,16 @@ Invitation is backend.Change {
 // Removes someone who hasn't accepted, which ends their link and frees their address. Their
 // record goes with them.
 export mutation withdraw(teacher: Staff, edit db: State, edit tx: Tx, id: Text) {
+  // The rules let a teacher remove any row, so only these keep everyone else's record.
+  claim every key: RecordKey {
+    if key.0 != id {
+      identical(db.notes.row(key), (old db).notes.row(key))
+        and identical(db.resolutions.row(key), (old db).resolutions.row(key))
+    }
+  }
+
+  claim if succeeds { db.advice.differs_only_at(old db.advice, id) }
+
   members.withdraw_invitation(edit tx, id, members.as_staff(teacher), database)
   db.names.remove(id)
   for key in db.notes.all().under(id).keys() { db.notes.remove(key) }

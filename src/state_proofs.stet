@@ -6,11 +6,15 @@ pub spec fn State.record_of(self, student_id: Str) -> Record {
   Record {
     notes: rows_of(@notes.entries(), student_id),
     resolutions: rows_of(@resolutions.entries(), student_id),
-    advice: if @advice.row(student_id) is some(stored) and stored.owner == student_id {
-      inside(stored)
-    } else {
-      Map()
-    },
+    advice: @advice_of(student_id),
+  }
+}
+
+pub spec fn State.advice_of(self, student_id: Str) -> Advice {
+  if @advice.row(student_id) is some(stored) and stored.owner == student_id {
+    inside(stored)
+  } else {
+    Map()
   }
 }
 

@@ -130,12 +130,18 @@ export mutation resolve(teacher: Staff, edit db: State, edit tx: Tx, seen: Seen<
 
 // The notes that the resolution had settled count again.
 export mutation undo_resolution(_: Staff, edit db: State, student_id: Text, id: Text) {
+  claim not db.resolutions.has((student_id, id))
+  claim db.resolutions.differs_only_at(old db.resolutions, (student_id, id))
+
   db.resolutions.remove((student_id, id))
 }
 
 // This is for a note that was a mistake. Unlike resolving, it leaves nothing for the student to
 // see.
 export mutation remove_note(_: Staff, edit db: State, student_id: Text, id: Text) {
+  claim not db.notes.has((student_id, id))
+  claim db.notes.differs_only_at(old db.notes, (student_id, id))
+
   db.notes.remove((student_id, id))
 }
 
@@ -146,6 +152,13 @@ export mutation advise(
   fault_id: FaultId,
   change: Edit<Guidance>,
 ) -> Guidance {
+  claim if succeeds {
+    db.advice.differs_only_at(old db.advice, student_id) and every id: FaultId {
+      db.advice_of(student_id).get(id)
+        == if id == fault_id { some(result) } else { (old db).advice_of(student_id).get(id) }
+    }
+  }
+
   _ = (student_name(db, student_id), access.fault(db, fault_id))
   var record = access.record(db, teacher, student_id)
   record.advice[fault_id] = change.over(record.advice_on(fault_id))
