@@ -1,4 +1,5 @@
 import calls { Seen }
+import tasks
 import test_tabs { css }
 import server/scenarios { TestClient, anonymous, checkpoint }
 import ./account { joined, mailed_code, signed_in }
@@ -70,6 +71,27 @@ test "a teacher can disable another, even the first, but not themselves" with sc
     ann.send(Server.people.set_disabled(id_of(ann, "teacher"), true))
     expect first.send(Server.people.list()) fails e and e.kind is :signed_out
     expect ann.send(Server.people.set_disabled(ann_id, true)) fails e and e.kind is :forbidden
+  })
+}
+
+test "of two teachers who remove each other at once, one is left" with scenarios {
+  is_demotion = each(true, false)
+  play(() => {
+    ((ann, ann_id), first) = (invited("ann", :teacher), signed_in("teacher"))
+    removals = [ann_id, id_of(first, "teacher")].map(id => {
+      if is_demotion {
+        Server.people.set_role(id, :student)
+      } else {
+        Server.people.set_disabled(id, true)
+      }
+    })
+
+    teachers = [first, ann]
+    simulate(only: [], () => {
+      replies = tasks.map_index(2, i => teachers[i].post_call(removals[i]))
+      expect replies.count(reply => reply.status() == 200) == 1
+      expect teachers.count(it => it.post_call(Server.people.list()).status() == 200) == 1
+    })
   })
 }
 
