@@ -7,8 +7,12 @@ Each has an answer for now, which the owner may want to change.
 2. **What if two faults explain equally many?** The one that was first seen on an earlier day wins, and then the one that the teacher listed first. Notes that a resolution has settled are left out, so a fault that comes back starts afresh. How often a fault was noted doesn't count, so a student's correction doesn't flip from one morning to the next.
 3. **What may a senior member see?** The students' names, the list of faults, and their own notes of today and yesterday. They don't see anyone else's notes, correction or resolved faults.
 4. **Are senior members students too?** Yes. Others note their faults, and they get a correction like anyone else.
-5. **Can a resolved fault come back?** Yes, if someone notes it again afterwards, even on the same day. The student's list still shows that it was once resolved.
+5. **Can a resolved fault come back?** Yes, if someone notes it again afterwards, even on the same day. The student's list still shows that it was once resolved. But someone who ticked it earlier that day has to untick it and tick it again, since their sheet mustn't show what's resolved. And a note that's written up after the teacher resolved it, for that same day, brings it back even if it was seen before she did. The alternative is to count only a later day's note.
 6. **Does the correction change only in the morning?** No, it changes as soon as a note, a link or a resolution does. Holding it for a day could show a fault whose cause had since been observed.
+7. **May people choose any name, even another's?** Yes, and at any time, which needs an answer before the app is released. A sheet and a note show only names. So a student who takes Ann's name can be ticked in her place, and is then shown her correction. A senior member who takes the name Teacher has their notes shown under it. Refusing a name that's taken would tell a newcomer who is in the circle. The alternative is that only the teacher changes a name once someone is let in, and keeps them distinct.
+8. **May a fault be deleted from the middle of a chain?** Yes, unless it's in a record, and its links go with it. If the knees are deleted in the example above, the stance no longer explains the shoulders, and a student who has both may be given the shoulders. The alternative is to link its causes to its effects, or to refuse until it's unlinked.
+9. **Should an observer be asked before a remark is lost?** They aren't. Unticking a box deletes its remark, and going on to the next student leaves one that wasn't saved. The alternative is to ask first, at the cost of a tap.
+10. **May a second teacher demote or disable the first?** Yes, so an invitation as a teacher to a mistyped address gives a stranger the whole circle. Only whoever runs the server can then get it back. The alternative is that the first teacher outranks the rest.
 
 ## Rules that must always hold
 Who may see and do what:
@@ -35,11 +39,10 @@ Who may see and do what:
 - Days are Taipei's, wherever the reader or the server is.
 - A note is for today's practice or yesterday's. After that its author can no longer change it or untick it, though the teacher can still remove it.
 - One person's tick for one fault in one student on one day counts once.
-- Resolving a fault settles the notes of it that are there. A late note for the day before it was resolved doesn't bring it back. Any other later note does, even if a wrong clock dated the resolution far ahead.
+- Resolving a fault settles the notes of it that are there. A late note for the day before it was resolved doesn't bring it back. Any other later note does. If a wrong clock dated the resolution far ahead, notes for the day before that date count as late too.
 - The teacher isn't allowed to resolve a fault from a screen that's missing a newer note of it. She's shown the note, and can press again.
-- The teacher can undo a resolution, and the notes that it settled then count again. Removing a note as a mistake leaves nothing in the student's list.
+- The teacher can undo a resolution, and the notes that it settled then count again, unless a later one settles them too. Removing a note as a mistake leaves nothing in the student's list.
 - The teacher's personal word about a fault is shown whenever that fault is the student's correction, including if it comes back.
-- Deleting a fault deletes its links, so its causes no longer explain its effects.
 - Someone who is invited can be noted before they accept. Withdrawing the invitation deletes their record.
 - Each person needs an email address of their own. Until they accept, inviting it again under the same name, whatever its capitals, sends a new link and sets the role. Another name is refused, even to mend its spelling.
 - Someone whose account is disabled leaves the lists and the totals. Their record and the notes that they made stay. Nobody goes back to being a newcomer.

@@ -16,7 +16,7 @@ NOTES.md has the rules, and the questions that the spec left open.
 - *What an observer is sent.* Only a senior member or a teacher gets the list of faults, or a sheet. A sheet is for today or yesterday, and has all of their own ticks for each student on it, and nobody else's. Who is on it is only tested.
 - *Who changes what,* for every mutation, including any that's added later:
   - Only a teacher changes the faults, their links, what's resolved or a personal word.
-  - Only a senior member or a teacher notes a fault, and never in another's name or about themselves.
+  - Only a senior member or a teacher notes a fault, and only under their own account, and never about themselves. The name that's shown for an account is its owner's choice, and can be the same as another's.
   - Only its author changes a note, and only its author or a teacher removes it.
   - A note is only made, changed or removed on its day or the next, except that a teacher can always remove one.
   - One person's tick for one fault in one student on one day is saved at most once.
@@ -44,7 +44,7 @@ Where the proofs stop:
 - No two faults have the same name, and only a teacher adds or removes someone else's name.
 
 **Only tested:**
-- That no other reply, count or refusal gives away a record. The compiler checks that only the rules and three functions in src/access.stet can look inside one, and each of the three is proved to return only the rows that it should. Any code can still count rows, though. So tests play a scene with a secret and without it, and compare all that is then sent to a student, a newcomer or a senior member, whose own record is one of the secrets. They don't compare how long a reply takes.
+- That no other reply, count or refusal gives away a record. The compiler checks that only the rules and three functions in src/access.stet can look inside one, and each of the three is proved to return only the rows that it should. Any code can still count rows, though, and can read from an index who noted whom on which day. So tests play a scene with a secret and without it, and compare all that is then sent to a student, a newcomer or a senior member, whose own record is one of the secrets. They don't compare how long a reply takes, and a student's does take about 0.15 ms longer for each 1,000 notes about them.
 - That it all fits together. src/model.tests plays generated days of ticks, links, resolutions, undoing and restarts on the server and on a plain model, and compares them after each step.
 - Accounts, invitations, and the teacher's other changes, such as editing a fault.
 - Everything on the page, including the map and the Chinese. So are people who act at once, lost replies, crashes and midnight in Taipei.
@@ -65,5 +65,5 @@ For a hosting service, run `stet release --verify --target x86_64-linux-gnu` and
 - HOST=0.0.0.0 serves other machines, and PORT is 8080 by default. HOSTS lists the names that people call it by, separated by commas, such as notes.example.com or a router's nas.lan or nas.fritz.box. The server refuses any other, apart from an address or a local name such as localhost.
 - STET_BEHIND_PROXY=https says that a proxy in front of it handles TLS. With no proxy, as on a local network, set it to `none`. Passwords and cookies then travel unencrypted.
 - DATA is the folder that it saves in, which has to be on a disk that lasts. After the first start, set DATA_THERE=1, so that it won't start empty if that disk is missing. Back it up with `out/backup --from FOLDER --to NEW_FOLDER`, and never with cp.
-- ADMIN_EMAIL and ADMIN_PASSWORD add the teacher. Use an address that's hers, since its mail can reset the password. If no teacher can sign in, a new address adds another.
+- ADMIN_EMAIL and ADMIN_PASSWORD add the teacher. Use an address that's hers, since its mail can reset the password. A new address adds another teacher, which is the way back in if none can sign in.
 - SMTP is the mail relay's HOST:PORT, and SMTP_LOGIN is user:password@HOST if it needs a login. MAIL_FROM is the sender's address, and SITE_URL is where a mail's links lead.
