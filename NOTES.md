@@ -1,18 +1,13 @@
 # Notes
 
 ## Open questions about the spec
-Each has an answer for now, which the owner may want to change.
+The owner has ruled that each of these answers is a fault, to be mended.
 
-1. **Is a cause of a cause a cause?** Yes. If a narrow stance leads to locked knees, and those to tense shoulders, the stance explains the shoulders even if nobody noted the knees.
-2. **What if two faults explain equally many?** The one that was first seen on an earlier day wins, and then the one that the teacher listed first. Notes that a resolution has settled are left out, so a fault that comes back starts afresh. How often a fault was noted doesn't count, so a student's correction doesn't flip from one morning to the next.
-3. **What may a senior member see?** The students' names, the list of faults, and their own notes of today and yesterday. They don't see anyone else's notes, correction or resolved faults.
-4. **Are senior members students too?** Yes. Others note their faults, and they get a correction like anyone else.
-5. **Can a resolved fault come back?** Yes, if someone notes it again afterwards, even on the same day. The student's list still shows that it was once resolved. But someone who ticked it earlier that day has to untick it and tick it again, since their sheet mustn't show what's resolved. And a note that's written up after the teacher resolved it, for that same day, brings it back even if it was seen before she did. The alternative is to count only a later day's note.
-6. **Does the correction change only in the morning?** No, it changes as soon as a note, a link or a resolution does. Holding it for a day could show a fault whose cause had since been observed.
-7. **May people choose any name, even another's?** Yes, and at any time, which needs an answer before the app is released. A sheet and a note show only names. So a student who takes Ann's name can be ticked in her place, and is then shown her correction. A senior member who takes the name Teacher has their notes shown under it. Refusing a name that's taken would tell a newcomer who is in the circle. The alternative is that only the teacher changes a name once someone is let in, and keeps them distinct.
-8. **May a fault be deleted from the middle of a chain?** Yes, unless it's in a record, and its links go with it. If the knees are deleted in the example above, the stance no longer explains the shoulders, and a student who has both may be given the shoulders. The alternative is to link its causes to its effects, or to refuse until it's unlinked.
-9. **Should an observer be asked before a remark is lost?** They aren't. Unticking a box deletes its remark, and going on to the next student leaves one that wasn't saved. The alternative is to ask first, at the cost of a tap.
-10. **May a second teacher demote or disable the first?** Yes, so an invitation as a teacher to a mistyped address gives a stranger the whole circle. Only whoever runs the server can then get it back. The alternative is that the first teacher outranks the rest.
+- **Can a resolved fault come back?** Yes, if someone notes it again afterwards, even on the same day. The student's list still shows that it was once resolved. But someone who ticked it earlier that day has to untick it and tick it again, since their sheet mustn't show what's resolved. And a note that's written up after the teacher resolved it, for that same day, brings it back even if it was seen before she did. The alternative is to count only a later day's note.
+- **May people choose any name, even another's?** Yes, and at any time, which needs an answer before the app is released. A sheet and a note show only names. So a student who takes Ann's name can be ticked in her place, and is then shown her correction. A senior member who takes the name Teacher has their notes shown under it. Refusing a name that's taken would tell a newcomer who is in the circle. The alternative is that only the teacher changes a name once someone is let in, and keeps them distinct.
+- **May a fault be deleted from the middle of a chain?** Yes, unless it's in a record, and its links go with it. If locked knees are deleted from between a narrow stance and tense shoulders, the stance no longer explains the shoulders, and a student who has both may be given the shoulders. The alternative is to link its causes to its effects, or to refuse until it's unlinked.
+- **Should an observer be asked before a remark is lost?** They aren't. Unticking a box deletes its remark, and going on to the next student leaves one that wasn't saved. The alternative is to ask first, at the cost of a tap.
+- **May a second teacher demote or disable the first?** Yes, so an invitation as a teacher to a mistyped address gives a stranger the whole circle. Only whoever runs the server can then get it back. The alternative is that the first teacher outranks the rest.
 
 ## Rules that must always hold
 Who may see and do what:
@@ -21,7 +16,7 @@ Who may see and do what:
 |-|-|-|
 | A newcomer, who has joined by themselves | Nothing | Waits for the teacher to let them in |
 | A student | Their own current correction, and their own resolved faults | Practices |
-| A senior member | The same, and the students' names, the list of faults and their own recent notes | Notes the faults that they saw in others |
+| A senior member | The same, and the students' names, the list of faults and their own notes of today and yesterday | Notes the faults that they saw in others |
 | The teacher | Everything | Lists faults, links them, notes them, resolves them, and gives roles |
 
 - A student is shown one correction at most, and always has one while any fault of theirs is observed and unresolved.
@@ -29,6 +24,7 @@ Who may see and do what:
 - A fault is never chosen while one of its causes is also observed and unresolved in that student.
 - No fault ever causes itself, directly or through others. The teacher can't save a link that would make it.
 - A student can't find out what else was noted about them, how much, or by whom, and can't find out anything about another student.
+- A senior member doesn't see anyone else's notes, correction or resolved faults.
 - Only the teacher changes the faults and their links, and only the teacher resolves a fault.
 - Only a senior member or the teacher notes a fault. Nobody notes one in someone else's name, or about themselves.
 - Only its author can change a note. Only its author or the teacher can remove it.
@@ -36,6 +32,10 @@ Who may see and do what:
 - Nobody changes someone else's name, since that would pass their record to another person.
 
 ## Other rules
+- A cause of a cause is a cause. If a narrow stance leads to locked knees, and those to tense shoulders, the stance explains the shoulders even if nobody noted the knees.
+- Of two faults that explain equally many, the one that was first seen on an earlier day wins, and then the one that the teacher listed first. Notes that a resolution has settled are left out, so a fault that comes back starts afresh. How often a fault was noted doesn't count.
+- A correction changes as soon as a note, a link or a resolution does, and not only in the morning.
+- Senior members are students too. Others note their faults, and they get a correction like anyone else.
 - Days are Taipei's, wherever the reader or the server is.
 - A note is for today's practice or yesterday's. After that its author can no longer change it or untick it, though the teacher can still remove it.
 - One person's tick for one fault in one student on one day counts once.
