@@ -102,3 +102,18 @@ test "a browser in Taiwan is greeted in Chinese, and can switch" with scenarios,
     expect tab.is_visible("Sign in")
   })
 }
+
+test "a student, a senior member and a newcomer can't rename themselves" with scenarios {
+  play(() => {
+    _ = invited("Ann")
+    (client, name, borrowed) = match each(Role.student, Role.senior, Role.newcomer) {
+      :student => (invited("Cy").0, "Cy", "Ann")
+      :senior => (invited("Bo", :senior).0, "Bo", "Teacher")
+      else => (joined("eve"), "eve", "Eve Wu")
+    }
+
+    expect client.send(Server.account.rename(Edit.of(name, borrowed))) fails e
+      and e.kind is :forbidden
+    expect client.send(Server.account.me()).name == name
+  })
+}
