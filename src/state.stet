@@ -83,11 +83,8 @@ pub State is saved_state.Stored {
     )
 
     // The circle knows whose record is whose by its name, so another name would hand it over.
-    names_stay = names.all_changes(before.names, (member_id, previous, saved) => {
-      previous is none or saved is none or saved == previous or member_id == tx.user_id
-    })
-
-    kept_names = tx.keeps_rule("nobody changes someone else's name", names_stay)
+    teacher_renames = names.all_old_rows(before.names, _ => is_teacher)
+    kept_names = tx.keeps_rule("only the teacher changes or removes a name", teacher_renames)
     proved require kept_names
 
     teacher_lists = faults.all_changes(before.faults, (_, _, _) => is_teacher)

@@ -49,9 +49,10 @@ test "only the teacher adds or removes someone else's name" {
   expect is_allowed("lin", :teacher, db => db.names.remove("di"))
 }
 
-test "nobody changes someone else's name" {
+test "only the teacher changes or removes a name, even one's own" {
   (user_id, role) = (each("di", "lin"), each(Role.all))
-  expect is_allowed(user_id, role, db => db.names.put("di", "Ed")) == (user_id == "di")
+  expect is_allowed(user_id, role, db => db.names.put("di", "Ed")) == (role is :teacher)
+  expect is_allowed(user_id, role, db => db.names.remove("di")) == (role is :teacher)
 }
 
 test "only the teacher changes the faults" {
