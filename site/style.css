@@ -163,6 +163,7 @@ figcaption { margin-top: 0.5rem; font-size: 0.9rem; color: var(--muted-foregroun
 .entrance > div:first-child > * { margin: 0 }
 .entrance .figure { width: clamp(8rem, 22vw, 17rem) }
 .account > form { margin: 0 }
+.own-name h2 { overflow-wrap: anywhere }
 .account { align-items: start; max-width: 54rem }
 .signed-out { visibility: hidden }
 .sign-in-again { width: 26rem; border: 0; background: none; box-shadow: none }

@@ -128,8 +128,11 @@ fn try_teachers_calls(outsider: TestClient, student_id: Str) {
 }
 
 // Each role's routes are listed after `except`, so that a route that's added later is refused too.
+const signing_in =
+  "/_calls/account/join /_calls/account/sign_in /_calls/reset/* /_calls/session /_calls/sign_out"
+
 const own_account =
-  "/_calls/account/* /_calls/morning/mine /_calls/reset/* /_calls/session /_calls/sign_out"
+  "{signing_in} /_calls/account/me /_calls/account/change_password /_calls/morning/mine"
 
 const refused_to_newcomers = "/_calls/* except {own_account}"
 const refused_to_seniors = "{refused_to_newcomers} /_calls/faults/list /_calls/notes/*"
@@ -157,7 +160,7 @@ fn set_up_users(name: Str) -> Customer {
     staff: [copy teacher, copy senior],
     staff_only: [
       "/_calls/people/*", "/_calls/circle/*", "/_calls/common_faults/*", "/_calls/faults/*",
-      "/_calls/links/*", "/_calls/notes/*", "/_calls/students/*",
+      "/_calls/links/*", "/_calls/notes/*", "/_calls/students/*", "/_calls/account/rename",
     ],
     refused: [
       (signed_out, "/_calls/account/me"),

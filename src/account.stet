@@ -1,8 +1,9 @@
 // Joining, signing in, and a user's own account.
 import calls { Edit }
-import server/backend { Password, Session, User }
+import server/backend { Password, Session, Staff, User }
 import ../share/joining { anyone_may_join }
 import ./account_mail
+import ./people
 import ./roles { Role }
 import ./state { database, State }
 
@@ -16,10 +17,9 @@ export query me(user: User, db: State) -> Me {
   Me { name: name_of(db, user.id), role: roles.with_rank(user.role) }
 }
 
-export mutation rename(user: User, edit db: State, change: Edit<UserName>) -> UserName {
-  name = change.over(name_of(db, user.id))
-  db.names.put(user.id, name)
-  name
+// Anyone else has to ask the teacher.
+export mutation rename(teacher: Staff, edit db: State, change: Edit<UserName>) -> UserName {
+  people.rename(teacher, edit db, teacher.id, change)
 }
 
 // The page calls this twice: the first call mails a code, and the second brings it. Without that, a

@@ -1,10 +1,10 @@
 // Scenes get their users from `joined`, `signed_in` and `join_by_form`, and from people.tests.
-import test_tabs { BrowserTab, open_blank_tab, open_tab }
+import test_tabs { BrowserTab, css, open_blank_tab, open_tab }
 import server/scenarios {
   Checkpoint, Reply, TestClient, anonymous, as_user, becomes_true, checkpoint, last_as_reply,
 }
 import ./main { play }
-import ./people { invited }
+import ./people { id_of, invited }
 
 // `Server.FILE.NAME(…)` makes the call that the page would. A client's `send` sends it and returns
 // the result, or fails as it would on the page. `post_call` returns the whole reply.
@@ -81,14 +81,26 @@ test "nobody joins without the code that was mailed to their address" with scena
   })
 }
 
-test "someone joins by the form, and then changes their name" with scenarios, test_tabs {
+test "someone joins by the form, and is told to ask the teacher for another name"
+    with scenarios, test_tabs {
   play(() => {
     tab = open_tab("/")
     join_by_form(tab, "ann")
     tab.click("Your account")
-    tab.type("What the circle calls you", "安安")
+    expect tab.texts(css(".own-name > *"))
+      == ["What the circle calls you", "ann", "To change your name, ask the teacher."]
+    expect not tab.is_visible("Change name")
+    tab.click("中文")
+    expect tab.is_visible("如要變更稱呼，請告訴老師。")
+  })
+}
+
+test "the teacher changes her own name" with scenarios, test_tabs {
+  play(() => {
+    tab = signed_in("teacher").open_tab("/account")
+    tab.type("What the circle calls you", "林老師")
     tab.click("Change name")
-    expect signed_in("ann").send(Server.account.me()).name == "安安"
+    expect signed_in("teacher").send(Server.account.me()).name == "林老師"
   })
 }
 
@@ -113,6 +125,9 @@ test "a student, a senior member and a newcomer can't rename themselves" with sc
     }
 
     expect client.send(Server.account.rename(Edit.of(name, borrowed))) fails e
+      and e.kind is :forbidden
+    id = id_of(signed_in("teacher"), name)
+    expect client.send(Server.people.rename(id, Edit.of(name, borrowed))) fails e
       and e.kind is :forbidden
     expect client.send(Server.account.me()).name == name
   })

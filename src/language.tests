@@ -1,4 +1,5 @@
 // What has to hold on every screen, for someone who reads Chinese.
+import calls { Edit }
 import test_tabs { open_tab }
 import server/scenarios { TestClient, anonymous }
 import ./account { joined, signed_in }
@@ -52,7 +53,7 @@ fn parts_of(address: Str) -> (Text, List<Text>, Text?) {
 const catalog: [u8] = embed "../site/catalogs/zh-TW.json"
 
 type Standing = invited | withdrawn | newcomer | student | disabled | teacher | herself
-type Request = invite | withdraw | set_role | set_disabled | sign_in | join | send_link
+type Request = invite | rename | withdraw | set_role | set_disabled | sign_in | join | send_link
 
 // `stet build` lists the app's own refusals when the catalog lacks them, but not all of the sign-in
 // library's. A screen can be out of date, so any of these calls can meet any account.
@@ -64,6 +65,7 @@ test "whatever is asked about an account, a refusal has a translation" {
     (id, email) = account_that_is(standing, teacher)
     reply = match request {
       :invite => teacher.post_call(Server.people.invite("Bo", email, :student))
+      :rename => teacher.post_call(Server.people.rename(id, Edit.of("Ann", "Bo")))
       :withdraw => teacher.post_call(Server.people.withdraw(id))
       :set_role => teacher.post_call(Server.people.set_role(id, each(Role.all)))
       :set_disabled => teacher.post_call(Server.people.set_disabled(id, each(true, false)))

@@ -1,9 +1,9 @@
 // What the teacher does to other people's accounts. If there are several teachers, they can demote
-// or disable each other. Nobody can change their own, so a teacher is always left.
+// or disable each other. Nobody can do that to themselves, so a teacher is always left.
 //
 // Nothing here sets a password or an address, since whoever can do that can sign in as anyone, and
 // read what's private to them. People choose their own passwords, by a link that's mailed to them.
-import calls
+import calls { Edit }
 import fields
 import unicode
 import server/backend { After, Staff, Tx }
@@ -28,12 +28,12 @@ pub fn add_first_teacher() {
 
 pub data Person {
   key id: Text,
-  name: Text,
+  name: UserName,
   email: Text,
   role: Role,
   is_invited: Bool,
   is_disabled: Bool,
-  may_change: Bool,
+  may_change: Bool,  // Whether she may change more than their name.
 }
 
 pub Person is fields.Fields
@@ -79,6 +79,18 @@ Invitation is backend.Change {
       ).with_value("name", invited_as)
     }
   }
+}
+
+export mutation rename(_: Staff, edit db: State, id: Text, change: Edit<UserName>) -> UserName {
+  claim if succeeds {
+    identical(db, State { ..old db, names: db.names })
+      and db.names.differs_only_at(old db.names, id)
+      and db.names.row(id) == result
+  }
+
+  name = change.over(db.names.get(id) else fail calls.not_found())
+  db.names.put(id, name)
+  name
 }
 
 // Removes someone who hasn't accepted, which ends their link and frees their address. Their

@@ -1,9 +1,9 @@
-import calls { Seen }
+import calls { ExportCall, Seen }
 import tasks
 import test_tabs { css }
 import server/scenarios { TestClient, anonymous, checkpoint }
 import ./account { joined, mailed_code, signed_in }
-import ./links { stance, teacher_with_chart }
+import ./links { rushing, stance, teacher_with_chart }
 import ./main { play }
 import ./morning
 import ./notes { noting }
@@ -178,5 +178,88 @@ test "a teacher who reads Chinese is told in Chinese that it's too late to withd
     scenarios.wait(5s)
     tab.click("確定撤回")
     expect tab.has_text(css("body"), "這個帳號可能已在使用，無法撤回。")
+  })
+}
+
+// ## Renaming
+
+// The call that the teacher's screen would make, if she opened it now.
+pub fn renaming(teacher: TestClient, id: Str, name: Str) -> ExportCall<account.UserName> {
+  everyone = teacher.send(Server.people.list())
+  person = everyone.first_where(it => it.id == id) else panic("not listed")
+  Server.people.rename(id, Edit.of(person.name, name))
+}
+
+test "the teacher renames herself, a student, an invitee and a newcomer" with scenarios, test_tabs {
+  play(() => {
+    (teacher, _, _) = (signed_in("teacher"), invited("Ann"), joined("eve"))
+    teacher.send(Server.people.invite("Fay", "fay@example.com", :senior))
+    tab = teacher.open_tab("/people")
+    for (name, new_name) in [("Teacher", "林老師"), ("Ann", "Ann Lin"), ("Fay", "Fay Wu")] {
+      tab.click("Change {name}")
+      expect tab.is_visible("Disable the account") == (name != "Teacher")
+      tab.click("Rename")
+      expect tab.value("Their name") == name
+      tab.type("Their name", new_name)
+      tab.click("Save")
+    }
+
+    tab.click("Rename eve")
+    tab.type("Their name", "Eve Ho")
+    tab.click("Save")
+    expect tab.is_visible("Let Eve Ho in") and not tab.is_visible("Their name")
+    everyone = teacher.send(Server.people.list())
+    expect everyone.map(it => "{it.name}, {it.email}, {it.role.name}, {it.is_invited}") == [
+      "林老師, teacher@example.com, teacher, false",
+      "Ann Lin, ann@example.com, student, false",
+      "Eve Ho, eve@example.com, newcomer, false",
+      "Fay Wu, fay@example.com, senior, true",
+    ]
+  })
+}
+
+test "someone who is renamed keeps their record, and their notes take the new name" with scenarios {
+  play(() => {
+    (teacher, (cy, cy_id), (bo, bo_id)) =
+      (teacher_with_chart(), invited("Cy"), invited("Bo", :senior))
+    for fault in [stance, rushing] { bo.send(noting(cy_id, fault)) }
+    teacher.send(resolving(teacher, cy_id, stance))
+    _ = teacher.send(renaming(teacher, cy_id, "Ann Lin"))
+    _ = teacher.send(renaming(teacher, bo_id, "Bo Chen"))
+
+    shown = cy.send(Server.morning.mine())
+    expect shown.correction?.name == "Rushing"
+    expect shown.resolved.map(it => copy it.name) == ["Narrow stance"]
+    page = teacher.send(Server.students.page(cy_id))
+    expect page.name == "Ann Lin"
+    expect page.open[0].notes[0].observer == "Bo Chen"
+    expect page.resolved[0].notes[0].observer == "Bo Chen"
+  })
+}
+
+test "an invitee's spelling is mended, and she's invited again by the new name" with scenarios {
+  play(() => {
+    (teacher, (bo, _), since) = (teacher_with_chart(), invited("Bo", :senior), checkpoint())
+    teacher.send(Server.people.invite("Mei-lnig", "mei-ling@example.com", :student))
+    (id, first_code) = (id_of(teacher, "mei-ling"), mailed_code("mei-ling", since))
+    bo.send(noting(id, rushing))
+    _ = teacher.send(renaming(teacher, id, "Mei-ling"))
+
+    (mei, accepted_id) = invited("Mei-ling")
+    expect accepted_id == id and mailed_code("mei-ling", since) != first_code
+    expect mei.send(Server.morning.mine()).correction?.name == "Rushing"
+  })
+}
+
+test "a screen that's out of date can't rename someone, or bring back an invitee" with scenarios {
+  play(() => {
+    teacher = signed_in("teacher")
+    teacher.send(Server.people.invite("Ann", "ann@example.com", :student))
+    id = id_of(teacher, "ann")
+    stale = renaming(teacher, id, "Anne")
+    _ = teacher.send(renaming(teacher, id, "Ann Lin"))
+    expect teacher.send(stale) fails e and e.code == "changed_elsewhere"
+    teacher.send(Server.people.withdraw(id))
+    expect teacher.send(stale) fails e and e.kind is :not_found
   })
 }

@@ -308,5 +308,9 @@
   "text: The notes of this fault have changed. Look them over, and try again.": "這個毛病的紀錄有變動。請看過之後再試一次。",
   "text: That account may be in use, so it can't be withdrawn.": "這個帳號可能已在使用，無法撤回。",
   "text: There's nothing here.": "找不到這項資料。",
-  "text: You don't have permission to do that.": "您沒有這項權限。"
+  "text: You don't have permission to do that.": "您沒有這項權限。",
+  "site/src/people_controls.Say.rename: Rename {name}": "變更{name}的姓名",
+  "site/src/people_screen.Say.rename: Rename {name}": "變更{name}的姓名",
+  "text: Rename": "改名",
+  "text: To change your name, ask the teacher.": "如要變更稱呼，請告訴老師。"
 }

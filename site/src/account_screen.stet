@@ -13,7 +13,18 @@ view AccountScreen() at "/account" in Shell {
   <header>
     <hgroup><h1>{translate("Your account")}</h1><p>{role_name(@me.role)}</p></hgroup>
   </header>
-  <div class="columns account"><NameForm name={@me.name}/><PasswordForm/></div>
+  <div class="columns account">
+    if @me.role is :teacher { <NameForm name={@me.name}/> } else { <NameCard name={@me.name}/> }
+    <PasswordForm/>
+  </div>
+}
+
+view NameCard(name: Str) {
+  <div class="card stack own-name">
+    <p class="eyebrow">{translate("What the circle calls you")}</p>
+    <h2>{name}</h2>
+    <p class="muted">{translate("To change your name, ask the teacher.")}</p>
+  </div>
 }
 
 view NameForm(name: account.UserName) {

@@ -1,4 +1,5 @@
 // How the teacher invites someone, and changes their account.
+import editing { Draft }
 import icons { Icon }
 import messages { translate }
 import widgets/dialog { AlertDialog }
@@ -12,6 +13,7 @@ import ./words { role_name }
 table Say                  | text: Literal? {
   change(name: Text)       | `Change {name}`
   make_teacher(name: Text) | `Make {name} a teacher?`
+  rename(name: Text)       | `Rename {name}`
   withdraw(name: Text)     | `Withdraw the invitation to {name}?`
 }
 
@@ -53,11 +55,34 @@ pub view InviteDialog(on.close) {
   </AlertDialog>
 }
 
+pub view RenameDialog(person: Person, on.close) {
+  var draft = Draft.of(person.name)
+
+  <AlertDialog aria-label={say(:rename(person.name))} on.close={on.close()}>
+    <h2>{say(:rename(person.name))}</h2>
+    <p class="muted">{person.email}</p>
+    <form
+      edits={edit @draft}
+      key={person.id}
+      on.submit={
+        await Server.people.rename(person.id, form)
+        on.close()
+      }
+    >
+      <Field label={translate("Their name")} value={edit @draft} required autofocus/>
+      <footer>
+        <button type="button" on.click={on.close()}>{translate("Cancel")}</button>
+        <button class="primary">{translate("Save")}</button>
+      </footer>
+    </form>
+  </AlertDialog>
+}
+
 fn teacher_warning() -> Text {
   translate("A teacher sees everything, and can change anyone's role, including yours.")
 }
 
-pub view PersonMenu(person: Person) {
+pub view PersonMenu(person: Person, on.rename) {
   action give(role: Role) {
     skip if running
 
@@ -84,21 +109,27 @@ pub view PersonMenu(person: Person) {
 
   <menus.Menu class="ghost icon" aria-label={say(:change(person.name))}>
     view label() { <Icon name={icons.ellipsis}/> }
-    for role in given_roles key role {
-      <menus.RadioItem checked={role == person.role} on.click={give(role)}>
-        {role_name(role)}
-      </menus.RadioItem>
-    }
-    <hr/>
-    <menus.MenuItem on.click={Server.people.set_disabled(person.id, not person.is_disabled)}>
-      if person.is_disabled {
-        {translate("Enable the account")}
-      } else {
-        {translate("Disable the account")}
+    <menus.MenuItem on.click={on.rename()}>{translate("Rename")}</menus.MenuItem>
+    if person.may_change {
+      <hr/>
+      for role in given_roles key role {
+        <menus.RadioItem checked={role == person.role} on.click={give(role)}>
+          {role_name(role)}
+        </menus.RadioItem>
       }
-    </menus.MenuItem>
-    if person.is_invited {
-      <menus.MenuItem on.click={withdraw()}>{translate("Withdraw the invitation")}</menus.MenuItem>
+      <hr/>
+      <menus.MenuItem on.click={Server.people.set_disabled(person.id, not person.is_disabled)}>
+        if person.is_disabled {
+          {translate("Enable the account")}
+        } else {
+          {translate("Disable the account")}
+        }
+      </menus.MenuItem>
+      if person.is_invited {
+        <menus.MenuItem on.click={withdraw()}>
+          {translate("Withdraw the invitation")}
+        </menus.MenuItem>
+      }
     }
   </menus.Menu>
 }

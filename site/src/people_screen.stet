@@ -6,11 +6,12 @@ import messages { translate }
 import extra/data_table
 import ../../src/people { Person }
 import ./layout { Shell }
-import ./people_controls { InviteDialog, PersonMenu }
+import ./people_controls { InviteDialog, PersonMenu, RenameDialog }
 import ./words { role_name }
 
 table Say               | text: Literal? {
   let_in(name: Text)    | `Let {name} in`
+  rename(name: Text)    | `Rename {name}`
   turn_away(name: Text) | `Turn {name} away`
 }
 
@@ -20,6 +21,7 @@ view PeopleScreen() at "/people" in Shell {
   live everyone = await Server.people.list()
   live waiting = @everyone.filter(person => is_waiting(person))
   var is_inviting = false
+  var renaming_id: Text? = none
 
   <title>{translate("People")}</title>
   <header>
@@ -32,22 +34,33 @@ view PeopleScreen() at "/people" in Shell {
     </button>
   </header>
   if @is_inviting { <InviteDialog on.close={@is_inviting = false}/> }
+  if @everyone.first_where(person => person.id == @renaming_id) is some(person) {
+    <RenameDialog key={person.id} person={person} on.close={@renaming_id = none}/>
+  }
   if not @waiting.is_empty() {
     <div class="card waiting">
       <h2>{translate("Waiting to be let in")}</h2>
       <ul class="list">
-        for person in @waiting { <NewcomerRow person={person}/> }
+        for person in @waiting {
+          <NewcomerRow person={person} on.rename={@renaming_id = person.id}/>
+        }
       </ul>
     </div>
   }
-  <PeopleTable people={@everyone.filter(person => not is_waiting(person))}/>
+  <PeopleTable
+    people={@everyone.filter(person => not is_waiting(person))}
+    on.rename={@renaming_id = value}
+  />
 }
 
 fn is_waiting(person: Person) -> Bool { person.role is :newcomer and not person.is_disabled }
 
-view NewcomerRow(person: Person) {
+view NewcomerRow(person: Person, on.rename) {
   <li>
     <div>{person.name}<small>{person.email}</small></div>
+    <button class="ghost" aria-label={say(:rename(person.name))} on.click={on.rename()}>
+      {translate("Rename")}
+    </button>
     <button
       class="ghost"
       aria-label={say(:turn_away(person.name))}
@@ -64,7 +77,7 @@ view NewcomerRow(person: Person) {
   </li>
 }
 
-view PeopleTable(people: List<Person>) {
+view PeopleTable(people: List<Person>, on.rename: Text) {
   live columns = [
     data_table.column("name", translate("Name")),
     data_table.column("email", translate("Email")),
@@ -80,7 +93,7 @@ view PeopleTable(people: List<Person>) {
         "name" => <PersonName person={person}/>
         "email" => "{person.email}"
         "role" => <Standing person={person}/>
-        else => if person.may_change { <PersonMenu person={person}/> }
+        else => <PersonMenu person={person} on.rename={on.rename(person.id)}/>
       }
     }
   </data_table.Table>
