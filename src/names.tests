@@ -1,7 +1,6 @@
-// No two people in the circle are given names that are alike.
 import calls { Edit }
 import test_tabs { css }
-import server/scenarios { TestClient, anonymous, checkpoint, consistently, kill, start }
+import server/scenarios { Reply, TestClient, anonymous, checkpoint, consistently, kill, start }
 import ./account { joined, mailed_code, signed_in }
 import ./main { play }
 import ./people { id_of, invited, renaming }
@@ -19,6 +18,25 @@ fn join_as(name: Str, login: Str) -> List<(Int, Text)> {
   code = mailed_code(login, since)
   second = anonymous().post_call(Server.account.join(name, email, "a-password", code))
   [first, second].map(reply => (reply.status(), copy reply.body))
+}
+
+test "names are alike if they differ only in capitals, spaces, invisible characters or width" {
+  (name, other, are_alike) = each(
+    ("Ann", " aNN\t", true),
+    ("Ann", "Ａ\u{3000}ｎ\u{a0}ｎ", true),
+    ("Ann", "\u{202e}A\u{ad}n\u{3164}n\u{fe0f}\u{2800}\u{7}\u{e0041}", true),
+    ("Mei-ling 2", "Ｍｅｉ－ｌｉｎｇ２", true),
+    ("陳美玲", "陳 美\u{e0100}玲", true),
+    ("ガイ", "ｶﾞｲ", true),
+    ("Zoé", "ZOE\u{200d}\u{301}", true),
+    ("Zoé", "Zoe", false),
+    ("Ann", "Anne", false),
+    ("Ann 2", "Ann²", false),
+    ("Mei-ling", "Mei ling", false),
+    ("陳美玲", "陈美玲", false),
+  )
+
+  expect (key_of(name) == key_of(other)) == are_alike
 }
 
 test "nobody is renamed to another's name, however it's written" with scenarios {
@@ -90,5 +108,101 @@ test "a teacher who is added at start-up gets the first name that's free" with s
 
     expect signed_in("wu").send(Server.account.me()).name == "Teacher 2"
     expect signed_in("ho").send(Server.account.me()).name == "Teacher 4"
+  })
+}
+
+// ## Against a plain model
+
+// There are few of everything, so that steps often meet. The model compares only `word`.
+type Word = ann | cy | teacher
+type Spelling = plain | capitals | spaced | invisible | wide
+data Name { word: Word, spelling: Spelling }
+type Login = p | q | r
+
+table wide(word: Word) -> Str {
+  :ann     => "Ａｎｎ"
+  :cy      => "Ｃｙ"
+  :teacher => "ｔｅａｃｈｅｒ"
+}
+
+fn Name.text(self) -> Text {
+  (first, rest) = (@word.name[..1], @word.name[1..])
+  match @spelling {
+    :plain => Text(@word.name)
+    :capitals => @word.name.upper_ascii()
+    :spaced => "{first} {rest}\u{3000}"
+    :invisible => "{first}\u{ad}{rest}\u{200e}"
+    :wide => Text(wide(@word))
+  }
+}
+
+type Step = rename(Name) | set_role(is_senior: Bool) | set_disabled(Bool)
+data Arrival { name: Name, is_invited: Bool }
+type Steps = List<(Login, Arrival, Step)> where 6 <= it.size <= 16
+
+data ModelPerson { name: Name, is_in_circle: Bool }
+
+fn is_taken(model: Map<Login, ModelPerson>, login: Login, name: Name) -> Bool {
+  name.word is :teacher or model.any((other, person) => {
+    other != login and person.is_in_circle and person.name.word == name.word
+  })
+}
+
+// Returns false if it's refused, which has to be for its name.
+fn is_accepted(reply: Reply) -> Bool {
+  expect reply.status() == 200 or reply.contains("already has that name")
+  reply.status() == 200
+}
+
+fn arrive(
+  teacher: TestClient,
+  edit model: Map<Login, ModelPerson>,
+  login: Login,
+  arrival: Arrival,
+) {
+  Arrival { name, is_invited } = arrival
+  if is_invited {
+    inviting = Server.people.invite(name.text(), "{login.name}@example.com", :student)
+    expect is_accepted(teacher.post_call(inviting)) != is_taken(model, login, name)
+    if is_taken(model, login, name) { return }
+  } else {
+    expect join_as(name.text(), login.name).all(told => told.0 == 200)
+  }
+
+  model[login] = ModelPerson { name, is_in_circle: is_invited }
+}
+
+fn take_step(teacher: TestClient, edit model: Map<Login, ModelPerson>, login: Login, step: Step) {
+  (id, was) = (id_of(teacher, login.name), copy model.get(login) else never)
+  (reply, person) = match step {
+    :rename(name) =>
+      (teacher.post_call(renaming(teacher, id, name.text())), ModelPerson { ..was, name })
+    :set_role(is_senior) => (
+      teacher.post_call(Server.people.set_role(id, if is_senior { :senior } else { :student })),
+      ModelPerson { ..was, is_in_circle: true },
+    )
+    :set_disabled(is_disabled) => return teacher.send(Server.people.set_disabled(id, is_disabled))
+  }
+
+  expect is_accepted(reply) != is_taken(model, login, person.name)
+  if not is_taken(model, login, person.name) { model[login] = person }
+}
+
+// Someone who has no account yet arrives, and anyone else takes the step.
+test "a change is refused exactly if it would give someone a name that's taken" (steps: Steps)
+    with scenarios {
+  set_time_limit(2m)
+  play(() => {
+    var model = Map<Login, ModelPerson>()
+    teacher = signed_in("teacher")
+    for (login, arrival, step) in steps {
+      if model.has(login) {
+        take_step(teacher, edit model, login, step)
+      } else {
+        arrive(teacher, edit model, login, arrival)
+      }
+
+      expect names_of(teacher)[1..] == model.map((_, person) => person.name.text())
+    }
   })
 }

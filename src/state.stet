@@ -11,6 +11,7 @@ import server/store
 import ../share/causes { Links }
 import ../share/fault { Fault, FaultId }
 import ./days
+import ./names { is_in_circle, namesake }
 import ./record { Advice, Note, Record, Resolution }
 import ./roles { Role }
 
@@ -86,6 +87,15 @@ pub State is saved_state.Stored {
     teacher_renames = names.all_old_rows(before.names, _ => is_teacher)
     kept_names = tx.keeps_rule("only the teacher changes or removes a name", teacher_renames)
     proved require kept_names
+
+    // This isn't an invariant, since a book that already has names alike has to open.
+    names_differ = names.all_changes(before.names, (member_id, _, saved) => {
+      name = saved else return true
+      not is_in_circle(tx.members, member_id)
+        or namesake(after, tx.members, member_id, name) is none
+    })
+
+    tx.guard_rule("nobody in the circle is given a name like another's", names_differ)
 
     teacher_lists = faults.all_changes(before.faults, (_, _, _) => is_teacher)
       and (is_teacher or links == before.links)

@@ -55,6 +55,26 @@ test "only the teacher changes or removes a name, even one's own" {
   expect is_allowed(user_id, role, db => db.names.remove("di")) == (role is :teacher)
 }
 
+// Adds an account, and returns its id.
+fn add_member(edit tx: saved_state.Tx, email: Str, role: Role) -> Text {
+  id = copy members.add_account(edit tx, email, members.no_password(), database).id
+  members.set_role(edit tx, id, role.rank(), members.allowed_by_app(), database)
+  id
+}
+
+test "nobody in the circle is given a name like another's" {
+  (role, other_role, is_new) = (each(Role.all), each(Role.all), each(true, false))
+  var before = State {}, tx = saved_state.fake_tx("lin", Moment.epoch(), Role.teacher.rank())
+  id = add_member(edit tx, "cy@example.com", role)
+  before.names.insert(add_member(edit tx, "ann@example.com", other_role), "Ann")
+  if not is_new { before.names.insert(id, "Cy") }
+
+  var after = copy before
+  after.names.put(id, "a nn")
+  saved_state.run_rules(before, after, edit tx)
+  expect (tx.broken_rule is none) == (role is :newcomer or other_role is :newcomer)
+}
+
 test "only the teacher changes the faults" {
   role = each(Role.newcomer, Role.student, Role.senior, Role.teacher)
   id = each(1, 5)

@@ -1,0 +1,58 @@
+// The circle knows whose record is whose by its name, so no two names in it should look the same.
+import unicode
+import server/members { Members }
+import ./roles { Role }
+import ./state { State }
+
+// Two names are alike if they have the same key, which leaves out capitals, spaces, invisible
+// characters and full-width forms.
+pub fn key_of(name: Str) -> Text {
+  var visible = ""
+  for c in name.chars {
+    if is_invisible(c) { continue }
+
+    // Outside this block, NFKC would drop more than a difference of width.
+    if c is '\u{ff00}'..='\u{ffef}' {
+      visible.add(unicode.nfkc("{c}"))
+    } else {
+      visible.push_char(c)
+    }
+  }
+
+  unicode.name_key(visible)
+}
+
+const blank_braille = '\u{2800}'
+
+fn is_invisible(c: Char) -> Bool {
+  c.is_space()
+    or unicode.is_default_ignorable(c)
+    or unicode.category(c) is :control | :format
+    or c == blank_braille
+}
+
+// The invited and the disabled are in the circle, but not a newcomer, even one who was turned away.
+pub fn is_in_circle(everyone: Members, id: Str) -> Bool {
+  everyone.get(id) is some(member) and member.role >= Role.student.rank()
+}
+
+// Returns the name of someone in the circle, other than `id`, whose name is alike to this one.
+pub fn namesake(db: State, everyone: Members, id: Str, name: Str) -> Text? {
+  claim (result is none) == is_free(db, everyone, id, name)
+
+  wanted = key_of(name)
+  db.names.all()
+    .to_list()
+    .first_where(row => row.0 != id and is_in_circle(everyone, row.0) and key_of(row.1) == wanted)
+    .map(row => Text(row.1))
+}
+
+pub spec fn is_free(db: State, everyone: Members, id: Str, name: Str) -> Bool {
+  every other_id: Text {
+    if other_id != id
+        and is_in_circle(everyone, other_id)
+        and db.names.row(other_id) is some(other) {
+      key_of(other) != key_of(name)
+    }
+  }
+}
