@@ -4,7 +4,6 @@
 The owner has ruled that each of these answers is a fault, to be mended.
 
 - **Can a resolved fault come back?** Yes, if someone notes it again afterwards, even on the same day. The student's list still shows that it was once resolved. But someone who ticked it earlier that day has to untick it and tick it again, since their sheet mustn't show what's resolved. And a note that's written up after the teacher resolved it, for that same day, brings it back even if it was seen before she did. The alternative is to count only a later day's note.
-- **May two people have the same name?** Yes. A sheet and a note show only names, so one can be ticked in the other's place.
 - **May a fault be deleted from the middle of a chain?** Yes, unless it's in a record, and its links go with it. If locked knees are deleted from between a narrow stance and tense shoulders, the stance no longer explains the shoulders, and a student who has both may be given the shoulders. The alternative is to link its causes to its effects, or to refuse until it's unlinked.
 - **Should an observer be asked before a remark is lost?** They aren't. Unticking a box deletes its remark, and going on to the next student leaves one that wasn't saved. The alternative is to ask first, at the cost of a tap.
 - **May a second teacher demote or disable the first?** Yes, so an invitation as a teacher to a mistyped address gives a stranger the whole circle. Only whoever runs the server can then get it back. The alternative is that the first teacher outranks the rest.
@@ -30,6 +29,7 @@ Who may see and do what:
 - Only its author can change a note. Only its author or the teacher can remove it.
 - A fault that's in anyone's record can't be deleted.
 - A name is given on joining or in an invitation, and after that only a teacher changes it. That changes nothing else about the person.
+- No change makes two names in the circle alike, which is when they differ only in capitals, spaces, invisible characters or full-width forms. The circle includes the invited and the disabled, but no newcomer.
 
 ## Other rules
 - A cause of a cause is a cause. If a narrow stance leads to locked knees, and those to tense shoulders, the stance explains the shoulders even if nobody noted the knees.
@@ -45,6 +45,8 @@ Who may see and do what:
 - The teacher's personal word about a fault is shown whenever that fault is the student's correction, including if it comes back.
 - Someone who is invited can be noted before they accept. Withdrawing the invitation deletes their record.
 - Each person needs an email address of their own. Until they accept, inviting it again under the same name, whatever its capitals, sends a new link and sets the role. Another name is refused, so to mend its spelling the teacher renames them.
+- Inviting, renaming or letting in is refused if that person's name would be alike to another's in the circle, and the refusal says whose. Joining is never refused for a name.
+- A teacher who's added at start-up is named Teacher, or else the first of Teacher 2, Teacher 3 and so on that's free.
 - Someone whose account is disabled leaves the lists and the totals. Their record and the notes that they made stay. Nobody goes back to being a newcomer.
 - The common faults can only be loaded into an empty list, in the language that the teacher is reading.
 - No two faults have the same name, whatever their capitals.

@@ -1,6 +1,6 @@
 // Joining, signing in, and a user's own account.
 import calls { Edit }
-import server/backend { Password, Session, Staff, User }
+import server/backend { Password, Session, Staff, Tx, User }
 import ../share/joining { anyone_may_join }
 import ./account_mail
 import ./people
@@ -18,8 +18,13 @@ export query me(user: User, db: State) -> Me {
 }
 
 // Anyone else has to ask the teacher.
-export mutation rename(teacher: Staff, edit db: State, change: Edit<UserName>) -> UserName {
-  people.rename(teacher, edit db, teacher.id, change)
+export mutation rename(
+  teacher: Staff,
+  edit db: State,
+  edit tx: Tx,
+  change: Edit<UserName>,
+) -> UserName {
+  people.rename(teacher, edit db, edit tx, teacher.id, change)
 }
 
 // The page calls this twice: the first call mails a code, and the second brings it. Without that, a

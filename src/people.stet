@@ -7,10 +7,11 @@ import calls { Edit }
 import fields
 import unicode
 import server/backend { After, Staff, Tx }
-import server/members
+import server/members { Members }
 import server/password_reset
 import ./account { UserName }
 import ./account_mail
+import ./names
 import ./roles { Role }
 import ./state { database, RecordKey, State }
 
@@ -22,8 +23,23 @@ pub fn add_first_teacher() {
     "ADMIN_PASSWORD",
     database,
     Role.teacher.rank(),
-    (draft, teacher) => { draft.state.names.insert(teacher.id, "Teacher") },
+    (draft, teacher) => {
+      draft.state.names.insert(teacher.id, teacher_name(draft.state, draft.tx.members, teacher.id))
+    },
   )
+}
+
+// The first of Teacher, Teacher 2 and so on that's free.
+fn teacher_name(db: State, everyone: Members, id: Str) -> Text {
+  claim names.is_free(db, everyone, id, result)
+
+  var name = "Teacher", number = 1
+  while names.namesake(db, everyone, id, name) is not none {
+    number += 1
+    name = "Teacher {number}"
+  }
+
+  name
 }
 
 pub data Person {
@@ -64,24 +80,31 @@ data Invitation { name: UserName, email: Text, role: Role }
 Invitation is backend.Change {
   fn save(self, teacher: Staff, edit db: State, edit tx: Tx) {
     member = password_reset.invite(edit tx, @email, members.as_staff(teacher), database)
-    members.set_role(edit tx, member.id, @role.rank(), members.as_staff(teacher), database)
 
     // An address that's already invited keeps its account, and so its record.
-    invited_as = db.names.get(member.id) else {
-      db.names.insert(member.id, @name)
-      return
+    if db.names.get(member.id) is some(invited_as) {
+      if unicode.name_key(invited_as) != unicode.name_key(@name) {
+        fail calls.invalid(
+          `{name} is already invited at that address. To invite them again, enter that name.`,
+          field: "email",
+        ).with_value("name", invited_as)
+      }
+    } else {
+      give_name(edit db, tx.members, member.id, @name)
     }
 
-    if unicode.name_key(invited_as) != unicode.name_key(@name) {
-      fail calls.invalid(
-        `{name} is already invited at that address. To invite them again, enter that name.`,
-        field: "email",
-      ).with_value("name", invited_as)
-    }
+    give_role(teacher, db, edit tx, member.id, @role)
   }
 }
 
-export mutation rename(_: Staff, edit db: State, id: Text, change: Edit<UserName>) -> UserName {
+export mutation rename(
+  _: Staff,
+  edit db: State,
+  edit tx: Tx,
+  id: Text,
+  change: Edit<UserName>,
+) -> UserName {
+  claim identical(tx, old tx)
   claim if succeeds {
     identical(db, State { ..old db, names: db.names })
       and db.names.differs_only_at(old db.names, id)
@@ -89,8 +112,18 @@ export mutation rename(_: Staff, edit db: State, id: Text, change: Edit<UserName
   }
 
   name = change.over(db.names.get(id) else fail calls.not_found())
-  db.names.put(id, name)
+  give_name(edit db, tx.members, id, name)
   name
+}
+
+fn give_name(edit db: State, everyone: Members, id: Str, name: UserName) {
+  claim succeeds == names.is_free(old db, everyone, id, name)
+
+  if names.namesake(db, everyone, id, name) is some(other) {
+    fail calls.invalid(`{name} already has that name, or one like it.`).with_value("name", other)
+  }
+
+  db.names.put(id, name)
 }
 
 // Removes someone who hasn't accepted, which ends their link and frees their address. Their
@@ -113,8 +146,27 @@ export mutation withdraw(teacher: Staff, edit db: State, edit tx: Tx, id: Text) 
   db.advice.remove(id)
 }
 
-export mutation set_role(teacher: Staff, edit _db: State, edit tx: Tx, id: Text, role: Role) {
+export mutation set_role(teacher: Staff, edit db: State, edit tx: Tx, id: Text, role: Role) {
   check_can_give(role)
+  give_role(teacher, db, edit tx, id, role)
+}
+
+// The rules can't see what a role was, so the claim in main.stet has every role given here.
+pub fn give_role(teacher: Staff, db: State, edit tx: Tx, id: Str, role: Role) {
+  // Nobody comes into the circle with a name like one that's in it.
+  claim if succeeds
+      and not names.is_in_circle((old tx).members, id)
+      and db.names.row(id) is some(name) {
+    names.is_free(db, (old tx).members, id, name)
+  }
+
+  if not names.is_in_circle(tx.members, id)
+      and db.names.get(id) is some(name)
+      and names.namesake(db, tx.members, id, name) is some(other) {
+    fail calls.invalid(`{name} already has that name, or one like it. Rename the newcomer first.`)
+      .with_value("name", other)
+  }
+
   members.set_role(edit tx, id, role.rank(), members.as_staff(teacher), database)
 }
 

@@ -312,5 +312,7 @@
   "site/src/people_controls.Say.rename: Rename {name}": "變更{name}的姓名",
   "site/src/people_screen.Say.rename: Rename {name}": "變更{name}的姓名",
   "text: Rename": "改名",
-  "text: To change your name, ask the teacher.": "如要變更稱呼，請告訴老師。"
+  "text: To change your name, ask the teacher.": "如要變更稱呼，請告訴老師。",
+  "text: {name} already has that name, or one like it.": "{name}已使用相同或相近的姓名。",
+  "text: {name} already has that name, or one like it. Rename the newcomer first.": "{name}已使用相同或相近的姓名。請先為這位新成員改名。"
 }
