@@ -46,6 +46,7 @@ Who may see and do what:
 - Someone who is invited can be noted before they accept. Withdrawing the invitation deletes their record.
 - Each person needs an email address of their own. Until they accept, inviting it again under the same name, whatever its capitals, sends a new link and sets the role. Another name is refused, so to mend its spelling the teacher renames them.
 - Inviting, renaming or letting in is refused if that person's name would be alike to another's in the circle, and the refusal says whose. Joining is never refused for a name.
+- A book that already has names alike works as any other does, and People marks them until one is renamed.
 - A teacher who's added at start-up is named Teacher, or else the first of Teacher 2, Teacher 3 and so on that's free.
 - Someone whose account is disabled leaves the lists and the totals. Their record and the notes that they made stay. Nobody goes back to being a newcomer.
 - The common faults can only be loaded into an empty list, in the language that the teacher is reading.

@@ -1,16 +1,49 @@
 // Scenes run the real main on a simulated network, disk and clock.
-import server/scenarios
+import server/rules
+import server/scenarios { kill, start }
+import ./roles { Role }
 import ./sample_circle { sample_circle }  // so that stet eval has it
 
-// Starts the server and runs a scene.
-pub fn play(scene: fn()) {
-  settings: [Str] = [
+fn test_settings() -> List<Text> {
+  [
     "ADMIN_EMAIL=teacher@example.com",
     "ADMIN_PASSWORD=a-password",
     "SMTP={scenarios.mail_relay_address("smtp")}",
     "MAIL_FROM=app@example.com",
     "SITE_URL=https://app.example",
   ]
+}
 
-  scenarios.run(main, settings: settings, scene)
+// Starts the server and runs a scene.
+pub fn play(scene: fn()) { scenarios.run(main, settings: test_settings().map(it => it[..]), scene) }
+
+// The same, for a scene that calls `give_role_unchecked`.
+pub fn play_on_old_book(scene: fn()) {
+  scenarios.run(main_on_old_book, settings: test_settings().map(it => it[..]), scene)
+}
+
+// Restarts the server on a book in which an earlier release gave a role that this one would refuse.
+pub fn give_role_unchecked(id: Str, role: Role) {
+  kill()
+  start(["OLD_ID={id}", "OLD_ROLE={role.name}"])
+  kill()
+  start(["OLD_ID="])
+}
+
+fn main_on_old_book() -> u8 {
+  _ = run_on_old_book() catch e { panic("{e}") }
+  0
+}
+
+fn run_on_old_book() {
+  if Env.get("OLD_ID") is some(id) and id != "" {
+    role = Role.from_name(Env.get("OLD_ROLE") else "") else never
+    with saved_state.Store = database.open(state.store_options) {
+      database.upkeep().run(() => database.change(rules.no_caller(), (_, tx) => {
+        members.set_role(edit tx, id, role.rank(), members.allowed_by_app(), database)
+      }))
+    }
+  }
+
+  _ = main()
 }

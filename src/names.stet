@@ -47,6 +47,16 @@ pub fn namesake(db: State, everyone: Members, id: Str, name: Str) -> Text? {
     .map(row => Text(row.1))
 }
 
+// The ids of those in the circle whose names are alike to another's in it.
+pub fn ids_with_namesakes(db: State, everyone: Members) -> Set<Text> {
+  var ids_by_key = Map<Text, List<Text>>()
+  for (id, name) in db.names.all().to_list() {
+    if is_in_circle(everyone, id) { ids_by_key.get_or_insert(key_of(name), []).push(id) }
+  }
+
+  Set.of(ids_by_key.values().filter(ids => ids.size > 1).flat_map(ids => copy ids))
+}
+
 pub spec fn is_free(db: State, everyone: Members, id: Str, name: Str) -> Bool {
   every other_id: Text {
     if other_id != id

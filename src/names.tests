@@ -1,8 +1,12 @@
 import calls { Edit }
+import tasks
 import test_tabs { css }
 import server/scenarios { Reply, TestClient, anonymous, checkpoint, consistently, kill, start }
 import ./account { joined, mailed_code, signed_in }
-import ./main { play }
+import ./links { rushing, teacher_with_chart }
+import ./main { give_role_unchecked, play, play_on_old_book }
+import ./morning
+import ./notes { noting }
 import ./people { id_of, invited, renaming }
 
 fn taken_by(name: Str) -> Text { "{name} already has that name, or one like it." }
@@ -108,6 +112,61 @@ test "a teacher who is added at start-up gets the first name that's free" with s
 
     expect signed_in("wu").send(Server.account.me()).name == "Teacher 2"
     expect signed_in("ho").send(Server.account.me()).name == "Teacher 4"
+  })
+}
+
+test "a book that already has names alike works, and marks them until one is renamed"
+    with scenarios, test_tabs {
+  play_on_old_book(() => {
+    (teacher, (_, ann), _) = (teacher_with_chart(), invited("Ann"), invited("Cy"))
+    _ = (join_as("a nn", "wu"), join_as("Cy", "eve"))
+    wu = id_of(teacher, "wu")
+    give_role_unchecked(wu, :student)
+
+    teacher.send(Server.people.set_role(ann, :senior))
+    for is_disabled in [true, false] { teacher.send(Server.people.set_disabled(wu, is_disabled)) }
+    signed_in("ann").send(noting(wu, rushing))
+    expect signed_in("wu").send(Server.morning.mine()).correction?.name == "Rushing"
+    _ = invited("Di")
+
+    // The newcomer who is called Cy isn't in the circle.
+    tab = teacher.open_tab("/people")
+    expect tab.texts(css(".person:has(.badge) > :is(a, .badge)"))
+      == ["Ann", "Name like another's", "a nn", "Name like another's"]
+    tab.click("Change a nn")
+    tab.click(test_tabs.role(:menuitem, "Rename"))
+    tab.type("Their name", "Ann Wu")
+    tab.click("Save")
+    expect tab.is_visible("Ann Wu") and tab.count(css(".person .badge")) == 0
+  })
+}
+
+test "of changes that are sent at once and would give one name, just one is saved" with scenarios {
+  play(() => {
+    (teacher, (_, cy), _) = (signed_in("teacher"), invited("Cy"), join_as("Ann", "wu"))
+    changes = [
+      teacher.new_call(renaming(teacher, cy, "ann")),
+      teacher.new_call(Server.people.invite("ANN", "ann@example.com", :student)),
+      teacher.new_call(Server.people.set_role(id_of(teacher, "wu"), :student)),
+    ]
+
+    simulate(only: [], () => {
+      expect tasks.map_index(3, i => changes[i].send()).count(is_accepted) == 1
+      expect teacher.send(Server.people.list()).all(person => not person.has_namesake)
+    })
+  })
+}
+
+test "a teacher who reads Chinese is told in Chinese whose name it is" with scenarios, test_tabs {
+  play(() => {
+    (_, _) = (invited("Ann"), join_as("Ann", "wu"))
+    tab = signed_in("teacher").open_tab("/people?lang=zh-TW")
+    tab.click("讓Ann加入")
+    expect tab.has_text(css("body"), "Ann已使用相同或相近的姓名。請先為這位新成員改名。")
+    tab.click("變更Ann的姓名")
+    tab.type("姓名", "Teacher")
+    tab.click("儲存")
+    expect tab.is_visible("Teacher已使用相同或相近的姓名。")
   })
 }
 

@@ -49,19 +49,23 @@ pub data Person {
   role: Role,
   is_invited: Bool,
   is_disabled: Bool,
+  has_namesake: Bool,  // Only a book from before such names were refused can have one.
   may_change: Bool,  // Whether she may change more than their name.
 }
 
 pub Person is fields.Fields
 
 export query list(teacher: Staff) -> List<Person> {
-  database.members().list().items.map(member => Person {
+  (db, everyone) = (database.state(), database.members())
+  alike = names.ids_with_namesakes(db, everyone)
+  everyone.list().items.map(member => Person {
     id: member.id,
-    name: account.name_of(database.state(), member.id),
+    name: account.name_of(db, member.id),
     email: member.name,
     role: roles.with_rank(member.role),
     is_invited: member.invited,
     is_disabled: member.disabled,
+    has_namesake: alike.has(member.id),
     may_change: member.id != teacher.id,
   })
 }

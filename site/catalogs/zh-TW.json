@@ -314,5 +314,6 @@
   "text: Rename": "改名",
   "text: To change your name, ask the teacher.": "如要變更稱呼，請告訴老師。",
   "text: {name} already has that name, or one like it.": "{name}已使用相同或相近的姓名。",
-  "text: {name} already has that name, or one like it. Rename the newcomer first.": "{name}已使用相同或相近的姓名。請先為這位新成員改名。"
+  "text: {name} already has that name, or one like it. Rename the newcomer first.": "{name}已使用相同或相近的姓名。請先為這位新成員改名。",
+  "text: Name like another's": "與他人姓名相近"
 }
