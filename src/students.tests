@@ -50,6 +50,43 @@ test "a resolved fault comes back with a new note, but not with a late one for t
   })
 }
 
+test "a note for the day of a resolution is listed under it, and only counts if that's undone"
+    with test_tabs {
+  play(() => {
+    (teacher, (student, ann)) = (teacher_with_chart(), invited("Ann"))
+    ((bo, _), (di, _)) = (invited("Bo", :senior), invited("Di", :senior))
+    for fault in [stance, shoulders] { bo.send(noting(ann, fault)) }
+    teacher.send(resolving(teacher, ann, stance))
+    checklist = di.open_tab("/notes/{ann}")
+    checklist.click("Narrow stance")
+    checklist.reload()
+    expect checklist.is_checked("Narrow stance")
+    expect student.open_tab("/").texts(css("h1, .behind li div"))
+      == ["Tense shoulders", "Narrow stance"]
+
+    tab = teacher.open_tab("/students/{ann}")
+    tab.click(css(".resolved summary"))
+    expect tab.texts(css(".resolved .notes p")) == ["Mar 1 · Di", "Mar 1 · Bo"]
+    tab.click("Undo resolving Narrow stance")
+    expect tab.texts(css(".chosen h2, .open-faults > li:first-child .notes p"))
+      == ["Narrow stance", "Mar 1 · Di", "Mar 1 · Bo"]
+  })
+}
+
+test "the day after a resolution, a note for yesterday doesn't count, and one for today does" {
+  play(() => {
+    (teacher, (_, ann)) = (teacher_with_chart(), invited("Ann"))
+    ((bo, _), (di, _)) = (invited("Bo", :senior), invited("Di", :senior))
+    for fault in [stance, shoulders] { bo.send(noting(ann, fault)) }
+    teacher.send(resolving(teacher, ann, stance))
+    wait(24h)
+    di.send(noting(ann, stance, on: 1))
+    expect correction_of(teacher, ann) == shoulders
+    di.send(noting(ann, stance, on: 2))
+    expect correction_of(teacher, ann) == stance
+  })
+}
+
 type Upset = restart | power_cut | clock_set_back | both
 
 fn cause(upset: Upset) {
