@@ -83,7 +83,7 @@ fn tick(circle: Circle, edit model: Model, box: TickBox) {
   TickBox { observer, student, fault, is_yesterday } = box
   day = if is_yesterday { model.today - 1 } else { model.today }
   late_for =
-    model.resolutions.filter(it => it.student == student and it.fault == fault and day < it.day)
+    model.resolutions.filter(it => it.student == student and it.fault == fault and day <= it.day)
   note = ModelNote { observer, student, fault, day, settled_by: late_for.map(it => it.number) }
   is_allowed = not (observer is :bo and student is :bo)
   expect circle.send_tick(note, is_seen: true) == is_allowed
@@ -164,6 +164,7 @@ fn expect_same(circle: Circle, model: Model, student: Student) {
   expect shown.correction?.name == name
   expect shown.resolved.map(it => "{it.name}, {it.day}")
     == resolved.map(it => "Fault {it.fault}, {march(it.day)}")
+  expect not shown.resolved.any(it => it.day == shown.day and it.name == shown.correction?.name)
 
   page = circle.teacher.send(Server.students.page(id))
   expect page.correction == chosen and page.open.first()?.id == chosen
