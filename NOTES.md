@@ -3,7 +3,6 @@
 ## Open questions about the spec
 The owner has ruled that each of these answers is a fault, to be mended.
 
-- **Can a resolved fault come back?** Yes, if someone notes it again afterwards, even on the same day. The student's list still shows that it was once resolved. But someone who ticked it earlier that day has to untick it and tick it again, since their sheet mustn't show what's resolved. And a note that's written up after the teacher resolved it, for that same day, brings it back even if it was seen before she did. The alternative is to count only a later day's note.
 - **May a fault be deleted from the middle of a chain?** Yes, unless it's in a record, and its links go with it. If locked knees are deleted from between a narrow stance and tense shoulders, the stance no longer explains the shoulders, and a student who has both may be given the shoulders. The alternative is to link its causes to its effects, or to refuse until it's unlinked.
 - **Should an observer be asked before a remark is lost?** They aren't. Unticking a box deletes its remark, and going on to the next student leaves one that wasn't saved. The alternative is to ask first, at the cost of a tap.
 - **May a second teacher demote or disable the first?** Yes, so an invitation as a teacher to a mistyped address gives a stranger the whole circle. Only whoever runs the server can then get it back. The alternative is that the first teacher outranks the rest.
@@ -21,6 +20,7 @@ Who may see and do what:
 - A student is shown one correction at most, and always has one while any fault of theirs is observed and unresolved.
 - The correction is the observed, unresolved fault that explains the most of the student's other observed, unresolved faults.
 - A fault is never chosen while one of its causes is also observed and unresolved in that student.
+- A fault that was resolved today isn't that student's correction today, unless the teacher undoes it.
 - No fault ever causes itself, directly or through others. The teacher can't save a link that would make it.
 - A student can't find out what else was noted about them, how much, or by whom, and can't find out anything about another student.
 - A senior member doesn't see anyone else's notes, correction or resolved faults.
@@ -39,7 +39,8 @@ Who may see and do what:
 - Days are Taipei's, wherever the reader or the server is.
 - A note is for today's practice or yesterday's. After that its author can no longer change it or untick it, though the teacher can still remove it.
 - One person's tick for one fault in one student on one day counts once.
-- Resolving a fault settles the notes of it that are there. A late note for the day before it was resolved doesn't bring it back. Any other later note does. If a wrong clock dated the resolution far ahead, notes for the day before that date count as late too.
+- Resolving a fault settles the notes of it that are there, and every note for that day or the day before, whenever it's saved and whoever makes it. Such a note is accepted, looks like any other tick to its author, and is listed for the teacher under the first resolution that settles it.
+- Any other later note brings the fault back, and the student's list still shows that it was once resolved. That includes a note for a still earlier day, which only a wrong clock can give. If a wrong clock dated the resolution far ahead, it settles the notes for that date and the day before when they come.
 - The teacher isn't allowed to resolve a fault from a screen that's missing a newer note of it. She's shown the note, and can press again.
 - The teacher can undo a resolution, and the notes that it settled then count again, unless a later one settles them too. Removing a note as a mistake leaves nothing in the student's list.
 - The teacher's personal word about a fault is shown whenever that fault is the student's correction, including if it comes back.

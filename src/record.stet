@@ -26,12 +26,14 @@ pub data Record {
   advice: Advice = Map(),
 }
 
-// A note counts if it was saved after each time that its fault was resolved, and isn't a late one
-// for the day before.
+// A note counts if it was saved after each time that its fault was resolved, and isn't for that
+// day or the day before.
 pub spec fn Record.counts(self, note: Note) -> Bool {
   every resolution in @resolutions {
     if resolution.fault_id == note.fault_id {
-      note.id >= resolution.id and note.day.day_number() != resolution.day.day_number() - 1
+      note.id >= resolution.id
+        and note.day != resolution.day
+        and note.day.day_number() != resolution.day.day_number() - 1
     }
   }
 }
@@ -53,11 +55,12 @@ spec fn Record.wins_tie(self, winner: FaultId, loser: FaultId) -> Bool {
   }
 }
 
-// A late note can only be for the day before. If one that was saved later has a still earlier day,
-// the clock has been set back, and that mustn't hide what's been seen since.
+// The teacher's verdict stands for its whole day, and for a late note about the day before. If one
+// that was saved later has a still earlier day, the clock has been set back, and that mustn't hide
+// what's been seen since.
 fn settles(resolution: Resolution, note: Note) -> Bool {
   resolution.fault_id == note.fault_id
-    and (note.id < resolution.id or note.day.day_number() + 1 == resolution.day.day_number())
+    and (note.id < resolution.id or 0 <= resolution.day.day_number() - note.day.day_number() <= 1)
 }
 
 pub fn Record.open_notes(self) -> List<Note> {

@@ -1,6 +1,6 @@
 import calls { Edit, ExportCall }
 import test_tabs { css }
-import server/scenarios { TestClient, becomes_true, move_clock, power_loss, start, wait }
+import server/scenarios { TestClient, becomes_true, kill, move_clock, power_loss, start, wait }
 import ./account { signed_in }
 import ./links { arrows, breath, knees, rushing, shoulders, stance, teacher_with_chart }
 import ./main { play }
@@ -37,7 +37,7 @@ test "the correction moves on as the teacher resolves each fault, and back if sh
   })
 }
 
-test "a resolved fault comes back with a new note, but not with a late one for the day before" {
+test "a resolved fault comes back with a later day's note, but not with one for the day before" {
   play(() => {
     (teacher, (_, ann), (bo, _)) = (teacher_with_chart(), invited("Ann"), invited("Bo", :senior))
     teacher.send(noting(ann, stance))
@@ -45,7 +45,8 @@ test "a resolved fault comes back with a new note, but not with a late one for t
     teacher.send(resolving(teacher, ann, stance))
     bo.send(noting(ann, stance, on: 1))
     expect correction_of(teacher, ann) is none
-    bo.send(noting(ann, stance, on: 2))
+    wait(24h)
+    bo.send(noting(ann, stance, on: 3))
     expect correction_of(teacher, ann) == stance
   })
 }
@@ -89,27 +90,31 @@ test "the day after a resolution, a note for yesterday doesn't count, and one fo
 
 type Upset = restart | power_cut | clock_set_back | both
 
-fn cause(upset: Upset) {
+// Returns how many days the clock moves.
+fn cause(upset: Upset) -> Int {
+  days_on = if upset is :clock_set_back | :both { -2 } else { 2 }
   if upset is :power_cut | :both { power_loss() }
-  if upset is :clock_set_back | :both { move_clock(-2h) }
+  if upset is :restart { kill() }
+  move_clock(days_on * 24h)
   if upset is not :clock_set_back { start([]) }
+  days_on
 }
 
-// All of this happens on one day, so only the order of the ids says which came first.
+// The steps are two days apart, so only the order of the ids says which notes are settled.
 test "notes and resolutions keep their order through a restart, or a clock that's set back" {
   upset = each(Upset.all)
   play(() => {
     (teacher, (_, ann), (bo, _)) = (teacher_with_chart(), invited("Ann"), invited("Bo", :senior))
     teacher.send(noting(ann, stance))
-    cause(upset)
+    var day = 1 + cause(upset)
     teacher.send(resolving(teacher, ann, stance))
     expect correction_of(teacher, ann) is none
 
-    cause(upset)
-    bo.send(noting(ann, stance))
+    day += cause(upset)
+    bo.send(noting(ann, stance, on: day))
     expect correction_of(teacher, ann) == stance
 
-    cause(upset)
+    _ = cause(upset)
     teacher.send(resolving(teacher, ann, stance))
     page = teacher.send(Server.students.page(ann))
     expect page.correction is none
