@@ -1,13 +1,23 @@
+import calls { ExportCall }
 import test_tabs { css }
 import server/scenarios { TestClient }
 import ./account { signed_in }
+import ./common_faults
+import ./links
 import ./main { play }
+import ./morning
+import ./notes { noting }
 import ./people { invited }
 
 with scenarios
 
 pub fn add_fault(teacher: TestClient, name: Str) -> FaultId {
   teacher.send(Server.faults.add(Fault { name, sign: "", cue: "Practice for {name}." }))
+}
+
+// The call that the teacher's screen would make, if she opened it now.
+pub fn deleting(teacher: TestClient, id: FaultId) -> ExportCall<()> {
+  Server.faults.delete(Seen.of(teacher.send(Server.faults.one(id))))
 }
 
 test "the teacher adds a fault, edits it and deletes it" with test_tabs {
@@ -96,5 +106,36 @@ test "a senior member can read the list and can't change it, and a student can d
     expect senior.send(Server.faults.list()).map(it => copy it.fault.name) == ["Rushing"]
     expect student.send(Server.faults.list()) fails e and e.kind is :forbidden
     expect add_fault(each(copy senior, copy student), "Slump") fails e and e.kind is :forbidden
+  })
+}
+
+test "a fault between two others isn't deleted until the teacher has changed its links"
+    with test_tabs {
+  play(() => {
+    (double_weight, bobbing, looking_down, rushing) = (2, 5, 11, 12)
+    (teacher, (ann, ann_id), (bo, _)) =
+      (signed_in("teacher"), invited("Ann"), invited("Bo", :senior))
+    teacher.send(Server.common_faults.load(:english))
+    for fault in [rushing, bobbing] { bo.send(noting(ann_id, fault)) }
+    tab = teacher.open_tab("/faults/{double_weight}")
+    tab.click("Delete")
+    tab.click("Delete it")
+    expect ann.send(Server.morning.mine()).correction?.name == "Rushing"
+    expect tab.has_text(
+      css("body"),
+      "That fault has both a cause and an effect. Change its links before you delete it.",
+    )
+
+    for change in [
+      deleting(teacher, looking_down),
+      Server.links.add(rushing, bobbing),
+      Server.links.remove(double_weight, bobbing),
+      deleting(teacher, double_weight),
+    ] {
+      teacher.send(change)
+      expect ann.send(Server.morning.mine()).correction?.name == "Rushing"
+    }
+
+    expect teacher.send(Server.faults.list()).size == 11
   })
 }
