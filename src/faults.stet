@@ -43,6 +43,13 @@ fn save(edit db: State, id: FaultId, fault: Fault) {
 
 // allow(mass-assignment): What was seen is only compared.
 export mutation delete(teacher: Staff, edit db: State, seen: Seen<ListedFault>) {
+  // Nobody's correction changes.
+  claim every person: Text {
+    if db.names.has(person) and (old db).record_fits(person) {
+      db.record_of(person).correction(db.links) == (old db).record_of(person).correction(old db.links)
+    }
+  }
+
   id = seen.value.id
   fault = db.faults.get(id) else return
   seen.check_unchanged(ListedFault { id, fault })

@@ -4,7 +4,7 @@
 import server/scenarios { TestClient, kill, move_clock, start, wait }
 import ../share/causes { Link, slowly_leads_to }
 import ./circle
-import ./faults { add_fault }
+import ./faults { add_fault, deleting }
 import ./account { signed_in }
 import ./main { play }
 import ./morning
@@ -115,6 +115,20 @@ fn undo(circle: Circle, edit model: Model, at: Int) {
   for edit note in model.notes { note.settled_by.retain(it => it != number) }
 }
 
+fn delete(circle: Circle, edit model: Model, fault: Int) {
+  corrections = Student.all.map(student => model.correction(student))
+  is_kept = model.notes.any(it => it.fault == fault)
+    or model.resolutions.any(it => it.fault == fault)
+    or (model.links.any(it => it.effect == fault) and model.links.any(it => it.cause == fault))
+  status = circle.teacher.post_call(deleting(circle.teacher, fault)).status()
+  expect status == if is_kept { 400 } else { 200 }
+  if not is_kept {
+    model.links.retain(it => it.cause != fault and it.effect != fault)
+  }
+
+  expect Student.all.map(student => model.correction(student)) == corrections
+}
+
 fn take_step(circle: Circle, edit model: Model, step: Step) {
   match step {
     :tick(box) => tick(circle, edit model, box)
@@ -176,8 +190,11 @@ fn expect_same(circle: Circle, model: Model, student: Student) {
   expect row.resolved == resolved.size
 }
 
-test "the server agrees with a plain model of the book" (opening: [TickBox; 4], steps: Steps)
-    with scenarios {
+test "the server agrees with a plain model of the book" (
+  opening: [TickBox; 4],
+  first_links: [(Fault, Fault); 4],
+  steps: Steps,
+) with scenarios {
   set_time_limit(2m)
   play(() => {
     circle = Circle {
@@ -188,8 +205,15 @@ test "the server agrees with a plain model of the book" (opening: [TickBox; 4], 
     for fault in 1..=4 { _ = add_fault(circle.teacher, "Fault {fault}") }
     var model = Model {}
     for box in opening { tick(circle, edit model, box) }
+    for (cause, effect) in first_links { take_step(circle, edit model, :link(cause, effect)) }
     for step in steps {
       take_step(circle, edit model, step)
+      for student in Student.all { expect_same(circle, model, student) }
+    }
+
+    // This comes last, so that the steps have all four faults.
+    for fault in 1..=4 {
+      delete(circle, edit model, fault)
       for student in Student.all { expect_same(circle, model, student) }
     }
   })

@@ -102,6 +102,18 @@ pub State is saved_state.Stored {
     kept_list = tx.keeps_rule("only the teacher changes the faults and their links", teacher_lists)
     proved require kept_list
 
+    // A fault that nobody has can still be what lets one of their faults explain another.
+    chains_stay = faults.all_changes(before.faults, (id, _, saved) => {
+      saved is not none or before.links.all(into => before.links.all(onward => {
+        into.effect != id
+          or onward.cause != id
+          or causes.effects_of(links, into.cause).has(onward.effect)
+      }))
+    })
+
+    kept_chains = tx.keeps_rule("deleting a fault breaks no chain between others", chains_stay)
+    proved require kept_chains
+
     teacher_judges = resolutions.all_changes(before.resolutions, (_, _, _) => is_teacher)
       and advice.all_changes(before.advice, (_, _, _) => is_teacher)
     kept_judging =

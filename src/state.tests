@@ -182,6 +182,17 @@ test "a fault that's in a record isn't deleted" {
   }) == (id == 2)
 }
 
+test "deleting a fault breaks no chain between others" {
+  is_bridged = each(true, false)
+  var before = sample_state(), tx = saved_state.fake_tx("lin", Moment.epoch(), Role.teacher.rank())
+  before.links = [Link { cause: 1, effect: 2 }, Link { cause: 2, effect: 3 }]
+  var after = copy before
+  after.faults.remove(2)
+  after.links = if is_bridged { [Link { cause: 1, effect: 3 }] } else { [] }
+  saved_state.run_rules(before, after, edit tx)
+  expect (tx.broken_rule is none) == is_bridged
+}
+
 test "only the teacher writes advice" {
   (role, row) =
     (each(Role.student, Role.senior, Role.teacher), Private("ann", Map<Int, fault.Guidance>()))
