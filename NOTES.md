@@ -3,7 +3,6 @@
 ## Open questions about the spec
 The owner has ruled that each of these answers is a fault, to be mended.
 
-- **May a fault be deleted from the middle of a chain?** Yes, unless it's in a record, and its links go with it. If locked knees are deleted from between a narrow stance and tense shoulders, the stance no longer explains the shoulders, and a student who has both may be given the shoulders. The alternative is to link its causes to its effects, or to refuse until it's unlinked.
 - **Should an observer be asked before a remark is lost?** They aren't. Unticking a box deletes its remark, and going on to the next student leaves one that wasn't saved. The alternative is to ask first, at the cost of a tap.
 - **May a second teacher demote or disable the first?** Yes, so an invitation as a teacher to a mistyped address gives a stranger the whole circle. Only whoever runs the server can then get it back. The alternative is that the first teacher outranks the rest.
 
@@ -27,7 +26,7 @@ Who may see and do what:
 - Only the teacher changes the faults and their links, and only the teacher resolves a fault.
 - Only a senior member or the teacher notes a fault. Nobody notes one in someone else's name, or about themselves.
 - Only its author can change a note. Only its author or the teacher can remove it.
-- A fault that's in anyone's record can't be deleted.
+- A fault that's in anyone's record can't be deleted, and deleting a fault never changes anyone's correction.
 - A name is given on joining or in an invitation, and after that only a teacher changes it. That changes nothing else about the person.
 - No change makes two names in the circle alike, which is when they differ only in capitals, spaces, invisible characters or full-width forms. The circle includes the invited and the disabled, but no newcomer.
 
@@ -50,5 +49,6 @@ Who may see and do what:
 - A book that already has names alike works as any other does, and People marks them until one is renamed.
 - A teacher who's added at start-up is named Teacher, or else the first of Teacher 2, Teacher 3 and so on that's free.
 - Someone whose account is disabled leaves the lists and the totals. Their record and the notes that they made stay. Nobody goes back to being a newcomer.
+- A fault that has both a cause and an effect can't be deleted until the teacher changes its links. Any other's links go with it.
 - The common faults can only be loaded into an empty list, in the language that the teacher is reading.
 - No two faults have the same name, whatever their capitals.

@@ -141,6 +141,46 @@ pub proof fn new_link_makes_no_loop(links: [Link], added: Link, linked: [Link]) 
   }
 }
 
+// A fault that has no cause, or no effect, isn't on a chain between two others.
+pub proof fn removing_an_end_keeps_chains(links: [Link], end: FaultId, kept: [Link]) {
+  require (every link in links { link.effect != end }) or every link in links { link.cause != end }
+  require every link: Link {
+    kept.has(link) == (links.has(link) and link.cause != end and link.effect != end)
+  }
+
+  claim every cause: FaultId {
+    every effect: FaultId {
+      if cause != end and effect != end {
+        leads_to(kept, cause, effect) == leads_to(links, cause, effect)
+      }
+    }
+  } by {
+    if cause != end {
+      prove every link in kept {
+        if is_or_leads_to(links, cause, link.cause) { leads_to(links, cause, link.effect) }
+      } by {
+        if is_or_leads_to(links, cause, link.cause) { link_extends_chain(links, cause, link) }
+      }
+
+      holds_of_all_effects(kept, cause, fault => leads_to(links, cause, fault))
+
+      prove every link in kept {
+        if is_or_leads_to(kept, cause, link.cause) { leads_to(kept, cause, link.effect) }
+      } by {
+        if is_or_leads_to(kept, cause, link.cause) { link_extends_chain(kept, cause, link) }
+      }
+
+      holds_of_all_effects(links, cause, fault => {
+        if fault == end {
+          any link in links { link.effect == end }
+        } else {
+          leads_to(kept, cause, fault)
+        }
+      })
+    }
+  }
+}
+
 pub proof fn count_is_less<T: Exact>(items: [T], fewer: fn(T) -> Bool, more: fn(T) -> Bool) {
   require every item in items {
     if fewer(item) { more(item) }

@@ -2,8 +2,10 @@
 import calls { Edit, Seen }
 import unicode
 import server/backend { Staff, User }
+import ../share/cause_proofs
 import ../share/fault { Fault, FaultId, ListedFault }
 import ./access
+import ./record
 import ./state { State }
 
 export query list(user: User, db: State) -> List<ListedFault> { access.faults(db, user) }
@@ -45,18 +47,45 @@ fn save(edit db: State, id: FaultId, fault: Fault) {
 export mutation delete(teacher: Staff, edit db: State, seen: Seen<ListedFault>) {
   // Nobody's correction changes.
   claim every person: Text {
-    if db.names.has(person) and (old db).record_fits(person) {
-      db.record_of(person).correction(db.links) == (old db).record_of(person).correction(old db.links)
+    if db.names.has(person) and db.record_fits(person) {
+      db.record_of(person).correction(db.links)
+        == (old db).record_of(person).correction(old db.links)
     }
   }
 
   id = seen.value.id
   fault = db.faults.get(id) else return
   seen.check_unchanged(ListedFault { id, fault })
-  if db.names.all().keys().any(person => access.record(db, teacher, person).mentions(id)) {
+  if is_in_a_record(db, teacher, id) {
     fail calls.invalid("That fault is in a student's record, so it can't be deleted.")
+  }
+
+  if db.links.any(link => link.effect == id) and db.links.any(link => link.cause == id) {
+    fail calls.invalid(
+      "That fault has both a cause and an effect. Change its links before you delete it."
+    )
   }
 
   db.faults.remove(id)
   db.links = db.links.filter(link => link.cause != id and link.effect != id)
+  proof cause_proofs.removing_an_end_keeps_chains(old db.links, id, db.links)
+  prove every person: Text {
+    if db.names.has(person) and (old db).record_fits(person) {
+      db.record_of(person).correction(db.links) == db.record_of(person).correction(old db.links)
+    }
+  } by {
+    if db.names.has(person) and db.record_fits(person) {
+      record.same_chains_same_correction(db.record_of(person), old db.links, db.links)
+    }
+  }
+}
+
+fn is_in_a_record(db: State, teacher: Staff, id: FaultId) -> Bool {
+  claim every person: Text {
+    if not result and db.names.has(person) {
+      db.record_fits(person) and not db.record_of(person).is_open(id)
+    }
+  }
+
+  db.names.all().keys().any(person => access.record(db, teacher, person).mentions(id))
 }

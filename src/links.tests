@@ -1,9 +1,8 @@
-import calls { Seen }
 import tasks
 import test_tabs { BrowserTab, css }
 import server/scenarios { TestClient, kill, start }
 import ./account { signed_in }
-import ./faults { add_fault }
+import ./faults { add_fault, deleting }
 import ./main { play }
 import ./people { invited }
 
@@ -118,7 +117,7 @@ test "of two links that are sent at once and would make a loop together, just on
 test "a fault's links go with it, and the rest last through a restart" {
   play(() => {
     teacher = teacher_with_chart()
-    teacher.send(Server.faults.delete(Seen.of(teacher.send(Server.faults.one(knees)))))
+    for fault in [stance, shoulders] { teacher.send(deleting(teacher, fault)) }
     kill()
     start([])
     expect saved_links(teacher) == [(rushing, breath)]

@@ -15,7 +15,9 @@ fn test_settings() -> List<Text> {
 }
 
 // Starts the server and runs a scene.
-pub fn play(scene: fn()) { scenarios.run(main, settings: test_settings().map(it => it[..]), scene) }
+pub fn play(scene: fn()) {
+  scenarios.run(main, settings: test_settings().map(it => it[..]), scene)
+}
 
 // The same, for a scene that calls `give_role_unchecked`.
 pub fn play_on_old_book(scene: fn()) {

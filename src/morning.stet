@@ -43,12 +43,14 @@ export query mine(user: User, db: State, now: Now) -> Morning {
       }
   }
 
-  // A fault that was resolved today isn't the correction. Only a wrong clock could have dated a note
-  // that's been saved since for any other day than today or yesterday.
+  // A fault that was resolved today isn't the correction. Only a wrong clock could have dated a
+  // note that's been saved since for any other day than today or yesterday.
   claim if succeeds {
     every resolution in own.resolutions {
       if resolution.day == result.day
-          and (every note in own.notes { note.id < resolution.id or days.is_recent(note.day, now) }) {
+          and (every note in own.notes {
+            note.id < resolution.id or days.is_recent(note.day, now)
+          }) {
         own.correction(db.links) != resolution.fault_id
       }
     }

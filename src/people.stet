@@ -50,7 +50,7 @@ pub data Person {
   is_invited: Bool,
   is_disabled: Bool,
   has_namesake: Bool,  // Only a book from before such names were refused can have one.
-  may_change: Bool,  // Whether she may change more than their name.
+  may_change: Bool,    // Whether she may change more than their name.
 }
 
 pub Person is fields.Fields

@@ -1,4 +1,4 @@
-// The lemma behind the rule for ties. None of this is built.
+// The lemmas behind the rules for ties and for deleting a fault. None of this is built.
 part of record
 
 spec fn comes_first(ids: [FaultId], one: FaultId, other: FaultId) -> Bool {
@@ -20,4 +20,22 @@ proof fn first_in_order_wins(record: Record, sorted: [Note], winner: FaultId, lo
 
   require comes_first(sorted.map(note => note.fault_id), winner, loser)
   claim record.wins_tie(winner, loser)
+}
+
+// The links matter to a correction only by which open faults lead to which.
+pub proof fn same_chains_same_correction(record: Record, links: Links, other_links: Links) {
+  require every cause: FaultId {
+    every effect: FaultId {
+      if record.is_open(cause) and record.is_open(effect) {
+        leads_to(links, cause, effect) == leads_to(other_links, cause, effect)
+      }
+    }
+  }
+
+  claim record.correction(links) == record.correction(other_links)
+
+  open = record.open_faults()
+  prove every fault in open {
+    explained(links, open, fault) == explained(other_links, open, fault)
+  }
 }

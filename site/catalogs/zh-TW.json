@@ -315,5 +315,6 @@
   "text: To change your name, ask the teacher.": "如要變更稱呼，請告訴老師。",
   "text: {name} already has that name, or one like it.": "{name}已使用相同或相近的姓名。",
   "text: {name} already has that name, or one like it. Rename the newcomer first.": "{name}已使用相同或相近的姓名。請先為這位新成員改名。",
-  "text: Name like another's": "與他人姓名相近"
+  "text: Name like another's": "與他人姓名相近",
+  "text: That fault has both a cause and an effect. Change its links before you delete it.": "這個毛病同時有原因和後果。請先調整它的關聯，再刪除。"
 }

@@ -109,7 +109,9 @@ view PersonName(person: Person) {
     } else {
       "{person.name}"
     }
-    if person.has_namesake { <span class="badge warning">{translate("Name like another's")}</span> }
+    if person.has_namesake {
+      <span class="badge warning">{translate("Name like another's")}</span>
+    }
   </span>
 }
 
