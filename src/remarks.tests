@@ -88,3 +88,100 @@ test "unticking a box that has a remark asks first, whether that's saved or bein
     expect circle.remarks(circle.ann_id).is_empty()
   })
 }
+
+// ## Against a plain model
+
+table Box | label: Str {
+  leaning | "Leaning"
+  rushing | "Rushing"
+}
+
+type Words = nothing | left | right | too_long
+type WayOut = next | all_students | my_correction | back
+type Step = tap(Box, agrees: Bool) | write(Box, Words) | save(Box) | leave(WayOut)
+type Steps = List<Step> where 6 <= it.size <= 16
+
+// `typed` is none while the box has no field.
+data ModelBox { is_ticked: Bool = false, saved: Text = "", typed: Text? = none }
+
+table text_of(words: Words) -> Text {
+  :nothing  => ""
+  :left     => "To the left"
+  :right    => "To the right"
+  :too_long => "x".repeat(201)
+}
+
+fn ModelBox.save(edit self) {
+  if @typed is some(text) and text.size <= 200 { (@saved, @typed) = (copy text, none) }
+}
+
+fn tap(tab: BrowserTab, edit model: ModelBox, box: Box, agrees: Bool) {
+  has_remark = model.saved != "" or (model.typed else "") != ""
+  tab.click(box.label)
+  expect tab.is_visible("Untick it") == has_remark
+  if has_remark {
+    tab.click(if agrees { "Untick it" } else { "Cancel" })
+  }
+
+  if agrees or not has_remark { model = ModelBox { is_ticked: not model.is_ticked } }
+}
+
+fn write(tab: BrowserTab, edit model: ModelBox, box: Box, words: Words) {
+  if not model.is_ticked { tap(tab, edit model, box, agrees: true) }
+  if model.typed is none { tab.click("Remark on {box.label}") }
+  model.typed = text_of(words)
+  tab.type("Remark on {box.label}", text_of(words))
+}
+
+// If he gets away, this brings him back.
+fn leave(tab: BrowserTab, edit model: List<ModelBox>, way_out: WayOut) {
+  match way_out {
+    :next => tab.click("Next: Cy")
+    :all_students => tab.click("All students")
+    :my_correction => tab.click("My correction")
+    :back => tab.back()
+  }
+
+  stays = model.any(box => (box.typed else "").size > 200)
+  expect (tab.texts(css("h1")) == ["Ann"]) == stays
+  for edit box in model {
+    if not stays or box.typed != box.saved { box.save() }
+  }
+
+  if not stays { open_anns_checklist(tab) }
+}
+
+fn open_anns_checklist(tab: BrowserTab) {
+  tab.click("Notes")
+  tab.click(css(".roster b", text: "Ann"))
+}
+
+test "whatever he does on a checklist, a remark is in its field or saved, unless he let it go" (
+  steps: Steps,
+) {
+  set_time_limit(2m)
+  play(() => {
+    circle = new_circle()
+    tab = circle.bo.open_tab("/")
+    open_anns_checklist(tab)
+    var model = Box.all.map(_ => ModelBox {})
+    for step in steps {
+      match step {
+        :tap(box, agrees) => tap(tab, edit model[Int(box)], box, agrees)
+        :write(box, words) => write(tab, edit model[Int(box)], box, words)
+        :save(box) => if model[Int(box)].typed is not none {
+          tab.press_in("Remark on {box.label}", "enter")
+          model[Int(box)].save()
+        }
+        :leave(way_out) => leave(tab, edit model, way_out)
+      }
+
+      expect circle.remarks(circle.ann_id)
+        == model.filter(box => box.is_ticked).map(box => copy box.saved)
+      for box in Box.all {
+        expect tab.is_checked(box.label) == model[Int(box)].is_ticked
+        if model[Int(box)].typed is some(text) { expect tab.value("Remark on {box.label}") == text }
+      }
+    }
+  })
+}
