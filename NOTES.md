@@ -3,7 +3,6 @@
 ## Open questions about the spec
 The owner has ruled that each of these answers is a fault, to be mended.
 
-- **Should an observer be asked before a remark is lost?** They aren't. Unticking a box deletes its remark, and going on to the next student leaves one that wasn't saved. The alternative is to ask first, at the cost of a tap.
 - **May a second teacher demote or disable the first?** Yes, so an invitation as a teacher to a mistyped address gives a stranger the whole circle. Only whoever runs the server can then get it back. The alternative is that the first teacher outranks the rest.
 
 ## Rules that must always hold
@@ -37,6 +36,8 @@ Who may see and do what:
 - Senior members are students too. Others note their faults, and they get a correction like anyone else.
 - Days are Taipei's, wherever the reader or the server is.
 - A note is for today's practice or yesterday's. After that its author can no longer change it or untick it, though the teacher can still remove it.
+- Leaving a checklist by any link, or by Back, first saves every remark that's being typed. If one can't be saved, its author stays there with the text, and is told why. Reloading or signing out asks first.
+- Unticking a box that has a remark, saved or being typed, asks first. A box without one takes one tap.
 - One person's tick for one fault in one student on one day counts once.
 - Resolving a fault settles the notes of it that are there, and every note for that day or the day before, whenever it's saved and whoever makes it. Such a note is accepted, looks like any other tick to its author, and is listed for the teacher under the first resolution that settles it.
 - Any other later note brings the fault back, and the student's list still shows that it was once resolved. That includes a note for a still earlier day, which only a wrong clock can give. If a wrong clock dated the resolution far ahead, it settles the notes for that date and the day before when they come.

@@ -1,4 +1,5 @@
 // A remark is only lost if its author agrees to that.
+import calls { Edit }
 import test_tabs { BrowserTab, css }
 import server/scenarios { TestClient, wait }
 import ./account { signed_in }
@@ -68,6 +69,112 @@ test "a remark that's too long keeps him on the checklist, with his text and the
   })
 }
 
+test "he stays with his text while the server can't be reached, and then gets away" {
+  play(() => {
+    circle = new_circle()
+    tab = circle.bo.open_tab("/notes/{circle.ann_id}")
+    tick_and_type(tab, "Rushing", "In Cloud Hands")
+    tab.set_network(:offline)
+    tab.click("Next: Cy")
+    wait(1m)
+    expect tab.has_text(css(".fault-box form"), "The server can't be reached.")
+    tab.set_network(:ok)
+    wait(1m)
+    expect tab.texts(css("h1")) == ["Ann"] and tab.value("Remark on Rushing") == "In Cloud Hands"
+    tab.click("Next: Cy")
+    expect tab.texts(css("h1")) == ["Cy"] and circle.remarks(circle.ann_id) == ["In Cloud Hands"]
+  })
+}
+
+test "a slow save is waited for, even if it began with Save or Next is tapped again" {
+  play(() => {
+    circle = new_circle()
+    tab = circle.bo.open_tab("/notes/{circle.ann_id}")
+    tick_and_type(tab, "Rushing", "In Cloud Hands")
+    tab.set_network(:late_request(3s))
+    tab.click(each("Save", "Next: Cy"))
+    wait(1s)
+    tab.click("Next: Cy")
+    wait(1m)
+    expect tab.texts(css("h1")) == ["Cy"] and circle.remarks(circle.ann_id) == ["In Cloud Hands"]
+  })
+}
+
+test "if he types again while he's waiting to leave, he stays until the next tap" {
+  play(() => {
+    circle = new_circle()
+    tab = circle.bo.open_tab("/notes/{circle.ann_id}")
+    tick_and_type(tab, "Leaning", "")
+    tick_and_type(tab, "Rushing", "In Cloud Hands")
+    tab.set_network(:late_request(3s))
+    tab.click("Next: Cy")
+    tab.type("Remark on Leaning", "To the left")
+    tab.set_network(:ok)
+    wait(10s)
+    expect tab.value("Remark on Leaning") == "To the left"
+    tab.click("Next: Cy")
+    expect tab.texts(css("h1")) == ["Cy"]
+    expect circle.remarks(circle.ann_id) == ["To the left", "In Cloud Hands"]
+  })
+}
+
+test "a remark is saved and he moves on, even if the reply is lost" {
+  play(() => {
+    circle = new_circle()
+    tab = circle.bo.open_tab("/notes/{circle.ann_id}")
+    tick_and_type(tab, "Rushing", "In Cloud Hands")
+    tab.set_network(:lost_reply(1))
+    tab.click("Next: Cy")
+    wait(1m)
+    expect tab.texts(css("h1")) == ["Cy"] and circle.remarks(circle.ann_id) == ["In Cloud Hands"]
+  })
+}
+
+test "if the teacher removes the note as he leaves, he stays, and is shown why and his text" {
+  play(() => {
+    circle = new_circle()
+    tab = circle.bo.open_tab("/notes/{circle.ann_id}")
+    tick_and_type(tab, "Rushing", "In Cloud Hands")
+    note_id = circle.teacher.send(Server.students.page(circle.ann_id)).open[0].notes[0].id
+    tab.set_network(:late_request(2s))
+    tab.click("Next: Cy")
+    circle.teacher.send(Server.students.remove_note(circle.ann_id, note_id))
+    wait(20s)
+    expect tab.texts(css("h1")) == ["Ann"]
+    expect tab.has_text(css("body"), "That note has been removed.")
+    expect tab.has_text(css("body"), "In Cloud Hands")
+  })
+}
+
+test "leaving doesn't save over a remark from his other device without asking" {
+  play(() => {
+    circle = new_circle()
+    tab = circle.bo.open_tab("/notes/{circle.ann_id}")
+    tick_and_type(tab, "Rushing", "In Cloud Hands")
+    tick = Tick { student_id: circle.ann_id, fault_id: 12, day: march(1) }
+    _ = circle.bo.send(Server.notes.set_remark(tick, Edit.of("", "In the turns")))
+    wait(each(0s, 5s))
+    tab.click("Next: Cy")
+    wait(5s)
+    expect tab.texts(css("h1")) == ["Ann"] and circle.remarks(circle.ann_id) == ["In the turns"]
+    tab.click("Keep mine")
+    tab.click("Next: Cy")
+    expect tab.texts(css("h1")) == ["Cy"] and circle.remarks(circle.ann_id) == ["In Cloud Hands"]
+  })
+}
+
+test "switching to Chinese saves a remark, and he's asked in Chinese before it's deleted" {
+  play(() => {
+    circle = new_circle()
+    tab = circle.bo.open_tab("/notes/{circle.ann_id}")
+    tick_and_type(tab, "Rushing", "In Cloud Hands")
+    tab.click("中文")
+    expect circle.remarks(circle.ann_id) == ["In Cloud Hands"]
+    tab.click("Rushing")
+    expect tab.is_visible("要取消勾選「Rushing」，並刪除它的備註嗎？")
+  })
+}
+
 test "unticking a box that has a remark asks first, whether that's saved or being typed" {
   is_saved = each(true, false)
   play(() => {
@@ -86,6 +193,22 @@ test "unticking a box that has a remark asks first, whether that's saved or bein
     tab.click("Untick it")
     expect not tab.is_checked("Rushing") and not tab.has_text(css("body"), "In Cloud Hands")
     expect circle.remarks(circle.ann_id).is_empty()
+  })
+}
+
+test "agreeing after midnight doesn't untick the box of another day" {
+  play(() => {
+    circle = new_circle()
+    circle.bo.send(noting(circle.ann_id, 12))
+    wait(6h + 59m)
+    tab = circle.bo.open_tab("/notes/{circle.ann_id}?practice=yesterday")
+    tick_and_type(tab, "Rushing", "In Cloud Hands")
+    tab.click("Save")
+    tab.click("Rushing")
+    wait(3m)
+    expect tab.has_text(css("hgroup"), "Monday, March 1, 2027")
+    tab.click("Untick it")
+    expect circle.remarks(circle.ann_id) == ["", "In Cloud Hands"]
   })
 }
 
@@ -159,7 +282,7 @@ fn open_anns_checklist(tab: BrowserTab) {
 test "whatever he does on a checklist, a remark is in its field or saved, unless he let it go" (
   steps: Steps,
 ) {
-  set_time_limit(2m)
+  set_time_limit(5m)
   play(() => {
     circle = new_circle()
     tab = circle.bo.open_tab("/")

@@ -316,5 +316,8 @@
   "text: {name} already has that name, or one like it.": "{name}已使用相同或相近的姓名。",
   "text: {name} already has that name, or one like it. Rename the newcomer first.": "{name}已使用相同或相近的姓名。請先為這位新成員改名。",
   "text: Name like another's": "與他人姓名相近",
-  "text: That fault has both a cause and an effect. Change its links before you delete it.": "這個毛病同時有原因和後果。請先調整它的關聯，再刪除。"
+  "text: That fault has both a cause and an effect. Change its links before you delete it.": "這個毛病同時有原因和後果。請先調整它的關聯，再刪除。",
+  "site/src/checklist_screen.Say.untick: Untick {name} and delete its remark?": "要取消勾選「{name}」，並刪除它的備註嗎？",
+  "text: Untick it": "確定刪除",
+  "text: Leave without saving your remark?": "備註尚未儲存。仍要離開嗎？"
 }

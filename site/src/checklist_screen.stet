@@ -1,10 +1,14 @@
-// The boxes that an observer ticks for one student. Each tick is saved as it's made.
+// The boxes that an observer ticks for one student. Each tick is saved as it's made, and each
+// remark by the time that they leave.
 import editing { Draft }
+import form_state
 import icons { Icon }
 import locale
 import messages { translate }
+import router { hold_before_leaving }
 import time { Date }
-import ../../share/fault { BodyArea, Fault, ListedFault }
+import widgets/dialog
+import ../../share/fault { BodyArea, Fault, FaultId, ListedFault }
 import ../../src/faults
 import ../../src/notes { Practice, Remark, SheetRow, Tick }
 import ./layout { BackLink, Shell }
@@ -14,6 +18,7 @@ import ./words { area_name }
 table Say               | text: Literal? {
   next(name: Text)      | `Next: {name}`
   remark_on(name: Text) | `Remark on {name}`
+  untick(name: Text)    | `Untick {name} and delete its remark?`
 }
 
 Say is translated
@@ -33,6 +38,17 @@ view ChecklistScreen(id: Text, practice: Practice = :today) at "/notes/{id}" in 
 }
 
 view Checklist(student: SheetRow, day: Date, listed: List<ListedFault>) {
+  live is_typing = listed.any(it => form_state.is_dirty(remark_form_id(it.id)))
+
+  // While a move is held, each remark's form sends itself, and cancels the move if that fails.
+  live leaving = hold_before_leaving(@is_typing, translate("Leave without saving your remark?"))
+
+  task leave_once_saved {
+    run while @leaving.is_held and not @is_typing
+
+    @leaving.go_on()
+  }
+
   <title>{student.name}</title>
   <header><hgroup><h1>{student.name}</h1><p>{locale.date(day, :full)}</p></hgroup></header>
   if listed.is_empty() {
@@ -47,6 +63,7 @@ view Checklist(student: SheetRow, day: Date, listed: List<ListedFault>) {
             fault={each.fault}
             tick={Tick { student_id: student.id, fault_id: each.id, day }}
             remark={student.notes.first_where(note => note.fault_id == each.id)?.remark}
+            leaving={@leaving}
           />
         }
       </section>
@@ -69,9 +86,27 @@ view NextBar(next: SheetRow?, practice: Practice) {
 }
 
 // `remark` is none until the box's tick has been saved.
-view FaultBox(fault: Fault, tick: Tick, remark: Remark?) {
+view FaultBox(fault: Fault, tick: Tick, remark: Remark?, leaving: hold_before_leaving) {
   live is_seen = Server.notes.set_seen.pending_for(tick)?.is_seen else (remark is not none)
   var is_remarking = false
+
+  fn untick() {
+    (form_id, saved) = (remark_form_id(tick.fault_id), Text(remark else ""))
+    if not saved.is_blank() or form_state.is_dirty(form_id) {
+      is_sure = await dialog.confirm(
+        say(:untick(fault.name)),
+        accept: translate("Untick it"),
+        is_destructive: true,
+      )
+      if not is_sure { return }
+
+      // Otherwise the page would warn that what was typed may not have been saved.
+      if form_state.is_dirty(form_id) { await form_state.enter(form_id, "remark", saved) }
+    }
+
+    @is_remarking = false
+    Server.notes.set_seen(tick, false)
+  }
 
   <div class="fault-box" class.is-seen={@is_seen}>
     <label>
@@ -80,8 +115,9 @@ view FaultBox(fault: Fault, tick: Tick, remark: Remark?) {
         aria-label={fault.name}
         checked={@is_seen}
         on.change={
+          if not checked { return await untick() }
           @is_remarking = false
-          Server.notes.set_seen(tick, checked)
+          Server.notes.set_seen(tick, true)
         }
       />
       <span><b>{fault.name}</b><small>{fault.sign}</small></span>
@@ -89,7 +125,13 @@ view FaultBox(fault: Fault, tick: Tick, remark: Remark?) {
     if @is_seen and remark is some(saved) {
       label = say(:remark_on(fault.name))
       if @is_remarking {
-        <RemarkForm tick={tick} remark={saved} label={label} on.close={@is_remarking = false}/>
+        <RemarkForm
+          tick={tick}
+          remark={saved}
+          label={label}
+          leaving={leaving}
+          on.close={@is_remarking = false}
+        />
       } else {
         <button class="link" aria-label={label} on.click={@is_remarking = true}>
           <Icon name={icons.pencil}/>
@@ -104,19 +146,34 @@ view FaultBox(fault: Fault, tick: Tick, remark: Remark?) {
   </div>
 }
 
-view RemarkForm(tick: Tick, remark: Remark, label: Str, on.close) {
+fn remark_form_id(fault_id: FaultId) -> Text { "remark-{fault_id}" }
+
+view RemarkForm(tick: Tick, remark: Remark, label: Str, leaving: hold_before_leaving, on.close) {
+  live id = remark_form_id(tick.fault_id)
   var draft = Draft.of(remark)
+  var is_saved = false
+
+  task save_to_leave {
+    run while leaving.is_held
+
+    if form_state.is_dirty(@id) { Window.click_match("#{@id} > button", 0) }
+  }
 
   <form
+    id="remark-{tick.fault_id}"
     class="row"
     edits={edit @draft}
     key={"{tick.student_id} {tick.fault_id} {tick.day}"}
+    on.input={leaving.cancel()}
     on.submit={
+      // No `catch` would run for text that doesn't fit, or that has changed on another device.
+      on_exit(() => if not @is_saved { leaving.cancel() })
       await Server.notes.set_remark(tick, form)
+      @is_saved = true
       on.close()
     }
   >
-    <div><input aria-label={label} value={edit @draft} autofocus/></div>
+    <div><input name="remark" aria-label={label} value={edit @draft} autofocus/></div>
     <button>{translate("Save")}</button>
   </form>
 }
