@@ -181,6 +181,44 @@ test "a teacher who reads Chinese is told in Chinese that it's too late to withd
   })
 }
 
+test "nobody is invited as a teacher, and no mail goes" with scenarios, test_tabs {
+  play(() => {
+    (teacher, since) = (signed_in("teacher"), checkpoint())
+    expect teacher.send(Server.people.invite("Fay", "fay@example.com", :teacher)) fails e
+      and e.message == "An invitation can only make a student or a senior member."
+    expect scenarios.consistently(20s, () => since.outgoing_calls("MAIL").is_empty())
+
+    tab = teacher.open_tab("/people")
+    tab.click("Invite someone")
+    expect tab.texts(css("[name=role] option")) == ["Student", "Senior member"]
+  })
+}
+
+test "someone can only be made a teacher once they've accepted" with scenarios, test_tabs {
+  play(() => {
+    (teacher, since) = (signed_in("teacher"), checkpoint())
+    teacher.send(Server.people.invite("Fay", "fay@example.com", :student))
+    tab = teacher.open_tab("/people")
+    make_teacher(tab, "Fay")
+    expect tab.has_text(
+      css("body"),
+      "Nobody can be made a teacher until they've accepted their invitation.",
+    )
+
+    anonymous().send(Server.reset.set_password(mailed_code("fay", since), "a-password"))
+    expect signed_in("fay").send(Server.account.me()).role is :student
+    scenarios.wait(5s)
+    make_teacher(tab, "Fay")
+    expect signed_in("fay").send(Server.account.me()).role is :teacher
+  })
+}
+
+fn make_teacher(tab: test_tabs.BrowserTab, name: Str) {
+  tab.click("Change {name}")
+  tab.click(css("[role=menuitemradio]", text: "Teacher"))
+  tab.click("OK")
+}
+
 // ## Renaming
 
 // The call that the teacher's screen would make, if she opened it now.
