@@ -164,6 +164,11 @@ pub fn give_role(teacher: Staff, db: State, edit tx: Tx, id: Str, role: Role) {
     names.is_free(db, (old tx).members, id, name)
   }
 
+  // Whoever gets a mailed invitation isn't made a teacher by opening it.
+  claim if succeeds and (old tx).members.get(id) is some(member) and member.invited {
+    role.rank() < Role.teacher.rank()
+  }
+
   if not names.is_in_circle(tx.members, id)
       and db.names.get(id) is some(name)
       and names.namesake(db, tx.members, id, name) is some(other) {
