@@ -1,9 +1,11 @@
 # Notes
 
 ## Open questions about the spec
-The owner has ruled that each of these answers is a fault, to be mended.
+Each has an answer for now, which the owner may want to change.
 
-- **May a second teacher demote or disable the first?** Yes, so an invitation as a teacher to a mistyped address gives a stranger the whole circle. Only whoever runs the server can then get it back. The alternative is that the first teacher outranks the rest.
+1. **Is a newcomer who was turned away in the circle?** No, though People lists them as disabled. Otherwise the teacher couldn't turn away a second Ann without renaming her, and a stranger could hold on to a name. Their name is checked if they're ever given a role.
+2. **May a waiting newcomer be renamed to a name like one in the circle?** No, since they couldn't then be let in.
+3. **Which wins after a wrong clock: that today's verdict stands, or that a note for another day counts?** The note. If one that was saved after today's resolution is dated later than today or earlier than yesterday, the fault is open today. That takes a clock that was wrong by a day or more, and resolving it again settles the note.
 
 ## Rules that must always hold
 Who may see and do what:
@@ -24,6 +26,7 @@ Who may see and do what:
 - A senior member doesn't see anyone else's notes, correction or resolved faults.
 - Only the teacher changes the faults and their links, and only the teacher resolves a fault.
 - Only a senior member or the teacher notes a fault. Nobody notes one in someone else's name, or about themselves.
+- An invitation makes only a student or a senior member, and nobody is made a teacher until they've accepted.
 - Only its author can change a note. Only its author or the teacher can remove it.
 - A fault that's in anyone's record can't be deleted, and deleting a fault never changes anyone's correction.
 - A name is given on joining or in an invitation, and after that only a teacher changes it. That changes nothing else about the person.
@@ -49,6 +52,7 @@ Who may see and do what:
 - Inviting, renaming or letting in is refused if that person's name would be alike to another's in the circle, and the refusal says whose. Joining is never refused for a name.
 - A book that already has names alike works as any other does, and People marks them until one is renamed.
 - A teacher who's added at start-up is named Teacher, or else the first of Teacher 2, Teacher 3 and so on that's free.
+- Teachers are equals, so one can demote or disable another. An invitation as a teacher that an earlier release sent still stands, but sending it again makes a student or a senior member.
 - Someone whose account is disabled leaves the lists and the totals. Their record and the notes that they made stay. Nobody goes back to being a newcomer.
 - A fault that has both a cause and an effect can't be deleted until the teacher changes its links. Any other's links go with it.
 - The common faults can only be loaded into an empty list, in the language that the teacher is reading.

@@ -142,8 +142,11 @@ fn set_up_users(name: Str) -> Customer {
   (teacher, (student, student_id)) = (signed_in("teacher"), invited(name))
   (newcomer, signed_out) = (joined("new-{name}"), joined("old-{name}"))
   expect signed_out.post("/_calls/sign_out", "").status() == 204
-  ((senior, _), (leaver, leaver_id)) =
-    (invited("senior-{name}", :senior), invited("left-{name}", :teacher))
+
+  // The test copies the first change of role with each other role, so that mustn't be the leaver's.
+  (senior, senior_id) = invited("senior-{name}")
+  teacher.send(Server.people.set_role(senior_id, :senior))
+  (leaver, leaver_id) = invited("left-{name}", :teacher)
   (slump, lean) = (add_fault(teacher, "Slump {name}"), add_fault(teacher, "Lean {name}"))
   teacher.send(Server.links.add(slump, lean))
   senior.send(noting(student_id, slump))

@@ -64,7 +64,7 @@ test "whatever is asked about an account, a refusal has a translation" {
     teacher = signed_in("teacher")
     (id, email) = account_that_is(standing, teacher)
     reply = match request {
-      :invite => teacher.post_call(Server.people.invite("Bo", email, :student))
+      :invite => teacher.post_call(Server.people.invite("Bo", email, each(Role.all)))
       :rename => teacher.post_call(Server.people.rename(id, Edit.of("Ann", "Bo")))
       :withdraw => teacher.post_call(Server.people.withdraw(id))
       :set_role => teacher.post_call(Server.people.set_role(id, each(Role.all)))

@@ -75,6 +75,10 @@ export query list(teacher: Staff) -> List<Person> {
 // returns `After`, and Invitation's `save` is the transaction.
 export mutation invite(_: Staff, name: UserName, email: Text, role: Role) -> After<Invitation, ()> {
   check_can_give(role)
+  if role is :teacher {
+    fail calls.invalid("An invitation can only make a student or a senior member.", field: "role")
+  }
+
   account_mail.check_can_send()
   After(Invitation { name, email, role })
 }
@@ -167,6 +171,10 @@ pub fn give_role(teacher: Staff, db: State, edit tx: Tx, id: Str, role: Role) {
   // Whoever gets a mailed invitation isn't made a teacher by opening it.
   claim if succeeds and (old tx).members.get(id) is some(member) and member.invited {
     role.rank() < Role.teacher.rank()
+  }
+
+  if role is :teacher and tx.members.get(id)?.invited == true {
+    fail calls.invalid("Nobody can be made a teacher until they've accepted their invitation.")
   }
 
   if not names.is_in_circle(tx.members, id)

@@ -4,7 +4,7 @@ import test_tabs { css }
 import server/scenarios { TestClient, anonymous, checkpoint }
 import ./account { joined, mailed_code, signed_in }
 import ./links { rushing, stance, teacher_with_chart }
-import ./main { play }
+import ./main { give_role_unchecked, play, play_on_old_book }
 import ./morning
 import ./notes { noting }
 import ./people
@@ -13,12 +13,16 @@ import ./roles { Role }
 import ./students { resolving }
 import ./faults
 
-// Returns someone whom the teacher has invited, and their account's id.
+// Returns someone whom the teacher has invited, and their account's id. A teacher is invited as a
+// student, and given the role once they've accepted.
 pub fn invited(name: Str, role: Role = :student) -> (TestClient, Text) {
   (teacher, since) = (signed_in("teacher"), checkpoint())
-  teacher.send(Server.people.invite(name, "{name.lower_ascii()}@example.com", role))
+  invited_as = if role is :teacher { Role.student } else { role }
+  teacher.send(Server.people.invite(name, "{name.lower_ascii()}@example.com", invited_as))
   anonymous().send(Server.reset.set_password(mailed_code(name, since), "a-password"))
-  (signed_in(name), id_of(teacher, name))
+  id = id_of(teacher, name)
+  if role is :teacher { teacher.send(Server.people.set_role(id, role)) }
+  (signed_in(name), id)
 }
 
 pub fn id_of(teacher: TestClient, name: Str) -> Text {
@@ -209,6 +213,17 @@ test "someone can only be made a teacher once they've accepted" with scenarios, 
     expect signed_in("fay").send(Server.account.me()).role is :student
     scenarios.wait(5s)
     make_teacher(tab, "Fay")
+    expect signed_in("fay").send(Server.account.me()).role is :teacher
+  })
+}
+
+test "an invitation as a teacher that an earlier release sent still stands" with scenarios {
+  play_on_old_book(() => {
+    (teacher, since) = (signed_in("teacher"), checkpoint())
+    teacher.send(Server.people.invite("Fay", "fay@example.com", :student))
+    code = mailed_code("fay", since)
+    give_role_unchecked(id_of(teacher, "fay"), :teacher)
+    anonymous().send(Server.reset.set_password(code, "a-password"))
     expect signed_in("fay").send(Server.account.me()).role is :teacher
   })
 }

@@ -19,6 +19,7 @@ table Say                  | text: Literal? {
 
 Say is translated
 
+const invited_roles: List<Role> = [:student, :senior]
 const given_roles: List<Role> = [:student, :senior, :teacher]
 
 pub view InviteDialog(on.close) {
@@ -43,10 +44,9 @@ pub view InviteDialog(on.close) {
       <label>
         {translate("Their role")}
         <select name="role">
-          for role in given_roles key role { <option value={role}>{role_name(role)}</option> }
+          for role in invited_roles key role { <option value={role}>{role_name(role)}</option> }
         </select>
       </label>
-      <p class="muted">{teacher_warning()}</p>
       <footer>
         <button type="button" on.click={on.close()}>{translate("Cancel")}</button>
         <button class="primary">{translate("Invite")}</button>
@@ -78,18 +78,18 @@ pub view RenameDialog(person: Person, on.close) {
   </AlertDialog>
 }
 
-fn teacher_warning() -> Text {
-  translate("A teacher sees everything, and can change anyone's role, including yours.")
-}
-
 pub view PersonMenu(person: Person, on.rename) {
   action give(role: Role) {
     skip if running
 
     if role is :teacher and person.role is not :teacher {
-      if not await dialog.confirm(say(:make_teacher(person.name)), detail: teacher_warning()) {
-        return
-      }
+      is_sure = await dialog.confirm(
+        say(:make_teacher(person.name)),
+        detail: translate(
+          "A teacher sees everything, and can change anyone's role, including yours."
+        ),
+      )
+      if not is_sure { return }
     }
 
     await Server.people.set_role(person.id, role)
