@@ -4,24 +4,24 @@ import server/scenarios { kill, start }
 import ./roles { Role }
 import ./sample_circle { sample_circle }  // so that stet eval has it
 
-fn test_settings() -> List<Text> {
-  [
+// Starts the server and runs a scene.
+pub fn play(scene: fn()) { play_on(is_old_book: false, scene) }
+
+// A scene that calls `give_role_unchecked` needs an old book.
+pub fn play_on(is_old_book: Bool, scene: fn()) {
+  settings: [Str] = [
     "ADMIN_EMAIL=teacher@example.com",
     "ADMIN_PASSWORD=a-password",
     "SMTP={scenarios.mail_relay_address("smtp")}",
     "MAIL_FROM=app@example.com",
     "SITE_URL=https://app.example",
   ]
-}
 
-// Starts the server and runs a scene.
-pub fn play(scene: fn()) {
-  scenarios.run(main, settings: test_settings().map(it => it[..]), scene)
-}
-
-// The same, for a scene that calls `give_role_unchecked`.
-pub fn play_on_old_book(scene: fn()) {
-  scenarios.run(main_on_old_book, settings: test_settings().map(it => it[..]), scene)
+  if is_old_book {
+    scenarios.run(main_on_old_book, settings: settings, scene)
+  } else {
+    scenarios.run(main, settings: settings, scene)
+  }
 }
 
 // Restarts the server on a book in which an earlier release gave a role that this one would refuse.
@@ -33,19 +33,18 @@ pub fn give_role_unchecked(id: Str, role: Role) {
 }
 
 fn main_on_old_book() -> u8 {
-  _ = run_on_old_book() catch e { panic("{e}") }
-  0
-}
-
-fn run_on_old_book() {
   if Env.get("OLD_ID") is some(id) and id != "" {
     role = Role.from_name(Env.get("OLD_ROLE") else "") else never
-    with saved_state.Store = database.open(state.store_options) {
-      database.upkeep().run(() => database.change(rules.no_caller(), (_, tx) => {
-        members.set_role(edit tx, id, role.rank(), members.allowed_by_app(), database)
-      }))
-    }
+    _ = write_role(id, role) catch e { panic("{e}") }
   }
 
-  _ = main()
+  main()
+}
+
+fn write_role(id: Str, role: Role) {
+  with saved_state.Store = database.open(state.store_options) {
+    database.upkeep().run(() => database.change(rules.no_caller(), (_, tx) => {
+      members.set_role(edit tx, id, role.rank(), members.allowed_by_app(), database)
+    }))
+  }
 }

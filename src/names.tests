@@ -4,7 +4,7 @@ import test_tabs { css }
 import server/scenarios { Reply, TestClient, anonymous, checkpoint, consistently, kill, start }
 import ./account { joined, mailed_code, signed_in }
 import ./links { rushing, teacher_with_chart }
-import ./main { give_role_unchecked, play, play_on_old_book }
+import ./main { give_role_unchecked, play, play_on }
 import ./morning
 import ./notes { noting }
 import ./people { id_of, invited, renaming }
@@ -117,7 +117,7 @@ test "a teacher who is added at start-up gets the first name that's free" with s
 
 test "a book that already has names alike works, and marks them until one is renamed"
     with scenarios, test_tabs {
-  play_on_old_book(() => {
+  play_on(is_old_book: true, () => {
     (teacher, (_, ann), _) = (teacher_with_chart(), invited("Ann"), invited("Cy"))
     _ = (join_as("a nn", "wu"), join_as("Cy", "eve"))
     wu = id_of(teacher, "wu")

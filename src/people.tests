@@ -4,7 +4,7 @@ import test_tabs { css }
 import server/scenarios { TestClient, anonymous, checkpoint }
 import ./account { joined, mailed_code, signed_in }
 import ./links { rushing, stance, teacher_with_chart }
-import ./main { give_role_unchecked, play, play_on_old_book }
+import ./main { give_role_unchecked, play, play_on }
 import ./morning
 import ./notes { noting }
 import ./people
@@ -218,7 +218,7 @@ test "someone can only be made a teacher once they've accepted" with scenarios, 
 }
 
 test "an invitation as a teacher that an earlier release sent still stands" with scenarios {
-  play_on_old_book(() => {
+  play_on(is_old_book: true, () => {
     (teacher, since) = (signed_in("teacher"), checkpoint())
     teacher.send(Server.people.invite("Fay", "fay@example.com", :student))
     code = mailed_code("fay", since)
