@@ -69,6 +69,19 @@ test "a remark that's too long keeps him on the checklist, with his text and the
   })
 }
 
+test "on a phone, the reason is brought into sight" {
+  test_tabs.browser_only()
+  play(() => {
+    circle = new_circle()
+    tab = circle.bo.open_tab("/notes/{circle.ann_id}")
+    tab.resize(390, 800)
+    tick_and_type(tab, "Rushing", "x".repeat(201))
+    tab.click("All students")
+    reason = tab.bounding_box(css(".field-error"))
+    expect 0.0 < reason.y and reason.y + reason.height <= tab.bounding_box(css(".next-bar")).y
+  })
+}
+
 test "he stays with his text while the server can't be reached, and then gets away" {
   play(() => {
     circle = new_circle()

@@ -153,6 +153,12 @@ view RemarkForm(tick: Tick, remark: Remark, label: Str, leaving: hold_before_lea
   var draft = Draft.of(remark)
   var is_saved = false
 
+  // The reason is shown in this form, which may be far from the link that was tapped.
+  fn stay() {
+    if leaving.is_held { Window.scroll_into_view(@id) }
+    leaving.cancel()
+  }
+
   task save_to_leave {
     run while leaving.is_held
 
@@ -167,7 +173,7 @@ view RemarkForm(tick: Tick, remark: Remark, label: Str, leaving: hold_before_lea
     on.input={leaving.cancel()}
     on.submit={
       // No `catch` would run for text that doesn't fit, or that has changed on another device.
-      on_exit(() => if not @is_saved { leaving.cancel() })
+      on_exit(() => if not @is_saved { stay() })
       await Server.notes.set_remark(tick, form)
       @is_saved = true
       on.close()
