@@ -4,28 +4,33 @@ A feedback book for a tai chi circle in Taipei, in English and Traditional Chine
 
     ADMIN_EMAIL=teacher@example.com ADMIN_PASSWORD=choose-a-long-one stet run --watch
 
-Open http://127.0.0.1:8081 and sign in with those, as the teacher. Under Faults, begin a list or start from the common ones. Under People, invite students and choose the senior members. Anyone can also join by themselves, and then waits to be let in. `stet run` prints each mail instead of sending it. A second teacher can do all that the first can, including demoting or disabling her.
+Open http://127.0.0.1:8081 and sign in with those, as the teacher. Under Faults, begin a list or start from the common ones. Under People, invite students, choose the senior members and rename anyone. Anyone can also join by themselves, and then waits to be let in. `stet run` prints each mail instead of sending it. Someone who has accepted their invitation can be made a second teacher, who can do all that the first can, including demoting or disabling her.
 
 NOTES.md has the rules, and the questions that the spec left open.
 
 ## How sure each rule is
 **Proved,** by `stet prove`:
 - *The correction.* It's chosen from all of that student's saved notes and resolutions, and nobody else's. It's an observed, unresolved fault, and no other explains more. None of its causes, direct or not, is also observed and unresolved. A tie goes to the fault that was first seen on the earlier day, and then to the one listed first. There is a correction whenever any fault is open.
+- *A resolution stands for its day.* A fault that was resolved today isn't that student's correction today, unless that's undone, or a wrong clock has since dated one of their notes for a day other than today or yesterday.
 - *What a student is sent for their morning.* That's today's date, the correction with the teacher's word on it, and their own resolved faults. Nothing else that's saved can change the reply. It's refused only if one of those faults is missing from the list, which is checked below.
 - *What the teacher is sent.* A student's page and their row in the overview give that same correction, and the page lists just their open faults. The counts, the notes under each fault and who is in the overview are only tested.
 - *What an observer is sent.* Only a senior member or a teacher gets the list of faults, or a sheet. A sheet is for today or yesterday, and has all of their own ticks for each student on it, and nobody else's. Who is on it is only tested.
 - *Who changes what,* for every mutation, including any that's added later:
   - Only a teacher changes the faults, their links, what's resolved or a personal word.
-  - Only a senior member or a teacher notes a fault, and only under their own account, and never about themselves. The name that's shown for an account is its owner's choice, and can be the same as another's.
+  - Only a senior member or a teacher notes a fault, and only under their own account, and never about themselves.
   - Only its author changes a note, and only its author or a teacher removes it.
   - A note is only made, changed or removed on its day or the next, except that a teacher can always remove one.
   - One person's tick for one fault in one student on one day is saved at most once.
   - Each note, resolution and personal word is filed under the student that it's about.
-  - Nobody changes someone else's name.
+  - Only a teacher changes or removes a name.
+  - Nobody whose invitation is still to be accepted is made a teacher.
+  - Nobody is let into the circle with a name like another's in it.
 - *What a change leaves alone:*
   - Adding or removing a link changes no other link.
   - Resolving a fault or undoing that changes no other resolution, and a personal word changes no other word.
   - Removing a note changes no other note, and a tick or an untick loses no other.
+  - Renaming someone changes only their name.
+  - Deleting a fault changes nobody's correction, and breaks no chain between other faults. That any fault can be deleted is only tested.
   - Withdrawing an invitation changes nobody else's notes, resolutions or personal words.
 - *When a request is accepted:*
   - A link between two listed faults is saved exactly if it wouldn't make a fault cause itself.
@@ -33,20 +38,22 @@ NOTES.md has the rules, and the questions that the spec left open.
   - A resolution is saved exactly if the fault is open, and the teacher's screen had just the notes that keep it open.
 
 Where the proofs stop:
-- They take the store and the sign-in library at their word, including who is calling, and that an export for `Staff` refuses everyone else.
+- They take the store and the sign-in library at their word, including who is calling, who is still invited, that a new account has no role, and that an export for `Staff` refuses everyone else.
 - They're about calls that return, and end at the reply. What the page draws from it is only tested.
 - They tell whether a note came after a resolution by comparing their ids. That ids sort in the order that they were saved is the store's promise. It's tested here across a restart, a power cut and a clock that's set back.
-- They share the code's roles and its idea of today and yesterday, which are only tested.
+- They share the code's roles and its ideas of today and yesterday, of who is in the circle and of which names are alike, which are only tested.
 
 **Checked on every change,** which is refused if it fails:
 - The saved links have no loop, whichever mutation wrote them, and each joins two listed faults.
 - A note or a resolution is of a listed fault, and a fault that's in a record isn't deleted.
-- No two faults have the same name, and only a teacher adds or removes someone else's name.
+- No two faults have the same name, and only a teacher adds someone else's name.
+- Nobody in the circle is given a name like another's in it.
 
 **Only tested:**
 - That no other reply, count or refusal gives away a record. The compiler checks that only the rules and three functions in src/access.stet can look inside one, and each of the three is proved to return only the rows that it should. Any code can still count rows, though, and can read from an index who noted whom on which day. So tests play a scene with a secret and without it, and compare all that is then sent to a student, a newcomer or a senior member, whose own record is one of the secrets. They don't compare how long a reply takes, and a student's does take about 0.15 ms longer for each 1,000 notes about them.
-- That it all fits together. src/model.tests plays generated days of ticks, links, resolutions, undoing and restarts on the server and on a plain model, and compares them after each step.
-- Accounts, invitations, and the teacher's other changes, such as editing a fault.
+- That it all fits together. src/model.tests plays generated days of ticks, links, resolutions, undoing and restarts on the server and on a plain model, and compares them after each step. It ends by trying to delete each fault.
+- Accounts, invitations, and the teacher's other changes, such as editing a fault. src/names.tests compares generated invitations, renamings and lettings-in with a plain model, so that a name is refused only if it's taken. It also has the marks on a book that already has names alike.
+- That a remark isn't lost. src/remarks.tests plays generated taps, typing and ways out of a checklist against a plain model.
 - Everything on the page, including the map and the Chinese. So are people who act at once, lost replies, crashes and midnight in Taipei.
 
 No native speaker has read the Chinese, and no tai chi teacher has read the common faults. The Chinese screens are tested by their text, but nobody has looked at them in a Chinese font.
