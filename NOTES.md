@@ -3,9 +3,9 @@
 ## Open questions about the spec
 Each has an answer for now, which the owner may want to change.
 
-1. **Is a newcomer who was turned away in the circle?** No, though People lists them as disabled. Otherwise the teacher couldn't turn away a second Ann without renaming her, and a stranger could hold on to a name. Their name is checked if they're ever given a role.
-2. **May a waiting newcomer be renamed to a name like one in the circle?** No, since they couldn't then be let in.
-3. **Which wins after a wrong clock: that today's verdict stands, or that a note for another day counts?** The note. If one that was saved after today's resolution is dated later than today or earlier than yesterday, the fault is open today. That takes a clock that was wrong by a day or more, and resolving it again settles the note.
+1. **How long does a fault stay deselected on Ready to resolve?** Until the teacher selects it again or reloads the page. It stays so if it leaves the list and comes back, or if she looks at another screen in between, since selecting it for her could resolve it by mistake.
+2. **Can faults be resolved together for a student who has just left the overview?** Yes, from a screen that hasn't caught up, as one fault can from their page. The ticket doesn't list that among the refusals.
+3. **Is a mark that a wrong clock dated ahead the day that a student was last watched?** Not until that day comes, or it could hide that nobody is watching them. Their page lists it, so the teacher can remove it.
 
 ## Rules that must always hold
 Who may see and do what:
@@ -14,13 +14,13 @@ Who may see and do what:
 |-|-|-|
 | A newcomer, who has joined by themselves | Nothing | Waits for the teacher to let them in |
 | A student | Their own current correction, and their own resolved faults | Practices |
-| A senior member | The same, and the students' names, the list of faults and their own notes of today and yesterday | Notes the faults that they saw in others |
-| The teacher | Everything | Lists faults, links them, notes them, resolves them, gives roles, and renames people |
+| A senior member | The same, and the students' names, the list of faults and their own notes and marks of today and yesterday | Notes the faults that they saw in others, and marks whom they watched |
+| The teacher | Everything | Lists faults, links them, notes them, marks whom she watched, resolves faults, sets the number of clear practices, gives roles, and renames people |
 
 - A student is shown one correction at most, and always has one while any fault of theirs is observed and unresolved.
 - The correction is the observed, unresolved fault that explains the most of the student's other observed, unresolved faults.
 - A fault is never chosen while one of its causes is also observed and unresolved in that student.
-- A fault that was resolved today isn't that student's correction today, unless the teacher undoes it.
+- A fault that was resolved today isn't that student's correction today, unless the teacher undoes it. The one exception takes a clock that was wrong by a day or more: a note that was saved after the resolution, and is dated later than today or earlier than yesterday, counts until the fault is resolved again.
 - No fault ever causes itself, directly or through others. The teacher can't save a link that would make it.
 - A student can't find out what else was noted about them, how much, or by whom, and can't find out anything about another student.
 - A senior member doesn't see anyone else's notes, correction or resolved faults.
@@ -28,6 +28,10 @@ Who may see and do what:
 - Only a senior member or the teacher notes a fault. Nobody notes one in someone else's name, or about themselves.
 - An invitation makes only a student or a senior member, and nobody is made a teacher until they've accepted.
 - Only its author can change a note. Only its author or the teacher can remove it.
+- A mark that someone watched a student's whole form follows a tick's rules: who may make it, about whom, for which days, who may remove it, and what happens when someone is disabled or their invitation is withdrawn.
+- No mark, and no change to the number of clear practices, ever resolves a fault or changes anyone's correction. Only a teacher sets that number.
+- Resolving together resolves exactly the selected faults or none of them, and each looked gone at that moment. If nothing else has changed, the correction is then the one that the teacher was shown.
+- Only a teacher can find out what looks gone, or anything about a mark that someone else made.
 - A fault that's in anyone's record can't be deleted, and deleting a fault never changes anyone's correction.
 - A name is given on joining or in an invitation, and after that only a teacher changes it. That changes nothing else about the person.
 - No change makes two names in the circle alike, which is when they differ only in capitals, spaces, invisible characters or full-width forms. The circle includes the invited and the disabled, but no newcomer.
@@ -46,14 +50,24 @@ Who may see and do what:
 - Any other later note brings the fault back, and the student's list still shows that it was once resolved. That includes a note for a still earlier day, which only a wrong clock can give. If a wrong clock dated the resolution far ahead, it settles the notes for that date and the day before when they come.
 - The teacher isn't allowed to resolve a fault from a screen that's missing a newer note of it. She's shown the note, and can press again.
 - The teacher can undo a resolution, and the notes that it settled then count again, unless a later one settles them too. Removing a note as a mistake leaves nothing in the student's list.
+- A mark means that whatever its author left unticked wasn't seen. It's saved at once and has no remark. It neither sets nor clears a tick, and no tick or old note counts as one. An observer's list shows whom they've marked for that day.
+- An open fault was last seen on the latest day for which one of its notes still counts, whoever made it. Each later day, up to today, on which anyone marked that student is one clear practice, however many watched.
+- A fault looks gone when it has at least the needed number of clear practices. That's one whole number from 1 to 30 for the circle, which is set on Ready to resolve. It's 5 at first, in an older book too. All this follows at once from any change to notes, marks, resolutions or the number.
+- A student's page shows when each open fault was last seen, its clear practices and whether it looks gone. It also shows who watched on which days, and the teacher can remove a mark there.
+- The overview shows when each student was last watched, flags a correction that looks gone, and counts the students who have a fault that looks gone.
+- Ready to resolve lists those same students. Those whose correction looks gone come first, and each group is in order of name. Their faults that look gone are in the teacher's order and start selected, and she's shown what the correction would be without the selected ones.
+- Resolving together makes an ordinary resolution of today for each selected fault, which can be undone by itself. It's refused, with the reason, if none is selected, or if one of them is no longer open, no longer looks gone, or has different notes from those that her screen went by. A change to any other fault doesn't stop it.
+- Any one open fault can be resolved from the student's page, whether or not it looks gone.
 - The teacher's personal word about a fault is shown whenever that fault is the student's correction, including if it comes back.
-- Someone who is invited can be noted before they accept. Withdrawing the invitation deletes their record.
+- Someone who is invited can be noted before they accept. Withdrawing the invitation deletes their record, and the marks about them.
 - Each person needs an email address of their own. Until they accept, inviting it again under the same name, whatever its capitals, sends a new link and sets the role. Another name is refused, so to mend its spelling the teacher renames them.
 - Inviting, renaming or letting in is refused if that person's name would be alike to another's in the circle, and the refusal says whose. Joining is never refused for a name.
+- A newcomer who was turned away isn't in the circle and holds no name, though People lists them as disabled. Their name is checked if they're ever given a role.
+- A waiting newcomer can't be renamed to a name like one in the circle.
 - A book that already has names alike works as any other does, and People marks them until one is renamed.
 - A teacher who's added at start-up is named Teacher, or else the first of Teacher 2, Teacher 3 and so on that's free.
 - Teachers are equals, so one can demote or disable another. An invitation as a teacher that an earlier release sent still stands, but sending it again makes a student or a senior member.
-- Someone whose account is disabled leaves the lists and the totals. Their record and the notes that they made stay. Nobody goes back to being a newcomer.
+- Someone whose account is disabled leaves the lists and the totals. Their record stays, and the notes and marks that they made still count. Nobody goes back to being a newcomer.
 - A fault that has both a cause and an effect can't be deleted until the teacher changes its links. Any other's links go with it.
 - The common faults can only be loaded into an empty list, in the language that the teacher is reading.
 - No two faults have the same name, whatever their capitals.
