@@ -142,3 +142,10 @@ pub fn own_notes(db: State, user: User, student_id: Str, day: Date) -> List<Note
     copy note
   })
 }
+
+// ## Marks
+
+// Whether this user marked a student as watched on one day.
+pub fn has_marked(db: State, user: User, student_id: Str, day: Date) -> Bool {
+  db.marks.has((student_id, day, user.id))
+}

@@ -7,7 +7,7 @@ import ./account { joined, signed_in }
 import ./faults { add_fault }
 import ./links { add_chart, breath, rushing, shoulders, stance, teacher_with_chart }
 import ./main { play }
-import ./notes { Tick, march, noting }
+import ./notes { Tick, march, marking, noting }
 import ./people { id_of, invited }
 import ./students { Evidence, resolving }
 import ./common_faults
@@ -119,6 +119,26 @@ test "a newcomer can't tell that there's a list of faults, a new student or a re
   })
 }
 
+test "neither a student nor a senior member can tell whom someone else has marked" with scenarios {
+  set_time_limit(5m)
+  two_worlds.run(play, worlds => {
+    (teacher, (ann, ann_id), (cy, _)) = (teacher_with_chart(), invited("Ann"), invited("Cy"))
+    ((bo, _), (di, di_id)) = (invited("Bo", :senior), invited("Di", :senior))
+    for id in [copy ann_id, copy di_id] { bo.send(noting(id, stance, on: 0)) }
+    _ = worlds.secretly(owner: bo, outsiders: [ann, cy, di], () => {
+      bo.send(marking(ann_id, on: 0))
+      bo.send(marking(ann_id))
+      bo.post_call(marking(di_id))
+    })
+
+    for id in [copy ann_id, copy di_id] {
+      for is_watched in [true, false] { _ = di.post_call(marking(id, is_watched: is_watched)) }
+    }
+
+    try_teachers_calls(di, ann_id)
+  })
+}
+
 // two_worlds can't make up working arguments for these, so each scene sends them.
 fn try_teachers_calls(outsider: TestClient, student_id: Str) {
   guess = Evidence { student_id, fault_id: rushing, note_ids: [] }
@@ -151,6 +171,7 @@ fn set_up_users(name: Str) -> Customer {
   teacher.send(Server.links.add(slump, lean))
   senior.send(noting(student_id, slump))
   senior.send(noting(student_id, lean))
+  senior.send(marking(student_id))
   tick = Tick { student_id, fault_id: lean, day: march(1) }
   _ = senior.send(Server.notes.set_remark(tick, Edit.of("", "A remark on {name}")))
   _ = teacher.send(Server.students.advise(student_id, lean, Edit.of("", "A word to {name}")))

@@ -1,5 +1,5 @@
 // What a senior member or the teacher saw at practice. Nothing here depends on anyone else's notes
-// or on what has been resolved, so no answer or refusal can give those away.
+// or marks, or on what has been resolved, so no answer or refusal can give those away.
 import calls { Edit }
 import time { Date }
 import server/backend { Now, Tx, User }
@@ -19,8 +19,11 @@ pub type Practice = today | yesterday
 // One box on an observer's sheet.
 pub data Tick { student_id: Text, fault_id: FaultId, day: Date }
 
+// The box that says that the observer watched a student's whole form.
+pub data MarkBox { student_id: Text, day: Date }
+
 pub data OwnNote { fault_id: FaultId, remark: Remark }
-pub data SheetRow { key id: Text, name: Text, notes: List<OwnNote> }
+pub data SheetRow { key id: Text, name: Text, notes: List<OwnNote>, is_watched: Bool }
 
 // Everyone whom the user may observe, with what the user has noted about them on one day.
 pub data Sheet { day: Date, students: List<SheetRow> }
@@ -40,10 +43,11 @@ export query sheet(user: User, now: Now, practice: Practice) -> Sheet {
   Sheet { day, students: students.map(id => sheet_row(db, user, id, day)) }
 }
 
-// Whether a row has its student's name, all that this user noted about them that day, and nothing
-// that anyone else did.
+// Whether a row has its student's name, all that this user noted or marked about them that day, and
+// nothing that anyone else did.
 spec fn shows_own_notes(db: State, user: User, day: Date, row: SheetRow) -> Bool {
   row.name == (db.names.row(row.id) else "")
+    and row.is_watched == db.marks.has((row.id, day, user.id))
     and (every shown in row.notes {
       any note: Note {
         db.has_note(row.id, note)
@@ -67,6 +71,7 @@ fn sheet_row(db: State, user: User, id: Str, day: Date) -> SheetRow {
     name: account.name_of(db, id),
     notes: access.own_notes(db, user, id, day)
       .map(note => OwnNote { fault_id: note.fault_id, remark: note.remark }),
+    is_watched: access.has_marked(db, user, id, day),
   }
 }
 
@@ -136,10 +141,37 @@ fn find_note(db: State, tx: Tx, user: User, tick: Tick) -> Note? {
 
   access.check_may_observe(tx.members, user, tick.student_id)
   _ = access.fault(db, tick.fault_id)
-  if not days.is_recent(tick.day, tx.now) {
-    fail calls.invalid("You can only note today's practice or yesterday's.")
-  }
-
+  check_recent(tick.day, tx.now)
   notes = access.own_notes(db, user, tick.student_id, tick.day)
   notes.first_where(note => note.fault_id == tick.fault_id)
+}
+
+fn check_recent(day: Date, now: Moment) {
+  if not days.is_recent(day, now) {
+    fail calls.invalid("You can only note today's practice or yesterday's.")
+  }
+}
+
+export mutation set_watched(
+  user: User,
+  edit db: State,
+  edit tx: Tx,
+  box: MarkBox,
+  is_watched: Bool,
+) {
+  claim succeeds
+    == (access.may_observe((old tx).members, user, box.student_id)
+      and days.is_recent(box.day, (old tx).now))
+
+  // Nothing changes but this one mark, so no tick, resolution or correction does.
+  claim identical(db, State { ..old db, marks: db.marks })
+  claim db.marks.differs_only_at(old db.marks, (box.student_id, box.day, user.id))
+  claim if succeeds {
+    db.marks.has((box.student_id, box.day, user.id)) == is_watched
+  }
+
+  access.check_may_observe(tx.members, user, box.student_id)
+  check_recent(box.day, tx.now)
+  key = (copy box.student_id, box.day, copy user.id)
+  if is_watched { db.marks.put(key, ()) } else { db.marks.remove(key) }
 }

@@ -23,6 +23,16 @@ pub fn noting(
   Server.notes.set_seen(Tick { student_id, fault_id, day: march(on) }, is_seen)
 }
 
+pub fn marking(student_id: Str, on: Int = 1, is_watched: Bool = true) -> ExportCall<()> {
+  Server.notes.set_watched(MarkBox { student_id, day: march(on) }, is_watched)
+}
+
+// The names of those whom an observer has marked as watched.
+pub fn marked(observer: TestClient, practice: Practice = :today) -> List<Text> {
+  students = observer.send(Server.notes.sheet(practice)).students
+  students.filter(it => it.is_watched).map(it => copy it.name).sorted()
+}
+
 // The faults that an observer has ticked for one student.
 fn ticked(observer: TestClient, name: Str, practice: Practice = :today) -> List<FaultId> {
   students = observer.send(Server.notes.sheet(practice)).students
@@ -107,6 +117,52 @@ test "a remark needs a tick to go with" {
     tick = Tick { student_id: ann, fault_id: stance, day: march(1) }
     expect teacher.send(Server.notes.set_remark(tick, Edit.of("", "Left side"))) fails e
       and e.message == "That note has been removed."
+  })
+}
+
+// ## Marks
+
+test "each observer's sheet has their own marks, which neither set nor clear a tick" {
+  play(() => {
+    teacher = teacher_with_chart()
+    ((_, ann), (_, cy), (bo, _)) = (invited("Ann"), invited("Cy"), invited("Bo", :senior))
+    bo.send(noting(ann, stance))
+    expect marked(bo).is_empty()
+    bo.send(marking(ann))
+    bo.send(marking(cy, on: 0))
+    teacher.send(marking(cy))
+    expect marked(bo) == ["Ann"] and marked(bo, :yesterday) == ["Cy"] and marked(teacher) == ["Cy"]
+
+    bo.send(noting(ann, stance, is_seen: false))
+    expect marked(bo) == ["Ann"]
+    bo.send(noting(ann, knees))
+    for id in [ann, cy] { bo.send(marking(id, is_watched: false)) }
+    expect marked(bo).is_empty() and ticked(bo, "Ann") == [knees] and marked(teacher) == ["Cy"]
+  })
+}
+
+test "a mark is accepted or refused just as a tick is" {
+  play(() => {
+    teacher = teacher_with_chart()
+    ((ann, ann_id), (bo, bo_id), (_, di)) = (invited("Ann"), invited("Bo", :senior), invited("Di"))
+    eve = joined("eve")
+    teacher.send(Server.people.set_disabled(di, true))
+    teacher.send(Server.people.invite("Fay", "fay@example.com", :student))
+    ids: List<Text> =
+      [ann_id, bo_id, di, "nobody"] + ["eve", "fay", "teacher"].map(it => id_of(teacher, it))
+    var accepted = 0
+    for observer in [copy teacher, ann, bo, eve] {
+      for id in ids {
+        for (day, is_on) in [(-1, true), (-1, false), (0, true), (1, true), (1, false), (2, true)] {
+          status = observer.post_call(marking(id, on: day, is_watched: is_on)).status()
+          expect status == observer.post_call(noting(id, stance, on: day, is_seen: is_on)).status()
+          if status == 200 { accepted += 1 }
+        }
+      }
+    }
+
+    // The teacher observes Ann, Bo and Fay, and Bo observes the other two.
+    expect accepted == 5 * 3
   })
 }
 

@@ -13,7 +13,7 @@ import ./account { UserName }
 import ./account_mail
 import ./names
 import ./roles { Role }
-import ./state { database, RecordKey, State }
+import ./state { database, MarkKey, RecordKey, State }
 
 // If the role went to whoever joined first, a stranger could take over a new server. If no teacher
 // can sign in, a new ADMIN_EMAIL adds another, who can then disable the old ones.
@@ -146,12 +146,18 @@ export mutation withdraw(teacher: Staff, edit db: State, edit tx: Tx, id: Text) 
   }
 
   claim if succeeds { db.advice.differs_only_at(old db.advice, id) }
+  claim if succeeds {
+    every key: MarkKey {
+      db.marks.has(key) == ((old db).marks.has(key) and key.0 != id)
+    }
+  }
 
   members.withdraw_invitation(edit tx, id, members.as_staff(teacher), database)
   db.names.remove(id)
   for key in db.notes.all().under(id).keys() { db.notes.remove(key) }
   for key in db.resolutions.all().under(id).keys() { db.resolutions.remove(key) }
   db.advice.remove(id)
+  for key in db.marks.all().under(id).keys() { db.marks.remove(key) }
 }
 
 export mutation set_role(teacher: Staff, edit db: State, edit tx: Tx, id: Text, role: Role) {

@@ -39,6 +39,10 @@ pub NoteIndexes is store.Indexes<RecordKey, Private<Note>> {
   }
 }
 
+// The student, the day and the observer who watched their whole form. That's all there is to a
+// mark, so nobody's can be saved twice.
+pub type MarkKey = (Text, Date, Text)
+
 pub type State {
   // By user id. Show these to others, and not email addresses.
   pub names: store.Table<Text, UserName> = store.Table(),
@@ -51,6 +55,7 @@ pub type State {
   pub notes: store.Table<RecordKey, Private<Note>, store.InMemory, NoteIndexes> = store.Table(),
   pub resolutions: store.Table<RecordKey, Private<Resolution>> = store.Table(),
   pub advice: store.Table<Text, Private<Advice>> = store.Table(),  // by student
+  pub marks: store.Table<MarkKey, ()> = store.Table(),
 }
 
 pub State is store.Tables
@@ -74,7 +79,7 @@ pub State is saved_state.Stored {
   // This runs after every change, whichever mutation, job or sign-up made it. If a rule is broken,
   // nothing is saved. A `proved require` has it proved that no change breaks the rule above it.
   fn rules(before: State, after: State, edit tx: saved_state.Tx) {
-    State { names, faults, last_fault_id: _, links, notes, resolutions, advice } = after
+    State { names, faults, last_fault_id: _, links, notes, resolutions, advice, marks } = after
     is_teacher = tx.role >= Role.teacher.rank()
 
     only_own_name = names.all_changes(before.names, (member_id, _, _) => member_id == tx.user_id)
@@ -156,11 +161,24 @@ pub State is saved_state.Stored {
 
     kept_recent = tx.keeps_rule("a note is only made or changed on its day or the next", are_recent)
     proved require kept_recent
+
+    observers_mark = marks.all_changes(before.marks, (key, _, saved) => {
+      (student_id, day, observer_id) = key
+      (is_teacher and saved is none)
+        or (tx.role >= Role.senior.rank()
+          and observer_id == tx.user_id
+          and student_id != tx.user_id
+          and days.is_recent(day, tx.now))
+    })
+
+    kept_marks = tx.keeps_rule("a mark is made and removed as a tick is", observers_mark)
+    proved require kept_marks
   }
 
   // These are tested on the saved rows too, when a new release starts.
   fn invariants(before: State, after: State, edit checks: saved_state.Checks) {
-    State { names: _, faults, last_fault_id: _, links, notes, resolutions, advice } = after
+    State { names: _, faults, last_fault_id: _, links, notes, resolutions, advice, marks: _ } =
+      after
     ends_exist = links.all(link => faults.has(link.cause) and faults.has(link.effect))
     checks.guard_rule("a link joins two faults that are on the list", ends_exist)
 

@@ -5,7 +5,7 @@ import ../share/causes { Link }
 
 fn fault_named(name: Str) -> Fault { Fault { name, sign: "", cue: "" } }
 
-// Bo has noted the first fault in Ann, and the teacher has resolved the fourth.
+// Bo has watched Ann and noted the first fault, and the teacher has resolved the fourth.
 fn sample_state() -> State {
   var sample = State {}
   sample.names.insert("di", "Di")
@@ -16,11 +16,16 @@ fn sample_state() -> State {
   sample.links = [Link { cause: 1, effect: 2 }]
   put_note(edit sample, "ann", note_by("bo"))
   put_resolution(edit sample, "ann", "resolution")
+  sample.marks.insert(mark_by("bo"), ())
   sample
 }
 
 fn note_by(observer_id: Str, id: Str = "note") -> Note {
   Note { id, fault_id: 1, observer_id, day: days.today(Moment.epoch()) }
+}
+
+fn mark_by(observer_id: Str, about: Str = "ann", ahead: Duration = 0s) -> MarkKey {
+  (about, days.today(Moment.epoch() + ahead), observer_id)
 }
 
 fn put_note(edit db: State, student_id: Str, note: Note) {
@@ -197,4 +202,21 @@ test "only the teacher writes advice" {
   (role, row) =
     (each(Role.student, Role.senior, Role.teacher), Private("ann", Map<Int, fault.Guidance>()))
   expect is_allowed("ann", role, db => db.advice.put("ann", row)) == (role is :teacher)
+}
+
+test "only observers mark, in their own name, about others, and for today or yesterday" {
+  (role, observer_id, about) = (each(Role.all), each("cy", "di"), each("ann", "cy"))
+  ahead = each(-48h, -24h, 0s, 24h)
+  key = mark_by(observer_id, about: about, ahead: ahead)
+  expect is_allowed("cy", role, db => db.marks.put(key, ()))
+    == (role is :senior | :teacher
+      and observer_id == "cy"
+      and about == "ann"
+      and -24h <= ahead <= 0s)
+}
+
+test "a mark is removed by its author on its day or the next, or by the teacher" {
+  (user_id, role, later) = (each("bo", "cy"), each(Role.all), each(24h, 48h))
+  expect is_allowed(user_id, role, db => db.marks.remove(mark_by("bo")), later: later)
+    == (role is :teacher or (role is :senior and user_id == "bo" and later == 24h))
 }
