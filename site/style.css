@@ -143,18 +143,20 @@ figcaption { margin-top: 0.5rem; font-size: 0.9rem; color: var(--muted-foregroun
 .checklist section { display: grid; gap: 0.5rem; padding-block: 0 1.5rem; border: 0; break-inside: avoid }
 .checklist section > * { margin: 0 }
 .fault-box { border: 1px solid var(--border); border-radius: var(--radius); background: var(--card) }
-.fault-box.is-seen { border-color: var(--primary); background: var(--pine-wash) }
+.fault-box:is(.is-seen, .is-watched) { border-color: var(--primary); background: var(--pine-wash) }
 .fault-box label { display: flex; align-items: start; gap: 0.8rem; padding: 0.75rem 1rem; cursor: pointer }
 .fault-box [type=checkbox] { flex: none; width: 1.4rem; height: 1.4rem; margin-top: 0.1rem }
 .fault-box > :is(button, form) { margin: 0 1rem 0.75rem 3.2rem; font-size: 0.9rem; text-align: start; white-space: normal }
 .fault-box > form { scroll-margin-block: 6rem 18rem }
 .fault-box > button { display: flex; align-items: center; gap: 0.4rem }
-.next-bar { position: sticky; bottom: 0; padding-block: 0.75rem; border-top: 1px solid var(--border); background: var(--background); display: flex; flex-wrap: wrap; align-items: center; justify-content: space-between; gap: 1rem }
+.next-bar { position: sticky; bottom: 0; padding-block: 0.75rem; border-top: 1px solid var(--border); background: var(--background); display: flex; flex-wrap: wrap; align-items: center; justify-content: space-between; gap: 0.5rem 1rem }
+.watched-box label { align-items: center; padding-block: 0.4rem }
 
 /* On a phone the navigation is along the bottom. */
 @media (width < 48rem) {
   .next-bar { bottom: 3.4rem }
   .next-bar > span { font-size: 0.85rem }
+  .watched-box { width: 100% }
 }
 
 /* Signing in */

@@ -243,3 +243,43 @@ test "a checklist that's left open overnight moves on to the new day" with test_
     expect not tab.is_checked("Rushing")
   })
 }
+
+const watched_box = "I watched their whole form"
+
+test "the box for a mark is saved at once, for that student and day, and the list shows it"
+    with test_tabs {
+  play(() => {
+    teacher = teacher_with_chart()
+    (_, (_, cy), (bo, _)) = (invited("Ann"), invited("Cy"), invited("Bo", :senior))
+    teacher.send(marking(cy))
+    tab = bo.open_tab("/notes?practice=yesterday")
+    tab.click(css(".roster b", text: "Ann"))
+    tab.click(watched_box)
+    expect marked(bo, :yesterday) == ["Ann"] and tab.count(css(".is-seen")) == 0
+    tab.click("Next: Cy")
+    expect not tab.is_checked(watched_box)
+    tab.click("Finish")
+    expect tab.texts(css(".roster :is(b, .badge)")) == ["Ann", "Watched", "Cy"]
+    tab.click("Today")
+    expect tab.texts(css(".roster :is(b, .badge)")) == ["Ann", "Cy"]
+
+    tab.click("Yesterday")
+    tab.click(css(".roster b", text: "Ann"))
+    expect tab.is_checked(watched_box)
+    tab.click(watched_box)
+    expect marked(bo, :yesterday).is_empty()
+  })
+}
+
+test "a mark shows at once, and goes back if it can't be saved" with test_tabs {
+  play(() => {
+    (teacher, (_, ann)) = (teacher_with_chart(), invited("Ann"))
+    tab = teacher.open_tab("/notes/{ann}")
+    tab.set_network(:offline)
+    tab.click(watched_box)
+    expect tab.is_checked(watched_box)
+    wait(1m)
+    expect not tab.is_checked(watched_box)
+      and tab.has_text(css("body"), "The server can't be reached")
+  })
+}

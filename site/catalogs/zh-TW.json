@@ -321,5 +321,8 @@
   "text: Untick it": "確定刪除",
   "text: Leave without saving your remark?": "備註尚未儲存。仍要離開嗎？",
   "text: An invitation can only make a student or a senior member.": "邀請時只能指定為學員或資深學員。",
-  "text: Nobody can be made a teacher until they've accepted their invitation.": "對方接受邀請之後，才能設為老師。"
+  "text: Nobody can be made a teacher until they've accepted their invitation.": "對方接受邀請之後，才能設為老師。",
+  "text: I watched their whole form": "我看完了整套拳",
+  "text: Whatever is unticked wasn't seen.": "沒勾選的毛病，表示沒有看到。",
+  "text: Watched": "已看過"
 }

@@ -1,5 +1,5 @@
-// The boxes that an observer ticks for one student. Each tick is saved as it's made, and each
-// remark by the time that they leave.
+// The boxes that an observer ticks for one student. Each tick or mark is saved as it's made, and
+// each remark by the time that they leave.
 import editing { Draft }
 import form_state
 import icons { Icon }
@@ -10,7 +10,7 @@ import time { Date }
 import widgets/dialog
 import ../../share/fault { BodyArea, Fault, FaultId, ListedFault }
 import ../../src/faults
-import ../../src/notes { Practice, Remark, SheetRow, Tick }
+import ../../src/notes { MarkBox, Practice, Remark, SheetRow, Tick }
 import ./layout { BackLink, Shell }
 import ./notes_screen { by_name }
 import ./words { area_name }
@@ -31,7 +31,9 @@ view ChecklistScreen(id: Text, practice: Practice = :today) at "/notes/{id}" in 
   <BackLink href="/notes?practice={practice.name}" label={translate("All students")}/>
   if @students.find_where(student => student.id == id) is some(position) {
     <Checklist student={@students[position]} day={@sheet.day} listed={@listed}/>
-    <NextBar next={@students.get(position + 1)} practice={practice}/>
+    <NextBar next={@students.get(position + 1)} practice={practice}>
+      <WatchedBox student={@students[position]} day={@sheet.day}/>
+    </NextBar>
   } else {
     <p class="empty">{translate("That person isn't a student in the circle.")}</p>
   }
@@ -71,8 +73,10 @@ view Checklist(student: SheetRow, day: Date, listed: List<ListedFault>) {
   </div>
 }
 
-view NextBar(next: SheetRow?, practice: Practice) {
+// This stays in sight, however far down the checklist they are.
+view NextBar(next: SheetRow?, practice: Practice, children: view()) {
   <footer class="next-bar">
+    children()
     <span class="muted">{translate("Each tick is saved at once.")}</span>
     if next is some(student) {
       <a class="button primary" href="/notes/{student.id}?practice={practice.name}">
@@ -83,6 +87,24 @@ view NextBar(next: SheetRow?, practice: Practice) {
       <a class="button primary" href="/notes?practice={practice.name}">{translate("Finish")}</a>
     }
   </footer>
+}
+
+view WatchedBox(student: SheetRow, day: Date) {
+  live box = MarkBox { student_id: student.id, day }
+  live is_watched = Server.notes.set_watched.pending_for(@box)?.is_watched else student.is_watched
+  label = translate("I watched their whole form")
+
+  <div class="fault-box watched-box" class.is-watched={@is_watched}>
+    <label>
+      <input
+        type="checkbox"
+        aria-label={label}
+        checked={@is_watched}
+        on.change={Server.notes.set_watched(@box, checked)}
+      />
+      <span><b>{label}</b><small>{translate("Whatever is unticked wasn't seen.")}</small></span>
+    </label>
+  </div>
 }
 
 // `remark` is none until the box's tick has been saved.

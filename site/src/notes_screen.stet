@@ -57,6 +57,7 @@ view StudentTile(student: SheetRow, practice: Practice) {
     >
       <Avatar name={student.name} aria-hidden="true"/>
       <span><b>{student.name}</b><small>{say(:noted(student.notes.size))}</small></span>
+      if student.is_watched { <span class="badge primary">{translate("Watched")}</span> }
       <Icon name={if student.notes.is_empty() { icons.chevron_right } else { icons.check }}/>
     </a>
   </li>
