@@ -16,7 +16,7 @@
 h1 { font-size: 2rem; font-weight: 500 }
 h2 { font: 500 1.4rem/1.3 var(--font-heading) }
 main section { border-top: 1px solid var(--border) }
-:is(.morning, .chosen, .open-faults, .resolved) :is(h1, h2, p, details) { margin-block: 0 }
+:is(.morning, .chosen, .open-faults, .history) :is(h1, h2, p, details) { margin-block: 0 }
 
 h1:lang(zh) { letter-spacing: 0.04em }
 .eyebrow {
@@ -118,6 +118,8 @@ figcaption { margin-top: 0.5rem; font-size: 0.9rem; color: var(--muted-foregroun
 .open-faults h3 { font-size: 1.15rem }
 .open-faults h3 a { color: inherit; text-decoration: none }
 .resolved .list > li { align-items: start }
+.history { display: grid; align-content: start; gap: 2rem }
+.marks .link { justify-self: start }
 .resolved b { font-weight: 500 }
 .notes, .because { font-size: 0.9rem }
 .notes { margin: 0; padding: 0; list-style: none }

@@ -9,7 +9,7 @@ import server/private_rows { Reader }
 import ../share/fault { Fault, FaultId, ListedFault }
 import ./record { Note, Record, Resolution }
 import ./roles { Role }
-import ./state { RecordKey, State }
+import ./state { MarkKey, RecordKey, State }
 
 // The teacher observes too.
 fn check_observer(user: User) {
@@ -144,6 +144,11 @@ pub fn own_notes(db: State, user: User, student_id: Str, day: Date) -> List<Note
 }
 
 // ## Marks
+
+// Everyone's marks about a student, with the earliest day first.
+pub fn marks(db: State, _teacher: Staff, student_id: Str) -> List<MarkKey> {
+  db.marks.all().under(student_id).keys()
+}
 
 // Whether this user marked a student as watched on one day.
 pub fn has_marked(db: State, user: User, student_id: Str, day: Date) -> Bool {

@@ -144,6 +144,7 @@ fn try_teachers_calls(outsider: TestClient, student_id: Str) {
   guess = Evidence { student_id, fault_id: rushing, note_ids: [] }
   _ = outsider.post_call(Server.students.resolve(Seen.of(guess)))
   _ = outsider.post_call(Server.students.advise(student_id, rushing, Edit.of("", "Hurry.")))
+  _ = outsider.post_call(Server.students.remove_mark(student_id, march(1), student_id))
   _ = outsider.post_call(Server.common_faults.load(:english))
 }
 

@@ -27,12 +27,15 @@ pub data OpenFault {
 
 pub data ResolvedFault { key id: Text, fault_id: FaultId, day: Date, notes: List<ShownNote> }
 
-// The open faults that explain the most come first, and so do the latest to be resolved.
+pub data ShownMark { day: Date, observer_id: Text, observer: Text }
+
+// The open faults that explain the most come first, and so do the latest resolutions and marks.
 pub data StudentPage {
   name: Text,
   correction: FaultId?,
   open: List<OpenFault>,
   resolved: List<ResolvedFault>,
+  marks: List<ShownMark>,
 }
 
 export query page(teacher: Staff, db: State, id: Text) -> StudentPage {
@@ -55,6 +58,11 @@ export query page(teacher: Staff, db: State, id: Text) -> StudentPage {
       fault_id: resolution.fault_id,
       day: resolution.day,
       notes: newest_first(db, record.notes_settled_by(resolution)),
+    }),
+    marks: access.marks(db, teacher, id).reversed().map(((_, day, observer_id)) => ShownMark {
+      day,
+      observer_id,
+      observer: account.name_of(db, observer_id),
     }),
   }
 }
@@ -143,6 +151,22 @@ export mutation remove_note(_: Staff, edit db: State, student_id: Text, id: Text
   claim db.notes.differs_only_at(old db.notes, (student_id, id))
 
   db.notes.remove((student_id, id))
+}
+
+export mutation remove_mark(
+  _: Staff,
+  edit db: State,
+  student_id: Text,
+  day: Date,
+  observer_id: Text,
+) {
+  claim not db.marks.has((student_id, day, observer_id))
+
+  // Nothing changes but this one mark, so no tick, resolution or correction does.
+  claim identical(db, State { ..old db, marks: db.marks })
+  claim db.marks.differs_only_at(old db.marks, (student_id, day, observer_id))
+
+  db.marks.remove((student_id, day, observer_id))
 }
 
 export mutation advise(

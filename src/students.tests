@@ -4,7 +4,7 @@ import server/scenarios { TestClient, becomes_true, kill, move_clock, power_loss
 import ./account { signed_in }
 import ./links { arrows, breath, knees, rushing, shoulders, stance, teacher_with_chart }
 import ./main { play }
-import ./notes { Tick, march, noting }
+import ./notes { Tick, march, marking, noting }
 import ./people { invited }
 import ./faults
 
@@ -304,5 +304,28 @@ test "a teacher who reads Chinese is told in Chinese that the notes have changed
       10s,
       () => tab.has_text(css("body"), "這個毛病的紀錄有變動。請看過之後再試一次。"),
     )
+  })
+}
+
+test "the teacher sees who watched on which days, and removes a mark however old" with test_tabs {
+  play(() => {
+    (teacher, (_, ann), (_, cy)) = (teacher_with_chart(), invited("Ann"), invited("Cy"))
+    (bo, _) = invited("Bo", :senior)
+    teacher.send(marking(ann, on: 0))
+    for day in 1..=10 {
+      bo.send(marking(ann, on: day))
+      move_clock(24h)
+    }
+
+    tab = teacher.open_tab("/students/{cy}")
+    expect tab.texts(css(".marks p")) == ["Nobody has watched their whole form yet."]
+    tab.visit("/students/{ann}")
+    by_bo = List.filled_by(10, i => "Mar {10 - i}, 2027 · Bo")
+    expect tab.texts(css(".marks p")) == by_bo
+    tab.click("Show earlier marks")
+    expect tab.texts(css(".marks p")) == by_bo + ["Feb 28, 2027 · Teacher"]
+    tab.click("Remove the mark by Bo on Mar 1, 2027")
+    tab.click("Remove it")
+    expect tab.texts(css(".marks p")) == by_bo[..9] + ["Feb 28, 2027 · Teacher"]
   })
 }

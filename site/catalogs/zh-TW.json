@@ -324,5 +324,10 @@
   "text: Nobody can be made a teacher until they've accepted their invitation.": "對方接受邀請之後，才能設為老師。",
   "text: I watched their whole form": "我看完了整套拳",
   "text: Whatever is unticked wasn't seen.": "沒勾選的毛病，表示沒有看到。",
-  "text: Watched": "已看過"
+  "text: Watched": "已看過",
+  "site/src/mark_list.Say.remove: Remove the mark by {observer} on {day}": "移除{observer}在{day}的看拳紀錄",
+  "text: Who watched": "誰看過整套拳",
+  "text: Nobody has watched their whole form yet.": "還沒有人看過這位學員的整套拳。",
+  "text: Show earlier marks": "顯示更早的看拳紀錄",
+  "text: Remove this mark as a mistake?": "這筆看拳紀錄有誤，要移除嗎？"
 }

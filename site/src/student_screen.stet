@@ -9,6 +9,7 @@ import ./advice_form { AdviceEditor }
 import ./fault_map { FaultMap }
 import ./figure { Figure }
 import ./layout { BackLink, Shell }
+import ./mark_list { MarkList }
 import ./record_rows { OpenFaultRow, ResolvedRow }
 
 table Say               | text: Literal? {
@@ -36,19 +37,22 @@ view StudentScreen(id: Text) at "/students/{id}" in Shell {
   }
   <div class="columns">
     <OpenFaults student={@student} chart={@chart}/>
-    <section class="resolved">
-      <h2>{translate("Resolved")}</h2>
-      if @student.resolved.is_empty() { <p class="muted">{translate("Nothing so far.")}</p> }
-      <ul class="list">
-        for resolved in @student.resolved {
-          <ResolvedRow
-            student_id={id}
-            resolved={resolved}
-            name={@chart.name_of(resolved.fault_id)}
-          />
-        }
-      </ul>
-    </section>
+    <div class="history">
+      <section class="resolved">
+        <h2>{translate("Resolved")}</h2>
+        if @student.resolved.is_empty() { <p class="muted">{translate("Nothing so far.")}</p> }
+        <ul class="list">
+          for resolved in @student.resolved {
+            <ResolvedRow
+              student_id={id}
+              resolved={resolved}
+              name={@chart.name_of(resolved.fault_id)}
+            />
+          }
+        </ul>
+      </section>
+      <MarkList student_id={id} marks={@student.marks}/>
+    </div>
   </div>
 }
 
