@@ -121,7 +121,7 @@ figcaption { margin-top: 0.5rem; font-size: 0.9rem; color: var(--muted-foregroun
 .history { display: grid; align-content: start; gap: 2rem }
 .marks .link { justify-self: start }
 .resolved b { font-weight: 500 }
-.notes, .because { font-size: 0.9rem }
+.notes, .because, .absence { font-size: 0.9rem }
 .notes { margin: 0; padding: 0; list-style: none }
 .more-notes { padding: 0; border: 0 }
 .more-notes > summary { justify-content: start; gap: 0.5rem; padding: 0; font-size: 0.9rem; font-weight: 400; color: var(--muted-foreground) }

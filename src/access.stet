@@ -150,6 +150,11 @@ pub fn marks(db: State, _teacher: Staff, student_id: Str) -> List<MarkKey> {
   db.marks.all().under(student_id).keys()
 }
 
+// Each day up to today on which anyone watched a student. Only a wrong clock gives a later one.
+pub fn watched_days(db: State, teacher: Staff, student_id: Str, today: Date) -> List<Date> {
+  Set.of(marks(db, teacher, student_id).map(key => key.1).filter(day => day <= today)).keys()
+}
+
 // Whether this user marked a student as watched on one day.
 pub fn has_marked(db: State, user: User, student_id: Str, day: Date) -> Bool {
   db.marks.has((student_id, day, user.id))

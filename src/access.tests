@@ -11,6 +11,7 @@ import ./notes { Tick, march, marking, noting }
 import ./people { id_of, invited }
 import ./students { Evidence, resolving }
 import ./common_faults
+import ./ready
 
 // This fails if a student can see or change what's another's, or if anyone can use what their role
 // doesn't allow. It finds each export by itself.
@@ -145,6 +146,7 @@ fn try_teachers_calls(outsider: TestClient, student_id: Str) {
   _ = outsider.post_call(Server.students.resolve(Seen.of(guess)))
   _ = outsider.post_call(Server.students.advise(student_id, rushing, Edit.of("", "Hurry.")))
   _ = outsider.post_call(Server.students.remove_mark(student_id, march(1), student_id))
+  _ = outsider.post_call(Server.ready.set_needed(Edit.of(5, 1)))
   _ = outsider.post_call(Server.common_faults.load(:english))
 }
 
@@ -185,7 +187,8 @@ fn set_up_users(name: Str) -> Customer {
     staff: [copy teacher, copy senior],
     staff_only: [
       "/_calls/people/*", "/_calls/circle/*", "/_calls/common_faults/*", "/_calls/faults/*",
-      "/_calls/links/*", "/_calls/notes/*", "/_calls/students/*", "/_calls/account/rename",
+      "/_calls/links/*", "/_calls/notes/*", "/_calls/ready/*", "/_calls/students/*",
+      "/_calls/account/rename",
     ],
     refused: [
       (signed_out, "/_calls/account/me"),

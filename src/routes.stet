@@ -10,6 +10,7 @@ import ./links
 import ./morning
 import ./notes
 import ./people
+import ./ready
 import ./reset
 import ./state { database }
 import ./students
@@ -30,6 +31,7 @@ pub fn add(edit router: backend.Router) {
   morning.add_routes(edit router)
   notes.add_routes(edit router)
   people.add_routes(edit router)
+  ready.add_routes(edit router)
   reset.add_routes(edit router)
   students.add_routes(edit router)
   backend.add_sign_out(edit router, database)

@@ -10,6 +10,7 @@ import server/saved_state
 import server/store
 import ../share/causes { Links }
 import ../share/fault { Fault, FaultId }
+import ./absence { NeededPractices }
 import ./days
 import ./names { is_in_circle, namesake }
 import ./record { Advice, Note, Record, Resolution }
@@ -56,6 +57,7 @@ pub type State {
   pub resolutions: store.Table<RecordKey, Private<Resolution>> = store.Table(),
   pub advice: store.Table<Text, Private<Advice>> = store.Table(),  // by student
   pub marks: store.Table<MarkKey, ()> = store.Table(),
+  pub needed_practices: NeededPractices = 5,  // The clear practices after which a fault looks gone.
 }
 
 pub State is store.Tables
@@ -79,7 +81,18 @@ pub State is saved_state.Stored {
   // This runs after every change, whichever mutation, job or sign-up made it. If a rule is broken,
   // nothing is saved. A `proved require` has it proved that no change breaks the rule above it.
   fn rules(before: State, after: State, edit tx: saved_state.Tx) {
-    State { names, faults, last_fault_id: _, links, notes, resolutions, advice, marks } = after
+    State {
+      names,
+      faults,
+      last_fault_id: _,
+      links,
+      notes,
+      resolutions,
+      advice,
+      marks,
+      needed_practices,
+    } = after
+
     is_teacher = tx.role >= Role.teacher.rank()
 
     only_own_name = names.all_changes(before.names, (member_id, _, _) => member_id == tx.user_id)
@@ -173,12 +186,26 @@ pub State is saved_state.Stored {
 
     kept_marks = tx.keeps_rule("a mark is made and removed as a tick is", observers_mark)
     proved require kept_marks
+
+    teacher_sets = is_teacher or needed_practices == before.needed_practices
+    kept_number = tx.keeps_rule("only the teacher sets the number of clear practices", teacher_sets)
+    proved require kept_number
   }
 
   // These are tested on the saved rows too, when a new release starts.
   fn invariants(before: State, after: State, edit checks: saved_state.Checks) {
-    State { names: _, faults, last_fault_id: _, links, notes, resolutions, advice, marks: _ } =
-      after
+    State {
+      names: _,
+      faults,
+      last_fault_id: _,
+      links,
+      notes,
+      resolutions,
+      advice,
+      marks: _,
+      needed_practices: _,
+    } = after
+
     ends_exist = links.all(link => faults.has(link.cause) and faults.has(link.effect))
     checks.guard_rule("a link joins two faults that are on the list", ends_exist)
 

@@ -220,3 +220,8 @@ test "a mark is removed by its author on its day or the next, or by the teacher"
   expect is_allowed(user_id, role, db => db.marks.remove(mark_by("bo")), later: later)
     == (role is :teacher or (role is :senior and user_id == "bo" and later == 24h))
 }
+
+test "only the teacher sets the number of clear practices" {
+  role = each(Role.all)
+  expect is_allowed("bo", role, db => db.needed_practices = 2) == (role is :teacher)
+}

@@ -1,10 +1,11 @@
 // One student's record, as the teacher sees it and changes it.
 import calls { Edit, Seen }
 import time { Date }
-import server/backend { Staff, Tx }
+import server/backend { Now, Staff, Tx }
 import server/private_rows { Private }
 import ../share/correction
 import ../share/fault { FaultId, Guidance }
+import ./absence { Absence }
 import ./access
 import ./account
 import ./days
@@ -23,6 +24,7 @@ pub data OpenFault {
   notes: List<ShownNote>,
   evidence: Evidence,
   advice: Guidance,
+  absence: Absence,
 }
 
 pub data ResolvedFault { key id: Text, fault_id: FaultId, day: Date, notes: List<ShownNote> }
@@ -38,7 +40,7 @@ pub data StudentPage {
   marks: List<ShownMark>,
 }
 
-export query page(teacher: Staff, db: State, id: Text) -> StudentPage {
+export query page(teacher: Staff, db: State, now: Now, id: Text) -> StudentPage {
   claim succeeds == db.names.has(id)
   claim if succeeds { result.correction == db.record_of(id).correction(db.links) }
   claim if succeeds {
@@ -52,7 +54,7 @@ export query page(teacher: Staff, db: State, id: Text) -> StudentPage {
   StudentPage {
     name,
     correction: record.correction(db.links),
-    open: open_faults(db, id, record),
+    open: open_faults(db, id, record, access.watched_days(db, teacher, id, days.today(now))),
     resolved: record.resolutions.reversed().map(resolution => ResolvedFault {
       id: resolution.id,
       fault_id: resolution.fault_id,
@@ -71,7 +73,12 @@ fn student_name(db: State, id: Str) -> Text {
   db.names.get(id) else fail calls.not_found("That person isn't a student in the circle.")
 }
 
-fn open_faults(db: State, student_id: Str, record: Record) -> List<OpenFault> {
+fn open_faults(
+  db: State,
+  student_id: Str,
+  record: Record,
+  watched_days: [Date],
+) -> List<OpenFault> {
   claim every fault: FaultId {
     (any shown in result { shown.id == fault }) == record.is_open(fault)
   }
@@ -83,6 +90,7 @@ fn open_faults(db: State, student_id: Str, record: Record) -> List<OpenFault> {
     notes: newest_first(db, notes.filter(note => note.fault_id == id)),
     evidence: evidence(student_id, id, notes),
     advice: record.advice_on(id),
+    absence: absence.of(id, notes, watched_days, db.needed_practices),
   })
 
   faults.sorted_by(fault => -fault.explains.size)

@@ -329,5 +329,9 @@
   "text: Who watched": "誰看過整套拳",
   "text: Nobody has watched their whole form yet.": "還沒有人看過這位學員的整套拳。",
   "text: Show earlier marks": "顯示更早的看拳紀錄",
-  "text: Remove this mark as a mistake?": "這筆看拳紀錄有誤，要移除嗎？"
+  "text: Remove this mark as a mistake?": "這筆看拳紀錄有誤，要移除嗎？",
+  "site/src/record_rows.Say.last_seen: Last seen {day}": "最後一次出現：{day}",
+  "site/src/record_rows.Say.clear: {count, plural, one {# clear practice} other {# clear practices}}": "{count, number} 次練習未再出現",
+  "text: Looks gone": "看來已改掉",
+  "text: Enter a whole number from 1 to 30.": "請輸入 1 到 30 的整數。"
 }

@@ -5,6 +5,7 @@ import locale
 import messages { translate }
 import widgets/dialog
 import widgets/toasts
+import ../../src/absence { Absence }
 import ../../src/students { OpenFault, ResolvedFault, ShownNote }
 
 table Say                           | text: Literal? {
@@ -14,6 +15,8 @@ table Say                           | text: Literal? {
   explains(count: Int)              | `{count, plural, one {Explains # other} other {Explains # others}}`
   explained_by(names: Text)         | `Explained by {names}`
   notes(count: Int)                 | `{count, plural, one {# note} other {# notes}}`
+  last_seen(day: Text) | `Last seen {day}`
+  clear(count: Int) | `{count, plural, one {# clear practice} other {# clear practices}}`
   remove(observer: Text, day: Text) | `Remove the note by {observer} on {day}`
 }
 
@@ -27,6 +30,7 @@ pub view OpenFaultRow(fault: OpenFault, name: Str, causes: List<Text>, is_correc
     <div class="row">
       <h3><a href="/faults/{fault.id}">{name}</a></h3>
       if is_correction { <span class="badge seal">{translate("Correction")}</span> }
+      if fault.absence.looks_gone { <LooksGone/> }
       if not fault.explains.is_empty() {
         <span class="badge">{say(:explains(fault.explains.size))}</span>
       }
@@ -43,6 +47,7 @@ pub view OpenFaultRow(fault: OpenFault, name: Str, causes: List<Text>, is_correc
         {translate("Resolve")}
       </button>
     </div>
+    <p class="absence">{absence_text(fault.absence)}</p>
     if not causes.is_empty() {
       <p class="muted because">{say(:explained_by(locale.list(causes)))}</p>
     }
@@ -52,6 +57,12 @@ pub view OpenFaultRow(fault: OpenFault, name: Str, causes: List<Text>, is_correc
       <FoldedNotes student_id={fault.evidence.student_id} notes={fault.notes}/>
     }
   </li>
+}
+
+pub view LooksGone() {<span class="badge success">{translate("Looks gone")}</span>}
+
+pub fn absence_text(absence: Absence) -> Text {
+  "{say(:last_seen(locale.date(absence.last_seen)))} · {say(:clear(absence.clear_practices))}"
 }
 
 pub view ResolvedRow(student_id: Str, resolved: ResolvedFault, name: Str) {

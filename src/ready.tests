@@ -1,0 +1,171 @@
+// What looks gone, and resolving it together. Each scene has the common faults.
+import test_tabs { css }
+import server/scenarios { TestClient, kill, move_clock, start }
+import ./account { signed_in }
+import ./common_faults
+import ./main { play }
+import ./morning
+import ./notes { march, marking, noting }
+import ./people { invited }
+import ./students { resolving }
+
+with scenarios, test_tabs
+
+const stance = 1
+const leaning = 6
+const shoulders = 8
+const elbows = 9
+const rushing = 12
+
+// Ann and Cy are students, and Bo and Di are senior members.
+data Circle {
+  teacher: TestClient,
+  ann: TestClient,
+  bo: TestClient,
+  cy: TestClient,
+  di: TestClient,
+  ann_id: Text,
+  bo_id: Text,
+  cy_id: Text,
+  di_id: Text,
+}
+
+// Bo has watched Ann, and seen four faults.
+fn on_march_1() -> Circle {
+  teacher = signed_in("teacher")
+  teacher.send(Server.common_faults.load(:english))
+  ((cy, cy_id), (ann, ann_id)) = (invited("Cy"), invited("Ann"))
+  ((bo, bo_id), (di, di_id)) = (invited("Bo", :senior), invited("Di", :senior))
+  bo.send(marking(ann_id))
+  for fault in [rushing, elbows, shoulders, stance] { bo.send(noting(ann_id, fault)) }
+  Circle { teacher, ann, bo, cy, di, ann_id, bo_id, cy_id, di_id }
+}
+
+// Two clear practices are needed. Ann is watched on two more days, and is still rushing.
+fn go_to_march_3(take circle: Circle) -> Circle {
+  _ = circle.teacher.send(Server.ready.set_needed(Edit.of(5, 2)))
+  move_clock(24h)
+  circle.bo.send(marking(circle.ann_id, on: 2))
+  circle.di.send(marking(circle.ann_id, on: 2))
+  move_clock(24h)
+  circle.bo.send(marking(circle.ann_id, on: 3))
+  circle.di.send(noting(circle.ann_id, rushing, on: 3))
+  circle
+}
+
+fn on_march_3() -> Circle { go_to_march_3(on_march_1()) }
+
+// The clear practices of each of a student's open faults, as the teacher listed them.
+fn Circle.clear_practices(self, student_id: Str) -> List<Int> {
+  open = @teacher.send(Server.students.page(student_id)).open
+  open.sorted_by(it => it.id).map(it => it.absence.clear_practices)
+}
+
+// Ann's faults that look gone.
+fn Circle.gone(self) -> List<Int> {
+  open = @teacher.send(Server.students.page(@ann_id)).open
+  open.filter(it => it.absence.looks_gone).map(it => it.id).sorted()
+}
+
+fn Circle.correction(self) -> Text? { @ann.send(Server.morning.mine()).correction?.name }
+
+// ## Looking gone
+
+test "a fault looks gone after five watched days, and never if nobody watches" {
+  play(() => {
+    circle = on_march_1()
+    circle.bo.send(noting(circle.cy_id, leaning))
+    for day in 2..=6 {
+      expect circle.clear_practices(circle.ann_id) == List.filled(4, day - 2)
+      expect circle.gone().is_empty()
+      move_clock(24h)
+      circle.bo.send(marking(circle.ann_id, on: day))
+    }
+
+    expect circle.gone() == [stance, shoulders, elbows, rushing]
+    expect circle.correction() == "Narrow stance" and circle.clear_practices(circle.cy_id) == [0]
+    _ = circle.teacher.send(Server.ready.set_needed(Edit.of(5, 6)))
+    kill()
+    start([])
+    expect circle.gone().is_empty() and circle.correction() == "Narrow stance"
+  })
+}
+
+test "the server takes only a whole number from 1 to 30" {
+  (number, status) = each(("0", 400), ("1", 200), ("2.5", 400), ("30", 200), ("31", 400))
+  play(() => {
+    body = "\{\"change\":\{\"was\":5,\"now\":{number}}}"
+    expect signed_in("teacher").post("/_calls/ready/set_needed", body).status() == status
+  })
+}
+
+test "a student's page says when each fault was last seen, and follows a cleared mark" {
+  play(() => {
+    circle = on_march_3()
+    tab = circle.teacher.open_tab("/students/{circle.ann_id}")
+    expect tab.texts(css(".open-faults :is(h3, .success, .absence)")) == [
+      "Narrow stance",
+      "Looks gone",
+      "Last seen Mar 1, 2027 · 2 clear practices",
+      "Tense shoulders",
+      "Looks gone",
+      "Last seen Mar 1, 2027 · 2 clear practices",
+      "Raised elbows",
+      "Looks gone",
+      "Last seen Mar 1, 2027 · 2 clear practices",
+      "Rushing",
+      "Last seen Mar 3, 2027 · 0 clear practices",
+    ]
+
+    circle.bo.send(marking(circle.ann_id, on: 3, is_watched: false))
+    expect scenarios.becomes_true(3s, () => not tab.is_visible("Looks gone"))
+    expect tab.count(css(".absence", text: "Last seen Mar 1, 2027 · 1 clear practice")) == 3
+  })
+}
+
+test "days that nobody watched aren't clear, and a day stays clear until its last mark goes" {
+  play(() => {
+    circle = on_march_3()
+    Circle { teacher, bo, ann_id, .. } = circle
+    move_clock(7 * 24h)
+    for call in [
+      marking(ann_id, on: 8),
+      marking(ann_id, on: 11),
+      marking(ann_id, on: 3, is_watched: false),
+    ] {
+      expect bo.send(call) fails e
+        and e.message == "You can only note today's practice or yesterday's."
+    }
+
+    expect circle.clear_practices(ann_id) == [2, 2, 2, 0]
+    teacher.send(Server.students.remove_mark(ann_id, march(2), circle.bo_id))
+    expect circle.clear_practices(ann_id) == [2, 2, 2, 0]
+    teacher.send(Server.students.remove_mark(ann_id, march(2), circle.di_id))
+    expect circle.clear_practices(ann_id) == [1, 1, 1, 0]
+  })
+}
+
+test "a mark that a fast clock dated ahead isn't a clear practice until its day comes" {
+  play(() => {
+    circle = on_march_1()
+    move_clock(72h)
+    circle.bo.send(marking(circle.ann_id, on: 4))
+    move_clock(-24h)
+    expect circle.clear_practices(circle.ann_id) == [0, 0, 0, 0]
+    move_clock(24h)
+    expect circle.clear_practices(circle.ann_id) == [1, 1, 1, 1]
+  })
+}
+
+test "a note that a resolution has settled isn't when its fault was last seen" {
+  play(() => {
+    circle = on_march_1()
+    move_clock(9 * 24h)
+    circle.bo.send(noting(circle.ann_id, stance, on: 10))
+    circle.teacher.send(resolving(circle.teacher, circle.ann_id, stance))
+    move_clock(-8 * 24h)
+    circle.bo.send(noting(circle.ann_id, stance, on: 2))
+    open = circle.teacher.send(Server.students.page(circle.ann_id)).open
+    expect open.first_where(it => it.id == stance)?.absence.last_seen == march(2)
+  })
+}
