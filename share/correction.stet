@@ -33,6 +33,11 @@ pub fn choose(links: Links, open: [FaultId]) -> FaultId? {
   chosen
 }
 
+// What the correction would be once these faults were resolved.
+pub fn choose_without(links: Links, open: [FaultId], resolved: [FaultId]) -> FaultId? {
+  choose(links, open.filter(fault => not resolved.has(fault)))
+}
+
 // The open faults that this one leads to, even by way of faults that aren't open.
 pub fn explained_by(links: Links, open: [FaultId], fault: FaultId) -> List<FaultId> {
   claim result.size == explained(links, open, fault)

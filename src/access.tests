@@ -11,7 +11,7 @@ import ./notes { Tick, march, marking, noting }
 import ./people { id_of, invited }
 import ./students { Evidence, resolving }
 import ./common_faults
-import ./ready
+import ./ready { resolving_together }
 
 // This fails if a student can see or change what's another's, or if anyone can use what their role
 // doesn't allow. It finds each export by itself.
@@ -126,6 +126,9 @@ test "neither a student nor a senior member can tell whom someone else has marke
     (teacher, (ann, ann_id), (cy, _)) = (teacher_with_chart(), invited("Ann"), invited("Cy"))
     ((bo, _), (di, di_id)) = (invited("Bo", :senior), invited("Di", :senior))
     for id in [copy ann_id, copy di_id] { bo.send(noting(id, stance, on: 0)) }
+
+    // The stance then looks gone in just one world.
+    _ = teacher.send(Server.ready.set_needed(Edit.of(5, 1)))
     _ = worlds.secretly(owner: bo, outsiders: [ann, cy, di], () => {
       bo.send(marking(ann_id, on: 0))
       bo.send(marking(ann_id))
@@ -146,6 +149,7 @@ fn try_teachers_calls(outsider: TestClient, student_id: Str) {
   _ = outsider.post_call(Server.students.resolve(Seen.of(guess)))
   _ = outsider.post_call(Server.students.advise(student_id, rushing, Edit.of("", "Hurry.")))
   _ = outsider.post_call(Server.students.remove_mark(student_id, march(1), student_id))
+  _ = outsider.post_call(Server.ready.resolve(student_id, [guess]))
   _ = outsider.post_call(Server.ready.set_needed(Edit.of(5, 1)))
   _ = outsider.post_call(Server.common_faults.load(:english))
 }
@@ -180,8 +184,19 @@ fn set_up_users(name: Str) -> Customer {
   _ = teacher.send(Server.students.advise(student_id, lean, Edit.of("", "A word to {name}")))
   teacher.send(Server.people.invite("Guest {name}", "guest-{name}@example.com", :student))
 
-  // This only works once, so it comes last, when every role has been set up to try it.
-  teacher.send(resolving(teacher, student_id, slump))
+  // Today's mark is enough for yesterday's fault to look gone.
+  _ = teacher.send(Server.ready.set_needed(Edit.of(teacher.send(Server.ready.list()).needed, 1)))
+  sway = add_fault(teacher, "Sway {name}")
+  senior.send(noting(student_id, sway, on: 0))
+
+  // These only work once, so they come last, when every role has been set up to try them.
+  for call in [
+    resolving(teacher, student_id, slump),
+    resolving_together(teacher, student_id, [sway]),
+  ] {
+    teacher.send(call)
+  }
+
   Customer {
     people: [student],
     staff: [copy teacher, copy senior],

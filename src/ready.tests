@@ -1,11 +1,13 @@
 // What looks gone, and resolving it together. Each scene has the common faults.
+import calls { ExportCall }
+import tasks
 import test_tabs { css }
 import server/scenarios { TestClient, kill, move_clock, start }
 import ./account { signed_in }
 import ./common_faults
 import ./main { play }
 import ./morning
-import ./notes { march, marking, noting }
+import ./notes { march, marked, marking, noting }
 import ./people { invited }
 import ./students { resolving }
 
@@ -16,6 +18,7 @@ const leaning = 6
 const shoulders = 8
 const elbows = 9
 const rushing = 12
+const all_three: List<Int> = [stance, shoulders, elbows]
 
 // Ann and Cy are students, and Bo and Di are senior members.
 data Circle {
@@ -69,6 +72,23 @@ fn Circle.gone(self) -> List<Int> {
 
 fn Circle.correction(self) -> Text? { @ann.send(Server.morning.mine()).correction?.name }
 
+// Ann's resolved faults, as she sees them.
+fn Circle.resolved(self) -> List<Text> {
+  @ann.send(Server.morning.mine()).resolved.map(it => "{it.name}, {it.day}").sorted()
+}
+
+// A call to resolve these open faults, with the notes that they have now.
+pub fn resolving_together(teacher: TestClient, student_id: Str, ids: [FaultId]) -> ExportCall<()> {
+  open = teacher.send(Server.students.page(student_id)).open
+  selected =
+    ids.map(id => copy (open.first_where(it => it.id == id) else panic("not open")).evidence)
+  Server.ready.resolve(student_id, selected)
+}
+
+fn Circle.pressing(self, ids: [FaultId]) -> ExportCall<()> {
+  resolving_together(@teacher, @ann_id, ids)
+}
+
 // ## Looking gone
 
 test "a fault looks gone after five watched days, and never if nobody watches" {
@@ -77,6 +97,7 @@ test "a fault looks gone after five watched days, and never if nobody watches" {
     circle.bo.send(noting(circle.cy_id, leaning))
     for day in 2..=6 {
       expect circle.clear_practices(circle.ann_id) == List.filled(4, day - 2)
+      expect circle.teacher.send(Server.ready.list()).students.is_empty()
       expect circle.gone().is_empty()
       move_clock(24h)
       circle.bo.send(marking(circle.ann_id, on: day))
@@ -87,6 +108,7 @@ test "a fault looks gone after five watched days, and never if nobody watches" {
     _ = circle.teacher.send(Server.ready.set_needed(Edit.of(5, 6)))
     kill()
     start([])
+    expect circle.teacher.send(Server.ready.list()).students.is_empty()
     expect circle.gone().is_empty() and circle.correction() == "Narrow stance"
   })
 }
@@ -167,5 +189,95 @@ test "a note that a resolution has settled isn't when its fault was last seen" {
     circle.bo.send(noting(circle.ann_id, stance, on: 2))
     open = circle.teacher.send(Server.students.page(circle.ann_id)).open
     expect open.first_where(it => it.id == stance)?.absence.last_seen == march(2)
+  })
+}
+
+// ## Resolving together
+
+test "each is an ordinary resolution of today, which can be undone by itself" {
+  play(() => {
+    circle = on_march_3()
+    circle.teacher.send(circle.pressing(all_three))
+    expect circle.correction() == "Rushing"
+    expect circle.resolved()
+      == ["Narrow stance, 2027-03-03", "Raised elbows, 2027-03-03", "Tense shoulders, 2027-03-03"]
+    circle.di.send(noting(circle.ann_id, stance, on: 3))
+    expect circle.correction() == "Rushing"
+
+    resolved = circle.teacher.send(Server.students.page(circle.ann_id)).resolved
+    undone = resolved.first_where(it => it.fault_id == shoulders) else panic("not resolved")
+    circle.teacher.send(Server.students.undo_resolution(circle.ann_id, undone.id))
+    expect circle.correction() == "Tense shoulders" and circle.gone() == [shoulders]
+    expect circle.resolved() == ["Narrow stance, 2027-03-03", "Raised elbows, 2027-03-03"]
+  })
+}
+
+test "a fault that doesn't look gone stops the rest, and can still be resolved by itself" {
+  play(() => {
+    circle = on_march_3()
+    expect circle.teacher.send(circle.pressing([stance, rushing])) fails e
+      and e.message == "Nothing was resolved, because Rushing no longer looks gone."
+    expect circle.teacher.send(circle.pressing([])) fails e
+      and e.message == "Select at least one fault."
+    expect circle.resolved().is_empty()
+    circle.teacher.send(resolving(circle.teacher, circle.ann_id, rushing))
+    expect circle.resolved() == ["Rushing, 2027-03-03"]
+  })
+}
+
+test "a fault that still looks gone is refused if its notes have changed" {
+  play(() => {
+    circle = on_march_3()
+    _ = circle.teacher.send(Server.ready.set_needed(Edit.of(2, 1)))
+    stale = circle.pressing(all_three)
+    circle.di.send(noting(circle.ann_id, elbows, on: 2))
+    expect circle.teacher.send(stale) fails e
+      and e.message == "Nothing was resolved, because the notes of Raised elbows have changed."
+    expect circle.resolved().is_empty() and circle.gone() == all_three
+  })
+}
+
+test "a fault that's named twice, or sent by several teachers at once, is resolved once" {
+  play(() => {
+    circle = on_march_3()
+    teachers = [copy circle.teacher, invited("Lin", :teacher).0]
+    call = circle.pressing([stance, shoulders, stance])
+    replies = tasks.map_index(4, i => teachers[i % 2].post_call(call))
+    expect replies.map(it => it.status()).sorted() == [200, 400, 400, 400]
+    expect circle.resolved() == ["Narrow stance, 2027-03-03", "Tense shoulders, 2027-03-03"]
+  })
+}
+
+test "all are resolved or none, even if the server crashes or its disk fails" {
+  set_time_limit(2m)
+  play(() => {
+    circle = on_march_3()
+    (call, same_key) =
+      (circle.pressing(all_three), circle.teacher.with_header("idempotency-key", "k"))
+    _ = simulate(() => same_key.post_call(call))
+    expect circle.resolved().size is 0 | 3
+    same_key.send(call)
+    expect circle.resolved().size == 3
+  })
+}
+
+test "only a teacher sees what looks gone, resolves it, sets the number or removes another's mark" {
+  play(() => {
+    circle = on_march_3()
+    expect circle.cy.send(marking(circle.ann_id, on: 3)) fails e and e.kind is :forbidden
+    expect circle.bo.send(marking(circle.bo_id, on: 3)) fails e and e.kind is :forbidden
+    for other in [copy circle.cy, copy circle.bo] {
+      statuses = [
+        other.post_call(Server.ready.list()).status(),
+        other.post_call(circle.pressing(all_three)).status(),
+        other.post_call(Server.ready.set_needed(Edit.of(2, 1))).status(),
+        other.post_call(Server.students.remove_mark(circle.ann_id, march(2), circle.di_id))
+          .status(),
+      ]
+
+      expect statuses == [403, 403, 403, 403]
+    }
+
+    expect marked(circle.di, :yesterday) == ["Ann"] and marked(circle.di).is_empty()
   })
 }

@@ -96,7 +96,7 @@ fn open_faults(
   faults.sorted_by(fault => -fault.explains.size)
 }
 
-fn evidence(student_id: Str, fault_id: FaultId, open_notes: [Note]) -> Evidence {
+pub fn evidence(student_id: Str, fault_id: FaultId, open_notes: [Note]) -> Evidence {
   note_ids = open_notes.filter(note => note.fault_id == fault_id).map(note => copy note.id)
   Evidence { student_id, fault_id, note_ids }
 }

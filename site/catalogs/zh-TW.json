@@ -333,5 +333,9 @@
   "site/src/record_rows.Say.last_seen: Last seen {day}": "最後一次出現：{day}",
   "site/src/record_rows.Say.clear: {count, plural, one {# clear practice} other {# clear practices}}": "{count, number} 次練習未再出現",
   "text: Looks gone": "看來已改掉",
-  "text: Enter a whole number from 1 to 30.": "請輸入 1 到 30 的整數。"
+  "text: Enter a whole number from 1 to 30.": "請輸入 1 到 30 的整數。",
+  "text: Select at least one fault.": "請至少選一個毛病。",
+  "text: Nothing was resolved, because {name} is no longer open.": "「{name}」已不在待改之列，因此全部都未標為已改正。",
+  "text: Nothing was resolved, because {name} no longer looks gone.": "「{name}」現在看來還沒改掉，因此全部都未標為已改正。",
+  "text: Nothing was resolved, because the notes of {name} have changed.": "「{name}」的紀錄有變動，因此全部都未標為已改正。"
 }
