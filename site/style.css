@@ -161,6 +161,15 @@ figcaption { margin-top: 0.5rem; font-size: 0.9rem; color: var(--muted-foregroun
   .watched-box { width: 100% }
 }
 
+/* Ready to resolve */
+.ready { display: grid; gap: 1rem; max-width: 44rem; padding: 0; list-style: none }
+.ready > li { display: grid; grid-template-columns: minmax(0, 1fr); gap: 0.5rem; margin: 0 }
+.ready :is(h2, p) { margin: 0; min-width: 0; overflow-wrap: anywhere }
+.ready h2 a { color: inherit }
+.ready label > span:has(b) { flex: 1; min-width: 0 }
+.ready footer { display: flex; flex-wrap: wrap; align-items: center; justify-content: space-between; gap: 0.5rem 1rem; margin-top: 0.25rem }
+.needed { max-width: 16rem }
+
 /* Signing in */
 .entrance { display: flex; flex-wrap: wrap; align-content: center; align-items: center; justify-content: center; gap: 2rem 6rem; min-height: 100dvh; padding: 1.5rem }
 .entrance > div { flex: 0 1 24rem }

@@ -19,8 +19,17 @@ test "switching language and back changes nothing else, on any screen" {
   play(() => {
     circle = sample_circle()
     teachers_paths: List<Text> = [
-      "/students", "/students/{circle.student_id}", "/notes", "/notes/{circle.student_id}",
-      "/faults", "/faults/1", "/people", "/account", "/reset", "/forgot-password",
+      "/students",
+      "/students/ready",
+      "/students/{circle.student_id}",
+      "/notes",
+      "/notes/{circle.student_id}",
+      "/faults",
+      "/faults/1",
+      "/people",
+      "/account",
+      "/reset",
+      "/forgot-password",
     ]
 
     ending = if query.is_empty() { fragment } else { "?{query}{fragment}" }

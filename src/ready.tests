@@ -1,8 +1,8 @@
 // What looks gone, and resolving it together. Each scene has the common faults.
 import calls { ExportCall }
 import tasks
-import test_tabs { css }
-import server/scenarios { TestClient, kill, move_clock, start }
+import test_tabs { BrowserTab, css }
+import server/scenarios { TestClient, becomes_true, kill, move_clock, start, wait }
 import ./account { signed_in }
 import ./common_faults
 import ./main { play }
@@ -17,6 +17,7 @@ const stance = 1
 const leaning = 6
 const shoulders = 8
 const elbows = 9
+const looking_down = 11
 const rushing = 12
 const all_three: List<Int> = [stance, shoulders, elbows]
 
@@ -140,7 +141,7 @@ test "a student's page says when each fault was last seen, and follows a cleared
     ]
 
     circle.bo.send(marking(circle.ann_id, on: 3, is_watched: false))
-    expect scenarios.becomes_true(3s, () => not tab.is_visible("Looks gone"))
+    expect becomes_true(3s, () => not tab.is_visible("Looks gone"))
     expect tab.count(css(".absence", text: "Last seen Mar 1, 2027 · 1 clear practice")) == 3
   })
 }
@@ -279,5 +280,173 @@ test "only a teacher sees what looks gone, resolves it, sets the number or remov
     }
 
     expect marked(circle.di, :yesterday) == ["Ann"] and marked(circle.di).is_empty()
+  })
+}
+
+// ## The screen
+
+fn Circle.open_screen(self) -> BrowserTab { @teacher.open_tab("/students/ready") }
+
+// Each student's name, and then their faults.
+fn listed(tab: BrowserTab) -> List<Text> { tab.texts(css(".ready :is(h2, b)")) }
+
+fn outcome(tab: BrowserTab) -> Text { tab.texts(css(".outcome")).join(" ") }
+
+test "the teacher is shown what the correction would be as she selects, and then it is" {
+  play(() => {
+    circle = on_march_3()
+    tab = circle.open_screen()
+    expect listed(tab) == ["Ann", "Narrow stance", "Tense shoulders", "Raised elbows"]
+    expect tab.texts(css(".ready small"))
+      == List.filled(3, Text("Last seen Mar 1, 2027 · 2 clear practices"))
+    expect outcome(tab) == "Their correction would then be Rushing."
+    for name in ["Tense shoulders", "Narrow stance"] {
+      tab.click("{name} in Ann")
+      expect outcome(tab) == "Their correction would then be {name}."
+      tab.click("{name} in Ann")
+    }
+
+    tab.click("Resolve 3 faults for Ann")
+    expect tab.is_visible("Resolved for Ann: Narrow stance, Tense shoulders, and Raised elbows.")
+    expect listed(tab).is_empty() and circle.correction() == "Rushing"
+  })
+}
+
+test "if the reply is lost and the page sends it again, each fault has one resolution" {
+  play(() => {
+    circle = on_march_3()
+    tab = circle.open_screen()
+    tab.set_network(:lost_reply(1), only: "/_calls/ready/resolve")
+    tab.click("Resolve 3 faults for Ann")
+    expect becomes_true(30s, () => tab.has_text(css("body"), "Resolved for Ann"))
+    expect circle.resolved().size == 3 and not tab.has_text(css("body"), "Nothing was resolved")
+  })
+}
+
+// Presses Resolve, and has something else reach the server first.
+fn press_too_late(tab: BrowserTab, button: Str, overtake: fn()) {
+  tab.set_network(:late_request(2s), only: "/_calls/ready/resolve")
+  tab.click(button)
+  overtake()
+  wait(4s)
+  tab.set_network(:ok)
+}
+
+test "a tick that overtakes the press stops it, and she resolves the two that are left" {
+  play(() => {
+    circle = on_march_3()
+    tab = circle.open_screen()
+    press_too_late(tab, "Resolve 3 faults for Ann", () => {
+      circle.di.send(noting(circle.ann_id, shoulders, on: 2))
+    })
+
+    expect tab.is_visible("Nothing was resolved, because Tense shoulders no longer looks gone.")
+    expect circle.resolved().is_empty() and circle.clear_practices(circle.ann_id) == [2, 1, 2, 0]
+    expect listed(tab) == ["Ann", "Narrow stance", "Raised elbows"]
+    tab.click("Resolve 2 faults for Ann")
+    expect circle.correction() == "Tense shoulders"
+  })
+}
+
+test "so does a cleared mark or another teacher's resolution, but not a tick of another fault" {
+  play(() => {
+    (circle, (lin, _)) = (on_march_3(), invited("Lin", :teacher))
+    (call, sender, told, resolved_count, faults_left) = match each(0..3) {
+      0 => (
+        marking(circle.ann_id, on: 3, is_watched: false),
+        copy circle.bo,
+        "Narrow stance no longer looks gone.",
+        0,
+        0,
+      )
+      1 => (resolving(lin, circle.ann_id, elbows), lin, "Raised elbows is no longer open.", 1, 2)
+      else => (noting(circle.ann_id, leaning, on: 3), copy circle.di, "Resolved for Ann", 3, 0)
+    }
+
+    tab = circle.open_screen()
+    press_too_late(tab, "Resolve 3 faults for Ann", () => sender.send(call))
+    expect tab.has_text(css("body"), told) and circle.resolved().size == resolved_count
+    expect tab.count(css(".ready b")) == faults_left
+  })
+}
+
+test "a fault stays deselected through a refusal, an empty list, another screen and a resolution" {
+  play(() => {
+    circle = on_march_3()
+    tab = circle.open_screen()
+    tab.click("Raised elbows in Ann")
+    press_too_late(tab, "Resolve 2 faults for Ann", () => {
+      circle.bo.send(marking(circle.ann_id, on: 3, is_watched: false))
+    })
+
+    expect listed(tab).is_empty()
+    circle.bo.send(marking(circle.ann_id, on: 3))
+    wait(4s)
+    tab.click("Ann")
+    tab.back()
+
+    // She isn't resolving the elbows, so a new note of them doesn't matter.
+    _ = circle.teacher.send(Server.ready.set_needed(Edit.of(2, 1)))
+    circle.di.send(noting(circle.ann_id, elbows, on: 2))
+    wait(4s)
+    tab.click("Resolve 2 faults for Ann")
+    expect circle.resolved() == ["Narrow stance, 2027-03-03", "Tense shoulders, 2027-03-03"]
+    expect not tab.is_checked("Raised elbows in Ann")
+      and tab.is_disabled("Nothing selected for Ann")
+  })
+}
+
+test "those whose correction looks gone come first, and someone who has left isn't listed" {
+  play(() => {
+    first_day = on_march_1()
+    first_day.bo.send(noting(first_day.cy_id, looking_down))
+    circle = go_to_march_3(first_day)
+    for day in [2, 3] { circle.bo.send(marking(circle.cy_id, on: day)) }
+    tab = circle.open_screen()
+    expect tab.texts(css(".ready h2")) == ["Ann", "Cy"]
+    expect outcome(tab)
+      == "Their correction would then be Rushing. They would then have no correction."
+
+    circle.di.send(noting(circle.ann_id, stance, on: 3))
+    wait(3s)
+    expect listed(tab) == ["Cy", "Looking down", "Ann", "Tense shoulders", "Raised elbows"]
+    for id in [copy circle.cy_id, copy circle.bo_id] {
+      circle.teacher.send(Server.people.set_disabled(id, true))
+      wait(3s)
+      expect listed(tab) == ["Ann", "Tense shoulders", "Raised elbows"]
+    }
+  })
+}
+
+test "the teacher sets the number, and an empty screen says how faults get there" {
+  play(() => {
+    tab = on_march_3().open_screen()
+    for typed in ["0", "31"] {
+      tab.type("Clear practices needed", typed)
+      tab.click("Save")
+      expect tab.is_visible("Enter a whole number from 1 to 30.") and listed(tab).size == 4
+    }
+
+    tab.type("Clear practices needed", "3")
+    tab.click("Save")
+    expect listed(tab).is_empty()
+    expect tab.has_text(css(".empty"), "watched on 3 days since it was last seen")
+  })
+}
+
+test "a teacher who reads Chinese is told in Chinese why nothing was resolved" {
+  play(() => {
+    circle = on_march_3()
+    _ = circle.teacher.send(Server.ready.set_needed(Edit.of(2, 1)))
+    (call, told) = match each(0..3) {
+      0 => (resolving(circle.teacher, circle.ann_id, elbows), "已不在待改之列")
+      1 => (noting(circle.ann_id, elbows, on: 3), "現在看來還沒改掉")
+      else => (noting(circle.ann_id, elbows, on: 2), "的紀錄有變動")
+    }
+
+    tab = circle.teacher.open_tab("/students/ready?lang=zh-TW")
+    expect outcome(tab) == "之後的功課會是「Rushing」。"
+    press_too_late(tab, "Ann：將 3 個毛病標為已改正", () => circle.teacher.send(call))
+    expect tab.is_visible("「Raised elbows」{told}，因此全部都未標為已改正。")
   })
 }

@@ -337,5 +337,18 @@
   "text: Select at least one fault.": "請至少選一個毛病。",
   "text: Nothing was resolved, because {name} is no longer open.": "「{name}」已不在待改之列，因此全部都未標為已改正。",
   "text: Nothing was resolved, because {name} no longer looks gone.": "「{name}」現在看來還沒改掉，因此全部都未標為已改正。",
-  "text: Nothing was resolved, because the notes of {name} have changed.": "「{name}」的紀錄有變動，因此全部都未標為已改正。"
+  "text: Nothing was resolved, because the notes of {name} have changed.": "「{name}」的紀錄有變動，因此全部都未標為已改正。",
+  "site/src/ready_screen.Say.how: A fault is listed here once its student has been watched on {needed, plural, one {# day} other {# days}} since it was last seen. Observers record that by ticking “I watched their whole form” on the checklist.": "毛病最後一次出現之後，只要有 {needed, number} 天有人看過這位學員的整套拳，就會列在這裡。看拳的人請在記錄時勾選「我看完了整套拳」。",
+  "site/src/ready_screen.Say.fault_in: {fault} in {name}": "{name}的「{fault}」",
+  "site/src/ready_screen.Say.would_be: Their correction would then be {fault}.": "之後的功課會是「{fault}」。",
+  "site/src/ready_screen.Say.resolve: {count, plural, =0 {Nothing selected} one {Resolve # fault} other {Resolve # faults}}": "{count, plural, =0 {尚未選取} other {將 # 個毛病標為已改正}}",
+  "site/src/ready_screen.Say.resolve_for: {label} for {name}": "{name}：{label}",
+  "site/src/ready_screen.Say.resolved: Resolved for {name}: {faults}.": "{name}已改正：{faults}。",
+  "text: Ready to resolve": "可標為已改正",
+  "text: No fault looks gone.": "目前沒有看來已改掉的毛病。",
+  "text: They would then have no correction.": "之後就沒有功課了。",
+  "text: When a fault looks gone": "怎樣算是看來已改掉",
+  "text: A clear practice is a day, since the fault was last seen, on which someone watched the student's whole form. This number is for the whole circle.": "毛病最後一次出現之後，每有一天有人看過這位學員的整套拳，就算一次練習未再出現。這個次數適用於整個拳班。",
+  "text: The number has been saved.": "次數已儲存。",
+  "text: Clear practices needed": "需要幾次練習未再出現"
 }

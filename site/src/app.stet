@@ -11,6 +11,7 @@ import ./faults_screen
 import ./home_screen
 import ./notes_screen
 import ./people_screen
+import ./ready_screen
 import ./reset_screens
 import ./sign_in { SignInForm }
 import ./student_screen
