@@ -88,6 +88,8 @@ figcaption { margin-top: 0.5rem; font-size: 0.9rem; color: var(--muted-foregroun
 .waiting li { flex-wrap: wrap }
 .waiting li > div { min-width: min(20rem, 100%) }
 .waiting { margin-bottom: 2rem }
+.circle td .badge { margin-inline: 0.25rem 0 }
+.circle td:has(.badge) { min-width: 0; white-space: normal }  /* so that a tablet has room for every column */
 .person { display: inline-flex; align-items: center; gap: 0.6rem }
 .first-steps { display: grid; gap: 1rem; padding: 2rem 2rem 2rem 3.5rem; font-size: 1.1rem; list-style: decimal }
 .bars { display: grid; gap: 0.8rem; padding: 0; list-style: none }
@@ -102,7 +104,7 @@ figcaption { margin-top: 0.5rem; font-size: 0.9rem; color: var(--muted-foregroun
   .stats { grid-template-columns: repeat(4, auto); gap: 0.75rem; font-size: 0.8rem }
 }
 
-@media (width < 62rem) {
+@media (width < 76rem) {
   .circle { grid-template-columns: minmax(0, 1fr) }
 }
 
@@ -119,6 +121,7 @@ figcaption { margin-top: 0.5rem; font-size: 0.9rem; color: var(--muted-foregroun
 .open-faults h3 a { color: inherit; text-decoration: none }
 .resolved .list > li { align-items: start }
 .history { display: grid; align-content: start; gap: 2rem }
+.history > section { display: grid; gap: 0.5rem; padding-top: 0.75rem }
 .marks .link { justify-self: start }
 .resolved b { font-weight: 500 }
 .notes, .because, .absence { font-size: 0.9rem }

@@ -7,6 +7,7 @@ import server/saved_state
 import ./access
 import ./account
 import ./days
+import ./ready
 import ./state { database, State }
 import ./roles
 
@@ -17,6 +18,9 @@ pub data StudentRow {
   open: Int,
   resolved: Int,
   last_noted: Date?,
+  last_watched: Date?,
+  correction_looks_gone: Bool,
+  is_ready: Bool,  // Whether any of their faults looks gone.
 }
 
 pub StudentRow is fields.Fields
@@ -33,14 +37,15 @@ export query overview(teacher: Staff, request: http.Request, now: Now) -> Overvi
 
   everyone = database.members()
   ids = access.observable(everyone, User.of_staff(teacher))
+  today = days.today(now)
   Overview {
-    today: days.today(now),
+    today,
     students: database.read(request, db => {
       claim if succeeds {
         result.map(row => row.id) == ids and every row in result { shows_correction(db, row) }
       }
 
-      ids.map(id => student_row(db, teacher, id))
+      ids.map(id => student_row(db, teacher, id, today))
     }),
     waiting: everyone.list().items
       .count(member => roles.with_rank(member.role) is :newcomer and not member.disabled),
@@ -57,16 +62,22 @@ spec fn shows_correction(db: State, row: StudentRow) -> Bool {
     }
 }
 
-fn student_row(db: State, teacher: Staff, id: Str) -> StudentRow {
+fn student_row(db: State, teacher: Staff, id: Str, today: Date) -> StudentRow {
   claim if succeeds { result.id == id and shows_correction(db, result) }
 
   record = access.record(db, teacher, id)
+  correction = record.correction(db.links)
+  watched_days = access.watched_days(db, teacher, id, today)
+  gone = ready.gone_faults(id, record, watched_days, db.needed_practices)
   StudentRow {
     id,
     name: account.name_of(db, id),
-    correction: record.correction(db.links).map(chosen => copy access.fault(db, chosen).name),
+    correction: correction.map(chosen => copy access.fault(db, chosen).name),
     open: record.open_faults().size,
     resolved: record.resolutions.size,
     last_noted: record.notes.map(note => note.day).max(),
+    last_watched: watched_days.max(),
+    correction_looks_gone: gone.any(fault => fault.id == correction),
+    is_ready: not gone.is_empty(),
   }
 }

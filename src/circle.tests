@@ -3,7 +3,7 @@ import server/scenarios { wait }
 import ./account { joined, signed_in }
 import ./links { breath, knees, rushing, shoulders, stance, teacher_with_chart }
 import ./main { play }
-import ./notes { noting }
+import ./notes { marking, noting }
 import ./people { id_of, invited }
 import ./students { resolving }
 
@@ -12,12 +12,14 @@ with scenarios, test_tabs
 test "the teacher sees each student's correction, and the totals for those who haven't left" {
   play(() => {
     teacher = teacher_with_chart()
-    [ann, bo, cy, _, gone] = ["Ann", "Bo", "Cy", "Di", "Ed"].map(name => invited(name).1) else never
+    [ann, bo, cy, di, gone] =
+      ["Ann", "Bo", "Cy", "Di", "Ed"].map(name => invited(name).1) else never
     for fault in [stance, shoulders, breath] { teacher.send(noting(ann, fault)) }
     teacher.send(noting(ann, stance, on: 0))
     for fault in [rushing, breath] { teacher.send(noting(bo, fault, on: 0)) }
     for fault in [knees, rushing] { teacher.send(noting(cy, fault)) }
     teacher.send(resolving(teacher, cy, knees))
+    teacher.send(marking(di, on: 0))
     teacher.send(noting(gone, stance))
     teacher.send(Server.people.set_disabled(gone, true))
 
@@ -25,11 +27,11 @@ test "the teacher sees each student's correction, and the totals for those who h
     expect tab.address() == "/students"
     expect tab.texts(css(".stats dd")) == ["4", "2", "6", "1"]
     expect tab.texts(css("tbody .name")) == ["Ann", "Bo", "Cy", "Di"]
-    expect tab.texts(css("tbody td:not(:has(a))")).chunks(4).map(cells => cells.join(", ")) == [
-      "Narrow stance, 3, 0, today",
-      "Rushing, 2, 0, yesterday",
-      "Rushing, 1, 1, today",
-      "—, 0, 0, —",
+    expect tab.texts(css("tbody td:not(:has(a))")).chunks(5).map(cells => cells.join(", ")) == [
+      "Narrow stance, 3, 0, today, never",
+      "Rushing, 2, 0, yesterday, never",
+      "Rushing, 1, 1, today, never",
+      "—, 0, 0, —, yesterday",
     ]
     expect tab.texts(css(".bars span, .bars b")) == ["Rushing", "2", "Narrow stance", "1"]
     expect tab.attribute(css(".bars li:last-child i"), "style")?.contains("50%") == true

@@ -4,6 +4,7 @@ import tasks
 import test_tabs { BrowserTab, css }
 import server/scenarios { TestClient, becomes_true, kill, move_clock, start, wait }
 import ./account { signed_in }
+import ./circle
 import ./common_faults
 import ./main { play }
 import ./morning
@@ -175,6 +176,8 @@ test "a mark that a fast clock dated ahead isn't a clear practice until its day 
     circle.bo.send(marking(circle.ann_id, on: 4))
     move_clock(-24h)
     expect circle.clear_practices(circle.ann_id) == [0, 0, 0, 0]
+    rows = circle.teacher.send(Server.circle.overview()).students
+    expect rows.filter_map(it => it.last_watched) == [march(1)]
     move_clock(24h)
     expect circle.clear_practices(circle.ann_id) == [1, 1, 1, 1]
   })
@@ -410,10 +413,14 @@ test "those whose correction looks gone come first, and someone who has left isn
     circle.di.send(noting(circle.ann_id, stance, on: 3))
     wait(3s)
     expect listed(tab) == ["Cy", "Looking down", "Ann", "Tense shoulders", "Raised elbows"]
+    overview = circle.teacher.open_tab("/students")
+    expect overview.is_visible("2 students have a fault that looks gone.")
+    expect overview.texts(css("tr:has(.badge) .name")) == ["Cy"]
     for id in [copy circle.cy_id, copy circle.bo_id] {
       circle.teacher.send(Server.people.set_disabled(id, true))
       wait(3s)
       expect listed(tab) == ["Ann", "Tense shoulders", "Raised elbows"]
+      expect overview.is_visible("1 student has a fault that looks gone.")
     }
   })
 }
@@ -448,5 +455,28 @@ test "a teacher who reads Chinese is told in Chinese why nothing was resolved" {
     expect outcome(tab) == "之後的功課會是「Rushing」。"
     press_too_late(tab, "Ann：將 3 個毛病標為已改正", () => circle.teacher.send(call))
     expect tab.is_visible("「Raised elbows」{told}，因此全部都未標為已改正。")
+  })
+}
+
+// ## The overview
+
+test "the overview flags a correction that looks gone, and says when each was last watched" {
+  play(() => {
+    circle = on_march_3()
+    circle.bo.send(noting(circle.cy_id, leaning, on: 3))
+    tab = circle.teacher.open_tab("/students")
+    expect tab.texts(css("tbody .name")) == ["Ann", "Bo", "Cy", "Di"]
+    expect tab.texts(css("tbody td:nth-child(2)"))
+      == ["Narrow stance Looks gone", "—", "Leaning", "—"]
+    expect tab.texts(css("tbody td:last-child")) == ["today", "never", "never", "never"]
+    expect tab.is_visible("1 student has a fault that looks gone.")
+
+    circle.bo.send(marking(circle.ann_id, on: 3, is_watched: false))
+    wait(3s)
+    expect tab.texts(css("tbody td:last-child")) == ["yesterday", "never", "never", "never"]
+    expect tab.is_visible("No student has a fault that looks gone.")
+      and not tab.is_visible("Looks gone")
+    tab.click("Ready to resolve")
+    expect tab.is_visible("No fault looks gone.")
   })
 }

@@ -5,8 +5,9 @@ import ./account { joined, signed_in }
 import ./circle
 import ./common_faults
 import ./main { play }
-import ./notes { Tick, march, noting }
+import ./notes { Tick, march, marking, noting }
 import ./people { invited }
+import ./ready
 import ./students { resolving }
 
 pub data SampleCircle {
@@ -44,7 +45,12 @@ pub fn sample_circle() -> SampleCircle {
   for (name, seen) in seen_in_others {
     (_, id) = invited(name)
     for fault in seen { senior.send(noting(id, fault, on: 2 + seen.size % 2)) }
+    if not seen.is_empty() { senior.send(marking(id, on: 3)) }
   }
+
+  // What was last seen before today then looks gone.
+  for day in [2, 3] { teacher.send(marking(senior_id, on: day)) }
+  _ = teacher.send(Server.ready.set_needed(Edit.of(5, 1)))
 
   _ = joined("hsin-yi")
   SampleCircle { teacher, senior, student, student_id }

@@ -350,5 +350,8 @@
   "text: When a fault looks gone": "怎樣算是看來已改掉",
   "text: A clear practice is a day, since the fault was last seen, on which someone watched the student's whole form. This number is for the whole circle.": "毛病最後一次出現之後，每有一天有人看過這位學員的整套拳，就算一次練習未再出現。這個次數適用於整個拳班。",
   "text: The number has been saved.": "次數已儲存。",
-  "text: Clear practices needed": "需要幾次練習未再出現"
+  "text: Clear practices needed": "需要幾次練習未再出現",
+  "site/src/circle_screen.Say.ready: {count, plural, =0 {No student has} one {# student has} other {# students have}} a fault that looks gone.": "{count, plural, =0 {目前沒有學員} other {有 # 位學員}}的毛病看來已改掉。",
+  "text: Last watched": "最近看拳",
+  "text: never": "從未"
 }

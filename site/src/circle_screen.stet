@@ -6,9 +6,11 @@ import time { Date }
 import extra/data_table
 import ../../src/circle { StudentRow }
 import ./layout { Shell }
+import ./record_rows { LooksGone }
 
 table Say             | text: Literal? {
   waiting(count: Int) | `{count, plural, one {# person is} other {# people are}} waiting to be let in.`
+  ready(count: Int) | `{count, plural, =0 {No student has} one {# student has} other {# students have}} a fault that looks gone.`
 }
 
 Say is translated
@@ -36,6 +38,10 @@ view CircleScreen() at "/students" in Shell {
       <Stat label={translate("Open faults")} count={@students.sum(it => it.open)}/>
       <Stat label={translate("Resolved")} count={@students.sum(it => it.resolved)}/>
     </dl>
+    <p class="row">
+      <span>{say(:ready(@students.count(it => it.is_ready)))}</span>
+      <a class="button" href="/students/ready">{translate("Ready to resolve")}</a>
+    </p>
     <div class="circle">
       <StudentTable students={@students} today={@overview.today}/>
       <SharedCorrections students={@students}/>
@@ -72,6 +78,7 @@ view StudentTable(students: List<StudentRow>, today: Date) {
     data_table.column("open", translate("Open")),
     data_table.column("resolved", translate("Resolved"), cell_class: "wide-only"),
     data_table.column("last_noted", translate("Last noted")),
+    data_table.column("last_watched", translate("Last watched")),
   ]
   live table =
     data_table.table(students, student => copy student.id, @columns, default_sort: "name")
@@ -84,11 +91,19 @@ view StudentTable(students: List<StudentRow>, today: Date) {
           "name" => <a class="row-link person" href="/students/{student.id}">
             <Avatar name={student.name} aria-hidden="true"/><span class="name">{student.name}</span>
           </a>
-          "correction" => "{student.correction else "—"}"
+          "correction" => {
+            "{student.correction else "—"}"
+            if student.correction_looks_gone { " " <LooksGone/> }
+          }
           "last_noted" => if student.last_noted is some(day) {
             "{locale.relative_date(day, today)}"
           } else {
             "—"
+          }
+          "last_watched" => if student.last_watched is some(day) {
+            "{locale.relative_date(day, today)}"
+          } else {
+            {translate("never")}
           }
           else => "{@table.cell_text(student, field)}"
         }
