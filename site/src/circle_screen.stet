@@ -10,7 +10,7 @@ import ./record_rows { LooksGone }
 
 table Say             | text: Literal? {
   waiting(count: Int) | `{count, plural, one {# person is} other {# people are}} waiting to be let in.`
-  ready(count: Int) | `{count, plural, =0 {No student has} one {# student has} other {# students have}} a fault that looks gone.`
+  ready(count: Int)   | `{count, plural, =0 {No student has} one {# student has} other {# students have}} a fault that looks gone.`
 }
 
 Say is translated

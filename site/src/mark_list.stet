@@ -43,7 +43,9 @@ view MarkRow(student_id: Str, mark: ShownMark) {
       accept: translate("Remove it"),
       is_destructive: true,
     )
-    if is_sure { await Server.students.remove_mark(student_id, mark.day, mark.observer_id) }
+    if is_sure {
+      await Server.students.remove_mark(student_id, mark.day, mark.observer_id)
+    }
   }
 
   <li>

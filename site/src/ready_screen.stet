@@ -11,13 +11,13 @@ import ../../src/ready { GoneFault, NeededPractices, ReadyStudent }
 import ./layout { BackLink, Field, Shell }
 import ./record_rows { absence_text }
 
-table Say | text: Literal? {
-  how(needed: Int) | `A fault is listed here once its student has been watched on {needed, plural, one {# day} other {# days}} since it was last seen. Observers record that by ticking “I watched their whole form” on the checklist.`
-  fault_in(fault: Text, name: Text) | `{fault} in {name}`
-  would_be(fault: Text) | `Their correction would then be {fault}.`
-  resolve(count: Int) | `{count, plural, =0 {Nothing selected} one {Resolve # fault} other {Resolve # faults}}`
+table Say                              | text: Literal? {
+  how(needed: Int)                     | `A fault is listed here once its student has been watched on {needed, plural, one {# day} other {# days}} since it was last seen. Observers record that by ticking “I watched their whole form” on the checklist.`
+  fault_in(fault: Text, name: Text)    | `{fault} in {name}`
+  would_be(fault: Text)                | `Their correction would then be {fault}.`
+  resolve(count: Int)                  | `{count, plural, =0 {Nothing selected} one {Resolve # fault} other {Resolve # faults}}`
   resolve_for(label: Text, name: Text) | `{label} for {name}`
-  resolved(name: Text, faults: Text) | `Resolved for {name}: {faults}.`
+  resolved(name: Text, faults: Text)   | `Resolved for {name}: {faults}.`
 }
 
 Say is translated
@@ -106,7 +106,9 @@ view GoneBox(student: ReadyStudent, fault: GoneFault, name: Str, is_correction: 
         type="checkbox"
         aria-label={say(:fault_in(name, student.name))}
         checked={not @deselected.has(@box)}
-        on.change={if checked { _ = @deselected.swap_remove(@box) } else { _ = @deselected.add(@box) }}
+        on.change={
+          if checked { _ = @deselected.swap_remove(@box) } else { _ = @deselected.add(@box) }
+        }
       />
       <span><b>{name}</b><small>{absence_text(fault.absence)}</small></span>
       if is_correction { <span class="badge seal">{translate("Correction")}</span> }

@@ -15,8 +15,8 @@ table Say                           | text: Literal? {
   explains(count: Int)              | `{count, plural, one {Explains # other} other {Explains # others}}`
   explained_by(names: Text)         | `Explained by {names}`
   notes(count: Int)                 | `{count, plural, one {# note} other {# notes}}`
-  last_seen(day: Text) | `Last seen {day}`
-  clear(count: Int) | `{count, plural, one {# clear practice} other {# clear practices}}`
+  last_seen(day: Text)              | `Last seen {day}`
+  clear(count: Int)                 | `{count, plural, one {# clear practice} other {# clear practices}}`
   remove(observer: Text, day: Text) | `Remove the note by {observer} on {day}`
 }
 
@@ -59,7 +59,9 @@ pub view OpenFaultRow(fault: OpenFault, name: Str, causes: List<Text>, is_correc
   </li>
 }
 
-pub view LooksGone() {<span class="badge success">{translate("Looks gone")}</span>}
+pub view LooksGone() {
+  <span class="badge success">{translate("Looks gone")}</span>
+}
 
 pub fn absence_text(absence: Absence) -> Text {
   "{say(:last_seen(locale.date(absence.last_seen)))} · {say(:clear(absence.clear_practices))}"
