@@ -147,11 +147,24 @@ pub fn own_notes(db: State, user: User, student_id: Str, day: Date) -> List<Note
 
 // Everyone's marks about a student, with the earliest day first.
 pub fn marks(db: State, _teacher: Staff, student_id: Str) -> List<MarkKey> {
+  claim every key: MarkKey {
+    result.has(key) == (db.marks.has(key) and key.0 == student_id)
+  }
+
   db.marks.all().under(student_id).keys()
 }
 
 // Each day up to today on which anyone watched a student. Only a wrong clock gives a later one.
 pub fn watched_days(db: State, teacher: Staff, student_id: Str, today: Date) -> List<Date> {
+  claim every day: Date {
+    result.has(day)
+      == (day <= today and any observer_id: Text { db.marks.has((student_id, day, observer_id)) })
+  }
+
+  claim every j in 0..result.size {
+    every i in 0..j { result[i] != result[j] }
+  }
+
   Set.of(marks(db, teacher, student_id).map(key => key.1).filter(day => day <= today)).keys()
 }
 

@@ -4,12 +4,13 @@ import time { Date }
 import server/backend { Now, Staff, User }
 import server/http
 import server/saved_state
+import ./absence
 import ./access
 import ./account
 import ./days
-import ./ready
 import ./state { database, State }
 import ./roles
+import ../share/fault { FaultId }
 
 pub data StudentRow {
   key id: Text,
@@ -42,7 +43,9 @@ export query overview(teacher: Staff, request: http.Request, now: Now) -> Overvi
     today,
     students: database.read(request, db => {
       claim if succeeds {
-        result.map(row => row.id) == ids and every row in result { shows_correction(db, row) }
+        result.map(row => row.id) == ids and every row in result {
+          shows_correction(db, row) and shows_what_looks_gone(db, teacher, today, row)
+        }
       }
 
       ids.map(id => student_row(db, teacher, id, today))
@@ -62,22 +65,34 @@ spec fn shows_correction(db: State, row: StudentRow) -> Bool {
     }
 }
 
+spec fn shows_what_looks_gone(db: State, teacher: Staff, today: Date, row: StudentRow) -> Bool {
+  (record, needed) = (db.record_of(row.id), db.needed_practices)
+  watched_days = access.watched_days(db, teacher, row.id, today)
+  db.record_fits(row.id)
+    and row.is_ready == (any id: FaultId { absence.looks_gone(record, id, watched_days, needed) })
+    and row.correction_looks_gone
+      == (record.correction(db.links) is some(id)
+        and absence.looks_gone(record, id, watched_days, needed))
+}
+
 fn student_row(db: State, teacher: Staff, id: Str, today: Date) -> StudentRow {
   claim if succeeds { result.id == id and shows_correction(db, result) }
+  claim if succeeds { shows_what_looks_gone(db, teacher, today, result) }
 
   record = access.record(db, teacher, id)
-  correction = record.correction(db.links)
+  (correction, open) = (record.correction(db.links), record.open_faults())
   watched_days = access.watched_days(db, teacher, id, today)
-  gone = ready.gone_faults(id, record, watched_days, db.needed_practices)
+  absences = open.map(fault => absence.of(record, fault, watched_days, db.needed_practices))
   StudentRow {
     id,
     name: account.name_of(db, id),
     correction: correction.map(chosen => copy access.fault(db, chosen).name),
-    open: record.open_faults().size,
+    open: open.size,
     resolved: record.resolutions.size,
     last_noted: record.notes.map(note => note.day).max(),
     last_watched: watched_days.max(),
-    correction_looks_gone: gone.any(fault => fault.id == correction),
-    is_ready: not gone.is_empty(),
+    correction_looks_gone: correction is some(chosen)
+      and absence.of(record, chosen, watched_days, db.needed_practices).looks_gone,
+    is_ready: absences.any(it => it.looks_gone),
   }
 }

@@ -157,7 +157,14 @@ export mutation withdraw(teacher: Staff, edit db: State, edit tx: Tx, id: Text) 
   for key in db.notes.all().under(id).keys() { db.notes.remove(key) }
   for key in db.resolutions.all().under(id).keys() { db.resolutions.remove(key) }
   db.advice.remove(id)
-  for key in db.marks.all().under(id).keys() { db.marks.remove(key) }
+  marks = db.marks.all().under(id).keys()
+  for done, mark in marks {
+    invariant every key: MarkKey {
+      db.marks.has(key) == ((old db).marks.has(key) and not marks[..done].has(key))
+    }
+
+    db.marks.remove(mark)
+  }
 }
 
 export mutation set_role(teacher: Staff, edit db: State, edit tx: Tx, id: Text, role: Role) {

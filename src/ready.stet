@@ -4,6 +4,7 @@ import time { Date }
 import server/backend { Now, Staff, Tx, User }
 import server/http
 import server/private_rows { Private }
+import server/saved_state
 import ../share/chart { Chart }
 import ../share/fault { FaultId }
 import ./absence { Absence }
@@ -12,7 +13,7 @@ import ./account
 import ./days
 import ./links
 import ./record { Record, Resolution }
-import ./state { database, State }
+import ./state { RecordKey, database, State }
 import ./students { Evidence }
 
 pub type NeededPractices = absence.NeededPractices
@@ -20,48 +21,84 @@ pub type NeededPractices = absence.NeededPractices
 pub data GoneFault { key id: FaultId, absence: Absence, evidence: Evidence }
 
 // `open` is in the order that breaks a tie, so the page can tell what the correction would become.
+// `gone` is in the order that the teacher listed them.
 pub data ReadyStudent { key id: Text, name: Text, open: List<FaultId>, gone: List<GoneFault> }
 
 // The chart comes with the students, so that its links are those of the same moment.
 pub data Ready { needed: NeededPractices, chart: Chart, students: List<ReadyStudent> }
 
 export query list(teacher: Staff, request: http.Request, now: Now) -> Ready {
+  claim if succeeds {
+    any saved_state.Database<State>.read<Ready>(_, _, _) returned ready { result == ready }
+  }
+
   ids = access.observable(database.members(), User.of_staff(teacher))
-  database.read(request, db => Ready {
-    needed: db.needed_practices,
-    chart: links.chart(teacher, db),
-    students: ids
-      .map(id => ready_student(db, teacher, id, days.today(now)))
-      .filter(student => not student.gone.is_empty()),
+  today = days.today(now)
+  database.read(request, db => {
+    claim if succeeds {
+      result.chart.links == db.links and every row in result.students {
+        db.record_fits(row.id)
+          and row.is_true_of(
+            db.record_of(row.id),
+            access.watched_days(db, teacher, row.id, today),
+            db.needed_practices,
+          )
+      }
+    }
+
+    rows = ids.map(id => ready_student(db, teacher, id, today))
+    Ready {
+      needed: db.needed_practices,
+      chart: links.chart(teacher, db),
+      students: rows.filter(row => not row.gone.is_empty()),
+    }
   })
+}
+
+// Whether a row has this student's open faults, and as `gone` just those that look so.
+spec fn ReadyStudent.is_true_of(self, record: Record, watched_days: [Date], needed: Int) -> Bool {
+  @open == record.open_faults()
+    and (every id: FaultId {
+      (any fault in @gone { fault.id == id })
+        == absence.looks_gone(record, id, watched_days, needed)
+    })
+    and every fault in @gone {
+      fault.absence.is_true_of(record, fault.id, watched_days, needed)
+        and fault.evidence.student_id == @id
+        and fault.evidence.fault_id == fault.id
+        and fault.evidence.note_ids == students.open_note_ids(record, fault.id)
+    }
 }
 
 fn ready_student(db: State, teacher: Staff, id: Str, today: Date) -> ReadyStudent {
-  record = access.record(db, teacher, id)
-  ReadyStudent {
-    id,
-    name: account.name_of(db, id),
-    open: record.open_faults(),
-    gone: gone_faults(id, record, access.watched_days(db, teacher, id, today), db.needed_practices),
-  }
-}
+  claim result.id == id and db.record_fits(id)
+  claim result.is_true_of(
+    db.record_of(id),
+    access.watched_days(db, teacher, id, today),
+    db.needed_practices,
+  )
 
-// They're in the order that the teacher listed them.
-pub fn gone_faults(
-  student_id: Str,
-  record: Record,
-  watched_days: [Date],
-  needed: NeededPractices,
-) -> List<GoneFault> {
-  notes = record.open_notes()
-  open = Set.of(notes.map(note => note.fault_id)).keys().sorted()
-  faults = open.map(id => GoneFault {
-    id,
-    absence: absence.of(id, notes, watched_days, needed),
-    evidence: students.evidence(student_id, id, notes),
+  record = access.record(db, teacher, id)
+  watched_days = access.watched_days(db, teacher, id, today)
+  (open, notes) = (record.open_faults(), record.open_notes())
+  faults = open.sorted().map(fault_id => GoneFault {
+    id: fault_id,
+    absence: absence.of(record, fault_id, watched_days, db.needed_practices),
+    evidence: students.evidence(id, fault_id, notes),
   })
 
-  faults.filter(fault => fault.absence.looks_gone)
+  prove every fault_id in open {
+    any fault in faults { fault.id == fault_id }
+  }
+
+  gone = faults.filter(fault => fault.absence.looks_gone)
+  prove every fault_id: FaultId {
+    if absence.looks_gone(record, fault_id, watched_days, db.needed_practices) {
+      any fault in gone { fault.id == fault_id }
+    }
+  }
+
+  ReadyStudent { id, name: account.name_of(db, id), open, gone }
 }
 
 // Only the selected faults are checked, so a note of any other doesn't stop her.
@@ -72,20 +109,64 @@ export mutation resolve(
   student_id: Text,
   selected: List<Evidence>,
 ) {
+  spec before = (old db).record_of(student_id)
+  spec watched_days = access.watched_days(old db, teacher, student_id, days.today((old tx).now))
+
+  // It's accepted exactly if each looks gone, and the teacher saw just the notes that keep it open.
+  claim succeeds
+    == (selected.size > 0 and every seen in selected {
+      seen.student_id == student_id
+        and absence.looks_gone(before, seen.fault_id, watched_days, (old db).needed_practices)
+        and seen.note_ids == students.open_note_ids(before, seen.fault_id)
+    })
+
+  claim if fails { identical(db, old db) }
+  claim if succeeds {
+    db.resolves_just(
+      old db,
+      student_id,
+      selected.map(seen => seen.fault_id),
+      days.today((old tx).now),
+    )
+  }
+
   if selected.is_empty() { fail calls.invalid("Select at least one fault.") }
   today = days.today(tx.now)
   student = ready_student(db, teacher, student_id, today)
   for seen in selected { check_still_gone(db, student, seen) }
 
   // A fault that a request names twice is still resolved once.
-  for fault in student.gone {
-    if not selected.has(fault.evidence) { continue }
-    resolution = Resolution { id: tx.new_id(), fault_id: fault.id, day: today }
+  fault_ids = Set.of(selected.map(seen => seen.fault_id)).keys()
+  add_resolutions(edit db, edit tx, student_id, fault_ids, today)
+}
+
+fn add_resolutions(edit db: State, edit tx: Tx, student_id: Str, fault_ids: [FaultId], day: Date) {
+  proved require every j in 0..fault_ids.size {
+    every i in 0..j { fault_ids[i] != fault_ids[j] }
+  }
+
+  claim db.resolves_just(old db, student_id, fault_ids, day)
+
+  for done, fault_id in fault_ids {
+    invariant db.resolves_just(old db, student_id, fault_ids[..done], day)
+
+    spec so_far = db
+    resolution = Resolution { id: tx.new_id(), fault_id, day }
+    spec new_key = (student_id, resolution.id)
     db.resolutions.insert((student_id, resolution.id), Private(student_id, resolution))
+    prove not (old db).resolutions.has(new_key)
+    prove db.added_resolution(old db, new_key) == Resolution { id: new_key.1, fault_id, day }
+    prove every key: RecordKey {
+      if key != new_key {
+        db.added_resolution(old db, key) == so_far.added_resolution(old db, key)
+      }
+    }
   }
 }
 
 fn check_still_gone(db: State, student: ReadyStudent, seen: Evidence) {
+  claim succeeds == any fault in student.gone { fault.evidence == seen }
+
   if student.gone.any(fault => fault.evidence == seen) { return }
   refusal = if not student.open.has(seen.fault_id) {
     calls.invalid(`Nothing was resolved, because {name} is no longer open.`)

@@ -69,6 +69,15 @@ pub fn Record.open_notes(self) -> List<Note> {
   @notes.filter(note => not @resolutions.any(resolution => settles(resolution, note)))
 }
 
+// The latest day for which a note of this fault still counts.
+pub fn Record.last_seen(self, fault_id: FaultId) -> Date? {
+  counting = @notes.filter(note => {
+    note.fault_id == fault_id and not @resolutions.any(resolution => settles(resolution, note))
+  })
+
+  counting.map(note => note.day).max()
+}
+
 // A note belongs to the first resolution that settled it.
 pub fn Record.notes_settled_by(self, resolution: Resolution) -> List<Note> {
   @notes.filter(note => {

@@ -30,6 +30,47 @@ pub spec fn State.has_resolution(self, student_id: Str, resolution: Resolution) 
     and inside(stored) == resolution
 }
 
+// Whether all that has changed is that each of these faults has gained one resolution of this day.
+pub spec fn State.resolves_just(
+  self,
+  before: State,
+  student_id: Str,
+  fault_ids: [FaultId],
+  day: Date,
+) -> Bool {
+  identical(self, State { ..before, resolutions: @resolutions })
+    and (every key: RecordKey {
+      if @added_resolution(before, key) is some(added) {
+        key == (student_id, added.id)
+          and @has_resolution(student_id, added)
+          and fault_ids.has(added.fault_id)
+          and added.day == day
+      } else {
+        identical(@resolutions.row(key), before.resolutions.row(key))
+      }
+    })
+    and (every fault_id in fault_ids {
+      any key: RecordKey { @added_resolution(before, key)?.fault_id == fault_id }
+    })
+    and every key: RecordKey {
+      every other_key: RecordKey {
+        if @added_resolution(before, key) is some(one)
+            and @added_resolution(before, other_key) is some(other)
+            and one.fault_id == other.fault_id {
+          key == other_key
+        }
+      }
+    }
+}
+
+pub spec fn State.added_resolution(self, before: State, key: RecordKey) -> Resolution? {
+  if @resolutions.row(key) is some(stored) and not before.resolutions.has(key) {
+    some(inside(stored))
+  } else {
+    none
+  }
+}
+
 // Whether this observer has a note of this fault in this student on this day, under any key.
 pub spec fn State.is_ticked(
   self,

@@ -49,6 +49,17 @@ export query page(teacher: Staff, db: State, now: Now, id: Text) -> StudentPage 
     }
   }
 
+  claim if succeeds {
+    every shown in result.open {
+      shown.absence.is_true_of(
+        db.record_of(id),
+        shown.id,
+        access.watched_days(db, teacher, id, days.today(now)),
+        db.needed_practices,
+      )
+    }
+  }
+
   name = student_name(db, id)
   record = access.record(db, teacher, id)
   StudentPage {
@@ -83,6 +94,10 @@ fn open_faults(
     (any shown in result { shown.id == fault }) == record.is_open(fault)
   }
 
+  claim every shown in result {
+    shown.absence.is_true_of(record, shown.id, watched_days, db.needed_practices)
+  }
+
   (open, notes) = (record.open_faults(), record.open_notes())
   faults = open.map(id => OpenFault {
     id,
@@ -90,7 +105,7 @@ fn open_faults(
     notes: newest_first(db, notes.filter(note => note.fault_id == id)),
     evidence: evidence(student_id, id, notes),
     advice: record.advice_on(id),
-    absence: absence.of(id, notes, watched_days, db.needed_practices),
+    absence: absence.of(record, id, watched_days, db.needed_practices),
   })
 
   faults.sorted_by(fault => -fault.explains.size)
@@ -110,7 +125,7 @@ fn newest_first(db: State, notes: [Note]) -> List<ShownNote> {
   })
 }
 
-spec fn open_note_ids(record: Record, fault_id: FaultId) -> [Text] {
+pub spec fn open_note_ids(record: Record, fault_id: FaultId) -> [Text] {
   record.notes
     .filter(note => record.counts(note))
     .filter(note => note.fault_id == fault_id)
