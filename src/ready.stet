@@ -6,6 +6,7 @@ import server/http
 import server/private_rows { Private }
 import server/saved_state
 import ../share/chart { Chart }
+import ../share/correction
 import ../share/fault { FaultId }
 import ./absence { Absence }
 import ./access
@@ -130,6 +131,15 @@ export mutation resolve(
     )
   }
 
+  // The correction is then the one that her screen works out. The store promises the ids' order.
+  claim if succeeds and db.record_fits(student_id) and db.adds_after_notes(old db, student_id) {
+    db.record_of(student_id).correction(db.links) == correction.choose_without(
+      (old db).links,
+      before.open_faults(),
+      selected.map(seen => seen.fault_id),
+    )
+  }
+
   if selected.is_empty() { fail calls.invalid("Select at least one fault.") }
   today = days.today(tx.now)
   student = ready_student(db, teacher, student_id, today)
@@ -138,6 +148,13 @@ export mutation resolve(
   // A fault that a request names twice is still resolved once.
   fault_ids = Set.of(selected.map(seen => seen.fault_id)).keys()
   add_resolutions(edit db, edit tx, student_id, fault_ids, today)
+  proof state.resolving_leaves_the_rest(
+    old db,
+    db,
+    student_id,
+    selected.map(seen => seen.fault_id),
+    today,
+  )
 }
 
 fn add_resolutions(edit db: State, edit tx: Tx, student_id: Str, fault_ids: [FaultId], day: Date) {

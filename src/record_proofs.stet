@@ -1,4 +1,5 @@
-// The lemmas behind the rules for ties and for deleting a fault. None of this is built.
+// The lemmas behind the rules for ties, deleting a fault and resolving several. None of this is
+// built.
 part of record
 
 spec fn comes_first(ids: [FaultId], one: FaultId, other: FaultId) -> Bool {
@@ -38,4 +39,33 @@ pub proof fn same_chains_same_correction(record: Record, links: Links, other_lin
   prove every fault in open {
     explained(links, open, fault) == explained(other_links, open, fault)
   }
+}
+
+// Settling all the notes of some faults leaves the other faults open, and in the same order.
+pub proof fn settling_keeps_order(before: Record, after: Record, settled: [FaultId]) {
+  require identical(after.notes, before.notes)
+  require every note in before.notes {
+    after.counts(note) == (before.counts(note) and not settled.has(note.fault_id))
+  }
+
+  claim identical(after.open_faults(), before.open_faults().filter(fault => not settled.has(fault)))
+
+  (open, rest) = (after.open_faults(), before.open_faults().filter(fault => not settled.has(fault)))
+  prove every fault: FaultId {
+    after.is_open(fault) == (before.is_open(fault) and not settled.has(fault))
+  }
+
+  prove every j in 0..open.size {
+    every i in 0..j { before.wins_tie(open[i], open[j]) }
+  }
+
+  prove every j in 0..rest.size {
+    every i in 0..j { before.wins_tie(rest[i], rest[j]) }
+  }
+
+  prove every a: FaultId {
+    every b: FaultId { not (before.wins_tie(a, b) and before.wins_tie(b, a)) }
+  }
+
+  same_members_sorted(open, rest, (a, b) => before.wins_tie(a, b))
 }

@@ -71,6 +71,69 @@ pub spec fn State.added_resolution(self, before: State, key: RecordKey) -> Resol
   }
 }
 
+// Whether each new resolution's id sorts after those of this student's notes.
+pub spec fn State.adds_after_notes(self, before: State, student_id: Str) -> Bool {
+  every key: RecordKey {
+    if @added_resolution(before, key) is some(added) {
+      every note in before.record_of(student_id).notes { note.id < added.id }
+    }
+  }
+}
+
+pub proof fn resolving_leaves_the_rest(
+  before: State,
+  after: State,
+  student_id: Str,
+  fault_ids: [FaultId],
+  day: Date,
+) {
+  require before.record_fits(student_id), after.resolves_just(before, student_id, fault_ids, day)
+  claim if after.record_fits(student_id) and after.adds_after_notes(before, student_id) {
+    identical(
+      after.record_of(student_id).open_faults(),
+      before.record_of(student_id).open_faults().filter(fault => not fault_ids.has(fault)),
+    )
+  }
+
+  if after.record_fits(student_id) and after.adds_after_notes(before, student_id) {
+    (was, now) = (before.record_of(student_id), after.record_of(student_id))
+    resolutions_are_rows(before, student_id)
+    resolutions_are_rows(after, student_id)
+    prove every resolution in was.resolutions { now.resolutions.has(resolution) }
+    prove every resolution in now.resolutions {
+      was.resolutions.has(resolution) or fault_ids.has(resolution.fault_id)
+    }
+
+    prove every fault_id in fault_ids {
+      any resolution in now.resolutions {
+        resolution.fault_id == fault_id and every note in was.notes { note.id < resolution.id }
+      }
+    }
+
+    record.settling_keeps_order(was, now, fault_ids)
+  }
+}
+
+proof fn resolutions_are_rows(db: State, student_id: Str) {
+  require db.record_fits(student_id)
+  claim every key: RecordKey {
+    if key.0 == student_id
+        and db.resolutions.row(key) is some(stored)
+        and stored.owner == student_id {
+      db.record_of(student_id).resolutions.has(inside(stored))
+    }
+  }
+
+  claim every resolution in db.record_of(student_id).resolutions {
+    any key: RecordKey {
+      key.0 == student_id
+        and db.resolutions.row(key) is some(stored)
+        and stored.owner == student_id
+        and inside(stored) == resolution
+    }
+  }
+}
+
 // Whether this observer has a note of this fault in this student on this day, under any key.
 pub spec fn State.is_ticked(
   self,
