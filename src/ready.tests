@@ -351,7 +351,7 @@ test "a tick that overtakes the press stops it, and she resolves the two that ar
   })
 }
 
-test "so does a cleared mark or another teacher's resolution, but not a tick of another fault" {
+test "a cleared mark or another teacher's resolution stops the press, but not another fault's tick" {
   play(() => {
     (circle, (lin, _)) = (on_march_3(), invited("Lin", :teacher))
     (call, sender, told, resolved_count, faults_left) = match each(0..3) {
