@@ -3,9 +3,8 @@
 ## Open questions about the spec
 Each has an answer for now, which the owner may want to change.
 
-1. **How long does a fault stay deselected on Ready to resolve?** Until the teacher selects it again or reloads the page. It stays so if it leaves the list and comes back, or if she looks at another screen in between, since selecting it for her could resolve it by mistake.
-2. **Can faults be resolved together for a student who has just left the overview?** Yes, from a screen that hasn't caught up, as one fault can from their page. The ticket doesn't list that among the refusals.
-3. **Is a mark that a wrong clock dated ahead the day that a student was last watched?** Not until that day comes, or it could hide that nobody is watching them. Their page lists it, so the teacher can remove it.
+1. **Can a pin make a fault the correction while one of its causes is open?** No. The ticket lets the teacher pin any open fault, but SPEC.md says that such a fault is never chosen, and the ticket only sets aside the count and the tie-break. So pinning Tense shoulders while Narrow stance is open is refused, with the cause's name. If a cause opens after the pin was made, by a note, a link or an undone resolution, the pin waits until no cause is open. To let a pin outrank a cause, SPEC.md's rule would have to change.
+2. **What does Unpin do on a screen that hasn't caught up with another teacher's pin?** Nothing. It only ends the pin of the fault that it names, and the page then shows the newer pin.
 
 ## Rules that must always hold
 Who may see and do what:
@@ -15,11 +14,12 @@ Who may see and do what:
 | A newcomer, who has joined by themselves | Nothing | Waits for the teacher to let them in |
 | A student | Their own current correction, and their own resolved faults | Practices |
 | A senior member | The same, and the students' names, the list of faults and their own notes and marks of today and yesterday | Notes the faults that they saw in others, and marks whom they watched |
-| The teacher | Everything | Lists faults, links them, notes them, marks whom she watched, resolves faults, sets the number of clear practices, gives roles, and renames people |
+| The teacher | Everything | Lists faults, links them, notes them, marks whom she watched, resolves faults, pins a correction, sets the number of clear practices, gives roles, and renames people |
 
 - A student is shown one correction at most, and always has one while any fault of theirs is observed and unresolved.
-- The correction is the observed, unresolved fault that explains the most of the student's other observed, unresolved faults.
-- A fault is never chosen while one of its causes is also observed and unresolved in that student.
+- The correction is the fault that the teacher has pinned for that student, unless the pin is waiting. Otherwise it's the observed, unresolved fault that explains the most of the student's other observed, unresolved faults.
+- The student, their page and the overview always have the same correction.
+- A fault is never chosen while one of its causes is also observed and unresolved in that student, even if it's pinned.
 - A fault that was resolved today isn't that student's correction today, unless the teacher undoes it. The one exception takes a clock that was wrong by a day or more: a note that was saved after the resolution, and is dated later than today or earlier than yesterday, counts until the fault is resolved again.
 - No fault ever causes itself, directly or through others. The teacher can't save a link that would make it.
 - A student can't find out what else was noted about them, how much, or by whom, and can't find out anything about another student.
@@ -32,14 +32,16 @@ Who may see and do what:
 - No mark, and no change to the number of clear practices, ever resolves a fault or changes anyone's correction. Only a teacher sets that number.
 - Resolving together resolves exactly the selected faults or none of them, and each looked gone at that moment. If nothing else has changed, the correction is then the one that the teacher was shown.
 - Only a teacher can find out what looks gone, or anything about a mark that someone else made.
-- A fault that's in anyone's record can't be deleted, and deleting a fault never changes anyone's correction.
+- Only a teacher pins or unpins, and nobody else is told of a pin.
+- Pinning and unpinning change no note, mark or resolution, and nobody else's correction.
+- A fault that's in anyone's notes or resolutions can't be deleted, and deleting a fault never changes anyone's correction.
 - A name is given on joining or in an invitation, and after that only a teacher changes it. That changes nothing else about the person.
 - No change makes two names in the circle alike, which is when they differ only in capitals, spaces, invisible characters or full-width forms. The circle includes the invited and the disabled, but no newcomer.
 
 ## Other rules
 - A cause of a cause is a cause. If a narrow stance leads to locked knees, and those to tense shoulders, the stance explains the shoulders even if nobody noted the knees.
 - Of two faults that explain equally many, the one that was first seen on an earlier day wins, and then the one that the teacher listed first. Notes that a resolution has settled are left out, so a fault that comes back starts afresh. How often a fault was noted doesn't count.
-- A correction changes as soon as a note, a link or a resolution does, and not only in the morning.
+- A correction changes as soon as a note, a link, a resolution or a pin does, and not only in the morning.
 - Senior members are students too. Others note their faults, and they get a correction like anyone else.
 - Days are Taipei's, wherever the reader or the server is.
 - A note is for today's practice or yesterday's. After that its author can no longer change it or untick it, though the teacher can still remove it.
@@ -55,11 +57,17 @@ Who may see and do what:
 - A fault looks gone when it has at least the needed number of clear practices. That's one whole number from 1 to 30 for the circle, which is set on Ready to resolve. It's 5 at first, in an older book too. All this follows at once from any change to notes, marks, resolutions or the number.
 - A student's page shows when each open fault was last seen, its clear practices and whether it looks gone. It also shows who watched on which days, and the teacher can remove a mark there.
 - The overview shows when each student was last watched, flags a correction that looks gone, and counts the students who have a fault that looks gone.
+- A mark that a wrong clock dated ahead isn't the day that a student was last watched until that day comes. Their page lists it, so the teacher can remove it.
 - Ready to resolve lists those same students. Those whose correction looks gone come first, and each group is in order of name. Their faults that look gone are in the teacher's order and start selected, and she's shown what the correction would be without the selected ones.
-- Resolving together makes an ordinary resolution of today for each selected fault, which can be undone by itself. It's refused, with the reason, if none is selected, or if one of them is no longer open, no longer looks gone, or has different notes from those that her screen went by. A change to any other fault doesn't stop it.
+- A fault that she deselects there stays so until she selects it again or reloads the page, even if it leaves the list and comes back, or she looks at another screen in between.
+- Resolving together makes an ordinary resolution of today for each selected fault, which can be undone by itself. It's refused, with the reason, if none is selected, or if one of them is no longer open, no longer looks gone, or has different notes from those that her screen went by. A change to any other fault doesn't stop it, and nor does the student's having just left the overview.
 - Any one open fault can be resolved from the student's page, whether or not it looks gone.
+- On a student's page, the teacher can pin an open fault that has no open cause, including the current correction. A student has one pin at most, so another replaces it. Pinning any other fault is refused with the reason, and leaves an earlier pin in place.
+- A student sees a pinned correction like any other. Their page and the overview label it as pinned, and the page names what the correction would otherwise be. What to teach next and Ready to resolve go by the correction that the student sees.
+- A pin waits, doing nothing, while its fault's notes are all unticked or removed, or one of its causes is open. The student's page says which, and the teacher can unpin it there.
+- A pin doesn't expire. It ends when the teacher unpins it, deletes its fault, or resolves that fault in that student, alone or with others. Neither undoing the resolution nor the fault's return restores it.
 - The teacher's personal word about a fault is shown whenever that fault is the student's correction, including if it comes back.
-- Someone who is invited can be noted before they accept. Withdrawing the invitation deletes their record, and the marks about them.
+- Someone who is invited can be noted before they accept. Withdrawing the invitation deletes their record, their pin and the marks about them.
 - Each person needs an email address of their own. Until they accept, inviting it again under the same name, whatever its capitals, sends a new link and sets the role. Another name is refused, so to mend its spelling the teacher renames them.
 - Inviting, renaming or letting in is refused if that person's name would be alike to another's in the circle, and the refusal says whose. Joining is never refused for a name.
 - A newcomer who was turned away isn't in the circle and holds no name, though People lists them as disabled. Their name is checked if they're ever given a role.
