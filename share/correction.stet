@@ -33,6 +33,30 @@ pub fn choose(links: Links, open: [FaultId]) -> FaultId? {
   chosen
 }
 
+// The teacher's pin takes the place of the count and the tie-break, but not of the rule about
+// causes. So it waits while its fault isn't open, or one of its causes is.
+pub fn choose_with_pin(links: Links, open: [FaultId], pin: FaultId?) -> FaultId? {
+  claim result
+    == if pin is some(id)
+        and open.has(id)
+        and every other in open { not leads_to(links, other, id) } {
+          pin
+        } else {
+          choose(links, open)
+        }
+
+  if pin is some(id) and open.has(id) and open_cause(links, open, id) is none { return pin }
+  choose(links, open)
+}
+
+// The first open fault that leads to this one, directly or through others.
+pub fn open_cause(links: Links, open: [FaultId], fault: FaultId) -> FaultId? {
+  claim (result is none) == every other in open { not leads_to(links, other, fault) }
+  claim if result is some(cause) { open.has(cause) and leads_to(links, cause, fault) }
+
+  open.first_where(other => causes.effects_of(links, other).has(fault))
+}
+
 // What the correction would be once these faults were resolved.
 pub fn choose_without(links: Links, open: [FaultId], resolved: [FaultId]) -> FaultId? {
   choose(links, open.filter(fault => not resolved.has(fault)))

@@ -26,6 +26,21 @@ test "a tie goes to the first" {
   expect choose(links, [3, 2, 1]) == 2 and choose(links, [3, 1, 2]) == 1
 }
 
+test "a pin wins over the count and the tie-break" {
+  expect choose_with_pin(links_of([(1, 2)]), [1, 2, 3], 3) == 3
+  expect choose_with_pin([], [1, 2], 2) == 2
+}
+
+test "a pin does nothing while its fault isn't open" {
+  expect choose_with_pin([], [1, 2], 3) == 1 and choose_with_pin([], [], 3) is none
+}
+
+test "a pin does nothing while a cause is open, even by way of a fault that nobody saw" {
+  links = links_of([(1, 2), (2, 3), (4, 5), (4, 6)])
+  expect choose_with_pin(links, [1, 3, 4, 5, 6], 3) == 4
+  expect choose_with_pin(links, [3, 4, 5, 6], 3) == 3
+}
+
 test "the choice matches a slow model" (pairs: List<(SmallId, SmallId)>, seen: List<SmallId>) {
   (links, open) = (accepted(pairs), Set.of(seen.map(id => Int(id))).keys())
   var best: Int? = none, most = -1
