@@ -78,7 +78,7 @@ pub fn record(db: State, _teacher: Staff, student_id: Str) -> Record {
   read_record(db, private_rows.read_as(student_id))
 }
 
-// The part of a record that its student may see. The notes stay in this file.
+// The part of a record that its student may see. The notes and the pin stay in this file.
 pub data Progress { correction: FaultId?, advice: Text, resolutions: List<Resolution> }
 
 pub fn own_progress(db: State, user: User) -> Progress {
@@ -110,6 +110,7 @@ fn read_record(db: State, reader: Reader) -> Record {
     } else {
       Map()
     },
+    pin: if db.pins.get(reader.owner) is some(stored) { copy stored.read(reader) } else { none },
   }
 }
 

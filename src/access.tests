@@ -9,6 +9,7 @@ import ./links { add_chart, breath, rushing, shoulders, stance, teacher_with_cha
 import ./main { play }
 import ./notes { Tick, march, marking, noting }
 import ./people { id_of, invited }
+import ./pins
 import ./students { Evidence, resolving }
 import ./common_faults
 import ./ready { resolving_together }
@@ -149,6 +150,8 @@ fn try_teachers_calls(outsider: TestClient, student_id: Str) {
   _ = outsider.post_call(Server.students.resolve(Seen.of(guess)))
   _ = outsider.post_call(Server.students.advise(student_id, rushing, Edit.of("", "Hurry.")))
   _ = outsider.post_call(Server.students.remove_mark(student_id, march(1), student_id))
+  _ = outsider.post_call(Server.pins.pin(student_id, rushing))
+  _ = outsider.post_call(Server.pins.unpin(student_id, rushing))
   _ = outsider.post_call(Server.ready.resolve(student_id, [guess]))
   _ = outsider.post_call(Server.ready.set_needed(Edit.of(5, 1)))
   _ = outsider.post_call(Server.common_faults.load(:english))
@@ -183,6 +186,9 @@ fn set_up_users(name: Str) -> Customer {
   _ = senior.send(Server.notes.set_remark(tick, Edit.of("", "A remark on {name}")))
   _ = teacher.send(Server.students.advise(student_id, lean, Edit.of("", "A word to {name}")))
   teacher.send(Server.people.invite("Guest {name}", "guest-{name}@example.com", :student))
+  teacher.send(Server.pins.pin(student_id, slump))
+  teacher.send(Server.pins.unpin(student_id, slump))
+  teacher.send(Server.pins.pin(student_id, slump))
 
   // Today's mark is enough for yesterday's fault to look gone.
   _ = teacher.send(Server.ready.set_needed(Edit.of(teacher.send(Server.ready.list()).needed, 1)))
@@ -203,7 +209,7 @@ fn set_up_users(name: Str) -> Customer {
     staff_only: [
       "/_calls/people/*", "/_calls/circle/*", "/_calls/common_faults/*", "/_calls/faults/*",
       "/_calls/links/*", "/_calls/notes/*", "/_calls/ready/*", "/_calls/students/*",
-      "/_calls/account/rename",
+      "/_calls/pins/*", "/_calls/account/rename",
     ],
     refused: [
       (signed_out, "/_calls/account/me"),

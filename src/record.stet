@@ -24,6 +24,7 @@ pub data Record {
   notes: List<Note> = [],
   resolutions: List<Resolution> = [],
   advice: Advice = Map(),
+  pin: FaultId? = none,  // The fault that the teacher chose for them, even if that's waiting.
 }
 
 // A note counts if it was saved after each time that its fault was resolved, and isn't for that
@@ -41,6 +42,13 @@ pub spec fn Record.counts(self, note: Note) -> Bool {
 // Whether a fault is observed and unresolved.
 pub spec fn Record.is_open(self, fault: FaultId) -> Bool {
   any note in @notes { note.fault_id == fault and @counts(note) }
+}
+
+// Whether a fault is open, and none of its causes is.
+pub spec fn Record.can_be_chosen(self, links: Links, fault: FaultId) -> Bool {
+  @is_open(fault) and every cause: FaultId {
+    if leads_to(links, cause, fault) { not @is_open(cause) }
+  }
 }
 
 // A tie goes to the fault that was first seen on the earlier day, and then to the one that the
@@ -115,13 +123,24 @@ fn without_repeats(ids: [FaultId]) -> List<FaultId> {
 }
 
 pub fn Record.correction(self, links: Links) -> FaultId? {
-  claim (result is none) == every fault: FaultId { not @is_open(fault) }
-  claim if result is some(chosen) {
-    @is_open(chosen) and every cause: FaultId {
-      if leads_to(links, cause, chosen) { not @is_open(cause) }
+  claim result
+    == if @pin is some(id) and @can_be_chosen(links, id) {
+      @pin
+    } else {
+      @unpinned_correction(links)
     }
-  }
 
+  // Whatever is pinned, nobody is left with nothing to work on, a fault that's gone, or a symptom.
+  claim (result is none) == every fault: FaultId { not @is_open(fault) }
+  claim if result is some(chosen) { @can_be_chosen(links, chosen) }
+
+  correction.choose_with_pin(links, @open_faults(), @pin)
+}
+
+// What the correction would be if there were no pin.
+pub fn Record.unpinned_correction(self, links: Links) -> FaultId? {
+  claim (result is none) == every fault: FaultId { not @is_open(fault) }
+  claim if result is some(chosen) { @can_be_chosen(links, chosen) }
   claim if result is some(chosen) {
     every other: FaultId {
       if @is_open(other) {

@@ -10,6 +10,7 @@ import ./links
 import ./morning
 import ./notes
 import ./people
+import ./pins
 import ./ready
 import ./reset
 import ./state { database }
@@ -31,6 +32,7 @@ pub fn add(edit router: backend.Router) {
   morning.add_routes(edit router)
   notes.add_routes(edit router)
   people.add_routes(edit router)
+  pins.add_routes(edit router)
   ready.add_routes(edit router)
   reset.add_routes(edit router)
   students.add_routes(edit router)

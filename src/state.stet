@@ -56,6 +56,7 @@ pub type State {
   pub notes: store.Table<RecordKey, Private<Note>, store.InMemory, NoteIndexes> = store.Table(),
   pub resolutions: store.Table<RecordKey, Private<Resolution>> = store.Table(),
   pub advice: store.Table<Text, Private<Advice>> = store.Table(),  // by student
+  pub pins: store.Table<Text, Private<FaultId>> = store.Table(),   // by student
   pub marks: store.Table<MarkKey, ()> = store.Table(),
   pub needed_practices: NeededPractices = 5,  // The clear practices after which a fault looks gone.
 }
@@ -89,6 +90,7 @@ pub State is saved_state.Stored {
       notes,
       resolutions,
       advice,
+      pins,
       marks,
       needed_practices,
     } = after
@@ -137,6 +139,10 @@ pub State is saved_state.Stored {
     kept_judging =
       tx.keeps_rule("only the teacher resolves a fault or writes advice", teacher_judges)
     proved require kept_judging
+
+    teacher_pins = pins.all_changes(before.pins, (_, _, _) => is_teacher)
+    kept_pinning = tx.keeps_rule("only the teacher pins or unpins", teacher_pins)
+    proved require kept_pinning
 
     observers_note = notes.all_changes(before.notes, (key, _, saved) => {
       stored = saved else return true
@@ -202,6 +208,7 @@ pub State is saved_state.Stored {
       notes,
       resolutions,
       advice,
+      pins,
       marks: _,
       needed_practices: _,
     } = after
@@ -217,6 +224,9 @@ pub State is saved_state.Stored {
         saved is not some(stored) or key == (stored.owner, inside(stored).id)
       })
       and advice.all_changes(before.advice, (key, _, saved) => {
+        saved is not some(stored) or key == stored.owner
+      })
+      and pins.all_changes(before.pins, (key, _, saved) => {
         saved is not some(stored) or key == stored.owner
       })
 

@@ -5,7 +5,7 @@ import ../share/causes { Link }
 
 fn fault_named(name: Str) -> Fault { Fault { name, sign: "", cue: "" } }
 
-// Bo has watched Ann and noted the first fault, and the teacher has resolved the fourth.
+// Bo has watched Ann and noted the first fault. The teacher has pinned it, and resolved the fourth.
 fn sample_state() -> State {
   var sample = State {}
   sample.names.insert("di", "Di")
@@ -17,6 +17,7 @@ fn sample_state() -> State {
   put_note(edit sample, "ann", note_by("bo"))
   put_resolution(edit sample, "ann", "resolution")
   sample.marks.insert(mark_by("bo"), ())
+  sample.pins.insert("ann", Private("ann", 1))
   sample
 }
 
@@ -153,6 +154,8 @@ test "a row is filed under its student and its own id" {
   advice = Private("ann", Advice())
   expect is_allowed("lin", :teacher, db => db.advice.put(student_id, advice))
     == (student_id == "ann")
+  expect is_allowed("lin", :teacher, db => db.pins.put(student_id, Private("ann", 2)))
+    == (student_id == "ann")
 }
 
 test "one person's tick counts once" {
@@ -202,6 +205,13 @@ test "only the teacher writes advice" {
   (role, row) =
     (each(Role.student, Role.senior, Role.teacher), Private("ann", Map<Int, fault.Guidance>()))
   expect is_allowed("ann", role, db => db.advice.put("ann", row)) == (role is :teacher)
+}
+
+test "only the teacher pins or unpins" {
+  (role, student_id) = (each(Role.all), each("ann", "cy"))
+  expect is_allowed("ann", role, db => db.pins.put(student_id, Private(student_id, 2)))
+    == (role is :teacher)
+  expect is_allowed("ann", role, db => db.pins.remove("ann")) == (role is :teacher)
 }
 
 test "only observers mark, in their own name, about others, and for today or yesterday" {

@@ -7,6 +7,7 @@ pub spec fn State.record_of(self, student_id: Str) -> Record {
     notes: rows_of(@notes.entries(), student_id),
     resolutions: rows_of(@resolutions.entries(), student_id),
     advice: @advice_of(student_id),
+    pin: @pin_of(student_id),
   }
 }
 
@@ -15,6 +16,30 @@ pub spec fn State.advice_of(self, student_id: Str) -> Advice {
     inside(stored)
   } else {
     Map()
+  }
+}
+
+pub spec fn State.pin_of(self, student_id: Str) -> FaultId? {
+  if @pins.row(student_id) is some(stored) and stored.owner == student_id {
+    some(inside(stored))
+  } else {
+    none
+  }
+}
+
+// Whether nothing has changed but this student's pin. Then no note, mark or resolution has, and
+// nobody else's record or correction.
+pub spec fn State.changes_only_pin(self, before: State, student_id: Str) -> Bool {
+  identical(self, State { ..before, pins: @pins })
+    and @pins.differs_only_at(before.pins, student_id)
+}
+
+// Whether this student's pin has gone if it was of one of these faults, and no other has changed.
+pub spec fn State.ends_pin(self, before: State, student_id: Str, fault_ids: [FaultId]) -> Bool {
+  if before.pin_of(student_id) is some(id) and fault_ids.has(id) {
+    not @pins.has(student_id) and @pins.differs_only_at(before.pins, student_id)
+  } else {
+    identical(@pins, before.pins)
   }
 }
 

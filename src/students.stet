@@ -31,10 +31,14 @@ pub data ResolvedFault { key id: Text, fault_id: FaultId, day: Date, notes: List
 
 pub data ShownMark { day: Date, observer_id: Text, observer: Text }
 
+// It's waiting unless its fault is the correction. `otherwise` is what that would be with no pin.
+pub data ShownPin { fault_id: FaultId, otherwise: FaultId? }
+
 // The open faults that explain the most come first, and so do the latest resolutions and marks.
 pub data StudentPage {
   name: Text,
   correction: FaultId?,
+  pin: ShownPin?,
   open: List<OpenFault>,
   resolved: List<ResolvedFault>,
   marks: List<ShownMark>,
@@ -43,6 +47,12 @@ pub data StudentPage {
 export query page(teacher: Staff, db: State, now: Now, id: Text) -> StudentPage {
   claim succeeds == db.names.has(id)
   claim if succeeds { result.correction == db.record_of(id).correction(db.links) }
+  claim if succeeds {
+    result.pin?.fault_id == db.pin_of(id) and if result.pin is some(pin) {
+      pin.otherwise == db.record_of(id).unpinned_correction(db.links)
+    }
+  }
+
   claim if succeeds {
     every fault: FaultId {
       (any shown in result.open { shown.id == fault }) == db.record_of(id).is_open(fault)
@@ -65,6 +75,7 @@ export query page(teacher: Staff, db: State, now: Now, id: Text) -> StudentPage 
   StudentPage {
     name,
     correction: record.correction(db.links),
+    pin: record.pin.map(fault_id => ShownPin { fault_id, otherwise: record.unpinned_correction(db.links) }),
     open: open_faults(db, id, record, access.watched_days(db, teacher, id, days.today(now))),
     resolved: record.resolutions.reversed().map(resolution => ResolvedFault {
       id: resolution.id,

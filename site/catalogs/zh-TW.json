@@ -353,5 +353,7 @@
   "text: Clear practices needed": "需要幾次練習未再出現",
   "site/src/circle_screen.Say.ready: {count, plural, =0 {No student has} one {# student has} other {# students have}} a fault that looks gone.": "{count, plural, =0 {目前沒有學員} other {有 # 位學員}}的毛病看來已改掉。",
   "text: Last watched": "最近看拳",
-  "text: never": "從未"
+  "text: never": "從未",
+  "text: {name} can't be pinned, because it isn't open in this student.": "「{name}」不在這位學員的待改之列，因此無法指定為功課。",
+  "text: {name} can't be pinned while {cause}, which leads to it, is open.": "「{name}」源自「{cause}」。在「{cause}」改正之前，無法指定為功課。"
 }

@@ -1,0 +1,147 @@
+// Pinning a correction. Each scene has the common faults.
+import calls { Edit, ExportCall }
+import tasks
+import server/scenarios { TestClient, kill, move_clock, start }
+import ./account { signed_in }
+import ./circle
+import ./common_faults
+import ./links
+import ./main { play }
+import ./morning
+import ./notes { marking, noting }
+import ./people { invited }
+import ./students { resolving }
+
+with scenarios
+
+const stance = 1
+const double_weight = 2
+const bobbing = 5
+const leaning = 6
+const shoulders = 8
+const elbows = 9
+const looking_down = 11
+const rushing = 12
+const breath = 13
+
+// Ann and Cy are students, and Bo is a senior member.
+data Circle {
+  teacher: TestClient,
+  ann: TestClient,
+  bo: TestClient,
+  cy: TestClient,
+  ann_id: Text,
+  cy_id: Text,
+}
+
+// Both corrections are Narrow stance.
+fn on_march_1() -> Circle {
+  teacher = signed_in("teacher")
+  teacher.send(Server.common_faults.load(:english))
+  ((ann, ann_id), (cy, cy_id), (bo, _)) = (invited("Ann"), invited("Cy"), invited("Bo", :senior))
+  for fault in [stance, shoulders, elbows, looking_down, rushing] { bo.send(noting(ann_id, fault)) }
+  for fault in [stance, shoulders, rushing] { bo.send(noting(cy_id, fault)) }
+  Circle { teacher, ann, bo, cy, ann_id, cy_id }
+}
+
+// The same, once the teacher has pinned a fault for Ann.
+fn with_pin(fault_id: FaultId) -> Circle {
+  circle = on_march_1()
+  circle.teacher.send(circle.pinning(fault_id))
+  circle
+}
+
+fn Circle.pinning(self, fault_id: FaultId) -> ExportCall<()> { Server.pins.pin(@ann_id, fault_id) }
+
+fn Circle.unpinning(self, fault_id: FaultId) -> ExportCall<()> {
+  Server.pins.unpin(@ann_id, fault_id)
+}
+
+// Ann's pin, as her page has it.
+fn Circle.pinned(self) -> FaultId? { @teacher.send(Server.students.page(@ann_id)).pin?.fault_id }
+
+fn seen_by(student: TestClient) -> Text? { student.send(Server.morning.mine()).correction?.name }
+
+// ## Pinning and unpinning
+
+test "another pin replaces the first, and unpinning goes back to the count" {
+  play(() => {
+    circle = with_pin(rushing)
+    expect seen_by(circle.ann) == "Rushing" and seen_by(circle.cy) == "Narrow stance"
+    circle.teacher.send(circle.pinning(looking_down))
+    expect seen_by(circle.ann) == "Looking down"
+    circle.teacher.send(circle.unpinning(looking_down))
+    expect seen_by(circle.ann) == "Narrow stance" and circle.pinned() is none
+  })
+}
+
+test "pinning the current correction keeps it when new notes would move it on" {
+  play(() => {
+    Circle { teacher, bo, cy, cy_id, .. } = on_march_1()
+    teacher.send(Server.pins.pin(cy_id, stance))
+    expect teacher.send(Server.students.page(cy_id)).pin?.otherwise == stance
+    for fault in [double_weight, bobbing, breath] { bo.send(noting(cy_id, fault)) }
+    expect seen_by(cy) == "Narrow stance"
+    expect teacher.send(Server.students.page(cy_id)).pin?.otherwise == rushing
+    teacher.send(Server.pins.unpin(cy_id, stance))
+    expect seen_by(cy) == "Rushing"
+  })
+}
+
+test "a fault that isn't open, or has an open cause, is refused, and the earlier pin stays" {
+  (fault, reason) = each(
+    (leaning, "Leaning can't be pinned, because it isn't open in this student."),
+    (shoulders, "Tense shoulders can't be pinned while Narrow stance, which leads to it, is open."),
+    (99, "That fault is no longer on the list."),
+  )
+
+  play(() => {
+    circle = with_pin(rushing)
+    expect circle.teacher.send(circle.pinning(fault)) fails e and e.message == reason
+    expect seen_by(circle.ann) == "Rushing" and circle.pinned() == rushing
+  })
+}
+
+test "a pin waits while a new note, a link or an undone resolution gives it an open cause" {
+  play(() => {
+    circle = on_march_1()
+    Circle { teacher, ann, bo, ann_id, .. } = circle
+    teacher.send(resolving(teacher, ann_id, stance))
+    teacher.send(resolving(teacher, ann_id, shoulders))
+    teacher.send(circle.pinning(elbows))
+    expect seen_by(ann) == "Raised elbows"
+
+    move_clock(24h)
+    bo.send(noting(ann_id, stance, on: 2))
+    expect seen_by(ann) == "Narrow stance" and circle.pinned() == elbows
+    bo.send(noting(ann_id, stance, on: 2, is_seen: false))
+    teacher.send(Server.links.add(rushing, elbows))
+    expect seen_by(ann) == "Rushing"
+    teacher.send(Server.links.remove(rushing, elbows))
+    latest = teacher.send(Server.students.page(ann_id)).resolved[0]
+    teacher.send(Server.students.undo_resolution(ann_id, latest.id))
+    expect seen_by(ann) == "Tense shoulders"
+  })
+}
+
+test "unpinning from a screen that's out of date leaves a newer pin" {
+  play(() => {
+    circle = with_pin(rushing)
+    invited("Lin", :teacher).0.send(circle.pinning(looking_down))
+    circle.teacher.send(circle.unpinning(rushing))
+    expect seen_by(circle.ann) == "Looking down"
+  })
+}
+
+test "the server refuses a student and a senior member both pinning and unpinning" {
+  play(() => {
+    circle = with_pin(rushing)
+    for other in [copy circle.ann, copy circle.bo] {
+      for call in [circle.pinning(looking_down), circle.unpinning(rushing)] {
+        expect other.send(call) fails e and e.kind is :forbidden
+      }
+    }
+
+    expect seen_by(circle.ann) == "Rushing"
+  })
+}
