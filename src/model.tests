@@ -179,7 +179,7 @@ fn resolve_together(circle: Circle, edit model: Model, student: Student, is_sele
 
   for fault in selected { model.resolve(student, fault) }
   row = screen.students.first_where(it => it.id == circle.id(student)) else panic("not listed")
-  expect correction.choose_without(screen.chart.links, row.open, selected)
+  expect correction.choose_without(screen.chart.links, row.open, row.pin, selected)
     == model.correction(student)
 }
 

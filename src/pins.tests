@@ -1,7 +1,8 @@
 // Pinning a correction. Each scene has the common faults.
 import calls { Edit, ExportCall }
 import tasks
-import server/scenarios { TestClient, kill, move_clock, start }
+import test_tabs { css }
+import server/scenarios { TestClient, kill, move_clock, start, wait }
 import ./account { signed_in }
 import ./circle
 import ./common_faults
@@ -10,9 +11,10 @@ import ./main { play }
 import ./morning
 import ./notes { marking, noting }
 import ./people { invited }
+import ./ready { resolving_together }
 import ./students { resolving }
 
-with scenarios
+with scenarios, test_tabs
 
 const stance = 1
 const double_weight = 2
@@ -142,6 +144,120 @@ test "the server refuses a student and a senior member both pinning and unpinnin
       }
     }
 
+    expect seen_by(circle.ann) == "Rushing"
+  })
+}
+
+// ## Resolving
+
+test "resolving the pinned fault ends the pin, and neither undoing that nor its return restores it" {
+  is_undone = each(true, false)
+  play(() => {
+    circle = with_pin(rushing)
+    Circle { teacher, ann, bo, ann_id, .. } = circle
+    teacher.send(resolving(teacher, ann_id, looking_down))
+    teacher.send(resolving(teacher, circle.cy_id, rushing))
+    expect seen_by(ann) == "Rushing"
+    teacher.send(resolving(teacher, ann_id, rushing))
+    expect seen_by(ann) == "Narrow stance"
+
+    if is_undone {
+      latest = teacher.send(Server.students.page(ann_id)).resolved[0]
+      teacher.send(Server.students.undo_resolution(ann_id, latest.id))
+    } else {
+      move_clock(24h)
+      bo.send(noting(ann_id, rushing, on: 2))
+    }
+
+    expect teacher.send(Server.students.page(ann_id)).open.any(it => it.id == rushing)
+    expect circle.pinned() is none and seen_by(ann) == "Narrow stance"
+  })
+}
+
+test "if one teacher pins a fault as another resolves it, no pin is left" {
+  pin_at = each(0, 1)
+  play(() => {
+    circle = on_march_1()
+    teachers = [copy circle.teacher, invited("Lin", :teacher).0]
+    resolve = resolving(circle.teacher, circle.ann_id, rushing)
+    statuses = tasks.map_index(2, i => {
+      teachers[i].post_call(if i == pin_at { circle.pinning(rushing) } else { copy resolve })
+        .status()
+    })
+
+    expect statuses[1 - pin_at] == 200 and statuses[pin_at] is 200 | 400
+    expect circle.pinned() is none and seen_by(circle.ann) == "Narrow stance"
+  })
+}
+
+// One clear practice is needed, and on the next day Bo sees only Ann's stance.
+fn Circle.go_to_march_2(self) {
+  _ = @teacher.send(Server.ready.set_needed(Edit.of(5, 1)))
+  move_clock(24h)
+  @bo.send(marking(@ann_id, on: 2))
+  @bo.send(noting(@ann_id, stance, on: 2))
+}
+
+test "Ready to resolve goes by the pin, which ends only if its fault is among those resolved" {
+  is_kept_open = each(true, false)
+  play(() => {
+    circle = with_pin(rushing)
+    circle.go_to_march_2()
+    tab = circle.teacher.open_tab("/students/ready")
+    expect tab.texts(css(".ready :is(b, .badge)"))
+      == ["Tense shoulders", "Raised elbows", "Looking down", "Rushing", "Correction"]
+    expect tab.texts(css(".outcome")) == ["Their correction would then be Narrow stance."]
+    tab.click("Rushing in Ann")
+    expect tab.texts(css(".outcome")) == ["Their correction would then be Rushing."]
+
+    if is_kept_open {
+      tab.click("Resolve 3 faults for Ann")
+      expect seen_by(circle.ann) == "Rushing" and circle.pinned() == rushing
+    } else {
+      tab.click("Rushing in Ann")
+      tab.click("Resolve 4 faults for Ann")
+      expect seen_by(circle.ann) == "Narrow stance" and circle.pinned() is none
+    }
+  })
+}
+
+test "Ready to resolve puts first a student whose pinned correction looks gone" {
+  play(() => {
+    circle = on_march_1()
+    circle.go_to_march_2()
+    circle.bo.send(marking(circle.cy_id, on: 2))
+    tab = circle.teacher.open_tab("/students/ready")
+    expect tab.texts(css(".ready h2")) == ["Cy", "Ann"]
+    circle.teacher.send(circle.pinning(rushing))
+    wait(3s)
+    expect tab.texts(css(".ready h2")) == ["Ann", "Cy"]
+  })
+}
+
+test "Ready to resolve foresees that resolving its cause ends a pin's wait" {
+  play(() => {
+    circle = with_pin(rushing)
+    circle.teacher.send(Server.links.add(looking_down, rushing))
+    circle.go_to_march_2()
+    tab = circle.teacher.open_tab("/students/ready")
+    tab.click("Rushing in Ann")
+    expect seen_by(circle.ann) == "Narrow stance"
+    expect tab.texts(css(".outcome")) == ["Their correction would then be Rushing."]
+    tab.click("Resolve 3 faults for Ann")
+    expect seen_by(circle.ann) == "Rushing"
+  })
+}
+
+test "a refusal to resolve leaves the pin" {
+  play(() => {
+    circle = with_pin(rushing)
+    Circle { teacher, ann_id, .. } = circle
+    circle.go_to_march_2()
+    alone = resolving(teacher, ann_id, rushing)
+    together = resolving_together(teacher, ann_id, [rushing])
+    circle.bo.send(noting(ann_id, rushing, on: 2))
+    expect teacher.send(alone) fails e and e.message.starts_with("The notes of this fault have")
+    expect teacher.send(together) fails e and e.message.starts_with("Nothing was resolved")
     expect seen_by(circle.ann) == "Rushing"
   })
 }

@@ -21,9 +21,15 @@ pub type NeededPractices = absence.NeededPractices
 
 pub data GoneFault { key id: FaultId, absence: Absence, evidence: Evidence }
 
-// `open` is in the order that breaks a tie, so the page can tell what the correction would become.
-// `gone` is in the order that the teacher listed them.
-pub data ReadyStudent { key id: Text, name: Text, open: List<FaultId>, gone: List<GoneFault> }
+// `open` is in the order that breaks a tie, so with `pin` the page can tell what the correction
+// would become. `gone` is in the order that the teacher listed them.
+pub data ReadyStudent {
+  key id: Text,
+  name: Text,
+  open: List<FaultId>,
+  pin: FaultId?,
+  gone: List<GoneFault>,
+}
 
 // The chart comes with the students, so that its links are those of the same moment.
 pub data Ready { needed: NeededPractices, chart: Chart, students: List<ReadyStudent> }
@@ -56,9 +62,10 @@ export query list(teacher: Staff, request: http.Request, now: Now) -> Ready {
   })
 }
 
-// Whether a row has this student's open faults, and as `gone` just those that look so.
+// Whether a row has this student's open faults and pin, and as `gone` just those that look so.
 spec fn ReadyStudent.is_true_of(self, record: Record, watched_days: [Date], needed: Int) -> Bool {
   @open == record.open_faults()
+    and @pin == record.pin
     and (every id: FaultId {
       (any fault in @gone { fault.id == id })
         == absence.looks_gone(record, id, watched_days, needed)
@@ -99,7 +106,7 @@ fn ready_student(db: State, teacher: Staff, id: Str, today: Date) -> ReadyStuden
     }
   }
 
-  ReadyStudent { id, name: account.name_of(db, id), open, gone }
+  ReadyStudent { id, name: account.name_of(db, id), open, pin: record.pin, gone }
 }
 
 // Only the selected faults are checked, so a note of any other doesn't stop her.
@@ -128,7 +135,7 @@ export mutation resolve(
       student_id,
       selected.map(seen => seen.fault_id),
       days.today((old tx).now),
-    )
+    ) and db.ends_pin(old db, student_id, selected.map(seen => seen.fault_id))
   }
 
   // The correction is then the one that her screen works out. The store promises the ids' order.
@@ -136,6 +143,7 @@ export mutation resolve(
     db.record_of(student_id).correction(db.links) == correction.choose_without(
       (old db).links,
       before.open_faults(),
+      before.pin,
       selected.map(seen => seen.fault_id),
     )
   }
@@ -148,6 +156,7 @@ export mutation resolve(
   // A fault that a request names twice is still resolved once.
   fault_ids = Set.of(selected.map(seen => seen.fault_id)).keys()
   add_resolutions(edit db, edit tx, student_id, fault_ids, today)
+  if student.pin is some(id) and fault_ids.has(id) { db.pins.remove(student_id) }
   proof state.resolving_leaves_the_rest(
     old db,
     db,
@@ -162,10 +171,11 @@ fn add_resolutions(edit db: State, edit tx: Tx, student_id: Str, fault_ids: [Fau
     every i in 0..j { fault_ids[i] != fault_ids[j] }
   }
 
-  claim db.resolves_just(old db, student_id, fault_ids, day)
+  claim db.resolves_just(old db, student_id, fault_ids, day) and identical(db.pins, old db.pins)
 
   for done, fault_id in fault_ids {
     invariant db.resolves_just(old db, student_id, fault_ids[..done], day)
+    invariant identical(db.pins, old db.pins)
 
     spec so_far = db
     resolution = Resolution { id: tx.new_id(), fault_id, day }

@@ -144,6 +144,14 @@ pub State is saved_state.Stored {
     kept_pinning = tx.keeps_rule("only the teacher pins or unpins", teacher_pins)
     proved require kept_pinning
 
+    // A pin that was left would only wait, and take over again when its fault returned.
+    resolving_unpins = resolutions.all_changes(before.resolutions, (key, _, saved) => {
+      stored = saved else return true
+      pins.get(key.0) is not some(pin) or inside(pin) != inside(stored).fault_id
+    })
+
+    tx.guard_rule("resolving a fault ends its pin", resolving_unpins)
+
     observers_note = notes.all_changes(before.notes, (key, _, saved) => {
       stored = saved else return true
       tx.role >= Role.senior.rank()

@@ -214,6 +214,14 @@ test "only the teacher pins or unpins" {
   expect is_allowed("ann", role, db => db.pins.remove("ann")) == (role is :teacher)
 }
 
+test "resolving a fault ends its pin" {
+  (student_id, fault_id, is_unpinned) = (each("ann", "cy"), each(1, 2), each(true, false))
+  expect is_allowed("lin", :teacher, db => {
+    put_resolution(edit db, student_id, "new", fault_id: fault_id)
+    if is_unpinned { db.pins.remove("ann") }
+  }) == (is_unpinned or (student_id, fault_id) != ("ann", 1))
+}
+
 test "only observers mark, in their own name, about others, and for today or yesterday" {
   (role, observer_id, about) = (each(Role.all), each("cy", "di"), each("ann", "cy"))
   ahead = each(-48h, -24h, 0s, 24h)

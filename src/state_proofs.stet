@@ -55,7 +55,8 @@ pub spec fn State.has_resolution(self, student_id: Str, resolution: Resolution) 
     and inside(stored) == resolution
 }
 
-// Whether all that has changed is that each of these faults has gained one resolution of this day.
+// Whether all that has changed, apart from pins, is that each of these faults has gained one
+// resolution of this day.
 pub spec fn State.resolves_just(
   self,
   before: State,
@@ -63,7 +64,7 @@ pub spec fn State.resolves_just(
   fault_ids: [FaultId],
   day: Date,
 ) -> Bool {
-  identical(self, State { ..before, resolutions: @resolutions })
+  identical(self, State { ..before, resolutions: @resolutions, pins: @pins })
     and (every key: RecordKey {
       if @added_resolution(before, key) is some(added) {
         key == (student_id, added.id)

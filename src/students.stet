@@ -48,9 +48,10 @@ export query page(teacher: Staff, db: State, now: Now, id: Text) -> StudentPage 
   claim succeeds == db.names.has(id)
   claim if succeeds { result.correction == db.record_of(id).correction(db.links) }
   claim if succeeds {
-    result.pin?.fault_id == db.pin_of(id) and if result.pin is some(pin) {
-      pin.otherwise == db.record_of(id).unpinned_correction(db.links)
-    }
+    result.pin?.fault_id == db.pin_of(id)
+      and if result.pin is some(pin) {
+        pin.otherwise == db.record_of(id).unpinned_correction(db.links)
+      }
   }
 
   claim if succeeds {
@@ -75,7 +76,10 @@ export query page(teacher: Staff, db: State, now: Now, id: Text) -> StudentPage 
   StudentPage {
     name,
     correction: record.correction(db.links),
-    pin: record.pin.map(fault_id => ShownPin { fault_id, otherwise: record.unpinned_correction(db.links) }),
+    pin: record.pin.map(fault_id => ShownPin {
+      fault_id,
+      otherwise: record.unpinned_correction(db.links),
+    }),
     open: open_faults(db, id, record, access.watched_days(db, teacher, id, days.today(now))),
     resolved: record.resolutions.reversed().map(resolution => ResolvedFault {
       id: resolution.id,
@@ -158,8 +162,13 @@ export mutation resolve(teacher: Staff, edit db: State, edit tx: Tx, seen: Seen<
     }
   }
 
+  claim if succeeds {
+    db.ends_pin(old db, seen.value.student_id, [seen.value.fault_id])
+  }
+
   Evidence { student_id, fault_id, .. } = seen.value
-  current = evidence(student_id, fault_id, access.record(db, teacher, student_id).open_notes())
+  record = access.record(db, teacher, student_id)
+  current = evidence(student_id, fault_id, record.open_notes())
   if current.note_ids.is_empty() { fail calls.invalid("That fault is no longer open.") }
   seen.check_unchanged(
     current,
@@ -168,12 +177,14 @@ export mutation resolve(teacher: Staff, edit db: State, edit tx: Tx, seen: Seen<
 
   resolution = Resolution { id: tx.new_id(), fault_id, day: days.today(tx.now) }
   db.resolutions.insert((student_id, resolution.id), Private(student_id, resolution))
+  if record.pin == fault_id { db.pins.remove(student_id) }
 }
 
-// The notes that the resolution had settled count again.
+// The notes that the resolution had settled count again. A pin that it ended doesn't come back.
 export mutation undo_resolution(_: Staff, edit db: State, student_id: Text, id: Text) {
   claim not db.resolutions.has((student_id, id))
   claim db.resolutions.differs_only_at(old db.resolutions, (student_id, id))
+  claim identical(db.pins, old db.pins)
 
   db.resolutions.remove((student_id, id))
 }
@@ -183,6 +194,7 @@ export mutation undo_resolution(_: Staff, edit db: State, student_id: Text, id: 
 export mutation remove_note(_: Staff, edit db: State, student_id: Text, id: Text) {
   claim not db.notes.has((student_id, id))
   claim db.notes.differs_only_at(old db.notes, (student_id, id))
+  claim identical(db.pins, old db.pins)
 
   db.notes.remove((student_id, id))
 }

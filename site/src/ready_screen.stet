@@ -50,7 +50,7 @@ view ReadyScreen() at "/students/ready" in Shell {
 fn in_order(take students: List<ReadyStudent>, chart: Chart) -> List<ReadyStudent> {
   locale.sort_by(edit students, student => copy student.name)
   students.sorted_by(student => {
-    chosen = correction.choose(chart.links, student.open)
+    chosen = correction.choose_with_pin(chart.links, student.open, student.pin)
     not student.gone.any(fault => fault.id == chosen)
   })
 }
@@ -58,7 +58,8 @@ fn in_order(take students: List<ReadyStudent>, chart: Chart) -> List<ReadyStuden
 view StudentCard(student: ReadyStudent, chart: Chart) {
   live selected = student.gone.filter(fault => not @deselected.has((student.id, fault.id)))
   live selected_ids = @selected.map(fault => fault.id)
-  live chosen = correction.choose(chart.links, student.open)
+  live chosen = correction.choose_with_pin(chart.links, student.open, student.pin)
+  live chosen_next = correction.choose_without(chart.links, student.open, student.pin, @selected_ids)
   live label = say(:resolve(@selected.size))
 
   fn resolve() {
@@ -79,7 +80,7 @@ view StudentCard(student: ReadyStudent, chart: Chart) {
     }
     <footer>
       <p class="outcome" aria-live="polite">
-        if correction.choose_without(chart.links, student.open, @selected_ids) is some(next) {
+        if @chosen_next is some(next) {
           {say(:would_be(chart.name_of(next)))}
         } else {
           {translate("They would then have no correction.")}
