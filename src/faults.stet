@@ -53,6 +53,17 @@ export mutation delete(teacher: Staff, edit db: State, seen: Seen<ListedFault>) 
     }
   }
 
+  // The pins that go are just those of this fault.
+  spec was_listed = (old db).faults.has(seen.value.id)
+  claim every person: Text {
+    db.pin_of(person)
+      == if succeeds and was_listed and (old db).pin_of(person) == seen.value.id {
+        none
+      } else {
+        (old db).pin_of(person)
+      }
+  }
+
   id = seen.value.id
   fault = db.faults.get(id) else return
   seen.check_unchanged(ListedFault { id, fault })
@@ -66,6 +77,7 @@ export mutation delete(teacher: Staff, edit db: State, seen: Seen<ListedFault>) 
     )
   }
 
+  end_pins(edit db, teacher, id)
   db.faults.remove(id)
   db.links = db.links.filter(link => link.cause != id and link.effect != id)
   proof cause_proofs.removing_an_end_keeps_chains(old db.links, id, db.links)
@@ -78,6 +90,16 @@ export mutation delete(teacher: Staff, edit db: State, seen: Seen<ListedFault>) 
       record.same_chains_same_correction(db.record_of(person), old db.links, db.links)
     }
   }
+}
+
+fn end_pins(edit db: State, teacher: Staff, id: FaultId) {
+  claim identical(db, State { ..old db, pins: db.pins })
+  claim every person: Text {
+    db.pin_of(person) == if (old db).pin_of(person) == id { none } else { (old db).pin_of(person) }
+  }
+
+  pinned = db.pins.all().keys().filter(person => access.record(db, teacher, person).pin == id)
+  for person in pinned { db.pins.remove(person) }
 }
 
 fn is_in_a_record(db: State, teacher: Staff, id: FaultId) -> Bool {

@@ -147,6 +147,10 @@ export mutation withdraw(teacher: Staff, edit db: State, edit tx: Tx, id: Text) 
 
   claim if succeeds { db.advice.differs_only_at(old db.advice, id) }
   claim if succeeds {
+    not db.pins.has(id) and db.pins.differs_only_at(old db.pins, id)
+  }
+
+  claim if succeeds {
     every key: MarkKey {
       db.marks.has(key) == ((old db).marks.has(key) and key.0 != id)
     }
@@ -157,6 +161,7 @@ export mutation withdraw(teacher: Staff, edit db: State, edit tx: Tx, id: Text) 
   for key in db.notes.all().under(id).keys() { db.notes.remove(key) }
   for key in db.resolutions.all().under(id).keys() { db.resolutions.remove(key) }
   db.advice.remove(id)
+  db.pins.remove(id)
   marks = db.marks.all().under(id).keys()
   for done, mark in marks {
     invariant every key: MarkKey {

@@ -6,11 +6,12 @@ import server/scenarios { TestClient, kill, move_clock, start, wait }
 import ./account { signed_in }
 import ./circle
 import ./common_faults
+import ./faults { deleting }
 import ./links
 import ./main { play }
 import ./morning
 import ./notes { marking, noting }
-import ./people { invited }
+import ./people { id_of, invited }
 import ./ready { resolving_together }
 import ./students { resolving }
 
@@ -259,5 +260,59 @@ test "a refusal to resolve leaves the pin" {
     expect teacher.send(alone) fails e and e.message.starts_with("The notes of this fault have")
     expect teacher.send(together) fails e and e.message.starts_with("Nothing was resolved")
     expect seen_by(circle.ann) == "Rushing"
+  })
+}
+
+// ## Waiting
+
+test "a pin waits while its fault's notes are gone, until the fault is open again" {
+  is_unticked = each(true, false)
+  play(() => {
+    circle = with_pin(looking_down)
+    Circle { teacher, ann, bo, ann_id, .. } = circle
+    if is_unticked {
+      bo.send(noting(ann_id, looking_down, is_seen: false))
+    } else {
+      open = teacher.send(Server.students.page(ann_id)).open
+      fault = open.first_where(it => it.id == looking_down) else panic("not open")
+      teacher.send(Server.students.remove_note(ann_id, fault.notes[0].id))
+    }
+
+    expect seen_by(ann) == "Narrow stance" and circle.pinned() == looking_down
+    bo.send(noting(ann_id, looking_down))
+    expect seen_by(ann) == "Looking down"
+  })
+}
+
+test "deleting a fault ends the pins that wait for it, and no other" {
+  play(() => {
+    circle = with_pin(looking_down)
+    Circle { teacher, ann, bo, cy, ann_id, cy_id } = circle
+    teacher.send(Server.pins.pin(cy_id, rushing))
+    expect teacher.send(deleting(teacher, looking_down)) fails e
+      and e.message.contains("in a student's record")
+    expect seen_by(ann) == "Looking down"
+
+    bo.send(noting(ann_id, looking_down, is_seen: false))
+    teacher.send(deleting(teacher, looking_down))
+    expect circle.pinned() is none and seen_by(ann) == "Narrow stance" and seen_by(cy) == "Rushing"
+  })
+}
+
+test "withdrawing an invitation leaves other people's pins, and disabling someone leaves theirs" {
+  play(() => {
+    circle = with_pin(rushing)
+    circle.teacher.send(Server.people.invite("Di", "di@example.com", :student))
+    di_id = id_of(circle.teacher, "di")
+    for call in [
+      noting(di_id, leaning),
+      Server.pins.pin(di_id, leaning),
+      Server.people.withdraw(di_id),
+      Server.people.set_disabled(circle.ann_id, true),
+    ] {
+      circle.teacher.send(call)
+    }
+
+    expect circle.pinned() == rushing
   })
 }

@@ -262,6 +262,13 @@ pub State is saved_state.Stored {
       (id, _, saved) => saved is not none or not after.is_in_a_record(id),
     )
     checks.guard_rule("a fault that's in a record isn't deleted", records_keep_faults)
+
+    pins_are_listed = pins.all_new_values(before.pins, it => inside(it), id => faults.has(id))
+      and faults.all_changes(before.faults, (id, _, saved) => {
+        saved is not none or pins.all().values().all(pin => inside(pin) != id)
+      })
+
+    checks.guard_rule("a pin is of a listed fault", pins_are_listed)
   }
 }
 

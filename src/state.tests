@@ -222,6 +222,19 @@ test "resolving a fault ends its pin" {
   }) == (is_unpinned or (student_id, fault_id) != ("ann", 1))
 }
 
+test "a pin is of a listed fault" {
+  expect not is_allowed("lin", :teacher, db => db.pins.put("ann", Private("ann", 9)))
+
+  is_unpinned = each(true, false)
+  var before = sample_state(), tx = saved_state.fake_tx("lin", Moment.epoch(), Role.teacher.rank())
+  before.pins.put("cy", Private("cy", 3))
+  var after = copy before
+  after.faults.remove(3)
+  if is_unpinned { after.pins.remove("cy") }
+  saved_state.run_rules(before, after, edit tx)
+  expect (tx.broken_rule is none) == is_unpinned
+}
+
 test "only observers mark, in their own name, about others, and for today or yesterday" {
   (role, observer_id, about) = (each(Role.all), each("cy", "di"), each("ann", "cy"))
   ahead = each(-48h, -24h, 0s, 24h)
