@@ -115,6 +115,8 @@ figcaption { margin-top: 0.5rem; font-size: 0.9rem; color: var(--muted-foregroun
 .chosen > div { display: grid; flex: 1; gap: 0.4rem; min-width: 0 }
 .chosen .link { display: flex; align-items: center; justify-self: start; gap: 0.4rem }
 .chosen h2 { font-size: 1.8rem }
+.waiting-pin { display: flex; flex-wrap: wrap; align-items: center; justify-content: space-between; gap: 0.5rem 1rem }
+.waiting-pin p, .why { margin: 0; min-width: 0; overflow-wrap: anywhere }
 .open-faults { display: grid; gap: 0.75rem; padding: 0; list-style: none }
 .open-faults > li { display: grid; gap: 0.25rem; padding: 0.9rem 1.1rem }
 .open-faults h3 { font-size: 1.15rem }

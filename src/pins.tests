@@ -1,7 +1,7 @@
 // Pinning a correction. Each scene has the common faults.
 import calls { Edit, ExportCall }
 import tasks
-import test_tabs { css }
+import test_tabs { BrowserTab, css }
 import server/scenarios { TestClient, kill, move_clock, start, wait }
 import ./account { signed_in }
 import ./circle
@@ -314,5 +314,103 @@ test "withdrawing an invitation leaves other people's pins, and disabling someon
     }
 
     expect circle.pinned() == rushing
+  })
+}
+
+// ## The student's page
+
+fn Circle.open_page(self) -> BrowserTab { @teacher.open_tab("/students/{@ann_id}") }
+
+// The correction, and why it is that.
+fn card(tab: BrowserTab) -> List<Text> { tab.texts(css(".chosen :is(h2, .badge, .why)")) }
+
+const unpinned_card: List<Text> = [
+  "Narrow stance",
+  "It explains: Tense shoulders and Raised elbows.",
+]
+
+test "the teacher pins one fault and then another, and unpins it from the card or its row" {
+  place = each(".chosen", ".open-faults")
+  play(() => {
+    circle = on_march_1()
+    tab = circle.open_page()
+    expect card(tab) == unpinned_card and not tab.is_visible("Pinned")
+    tab.click("Pin Narrow stance")
+    expect card(tab) == [
+      "Narrow stance",
+      "Pinned",
+      "It explains: Tense shoulders and Raised elbows.",
+      "Without the pin, their correction would be Narrow stance.",
+    ]
+
+    tab.click("Pin Looking down")
+    expect card(tab)
+      == ["Looking down", "Pinned", "Without the pin, their correction would be Narrow stance."]
+    expect tab.texts(css(".open-faults li:has(.seal) :is(h3, .badge)"))
+      == ["Looking down", "Correction", "Pinned"]
+    expect tab.texts(css(".is-chosen")) == ["Looking down"] and tab.count(css(".waiting-pin")) == 0
+
+    tab.click(css("{place} button", text: "Unpin"))
+    expect card(tab) == unpinned_card and not tab.is_visible("Pinned")
+  })
+}
+
+test "the page says why a pin is waiting, and she can unpin it there" {
+  has_cause = each(true, false)
+  play(() => {
+    circle = with_pin(looking_down)
+    if has_cause {
+      circle.teacher.send(Server.links.add(rushing, looking_down))
+    } else {
+      circle.bo.send(noting(circle.ann_id, looking_down, is_seen: false))
+    }
+
+    tab = circle.open_page()
+    why = if has_cause {
+      ", because it's explained by Rushing."
+    } else {
+      " until that fault is open again."
+    }
+
+    expect tab.texts(css(".waiting-pin p")) == ["The pin on Looking down is waiting{why}"]
+    expect card(tab) == unpinned_card and not tab.is_visible("Pinned")
+    tab.click(css(".waiting-pin button"))
+    expect tab.count(css(".waiting-pin")) == 0 and circle.pinned() is none
+  })
+}
+
+test "a waiting pin is shown even when no fault is open" {
+  play(() => {
+    Circle { teacher, bo, cy, cy_id, .. } = on_march_1()
+    teacher.send(Server.pins.pin(cy_id, rushing))
+    for fault in [stance, shoulders, rushing] { bo.send(noting(cy_id, fault, is_seen: false)) }
+    tab = teacher.open_tab("/students/{cy_id}")
+    expect seen_by(cy) is none and tab.is_visible("No fault is open, so there's no correction.")
+    tab.click("Unpin Rushing")
+    expect tab.count(css(".waiting-pin")) == 0
+  })
+}
+
+test "a teacher who reads Chinese pins, and is refused, in Chinese" {
+  play(() => {
+    circle = on_march_1()
+    tab = circle.teacher.open_tab("/students/{circle.ann_id}?lang=zh-TW")
+    tab.click("指定「Rushing」為功課")
+    expect card(tab) == ["Rushing", "已指定", "如果沒有指定，功課會是「Narrow stance」。"]
+    tab.click("指定「Tense shoulders」為功課")
+    expect tab.is_visible(
+      "「Tense shoulders」源自「Narrow stance」。在「Narrow stance」改正之前，無法指定為功課。"
+    )
+
+    tab.set_network(:late_request(2s), only: "/_calls/pins/pin")
+    tab.click("指定「Looking down」為功課")
+    for fault in [looking_down, rushing] {
+      circle.bo.send(noting(circle.ann_id, fault, is_seen: false))
+    }
+
+    wait(4s)
+    expect tab.is_visible("「Looking down」不在這位學員的待改之列，因此無法指定為功課。")
+    expect tab.texts(css(".waiting-pin :is(p, button)"))
+      == ["指定的「Rushing」暫不生效，要等這個毛病再次列入待改。", "取消指定"]
   })
 }

@@ -355,5 +355,13 @@
   "text: Last watched": "最近看拳",
   "text: never": "從未",
   "text: {name} can't be pinned, because it isn't open in this student.": "「{name}」不在這位學員的待改之列，因此無法指定為功課。",
-  "text: {name} can't be pinned while {cause}, which leads to it, is open.": "「{name}」源自「{cause}」。在「{cause}」改正之前，無法指定為功課。"
+  "text: {name} can't be pinned while {cause}, which leads to it, is open.": "「{name}」源自「{cause}」。在「{cause}」改正之前，無法指定為功課。",
+  "site/src/pin_controls.Say.pin: Pin {name}": "指定「{name}」為功課",
+  "site/src/pin_controls.Say.unpin: Unpin {name}": "取消指定「{name}」",
+  "site/src/pin_controls.Say.waits_to_open: The pin on {name} is waiting until that fault is open again.": "指定的「{name}」暫不生效，要等這個毛病再次列入待改。",
+  "site/src/pin_controls.Say.waits_for_causes: The pin on {name} is waiting, because it's explained by {causes}.": "指定的「{name}」暫不生效，因為它源自尚未改正的{causes}。",
+  "site/src/student_screen.Say.otherwise: Without the pin, their correction would be {name}.": "如果沒有指定，功課會是「{name}」。",
+  "text: Pinned": "已指定",
+  "text: Pin": "指定為功課",
+  "text: Unpin": "取消指定"
 }

@@ -7,6 +7,7 @@ import widgets/dialog
 import widgets/toasts
 import ../../src/absence { Absence }
 import ../../src/students { OpenFault, ResolvedFault, ShownNote }
+import ./pin_controls { PinButton, Pinned }
 
 table Say                           | text: Literal? {
   resolve(name: Text)               | `Resolve {name}`
@@ -23,29 +24,38 @@ table Say                           | text: Literal? {
 Say is translated
 
 // `causes` has the names of the other open faults that lead to this one.
-pub view OpenFaultRow(fault: OpenFault, name: Str, causes: List<Text>, is_correction: Bool) {
+pub view OpenFaultRow(fault: OpenFault, name: Str, causes: List<Text>, is_correction: Bool, is_pinned: Bool) {
   live decision = calls.deciding_on(fault.evidence)
 
   <li class="card">
     <div class="row">
       <h3><a href="/faults/{fault.id}">{name}</a></h3>
       if is_correction { <span class="badge seal">{translate("Correction")}</span> }
+      if is_correction and is_pinned { <Pinned/> }
       if fault.absence.looks_gone { <LooksGone/> }
       if not fault.explains.is_empty() {
         <span class="badge">{say(:explains(fault.explains.size))}</span>
       }
-      <button
-        class="end"
-        class.primary={is_correction}
-        aria-label={say(:resolve(name))}
-        on.click={
-          await Server.students.resolve(@decision.seen)
-          toasts.show(say(:is_resolved(name)), kind: :success)
-        }
-      >
-        <Icon name={icons.check}/>
-        {translate("Resolve")}
-      </button>
+      <div class="row end">
+        <PinButton
+          class="ghost"
+          student_id={fault.evidence.student_id}
+          fault_id={fault.id}
+          name={name}
+          is_pinned={is_pinned}
+        />
+        <button
+          class.primary={is_correction}
+          aria-label={say(:resolve(name))}
+          on.click={
+            await Server.students.resolve(@decision.seen)
+            toasts.show(say(:is_resolved(name)), kind: :success)
+          }
+        >
+          <Icon name={icons.check}/>
+          {translate("Resolve")}
+        </button>
+      </div>
     </div>
     <p class="absence">{absence_text(fault.absence)}</p>
     if not causes.is_empty() {

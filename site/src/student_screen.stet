@@ -3,6 +3,7 @@ import icons { Icon }
 import locale
 import messages { translate }
 import ../../share/chart { Chart }
+import ../../share/fault { FaultId }
 import ../../src/links
 import ../../src/students { OpenFault, StudentPage }
 import ./advice_form { AdviceEditor }
@@ -10,11 +11,13 @@ import ./fault_map { FaultMap }
 import ./figure { Figure }
 import ./layout { BackLink, Shell }
 import ./mark_list { MarkList }
+import ./pin_controls { PinButton, Pinned, WaitingPin }
 import ./record_rows { OpenFaultRow, ResolvedRow }
 
 table Say               | text: Literal? {
   sees(name: Text)      | `{name} is working on`
   explains(names: Text) | `It explains: {names}.`
+  otherwise(name: Text) | `Without the pin, their correction would be {name}.`
 }
 
 Say is translated
@@ -31,9 +34,19 @@ view StudentScreen(id: Text) at "/students/{id}" in Shell {
       <Icon name={icons.notebook_pen}/>{translate("Note a fault")}
     </a>
   </header>
+  if @student.pin is some(pin) and pin.fault_id != @student.correction {
+    <WaitingPin
+      student_id={id}
+      fault_id={pin.fault_id}
+      name={@chart.name_of(pin.fault_id)}
+      causes={open_causes(@student, @chart, pin.fault_id)}
+    />
+  }
   if @student.open.first_where(fault => fault.id == @student.correction) is some(chosen) {
-    <CorrectionCard name={@student.name} chosen={chosen} chart={@chart}/>
-    if not chosen.explains.is_empty() { <StudentMap student={@student} chart={@chart}/> }
+    <CorrectionCard student={@student} chosen={chosen} chart={@chart}/>
+  }
+  if @student.open.any(fault => not fault.explains.is_empty()) {
+    <StudentMap student={@student} chart={@chart}/>
   }
   <div class="columns">
     <OpenFaults student={@student} chart={@chart}/>
@@ -56,19 +69,39 @@ view StudentScreen(id: Text) at "/students/{id}" in Shell {
   </div>
 }
 
-view CorrectionCard(name: Str, chosen: OpenFault, chart: Chart) {
+// The names of the open faults that lead to this one, if it's open too.
+fn open_causes(student: StudentPage, chart: Chart, id: FaultId) -> List<Text> {
+  student.open.filter(it => it.explains.has(id)).map(it => chart.name_of(it.id))
+}
+
+view CorrectionCard(student: StudentPage, chosen: OpenFault, chart: Chart) {
+  live is_pinned = student.pin?.fault_id == chosen.id
+
   <article class="card chosen">
     <Figure area={chart.fault(chosen.id)?.area}/>
     <div>
-      <p class="eyebrow seal">{say(:sees(name))}</p>
-      <h2>{chart.name_of(chosen.id)}</h2>
-      <p class="why">
-        if chosen.explains.is_empty() {
-          {translate("It explains no others, and none has been open for longer.")}
-        } else {
-          {say(:explains(locale.list(chosen.explains.map(id => chart.name_of(id)))))}
+      <p class="eyebrow seal">{say(:sees(student.name))}</p>
+      <div class="row">
+        <h2>{chart.name_of(chosen.id)}</h2>
+        if @is_pinned {
+          <Pinned/>
+          <PinButton
+            class="ghost end"
+            student_id={chosen.evidence.student_id}
+            fault_id={chosen.id}
+            name={chart.name_of(chosen.id)}
+            is_pinned={true}
+          />
         }
-      </p>
+      </div>
+      if not chosen.explains.is_empty() {
+        <p class="why">{say(:explains(locale.list(chosen.explains.map(id => chart.name_of(id)))))}</p>
+      } else if not @is_pinned {
+        <p class="why">{translate("It explains no others, and none has been open for longer.")}</p>
+      }
+      if @is_pinned and student.pin?.otherwise is some(otherwise) {
+        <p class="why">{say(:otherwise(chart.name_of(otherwise)))}</p>
+      }
       <AdviceEditor
         key={chosen.id}
         student_id={chosen.evidence.student_id}
@@ -104,10 +137,9 @@ view OpenFaults(student: StudentPage, chart: Chart) {
         <OpenFaultRow
           fault={fault}
           name={chart.name_of(fault.id)}
-          causes={student.open
-            .filter(it => it.explains.has(fault.id))
-            .map(it => chart.name_of(it.id))}
+          causes={open_causes(student, chart, fault.id)}
           is_correction={fault.id == student.correction}
+          is_pinned={fault.id == student.pin?.fault_id}
         />
       }
     </ul>
