@@ -20,6 +20,7 @@ pub data StudentRow {
   resolved: Int,
   last_noted: Date?,
   last_watched: Date?,
+  correction_is_pinned: Bool,
   correction_looks_gone: Bool,
   is_ready: Bool,  // Whether any of their faults looks gone.
 }
@@ -55,10 +56,13 @@ export query overview(teacher: Staff, request: http.Request, now: Now) -> Overvi
   }
 }
 
-// Whether a row has its student's name, and the name of the fault that's chosen from their record.
+// Whether a row has its student's name and the name of the fault that's chosen from their record,
+// which it calls pinned just if they have a pin that isn't waiting.
 spec fn shows_correction(db: State, row: StudentRow) -> Bool {
   db.record_fits(row.id)
     and row.name == (db.names.row(row.id) else "")
+    and row.correction_is_pinned
+      == (db.pin_of(row.id) is some(id) and db.record_of(row.id).can_be_chosen(db.links, id))
     and match db.record_of(row.id).correction(db.links) {
       none => row.correction is none
       some(chosen) => db.faults.row(chosen) is some(fault) and row.correction == fault.name
@@ -91,6 +95,7 @@ fn student_row(db: State, teacher: Staff, id: Str, today: Date) -> StudentRow {
     resolved: record.resolutions.size,
     last_noted: record.notes.map(note => note.day).max(),
     last_watched: watched_days.max(),
+    correction_is_pinned: correction is some(chosen) and record.pin == chosen,
     correction_looks_gone: correction is some(chosen)
       and absence.of(record, chosen, watched_days, db.needed_practices).looks_gone,
     is_ready: absences.any(it => it.looks_gone),

@@ -414,3 +414,60 @@ test "a teacher who reads Chinese pins, and is refused, in Chinese" {
       == ["指定的「Rushing」暫不生效，要等這個毛病再次列入待改。", "取消指定"]
   })
 }
+
+// ## The overview
+
+// Ann's, Bo's and Cy's corrections, with their labels.
+fn corrections(overview: BrowserTab) -> List<Text> { overview.texts(css("tbody td:nth-child(2)")) }
+
+test "Ann, her page and the overview have the pinned fault, after a restart and on March 20 too" {
+  play(() => {
+    circle = on_march_1()
+    first_tab = circle.open_page()
+    first_tab.click("Pin Rushing")
+    first_tab.click("Add a personal word")
+    first_tab.type("Your word", "Stay behind the group.")
+    first_tab.click("Save")
+    first_tab.close()
+    expect_rushing_pinned(circle)
+    kill()
+    start([])
+    expect_rushing_pinned(circle)
+    move_clock(19 * 24h)
+    expect_rushing_pinned(Circle {
+      ..circle,
+      teacher: signed_in("teacher"),
+      ann: signed_in("Ann"),
+      cy: signed_in("Cy"),
+    })
+  })
+}
+
+fn expect_rushing_pinned(circle: Circle) {
+  (morning, page) = (circle.ann.open_tab("/"), circle.open_page())
+  expect morning.texts(css("h1, .guidance")) == [
+    "Rushing",
+    "Move as if drawing silk from a cocoon. Let each posture finish before the next begins.",
+    "Stay behind the group.",
+  ]
+
+  expect card(page)
+    == ["Rushing", "Pinned", "Without the pin, their correction would be Narrow stance."]
+  expect seen_by(circle.cy) == "Narrow stance"
+  overview = circle.teacher.open_tab("/students")
+  expect corrections(overview) == ["Rushing Pinned", "—", "Narrow stance"]
+  expect overview.texts(css(".bars span, .bars b")) == ["Narrow stance", "1", "Rushing", "1"]
+  for tab in [morning, page, overview] { tab.close() }
+}
+
+test "the overview flags a pinned correction that looks gone, and doesn't label a waiting pin" {
+  play(() => {
+    circle = with_pin(rushing)
+    circle.go_to_march_2()
+    overview = circle.teacher.open_tab("/students")
+    expect corrections(overview) == ["Rushing Pinned Looks gone", "—", "Narrow stance"]
+    circle.bo.send(noting(circle.ann_id, rushing, is_seen: false))
+    wait(3s)
+    expect corrections(overview) == ["Narrow stance", "—", "Narrow stance"]
+  })
+}

@@ -6,6 +6,7 @@ import time { Date }
 import extra/data_table
 import ../../src/circle { StudentRow }
 import ./layout { Shell }
+import ./pin_controls { Pinned }
 import ./record_rows { LooksGone }
 
 table Say             | text: Literal? {
@@ -93,6 +94,7 @@ view StudentTable(students: List<StudentRow>, today: Date) {
           </a>
           "correction" => {
             "{student.correction else "—"}"
+            if student.correction_is_pinned { " " <Pinned/> }
             if student.correction_looks_gone { " " <LooksGone/> }
           }
           "last_noted" => if student.last_noted is some(day) {
