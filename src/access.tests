@@ -145,7 +145,7 @@ test "neither a student nor a senior member can tell whom someone else has marke
 }
 
 // two_worlds can't make up working arguments for these, so each scene sends them.
-fn try_teachers_calls(outsider: TestClient, student_id: Str) {
+pub fn try_teachers_calls(outsider: TestClient, student_id: Str) {
   guess = Evidence { student_id, fault_id: rushing, note_ids: [] }
   _ = outsider.post_call(Server.students.resolve(Seen.of(guess)))
   _ = outsider.post_call(Server.students.advise(student_id, rushing, Edit.of("", "Hurry.")))

@@ -12,6 +12,7 @@ import ./main { play }
 import ./morning
 import ./notes { march, marking, noting }
 import ./people { id_of, invited }
+import ./pins
 import ./ready { resolving_together }
 import ./students { resolving }
 import ./links
@@ -23,6 +24,7 @@ type Fault = Int where 1 <= it <= 4
 data TickBox { observer: Observer, student: Student, fault: Fault, is_yesterday: Bool }
 data MarkBox { observer: Observer, student: Student, is_yesterday: Bool }
 type Needed = Int where 1 <= it <= 2
+type PinCount = Int where 0 <= it <= 4
 
 type Step =
   | tick(TickBox)
@@ -36,6 +38,8 @@ type Step =
   | remove_mark(position: u8)
   | set_needed(Needed)
   | resolve_together(student: Student, is_selected: [Bool; 4])
+  | pin(student: Student, fault: Fault)
+  | unpin(student: Student, fault: Fault)
   | next_day
   | restart_with_clock_set_back
 
@@ -54,6 +58,7 @@ data Model {
   resolutions_made: Int = 0,
   marks: List<ModelMark> = [],
   needed: Int = 5,
+  pins: List<(Student, Int)> = [],
 }
 
 fn Model.open_notes(self, student: Student) -> List<ModelNote> {
@@ -64,10 +69,23 @@ fn Model.open_faults(self, student: Student) -> List<Int> {
   [1, 2, 3, 4].filter(fault => @open_notes(student).any(note => note.fault == fault))
 }
 
-fn Model.correction(self, student: Student) -> Int? {
+// The open faults that have no open cause.
+fn Model.roots(self, student: Student) -> List<Int> {
   open = @open_faults(student)
-  roots = open.filter(fault => not open.any(other => slowly_leads_to(@links, other, fault)))
-  roots.min_by(
+  open.filter(fault => not open.any(other => slowly_leads_to(@links, other, fault)))
+}
+
+fn Model.pin_in_force(self, student: Student) -> Int? {
+  @roots(student).first_where(fault => @pins.has((student, fault)))
+}
+
+fn Model.correction(self, student: Student) -> Int? {
+  if @pin_in_force(student) is some(fault) { fault } else { @unpinned_correction(student) }
+}
+
+fn Model.unpinned_correction(self, student: Student) -> Int? {
+  open = @open_faults(student)
+  @roots(student).min_by(
     fault => (
       -open.count(other => slowly_leads_to(@links, fault, other)),
       @open_notes(student).filter(note => note.fault == fault).map(note => note.day).min() else 0,
@@ -160,7 +178,16 @@ fn remove_mark(circle: Circle, edit model: Model, at: Int) {
   circle.teacher.send(Server.students.remove_mark(circle.id(student), march(day), observer_id))
 }
 
+fn pin(circle: Circle, edit model: Model, student: Student, fault: Int) {
+  is_allowed = model.roots(student).has(fault)
+  expect circle.send_as(:teacher, Server.pins.pin(circle.id(student), fault)) == is_allowed
+  if is_allowed {
+    model.pins = model.pins.filter(it => it.0 != student) + [(student, fault)]
+  }
+}
+
 fn Model.resolve(edit self, student: Student, fault: Int) {
+  @pins.retain(it => it != (student, fault))
   @resolutions_made += 1
   number = @resolutions_made
   @resolutions.push(ModelResolution { number, student, fault, day: @today })
@@ -200,6 +227,7 @@ fn delete(circle: Circle, edit model: Model, fault: Int) {
   expect status == if is_kept { 400 } else { 200 }
   if not is_kept {
     model.links.retain(it => it.cause != fault and it.effect != fault)
+    model.pins.retain(it => it.1 != fault)
   }
 
   expect Student.all.map(student => model.correction(student)) == corrections
@@ -245,6 +273,11 @@ fn take_step(circle: Circle, edit model: Model, step: Step) {
     }
     :resolve_together(student, is_selected) =>
       resolve_together(circle, edit model, student, is_selected)
+    :pin(student, fault) => pin(circle, edit model, student, fault)
+    :unpin(student, fault) => {
+      circle.teacher.send(Server.pins.unpin(circle.id(student), fault))
+      model.pins.retain(it => it != (student, fault))
+    }
     :next_day => {
       move_clock(24h)
       model.today += 1
@@ -271,7 +304,10 @@ fn expect_same(circle: Circle, model: Model, student: Student) {
   expect not shown.resolved.any(it => it.day == shown.day and it.name == shown.correction?.name)
 
   page = circle.teacher.send(Server.students.page(id))
-  expect page.correction == chosen and page.open.first()?.id == chosen
+  unpinned = model.unpinned_correction(student)
+  expect page.correction == chosen and page.open.first()?.id == unpinned
+  expect page.pin.map(it => (it.fault_id, it.otherwise))
+    == model.pins.first_where(it => it.0 == student).map(it => (it.1, unpinned))
   expect page.open.sum(it => it.notes.size) == model.open_notes(student).size
   (gone, marks) = (model.gone(student), model.marks.filter(it => it.student == student))
   expect page.marks.map(it => it.day) == marks.map(it => march(it.day)).sorted().reversed()
@@ -288,6 +324,7 @@ fn expect_same(circle: Circle, model: Model, student: Student) {
   rows = circle.teacher.send(Server.circle.overview()).students
   row = rows.first_where(it => it.id == id) else panic("not listed")
   expect row.correction == name and row.open == model.open_faults(student).size
+  expect row.correction_is_pinned == (model.pin_in_force(student) is not none)
   expect row.resolved == resolved.size and row.last_watched == marks.map(it => march(it.day)).max()
   expect row.is_ready == (gone.size > 0)
     and row.correction_looks_gone == gone.any(it => it == chosen)
@@ -295,6 +332,7 @@ fn expect_same(circle: Circle, model: Model, student: Student) {
 
 test "the server agrees with a plain model of the book" (
   opening: [TickBox; 4],
+  pin_count: PinCount,
   first_links: [(Fault, Fault); 4],
   first_marks: [MarkBox; 2],
   first_needed: Needed,
@@ -311,6 +349,9 @@ test "the server agrees with a plain model of the book" (
     for fault in 1..=4 { _ = add_fault(circle.teacher, "Fault {fault}") }
     var model = Model {}
     for box in opening { tick(circle, edit model, box) }
+
+    // These come before the links, so that some of them start by waiting.
+    for box in opening[..pin_count] { pin(circle, edit model, box.student, box.fault) }
     for (cause, effect) in first_links { take_step(circle, edit model, :link(cause, effect)) }
     for box in first_marks { mark(circle, edit model, box) }
     take_step(circle, edit model, :set_needed(first_needed))

@@ -3,6 +3,8 @@ import calls { Edit, ExportCall }
 import tasks
 import test_tabs { BrowserTab, css }
 import server/scenarios { TestClient, kill, move_clock, start, wait }
+import server/two_worlds
+import ./access { try_teachers_calls }
 import ./account { signed_in }
 import ./circle
 import ./common_faults
@@ -469,5 +471,44 @@ test "the overview flags a pinned correction that looks gone, and doesn't label 
     circle.bo.send(noting(circle.ann_id, rushing, is_seen: false))
     wait(3s)
     expect corrections(overview) == ["Narrow stance", "—", "Narrow stance"]
+  })
+}
+
+// ## What others are sent
+
+test "Bo and Cy are sent just what they would be with no pin" {
+  set_time_limit(5m)
+  two_worlds.run(play, worlds => {
+    circle = on_march_1()
+    _ = worlds.secretly(owner: circle.teacher, outsiders: [circle.bo, circle.cy], () => {
+      circle.teacher.post_call(circle.pinning(rushing))
+    })
+
+    for is_seen in [false, true] {
+      circle.bo.send(noting(circle.ann_id, rushing, is_seen: is_seen))
+    }
+
+    for outsider in [copy circle.bo, copy circle.cy] { try_teachers_calls(outsider, circle.ann_id) }
+  })
+}
+
+test "Ann is sent just what she would be with no pin, and Rushing as her only noted fault" {
+  set_time_limit(5m)
+  two_worlds.run(play, worlds => {
+    circle = on_march_1()
+    _ = worlds.secretly_either(
+      owner: circle.teacher,
+      outsiders: [circle.ann],
+      () => circle.teacher.post_call(circle.pinning(rushing)),
+      () => {
+        for fault in [stance, shoulders, elbows] {
+          circle.bo.send(noting(circle.ann_id, fault, is_seen: false))
+        }
+
+        circle.bo.post_call(noting(circle.ann_id, looking_down, is_seen: false))
+      },
+    )
+
+    try_teachers_calls(circle.ann, circle.ann_id)
   })
 }
