@@ -58,7 +58,12 @@ pub fn open_cause(links: Links, open: [FaultId], fault: FaultId) -> FaultId? {
 }
 
 // What the correction would be once these faults were resolved.
-pub fn choose_without(links: Links, open: [FaultId], pin: FaultId?, resolved: [FaultId]) -> FaultId? {
+pub fn choose_without(
+  links: Links,
+  open: [FaultId],
+  pin: FaultId?,
+  resolved: [FaultId],
+) -> FaultId? {
   choose_with_pin(links, open.filter(fault => not resolved.has(fault)), pin)
 }
 

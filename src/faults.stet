@@ -99,7 +99,13 @@ fn end_pins(edit db: State, teacher: Staff, id: FaultId) {
   }
 
   pinned = db.pins.all().keys().filter(person => access.record(db, teacher, person).pin == id)
-  for person in pinned { db.pins.remove(person) }
+  for done, student_id in pinned {
+    invariant every person: Text {
+      db.pin_of(person) == if pinned[..done].has(person) { none } else { (old db).pin_of(person) }
+    }
+
+    db.pins.remove(student_id)
+  }
 }
 
 fn is_in_a_record(db: State, teacher: Staff, id: FaultId) -> Bool {

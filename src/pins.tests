@@ -6,7 +6,6 @@ import server/scenarios { TestClient, kill, move_clock, start, wait }
 import server/two_worlds
 import ./access { try_teachers_calls }
 import ./account { signed_in }
-import ./circle
 import ./common_faults
 import ./faults { deleting }
 import ./links

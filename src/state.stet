@@ -144,13 +144,17 @@ pub State is saved_state.Stored {
     kept_pinning = tx.keeps_rule("only the teacher pins or unpins", teacher_pins)
     proved require kept_pinning
 
-    // A pin that was left would only wait, and take over again when its fault returned.
+    // A pin that was left would only wait, and take over again when its fault returned. One with
+    // another owner isn't this student's, and the invariants refuse it.
     resolving_unpins = resolutions.all_changes(before.resolutions, (key, _, saved) => {
       stored = saved else return true
-      pins.get(key.0) is not some(pin) or inside(pin) != inside(stored).fault_id
+      pins.get(key.0) is not some(pin)
+        or pin.owner != key.0
+        or inside(pin) != inside(stored).fault_id
     })
 
-    tx.guard_rule("resolving a fault ends its pin", resolving_unpins)
+    kept_unpinning = tx.keeps_rule("resolving a fault ends its pin", resolving_unpins)
+    proved require kept_unpinning
 
     observers_note = notes.all_changes(before.notes, (key, _, saved) => {
       stored = saved else return true

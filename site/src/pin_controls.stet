@@ -5,10 +5,10 @@ import messages { translate }
 import ../../share/fault { FaultId }
 import ../../src/pins
 
-table Say | text: Literal? {
-  pin(name: Text) | `Pin {name}`
-  unpin(name: Text) | `Unpin {name}`
-  waits_to_open(name: Text) | `The pin on {name} is waiting until that fault is open again.`
+table Say                                    | text: Literal? {
+  pin(name: Text)                            | `Pin {name}`
+  unpin(name: Text)                          | `Unpin {name}`
+  waits_to_open(name: Text)                  | `The pin on {name} is waiting until that fault is open again.`
   waits_for_causes(name: Text, causes: Text) | `The pin on {name} is waiting, because it's explained by {causes}.`
 }
 

@@ -59,7 +59,8 @@ view StudentCard(student: ReadyStudent, chart: Chart) {
   live selected = student.gone.filter(fault => not @deselected.has((student.id, fault.id)))
   live selected_ids = @selected.map(fault => fault.id)
   live chosen = correction.choose_with_pin(chart.links, student.open, student.pin)
-  live chosen_next = correction.choose_without(chart.links, student.open, student.pin, @selected_ids)
+  live chosen_next =
+    correction.choose_without(chart.links, student.open, student.pin, @selected_ids)
   live label = say(:resolve(@selected.size))
 
   fn resolve() {

@@ -24,7 +24,13 @@ table Say                           | text: Literal? {
 Say is translated
 
 // `causes` has the names of the other open faults that lead to this one.
-pub view OpenFaultRow(fault: OpenFault, name: Str, causes: List<Text>, is_correction: Bool, is_pinned: Bool) {
+pub view OpenFaultRow(
+  fault: OpenFault,
+  name: Str,
+  causes: List<Text>,
+  is_correction: Bool,
+  is_pinned: Bool,
+) {
   live decision = calls.deciding_on(fault.evidence)
 
   <li class="card">

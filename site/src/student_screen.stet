@@ -95,7 +95,9 @@ view CorrectionCard(student: StudentPage, chosen: OpenFault, chart: Chart) {
         }
       </div>
       if not chosen.explains.is_empty() {
-        <p class="why">{say(:explains(locale.list(chosen.explains.map(id => chart.name_of(id)))))}</p>
+        <p class="why">
+          {say(:explains(locale.list(chosen.explains.map(id => chart.name_of(id)))))}
+        </p>
       } else if not @is_pinned {
         <p class="why">{translate("It explains no others, and none has been open for longer.")}</p>
       }
