@@ -4,6 +4,8 @@ A feedback book for a tai chi circle in Taipei, in English and Traditional Chine
 
 Observers also mark whose whole form they watched. A fault that hasn't been seen on five such days looks gone, and is listed under Ready to resolve, where the teacher resolves several with one press, and can change that number.
 
+When the teacher knows better than the count, she pins one of a student's open faults as their correction, on that student's page. A pin never outranks an open cause of its fault.
+
     ADMIN_EMAIL=teacher@example.com ADMIN_PASSWORD=choose-a-long-one stet run --watch
 
 Open http://127.0.0.1:8081 and sign in with those, as the teacher. Under Faults, begin a list or start from the common ones. Under People, invite students, choose the senior members and rename anyone. Anyone can also join by themselves, and then waits to be let in. `stet run` prints each mail instead of sending it. Someone who has accepted their invitation can be made a second teacher, who can do all that the first can, including demoting or disabling her.
@@ -12,21 +14,23 @@ NOTES.md has the rules, and the questions that the spec left open.
 
 ## How sure each rule is
 **Proved,** by `stet prove`:
-- *The correction.* It's chosen from all of that student's saved notes and resolutions, and nobody else's. It's an observed, unresolved fault, and no other explains more. None of its causes, direct or not, is also observed and unresolved. A tie goes to the fault that was first seen on the earlier day, and then to the one listed first. There is a correction whenever any fault is open.
+- *The correction.* It's chosen from all of that student's saved notes and resolutions and their pin, and nobody else's. Pinned or not, it's an observed, unresolved fault, and none of its causes, direct or not, is also observed and unresolved. It's the pinned fault whenever that's such a one. Otherwise no other explains more, and a tie goes to the fault that was first seen on the earlier day, and then to the one listed first. There is a correction whenever any fault is open.
+- *Pins.* Pinning is accepted exactly if the fault is listed and open, and has no open cause. It's then the correction, and a refusal changes nothing. Pinning and unpinning change nothing but that student's pin. Unpinning, resolving or deleting a fault ends just the pins of that fault, in that student or, for a deletion, in everyone. Undoing a resolution or removing a note changes no pin. That the teacher's other changes leave pins alone, and the reason for a refusal, are only tested.
 - *A resolution stands for its day.* A fault that was resolved today isn't that student's correction today, unless that's undone, or a wrong clock has since dated one of their notes for a day other than today or yesterday.
-- *What a student is sent for their morning.* That's today's date, the correction with the teacher's word on it, and their own resolved faults. Nothing else that's saved can change the reply. It's refused only if one of those faults is missing from the list, which is checked below.
-- *What the teacher is sent.* A student's page and their row in the overview give that same correction, and the page lists just their open faults. The counts, the notes under each fault, the list of marks, the day last watched and who is in the overview are only tested.
+- *What a student is sent for their morning.* That's today's date, the correction with the teacher's word on it, and their own resolved faults. Nothing else that's saved can change the reply, so a pin shows only in which fault that is. It's refused only if one of those faults is missing from the list, which is checked below.
+- *What the teacher is sent.* A student's page and their row in the overview give that same correction, and the page lists just their open faults. The page also has their pin, and what the correction would be without it, and the row calls a correction pinned exactly if their pin isn't waiting. The counts, the notes under each fault, the list of marks, the day last watched and who is in the overview are only tested.
 - *What looks gone.* A fault was last seen on the latest day of a note that still counts. Its clear practices are the later days, up to today, on which anyone marked that student, each counted once. It looks gone exactly if it's open and has the needed number. The student's page, their row in the overview and their entry in Ready to resolve all go by that. Who has an entry, and in what order, are only tested.
-- *Resolving together.* It's accepted exactly if some fault is selected, and each looks gone and has just the notes that the teacher's screen had. Each then gains one resolution of today, and nothing else changes. If it's refused, nothing does. The correction is then what the screen's own function gives for that selection, if nothing else has changed. That the screen passes it her selection, and the reason for a refusal, are only tested.
+- *Resolving together.* It's accepted exactly if some fault is selected, and each looks gone and has just the notes that the teacher's screen had. Each then gains one resolution of today, a pin of any of them ends, and nothing else changes. If it's refused, nothing does. The correction is then what the screen's own function gives for that selection, if nothing else has changed. That the screen passes it her selection and the pin, and the reason for a refusal, are only tested.
 - *What an observer is sent.* Only a senior member or a teacher gets the list of faults, or a sheet. A sheet is for today or yesterday, and has all of their own ticks and marks for each student on it, and nobody else's. Who is on it is only tested.
 - *Who changes what,* for every mutation, including any that's added later:
-  - Only a teacher changes the faults, their links, what's resolved, a personal word or the number of clear practices.
+  - Only a teacher changes the faults, their links, what's resolved, a personal word, a pin or the number of clear practices.
+  - Resolving a fault in a student leaves them no pin of it.
   - Only a senior member or a teacher notes a fault, and only under their own account, and never about themselves.
   - Only its author changes a note, and only its author or a teacher removes it.
   - A note is only made, changed or removed on its day or the next, except that a teacher can always remove one.
   - A mark is only made or cleared by a senior member or a teacher, under their own account, about someone else, and on its day or the next, except that a teacher can always remove one.
   - One person's tick for one fault in one student on one day is saved at most once.
-  - Each note, resolution and personal word is filed under the student that it's about.
+  - Each note, resolution, personal word and pin is filed under the student that it's about.
   - Only a teacher changes or removes a name.
   - Nobody whose invitation is still to be accepted is made a teacher.
   - Nobody is let into the circle with a name like another's in it.
@@ -37,7 +41,7 @@ NOTES.md has the rules, and the questions that the spec left open.
   - Making, clearing or removing a mark changes only that mark, and setting the number changes only the number. So neither resolves a fault, or changes a tick or a correction.
   - Renaming someone changes only their name.
   - Deleting a fault changes nobody's correction, and breaks no chain between other faults. That any fault can be deleted is only tested.
-  - Withdrawing an invitation changes nobody else's notes, resolutions or personal words, and removes just the marks about that person.
+  - Withdrawing an invitation changes nobody else's notes, resolutions or personal words, and removes just that person's pin and the marks about them.
 - *When a request is accepted:*
   - A link between two listed faults is saved exactly if it wouldn't make a fault cause itself.
   - A tick is accepted exactly if it's from an observer, about another student who hasn't left, of a listed fault, and for today or yesterday. It's then in the record. That unticking removes it, and that a remark is saved, are only tested.
@@ -52,13 +56,13 @@ Where the proofs stop:
 
 **Checked on every change,** which is refused if it fails:
 - The saved links have no loop, whichever mutation wrote them, and each joins two listed faults.
-- A note or a resolution is of a listed fault, and a fault that's in a record isn't deleted.
+- A note, a resolution or a pin is of a listed fault, and a fault that has a note or a resolution isn't deleted.
 - No two faults have the same name, and only a teacher adds someone else's name.
 - Nobody in the circle is given a name like another's in it.
 
 **Only tested:**
-- That no other reply, count or refusal gives away a record, someone else's mark or what looks gone. The compiler checks that only the rules and three functions in src/access.stet can look inside one, and each of the three is proved to return only the rows that it should. Any code can still count rows, though, can read from an index who noted whom on which day, and can read the marks, which say no more than that. So tests play a scene with a secret and without it, and compare all that is then sent to a student, a newcomer or a senior member, whose own record is one of the secrets. They don't compare how long a reply takes, and a student's does take about 0.15 ms longer for each 1,000 notes about them.
-- That it all fits together. src/model.tests plays generated days of ticks, marks, links, resolutions, changes of the number, undoing and restarts on the server and on a plain model, and compares them after each step. It ends by resolving faults together, and trying to delete each one.
+- That no other reply, count or refusal gives away a record, a pin, someone else's mark or what looks gone. The compiler checks that only the rules and three functions in src/access.stet can look inside one, and each of the three is proved to return only the rows that it should. Any code can still count rows, though, can tell who has a pin but not of what, can read from an index who noted whom on which day, and can read the marks, which say no more than that. So tests play a scene with a secret and without it, and compare all that is then sent to a student, a newcomer or a senior member, whose own record is one of the secrets. They don't compare how long a reply takes, and a student's does take about 0.15 ms longer for each 1,000 notes about them.
+- That it all fits together. src/model.tests plays generated days of ticks, marks, links, resolutions, pins, changes of the number, undoing and restarts on the server and on a plain model, and compares them after each step. It ends by resolving faults together, and trying to delete each one.
 - Accounts, invitations, and the teacher's other changes, such as editing a fault. src/names.tests compares generated invitations, renamings and lettings-in with a plain model, so that a name is refused only if it's taken. It also has the marks on a book that already has names alike.
 - That a remark isn't lost. src/remarks.tests plays generated taps, typing and ways out of a checklist against a plain model.
 - Everything on the page, including the map and the Chinese. So are people who act at once, lost replies, crashes and midnight in Taipei.
@@ -67,7 +71,7 @@ No native speaker has read the Chinese, and no tai chi teacher has read the comm
 
 ## The code
 - share/ is for both sides. causes.stet follows links, and correction.stet chooses the correction.
-- src/ is the server. Begin with state.stet, which has the data and its rules, record.stet and access.stet. absence.stet says what looks gone, and ready.stet resolves it. state_proofs.stet defines a student's record for the claims. The .tests files beside them open the page for several people at once.
+- src/ is the server. Begin with state.stet, which has the data and its rules, record.stet and access.stet. absence.stet says what looks gone, and ready.stet resolves it. pins.stet pins a correction. state_proofs.stet defines a student's record for the claims. The .tests files beside them open the page for several people at once.
 - site/ is the page, which starts in site/src/app.stet. After a change to its words, `stet build` lists what site/catalogs/zh-TW.json lacks.
 
 The page uses Stet's data table, zoomable frame, dialogs, menus, toasts, avatars and icons. It leaves out three parts that might have fit. The tree view can't show a fault that has two causes. The combobox needs typing, where a plain select of a few dozen faults takes one tap. Today and Yesterday filter one list, so they're the look's segmented buttons and not tabs. Ready to resolve uses the checklist's boxes and not the data table's selection, since each student has a few faults with an outcome and a button of their own.
@@ -79,6 +83,6 @@ For a hosting service, run `stet release --verify --target x86_64-linux-gnu` and
 - HOST=0.0.0.0 serves other machines, and PORT is 8080 by default. HOSTS lists the names that people call it by, separated by commas, such as notes.example.com or a router's nas.lan or nas.fritz.box. The server refuses any other, apart from an address or a local name such as localhost.
 - STET_BEHIND_PROXY=https says that a proxy in front of it handles TLS. With no proxy, as on a local network, set it to `none`. Passwords and cookies then travel unencrypted.
 - DATA is the folder that it saves in, which has to be on a disk that lasts. After the first start, set DATA_THERE=1, so that it won't start empty if that disk is missing. Back it up with `out/backup --from FOLDER --to NEW_FOLDER`, and never with cp.
-- A release from before there were marks won't open a book that this one has, so back it up before upgrading.
+- A release from before there were pins won't open a book that this one has, so back it up before upgrading.
 - ADMIN_EMAIL and ADMIN_PASSWORD add the teacher. Use an address that's hers, since its mail can reset the password. A new address adds another teacher, which is the way back in if none can sign in.
 - SMTP is the mail relay's HOST:PORT, and SMTP_LOGIN is user:password@HOST if it needs a login. MAIL_FROM is the sender's address, and SITE_URL is where a mail's links lead.
