@@ -13,46 +13,63 @@ Open http://127.0.0.1:8081 and sign in with those, as the teacher. Under Faults,
 NOTES.md has the rules, and the questions that the spec left open.
 
 ## How sure each rule is
+A fault is *open* in a student while it's observed and unresolved. An *observer* is a senior member or a teacher, and their *sheet* is their list of students for one day. A *tick* notes a fault, and a *mark* says that they watched the whole form.
+
 **Proved,** by `stet prove`:
-- *The correction.* It's chosen from all of that student's saved notes and resolutions and their pin, and nobody else's. Pinned or not, it's an observed, unresolved fault, and none of its causes, direct or not, is also observed and unresolved. It's the pinned fault whenever that's such a one. Otherwise no other explains more, and a tie goes to the fault that was first seen on the earlier day, and then to the one listed first. There is a correction whenever any fault is open.
-- *Pins.* Pinning is accepted exactly if the fault is listed and open, and has no open cause. It's then the correction, and a refusal changes nothing. Pinning and unpinning change nothing but that student's pin. Unpinning, resolving or deleting a fault ends just the pins of that fault, in that student or, for a deletion, in everyone. Undoing a resolution or removing a note changes no pin. That the teacher's other changes leave pins alone, and the reason for a refusal, are only tested.
-- *A resolution stands for its day.* A fault that was resolved today isn't that student's correction today, unless that's undone, or a wrong clock has since dated one of their notes for a day other than today or yesterday.
-- *What a student is sent for their morning.* That's today's date, the correction with the teacher's word on it, and their own resolved faults. Nothing else that's saved can change the reply, so a pin shows only in which fault that is. It's refused only if one of those faults is missing from the list, which is checked below.
-- *What the teacher is sent.* A student's page and their row in the overview give that same correction, and the page lists just their open faults. The page also has their pin, and what the correction would be without it, and the row calls a correction pinned exactly if their pin isn't waiting. The counts, the notes under each fault, the list of marks, the day last watched and who is in the overview are only tested.
-- *What looks gone.* A fault was last seen on the latest day of a note that still counts. Its clear practices are the later days, up to today, on which anyone marked that student, each counted once. It looks gone exactly if it's open and has the needed number. The student's page, their row in the overview and their entry in Ready to resolve all go by that. Who has an entry, and in what order, are only tested.
-- *Resolving together.* It's accepted exactly if some fault is selected, and each looks gone and has just the notes that the teacher's screen had. Each then gains one resolution of today, a pin of any of them ends, and nothing else changes. If it's refused, nothing does. The correction is then what the screen's own function gives for that selection, if nothing else has changed. That the screen passes it her selection and the pin, and the reason for a refusal, are only tested.
-- *What an observer is sent.* Only a senior member or a teacher gets the list of faults, or a sheet. A sheet is for today or yesterday, and has all of their own ticks and marks for each student on it, and nobody else's. Who is on it is only tested.
-- *Who changes what,* for every mutation, including any that's added later:
+- *The correction.*
+  - It's chosen from all of that student's notes and resolutions and their pin, and nobody else's.
+  - There is one whenever any fault is open. Pinned or not, it's an open fault with no open cause, direct or indirect.
+  - It's the pinned fault, if that's open and has no open cause. Otherwise it's the open fault that explains the most others. A tie goes to the one first seen on the earlier day, and then to the one listed first.
+  - A fault that was resolved today isn't the correction today, unless that's undone. The exception is a later note that a wrong clock dated for a day other than today or yesterday.
+- *Pins.*
+  - Pinning is accepted exactly if the fault is listed and open, and has no open cause. It's then the correction. A refusal changes nothing.
+  - Pinning and unpinning change nothing but that student's pin.
+  - Unpinning or resolving a fault ends that student's pin of it, and deleting a fault ends everyone's. None of those ends any other pin.
+  - Undoing a resolution or removing a note changes no pin. That the teacher's other changes leave pins alone is only tested.
+- *What a student is sent for their morning.* That's today's date, the correction with the teacher's word on it, and their own resolved faults. Nothing else that's saved can change the reply, so a pin shows only in which fault is the correction. It's refused only if one of those faults is missing from the list, which the checks below prevent.
+- *What the teacher is sent.*
+  - A student's page and their row in the overview have the correction that the student is sent.
+  - The page has just their open faults, their pin, and what the correction would be without the pin. The row says that the correction is pinned exactly when it is.
+  - The rest is only tested. That includes what each fault explains, the notes under it, the lists of resolved faults and marks, the counts and the day last watched.
+- *What looks gone.*
+  - A fault was last seen on the latest day of a note that no resolution has settled. Its clear practices are the later days, up to today, on which anyone marked that student, each counted once. It looks gone exactly if it's open and has the needed number.
+  - The student's page, the overview and Ready to resolve all go by that. That the last two count up to today, and not to some other day, is only tested.
+- *Resolving together.*
+  - It's accepted exactly if some fault is selected, and each looks gone and has the same notes as when the teacher's screen was loaded. A refusal changes nothing.
+  - Each then gains one resolution of today, a pin of any of them ends, and nothing else changes.
+  - The correction is then the one that the screen foretold, if nothing else has changed. That the screen works it out from her selection and the pin is only tested.
+- *What an observer is sent.* Only an observer gets a sheet. It's for today or yesterday, and has all of their own ticks and marks for each student on it, and nobody else's. That it's for the day that they asked for is only tested.
+- *Who changes what,* for every kind of request, including any that's added later:
   - Only a teacher changes the faults, their links, what's resolved, a personal word, a pin or the number of clear practices.
   - Resolving a fault in a student leaves them no pin of it.
-  - Only a senior member or a teacher notes a fault, and only under their own account, and never about themselves.
+  - Only an observer notes a fault, and only under their own account, and never about themselves.
   - Only its author changes a note, and only its author or a teacher removes it.
   - A note is only made, changed or removed on its day or the next, except that a teacher can always remove one.
-  - A mark is only made or cleared by a senior member or a teacher, under their own account, about someone else, and on its day or the next, except that a teacher can always remove one.
+  - A mark is only made or cleared by an observer, under their own account, about someone else, and on its day or the next, except that a teacher can always remove one.
   - One person's tick for one fault in one student on one day is saved at most once.
   - Each note, resolution, personal word and pin is filed under the student that it's about.
   - Only a teacher changes or removes a name.
-  - Nobody whose invitation is still to be accepted is made a teacher.
-  - Nobody is let into the circle with a name like another's in it.
+- *Roles.* A request to make someone a teacher is refused until they've accepted their invitation. A request to let someone in is refused if their name is like another's in the circle. That an accepted request gives just the role that was asked for, to just that person, is only tested.
 - *What a change leaves alone:*
   - Adding or removing a link changes no other link.
   - Resolving a fault or undoing that changes no other resolution, and a personal word changes no other word.
   - Removing a note changes no other note, and a tick or an untick loses no other.
   - Making, clearing or removing a mark changes only that mark, and setting the number changes only the number. So neither resolves a fault, or changes a tick or a correction.
   - Renaming someone changes only their name.
-  - Deleting a fault changes nobody's correction, and breaks no chain between other faults. That any fault can be deleted is only tested.
-  - Withdrawing an invitation changes nobody else's notes, resolutions or personal words, and removes just that person's pin and the marks about them.
+  - Deleting a fault changes nobody's correction, and breaks no chain between other faults. That a deletion is accepted when it should be is only tested.
+  - Withdrawing an invitation deletes that person's whole record. It's proved that their pin and the marks about them go, and that nobody else's notes, resolutions, personal words, pins or marks change.
 - *When a request is accepted:*
   - A link between two listed faults is saved exactly if it wouldn't make a fault cause itself.
   - A tick is accepted exactly if it's from an observer, about another student who hasn't left, of a listed fault, and for today or yesterday. It's then in the record. That unticking removes it, and that a remark is saved, are only tested.
-  - A mark is made or cleared exactly if it's from an observer, about another student who hasn't left, and for today or yesterday.
-  - A single resolution is saved exactly if the fault is open, and the teacher's screen had just the notes that keep it open.
+  - An observer can make or clear their own mark exactly if it's about another student who hasn't left, and for today or yesterday.
+  - A single resolution is saved exactly if the fault is open, and the request names just the notes that keep it open. That those are the notes on the teacher's screen is only tested.
 
 Where the proofs stop:
-- They take the store and the sign-in library at their word, including who is calling, who is still invited, that a new account has no role, and that an export for `Staff` refuses everyone else.
+- They take the store and the sign-in library at their word. That includes who is calling, who is still invited, that a new account has no role, and that a request meant for the teacher (an export that takes `Staff`) refuses everyone else.
 - They're about calls that return, and end at the reply. What the page draws from it is only tested.
+- They don't say which students are in the overview, in Ready to resolve or on a sheet, or in what order, or what reason a refusal gives. Those are only tested.
 - They tell whether a note came after a resolution by comparing their ids. That ids sort in the order that they were saved is the store's promise. It's tested here across a restart, a power cut and a clock that's set back.
-- They share the code's roles and its ideas of today and yesterday, of who is in the circle and of which names are alike, which are only tested.
+- They rely on the code to say what the roles are, which days are today and yesterday, who is in the circle and which names are alike. Those are only tested.
 
 **Checked on every change,** which is refused if it fails:
 - The saved links have no loop, whichever mutation wrote them, and each joins two listed faults.
@@ -62,6 +79,7 @@ Where the proofs stop:
 
 **Only tested:**
 - That no other reply, count or refusal gives away a record, a pin, someone else's mark or what looks gone. The compiler checks that only the rules and three functions in src/access.stet can look inside one, and each of the three is proved to return only the rows that it should. Any code can still count rows, though, can tell who has a pin but not of what, can read from an index who noted whom on which day, and can read the marks, which say no more than that. So tests play a scene with a secret and without it, and compare all that is then sent to a student, a newcomer or a senior member, whose own record is one of the secrets. They don't compare how long a reply takes, and a student's does take about 0.15 ms longer for each 1,000 notes about them.
+- That only an observer gets the list of faults.
 - That it all fits together. src/model.tests plays generated days of ticks, marks, links, resolutions, pins, changes of the number, undoing and restarts on the server and on a plain model, and compares them after each step. It ends by resolving faults together, and trying to delete each one.
 - Accounts, invitations, and the teacher's other changes, such as editing a fault. src/names.tests compares generated invitations, renamings and lettings-in with a plain model, so that a name is refused only if it's taken. It also has the marks on a book that already has names alike.
 - That a remark isn't lost. src/remarks.tests plays generated taps, typing and ways out of a checklist against a plain model.
