@@ -1,10 +1,7 @@
 # Notes
 
 ## Open questions about the spec
-Each has an answer for now, which the owner may want to change.
-
-1. **Can a pin make a fault the correction while one of its causes is open?** No. The ticket lets the teacher pin any open fault, but SPEC.md says that such a fault is never chosen, and the ticket only sets aside the count and the tie-break. So pinning Tense shoulders while Narrow stance is open is refused, with the cause's name. If a cause opens after the pin was made, by a note, a link or an undone resolution, the pin waits until no cause is open. To let a pin outrank a cause, SPEC.md's rule would have to change.
-2. **What does Unpin do on a screen that hasn't caught up with another teacher's pin?** Nothing. It only ends the pin of the fault that it names, and the page then shows the newer pin.
+None.
 
 ## Rules that must always hold
 Who may see and do what:
@@ -62,9 +59,10 @@ Who may see and do what:
 - A fault that she deselects there stays so until she selects it again or reloads the page, even if it leaves the list and comes back, or she looks at another screen in between.
 - Resolving together makes an ordinary resolution of today for each selected fault, which can be undone by itself. It's refused, with the reason, if none is selected, or if one of them is no longer open, no longer looks gone, or has different notes from those that her screen went by. A change to any other fault doesn't stop it, and nor does the student's having just left the overview.
 - Any one open fault can be resolved from the student's page, whether or not it looks gone.
-- On a student's page, the teacher can pin an open fault that has no open cause, including the current correction. A student has one pin at most, so another replaces it. Pinning any other fault is refused with the reason, and leaves an earlier pin in place.
+- On a student's page, the teacher can pin an open fault that has no open cause, including the current correction. A student has one pin at most, so another replaces it. Pinning any other fault is refused with the reason, which names an open cause, and leaves an earlier pin in place.
+- Unpin only ends the pin of the fault that it names. On a screen that hasn't caught up with another teacher's pin it does nothing, and the page then shows the newer pin.
 - A student sees a pinned correction like any other. Their page and the overview label it as pinned, and the page names what the correction would otherwise be. What to teach next and Ready to resolve go by the correction that the student sees.
-- A pin waits, doing nothing, while its fault's notes are all unticked or removed, or one of its causes is open. The student's page says which, and the teacher can unpin it there.
+- A pin waits, doing nothing, while its fault's notes are all unticked or removed, or one of its causes is open, whether by a note, a link or an undone resolution. The student's page says which, and the teacher can unpin it there.
 - A pin doesn't expire. It ends when the teacher unpins it, deletes its fault, or resolves that fault in that student, alone or with others. Neither undoing the resolution nor the fault's return restores it.
 - The teacher's personal word about a fault is shown whenever that fault is the student's correction, including if it comes back.
 - Someone who is invited can be noted before they accept. Withdrawing the invitation deletes their record, their pin and the marks about them.
