@@ -11,9 +11,9 @@ import ./students
 
 with scenarios, test_tabs
 
-data Circle { teacher: TestClient, bo: TestClient, ann_id: Text, cy_id: Text }
+pub data Circle { teacher: TestClient, bo: TestClient, ann_id: Text, cy_id: Text }
 
-fn new_circle() -> Circle {
+pub fn new_circle() -> Circle {
   teacher = signed_in("teacher")
   teacher.send(Server.common_faults.load(:english))
   Circle { teacher, bo: invited("Bo", :senior).0, ann_id: invited("Ann").1, cy_id: invited("Cy").1 }
@@ -287,7 +287,7 @@ fn leave(tab: BrowserTab, edit model: List<ModelBox>, way_out: WayOut) {
   if not stays { open_anns_checklist(tab) }
 }
 
-fn open_anns_checklist(tab: BrowserTab) {
+pub fn open_anns_checklist(tab: BrowserTab) {
   tab.click("Notes")
   tab.click(css(".roster b", text: "Ann"))
 }
