@@ -1,5 +1,6 @@
 // A tick or a mark is saved for its student, or its author is told so before they leave.
 import calls { Edit }
+import test_server
 import test_tabs { BrowserTab, css }
 import server/scenarios { move_clock, wait }
 import ./account { signed_in }
@@ -108,5 +109,100 @@ test "an untick or a change of the mark that isn't saved keeps him there until h
     wait(10s)
     expect tab.texts(css("h1")) == ["Practice notes"]
     expect marked(circle.bo).has("Ann") == was_marked
+  })
+}
+
+// ## On any line
+
+table Box | label: Str {
+  leaning | "Leaning"
+  rushing | "Rushing"
+  mark    | watched
+}
+
+type Line = good | dead | slow | losing_requests | losing_replies
+
+table Pause | time: Duration {
+  instant   | 0s
+  short     | 4s
+  long      | 20s
+  too_long  | 50s
+}
+
+type WayOut = next | all_students | my_correction | back
+data Tap { line: Line, box: Box, then: Pause }
+type Taps = List<Tap> where 1 <= it.size <= 5
+
+fn set_line(tab: BrowserTab, line: Line) {
+  match line {
+    :good => tab.set_network(:ok)
+    :dead => tab.set_network(:offline, optional: true)
+    :slow => tab.set_network(:late_request(5s), optional: true)
+    :losing_requests => tab.set_network(:lost_request(test_server.every_time), optional: true)
+    :losing_replies => tab.set_network(:lost_reply(test_server.every_time), optional: true)
+  }
+}
+
+fn go(tab: BrowserTab, way_out: WayOut) {
+  match way_out {
+    :next => tab.click("Next: Cy")
+    :all_students => tab.click("All students")
+    :my_correction => tab.click("My correction")
+    :back => tab.back()
+  }
+}
+
+fn saved_boxes(circle: Circle, name: Str) -> List<Box> {
+  sheet = circle.bo.send(Server.notes.sheet(:today))
+  row = sheet.students.first_where(it => it.name == name) else panic("not listed")
+  Box.all.filter(box => match box {
+    :leaning => row.notes.any(note => note.fault_id == 6)
+    :rushing => row.notes.any(note => note.fault_id == rushing)
+    :mark => row.is_watched
+  })
+}
+
+// The boxes that a notice names, together with Ann.
+fn warned_of(tab: BrowserTab) -> List<Box> {
+  told = tab.texts(test_tabs.role(:alert))
+  Box.all.filter(box => told.any(text => text.contains(box.label) and text.contains("Ann")))
+}
+
+test "whatever the line does, he only leaves with each box as he set it, or knowing that it isn't" (
+  taps: Taps,
+  way_out: WayOut,
+  until_good: Pause,
+) {
+  set_time_limit(5m)
+  play(() => {
+    circle = new_circle()
+    circle.bo.send(noting(circle.ann_id, rushing))
+    tab = on_anns_checklist(circle)
+    var wanted = Box.all.map(box => box is :rushing)
+    for tap in taps {
+      set_line(tab, tap.line)
+      wanted[Int(tap.box)] = not tab.is_checked(tap.box.label)
+      tab.click(tap.box.label)
+      wait(tap.then.time)
+    }
+
+    warned_before = warned_of(tab)
+    go(tab, way_out)
+    wait(until_good.time)
+    set_line(tab, :good)
+    wait(1m)
+
+    saved = saved_boxes(circle, "Ann")
+    lost = Box.all.filter(box => saved.has(box) != wanted[Int(box)])
+    if tab.texts(css("h1")) == ["Ann"] {
+      expect not warned_of(tab).is_empty() and lost.all(box => warned_of(tab).has(box))
+      expect Box.all.filter(box => tab.is_checked(box.label)) == saved
+      go(tab, way_out)
+      expect tab.texts(css("h1")) != ["Ann"]
+    } else {
+      expect lost.all(box => warned_before.has(box))
+    }
+
+    expect saved_boxes(circle, "Cy").is_empty()
   })
 }
