@@ -24,6 +24,7 @@ Who may see and do what:
 - Only the teacher changes the faults and their links, and only the teacher resolves a fault.
 - Only a senior member or the teacher notes a fault. Nobody notes one in someone else's name, or about themselves.
 - An invitation makes only a student or a senior member, and nobody is made a teacher until they've accepted.
+- Whatever an observer enters on a checklist is saved for that student, or they're warned before they leave it.
 - Only its author can change a note. Only its author or the teacher can remove it.
 - A mark that someone watched a student's whole form follows a tick's rules: who may make it, about whom, for which days, who may remove it, and what happens when someone is disabled or their invitation is withdrawn.
 - No mark, and no change to the number of clear practices, ever resolves a fault or changes anyone's correction. Only a teacher sets that number.
@@ -43,6 +44,8 @@ Who may see and do what:
 - Days are Taipei's, wherever the reader or the server is.
 - A note is for today's practice or yesterday's. After that its author can no longer change it or untick it, though the teacher can still remove it.
 - Leaving a checklist by any link, or by Back, first saves every remark that's being typed. If one can't be saved, its author stays there with the text, and is told why. Reloading or signing out asks first.
+- Leaving also waits for every change to a tick or the mark. If one can't be saved, its author stays, the boxes show what's saved, and their next tap on a way out leaves.
+- Each such change gets a notice that names the student and the box, whether or not they were leaving. After a bad line it lasts, on other screens too, until it's dismissed or that box is tried again. If the page can't tell whether the change was saved, it says that instead.
 - Unticking a box that has a remark, saved or being typed, asks first. A box without one takes one tap.
 - One person's tick for one fault in one student on one day counts once.
 - Resolving a fault settles the notes of it that are there, and every note for that day or the day before, whenever it's saved and whoever makes it. Such a note is accepted, looks like any other tick to its author, and is listed for the teacher under the first resolution that settles it.

@@ -10,7 +10,7 @@ When the teacher knows better than the count, she pins one of a student's open f
 
 Open http://127.0.0.1:8081 and sign in with those, as the teacher. Under Faults, begin a list or start from the common ones. Under People, invite students, choose the senior members and rename anyone. Anyone can also join by themselves, and then waits to be let in. `stet run` prints each mail instead of sending it. Someone who has accepted their invitation can be made a second teacher, who can do all that the first can, including demoting or disabling her.
 
-NOTES.md has the rules, and the questions that the spec left open.
+NOTES.md has the rules.
 
 ## How sure each rule is
 A fault is *open* in a student while it's observed and unresolved. An *observer* is a senior member or a teacher, and their *sheet* is their list of students for one day. A *tick* notes a fault, and a *mark* says that they watched the whole form.
@@ -82,6 +82,7 @@ Where the proofs stop:
 - That only an observer gets the list of faults.
 - That it all fits together. src/model.tests plays generated days of ticks, marks, links, resolutions, pins, changes of the number, undoing and restarts on the server and on a plain model, and compares them after each step. It ends by resolving faults together, and trying to delete each one.
 - Accounts, invitations, and the teacher's other changes, such as editing a fault. src/names.tests compares generated invitations, renamings and lettings-in with a plain model, so that a name is refused only if it's taken. It also has the marks on a book that already has names alike.
+- That a tick or a mark is saved, or its author is warned before they leave. src/ticks.tests plays generated taps and ways out on a line that's dead, slow or losing messages.
 - That a remark isn't lost. src/remarks.tests plays generated taps, typing and ways out of a checklist against a plain model.
 - Everything on the page, including the map and the Chinese. So are people who act at once, lost replies, crashes and midnight in Taipei.
 

@@ -157,6 +157,9 @@ figcaption { margin-top: 0.5rem; font-size: 0.9rem; color: var(--muted-foregroun
 .fault-box > form { scroll-margin-block: 6rem 18rem }
 .fault-box > button { display: flex; align-items: center; gap: 0.4rem }
 .next-bar { position: sticky; bottom: 0; padding-block: 0.75rem; border-top: 1px solid var(--border); background: var(--background); display: flex; flex-wrap: wrap; align-items: center; justify-content: space-between; gap: 0.5rem 1rem }
+.unsaved { display: grid; gap: 0.5rem; width: 100%; max-height: 30dvh; overflow-y: auto; font-size: 0.85rem; line-height: 1.25 }
+.unsaved > * { display: flex; align-items: center; justify-content: space-between; gap: 0.75rem; overflow-wrap: anywhere }
+.unsaved button { flex: none; padding-inline: 0; background: none; text-decoration: underline }
 .watched-box label { align-items: center; padding-block: 0.4rem }
 
 /* On a phone the navigation is along the bottom. */

@@ -4,6 +4,7 @@ import test_server
 import test_tabs { BrowserTab, css }
 import server/scenarios { move_clock, wait }
 import ./account { signed_in }
+import ./faults { deleting }
 import ./main { play }
 import ./morning
 import ./notes { march, marked, marking, noting }
@@ -109,6 +110,78 @@ test "an untick or a change of the mark that isn't saved keeps him there until h
     wait(10s)
     expect tab.texts(css("h1")) == ["Practice notes"]
     expect marked(circle.bo).has("Ann") == was_marked
+  })
+}
+
+test "he's told whose tick wasn't saved even if he wasn't leaving, and in Chinese too" {
+  (is_chinese, told) = each(
+    (false, "Your change to “Rushing” wasn't saved for Ann. The server can't be reached."),
+    (true, "您對Ann的「Rushing」所做的變更未儲存。連不上伺服器"),
+  )
+
+  play(() => {
+    tab = on_anns_checklist(new_circle())
+    if is_chinese { tab.click("中文") }
+    tab.set_network(:offline)
+    tab.click("Rushing")
+    wait(1m)
+    expect tab.has_text(css(".next-bar"), told)
+
+    // The notice follows him, and Cy's box doesn't answer it.
+    tab.set_network(:ok)
+    tab.click(css(".next-bar a"))
+    tab.click("Rushing")
+    expect tab.texts(css("h1")) == ["Cy"] and tab.has_text(css(".next-bar"), told)
+  })
+}
+
+test "if the page can't tell whether a tick was saved, he stays, and isn't told that it wasn't" {
+  play(() => {
+    tab = on_anns_checklist(new_circle())
+    tab.set_network(:lost_reply(test_server.every_time))
+    tab.click("Rushing")
+    tab.click("Next: Cy")
+    wait(2m)
+    expect tab.texts(css("h1")) == ["Ann"] and tab.is_checked("Rushing")
+    expect tab.is_visible("Your change to “Rushing” may not have been saved for Ann. Please check.")
+  })
+}
+
+test "a tick that's refused keeps him there with the reason, even if its box has gone" {
+  play(() => {
+    circle = new_circle()
+    tab = on_anns_checklist(circle)
+    tab.set_network(:late_request(1s))
+    tab.click("Looking down")
+    tab.click("Next: Cy")
+    circle.teacher.send(deleting(circle.teacher, 11))
+    wait(10s)
+    expect tab.texts(css("h1")) == ["Ann"] and is_told_unsaved(tab, "Looking down")
+    expect tab.has_text(css(".next-bar"), "That fault is no longer on the list.")
+  })
+}
+
+test "on a phone, three notices are in sight, and cover no box" {
+  test_tabs.browser_only()
+  play(() => {
+    tab = on_anns_checklist(new_circle())
+    tab.resize(360, 720)
+    tab.set_network(:offline)
+    for fault in three_faults { tab.click(fault) }
+    wait(1m)
+    last = tab.bounding_boxes(css(".unsaved span"))[2]
+    area = tab.bounding_box(css(".unsaved"))
+    expect last.y + last.height <= area.y + area.height
+    expect not tab.overflows_horizontally(css("html"))
+
+    tab.set_network(:ok)
+    wait(20s)
+    for box in three_faults + [watched] {
+      wait(1s)  // Scrolling takes a person time, without which this would be a double tap.
+      tab.tap(box)
+    }
+
+    expect tab.count(css(".unsaved")) == 0
   })
 }
 

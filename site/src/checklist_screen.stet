@@ -1,10 +1,12 @@
 // The boxes that an observer ticks for one student. Each tick or mark is saved as it's made, and
-// each remark by the time that they leave.
+// each remark by the time that they leave. Leaving waits for all of those.
+import calls { CallError }
 import editing { Draft }
 import form_state
 import icons { Icon }
 import locale
 import messages { translate }
+import notices { Notices }
 import router { hold_before_leaving }
 import time { Date }
 import widgets/dialog
@@ -15,13 +17,41 @@ import ./layout { BackLink, Shell }
 import ./notes_screen { by_name }
 import ./words { area_name }
 
-table Say               | text: Literal? {
-  next(name: Text)      | `Next: {name}`
-  remark_on(name: Text) | `Remark on {name}`
-  untick(name: Text)    | `Untick {name} and delete its remark?`
+table Say                                        | text: Literal? {
+  next(name: Text)                               | `Next: {name}`
+  remark_on(name: Text)                          | `Remark on {name}`
+  untick(name: Text)                             | `Untick {name} and delete its remark?`
+  not_saved(box: Text, name: Text, reason: Text) | `Your change to “{box}” wasn't saved for {name}. {reason}`
+  in_doubt(box: Text, name: Text)                | `Your change to “{box}” may not have been saved for {name}. Please check.`
 }
 
 Say is translated
+
+type Box = tick(Tick) | mark(MarkBox)
+
+const unsaved_box = "unsaved_box"  // The code of a notice from `save_box`.
+var failed_saves = 0
+
+// A notice can outlast the checklist, so it says whose box it's about.
+action save_box(box: Box, is_on: Bool, label: Text, student_name: Text) {
+  overlap if running
+
+  {
+    match box {
+      :tick(tick) => await Server.notes.set_seen(tick, is_on)
+      :mark(mark) => await Server.notes.set_watched(mark, is_on)
+    }
+  } catch error {
+    @failed_saves += 1
+    message = if error.kind is :uncertain {
+      say(:in_doubt(label, student_name))
+    } else {
+      say(:not_saved(label, student_name, error.message))
+    }
+
+    fail CallError { ..error, message, code: unsaved_box }
+  }
+}
 
 view ChecklistScreen(id: Text, practice: Practice = :today) at "/notes/{id}" in Shell {
   live sheet = await Server.notes.sheet(practice)
@@ -41,14 +71,17 @@ view ChecklistScreen(id: Text, practice: Practice = :today) at "/notes/{id}" in 
 
 view Checklist(student: SheetRow, day: Date, listed: List<ListedFault>) {
   live is_typing = listed.any(it => form_state.is_dirty(remark_form_id(it.id)))
+  live is_unsaved = @is_typing or save_box.running
 
   // While a move is held, each remark's form sends itself, and cancels the move if that fails.
-  live leaving = hold_before_leaving(@is_typing, translate("Leave without saving your remark?"))
+  live leaving = hold_before_leaving(@is_unsaved, translate("Leave without saving your changes?"))
 
   task leave_once_saved {
-    run while @leaving.is_held and not @is_typing
+    run while @leaving.is_held
 
-    @leaving.go_on()
+    failed_before = @failed_saves
+    await until @failed_saves != failed_before or not @is_unsaved
+    if @failed_saves == failed_before { @leaving.go_on() } else { @leaving.cancel() }
   }
 
   <title>{student.name}</title>
@@ -63,6 +96,7 @@ view Checklist(student: SheetRow, day: Date, listed: List<ListedFault>) {
         for each in listed if each.fault.area == area {
           <FaultBox
             fault={each.fault}
+            student_name={student.name}
             tick={Tick { student_id: student.id, fault_id: each.id, day }}
             remark={student.notes.first_where(note => note.fault_id == each.id)?.remark}
             leaving={@leaving}
@@ -76,6 +110,14 @@ view Checklist(student: SheetRow, day: Date, listed: List<ListedFault>) {
 // This stays in sight, however far down the checklist they are.
 view NextBar(next: SheetRow?, practice: Practice, children: view()) {
   <footer class="next-bar">
+    // At the foot of the window, these would cover the boxes that they ask to have ticked again.
+    <Notices class="alert danger unsaved">
+      view show(notice) {
+        if notice.code == unsaved_box {
+          <span>{notice.text}</span><notices.Buttons notice={notice}/>
+        }
+      }
+    </Notices>
     children()
     <span class="muted">{translate("Each tick is saved at once.")}</span>
     if next is some(student) {
@@ -100,7 +142,7 @@ view WatchedBox(student: SheetRow, day: Date) {
         type="checkbox"
         aria-label={label}
         checked={@is_watched}
-        on.change={Server.notes.set_watched(@box, checked)}
+        on.change={save_box(:mark(@box), checked, label, student.name)}
       />
       <span><b>{label}</b><small>{translate("Whatever is unticked wasn't seen.")}</small></span>
     </label>
@@ -108,7 +150,13 @@ view WatchedBox(student: SheetRow, day: Date) {
 }
 
 // `remark` is none until the box's tick has been saved.
-view FaultBox(fault: Fault, tick: Tick, remark: Remark?, leaving: hold_before_leaving) {
+view FaultBox(
+  fault: Fault,
+  student_name: Str,
+  tick: Tick,
+  remark: Remark?,
+  leaving: hold_before_leaving,
+) {
   live is_seen = Server.notes.set_seen.pending_for(tick)?.is_seen else (remark is not none)
   var is_remarking = false
 
@@ -127,7 +175,7 @@ view FaultBox(fault: Fault, tick: Tick, remark: Remark?, leaving: hold_before_le
     }
 
     @is_remarking = false
-    Server.notes.set_seen(tick, false)
+    save_box(:tick(tick), false, fault.name, student_name)
   }
 
   <div class="fault-box" class.is-seen={@is_seen}>
@@ -139,7 +187,7 @@ view FaultBox(fault: Fault, tick: Tick, remark: Remark?, leaving: hold_before_le
         on.change={
           if not checked { return await untick() }
           @is_remarking = false
-          Server.notes.set_seen(tick, true)
+          save_box(:tick(tick), true, fault.name, student_name)
         }
       />
       <span><b>{fault.name}</b><small>{fault.sign}</small></span>
