@@ -131,6 +131,33 @@ test "if he types again while he's waiting to leave, he stays until the next tap
   })
 }
 
+test "a remark that he can begin while the next screen loads is saved, or stays in its field" {
+  way_out = each("Next: Cy", "All students")
+  play(() => {
+    circle = new_circle()
+    tab = circle.bo.open_tab("/notes/{circle.ann_id}")
+    tab.click("Rushing")
+    tab.set_network(:late_request(4s), only: "/_calls/notes/sheet")
+    tab.click(way_out)
+    wait(1s)
+    expect tab.texts(css("h1")) == ["Ann"]
+    can_type = tab.is_enabled("Remark on Rushing")
+    if can_type {
+      tab.click("Remark on Rushing")
+      tab.type("Remark on Rushing", "In Cloud Hands")
+    }
+
+    wait(1m)
+    if tab.texts(css("h1")) == ["Ann"] {
+      expect can_type and tab.value("Remark on Rushing") == "In Cloud Hands"
+    } else {
+      expect circle.remarks(circle.ann_id) == [if can_type { "In Cloud Hands" } else { "" }]
+    }
+
+    expect circle.remarks(circle.cy_id).is_empty()
+  })
+}
+
 test "a remark is saved and he moves on, even if the reply is lost" {
   play(() => {
     circle = new_circle()
