@@ -7,7 +7,7 @@ import ./account { signed_in }
 import ./faults { deleting }
 import ./main { play }
 import ./morning
-import ./notes { march, marked, marking, noting }
+import ./notes { SheetRow, march, marked, marking, noting }
 import ./ready
 import ./remarks { Circle, new_circle, open_anns_checklist }
 import ./students
@@ -187,10 +187,10 @@ test "on a phone, three notices are in sight, and cover no box" {
 
 // ## On any line
 
-table Box | label: Str {
-  leaning | "Leaning"
-  rushing | "Rushing"
-  mark    | watched
+table Box | label: Str | fault_id: Int? {
+  leaning | "Leaning"  | 6
+  rushing | "Rushing"  | rushing
+  mark    | watched    | none
 }
 
 type Line = good | dead | slow | losing_requests | losing_replies
@@ -225,13 +225,15 @@ fn go(tab: BrowserTab, way_out: WayOut) {
   }
 }
 
-fn saved_boxes(circle: Circle, name: Str) -> List<Box> {
+fn saved_row(circle: Circle, name: Str) -> SheetRow {
   sheet = circle.bo.send(Server.notes.sheet(:today))
-  row = sheet.students.first_where(it => it.name == name) else panic("not listed")
-  Box.all.filter(box => match box {
-    :leaning => row.notes.any(note => note.fault_id == 6)
-    :rushing => row.notes.any(note => note.fault_id == rushing)
-    :mark => row.is_watched
+  copy sheet.students.first_where(it => it.name == name) else panic("not listed")
+}
+
+fn saved_boxes(circle: Circle, name: Str) -> List<Box> {
+  row = saved_row(circle, name)
+  Box.all.filter(box => {
+    if box is :mark { row.is_watched } else { row.notes.any(it => it.fault_id == box.fault_id) }
   })
 }
 
@@ -274,6 +276,63 @@ test "whatever the line does, he only leaves with each box as he set it, or know
       expect tab.texts(css("h1")) != ["Ann"]
     } else {
       expect lost.all(box => warned_before.has(box))
+    }
+
+    expect saved_boxes(circle, "Cy").is_empty()
+  })
+}
+
+type Entry = tap(Box) | type_in_open_field | begin_remark
+type Entries = List<Entry> where 1 <= it.size <= 3
+
+// The box whose control it takes, and that control.
+table control_of(entry: Entry) -> (Box, Text) {
+  :tap(box)           => (box, box.label)
+  :type_in_open_field => (:leaning, "Remark on Leaning")
+  :begin_remark       => (:rushing, "Remark on Rushing")
+}
+
+test "whatever the page takes while the next screen loads is saved for Ann, or he stays with it" (
+  entries: Entries,
+  way_out: WayOut,
+  line: Line,
+) {
+  set_time_limit(5m)
+  play(() => {
+    circle = new_circle()
+    tab = on_anns_checklist(circle)
+    for control in ["Leaning", "Rushing", "Remark on Leaning"] { tab.click(control) }
+    query = if way_out is :my_correction { "/_calls/morning/mine" } else { "/_calls/notes/sheet" }
+    tab.set_network(:late_request(4s), only: query)
+    go(tab, way_out)
+    wait(1s)
+    expect tab.texts(css("h1")) == ["Ann"]
+
+    set_line(tab, line)
+    var wanted = Box.all.map(box => box is not :mark), remarks = Box.all.map(_ => Text())
+    for entry in entries {
+      (box, control) = control_of(entry)
+      if not tab.is_visible(control) or not tab.is_enabled(control) { continue }
+      if entry is :tap(_) and remarks[Int(box)] != "" { continue }  // That would ask first.
+      tab.click(control)
+      if entry is :tap(_) {
+        wanted[Int(box)] = not wanted[Int(box)]
+      } else {
+        remarks[Int(box)] = "In Cloud Hands"
+        tab.type(control, remarks[Int(box)])
+      }
+    }
+
+    wait(1m)
+    set_line(tab, :good)
+    wait(1m)
+    (saved, has_stayed) = (saved_boxes(circle, "Ann"), tab.texts(css("h1")) == ["Ann"])
+    for box in Box.all {
+      expect saved.has(box) == wanted[Int(box)] or (has_stayed and warned_of(tab).has(box))
+      note = saved_row(circle, "Ann").notes.first_where(it => it.fault_id == box.fault_id)
+      if remarks[Int(box)] != "" and note?.remark != remarks[Int(box)] {
+        expect has_stayed and tab.value("Remark on {box.label}") == remarks[Int(box)]
+      }
     }
 
     expect saved_boxes(circle, "Cy").is_empty()
