@@ -43,9 +43,10 @@ Who may see and do what:
 - Senior members are students too. Others note their faults, and they get a correction like anyone else.
 - Days are Taipei's, wherever the reader or the server is.
 - A note is for today's practice or yesterday's. After that its author can no longer change it or untick it, though the teacher can still remove it.
-- Leaving a checklist by any link, or by Back, first saves every remark that's being typed. If one can't be saved, its author stays there with the text, and is told why. Reloading or signing out asks first.
+- Leaving a checklist by any link, or by Back, first saves every remark that's being typed. If one can't be saved, its author stays there with the text, and is told why. Reloading, signing out or a Back that leaves the app asks first.
 - Leaving also waits for every change to a tick or the mark. If one can't be saved, its author stays, the boxes show what's saved, and their next tap on a way out leaves.
 - Each such change gets a notice that names the student and the box, whether or not they were leaving. After a bad line it lasts, on other screens too, until it's dismissed or that box is tried again. If the page can't tell whether the change was saved, it says that instead.
+- While the next screen loads, the checklist stays up but takes no tick, mark or remark.
 - Unticking a box that has a remark, saved or being typed, asks first. A box without one takes one tap.
 - One person's tick for one fault in one student on one day counts once.
 - Resolving a fault settles the notes of it that are there, and every note for that day or the day before, whenever it's saved and whoever makes it. Such a note is accepted, looks like any other tick to its author, and is listed for the teacher under the first resolution that settles it.

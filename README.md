@@ -2,6 +2,8 @@
 
 A feedback book for a tai chi circle in Taipei, in English and Traditional Chinese. The teacher lists common faults, and which lead to which. After practice, senior members tick the faults that they saw in each student. Each student is then shown one correction: the observed fault that explains the most others. The teacher sees every note and why each correction was chosen, can add a personal word, and marks faults as resolved.
 
+Leaving a checklist waits until its ticks, mark and remarks are saved, and if one can't be, the observer stays and is told. Where Back leaves the app, as from a bookmarked checklist, the page can't wait. The browser's own question appears instead, and agreeing may lose what isn't yet saved.
+
 Observers also mark whose whole form they watched. A fault that hasn't been seen on five such days looks gone, and is listed under Ready to resolve, where the teacher resolves several with one press, and can change that number.
 
 When the teacher knows better than the count, she pins one of a student's open faults as their correction, on that student's page. A pin never outranks an open cause of its fault.
@@ -83,7 +85,7 @@ Where the proofs stop:
 - That it all fits together. src/model.tests plays generated days of ticks, marks, links, resolutions, pins, changes of the number, undoing and restarts on the server and on a plain model, and compares them after each step. It ends by resolving faults together, and trying to delete each one.
 - Accounts, invitations, and the teacher's other changes, such as editing a fault. src/names.tests compares generated invitations, renamings and lettings-in with a plain model, so that a name is refused only if it's taken. It also has the marks on a book that already has names alike.
 - That a tick or a mark is saved, or its author is warned before they leave. src/ticks.tests plays generated taps and ways out on a line that's dead, slow or losing messages.
-- That a remark isn't lost. src/remarks.tests plays generated taps, typing and ways out of a checklist against a plain model.
+- That a remark isn't lost. src/remarks.tests plays generated taps, typing and ways out of a checklist against a plain model. src/ticks.tests also tries entering things while the next screen loads.
 - Everything on the page, including the map and the Chinese. So are people who act at once, lost replies, crashes and midnight in Taipei.
 
 No native speaker has read the Chinese, and no tai chi teacher has read the common faults. The Chinese screens are tested by their text, but nobody has looked at them in a Chinese font.

@@ -146,7 +146,7 @@ figcaption { margin-top: 0.5rem; font-size: 0.9rem; color: var(--muted-foregroun
 .roster b, .fault-box b { display: block; font-size: 1.05rem; font-weight: 500; overflow-wrap: anywhere }
 .roster small, .fault-box small { display: block; font-weight: 400; color: var(--muted-foreground) }
 
-.checklist { columns: 21rem; column-gap: 2rem }
+.checklist { display: block; columns: 21rem; column-gap: 2rem; max-width: none; padding: 0; border: 0 }
 .checklist section { display: grid; gap: 0.5rem; padding-block: 0 1.5rem; border: 0; break-inside: avoid }
 .checklist section > * { margin: 0 }
 .fault-box { border: 1px solid var(--border); border-radius: var(--radius); background: var(--card) }

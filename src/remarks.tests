@@ -148,13 +148,28 @@ test "a remark that he can begin while the next screen loads is saved, or stays 
     }
 
     wait(1m)
-    if tab.texts(css("h1")) == ["Ann"] {
-      expect can_type and tab.value("Remark on Rushing") == "In Cloud Hands"
+    has_stayed = tab.texts(css("h1")) == ["Ann"]
+    kept = if has_stayed { [tab.value("Remark on Rushing")] } else { circle.remarks(circle.ann_id) }
+    expect kept == [if can_type { "In Cloud Hands" } else { "" }] and (can_type or not has_stayed)
+    expect circle.remarks(circle.cy_id).is_empty()
+  })
+}
+
+test "the browser asks if Back would leave the app with a remark or a tick unsaved" {
+  play(() => {
+    circle = new_circle()
+    tab = circle.bo.open_tab("/")
+    tab.visit("/notes/{circle.ann_id}")
+    if each(true, false) {
+      tick_and_type(tab, "Rushing", "In Cloud Hands")
     } else {
-      expect circle.remarks(circle.ann_id) == [if can_type { "In Cloud Hands" } else { "" }]
+      tab.set_network(:late_request(1s))
+      tab.click("Rushing")
     }
 
-    expect circle.remarks(circle.cy_id).is_empty()
+    tab.back()
+    wait(2s)
+    expect tab.browser_messages() == ["Leave site?"]
   })
 }
 

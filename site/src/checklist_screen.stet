@@ -53,6 +53,10 @@ action save_box(box: Box, is_on: Bool, label: Text, student_name: Text) {
   }
 }
 
+// The checklist stays up while the next screen loads. It's too late then to hold the move for a
+// save, so it takes nothing more.
+live is_moving_on = router.url != router.shown_url()
+
 view ChecklistScreen(id: Text, practice: Practice = :today) at "/notes/{id}" in Shell {
   live sheet = await Server.notes.sheet(practice)
   live listed = await Server.faults.list()
@@ -89,7 +93,7 @@ view Checklist(student: SheetRow, day: Date, listed: List<ListedFault>) {
   if listed.is_empty() {
     <p class="empty">{translate("The teacher hasn't listed any faults yet.")}</p>
   }
-  <div class="checklist">
+  <fieldset class="checklist" disabled={@is_moving_on}>
     for area in BodyArea.all if listed.any(it => it.fault.area == area) {
       <section>
         <h2 class="eyebrow">{area_name(area)}</h2>
@@ -104,7 +108,7 @@ view Checklist(student: SheetRow, day: Date, listed: List<ListedFault>) {
         }
       </section>
     }
-  </div>
+  </fieldset>
 }
 
 // This stays in sight, however far down the checklist they are.
@@ -142,6 +146,7 @@ view WatchedBox(student: SheetRow, day: Date) {
         type="checkbox"
         aria-label={label}
         checked={@is_watched}
+        disabled={@is_moving_on}
         on.change={save_box(:mark(@box), checked, label, student.name)}
       />
       <span><b>{label}</b><small>{translate("Whatever is unticked wasn't seen.")}</small></span>
