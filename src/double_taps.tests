@@ -1,0 +1,92 @@
+// A resolution moves the next Resolve button under the teacher's finger.
+import calls { Edit }
+import test_tabs { BrowserTab, css }
+import server/scenarios { wait }
+import ./main { play }
+import ./notes { marking, noting }
+import ./pins
+import ./ready
+import ./remarks { Circle, new_circle }
+import ./students
+
+with scenarios, test_tabs
+
+const looking_down = 11
+const rushing = 12
+
+fn on_cys_page(circle: Circle) -> BrowserTab {
+  for fault in [looking_down, rushing] { circle.bo.send(noting(circle.cy_id, fault)) }
+  circle.teacher.send(Server.pins.pin(circle.cy_id, rushing))
+  circle.teacher.open_tab("/students/{circle.cy_id}")
+}
+
+// Rushing looks gone in Ann and in Cy.
+fn on_ready_to_resolve(circle: Circle) -> BrowserTab {
+  _ = circle.teacher.send(Server.ready.set_needed(Edit.of(5, 1)))
+  for id in [copy circle.ann_id, copy circle.cy_id] {
+    circle.bo.send(noting(id, rushing, on: 0))
+    circle.bo.send(marking(id))
+  }
+
+  circle.teacher.open_tab("/students/ready")
+}
+
+fn resolved(circle: Circle, student_id: Str) -> List<Int> {
+  circle.teacher.send(Server.students.page(student_id)).resolved.map(it => it.fault_id).sorted()
+}
+
+// A finger doesn't wait for a button to be enabled, as a test's click does.
+fn tap_now(tab: BrowserTab, button: Str) {
+  if tab.is_enabled(button) { tab.click(button) }
+}
+
+test "a slow double tap on a student's page resolves one fault, and leaves the pin" {
+  play(() => {
+    circle = new_circle()
+    tab = on_cys_page(circle)
+    tab.click("Resolve Looking down")
+    wait(600ms)
+    tap_now(tab, "Resolve Rushing")
+    wait(2s)
+    page = circle.teacher.send(Server.students.page(circle.cy_id))
+    expect resolved(circle, circle.cy_id) == [looking_down]
+    expect page.correction == rushing and page.pin?.fault_id == rushing
+
+    tap_now(tab, "Resolve Rushing")
+    expect resolved(circle, circle.cy_id) == [looking_down, rushing]
+  })
+}
+
+test "a slow double tap on Ready to resolve resolves one student's faults" {
+  play(() => {
+    circle = new_circle()
+    tab = on_ready_to_resolve(circle)
+    tab.click("Resolve 1 fault for Ann")
+    wait(600ms)
+    tap_now(tab, "Resolve 1 fault for Cy")
+    wait(2s)
+    expect resolved(circle, circle.ann_id) == [rushing]
+      and resolved(circle, circle.cy_id).is_empty()
+  })
+}
+
+test "on a phone, a finger on the next button counts for nothing" {
+  test_tabs.browser_only()
+  is_students_page = each(true, false)
+  play(() => {
+    circle = new_circle()
+    (tab, first, second) = if is_students_page {
+      (on_cys_page(circle), "Resolve Looking down", "Resolve Rushing")
+    } else {
+      (on_ready_to_resolve(circle), "Resolve 1 fault for Ann", "Resolve 1 fault for Cy")
+    }
+
+    tab.resize(390, 800)
+    tab.tap(first)
+    wait(600ms)
+    tab.finger_down(second, 20.0, 15.0)
+    tab.finger_up()
+    wait(2s)
+    expect tab.is_visible(second) and not tab.is_visible(first)
+  })
+}
