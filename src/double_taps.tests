@@ -7,7 +7,7 @@ import ./notes { marking, noting }
 import ./pins
 import ./ready
 import ./remarks { Circle, new_circle }
-import ./students
+import ./students { resolving }
 
 with scenarios, test_tabs
 
@@ -29,6 +29,17 @@ fn on_ready_to_resolve(circle: Circle) -> BrowserTab {
   }
 
   circle.teacher.open_tab("/students/ready")
+}
+
+type Screen = students_page | ready_to_resolve
+
+// Also returns a button to press, and the one that then takes its place, which is for Cy's Rushing.
+fn open(circle: Circle, screen: Screen) -> (BrowserTab, Text, Text) {
+  match screen {
+    :students_page => (on_cys_page(circle), "Resolve Looking down", "Resolve Rushing")
+    :ready_to_resolve =>
+      (on_ready_to_resolve(circle), "Resolve 1 fault for Ann", "Resolve 1 fault for Cy")
+  }
 }
 
 fn resolved(circle: Circle, student_id: Str) -> List<Int> {
@@ -72,15 +83,10 @@ test "a slow double tap on Ready to resolve resolves one student's faults" {
 
 test "on a phone, a finger on the next button counts for nothing" {
   test_tabs.browser_only()
-  is_students_page = each(true, false)
+  screen = each(Screen.all)
   play(() => {
     circle = new_circle()
-    (tab, first, second) = if is_students_page {
-      (on_cys_page(circle), "Resolve Looking down", "Resolve Rushing")
-    } else {
-      (on_ready_to_resolve(circle), "Resolve 1 fault for Ann", "Resolve 1 fault for Cy")
-    }
-
+    (tab, first, second) = open(circle, screen)
     tab.resize(390, 800)
     tab.tap(first)
     wait(600ms)
@@ -88,5 +94,42 @@ test "on a phone, a finger on the next button counts for nothing" {
     tab.finger_up()
     wait(2s)
     expect tab.is_visible(second) and not tab.is_visible(first)
+  })
+}
+
+type Answer = prompt | slow | lost_once | refused
+type Tenths = Int where 0 <= it <= 20
+
+test "however her press is answered, Resolve does nothing for just one second after that shows" (
+  screen: Screen,
+  answer: Answer,
+  gap: Tenths,
+) {
+  set_time_limit(3m)
+  play(() => {
+    circle = new_circle()
+    (tab, first, second) = open(circle, screen)
+    match answer {
+      :prompt => {}
+      :slow | :refused => tab.set_network(:late_request(1500ms), only: "/resolve")
+      :lost_once => tab.set_network(:lost_reply(1), only: "/resolve")
+    }
+
+    tab.click(first)
+    if answer is :refused {
+      (id, fault) = if screen is :students_page {
+        (copy circle.cy_id, looking_down)
+      } else {
+        (copy circle.ann_id, rushing)
+      }
+
+      circle.teacher.send(resolving(circle.teacher, id, fault))
+    }
+
+    while tab.is_visible(first) { wait(20ms) }
+    wait(100ms * gap)
+    tap_now(tab, second)
+    wait(5s)
+    expect resolved(circle, circle.cy_id).has(rushing) == (gap >= 10)
   })
 }
