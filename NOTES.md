@@ -52,6 +52,7 @@ Who may see and do what:
 - Resolving a fault settles the notes of it that are there, and every note for that day or the day before, whenever it's saved and whoever makes it. Such a note is accepted, looks like any other tick to its author, and is listed for the teacher under the first resolution that settles it.
 - Any other later note brings the fault back, and the student's list still shows that it was once resolved. That includes a note for a still earlier day, which only a wrong clock can give. If a wrong clock dated the resolution far ahead, it settles the notes for that date and the day before when they come.
 - The teacher isn't allowed to resolve a fault from a screen that's missing a newer note of it. She's shown the note, and can press again.
+- The second for which Resolve buttons are disabled also follows a resolution that's refused, since that can move them too.
 - The teacher can undo a resolution, and the notes that it settled then count again, unless a later one settles them too. Removing a note as a mistake leaves nothing in the student's list.
 - A mark means that whatever its author left unticked wasn't seen. It's saved at once and has no remark. It neither sets nor clears a tick, and no tick or old note counts as one. An observer's list shows whom they've marked for that day.
 - An open fault was last seen on the latest day for which one of its notes still counts, whoever made it. Each later day, up to today, on which anyone marked that student is one clear practice, however many watched.

@@ -6,6 +6,8 @@ Leaving a checklist waits until its ticks, mark and remarks are saved, and if on
 
 Observers also mark whose whole form they watched. A fault that hasn't been seen on five such days looks gone, and is listed under Ready to resolve, where the teacher resolves several with one press, and can change that number.
 
+So that a slow double tap counts once, there's one rule: for one second after her resolution changes a student's page or Ready to resolve, no Resolve button there does anything.
+
 When the teacher knows better than the count, she pins one of a student's open faults as their correction, on that student's page. A pin never outranks an open cause of its fault.
 
     ADMIN_EMAIL=teacher@example.com ADMIN_PASSWORD=choose-a-long-one stet run --watch

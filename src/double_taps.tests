@@ -46,7 +46,7 @@ fn resolved(circle: Circle, student_id: Str) -> List<Int> {
   circle.teacher.send(Server.students.page(student_id)).resolved.map(it => it.fault_id).sorted()
 }
 
-// A finger doesn't wait for a button to be enabled, as a test's click does.
+// A test can't click a button that's disabled, where a finger would just do nothing.
 fn tap_now(tab: BrowserTab, button: Str) {
   if tab.is_enabled(button) { tab.click(button) }
 }
@@ -90,7 +90,10 @@ test "on a phone, a finger on the next button counts for nothing" {
     tab.resize(390, 800)
     tab.tap(first)
     wait(600ms)
-    tab.finger_down(second, 20.0, 15.0)
+
+    // A step can't name a button that's disabled, so this goes by where it is.
+    (button, page) = (tab.bounding_box(second), tab.bounding_box(css("main")))
+    tab.finger_down(css("main"), button.x - page.x + 20.0, button.y - page.y + 15.0)
     tab.finger_up()
     wait(2s)
     expect tab.is_visible(second) and not tab.is_visible(first)

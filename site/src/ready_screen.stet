@@ -8,6 +8,7 @@ import ../../share/chart { Chart }
 import ../../share/correction
 import ../../share/fault { FaultId }
 import ../../src/ready { GoneFault, NeededPractices, ReadyStudent }
+import ./double_taps { resolve_pause }
 import ./layout { BackLink, Field, Shell }
 import ./record_rows { absence_text }
 
@@ -28,6 +29,7 @@ var deselected = Set<(Text, FaultId)>()
 
 view ReadyScreen() at "/students/ready" in Shell {
   live ready = await Server.ready.list()
+  live pause = resolve_pause()
 
   <title>{translate("Ready to resolve")}</title>
   <BackLink href="/students" label={translate("All students")}/>
@@ -40,7 +42,7 @@ view ReadyScreen() at "/students/ready" in Shell {
   }
   <ul class="ready">
     for student in in_order(@ready.students, @ready.chart) {
-      <StudentCard student={student} chart={@ready.chart}/>
+      <StudentCard student={student} chart={@ready.chart} pause={@pause}/>
     }
   </ul>
   <NeededForm needed={@ready.needed}/>
@@ -55,7 +57,7 @@ fn in_order(take students: List<ReadyStudent>, chart: Chart) -> List<ReadyStuden
   })
 }
 
-view StudentCard(student: ReadyStudent, chart: Chart) {
+view StudentCard(student: ReadyStudent, chart: Chart, pause: resolve_pause) {
   live selected = student.gone.filter(fault => not @deselected.has((student.id, fault.id)))
   live selected_ids = @selected.map(fault => fault.id)
   live chosen = correction.choose_with_pin(chart.links, student.open, student.pin)
@@ -65,7 +67,8 @@ view StudentCard(student: ReadyStudent, chart: Chart) {
 
   fn resolve() {
     done = say(:resolved(student.name, locale.list(@selected_ids.map(id => chart.name_of(id)))))
-    await Server.ready.resolve(student.id, @selected.map(fault => copy fault.evidence))
+    evidence = @selected.map(fault => copy fault.evidence)
+    await pause.after(() => await Server.ready.resolve(student.id, evidence))
     toasts.show(done, kind: :success)
   }
 
@@ -90,7 +93,7 @@ view StudentCard(student: ReadyStudent, chart: Chart) {
       <button
         class="primary"
         aria-label={say(:resolve_for(@label, student.name))}
-        disabled={@selected.is_empty()}
+        disabled={@selected.is_empty() or pause.is_on}
         on.click={await resolve()}
       >
         <Icon name={icons.check}/>{@label}

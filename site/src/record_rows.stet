@@ -7,6 +7,7 @@ import widgets/dialog
 import widgets/toasts
 import ../../src/absence { Absence }
 import ../../src/students { OpenFault, ResolvedFault, ShownNote }
+import ./double_taps { resolve_pause }
 import ./pin_controls { PinButton, Pinned }
 
 table Say                           | text: Literal? {
@@ -30,6 +31,7 @@ pub view OpenFaultRow(
   causes: List<Text>,
   is_correction: Bool,
   is_pinned: Bool,
+  pause: resolve_pause,
 ) {
   live decision = calls.deciding_on(fault.evidence)
 
@@ -53,8 +55,9 @@ pub view OpenFaultRow(
         <button
           class.primary={is_correction}
           aria-label={say(:resolve(name))}
+          disabled={pause.is_on}
           on.click={
-            await Server.students.resolve(@decision.seen)
+            await pause.after(() => await Server.students.resolve(@decision.seen))
             toasts.show(say(:is_resolved(name)), kind: :success)
           }
         >

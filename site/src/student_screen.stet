@@ -7,6 +7,7 @@ import ../../share/fault { FaultId }
 import ../../src/links
 import ../../src/students { OpenFault, StudentPage }
 import ./advice_form { AdviceEditor }
+import ./double_taps
 import ./fault_map { FaultMap }
 import ./figure { Figure }
 import ./layout { BackLink, Shell }
@@ -129,6 +130,8 @@ view StudentMap(student: StudentPage, chart: Chart) {
 }
 
 view OpenFaults(student: StudentPage, chart: Chart) {
+  live pause = double_taps.resolve_pause()
+
   <section class="wide">
     <h2>{translate("Open faults")}</h2>
     if student.open.is_empty() {
@@ -142,6 +145,7 @@ view OpenFaults(student: StudentPage, chart: Chart) {
           causes={open_causes(student, chart, fault.id)}
           is_correction={fault.id == student.correction}
           is_pinned={fault.id == student.pin?.fault_id}
+          pause={@pause}
         />
       }
     </ul>
