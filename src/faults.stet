@@ -5,6 +5,7 @@ import server/backend { Staff, User }
 import ../share/cause_proofs
 import ../share/fault { Fault, FaultId, ListedFault }
 import ./access
+import ./names
 import ./record
 import ./state { State }
 
@@ -29,6 +30,11 @@ export mutation update(_: Staff, edit db: State, id: FaultId, change: Edit<Fault
 }
 
 fn save(edit db: State, id: FaultId, fault: Fault) {
+  // A name that an older book already has is kept, so that the fault's other details can change.
+  claim succeeds
+    == ((old db).faults.row(id)?.name == fault.name
+      or not (names.shows_nothing(fault.name) or names.has_twin_fault(old db, id, fault.name)))
+
   // FaultName allows zero-width characters alone, and a stricter type couldn't read such a saved
   // row.
   if fault.name.is_blank() {

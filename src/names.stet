@@ -1,6 +1,7 @@
-// The circle knows whose record is whose by its name, so no two names in it should look the same.
+// The circle knows a person or a fault by its name, so none should be blank or look like another.
 import unicode
 import server/members { Members }
+import ../share/fault { FaultId }
 import ./roles { Role }
 import ./state { State }
 
@@ -21,6 +22,8 @@ pub fn key_of(name: Str) -> Text {
 
   unicode.name_key(visible)
 }
+
+pub fn shows_nothing(name: Str) -> Bool { key_of(name).is_empty() }
 
 const blank_braille = '\u{2800}'
 
@@ -65,4 +68,14 @@ pub spec fn is_free(db: State, everyone: Members, id: Str, name: Str) -> Bool {
       key_of(other) != key_of(name)
     }
   }
+}
+
+// Whether a fault other than `id` has a name that's alike to this one.
+pub fn has_twin_fault(db: State, id: FaultId, name: Str) -> Bool {
+  claim result == any other_id: FaultId {
+    other_id != id and db.faults.row(other_id) is some(other) and key_of(other.name) == key_of(name)
+  }
+
+  wanted = key_of(name)
+  db.faults.all().to_list().any(row => row.0 != id and key_of(row.1.name) == wanted)
 }

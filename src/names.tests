@@ -2,7 +2,9 @@ import calls { Edit }
 import tasks
 import test_tabs { css }
 import server/scenarios { Reply, TestClient, anonymous, checkpoint, consistently, kill, start }
+import ../share/fault { Fault }
 import ./account { joined, mailed_code, signed_in }
+import ./faults
 import ./links { rushing, teacher_with_chart }
 import ./main { give_role_unchecked, play, play_on }
 import ./morning
@@ -262,6 +264,48 @@ test "a change is refused exactly if it would give someone a name that's taken" 
       }
 
       expect names_of(teacher)[1..] == model.map((_, person) => person.name.text())
+    }
+  })
+}
+
+type Nothing = filler | braille | mixed
+type FaultNaming = spelled(Name) | blank(Nothing)
+type Position = Int where 0 <= it <= 3
+type FaultSteps = List<(Position, FaultNaming)> where 6 <= it.size <= 16
+
+table FaultNaming.text(self) -> Text {
+  :spelled(name)   => name.text()
+  :blank(:filler)  => "\u{3164}"
+  :blank(:braille) => "\u{2800}"
+  :blank(:mixed)   => "\u{ffa0} \u{ad}\u{200e}\u{fe0f}"
+}
+
+// The fault at that position is renamed, and if there's none, one is added.
+test "a fault is refused exactly if its name would be blank or another's" (steps: FaultSteps)
+    with scenarios {
+  set_time_limit(2m)
+  play(() => {
+    var model = List<Name>()
+    teacher = signed_in("teacher")
+    for (position, naming) in steps {
+      (listed, fault) =
+        (teacher.send(Server.faults.list()), Fault { name: naming.text(), sign: "", cue: "" })
+      reply = if listed.get(position) is some(was) {
+        teacher.post_call(Server.faults.update(was.id, Edit.of(was.fault, fault)))
+      } else {
+        teacher.post_call(Server.faults.add(fault))
+      }
+
+      if naming is :spelled(name)
+          and (model.find_where(it => it.word == name.word) else position) == position {
+        expect reply.status() == 200
+        if position < model.size { model[position] = name } else { model.push(name) }
+      } else {
+        expect reply.status() == 400
+      }
+
+      expect teacher.send(Server.faults.list()).map(it => Text(it.fault.name))
+        == model.map(it => it.text())
     }
   })
 }

@@ -12,7 +12,7 @@ import ../share/causes { Links }
 import ../share/fault { Fault, FaultId }
 import ./absence { NeededPractices }
 import ./days
-import ./names { is_in_circle, namesake }
+import ./names { has_twin_fault, is_in_circle, namesake, shows_nothing }
 import ./record { Advice, Note, Record, Resolution }
 import ./roles { Role }
 
@@ -108,7 +108,7 @@ pub State is saved_state.Stored {
     kept_names = tx.keeps_rule("only the teacher changes or removes a name", teacher_renames)
     proved require kept_names
 
-    // This isn't an invariant, since a book that already has names alike has to open.
+    // These three aren't invariants or types, since a book that already has such names has to open.
     names_differ = names.all_changes(before.names, (member_id, _, saved) => {
       name = saved else return true
       not is_in_circle(tx.members, member_id)
@@ -116,6 +116,18 @@ pub State is saved_state.Stored {
     })
 
     tx.guard_rule("nobody in the circle is given a name like another's", names_differ)
+
+    faults_differ = faults.all_changes(before.faults, (id, previous, saved) => {
+      saved is not some(fault)
+        or previous?.name == fault.name
+        or not has_twin_fault(after, id, fault.name)
+    })
+
+    tx.guard_rule("no fault is given a name like another's", faults_differ)
+
+    names_show = names.all_new_values(before.names, it => copy it, name => not shows_nothing(name))
+      and faults.all_new_values(before.faults, it => copy it.name, name => not shows_nothing(name))
+    tx.guard_rule("nobody and no fault is given a blank name", names_show)
 
     teacher_lists = faults.all_changes(before.faults, (_, _, _) => is_teacher)
       and (is_teacher or links == before.links)

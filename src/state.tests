@@ -81,6 +81,23 @@ test "nobody in the circle is given a name like another's" {
   expect (tx.broken_rule is none) == (role is :newcomer or other_role is :newcomer)
 }
 
+test "no fault is given a name like another's, and nobody and no fault a blank one" {
+  (id, name) = (each(3, 5), each("Slump", "locked  knees", "\u{3164}\u{2800}"))
+  expect is_allowed("lin", :teacher, db => db.faults.put(id, fault_named(name)))
+    == (name == "Slump")
+  expect not is_allowed("lin", :teacher, db => db.names.put(each("di", "ed"), "\u{3164}"))
+}
+
+test "a fault that's already a twin or blank can keep its name while its cue changes" {
+  var before = sample_state(), tx = saved_state.fake_tx("lin", Moment.epoch(), Role.teacher.rank())
+  fault = fault_named(each("Narrow  stance", "\u{3164}"))
+  before.faults.insert(5, fault)
+  var after = copy before
+  after.faults.put(5, Fault { ..fault, cue: "Step wider." })
+  saved_state.run_rules(before, after, edit tx)
+  expect tx.broken_rule is none
+}
+
 test "only the teacher changes the faults" {
   role = each(Role.newcomer, Role.student, Role.senior, Role.teacher)
   id = each(1, 5)
