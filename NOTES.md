@@ -35,6 +35,7 @@ Who may see and do what:
 - A fault that's in anyone's notes or resolutions can't be deleted, and deleting a fault never changes anyone's correction.
 - A name is given on joining or in an invitation, and after that only a teacher changes it. That changes nothing else about the person.
 - No change makes two names in the circle alike, which is when they differ only in capitals, spaces, invisible characters or full-width forms. The circle includes the invited and the disabled, but no newcomer.
+- No change makes two faults' names alike in that sense, or gives a person or a fault a name with nothing visible.
 
 ## Other rules
 - A cause of a cause is a cause. If a narrow stance leads to locked knees, and those to tense shoulders, the stance explains the shoulders even if nobody noted the knees.
@@ -72,13 +73,12 @@ Who may see and do what:
 - The teacher's personal word about a fault is shown whenever that fault is the student's correction, including if it comes back.
 - Someone who is invited can be noted before they accept. Withdrawing the invitation deletes their record, their pin and the marks about them.
 - Each person needs an email address of their own. Until they accept, inviting it again under the same name, whatever its capitals, sends a new link and sets the role. Another name is refused, so to mend its spelling the teacher renames them.
-- Inviting, renaming or letting in is refused if that person's name would be alike to another's in the circle, and the refusal says whose. Joining is never refused for a name.
+- Inviting, renaming or letting in is refused if that person's name would be alike to another's in the circle, and the refusal says whose. Joining is never refused for a name that's taken.
 - A newcomer who was turned away isn't in the circle and holds no name, though People lists them as disabled. Their name is checked if they're ever given a role.
 - A waiting newcomer can't be renamed to a name like one in the circle.
-- A book that already has names alike works as any other does, and People marks them until one is renamed.
+- A book that already has names that are alike or blank works as any other does. Such a fault's other details can be changed while its name stays exactly as it is, and such a person can be let in, invited again or given a role. People marks people's names that are alike, until one is renamed.
 - A teacher who's added at start-up is named Teacher, or else the first of Teacher 2, Teacher 3 and so on that's free.
 - Teachers are equals, so one can demote or disable another. An invitation as a teacher that an earlier release sent still stands, but sending it again makes a student or a senior member.
 - Someone whose account is disabled leaves the lists and the totals. Their record stays, and the notes and marks that they made still count. Nobody goes back to being a newcomer.
 - A fault that has both a cause and an effect can't be deleted until the teacher changes its links. Any other's links go with it.
 - The common faults can only be loaded into an empty list, in the language that the teacher is reading.
-- No two faults have the same name, whatever their capitals.

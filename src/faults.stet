@@ -1,6 +1,5 @@
 // The teacher's list of common faults.
 import calls { Edit, Seen }
-import unicode
 import server/backend { Staff, User }
 import ../share/cause_proofs
 import ../share/fault { Fault, FaultId, ListedFault }
@@ -35,15 +34,14 @@ fn save(edit db: State, id: FaultId, fault: Fault) {
     == ((old db).faults.row(id)?.name == fault.name
       or not (names.shows_nothing(fault.name) or names.has_twin_fault(old db, id, fault.name)))
 
-  // FaultName allows zero-width characters alone, and a stricter type couldn't read such a saved
-  // row.
-  if fault.name.is_blank() {
-    fail calls.invalid("Enter a name of up to 60 characters.", field: "name")
-  }
+  if db.faults.get(id)?.name != fault.name {
+    if names.shows_nothing(fault.name) {
+      fail calls.invalid("Enter a name of up to 60 characters.", field: "name")
+    }
 
-  if db.faults.find(it => it.name, unicode.name_key(fault.name)) is some((other, _))
-      and other != id {
-    fail calls.invalid("Another fault already has that name.", field: "name")
+    if names.has_twin_fault(db, id, fault.name) {
+      fail calls.invalid("Another fault already has that name.", field: "name")
+    }
   }
 
   db.faults.put(id, fault)

@@ -3,25 +3,38 @@ import server/rules
 import server/scenarios { kill, start }
 import ./roles { Role }
 import ./sample_circle { sample_circle }  // so that stet eval has it
+import ./twins { write_book_with_twins }
 
 // Starts the server and runs a scene.
 pub fn play(scene: fn()) { play_on(is_old_book: false, scene) }
 
 // A scene that calls `give_role_unchecked` needs an old book.
 pub fn play_on(is_old_book: Bool, scene: fn()) {
-  settings: [Str] = [
+  if is_old_book {
+    scenarios.run(main_on_old_book, settings: scene_settings(), scene)
+  } else {
+    scenarios.run(main, settings: scene_settings(), scene)
+  }
+}
+
+// The server starts on the book that src/twins.tests describes.
+pub fn play_on_twins(scene: fn()) {
+  scenarios.run(main_on_twins, settings: scene_settings(), scene)
+}
+
+fn main_on_twins() -> u8 {
+  _ = write_book_with_twins() catch e { panic("{e}") }
+  main()
+}
+
+fn scene_settings() -> List<Text> {
+  [
     "ADMIN_EMAIL=teacher@example.com",
     "ADMIN_PASSWORD=a-password",
     "SMTP={scenarios.mail_relay_address("smtp")}",
     "MAIL_FROM=app@example.com",
     "SITE_URL=https://app.example",
   ]
-
-  if is_old_book {
-    scenarios.run(main_on_old_book, settings: settings, scene)
-  } else {
-    scenarios.run(main, settings: settings, scene)
-  }
 }
 
 // Restarts the server on a book in which an earlier release gave a role that this one would refuse.

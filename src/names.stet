@@ -1,4 +1,5 @@
 // The circle knows a person or a fault by its name, so none should be blank or look like another.
+import calls
 import unicode
 import server/members { Members }
 import ../share/fault { FaultId }
@@ -24,6 +25,15 @@ pub fn key_of(name: Str) -> Text {
 }
 
 pub fn shows_nothing(name: Str) -> Bool { key_of(name).is_empty() }
+
+// UserName allows such a name, since a stricter type couldn't read a book that has one.
+pub fn check_shows(name: Str) {
+  claim fails == shows_nothing(name)
+
+  if shows_nothing(name) {
+    fail calls.invalid("Enter a name of up to 100 characters.", field: "name")
+  }
+}
 
 const blank_braille = '\u{2800}'
 

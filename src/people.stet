@@ -127,6 +127,7 @@ export mutation rename(
 fn give_name(edit db: State, everyone: Members, id: Str, name: UserName) {
   claim succeeds == (not names.shows_nothing(name) and names.is_free(old db, everyone, id, name))
 
+  names.check_shows(name)
   if names.namesake(db, everyone, id, name) is some(other) {
     fail calls.invalid(`{name} already has that name, or one like it.`).with_value("name", other)
   }

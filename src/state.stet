@@ -19,6 +19,7 @@ import ./roles { Role }
 pub type UserName = Text
   where not it.is_blank() and it.char_count() <= 100, "Enter a name of up to 100 characters."
 
+// This holds in every book. The rules have a stricter test, for names that are given now.
 pub data FaultIndexes { name: store.Index<Text> }
 
 pub FaultIndexes is store.Indexes<FaultId, Fault> {
