@@ -1,7 +1,10 @@
 # Notes
 
 ## Open questions about the spec
-None.
+Each has an answer for now, which the owner may want to change.
+
+1. **Can the teacher correct the address of someone whom an earlier release invited as a teacher?** Not until she has made them a student or a senior member, and the refusal says so. The ticket has the role stay, but the new link would then be an invitation that makes a teacher, which a rule below forbids.
+2. **What does correcting the address of a disabled invitee do?** It changes the address and ends the earlier links, but mails nothing, since no link works for a disabled account. She's told to enable it and invite them again.
 
 ## Rules that must always hold
 Who may see and do what:
@@ -33,6 +36,7 @@ Who may see and do what:
 - Only a teacher pins or unpins, and nobody else is told of a pin.
 - Pinning and unpinning change no note, mark or resolution, and nobody else's correction.
 - A fault that's in anyone's notes or resolutions can't be deleted, and deleting a fault never changes anyone's correction.
+- Only a teacher changes an address, never once its owner has accepted, and no earlier link works afterwards. The name, the role and the whole record stay.
 - A name is given on joining or in an invitation, and after that only a teacher changes it. That changes nothing else about the person.
 - No change makes two names in the circle alike, which is when they differ only in capitals, spaces, invisible characters or full-width forms. The circle includes the invited and the disabled, but no newcomer.
 - No change makes two faults' names alike in that sense, or gives a person or a fault a name with nothing visible.
@@ -73,6 +77,7 @@ Who may see and do what:
 - The teacher's personal word about a fault is shown whenever that fault is the student's correction, including if it comes back.
 - Someone who is invited can be noted before they accept. Withdrawing the invitation deletes their record, their pin and the marks about them.
 - Each person needs an email address of their own. Until they accept, inviting it again under the same name, whatever its capitals, sends a new link and sets the role. Another name is refused, so to mend its spelling the teacher renames them.
+- Correcting an invitee's address mails a link to the new one, which lasts as a new invitation's does, and frees the old one. Saving the same address sends a new link too. It's refused with the reason, changing nothing, if the address is invalid or another account's, if they've accepted, or if another teacher has just corrected it.
 - Inviting, renaming or letting in is refused if that person's name would be alike to another's in the circle, and the refusal says whose. Joining is never refused for a name that's taken.
 - A newcomer who was turned away isn't in the circle and holds no name, though People lists them as disabled. Their name is checked if they're ever given a role.
 - A waiting newcomer can't be renamed to a name like one in the circle.
