@@ -154,6 +154,7 @@ pub fn try_teachers_calls(outsider: TestClient, student_id: Str) {
   _ = outsider.post_call(Server.pins.unpin(student_id, rushing))
   _ = outsider.post_call(Server.ready.resolve(student_id, [guess]))
   _ = outsider.post_call(Server.ready.set_needed(Edit.of(5, 1)))
+  _ = outsider.post_call(Server.people.correct_address(student_id, Edit.of("", "a@example.com")))
   _ = outsider.post_call(Server.common_faults.load(:english))
 }
 
@@ -185,7 +186,9 @@ fn set_up_users(name: Str) -> Customer {
   tick = Tick { student_id, fault_id: lean, day: march(1) }
   _ = senior.send(Server.notes.set_remark(tick, Edit.of("", "A remark on {name}")))
   _ = teacher.send(Server.students.advise(student_id, lean, Edit.of("", "A word to {name}")))
-  teacher.send(Server.people.invite("Guest {name}", "guest-{name}@example.com", :student))
+  teacher.send(Server.people.invite("Guest {name}", "gust-{name}@example.com", :student))
+  corrected: Edit<Text> = Edit.of("gust-{name}@example.com", "guest-{name}@example.com")
+  _ = teacher.send(Server.people.correct_address(id_of(teacher, "gust-{name}"), corrected))
   teacher.send(Server.pins.pin(student_id, slump))
   teacher.send(Server.pins.unpin(student_id, slump))
   teacher.send(Server.pins.pin(student_id, slump))

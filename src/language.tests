@@ -62,7 +62,17 @@ fn parts_of(address: Str) -> (Text, List<Text>, Text?) {
 const catalog: [u8] = embed "../site/catalogs/zh-TW.json"
 
 type Standing = invited | withdrawn | newcomer | student | disabled | teacher | herself
-type Request = invite | rename | withdraw | set_role | set_disabled | sign_in | join | send_link
+
+type Request =
+  | invite
+  | correct_address
+  | rename
+  | withdraw
+  | set_role
+  | set_disabled
+  | sign_in
+  | join
+  | send_link
 
 // `stet build` lists the app's own refusals when the catalog lacks them, but not all of the sign-in
 // library's. A screen can be out of date, so any of these calls can meet any account.
@@ -74,6 +84,10 @@ test "whatever is asked about an account, a refusal has a translation" {
     (id, email) = account_that_is(standing, teacher)
     reply = match request {
       :invite => teacher.post_call(Server.people.invite("Bo", email, each(Role.all)))
+      :correct_address => {
+        address = each("bo@example.com", "teacher@example.com", "bo")
+        teacher.post_call(Server.people.correct_address(id, Edit.of(email, address)))
+      }
       :rename => teacher.post_call(Server.people.rename(id, Edit.of("Ann", "Bo")))
       :withdraw => teacher.post_call(Server.people.withdraw(id))
       :set_role => teacher.post_call(Server.people.set_role(id, each(Role.all)))

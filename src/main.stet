@@ -30,6 +30,9 @@ claim never uses private_rows.read_as except [
 // Only this gives an account a role, and it says which it refuses.
 claim never uses members.set_role except [people.give_role]
 
+// Only this changes an account's address, and only for someone who hasn't accepted.
+claim never uses members.set_name except [people.give_address]
+
 fn main() {
   system.private_file_modes()  // so that this machine's other users can't read what it saves
   host = settings.host("HOST") else "127.0.0.1"

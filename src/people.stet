@@ -1,8 +1,8 @@
 // What the teacher does to other people's accounts. If there are several teachers, they can demote
 // or disable each other. Nobody can do that to themselves, so a teacher is always left.
 //
-// Nothing here sets a password or an address, since whoever can do that can sign in as anyone, and
-// read what's private to them. People choose their own passwords, by a link that's mailed to them.
+// Nothing here sets a password, or the address of someone who has accepted, since whoever can do
+// that can sign in as them. People choose their own passwords, by a link that's mailed to them.
 import calls { Edit }
 import fields
 import unicode
@@ -103,6 +103,49 @@ Invitation is backend.Change {
 
     give_role(teacher, db, edit tx, member.id, @role)
   }
+}
+
+// Moves an invitation to another address. This returns `After` for the same reason as `invite`.
+export mutation correct_address(
+  _: Staff,
+  id: Text,
+  change: Edit<Text>,
+) -> After<Readdressing, Text> {
+  account_mail.check_can_send()
+  After(Readdressing { id, change })
+}
+
+data Readdressing { id: Text, change: Edit<Text> }
+
+Readdressing is backend.Change {
+  fn save(self, teacher: Staff, edit _db: State, edit tx: Tx) -> Text {
+    give_address(teacher, edit tx, @id, @change)
+  }
+}
+
+// The rules can't see what an address was, so the claim in main.stet has every one changed here.
+// This isn't given the State, so it can't change a name or a record.
+pub fn give_address(teacher: Staff, edit tx: Tx, id: Str, change: Edit<Text>) -> Text {
+  // Nobody's account is taken from them, and no new link makes a teacher.
+  claim if succeeds {
+    (old tx).members.get(id) is some(was) and was.invited and was.role < Role.teacher.rank()
+  }
+
+  member = tx.members.get(id) else fail calls.not_found("That invitation has been withdrawn.")
+  if not member.invited {
+    fail calls.invalid("They've already accepted, so their address can't be changed.")
+  }
+
+  if member.role >= Role.teacher.rank() {
+    fail calls.invalid(
+      "An invitation can't make a teacher. Make them a student or a senior member first."
+    )
+  }
+
+  // Each of these ends the earlier links, and the second does even if the address is the same.
+  members.set_name(edit tx, id, change.over(member.name), members.as_staff(teacher), database)
+  password_reset.queue_code(edit tx, id, database)
+  copy (tx.members.get(id) else panic("they were just found")).name
 }
 
 export mutation rename(

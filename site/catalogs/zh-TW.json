@@ -304,6 +304,9 @@
   "text: You've already begun a list of your own.": "您已經建立了自己的清單。",
   "text: Your account has been created. Please sign in.": "帳號已建立，請登入。",
   "text: {name} is already invited at that address. To invite them again, enter that name.": "這個信箱已用來邀請{name}。如要重新邀請，請輸入相同的姓名。",
+  "text: That invitation has been withdrawn.": "這份邀請已撤回。",
+  "text: They've already accepted, so their address can't be changed.": "對方已接受邀請，因此無法變更信箱。",
+  "text: An invitation can't make a teacher. Make them a student or a senior member first.": "邀請不能讓人成為老師。請先將對方設為學員或資深學員。",
   "text: Fault name": "名稱",
   "text: The notes of this fault have changed. Look them over, and try again.": "這個毛病的紀錄有變動。請看過之後再試一次。",
   "text: That account may be in use, so it can't be withdrawn.": "這個帳號可能已在使用，無法撤回。",
