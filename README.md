@@ -12,7 +12,7 @@ When the teacher knows better than the count, she pins one of a student's open f
 
     ADMIN_EMAIL=teacher@example.com ADMIN_PASSWORD=choose-a-long-one stet run --watch
 
-Open http://127.0.0.1:8081 and sign in with those, as the teacher. Under Faults, begin a list or start from the common ones. Under People, invite students, choose the senior members and rename anyone. Anyone can also join by themselves, and then waits to be let in. `stet run` prints each mail instead of sending it. Someone who has accepted their invitation can be made a second teacher, who can do all that the first can, including demoting or disabling her.
+Open http://127.0.0.1:8081 and sign in with those, as the teacher. Under Faults, begin a list or start from the common ones. Under People, invite students, choose the senior members, rename anyone, and correct the address of someone who hasn't accepted. Whoever reads the mail at that address gets the account, with its role and record. Anyone can also join by themselves, and then waits to be let in. `stet run` prints each mail instead of sending it. Someone who has accepted their invitation can be made a second teacher, who can do all that the first can, including demoting or disabling her.
 
 NOTES.md has the rules.
 
@@ -54,6 +54,7 @@ A fault is *open* in a student while it's observed and unresolved. An *observer*
   - Each note, resolution, personal word and pin is filed under the student that it's about.
   - Only a teacher changes or removes a name.
 - *Roles.* A request to make someone a teacher is refused until they've accepted their invitation. A request to let someone in is refused if their name is like another's in the circle. That an accepted request gives just the role that was asked for, to just that person, is only tested.
+- *Addresses.* A request to change an address is refused unless it's for someone who is still invited, and not as a teacher. That only a teacher can send it, that it's otherwise accepted, that the record stays and that every earlier link ends are only tested.
 - *What a change leaves alone:*
   - Adding or removing a link changes no other link.
   - Resolving a fault or undoing that changes no other resolution, and a personal word changes no other word.
@@ -85,7 +86,7 @@ Where the proofs stop:
 - That no other reply, count or refusal gives away a record, a pin, someone else's mark or what looks gone. The compiler checks that only the rules and three functions in src/access.stet can look inside one, and each of the three is proved to return only the rows that it should. Any code can still count rows, though, can tell who has a pin but not of what, can read from an index who noted whom on which day, and can read the marks, which say no more than that. So tests play a scene with a secret and without it, and compare all that is then sent to a student, a newcomer or a senior member, whose own record is one of the secrets. They don't compare how long a reply takes, and a student's does take about 0.15 ms longer for each 1,000 notes about them.
 - That only an observer gets the list of faults.
 - That it all fits together. src/model.tests plays generated days of ticks, marks, links, resolutions, pins, changes of the number, undoing and restarts on the server and on a plain model, and compares them after each step. It ends by resolving faults together, and trying to delete each one.
-- Accounts, invitations, and the teacher's other changes, such as editing a fault. src/names.tests compares generated invitations, renamings and lettings-in with a plain model, and does the same for faults, so that a name is refused only if it's taken or blank. It also has the marks on a book that already has names alike, and src/twins.tests opens one that has twin faults and blank names.
+- Accounts, invitations, corrected addresses, and the teacher's other changes, such as editing a fault. src/names.tests compares generated invitations, renamings and lettings-in with a plain model, and does the same for faults, so that a name is refused only if it's taken or blank. It also has the marks on a book that already has names alike, and src/twins.tests opens one that has twin faults and blank names.
 - That a tick or a mark is saved, or its author is warned before they leave. src/ticks.tests plays generated taps and ways out on a line that's dead, slow or losing messages.
 - That a remark isn't lost. src/remarks.tests plays generated taps, typing and ways out of a checklist against a plain model. src/ticks.tests also tries entering things while the next screen loads.
 - Everything on the page, including the map and the Chinese. So are people who act at once, lost replies, crashes and midnight in Taipei.

@@ -1,6 +1,7 @@
 // Correcting the address of someone who hasn't accepted their invitation.
 import calls { Edit, ExportCall }
 import tasks
+import test_tabs { BrowserTab, css }
 import server/scenarios { TestClient, anonymous, checkpoint, consistently, kill, start, wait }
 import ./account { joined, mailed_code, signed_in }
 import ./main { give_role_unchecked, play, play_on }
@@ -99,6 +100,21 @@ test "a correction that's refused changes nothing, and mails nobody" {
   })
 }
 
+test "the new address is held as an invited one is, and the old one is free" {
+  play(() => {
+    teacher = signed_in("teacher")
+    _ = correct(teacher, invite_di(teacher, "dj").0, "dj", "di")
+    expect joined("dj").send(Server.account.me()).role is :newcomer
+    expect teacher.send(Server.people.invite("Ed", "di@example.com", :student)) fails e
+      and e.message.starts_with("Di is already invited at that address.")
+
+    wait(11m)
+    since = checkpoint()
+    anonymous().send(Server.reset.send_link("di@example.com"))
+    expect accepts(mailed_code("di", since))
+  })
+}
+
 test "a link that's still waiting to be mailed never goes to the wrong address" {
   play(() => {
     teacher = signed_in("teacher")
@@ -142,6 +158,73 @@ test "an earlier release's invitation as a teacher isn't sent on to another addr
     teacher.send(Server.people.set_role(id, :senior))
     expect accepts(correct(teacher, id, "dj", "di"))
     expect signed_in("di").send(Server.account.me()).role is :senior
+  })
+}
+
+// ## Through the page
+
+fn type_address(tab: BrowserTab, address: Str) {
+  tab.click("Change Di")
+  tab.click("Correct the address")
+  tab.type("Their email", address)
+}
+
+test "the teacher corrects an address under People, but not once its owner has accepted"
+    with test_tabs {
+  play(() => {
+    teacher = signed_in("teacher")
+    _ = invite_di(teacher, "dj")
+    (tab, since) = (teacher.open_tab("/people"), checkpoint())
+    type_address(tab, "teacher@example.com")
+    tab.click("Save")
+    expect tab.has_text(css("dialog form"), "That name or email address already has an account.")
+    tab.type("Their email", "di@example.com")
+    tab.click("Save")
+    expect tab.is_visible("The address has been corrected.")
+    expect tab.count(css("tbody tr"), showing: "Di") == 1
+    expect tab.texts(css("tbody tr", showing: "Di"))[0].contains("di@example.com Student Invited")
+
+    code = mailed_code("di", since)
+    type_address(tab, "dee@example.com")
+    expect accepts(code)
+    wait(each(0s, 5s))
+    tab.click("Save")
+    expect tab.has_text(css("dialog form"), too_late)
+    tab.click("Cancel")
+    tab.click("Change Di")
+    expect tab.is_visible("Rename") and not tab.is_visible("Correct the address")
+  })
+}
+
+test "if the reply is lost, the address is corrected once, and its one link works" with test_tabs {
+  play(() => {
+    teacher = signed_in("teacher")
+    _ = invite_di(teacher, "dj")
+    (tab, since) = (teacher.open_tab("/people"), checkpoint())
+    type_address(tab, "di@example.com")
+    tab.set_network(:lost_reply(1))
+    tab.click("Save")
+    wait(1m)
+    expect not tab.is_visible("Their email") and since.outgoing_calls("MAIL").size == 1
+    expect accepts(mailed_code("di", since))
+  })
+}
+
+test "a disabled invitee's address is corrected, and she's told that no link goes" with test_tabs {
+  play(() => {
+    teacher = signed_in("teacher")
+    (id, first_code) = invite_di(teacher, "dj")
+    teacher.send(Server.people.set_disabled(id, true))
+    (tab, since) = (teacher.open_tab("/people"), checkpoint())
+    type_address(tab, "di@example.com")
+    expect tab.has_text(css("dialog p"), "No link is sent while their account is disabled.")
+    tab.click("Save")
+    expect consistently(20s, () => since.outgoing_calls("MAIL").is_empty())
+
+    teacher.send(Server.people.set_disabled(id, false))
+    expect not accepts(first_code)
+    (same_id, code) = invite_di(teacher, "di")
+    expect same_id == id and accepts(code)
   })
 }
 

@@ -307,6 +307,11 @@
   "text: That invitation has been withdrawn.": "這份邀請已撤回。",
   "text: They've already accepted, so their address can't be changed.": "對方已接受邀請，因此無法變更信箱。",
   "text: An invitation can't make a teacher. Make them a student or a senior member first.": "邀請不能讓人成為老師。請先將對方設為學員或資深學員。",
+  "site/src/people_controls.Say.correct_address: Correct the address of {name}": "更正{name}的信箱",
+  "text: Correct the address": "更正信箱",
+  "text: A link is mailed to the new address, and every earlier link stops working.": "連結會寄到新的信箱，先前的連結全部失效。",
+  "text: No link is sent while their account is disabled. Enable it afterward, and invite them again.": "帳號停用期間不會寄出連結。更正後請啟用帳號，再重新邀請。",
+  "text: The address has been corrected.": "信箱已更正。",
   "text: Fault name": "名稱",
   "text: The notes of this fault have changed. Look them over, and try again.": "這個毛病的紀錄有變動。請看過之後再試一次。",
   "text: That account may be in use, so it can't be withdrawn.": "這個帳號可能已在使用，無法撤回。",

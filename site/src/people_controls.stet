@@ -10,11 +10,12 @@ import ../../src/roles { Role }
 import ./layout { Field }
 import ./words { role_name }
 
-table Say                  | text: Literal? {
-  change(name: Text)       | `Change {name}`
-  make_teacher(name: Text) | `Make {name} a teacher?`
-  rename(name: Text)       | `Rename {name}`
-  withdraw(name: Text)     | `Withdraw the invitation to {name}?`
+table Say                     | text: Literal? {
+  change(name: Text)          | `Change {name}`
+  correct_address(name: Text) | `Correct the address of {name}`
+  make_teacher(name: Text)    | `Make {name} a teacher?`
+  rename(name: Text)          | `Rename {name}`
+  withdraw(name: Text)        | `Withdraw the invitation to {name}?`
 }
 
 Say is translated
@@ -78,7 +79,48 @@ pub view RenameDialog(person: Person, on.close) {
   </AlertDialog>
 }
 
-pub view PersonMenu(person: Person, on.rename) {
+pub view AddressDialog(person: Person, on.close) {
+  var draft = Draft.of(person.email)
+
+  <AlertDialog aria-label={say(:correct_address(person.name))} on.close={on.close()}>
+    <h2>{say(:correct_address(person.name))}</h2>
+    <p class="muted">
+      if person.is_disabled {
+        {
+          translate(
+            "No link is sent while their account is disabled. Enable it afterward, and invite them again."
+          )
+        }
+      } else {
+        {translate("A link is mailed to the new address, and every earlier link stops working.")}
+      }
+    </p>
+    <form
+      edits={edit @draft}
+      key={person.id}
+      on.submit={
+        await Server.people.correct_address(person.id, form)
+        toasts.show(translate("The address has been corrected."), kind: :success)
+        on.close()
+      }
+    >
+      <Field
+        label={translate("Their email")}
+        type="email"
+        value={edit @draft}
+        required
+        autocomplete="off"
+        autofocus
+      />
+      <footer>
+        <button type="button" on.click={on.close()}>{translate("Cancel")}</button>
+        <button class="primary">{translate("Save")}</button>
+      </footer>
+    </form>
+  </AlertDialog>
+}
+
+pub view PersonMenu(person: Person, on.rename, on.correct_address) {
   action give(role: Role) {
     skip if running
 
@@ -110,6 +152,11 @@ pub view PersonMenu(person: Person, on.rename) {
   <menus.Menu class="ghost icon" aria-label={say(:change(person.name))}>
     view label() { <Icon name={icons.ellipsis}/> }
     <menus.MenuItem on.click={on.rename()}>{translate("Rename")}</menus.MenuItem>
+    if person.is_invited {
+      <menus.MenuItem on.click={on.correct_address()}>
+        {translate("Correct the address")}
+      </menus.MenuItem>
+    }
     if person.may_change {
       <hr/>
       for role in given_roles key role {

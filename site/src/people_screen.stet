@@ -6,7 +6,7 @@ import messages { translate }
 import extra/data_table
 import ../../src/people { Person }
 import ./layout { Shell }
-import ./people_controls { InviteDialog, PersonMenu, RenameDialog }
+import ./people_controls { AddressDialog, InviteDialog, PersonMenu, RenameDialog }
 import ./words { role_name }
 
 table Say               | text: Literal? {
@@ -22,6 +22,7 @@ view PeopleScreen() at "/people" in Shell {
   live waiting = @everyone.filter(person => is_waiting(person))
   var is_inviting = false
   var renaming_id: Text? = none
+  var readdressing_id: Text? = none
 
   <title>{translate("People")}</title>
   <header>
@@ -37,6 +38,9 @@ view PeopleScreen() at "/people" in Shell {
   if @everyone.first_where(person => person.id == @renaming_id) is some(person) {
     <RenameDialog key={person.id} person={person} on.close={@renaming_id = none}/>
   }
+  if @everyone.first_where(person => person.id == @readdressing_id) is some(person) {
+    <AddressDialog key={person.id} person={person} on.close={@readdressing_id = none}/>
+  }
   if not @waiting.is_empty() {
     <div class="card waiting">
       <h2>{translate("Waiting to be let in")}</h2>
@@ -50,6 +54,7 @@ view PeopleScreen() at "/people" in Shell {
   <PeopleTable
     people={@everyone.filter(person => not is_waiting(person))}
     on.rename={@renaming_id = value}
+    on.correct_address={@readdressing_id = value}
   />
 }
 
@@ -77,7 +82,7 @@ view NewcomerRow(person: Person, on.rename) {
   </li>
 }
 
-view PeopleTable(people: List<Person>, on.rename: Text) {
+view PeopleTable(people: List<Person>, on.rename: Text, on.correct_address: Text) {
   live columns = [
     data_table.column("name", translate("Name")),
     data_table.column("email", translate("Email")),
@@ -93,7 +98,11 @@ view PeopleTable(people: List<Person>, on.rename: Text) {
         "name" => <PersonName person={person}/>
         "email" => "{person.email}"
         "role" => <Standing person={person}/>
-        else => <PersonMenu person={person} on.rename={on.rename(person.id)}/>
+        else => <PersonMenu
+          person={person}
+          on.rename={on.rename(person.id)}
+          on.correct_address={on.correct_address(person.id)}
+        />
       }
     }
   </data_table.Table>
