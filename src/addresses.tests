@@ -149,7 +149,7 @@ test "of a correction and an acceptance that are sent at once, just one is saved
 }
 
 test "an earlier release's invitation as a teacher isn't sent on to another address" {
-  play_on(is_old_book: true, () => {
+  play_on(:old_roles, () => {
     teacher = signed_in("teacher")
     (id, _) = invite_di(teacher, "dj")
     give_role_unchecked(id, :teacher)

@@ -6,35 +6,30 @@ import ./sample_circle { sample_circle }  // so that stet eval has it
 import ./twins { write_book_with_twins }
 
 // Starts the server and runs a scene.
-pub fn play(scene: fn()) { play_on(is_old_book: false, scene) }
+pub fn play(scene: fn()) { play_on(:new, scene) }
 
-// A scene that calls `give_role_unchecked` needs an old book.
-pub fn play_on(is_old_book: Bool, scene: fn()) {
-  if is_old_book {
-    scenarios.run(main_on_old_book, settings: scene_settings(), scene)
-  } else {
-    scenarios.run(main, settings: scene_settings(), scene)
-  }
-}
+// A scene that calls `give_role_unchecked` needs `old_roles`. src/twins.tests writes `old_names`.
+pub type Book = new | old_roles | old_names
 
-// The server starts on the book that src/twins.tests describes.
-pub fn play_on_twins(scene: fn()) {
-  scenarios.run(main_on_twins, settings: scene_settings(), scene)
-}
-
-fn main_on_twins() -> u8 {
-  _ = write_book_with_twins() catch e { panic("{e}") }
-  main()
-}
-
-fn scene_settings() -> List<Text> {
-  [
+pub fn play_on(book: Book, scene: fn()) {
+  settings: [Str] = [
     "ADMIN_EMAIL=teacher@example.com",
     "ADMIN_PASSWORD=a-password",
     "SMTP={scenarios.mail_relay_address("smtp")}",
     "MAIL_FROM=app@example.com",
     "SITE_URL=https://app.example",
   ]
+
+  match book {
+    :new => scenarios.run(main, settings: settings, scene)
+    :old_roles => scenarios.run(main_on_old_book, settings: settings, scene)
+    :old_names => scenarios.run(main_on_twins, settings: settings, scene)
+  }
+}
+
+fn main_on_twins() -> u8 {
+  _ = write_book_with_twins() catch e { panic("{e}") }
+  main()
 }
 
 // Restarts the server on a book in which an earlier release gave a role that this one would refuse.

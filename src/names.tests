@@ -119,7 +119,7 @@ test "a teacher who is added at start-up gets the first name that's free" with s
 
 test "a book that already has names alike works, and marks them until one is renamed"
     with scenarios, test_tabs {
-  play_on(is_old_book: true, () => {
+  play_on(:old_roles, () => {
     (teacher, (_, ann), _) = (teacher_with_chart(), invited("Ann"), invited("Cy"))
     _ = (join_as("a nn", "wu"), join_as("Cy", "eve"))
     wu = id_of(teacher, "wu")

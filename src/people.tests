@@ -218,7 +218,7 @@ test "someone can only be made a teacher once they've accepted" with scenarios, 
 }
 
 test "an invitation as a teacher that an earlier release sent still stands" with scenarios {
-  play_on(is_old_book: true, () => {
+  play_on(:old_roles, () => {
     (teacher, since) = (signed_in("teacher"), checkpoint())
     teacher.send(Server.people.invite("Fay", "fay@example.com", :student))
     code = mailed_code("fay", since)

@@ -11,7 +11,7 @@ import ../share/causes { Link, Links }
 import ../share/fault { Fault, FaultId }
 import ./account { signed_in }
 import ./faults { add_fault }
-import ./main { play, play_on_twins }
+import ./main { play, play_on }
 import ./morning
 import ./notes { march, noting }
 import ./people { id_of, renaming }
@@ -147,7 +147,7 @@ pub fn write_book_with_twins() {
 }
 
 test "a book that already has twins and blank names works, and they can be mended" with test_tabs {
-  play_on_twins(() => {
+  play_on(:old_names, () => {
     (teacher, ed) = (signed_in("teacher"), signed_in("ed"))
     expect ed.send(Server.morning.mine()).correction?.name == "Tense shoulders"
 
