@@ -32,6 +32,7 @@ claim never uses members.set_role except [people.give_role]
 
 // Only this changes an account's address, and only for someone who hasn't accepted.
 claim never uses members.set_name except [people.give_address]
+claim never uses members.change_name
 
 fn main() {
   system.private_file_modes()  // so that this machine's other users can't read what it saves

@@ -131,6 +131,8 @@ pub fn give_address(teacher: Staff, edit tx: Tx, id: Str, change: Edit<Text>) ->
     (old tx).members.get(id) is some(was) and was.invited and was.role < Role.teacher.rank()
   }
 
+  claim before members.set_name(_, changed, _, _, _) { changed == id }
+
   member = tx.members.get(id) else fail calls.not_found("That invitation has been withdrawn.")
   if not member.invited {
     fail calls.invalid("They've already accepted, so their address can't be changed.")
