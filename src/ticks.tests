@@ -3,7 +3,7 @@ import calls { Edit }
 import test_server
 import test_tabs { BrowserTab, css }
 import server/scenarios { move_clock, wait }
-import ./account { signed_in }
+import ./account { sign_in_by_form, signed_in }
 import ./faults { deleting }
 import ./main { play }
 import ./morning
@@ -158,6 +158,22 @@ test "a tick that's refused keeps him there with the reason, even if its box has
     wait(10s)
     expect tab.texts(css("h1")) == ["Ann"] and is_told_unsaved(tab, "Looking down")
     expect tab.has_text(css(".next-bar"), "That fault is no longer on the list.")
+  })
+}
+
+test "if his session ends with a tick on its way, the notice still names Ann once he's signed in" {
+  play(() => {
+    circle = new_circle()
+    tab = on_anns_checklist(circle)
+    tab.set_network(:late_request(1s))
+    tab.click("Rushing")
+    if each(true, false) { tab.click("Next: Cy") }
+    _ = circle.bo.post("/_calls/sign_out", "")
+    wait(10s)
+    sign_in_by_form(tab, "bo", "a-password")
+    wait(5s)
+    expect tab.texts(css("h1")) == ["Ann"] and not tab.is_checked("Rushing")
+    expect is_told_unsaved(tab, "Rushing")
   })
 }
 
