@@ -187,8 +187,6 @@ fn set_up_users(name: Str) -> Customer {
   _ = senior.send(Server.notes.set_remark(tick, Edit.of("", "A remark on {name}")))
   _ = teacher.send(Server.students.advise(student_id, lean, Edit.of("", "A word to {name}")))
   teacher.send(Server.people.invite("Guest {name}", "gust-{name}@example.com", :student))
-  corrected: Edit<Text> = Edit.of("gust-{name}@example.com", "guest-{name}@example.com")
-  _ = teacher.send(Server.people.correct_address(id_of(teacher, "gust-{name}"), corrected))
   teacher.send(Server.pins.pin(student_id, slump))
   teacher.send(Server.pins.unpin(student_id, slump))
   teacher.send(Server.pins.pin(student_id, slump))
@@ -198,6 +196,8 @@ fn set_up_users(name: Str) -> Customer {
   sway = add_fault(teacher, "Sway {name}")
   senior.send(noting(student_id, sway, on: 0))
 
+  guest_id = id_of(teacher, "gust-{name}")
+
   // These only work once, so they come last, when every role has been set up to try them.
   for call in [
     resolving(teacher, student_id, slump),
@@ -205,6 +205,9 @@ fn set_up_users(name: Str) -> Customer {
   ] {
     teacher.send(call)
   }
+
+  corrected: Edit<Text> = Edit.of("gust-{name}@example.com", "guest-{name}@example.com")
+  _ = teacher.send(Server.people.correct_address(guest_id, corrected))
 
   Customer {
     people: [student],

@@ -346,9 +346,8 @@ test "whatever the page takes while the next screen loads is saved for Ann, or h
     for box in Box.all {
       expect saved.has(box) == wanted[Int(box)] or (has_stayed and warned_of(tab).has(box))
       note = saved_row(circle, "Ann").notes.first_where(it => it.fault_id == box.fault_id)
-      if remarks[Int(box)] != "" and note?.remark != remarks[Int(box)] {
-        expect has_stayed and tab.value("Remark on {box.label}") == remarks[Int(box)]
-      }
+      expect (note?.remark else "") == remarks[Int(box)]
+        or (has_stayed and tab.value("Remark on {box.label}") == remarks[Int(box)])
     }
 
     expect saved_boxes(circle, "Cy").is_empty()

@@ -49,7 +49,7 @@ action save_box(box: Box, is_on: Bool, label: Text, student_name: Text) {
       say(:not_saved(label, student_name, error.message))
     }
 
-    // After a sign-in, the page would put its own words in a `:signed_out` notice, without the name.
+    // After a sign-in, the page would reword a `:signed_out` notice, and drop the name.
     kind = if error.kind is :signed_out { calls.CallErrorKind.failed } else { error.kind }
     fail CallError { ..error, kind, message, code: unsaved_box }
   }
