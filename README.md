@@ -14,7 +14,7 @@ When the teacher knows better than the count, she pins one of a student's open f
 
 Open http://127.0.0.1:8081 and sign in with those, as the teacher. Under Faults, begin a list or start from the common ones. Under People, invite students, choose the senior members, rename anyone, and correct the address of someone who hasn't accepted. Whoever reads the mail at that address gets the account, with its role and record. Anyone can also join by themselves, and then waits to be let in. `stet run` prints each mail instead of sending it. Someone who has accepted their invitation can be made a second teacher, who can do all that the first can, including demoting or disabling her.
 
-NOTES.md has the rules.
+NOTES.md has the rules, and the questions that the spec left open.
 
 ## How sure each rule is
 A fault is *open* in a student while it's observed and unresolved. An *observer* is a senior member or a teacher, and their *sheet* is their list of students for one day. A *tick* notes a fault, and a *mark* says that they watched the whole form.
