@@ -6,7 +6,7 @@ Leaving a checklist waits until its ticks, mark and remarks are saved, and if on
 
 Observers also mark whose whole form they watched. A fault that hasn't been seen on five such days looks gone, and is listed under Ready to resolve, where the teacher resolves several with one press, and can change that number.
 
-So that a slow double tap counts once, there's one rule: for one second after her resolution changes a student's page or Ready to resolve, no Resolve button there does anything.
+So that a slow double tap counts once, there's one rule: for one second after her resolution changes a student's page or Ready to resolve, no Resolve button there does anything. That second also follows a resolution that's refused, since that can move the buttons too.
 
 When the teacher knows better than the count, she pins one of a student's open faults as their correction, on that student's page. A pin never outranks an open cause of its fault.
 
@@ -14,7 +14,7 @@ When the teacher knows better than the count, she pins one of a student's open f
 
 Open http://127.0.0.1:8081 and sign in with those, as the teacher. Under Faults, begin a list or start from the common ones. Under People, invite students, choose the senior members, rename anyone, and correct the address of someone who hasn't accepted. Whoever reads the mail at that address gets the account, with its role and record. Anyone can also join by themselves, and then waits to be let in. `stet run` prints each mail instead of sending it. Someone who has accepted their invitation can be made a second teacher, who can do all that the first can, including demoting or disabling her.
 
-NOTES.md has the rules, and the questions that the spec left open.
+Each person needs an email address of their own. NOTES.md has the rest of the rules.
 
 ## How sure each rule is
 A fault is *open* in a student while it's observed and unresolved. An *observer* is a senior member or a teacher, and their *sheet* is their list of students for one day. A *tick* notes a fault, and a *mark* says that they watched the whole form.
