@@ -5,11 +5,12 @@ import server/scenarios { TestClient, anonymous }
 import server/two_worlds
 import ./account { joined, signed_in }
 import ./faults { add_fault }
-import ./links { add_chart, breath, rushing, shoulders, stance, teacher_with_chart }
+import ./links
 import ./main { play }
 import ./notes { Tick, march, marking, noting }
 import ./people { id_of, invited }
 import ./pins
+import ./short_list { add_chart, short, teacher_with_chart }
 import ./students { Evidence, resolving }
 import ./common_faults
 import ./ready { resolving_together }
@@ -43,12 +44,12 @@ test "a student can't tell what else was noted about them, or what was resolved 
   set_time_limit(5m)
   two_worlds.run(play, worlds => {
     (teacher, (ann, ann_id), (_, cy_id)) = (teacher_with_chart(), invited("Ann"), invited("Cy"))
-    teacher.send(noting(ann_id, stance))
+    teacher.send(noting(ann_id, short.stance))
     _ = worlds.secretly(owner: teacher, outsiders: [ann, anonymous()], () => {
-      for fault in [shoulders, rushing] { teacher.send(noting(ann_id, fault)) }
-      _ = teacher.send(Server.students.advise(ann_id, rushing, Edit.of("", "Slow down.")))
-      teacher.send(noting(cy_id, stance))
-      teacher.post_call(resolving(teacher, cy_id, stance))
+      for fault in [short.shoulders, short.rushing] { teacher.send(noting(ann_id, fault)) }
+      _ = teacher.send(Server.students.advise(ann_id, short.rushing, Edit.of("", "Slow down.")))
+      teacher.send(noting(cy_id, short.stance))
+      teacher.post_call(resolving(teacher, cy_id, short.stance))
     })
 
     try_teachers_calls(ann, ann_id)
@@ -60,16 +61,16 @@ test "a senior member can't tell what others have noted, or what the teacher has
   set_time_limit(5m)
   two_worlds.run(play, worlds => {
     (teacher, (_, ann_id), (bo, _)) = (teacher_with_chart(), invited("Ann"), invited("Bo", :senior))
-    bo.send(noting(ann_id, stance))
+    bo.send(noting(ann_id, short.stance))
     _ = worlds.secretly(owner: teacher, outsiders: [bo], () => {
-      teacher.send(noting(ann_id, rushing))
-      teacher.post_call(resolving(teacher, ann_id, stance))
+      teacher.send(noting(ann_id, short.rushing))
+      teacher.post_call(resolving(teacher, ann_id, short.stance))
     })
 
-    bo.send(noting(ann_id, rushing))
-    tick = Tick { student_id: ann_id, fault_id: rushing, day: march(1) }
+    bo.send(noting(ann_id, short.rushing))
+    tick = Tick { student_id: ann_id, fault_id: short.rushing, day: march(1) }
     _ = bo.send(Server.notes.set_remark(tick, Edit.of("", "In the turns")))
-    bo.send(noting(ann_id, stance, is_seen: false))
+    bo.send(noting(ann_id, short.stance, is_seen: false))
     try_teachers_calls(bo, ann_id)
   })
 }
@@ -80,25 +81,25 @@ test "a senior member can't tell what else was noted about them, how often, or b
   two_worlds.run(play, worlds => {
     (teacher, (_, ann_id)) = (teacher_with_chart(), invited("Ann"))
     ((bo, bo_id), (cy, _)) = (invited("Bo", :senior), invited("Cy", :senior))
-    bo.send(noting(ann_id, stance))
-    teacher.send(noting(bo_id, stance))
+    bo.send(noting(ann_id, short.stance))
+    teacher.send(noting(bo_id, short.stance))
 
     // Bo's correction is the stance in both worlds.
     _ = worlds.secretly(owner: teacher, outsiders: [bo], () => {
-      for fault in [stance, shoulders, rushing] { cy.send(noting(bo_id, fault)) }
-      tick = Tick { student_id: bo_id, fault_id: stance, day: march(1) }
+      for fault in [short.stance, short.shoulders, short.rushing] { cy.send(noting(bo_id, fault)) }
+      tick = Tick { student_id: bo_id, fault_id: short.stance, day: march(1) }
       _ = cy.send(Server.notes.set_remark(tick, Edit.of("", "In the turns")))
-      teacher.post_call(Server.students.advise(bo_id, rushing, Edit.of("", "Slow down.")))
+      teacher.post_call(Server.students.advise(bo_id, short.rushing, Edit.of("", "Slow down.")))
     })
 
     // Being refused for a box of their own mustn't show whether someone else has ticked it.
-    for fault in [stance, rushing, breath] {
+    for fault in [short.stance, short.rushing, short.breath] {
       for is_seen in [true, false] { _ = bo.post_call(noting(bo_id, fault, is_seen: is_seen)) }
       own_box = Tick { student_id: bo_id, fault_id: fault, day: march(1) }
       _ = bo.post_call(Server.notes.set_remark(own_box, Edit.of("In the turns", "")))
     }
 
-    tick = Tick { student_id: ann_id, fault_id: stance, day: march(1) }
+    tick = Tick { student_id: ann_id, fault_id: short.stance, day: march(1) }
     _ = bo.send(Server.notes.set_remark(tick, Edit.of("", "Left side")))
     try_teachers_calls(bo, bo_id)
   })
@@ -112,9 +113,11 @@ test "a newcomer can't tell that there's a list of faults, a new student or a re
     _ = worlds.secretly(owner: teacher, outsiders: [eve], () => {
       add_chart(teacher)
       teacher.send(Server.people.invite("Cy", "cy@example.com", :student))
-      for fault in [stance, rushing] { teacher.send(noting(ann_id, fault)) }
-      _ = teacher.send(Server.students.advise(id_of(teacher, "eve"), rushing, Edit.of("", "Slow.")))
-      teacher.post_call(resolving(teacher, ann_id, stance))
+      for fault in [short.stance, short.rushing] { teacher.send(noting(ann_id, fault)) }
+      _ = teacher.send(
+        Server.students.advise(id_of(teacher, "eve"), short.rushing, Edit.of("", "Slow."))
+      )
+      teacher.post_call(resolving(teacher, ann_id, short.stance))
     })
 
     try_teachers_calls(eve, id_of(teacher, "eve"))
@@ -126,7 +129,7 @@ test "neither a student nor a senior member can tell whom someone else has marke
   two_worlds.run(play, worlds => {
     (teacher, (ann, ann_id), (cy, _)) = (teacher_with_chart(), invited("Ann"), invited("Cy"))
     ((bo, _), (di, di_id)) = (invited("Bo", :senior), invited("Di", :senior))
-    for id in [copy ann_id, copy di_id] { bo.send(noting(id, stance, on: 0)) }
+    for id in [copy ann_id, copy di_id] { bo.send(noting(id, short.stance, on: 0)) }
 
     // The stance then looks gone in just one world.
     _ = teacher.send(Server.ready.set_needed(Edit.of(5, 1)))
@@ -146,12 +149,12 @@ test "neither a student nor a senior member can tell whom someone else has marke
 
 // two_worlds can't make up working arguments for these, so each scene sends them.
 pub fn try_teachers_calls(outsider: TestClient, student_id: Str) {
-  guess = Evidence { student_id, fault_id: rushing, note_ids: [] }
+  guess = Evidence { student_id, fault_id: short.rushing, note_ids: [] }
   _ = outsider.post_call(Server.students.resolve(Seen.of(guess)))
-  _ = outsider.post_call(Server.students.advise(student_id, rushing, Edit.of("", "Hurry.")))
+  _ = outsider.post_call(Server.students.advise(student_id, short.rushing, Edit.of("", "Hurry.")))
   _ = outsider.post_call(Server.students.remove_mark(student_id, march(1), student_id))
-  _ = outsider.post_call(Server.pins.pin(student_id, rushing))
-  _ = outsider.post_call(Server.pins.unpin(student_id, rushing))
+  _ = outsider.post_call(Server.pins.pin(student_id, short.rushing))
+  _ = outsider.post_call(Server.pins.unpin(student_id, short.rushing))
   _ = outsider.post_call(Server.ready.resolve(student_id, [guess]))
   _ = outsider.post_call(Server.ready.set_needed(Edit.of(5, 1)))
   _ = outsider.post_call(Server.people.correct_address(student_id, Edit.of("", "a@example.com")))

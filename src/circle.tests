@@ -1,10 +1,10 @@
 import test_tabs { css }
 import server/scenarios { wait }
 import ./account { joined, signed_in }
-import ./links { breath, knees, rushing, shoulders, stance, teacher_with_chart }
 import ./main { play }
 import ./notes { marking, noting }
 import ./people { id_of, invited }
+import ./short_list { short, teacher_with_chart }
 import ./students { resolving }
 
 with scenarios, test_tabs
@@ -14,13 +14,13 @@ test "the teacher sees each student's correction, and the totals for those who h
     teacher = teacher_with_chart()
     [ann, bo, cy, di, gone] =
       ["Ann", "Bo", "Cy", "Di", "Ed"].map(name => invited(name).1) else never
-    for fault in [stance, shoulders, breath] { teacher.send(noting(ann, fault)) }
-    teacher.send(noting(ann, stance, on: 0))
-    for fault in [rushing, breath] { teacher.send(noting(bo, fault, on: 0)) }
-    for fault in [knees, rushing] { teacher.send(noting(cy, fault)) }
-    teacher.send(resolving(teacher, cy, knees))
+    for fault in [short.stance, short.shoulders, short.breath] { teacher.send(noting(ann, fault)) }
+    teacher.send(noting(ann, short.stance, on: 0))
+    for fault in [short.rushing, short.breath] { teacher.send(noting(bo, fault, on: 0)) }
+    for fault in [short.knees, short.rushing] { teacher.send(noting(cy, fault)) }
+    teacher.send(resolving(teacher, cy, short.knees))
     teacher.send(marking(di, on: 0))
-    teacher.send(noting(gone, stance))
+    teacher.send(noting(gone, short.stance))
     teacher.send(Server.people.set_disabled(gone, true))
 
     tab = teacher.open_tab("/")

@@ -1,36 +1,12 @@
 import tasks
 import test_tabs { BrowserTab, css }
 import server/scenarios { TestClient, kill, start }
-import ./account { signed_in }
 import ./faults { add_fault, deleting }
 import ./main { play }
 import ./people { invited }
+import ./short_list { short, teacher_with_chart }
 
 with scenarios
-
-pub const stance = 1
-pub const knees = 2
-pub const shoulders = 3
-pub const rushing = 4
-pub const breath = 5
-
-pub fn teacher_with_chart() -> TestClient {
-  teacher = signed_in("teacher")
-  add_chart(teacher)
-  teacher
-}
-
-// Lists those five faults. The stance leads to the knees and those to the shoulders, and rushing
-// leads to held breath.
-pub fn add_chart(teacher: TestClient) {
-  for name in ["Narrow stance", "Locked knees", "Tense shoulders", "Rushing", "Held breath"] {
-    _ = add_fault(teacher, name)
-  }
-
-  for (cause, effect) in [(stance, knees), (knees, shoulders), (rushing, breath)] {
-    teacher.send(Server.links.add(cause, effect))
-  }
-}
 
 fn saved_links(teacher: TestClient) -> List<(Int, Int)> {
   teacher.send(Server.links.chart()).links.map(link => (link.cause, link.effect))
@@ -46,7 +22,7 @@ test "the map has every link, and a fault's own has just its causes and effects"
   play(() => {
     teacher = teacher_with_chart()
     _ = add_fault(teacher, "Frowning")
-    teacher.send(Server.links.add(stance, breath))
+    teacher.send(Server.links.add(short.stance, short.breath))
     tab = teacher.open_tab("/faults")
     expect tab.count(css(".fault-map a")) == 5
     expect arrows(tab) == [
@@ -65,26 +41,30 @@ test "the map has every link, and a fault's own has just its causes and effects"
 test "the teacher adds a cause and an effect, and removes a link" with test_tabs {
   play(() => {
     teacher = teacher_with_chart()
-    tab = teacher.open_tab("/faults/{knees}")
-    tab.type("Another cause", "{rushing}")
+    tab = teacher.open_tab("/faults/{short.knees}")
+    tab.type("Another cause", "{short.rushing}")
     tab.click("Add cause")
-    tab.type("Another effect", "{breath}")
+    tab.type("Another effect", "{short.breath}")
     tab.click("Add effect")
     expect tab.texts(css(".causes a")) == ["Narrow stance", "Rushing"]
     expect tab.texts(css(".effects a")) == ["Tense shoulders", "Held breath"]
 
     tab.click("Remove the link with Narrow stance")
     expect tab.texts(css(".causes a")) == ["Rushing"]
-    expect saved_links(teacher)
-      == [(knees, shoulders), (rushing, breath), (rushing, knees), (knees, breath)]
+    expect saved_links(teacher) == [
+      (short.knees, short.shoulders),
+      (short.rushing, short.breath),
+      (short.rushing, short.knees),
+      (short.knees, short.breath),
+    ]
   })
 }
 
 test "a link that closes a loop is refused, and the teacher is shown the loop" with test_tabs {
   play(() => {
     teacher = teacher_with_chart()
-    tab = teacher.open_tab("/faults/{shoulders}")
-    tab.type("Another effect", "{stance}")
+    tab = teacher.open_tab("/faults/{short.shoulders}")
+    tab.type("Another effect", "{short.stance}")
     tab.click("Add effect")
     loop_text = "Tense shoulders → Narrow stance → Locked knees → Tense shoulders"
     expect tab.is_visible("That link would make a fault cause itself: {loop_text}.")
@@ -95,9 +75,9 @@ test "a link that closes a loop is refused, and the teacher is shown the loop" w
 test "a fault can't be linked to itself, or to one that isn't listed" {
   play(() => {
     teacher = teacher_with_chart()
-    expect teacher.send(Server.links.add(rushing, rushing)) fails e
+    expect teacher.send(Server.links.add(short.rushing, short.rushing)) fails e
       and e.message == "That link would make a fault cause itself: Rushing → Rushing."
-    (cause, effect) = each((rushing, 9), (9, rushing))
+    (cause, effect) = each((short.rushing, 9), (9, short.rushing))
     expect teacher.send(Server.links.add(cause, effect)) fails e and e.kind is :not_found
   })
 }
@@ -106,7 +86,10 @@ test "of two links that are sent at once and would make a loop together, just on
   play(() => {
     simulate(only: [], () => {
       teachers = [teacher_with_chart(), invited("wu", :teacher).0]
-      linking = [Server.links.add(shoulders, rushing), Server.links.add(breath, stance)]
+      linking = [
+        Server.links.add(short.shoulders, short.rushing),
+        Server.links.add(short.breath, short.stance),
+      ]
       replies = tasks.map_index(2, i => teachers[i].post_call(linking[i]))
       expect replies.count(reply => reply.status() == 200) == 1
       expect saved_links(teachers[0]).size == 4
@@ -117,26 +100,28 @@ test "of two links that are sent at once and would make a loop together, just on
 test "a fault's links go with it, and the rest last through a restart" {
   play(() => {
     teacher = teacher_with_chart()
-    for fault in [stance, shoulders] { teacher.send(deleting(teacher, fault)) }
+    for fault in [short.stance, short.shoulders] { teacher.send(deleting(teacher, fault)) }
     kill()
     start([])
-    expect saved_links(teacher) == [(rushing, breath)]
+    expect saved_links(teacher) == [(short.rushing, short.breath)]
   })
 }
 
 test "a senior member can't change the links" {
   play(() => {
     (_, (senior, _)) = (teacher_with_chart(), invited("bo", :senior))
-    expect senior.send(Server.links.add(stance, rushing)) fails e and e.kind is :forbidden
-    expect senior.send(Server.links.remove(stance, knees)) fails e and e.kind is :forbidden
+    expect senior.send(Server.links.add(short.stance, short.rushing)) fails e
+      and e.kind is :forbidden
+    expect senior.send(Server.links.remove(short.stance, short.knees)) fails e
+      and e.kind is :forbidden
   })
 }
 
 test "a teacher who reads Chinese is told of a loop in Chinese" with test_tabs {
   play(() => {
-    tab = teacher_with_chart().open_tab("/faults/{breath}")
+    tab = teacher_with_chart().open_tab("/faults/{short.breath}")
     tab.click("中文")
-    tab.type("另一個後果", "{rushing}")
+    tab.type("另一個後果", "{short.rushing}")
     tab.click("加入後果")
     expect tab.is_visible("這個關聯會讓毛病成為自己的原因：Held breath → Rushing → Held breath。")
   })

@@ -2,10 +2,11 @@ import test_tabs { css }
 import server/scenarios { becomes_true, wait }
 import ../share/fault { Fault }
 import ./account { joined }
-import ./links { breath, knees, rushing, shoulders, stance, teacher_with_chart }
+import ./links
 import ./main { play }
 import ./notes { noting }
 import ./people { id_of, invited }
+import ./short_list { short, teacher_with_chart }
 import ./students { resolving }
 import ./faults
 
@@ -19,8 +20,8 @@ test "many notes come down to one correction, and the student's tab is sent no o
     expect tab.texts(css("h1")) == ["Nothing to correct"]
     tab.close()
 
-    for fault in [shoulders, breath] { bo.send(noting(ann_id, fault)) }
-    for fault in [shoulders, stance] { teacher.send(noting(ann_id, fault)) }
+    for fault in [short.shoulders, short.breath] { bo.send(noting(ann_id, fault)) }
+    for fault in [short.shoulders, short.stance] { teacher.send(noting(ann_id, fault)) }
     later = ann.open_tab("/")
     expect later.texts(css(".morning p, h1")) == [
       "Monday, March 1, 2027",
@@ -38,15 +39,15 @@ test "many notes come down to one correction, and the student's tab is sent no o
 test "an open screen follows the teacher's work, and lists what's resolved, newest first" {
   play(() => {
     (teacher, (ann, ann_id)) = (teacher_with_chart(), invited("Ann"))
-    for fault in [knees, rushing, stance] { teacher.send(noting(ann_id, fault)) }
-    teacher.send(resolving(teacher, ann_id, stance))
+    for fault in [short.knees, short.rushing, short.stance] { teacher.send(noting(ann_id, fault)) }
+    teacher.send(resolving(teacher, ann_id, short.stance))
     wait(24h)
     tab = ann.open_tab("/")
     expect tab.texts(css("h1")) == ["Locked knees"]
 
-    teacher.send(Server.links.add(rushing, stance))
+    teacher.send(Server.links.add(short.rushing, short.stance))
     expect becomes_true(5s, () => tab.texts(css("h1")) == ["Rushing"])
-    teacher.send(resolving(teacher, ann_id, rushing))
+    teacher.send(resolving(teacher, ann_id, short.rushing))
     expect becomes_true(5s, () => tab.texts(css("h1")) == ["Locked knees"])
     expect tab.texts(css(".behind li div, .behind time"))
       == ["Rushing", "Mar 2, 2027", "Narrow stance", "Mar 1, 2027"]
@@ -57,10 +58,10 @@ test "a senior member has a correction of their own, and not their neighbor's" {
   play(() => {
     (teacher, (_, ann_id), (bo, bo_id)) =
       (teacher_with_chart(), invited("Ann"), invited("Bo", :senior))
-    bo.send(noting(ann_id, stance))
-    teacher.send(resolving(teacher, ann_id, stance))
-    bo.send(noting(ann_id, knees))
-    teacher.send(noting(bo_id, breath))
+    bo.send(noting(ann_id, short.stance))
+    teacher.send(resolving(teacher, ann_id, short.stance))
+    bo.send(noting(ann_id, short.knees))
+    teacher.send(noting(bo_id, short.breath))
     tab = bo.open_tab("/notes")
     tab.click("My correction")
     expect tab.texts(css("h1")) == ["Held breath"] and tab.count(css(".behind li")) == 0
@@ -79,7 +80,7 @@ test "a newcomer waits until the teacher lets them in" {
 test "the teacher's word is shown with the correction that it's about, and with no other" {
   play(() => {
     (teacher, (ann, ann_id)) = (teacher_with_chart(), invited("Ann"))
-    teacher.send(noting(ann_id, knees))
+    teacher.send(noting(ann_id, short.knees))
     record = teacher.open_tab("/students/{ann_id}")
     record.click("Add a personal word")
     record.type("Your word", "Go gently on the left one.")
@@ -88,7 +89,7 @@ test "the teacher's word is shown with the correction that it's about, and with 
     tab = ann.open_tab("/")
     expect tab.texts(css("h1, .advice .guidance")) == ["Locked knees", "Go gently on the left one."]
 
-    teacher.send(noting(ann_id, stance))
+    teacher.send(noting(ann_id, short.stance))
     expect becomes_true(5s, () => tab.texts(css("h1, .advice")) == ["Narrow stance"])
     expect becomes_true(5s, () => record.texts(css(".chosen h2, .advice")) == ["Narrow stance"])
   })

@@ -5,11 +5,11 @@ import server/scenarios { Reply, TestClient, anonymous, checkpoint, consistently
 import ../share/fault { Fault }
 import ./account { joined, mailed_code, signed_in }
 import ./faults
-import ./links { rushing, teacher_with_chart }
 import ./main { give_role_unchecked, play, play_on }
 import ./morning
 import ./notes { noting }
 import ./people { id_of, invited, renaming }
+import ./short_list { short, teacher_with_chart }
 
 fn taken_by(name: Str) -> Text { "{name} already has that name, or one like it." }
 
@@ -127,7 +127,7 @@ test "a book that already has names alike works, and marks them until one is ren
 
     teacher.send(Server.people.set_role(ann, :senior))
     for is_disabled in [true, false] { teacher.send(Server.people.set_disabled(wu, is_disabled)) }
-    signed_in("ann").send(noting(wu, rushing))
+    signed_in("ann").send(noting(wu, short.rushing))
     expect signed_in("wu").send(Server.morning.mine()).correction?.name == "Rushing"
     _ = invited("Di")
 

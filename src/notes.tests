@@ -3,9 +3,9 @@ import tasks
 import test_tabs { css }
 import server/scenarios { TestClient, becomes_true, kill, start, wait }
 import ./account { joined }
-import ./links { knees, rushing, stance, teacher_with_chart }
 import ./main { play }
 import ./people { id_of, invited }
+import ./short_list { short, teacher_with_chart }
 
 with scenarios
 
@@ -45,16 +45,16 @@ test "each observer's sheet has their own ticks, for that student and that day" 
   play(() => {
     teacher = teacher_with_chart()
     ((_, ann), (bo, bo_id)) = (invited("Ann"), invited("Bo", :senior))
-    bo.send(noting(ann, stance))
-    bo.send(noting(ann, rushing, on: 0))
-    teacher.send(noting(ann, knees))
-    teacher.send(noting(bo_id, rushing))
-    expect ticked(bo, "Ann") == [stance] and ticked(bo, "Ann", :yesterday) == [rushing]
-    expect ticked(teacher, "Ann") == [knees] and ticked(teacher, "Bo") == [rushing]
+    bo.send(noting(ann, short.stance))
+    bo.send(noting(ann, short.rushing, on: 0))
+    teacher.send(noting(ann, short.knees))
+    teacher.send(noting(bo_id, short.rushing))
+    expect ticked(bo, "Ann") == [short.stance] and ticked(bo, "Ann", :yesterday) == [short.rushing]
+    expect ticked(teacher, "Ann") == [short.knees] and ticked(teacher, "Bo") == [short.rushing]
 
-    bo.send(noting(ann, stance, is_seen: false))
-    bo.send(noting(ann, knees, is_seen: false))
-    expect ticked(bo, "Ann").is_empty() and ticked(teacher, "Ann") == [knees]
+    bo.send(noting(ann, short.stance, is_seen: false))
+    bo.send(noting(ann, short.knees, is_seen: false))
+    expect ticked(bo, "Ann").is_empty() and ticked(teacher, "Ann") == [short.knees]
   })
 }
 
@@ -68,7 +68,7 @@ test "a sheet leaves out its observer, the teacher, newcomers and those who have
     expect names.sorted() == ["Ann", "Cy"]
 
     outsider = each(copy di, id_of(teacher, "eve"), id_of(teacher, "teacher"), "nobody")
-    expect bo.send(noting(outsider, stance)) fails e
+    expect bo.send(noting(outsider, short.stance)) fails e
       and e.message == "That person isn't a student in the circle."
   })
 }
@@ -78,8 +78,8 @@ test "a student can't note anything, and a senior member can't note themselves" 
     _ = teacher_with_chart()
     ((ann, ann_id), (bo, bo_id)) = (invited("Ann"), invited("Bo", :senior))
     expect ann.send(Server.notes.sheet(:today)) fails e and e.kind is :forbidden
-    expect ann.send(noting(bo_id, stance)) fails e and e.kind is :forbidden
-    expect bo.send(noting(bo_id, stance)) fails e
+    expect ann.send(noting(bo_id, short.stance)) fails e and e.kind is :forbidden
+    expect bo.send(noting(bo_id, short.stance)) fails e
       and e.message == "Someone else has to note your own faults."
     expect bo.send(noting(ann_id, 9)) fails e
       and e.message == "That fault is no longer on the list."
@@ -90,31 +90,31 @@ test "a note can be changed until the end of the next day in Taipei, and not mad
   play(() => {
     (teacher, (_, ann)) = (teacher_with_chart(), invited("Ann"))
     too_late = "You can only note today's practice or yesterday's."
-    expect teacher.send(noting(ann, stance, on: 2)) fails e and e.message == too_late
+    expect teacher.send(noting(ann, short.stance, on: 2)) fails e and e.message == too_late
     wait(30h + 50m)
-    teacher.send(noting(ann, stance))
-    expect ticked(teacher, "Ann", :yesterday) == [stance]
+    teacher.send(noting(ann, short.stance))
+    expect ticked(teacher, "Ann", :yesterday) == [short.stance]
     wait(20m)
-    expect teacher.send(noting(ann, knees)) fails e and e.message == too_late
-    expect teacher.send(noting(ann, stance, is_seen: false)) fails e and e.message == too_late
+    expect teacher.send(noting(ann, short.knees)) fails e and e.message == too_late
+    expect teacher.send(noting(ann, short.stance, is_seen: false)) fails e and e.message == too_late
   })
 }
 
 test "a tick from several devices at once counts once, and lasts through a restart" {
   play(() => {
     (teacher, (_, ann)) = (teacher_with_chart(), invited("Ann"))
-    replies = tasks.map_index(4, _ => teacher.post_call(noting(ann, stance)))
+    replies = tasks.map_index(4, _ => teacher.post_call(noting(ann, short.stance)))
     expect replies.all(reply => reply.status() == 200)
     kill()
     start([])
-    expect ticked(teacher, "Ann") == [stance]
+    expect ticked(teacher, "Ann") == [short.stance]
   })
 }
 
 test "a remark needs a tick to go with" {
   play(() => {
     (teacher, (_, ann)) = (teacher_with_chart(), invited("Ann"))
-    tick = Tick { student_id: ann, fault_id: stance, day: march(1) }
+    tick = Tick { student_id: ann, fault_id: short.stance, day: march(1) }
     expect teacher.send(Server.notes.set_remark(tick, Edit.of("", "Left side"))) fails e
       and e.message == "That note has been removed."
   })
@@ -126,18 +126,20 @@ test "each observer's sheet has their own marks, which neither set nor clear a t
   play(() => {
     teacher = teacher_with_chart()
     ((_, ann), (_, cy), (bo, _)) = (invited("Ann"), invited("Cy"), invited("Bo", :senior))
-    bo.send(noting(ann, stance))
+    bo.send(noting(ann, short.stance))
     expect marked(bo).is_empty()
     bo.send(marking(ann))
     bo.send(marking(cy, on: 0))
     teacher.send(marking(cy))
     expect marked(bo) == ["Ann"] and marked(bo, :yesterday) == ["Cy"] and marked(teacher) == ["Cy"]
 
-    bo.send(noting(ann, stance, is_seen: false))
+    bo.send(noting(ann, short.stance, is_seen: false))
     expect marked(bo) == ["Ann"]
-    bo.send(noting(ann, knees))
+    bo.send(noting(ann, short.knees))
     for id in [ann, cy] { bo.send(marking(id, is_watched: false)) }
-    expect marked(bo).is_empty() and ticked(bo, "Ann") == [knees] and marked(teacher) == ["Cy"]
+    expect marked(bo).is_empty()
+      and ticked(bo, "Ann") == [short.knees]
+      and marked(teacher) == ["Cy"]
   })
 }
 
@@ -155,7 +157,8 @@ test "a mark is accepted or refused just as a tick is" {
       for id in ids {
         for (day, is_on) in [(-1, true), (-1, false), (0, true), (1, true), (1, false), (2, true)] {
           status = observer.post_call(marking(id, on: day, is_watched: is_on)).status()
-          expect status == observer.post_call(noting(id, stance, on: day, is_seen: is_on)).status()
+          expect status
+            == observer.post_call(noting(id, short.stance, on: day, is_seen: is_on)).status()
           if status == 200 { accepted += 1 }
         }
       }
@@ -174,7 +177,7 @@ test "a senior member goes from student to student, and the tiles count their ti
     teacher = teacher_with_chart()
     (_, (_, ann), (bo, _), _) =
       (invited("Di"), invited("Ann"), invited("Bo", :senior), invited("Cy"))
-    teacher.send(noting(ann, knees))
+    teacher.send(noting(ann, short.knees))
     tab = bo.open_tab("/")
     tab.click("Notes")
     tab.click(css(".roster b", text: "Ann"))
@@ -205,7 +208,8 @@ test "yesterday has its own sheet, where a tick can have a remark" with test_tab
     tab.click("Save")
     tab.reload()
     expect tab.texts(css(".is-seen b, .is-seen q")) == ["Rushing", "In Cloud Hands"]
-    expect ticked(teacher, "Ann").is_empty() and ticked(teacher, "Ann", :yesterday) == [rushing]
+    expect ticked(teacher, "Ann").is_empty()
+      and ticked(teacher, "Ann", :yesterday) == [short.rushing]
   })
 }
 
@@ -215,7 +219,8 @@ test "a tick on yesterday's sheet is for yesterday, even after a switch to Chine
     tab = teacher.open_tab("/notes/{ann}?practice=yesterday")
     tab.click("中文")
     tab.click("Rushing")
-    expect ticked(teacher, "Ann").is_empty() and ticked(teacher, "Ann", :yesterday) == [rushing]
+    expect ticked(teacher, "Ann").is_empty()
+      and ticked(teacher, "Ann", :yesterday) == [short.rushing]
   })
 }
 
@@ -235,7 +240,7 @@ test "a tick shows at once, and goes back if it can't be saved" with test_tabs {
 test "a checklist that's left open overnight moves on to the new day" with test_tabs {
   play(() => {
     (teacher, (_, ann)) = (teacher_with_chart(), invited("Ann"))
-    teacher.send(noting(ann, rushing))
+    teacher.send(noting(ann, short.rushing))
     wait(6h + 59m)
     tab = teacher.open_tab("/notes/{ann}")
     expect tab.is_checked("Rushing")

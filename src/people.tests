@@ -3,13 +3,13 @@ import tasks
 import test_tabs { css }
 import server/scenarios { TestClient, anonymous, checkpoint }
 import ./account { joined, mailed_code, signed_in }
-import ./links { rushing, stance, teacher_with_chart }
 import ./main { give_role_unchecked, play, play_on }
 import ./morning
 import ./notes { noting }
 import ./people
 import ./reset
 import ./roles { Role }
+import ./short_list { short, teacher_with_chart }
 import ./students { resolving }
 import ./faults
 
@@ -119,8 +119,8 @@ test "someone who is invited can be noted, and their record goes if that's withd
     teacher = teacher_with_chart()
     teacher.send(Server.people.invite("Ann", "ann@example.com", :student))
     ann = id_of(teacher, "ann")
-    teacher.send(noting(ann, stance))
-    teacher.send(resolving(teacher, ann, stance))
+    teacher.send(noting(ann, short.stance))
+    teacher.send(resolving(teacher, ann, short.stance))
     tab = teacher.open_tab("/people")
     tab.click("Change Ann")
     tab.click("Withdraw the invitation")
@@ -128,7 +128,7 @@ test "someone who is invited can be noted, and their record goes if that's withd
     expect teacher.send(Server.students.page(ann)) fails e and e.kind is :not_found
 
     // The rules would refuse this if a row of Ann's were left.
-    teacher.send(Server.faults.delete(Seen.of(teacher.send(Server.faults.one(stance)))))
+    teacher.send(Server.faults.delete(Seen.of(teacher.send(Server.faults.one(short.stance)))))
   })
 }
 
@@ -138,7 +138,7 @@ test "an invited address can't be invited under another name, which would hand o
     (teacher, since) = (teacher_with_chart(), checkpoint())
     teacher.send(Server.people.invite("Ann", "home@example.com", :senior))
     code = mailed_code("home", since)
-    teacher.send(noting(id_of(teacher, "home"), stance))
+    teacher.send(noting(id_of(teacher, "home"), short.stance))
 
     tab = teacher.open_tab("/people")
     tab.click("Invite someone")
@@ -162,7 +162,7 @@ test "someone whose invitation has expired is invited again, and keeps their rec
   play(() => {
     teacher = teacher_with_chart()
     teacher.send(Server.people.invite("Ann", "ann@example.com", :student))
-    teacher.send(noting(id_of(teacher, "ann"), stance))
+    teacher.send(noting(id_of(teacher, "ann"), short.stance))
     scenarios.wait(8 * 24h)
     (ann, _) = invited(each("Ann", "ann"))
     expect ann.send(Server.morning.mine()).correction?.name == "Narrow stance"
@@ -275,8 +275,8 @@ test "someone who is renamed keeps their record, and their notes take the new na
   play(() => {
     (teacher, (cy, cy_id), (bo, bo_id)) =
       (teacher_with_chart(), invited("Cy"), invited("Bo", :senior))
-    for fault in [stance, rushing] { bo.send(noting(cy_id, fault)) }
-    teacher.send(resolving(teacher, cy_id, stance))
+    for fault in [short.stance, short.rushing] { bo.send(noting(cy_id, fault)) }
+    teacher.send(resolving(teacher, cy_id, short.stance))
     _ = teacher.send(renaming(teacher, cy_id, "Ann Lin"))
     _ = teacher.send(renaming(teacher, bo_id, "Bo Chen"))
 
@@ -295,7 +295,7 @@ test "an invitee's spelling is mended, and she's invited again by the new name" 
     (teacher, (bo, _), since) = (teacher_with_chart(), invited("Bo", :senior), checkpoint())
     teacher.send(Server.people.invite("Mei-lnig", "mei-ling@example.com", :student))
     (id, first_code) = (id_of(teacher, "mei-ling"), mailed_code("mei-ling", since))
-    bo.send(noting(id, rushing))
+    bo.send(noting(id, short.rushing))
     _ = teacher.send(renaming(teacher, id, "Mei-ling"))
 
     (mei, accepted_id) = invited("Mei-ling")

@@ -2,11 +2,12 @@ import calls { Edit, ExportCall }
 import test_tabs { css }
 import server/scenarios { TestClient, becomes_true, kill, move_clock, power_loss, start, wait }
 import ./account { signed_in }
-import ./links { arrows, breath, knees, rushing, shoulders, stance, teacher_with_chart }
+import ./links { arrows }
 import ./main { play }
 import ./notes { Tick, march, marking, noting }
 import ./people { invited }
 import ./faults
+import ./short_list { short, teacher_with_chart }
 
 with scenarios
 
@@ -24,30 +25,33 @@ fn correction_of(teacher: TestClient, student_id: Str) -> FaultId? {
 test "the correction moves on as the teacher resolves each fault, and back if she undoes that" {
   play(() => {
     (teacher, (_, ann)) = (teacher_with_chart(), invited("Ann"))
-    for fault in [breath, shoulders, rushing, knees, stance] { teacher.send(noting(ann, fault)) }
-    for fault in [stance, knees, rushing, shoulders, breath] {
+    for fault in [short.breath, short.shoulders, short.rushing, short.knees, short.stance] {
+      teacher.send(noting(ann, fault))
+    }
+
+    for fault in [short.stance, short.knees, short.rushing, short.shoulders, short.breath] {
       expect correction_of(teacher, ann) == fault
       teacher.send(resolving(teacher, ann, fault))
     }
 
     page = teacher.send(Server.students.page(ann))
-    expect page.correction is none and page.resolved[2].fault_id == rushing
+    expect page.correction is none and page.resolved[2].fault_id == short.rushing
     teacher.send(Server.students.undo_resolution(ann, page.resolved[2].id))
-    expect correction_of(teacher, ann) == rushing
+    expect correction_of(teacher, ann) == short.rushing
   })
 }
 
 test "a resolved fault comes back with a later day's note, but not with one for the day before" {
   play(() => {
     (teacher, (_, ann), (bo, _)) = (teacher_with_chart(), invited("Ann"), invited("Bo", :senior))
-    teacher.send(noting(ann, stance))
+    teacher.send(noting(ann, short.stance))
     wait(24h)
-    teacher.send(resolving(teacher, ann, stance))
-    bo.send(noting(ann, stance, on: 1))
+    teacher.send(resolving(teacher, ann, short.stance))
+    bo.send(noting(ann, short.stance, on: 1))
     expect correction_of(teacher, ann) is none
     wait(24h)
-    bo.send(noting(ann, stance, on: 3))
-    expect correction_of(teacher, ann) == stance
+    bo.send(noting(ann, short.stance, on: 3))
+    expect correction_of(teacher, ann) == short.stance
   })
 }
 
@@ -56,8 +60,8 @@ test "a note for the day of a resolution is listed under it, and only counts if 
   play(() => {
     (teacher, (student, ann)) = (teacher_with_chart(), invited("Ann"))
     ((bo, _), (di, _)) = (invited("Bo", :senior), invited("Di", :senior))
-    for fault in [stance, shoulders] { bo.send(noting(ann, fault)) }
-    teacher.send(resolving(teacher, ann, stance))
+    for fault in [short.stance, short.shoulders] { bo.send(noting(ann, fault)) }
+    teacher.send(resolving(teacher, ann, short.stance))
     checklist = di.open_tab("/notes/{ann}")
     checklist.click("Narrow stance")
     checklist.reload()
@@ -78,13 +82,13 @@ test "the day after a resolution, a note for yesterday doesn't count, and one fo
   play(() => {
     (teacher, (_, ann)) = (teacher_with_chart(), invited("Ann"))
     ((bo, _), (di, _)) = (invited("Bo", :senior), invited("Di", :senior))
-    for fault in [stance, shoulders] { bo.send(noting(ann, fault)) }
-    teacher.send(resolving(teacher, ann, stance))
+    for fault in [short.stance, short.shoulders] { bo.send(noting(ann, fault)) }
+    teacher.send(resolving(teacher, ann, short.stance))
     wait(24h)
-    di.send(noting(ann, stance, on: 1))
-    expect correction_of(teacher, ann) == shoulders
-    di.send(noting(ann, stance, on: 2))
-    expect correction_of(teacher, ann) == stance
+    di.send(noting(ann, short.stance, on: 1))
+    expect correction_of(teacher, ann) == short.shoulders
+    di.send(noting(ann, short.stance, on: 2))
+    expect correction_of(teacher, ann) == short.stance
   })
 }
 
@@ -105,17 +109,17 @@ test "notes and resolutions keep their order through a restart, or a clock that'
   upset = each(Upset.all)
   play(() => {
     (teacher, (_, ann), (bo, _)) = (teacher_with_chart(), invited("Ann"), invited("Bo", :senior))
-    teacher.send(noting(ann, stance))
+    teacher.send(noting(ann, short.stance))
     var day = 1 + cause(upset)
-    teacher.send(resolving(teacher, ann, stance))
+    teacher.send(resolving(teacher, ann, short.stance))
     expect correction_of(teacher, ann) is none
 
     day += cause(upset)
-    bo.send(noting(ann, stance, on: day))
-    expect correction_of(teacher, ann) == stance
+    bo.send(noting(ann, short.stance, on: day))
+    expect correction_of(teacher, ann) == short.stance
 
     _ = cause(upset)
-    teacher.send(resolving(teacher, ann, stance))
+    teacher.send(resolving(teacher, ann, short.stance))
     page = teacher.send(Server.students.page(ann))
     expect page.correction is none
     expect page.resolved.map(it => it.notes.map(note => copy note.observer).join(", "))
@@ -126,28 +130,28 @@ test "notes and resolutions keep their order through a restart, or a clock that'
 test "a fault that was resolved while the clock was a year fast can still come back" {
   play(() => {
     (_, (_, ann)) = (teacher_with_chart(), invited("Ann"))
-    signed_in("teacher").send(noting(ann, stance))
+    signed_in("teacher").send(noting(ann, short.stance))
     move_clock(365 * 24h)
     misled = signed_in("teacher")
-    misled.send(resolving(misled, ann, stance))
+    misled.send(resolving(misled, ann, short.stance))
     move_clock(-364 * 24h)
 
     teacher = signed_in("teacher")
     page = teacher.send(Server.students.page(ann))
     expect page.correction is none and page.resolved[0].day == march(366)
-    teacher.send(noting(ann, stance, on: 2))
-    expect correction_of(teacher, ann) == stance
+    teacher.send(noting(ann, short.stance, on: 2))
+    expect correction_of(teacher, ann) == short.stance
   })
 }
 
 test "a fault isn't resolved from a screen that's missing a note, or resolved twice" {
   play(() => {
     (teacher, (_, ann), (bo, _)) = (teacher_with_chart(), invited("Ann"), invited("Bo", :senior))
-    teacher.send(noting(ann, stance))
-    stale = resolving(teacher, ann, stance)
-    bo.send(noting(ann, stance))
+    teacher.send(noting(ann, short.stance))
+    stale = resolving(teacher, ann, short.stance)
+    bo.send(noting(ann, short.stance))
     expect teacher.send(stale) fails e and e.message.starts_with("The notes of this fault have")
-    fresh = resolving(teacher, ann, stance)
+    fresh = resolving(teacher, ann, short.stance)
     teacher.send(fresh)
     expect teacher.send(fresh) fails e and e.message == "That fault is no longer open."
   })
@@ -156,9 +160,9 @@ test "a fault isn't resolved from a screen that's missing a note, or resolved tw
 test "a fault is resolved once, even if the server crashes or its disk fails" {
   play(() => {
     (teacher, (_, ann)) = (teacher_with_chart(), invited("Ann"))
-    teacher.send(noting(ann, stance))
+    teacher.send(noting(ann, short.stance))
     (call, same_key) =
-      (resolving(teacher, ann, stance), teacher.with_header("idempotency-key", "k"))
+      (resolving(teacher, ann, short.stance), teacher.with_header("idempotency-key", "k"))
     _ = simulate(() => same_key.post_call(call))
     same_key.send(call)
     expect teacher.send(Server.students.page(ann)).resolved.size == 1
@@ -169,14 +173,14 @@ test "neither a student nor a senior member can read a record or change it" {
   play(() => {
     (teacher, (student, ann), (senior, _)) =
       (teacher_with_chart(), invited("Ann"), invited("Bo", :senior))
-    teacher.send(noting(ann, stance))
-    teacher.send(noting(ann, knees))
-    teacher.send(resolving(teacher, ann, knees))
+    teacher.send(noting(ann, short.stance))
+    teacher.send(noting(ann, short.knees))
+    teacher.send(resolving(teacher, ann, short.knees))
     page = teacher.send(Server.students.page(ann))
     for other in [student, senior] {
       expect other.send(Server.students.page(ann)) fails e and e.kind is :forbidden
       for call in [
-        resolving(teacher, ann, stance),
+        resolving(teacher, ann, short.stance),
         Server.students.undo_resolution(ann, page.resolved[0].id),
         Server.students.remove_note(ann, page.open[0].notes[0].id),
       ] {
@@ -189,11 +193,11 @@ test "neither a student nor a senior member can read a record or change it" {
 test "a fault can't be deleted while it's in anyone's record, even as resolved" {
   play(() => {
     (teacher, (_, ann)) = (teacher_with_chart(), invited("Ann"))
-    deleting = Server.faults.delete(Seen.of(teacher.send(Server.faults.one(stance))))
-    teacher.send(noting(ann, stance))
+    deleting = Server.faults.delete(Seen.of(teacher.send(Server.faults.one(short.stance))))
+    teacher.send(noting(ann, short.stance))
     expect teacher.send(deleting) fails e and e.message.contains("in a student's record")
-    teacher.send(resolving(teacher, ann, stance))
-    teacher.send(noting(ann, stance, is_seen: false))
+    teacher.send(resolving(teacher, ann, short.stance))
+    teacher.send(noting(ann, short.stance, is_seen: false))
     expect teacher.send(deleting) fails e and e.message.contains("in a student's record")
   })
 }
@@ -203,9 +207,9 @@ test "a fault can't be deleted while it's in anyone's record, even as resolved" 
 test "the teacher sees the correction, why it was chosen, and who noted what" with test_tabs {
   play(() => {
     (teacher, (_, ann), (bo, _)) = (teacher_with_chart(), invited("Ann"), invited("Bo", :senior))
-    for fault in [shoulders, knees, stance] { bo.send(noting(ann, fault)) }
-    for fault in [shoulders, breath] { teacher.send(noting(ann, fault, on: 0)) }
-    tick = Tick { student_id: ann, fault_id: shoulders, day: march(1) }
+    for fault in [short.shoulders, short.knees, short.stance] { bo.send(noting(ann, fault)) }
+    for fault in [short.shoulders, short.breath] { teacher.send(noting(ann, fault, on: 0)) }
+    tick = Tick { student_id: ann, fault_id: short.shoulders, day: march(1) }
     _ = bo.send(Server.notes.set_remark(tick, Edit.of("", "In Cloud Hands")))
 
     tab = teacher.open_tab("/students/{ann}")
@@ -233,7 +237,7 @@ test "the teacher sees the correction, why it was chosen, and who noted what" wi
 test "a student's map has their open faults, and faintly those that link them" with test_tabs {
   play(() => {
     (teacher, (_, ann)) = (teacher_with_chart(), invited("Ann"))
-    for fault in [shoulders, rushing, stance] { teacher.send(noting(ann, fault)) }
+    for fault in [short.shoulders, short.rushing, short.stance] { teacher.send(noting(ann, fault)) }
     tab = teacher.open_tab("/students/{ann}")
     expect tab.texts(css(".fault-map a")).sorted()
       == ["Locked knees", "Narrow stance", "Rushing", "Tense shoulders"]
@@ -246,7 +250,7 @@ test "a student's map has their open faults, and faintly those that link them" w
 test "the teacher resolves a fault, undoes that, and removes its note as a mistake" with test_tabs {
   play(() => {
     (teacher, (_, ann)) = (teacher_with_chart(), invited("Ann"))
-    teacher.send(noting(ann, rushing))
+    teacher.send(noting(ann, short.rushing))
     tab = teacher.open_tab("/students/{ann}")
     tab.click("Resolve Rushing")
     expect tab.is_visible("No fault is open, so there's no correction.")
@@ -264,11 +268,11 @@ test "the teacher resolves a fault, undoes that, and removes its note as a mista
 test "a fault that's resolved twice keeps each time's notes apart" with test_tabs {
   play(() => {
     (teacher, (_, ann), (bo, _)) = (teacher_with_chart(), invited("Ann"), invited("Bo", :senior))
-    teacher.send(noting(ann, rushing))
-    teacher.send(resolving(teacher, ann, rushing))
+    teacher.send(noting(ann, short.rushing))
+    teacher.send(resolving(teacher, ann, short.rushing))
     wait(48h)
-    for observer in [copy teacher, bo] { observer.send(noting(ann, rushing, on: 3)) }
-    teacher.send(resolving(teacher, ann, rushing))
+    for observer in [copy teacher, bo] { observer.send(noting(ann, short.rushing, on: 3)) }
+    teacher.send(resolving(teacher, ann, short.rushing))
     expect teacher.open_tab("/students/{ann}").texts(css(".resolved :is(small, summary)"))
       == ["Mar 3, 2027", "2 notes", "Mar 1, 2027", "1 note"]
   })
@@ -277,11 +281,11 @@ test "a fault that's resolved twice keeps each time's notes apart" with test_tab
 test "a note that overtakes Resolve stops it once" with test_tabs {
   play(() => {
     (teacher, (_, ann), (bo, _)) = (teacher_with_chart(), invited("Ann"), invited("Bo", :senior))
-    teacher.send(noting(ann, rushing))
+    teacher.send(noting(ann, short.rushing))
     tab = teacher.open_tab("/students/{ann}")
     tab.set_network(:late_request(2s))
     tab.click("Resolve Rushing")
-    bo.send(noting(ann, rushing))
+    bo.send(noting(ann, short.rushing))
     expect becomes_true(10s, () => tab.count(css(".notes li")) == 2)
     tab.set_network(:ok)
     wait(5s)
@@ -295,11 +299,11 @@ test "a note that overtakes Resolve stops it once" with test_tabs {
 test "a teacher who reads Chinese is told in Chinese that the notes have changed" with test_tabs {
   play(() => {
     (teacher, (_, ann), (bo, _)) = (teacher_with_chart(), invited("Ann"), invited("Bo", :senior))
-    teacher.send(noting(ann, rushing))
+    teacher.send(noting(ann, short.rushing))
     tab = teacher.open_tab("/students/{ann}?lang=zh-TW")
     tab.set_network(:late_request(2s))
     tab.click(css(".open-faults button.primary"))
-    bo.send(noting(ann, rushing))
+    bo.send(noting(ann, short.rushing))
     expect becomes_true(
       10s,
       () => tab.has_text(css("body"), "這個毛病的紀錄有變動。請看過之後再試一次。"),
