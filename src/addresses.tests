@@ -4,19 +4,18 @@ import tasks
 import test_tabs { BrowserTab, css }
 import server/scenarios { TestClient, anonymous, checkpoint, consistently, kill, start, wait }
 import ./account { joined, mailed_code, signed_in }
+import ./common_faults { looking_down, rushing }
 import ./main { give_role_unchecked, play, play_on }
 import ./morning
 import ./notes { marking, noting }
 import ./people { Person, id_of }
 import ./pins
-import ./remarks { new_circle }
 import ./reset
+import ./small_circle { new_circle }
 import ./students
 
 with scenarios
 
-const looking_down = 11
-const rushing = 12
 const too_late = "They've already accepted, so their address can't be changed."
 
 // Invites Di at an address that starts with `login`, and returns her id and her link's code.

@@ -7,6 +7,21 @@ import ./main { play }
 
 with scenarios
 
+// The ids that the common faults get in a new book.
+pub const stance = 1
+pub const double_weight = 2
+pub const hips = 3
+pub const knees = 4
+pub const bobbing = 5
+pub const leaning = 6
+pub const waist = 7
+pub const shoulders = 8
+pub const elbows = 9
+pub const arms_alone = 10
+pub const looking_down = 11
+pub const rushing = 12
+pub const breath = 13
+
 test "a teacher with no list can start from the common faults" with test_tabs {
   play(() => {
     tab = signed_in("teacher").open_tab("/faults")

@@ -2,17 +2,15 @@
 import calls { Edit }
 import test_tabs { BrowserTab, css }
 import server/scenarios { wait }
+import ./common_faults { looking_down, rushing }
 import ./main { play }
 import ./notes { marking, noting }
 import ./pins
 import ./ready
-import ./remarks { Circle, new_circle }
+import ./small_circle { Circle, new_circle }
 import ./students { resolving }
 
 with scenarios, test_tabs
-
-const looking_down = 11
-const rushing = 12
 
 fn on_cys_page(circle: Circle) -> BrowserTab {
   for fault in [looking_down, rushing] { circle.bo.send(noting(circle.cy_id, fault)) }
@@ -43,7 +41,7 @@ fn open(circle: Circle, screen: Screen) -> (BrowserTab, Text, Text) {
 }
 
 fn resolved(circle: Circle, student_id: Str) -> List<Int> {
-  circle.teacher.send(Server.students.page(student_id)).resolved.map(it => it.fault_id).sorted()
+  circle.page(student_id).resolved.map(it => it.fault_id).sorted()
 }
 
 // A test can't click a button that's disabled, where a finger would just do nothing.
@@ -59,7 +57,7 @@ test "a slow double tap on a student's page resolves one fault, and leaves the p
     wait(600ms)
     tap_now(tab, "Resolve Rushing")
     wait(2s)
-    page = circle.teacher.send(Server.students.page(circle.cy_id))
+    page = circle.page(circle.cy_id)
     expect resolved(circle, circle.cy_id) == [looking_down]
     expect page.correction == rushing and page.pin?.fault_id == rushing
 

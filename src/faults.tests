@@ -2,12 +2,13 @@ import calls { ExportCall }
 import test_tabs { css }
 import server/scenarios { TestClient }
 import ./account { signed_in }
-import ./common_faults
+import ./common_faults { bobbing, double_weight, looking_down, rushing }
 import ./links
 import ./main { play }
-import ./morning
+import ./morning { seen_by }
 import ./notes { noting }
 import ./people { invited }
+import ./small_circle { Circle, new_circle }
 
 with scenarios
 
@@ -112,15 +113,12 @@ test "a senior member can read the list and can't change it, and a student can d
 test "a fault between two others isn't deleted until the teacher has changed its links"
     with test_tabs {
   play(() => {
-    (double_weight, bobbing, looking_down, rushing) = (2, 5, 11, 12)
-    (teacher, (ann, ann_id), (bo, _)) =
-      (signed_in("teacher"), invited("Ann"), invited("Bo", :senior))
-    teacher.send(Server.common_faults.load(:english))
+    Circle { teacher, ann, bo, ann_id, .. } = new_circle()
     for fault in [rushing, bobbing] { bo.send(noting(ann_id, fault)) }
     tab = teacher.open_tab("/faults/{double_weight}")
     tab.click("Delete")
     tab.click("Delete it")
-    expect ann.send(Server.morning.mine()).correction?.name == "Rushing"
+    expect seen_by(ann) == "Rushing"
     expect tab.has_text(
       css("body"),
       "That fault has both a cause and an effect. Change its links before you delete it.",
@@ -133,7 +131,7 @@ test "a fault between two others isn't deleted until the teacher has changed its
       deleting(teacher, double_weight),
     ] {
       teacher.send(change)
-      expect ann.send(Server.morning.mine()).correction?.name == "Rushing"
+      expect seen_by(ann) == "Rushing"
     }
 
     expect teacher.send(Server.faults.list()).size == 11

@@ -1,5 +1,5 @@
 import test_tabs { css }
-import server/scenarios { becomes_true, wait }
+import server/scenarios { TestClient, becomes_true, wait }
 import ../share/fault { Fault }
 import ./account { joined }
 import ./links
@@ -11,6 +11,11 @@ import ./students { resolving }
 import ./faults
 
 with scenarios, test_tabs
+
+// The name of the correction that a student is sent.
+pub fn seen_by(student: TestClient) -> Text? {
+  student.send(Server.morning.mine()).correction?.name
+}
 
 test "many notes come down to one correction, and the student's tab is sent no other" {
   play(() => {

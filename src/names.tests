@@ -6,7 +6,7 @@ import ../share/fault { Fault }
 import ./account { joined, mailed_code, signed_in }
 import ./faults
 import ./main { give_role_unchecked, play, play_on }
-import ./morning
+import ./morning { seen_by }
 import ./notes { noting }
 import ./people { id_of, invited, renaming }
 import ./short_list { short, teacher_with_chart }
@@ -128,7 +128,7 @@ test "a book that already has names alike works, and marks them until one is ren
     teacher.send(Server.people.set_role(ann, :senior))
     for is_disabled in [true, false] { teacher.send(Server.people.set_disabled(wu, is_disabled)) }
     signed_in("ann").send(noting(wu, short.rushing))
-    expect signed_in("wu").send(Server.morning.mine()).correction?.name == "Rushing"
+    expect seen_by(signed_in("wu")) == "Rushing"
     _ = invited("Di")
 
     // The newcomer who is called Cy isn't in the circle.

@@ -4,7 +4,7 @@ import test_tabs { css }
 import server/scenarios { TestClient, anonymous, checkpoint }
 import ./account { joined, mailed_code, signed_in }
 import ./main { give_role_unchecked, play, play_on }
-import ./morning
+import ./morning { seen_by }
 import ./notes { noting }
 import ./people
 import ./reset
@@ -153,7 +153,7 @@ test "an invited address can't be invited under another name, which would hand o
     anonymous().send(Server.reset.set_password(code, "a-password"))
     ann = signed_in("home")
     expect ann.send(Server.account.me()) == account.Me { name: "Ann", role: :senior }
-    expect ann.send(Server.morning.mine()).correction?.name == "Narrow stance"
+    expect seen_by(ann) == "Narrow stance"
   })
 }
 
@@ -165,7 +165,7 @@ test "someone whose invitation has expired is invited again, and keeps their rec
     teacher.send(noting(id_of(teacher, "ann"), short.stance))
     scenarios.wait(8 * 24h)
     (ann, _) = invited(each("Ann", "ann"))
-    expect ann.send(Server.morning.mine()).correction?.name == "Narrow stance"
+    expect seen_by(ann) == "Narrow stance"
   })
 }
 
@@ -300,7 +300,7 @@ test "an invitee's spelling is mended, and she's invited again by the new name" 
 
     (mei, accepted_id) = invited("Mei-ling")
     expect accepted_id == id and mailed_code("mei-ling", since) != first_code
-    expect mei.send(Server.morning.mine()).correction?.name == "Rushing"
+    expect seen_by(mei) == "Rushing"
   })
 }
 

@@ -6,46 +6,28 @@ import server/scenarios { TestClient, kill, move_clock, start, wait }
 import server/two_worlds
 import ./access { try_teachers_calls }
 import ./account { signed_in }
-import ./common_faults
+import ./common_faults {
+  bobbing, breath, double_weight, elbows, leaning, looking_down, rushing, shoulders, stance,
+}
 import ./faults { deleting }
 import ./links
 import ./main { play }
-import ./morning
+import ./morning { seen_by }
 import ./notes { marking, noting }
 import ./people { id_of, invited }
 import ./ready { resolving_together }
+import ./small_circle { Circle, new_circle }
 import ./students { resolving }
 
 with scenarios, test_tabs
 
-const stance = 1
-const double_weight = 2
-const bobbing = 5
-const leaning = 6
-const shoulders = 8
-const elbows = 9
-const looking_down = 11
-const rushing = 12
-const breath = 13
-
-// Ann and Cy are students, and Bo is a senior member.
-data Circle {
-  teacher: TestClient,
-  ann: TestClient,
-  bo: TestClient,
-  cy: TestClient,
-  ann_id: Text,
-  cy_id: Text,
-}
-
 // Both corrections are Narrow stance.
 fn on_march_1() -> Circle {
-  teacher = signed_in("teacher")
-  teacher.send(Server.common_faults.load(:english))
-  ((ann, ann_id), (cy, cy_id), (bo, _)) = (invited("Ann"), invited("Cy"), invited("Bo", :senior))
+  circle = new_circle()
+  Circle { bo, ann_id, cy_id, .. } = circle
   for fault in [stance, shoulders, elbows, looking_down, rushing] { bo.send(noting(ann_id, fault)) }
   for fault in [stance, shoulders, rushing] { bo.send(noting(cy_id, fault)) }
-  Circle { teacher, ann, bo, cy, ann_id, cy_id }
+  circle
 }
 
 // The same, once the teacher has pinned a fault for Ann.
@@ -62,9 +44,7 @@ fn Circle.unpinning(self, fault_id: FaultId) -> ExportCall<()> {
 }
 
 // Ann's pin, as her page has it.
-fn Circle.pinned(self) -> FaultId? { @teacher.send(Server.students.page(@ann_id)).pin?.fault_id }
-
-fn seen_by(student: TestClient) -> Text? { student.send(Server.morning.mine()).correction?.name }
+fn Circle.pinned(self) -> FaultId? { @page(@ann_id).pin?.fault_id }
 
 // ## Pinning and unpinning
 
@@ -288,7 +268,7 @@ test "a pin waits while its fault's notes are gone, until the fault is open agai
 test "deleting a fault ends the pins that wait for it, and no other" {
   play(() => {
     circle = with_pin(looking_down)
-    Circle { teacher, ann, bo, cy, ann_id, cy_id } = circle
+    Circle { teacher, ann, bo, cy, ann_id, cy_id, .. } = circle
     teacher.send(Server.pins.pin(cy_id, rushing))
     expect teacher.send(deleting(teacher, looking_down)) fails e
       and e.message.contains("in a student's record")

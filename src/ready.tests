@@ -5,74 +5,59 @@ import test_tabs { BrowserTab, css }
 import server/scenarios { TestClient, becomes_true, kill, move_clock, start, wait }
 import ./account { signed_in }
 import ./circle
-import ./common_faults
+import ./common_faults { elbows, leaning, looking_down, rushing, shoulders, stance }
 import ./main { play }
-import ./morning
+import ./morning { seen_by }
 import ./notes { march, marked, marking, noting }
-import ./people { invited }
+import ./people { id_of, invited }
+import ./small_circle { Circle, new_circle }
 import ./students { resolving }
 
 with scenarios, test_tabs
 
-const stance = 1
-const leaning = 6
-const shoulders = 8
-const elbows = 9
-const looking_down = 11
-const rushing = 12
 const all_three: List<Int> = [stance, shoulders, elbows]
-
-// Ann and Cy are students, and Bo and Di are senior members.
-data Circle {
-  teacher: TestClient,
-  ann: TestClient,
-  bo: TestClient,
-  cy: TestClient,
-  di: TestClient,
-  ann_id: Text,
-  bo_id: Text,
-  cy_id: Text,
-  di_id: Text,
-}
 
 // Bo has watched Ann, and seen four faults.
 fn on_march_1() -> Circle {
-  teacher = signed_in("teacher")
-  teacher.send(Server.common_faults.load(:english))
-  ((cy, cy_id), (ann, ann_id)) = (invited("Cy"), invited("Ann"))
-  ((bo, bo_id), (di, di_id)) = (invited("Bo", :senior), invited("Di", :senior))
-  bo.send(marking(ann_id))
-  for fault in [rushing, elbows, shoulders, stance] { bo.send(noting(ann_id, fault)) }
-  Circle { teacher, ann, bo, cy, di, ann_id, bo_id, cy_id, di_id }
-}
-
-// Two clear practices are needed. Ann is watched on two more days, and is still rushing.
-fn go_to_march_3(take circle: Circle) -> Circle {
-  _ = circle.teacher.send(Server.ready.set_needed(Edit.of(5, 2)))
-  move_clock(24h)
-  circle.bo.send(marking(circle.ann_id, on: 2))
-  circle.di.send(marking(circle.ann_id, on: 2))
-  move_clock(24h)
-  circle.bo.send(marking(circle.ann_id, on: 3))
-  circle.di.send(noting(circle.ann_id, rushing, on: 3))
+  circle = new_circle()
+  circle.bo.send(marking(circle.ann_id))
+  for fault in [rushing, elbows, shoulders, stance] { circle.bo.send(noting(circle.ann_id, fault)) }
   circle
 }
 
-fn on_march_3() -> Circle { go_to_march_3(on_march_1()) }
+// Two clear practices are needed. Ann is watched on two more days, and is still rushing. This
+// returns Di, a second senior member, who is there on both.
+fn go_to_march_3(circle: Circle) -> TestClient {
+  (di, _) = invited("Di", :senior)
+  _ = circle.teacher.send(Server.ready.set_needed(Edit.of(5, 2)))
+  move_clock(24h)
+  circle.bo.send(marking(circle.ann_id, on: 2))
+  di.send(marking(circle.ann_id, on: 2))
+  move_clock(24h)
+  circle.bo.send(marking(circle.ann_id, on: 3))
+  di.send(noting(circle.ann_id, rushing, on: 3))
+  di
+}
+
+fn on_march_3() -> Circle { on_march_3_with_di().0 }
+
+fn on_march_3_with_di() -> (Circle, TestClient) {
+  circle = on_march_1()
+  di = go_to_march_3(circle)
+  (circle, di)
+}
 
 // The clear practices of each of a student's open faults, as the teacher listed them.
 fn Circle.clear_practices(self, student_id: Str) -> List<Int> {
-  open = @teacher.send(Server.students.page(student_id)).open
+  open = @page(student_id).open
   open.sorted_by(it => it.id).map(it => it.absence.clear_practices)
 }
 
 // Ann's faults that look gone.
 fn Circle.gone(self) -> List<Int> {
-  open = @teacher.send(Server.students.page(@ann_id)).open
+  open = @page(@ann_id).open
   open.filter(it => it.absence.looks_gone).map(it => it.id).sorted()
 }
-
-fn Circle.correction(self) -> Text? { @ann.send(Server.morning.mine()).correction?.name }
 
 // Ann's resolved faults, as she sees them.
 fn Circle.resolved(self) -> List<Text> {
@@ -106,12 +91,12 @@ test "a fault looks gone after five watched days, and never if nobody watches" {
     }
 
     expect circle.gone() == [stance, shoulders, elbows, rushing]
-    expect circle.correction() == "Narrow stance" and circle.clear_practices(circle.cy_id) == [0]
+    expect seen_by(circle.ann) == "Narrow stance" and circle.clear_practices(circle.cy_id) == [0]
     _ = circle.teacher.send(Server.ready.set_needed(Edit.of(5, 6)))
     kill()
     start([])
     expect circle.teacher.send(Server.ready.list()).students.is_empty()
-    expect circle.gone().is_empty() and circle.correction() == "Narrow stance"
+    expect circle.gone().is_empty() and seen_by(circle.ann) == "Narrow stance"
   })
 }
 
@@ -164,7 +149,7 @@ test "days that nobody watched aren't clear, and a day stays clear until its las
     expect circle.clear_practices(ann_id) == [2, 2, 2, 0]
     teacher.send(Server.students.remove_mark(ann_id, march(2), circle.bo_id))
     expect circle.clear_practices(ann_id) == [2, 2, 2, 0]
-    teacher.send(Server.students.remove_mark(ann_id, march(2), circle.di_id))
+    teacher.send(Server.students.remove_mark(ann_id, march(2), id_of(teacher, "di")))
     expect circle.clear_practices(ann_id) == [1, 1, 1, 0]
   })
 }
@@ -191,7 +176,7 @@ test "a note that a resolution has settled isn't when its fault was last seen" {
     circle.teacher.send(resolving(circle.teacher, circle.ann_id, stance))
     move_clock(-8 * 24h)
     circle.bo.send(noting(circle.ann_id, stance, on: 2))
-    open = circle.teacher.send(Server.students.page(circle.ann_id)).open
+    open = circle.page(circle.ann_id).open
     expect open.first_where(it => it.id == stance)?.absence.last_seen == march(2)
   })
 }
@@ -200,18 +185,18 @@ test "a note that a resolution has settled isn't when its fault was last seen" {
 
 test "each is an ordinary resolution of today, which can be undone by itself" {
   play(() => {
-    circle = on_march_3()
+    (circle, di) = on_march_3_with_di()
     circle.teacher.send(circle.pressing(all_three))
-    expect circle.correction() == "Rushing"
+    expect seen_by(circle.ann) == "Rushing"
     expect circle.resolved()
       == ["Narrow stance, 2027-03-03", "Raised elbows, 2027-03-03", "Tense shoulders, 2027-03-03"]
-    circle.di.send(noting(circle.ann_id, stance, on: 3))
-    expect circle.correction() == "Rushing"
+    di.send(noting(circle.ann_id, stance, on: 3))
+    expect seen_by(circle.ann) == "Rushing"
 
-    resolved = circle.teacher.send(Server.students.page(circle.ann_id)).resolved
+    resolved = circle.page(circle.ann_id).resolved
     undone = resolved.first_where(it => it.fault_id == shoulders) else panic("not resolved")
     circle.teacher.send(Server.students.undo_resolution(circle.ann_id, undone.id))
-    expect circle.correction() == "Tense shoulders" and circle.gone() == [shoulders]
+    expect seen_by(circle.ann) == "Tense shoulders" and circle.gone() == [shoulders]
     expect circle.resolved() == ["Narrow stance, 2027-03-03", "Raised elbows, 2027-03-03"]
   })
 }
@@ -231,10 +216,10 @@ test "a fault that doesn't look gone stops the rest, and can still be resolved b
 
 test "a fault that still looks gone is refused if its notes have changed" {
   play(() => {
-    circle = on_march_3()
+    (circle, di) = on_march_3_with_di()
     _ = circle.teacher.send(Server.ready.set_needed(Edit.of(2, 1)))
     stale = circle.pressing(all_three)
-    circle.di.send(noting(circle.ann_id, elbows, on: 2))
+    di.send(noting(circle.ann_id, elbows, on: 2))
     expect circle.teacher.send(stale) fails e
       and e.message == "Nothing was resolved, because the notes of Raised elbows have changed."
     expect circle.resolved().is_empty() and circle.gone() == all_three
@@ -267,7 +252,8 @@ test "all are resolved or none, even if the server crashes or its disk fails" {
 
 test "only a teacher sees what looks gone, resolves it, sets the number or removes another's mark" {
   play(() => {
-    circle = on_march_3()
+    (circle, di) = on_march_3_with_di()
+    di_id = id_of(circle.teacher, "di")
     expect circle.cy.send(marking(circle.ann_id, on: 3)) fails e and e.kind is :forbidden
     expect circle.bo.send(marking(circle.bo_id, on: 3)) fails e and e.kind is :forbidden
     for other in [copy circle.cy, copy circle.bo] {
@@ -275,14 +261,13 @@ test "only a teacher sees what looks gone, resolves it, sets the number or remov
         other.post_call(Server.ready.list()).status(),
         other.post_call(circle.pressing(all_three)).status(),
         other.post_call(Server.ready.set_needed(Edit.of(2, 1))).status(),
-        other.post_call(Server.students.remove_mark(circle.ann_id, march(2), circle.di_id))
-          .status(),
+        other.post_call(Server.students.remove_mark(circle.ann_id, march(2), di_id)).status(),
       ]
 
       expect statuses == [403, 403, 403, 403]
     }
 
-    expect marked(circle.di, :yesterday) == ["Ann"] and marked(circle.di).is_empty()
+    expect marked(di, :yesterday) == ["Ann"] and marked(di).is_empty()
   })
 }
 
@@ -311,7 +296,7 @@ test "the teacher is shown what the correction would be as she selects, and then
 
     tab.click("Resolve 3 faults for Ann")
     expect tab.is_visible("Resolved for Ann: Narrow stance, Tense shoulders, and Raised elbows.")
-    expect listed(tab).is_empty() and circle.correction() == "Rushing"
+    expect listed(tab).is_empty() and seen_by(circle.ann) == "Rushing"
   })
 }
 
@@ -337,23 +322,23 @@ fn press_too_late(tab: BrowserTab, button: Str, overtake: fn()) {
 
 test "a tick that overtakes the press stops it, and she resolves the two that are left" {
   play(() => {
-    circle = on_march_3()
+    (circle, di) = on_march_3_with_di()
     tab = circle.open_screen()
     press_too_late(tab, "Resolve 3 faults for Ann", () => {
-      circle.di.send(noting(circle.ann_id, shoulders, on: 2))
+      di.send(noting(circle.ann_id, shoulders, on: 2))
     })
 
     expect tab.is_visible("Nothing was resolved, because Tense shoulders no longer looks gone.")
     expect circle.resolved().is_empty() and circle.clear_practices(circle.ann_id) == [2, 1, 2, 0]
     expect listed(tab) == ["Ann", "Narrow stance", "Raised elbows"]
     tab.click("Resolve 2 faults for Ann")
-    expect circle.correction() == "Tense shoulders"
+    expect seen_by(circle.ann) == "Tense shoulders"
   })
 }
 
 test "a cleared mark or another teacher's resolution stops the press, but not another fault's tick" {
   play(() => {
-    (circle, (lin, _)) = (on_march_3(), invited("Lin", :teacher))
+    ((circle, di), (lin, _)) = (on_march_3_with_di(), invited("Lin", :teacher))
     (call, sender, told, resolved_count, faults_left) = match each(0..3) {
       0 => (
         marking(circle.ann_id, on: 3, is_watched: false),
@@ -363,7 +348,7 @@ test "a cleared mark or another teacher's resolution stops the press, but not an
         0,
       )
       1 => (resolving(lin, circle.ann_id, elbows), lin, "Raised elbows is no longer open.", 1, 2)
-      else => (noting(circle.ann_id, leaning, on: 3), copy circle.di, "Resolved for Ann", 3, 0)
+      else => (noting(circle.ann_id, leaning, on: 3), di, "Resolved for Ann", 3, 0)
     }
 
     tab = circle.open_screen()
@@ -375,7 +360,7 @@ test "a cleared mark or another teacher's resolution stops the press, but not an
 
 test "a fault stays deselected through a refusal, an empty list, another screen and a resolution" {
   play(() => {
-    circle = on_march_3()
+    (circle, di) = on_march_3_with_di()
     tab = circle.open_screen()
     tab.click("Raised elbows in Ann")
     press_too_late(tab, "Resolve 2 faults for Ann", () => {
@@ -390,7 +375,7 @@ test "a fault stays deselected through a refusal, an empty list, another screen 
 
     // She isn't resolving the elbows, so a new note of them doesn't matter.
     _ = circle.teacher.send(Server.ready.set_needed(Edit.of(2, 1)))
-    circle.di.send(noting(circle.ann_id, elbows, on: 2))
+    di.send(noting(circle.ann_id, elbows, on: 2))
     wait(4s)
     tab.click("Resolve 2 faults for Ann")
     expect circle.resolved() == ["Narrow stance, 2027-03-03", "Tense shoulders, 2027-03-03"]
@@ -401,16 +386,16 @@ test "a fault stays deselected through a refusal, an empty list, another screen 
 
 test "those whose correction looks gone come first, and someone who has left isn't listed" {
   play(() => {
-    first_day = on_march_1()
-    first_day.bo.send(noting(first_day.cy_id, looking_down))
-    circle = go_to_march_3(first_day)
+    circle = on_march_1()
+    circle.bo.send(noting(circle.cy_id, looking_down))
+    di = go_to_march_3(circle)
     for day in [2, 3] { circle.bo.send(marking(circle.cy_id, on: day)) }
     tab = circle.open_screen()
     expect tab.texts(css(".ready h2")) == ["Ann", "Cy"]
     expect outcome(tab)
       == "Their correction would then be Rushing. They would then have no correction."
 
-    circle.di.send(noting(circle.ann_id, stance, on: 3))
+    di.send(noting(circle.ann_id, stance, on: 3))
     wait(3s)
     expect listed(tab) == ["Cy", "Looking down", "Ann", "Tense shoulders", "Raised elbows"]
     overview = circle.teacher.open_tab("/students")

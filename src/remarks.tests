@@ -1,27 +1,18 @@
 // A remark is only lost if its author agrees to that.
 import calls { Edit }
 import test_tabs { BrowserTab, css }
-import server/scenarios { TestClient, wait }
-import ./account { signed_in }
-import ./common_faults
+import server/scenarios { wait }
+import ./common_faults { rushing }
 import ./main { play }
 import ./notes { Tick, march, noting }
-import ./people { invited }
+import ./small_circle { Circle, new_circle }
 import ./students
 
 with scenarios, test_tabs
 
-pub data Circle { teacher: TestClient, bo: TestClient, ann_id: Text, cy_id: Text }
-
-pub fn new_circle() -> Circle {
-  teacher = signed_in("teacher")
-  teacher.send(Server.common_faults.load(:english))
-  Circle { teacher, bo: invited("Bo", :senior).0, ann_id: invited("Ann").1, cy_id: invited("Cy").1 }
-}
-
 // The remark on each of a student's notes, as the teacher sees them, in the order of their faults.
 fn Circle.remarks(self, student_id: Str) -> List<Text> {
-  open = @teacher.send(Server.students.page(student_id)).open.sorted_by(fault => fault.id)
+  open = @page(student_id).open.sorted_by(fault => fault.id)
   open.flat_map(fault => fault.notes.map(note => copy note.remark))
 }
 
@@ -190,7 +181,7 @@ test "if the teacher removes the note as he leaves, he stays, and is shown why a
     circle = new_circle()
     tab = circle.bo.open_tab("/notes/{circle.ann_id}")
     tick_and_type(tab, "Rushing", "In Cloud Hands")
-    note_id = circle.teacher.send(Server.students.page(circle.ann_id)).open[0].notes[0].id
+    note_id = circle.page(circle.ann_id).open[0].notes[0].id
     tab.set_network(:late_request(2s))
     tab.click("Next: Cy")
     circle.teacher.send(Server.students.remove_note(circle.ann_id, note_id))
@@ -206,7 +197,7 @@ test "leaving doesn't save over a remark from his other device without asking" {
     circle = new_circle()
     tab = circle.bo.open_tab("/notes/{circle.ann_id}")
     tick_and_type(tab, "Rushing", "In Cloud Hands")
-    tick = Tick { student_id: circle.ann_id, fault_id: 12, day: march(1) }
+    tick = Tick { student_id: circle.ann_id, fault_id: rushing, day: march(1) }
     _ = circle.bo.send(Server.notes.set_remark(tick, Edit.of("", "In the turns")))
     wait(each(0s, 5s))
     tab.click("Next: Cy")
@@ -254,7 +245,7 @@ test "unticking a box that has a remark asks first, whether that's saved or bein
 test "agreeing after midnight doesn't untick the box of another day" {
   play(() => {
     circle = new_circle()
-    circle.bo.send(noting(circle.ann_id, 12))
+    circle.bo.send(noting(circle.ann_id, rushing))
     wait(6h + 59m)
     tab = circle.bo.open_tab("/notes/{circle.ann_id}?practice=yesterday")
     tick_and_type(tab, "Rushing", "In Cloud Hands")

@@ -3,7 +3,10 @@ import calls { Edit }
 import server/scenarios { TestClient, wait }
 import ./account { joined, signed_in }
 import ./circle
-import ./common_faults
+import ./common_faults {
+  arms_alone, bobbing, breath, double_weight, elbows, hips, knees, looking_down, rushing, shoulders,
+  stance, waist,
+}
 import ./main { play }
 import ./notes { Tick, march, marking, noting }
 import ./people { invited }
@@ -17,12 +20,11 @@ pub data SampleCircle {
   student_id: Text,
 }
 
-// The numbers are the ids of the common faults.
 const seen_in_others: List<(Text, List<Int>)> = [
-  ("Chia-hao", [12, 13, 5]),
-  ("Shu-fen", [8, 9]),
-  ("Yi-ting", [12, 2, 11]),
-  ("Kuan-yu", [3, 4, 10, 12]),
+  ("Chia-hao", [rushing, breath, bobbing]),
+  ("Shu-fen", [shoulders, elbows]),
+  ("Yi-ting", [rushing, double_weight, looking_down]),
+  ("Kuan-yu", [hips, knees, arms_alone, rushing]),
   ("Pei-shan", []),
 ]
 
@@ -31,17 +33,20 @@ pub fn sample_circle() -> SampleCircle {
   teacher.send(Server.common_faults.load(:english))
   ((senior, senior_id), (student, student_id)) =
     (invited("Wen-hsiung", :senior), invited("Mei-ling"))
-  for fault in [11, 12, 8] { senior.send(noting(student_id, fault)) }
-  teacher.send(resolving(teacher, student_id, 11))
-  teacher.send(noting(senior_id, 7))
+  for fault in [looking_down, rushing, shoulders] { senior.send(noting(student_id, fault)) }
+  teacher.send(resolving(teacher, student_id, looking_down))
+  teacher.send(noting(senior_id, waist))
   wait(48h)
 
-  teacher.send(resolving(teacher, student_id, 12))
-  for fault in [1, 4, 8, 9, 5] { senior.send(noting(student_id, fault, on: 3)) }
-  tick = Tick { student_id, fault_id: 8, day: march(3) }
+  teacher.send(resolving(teacher, student_id, rushing))
+  for fault in [stance, knees, shoulders, elbows, bobbing] {
+    senior.send(noting(student_id, fault, on: 3))
+  }
+
+  tick = Tick { student_id, fault_id: shoulders, day: march(3) }
   _ = senior.send(Server.notes.set_remark(tick, Edit.of("", "Mostly in Cloud Hands")))
   word = "Your left foot crosses over in Brush Knee. Try it along the paving lines."
-  _ = teacher.send(Server.students.advise(student_id, 1, Edit.of("", word)))
+  _ = teacher.send(Server.students.advise(student_id, stance, Edit.of("", word)))
   for (name, seen) in seen_in_others {
     (_, id) = invited(name)
     for fault in seen { senior.send(noting(id, fault, on: 2 + seen.size % 2)) }

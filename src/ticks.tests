@@ -3,18 +3,18 @@ import calls { Edit }
 import test_server
 import test_tabs { BrowserTab, css }
 import server/scenarios { move_clock, wait }
-import ./account { sign_in_by_form, signed_in }
+import ./account { sign_in_by_form }
+import ./common_faults { leaning, looking_down, rushing, stance }
 import ./faults { deleting }
 import ./main { play }
-import ./morning
+import ./morning { seen_by }
 import ./notes { SheetRow, march, marked, marking, noting }
 import ./ready
-import ./remarks { Circle, new_circle, open_anns_checklist }
-import ./students
+import ./remarks { open_anns_checklist }
+import ./small_circle { Circle, new_circle }
 
 with scenarios, test_tabs
 
-const rushing = 12
 const watched = "I watched their whole form"
 const three_faults: List<Text> = ["Narrow stance", "Leaning", "Rushing"]
 
@@ -25,7 +25,7 @@ fn on_anns_checklist(circle: Circle) -> BrowserTab {
 }
 
 fn open_faults(circle: Circle, student_id: Str) -> List<Int> {
-  circle.teacher.send(Server.students.page(student_id)).open.map(it => it.id).sorted()
+  circle.page(student_id).open.map(it => it.id).sorted()
 }
 
 fn is_told_unsaved(tab: BrowserTab, box: Str) -> Bool {
@@ -50,7 +50,7 @@ test "with no signal for a minute, he stays on Ann's checklist, and ticks her fa
     for fault in three_faults { tab.click(fault) }
     tab.click("Next: Cy")
     expect tab.texts(css("h1")) == ["Cy"] and not tab.has_text(css("body"), "wasn't saved")
-    expect signed_in("ann").send(Server.morning.mine()).correction?.name == "Narrow stance"
+    expect seen_by(circle.ann) == "Narrow stance"
     expect open_faults(circle, circle.cy_id).is_empty()
   })
 }
@@ -66,7 +66,7 @@ test "if the signal is back after ten seconds, his ticks are saved and he goes o
     tab.set_network(:ok)
     wait(10s)
     expect tab.texts(css("h1")) == ["Cy"] and tab.count(test_tabs.role(:alert)) == 0
-    expect open_faults(circle, circle.ann_id) == [1, 6, rushing]
+    expect open_faults(circle, circle.ann_id) == [stance, leaning, rushing]
   })
 }
 
@@ -86,7 +86,7 @@ test "a fault that he saw today doesn't look gone for a tick that was lost after
 
     tab.set_network(:ok)
     tab.click("Rushing")
-    absence = circle.teacher.send(Server.students.page(circle.ann_id)).open[0].absence
+    absence = circle.page(circle.ann_id).open[0].absence
     expect absence.last_seen == march(2) and not absence.looks_gone
   })
 }
@@ -154,7 +154,7 @@ test "a tick that's refused keeps him there with the reason, even if its box has
     tab.set_network(:late_request(1s))
     tab.click("Looking down")
     tab.click("Next: Cy")
-    circle.teacher.send(deleting(circle.teacher, 11))
+    circle.teacher.send(deleting(circle.teacher, looking_down))
     wait(10s)
     expect tab.texts(css("h1")) == ["Ann"] and is_told_unsaved(tab, "Looking down")
     expect tab.has_text(css(".next-bar"), "That fault is no longer on the list.")
@@ -204,7 +204,7 @@ test "on a phone, three notices are in sight, and cover no box" {
 // ## On any line
 
 table Box | label: Str | fault_id: Int? {
-  leaning | "Leaning"  | 6
+  leaning | "Leaning"  | leaning
   rushing | "Rushing"  | rushing
   mark    | watched    | none
 }

@@ -10,21 +10,20 @@ import server/store
 import ../share/causes { Link, Links }
 import ../share/fault { Fault, FaultId }
 import ./account { signed_in }
+import ./common_faults { leaning, stance }
 import ./faults { add_fault }
 import ./main { play, play_on }
-import ./morning
+import ./morning { seen_by }
 import ./notes { march, noting }
 import ./people { id_of, renaming }
 import ./record { Note }
-import ./remarks { new_circle }
 import ./roles { Role }
+import ./small_circle { new_circle }
 import ./state { RecordKey, UserName }
 import ./students { resolving }
 
 with scenarios
 
-const stance = 1
-const leaning = 6
 const is_taken = "Another fault already has that name."
 
 fn rename_fault(teacher: TestClient, id: FaultId, name: Str) {
@@ -149,7 +148,7 @@ pub fn write_book_with_twins() {
 test "a book that already has twins and blank names works, and they can be mended" with test_tabs {
   play_on(:old_names, () => {
     (teacher, ed) = (signed_in("teacher"), signed_in("ed"))
-    expect ed.send(Server.morning.mine()).correction?.name == "Tense shoulders"
+    expect seen_by(ed) == "Tense shoulders"
 
     (ed_id, tab) = (id_of(teacher, "ed"), teacher.open_tab("/faults"))
     for id in 1..=old_faults.size {
