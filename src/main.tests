@@ -22,12 +22,12 @@ pub fn play_on(book: Book, scene: fn()) {
 
   match book {
     :new => scenarios.run(main, settings: settings, scene)
-    :old_roles => scenarios.run(main_on_old_book, settings: settings, scene)
-    :old_names => scenarios.run(main_on_twins, settings: settings, scene)
+    :old_roles => scenarios.run(main_on_old_roles, settings: settings, scene)
+    :old_names => scenarios.run(main_on_old_names, settings: settings, scene)
   }
 }
 
-fn main_on_twins() -> u8 {
+fn main_on_old_names() -> u8 {
   _ = write_book_with_twins() catch e { panic("{e}") }
   main()
 }
@@ -40,7 +40,7 @@ pub fn give_role_unchecked(id: Str, role: Role) {
   start(["OLD_ID="])
 }
 
-fn main_on_old_book() -> u8 {
+fn main_on_old_roles() -> u8 {
   if Env.get("OLD_ID") is some(id) and id != "" {
     role = Role.from_name(Env.get("OLD_ROLE") else "") else never
     _ = write_role(id, role) catch e { panic("{e}") }

@@ -2,6 +2,7 @@
 import calls { Edit }
 import test_tabs { BrowserTab, css }
 import server/scenarios { wait }
+import ./checklist { WayOut, on_anns_checklist, open_anns_checklist, take_way_out }
 import ./common_faults { rushing }
 import ./main { play }
 import ./notes { Tick, march, noting }
@@ -266,7 +267,6 @@ table Box | label: Str {
 }
 
 type Words = nothing | left | right | too_long
-type WayOut = next | all_students | my_correction | back
 type Step = tap(Box, agrees: Bool) | write(Box, Words) | save(Box) | leave(WayOut)
 type Steps = List<Step> where 6 <= it.size <= 16
 
@@ -304,13 +304,7 @@ fn write(tab: BrowserTab, edit model: ModelBox, box: Box, words: Words) {
 
 // If he gets away, this brings him back.
 fn leave(tab: BrowserTab, edit model: List<ModelBox>, way_out: WayOut) {
-  match way_out {
-    :next => tab.click("Next: Cy")
-    :all_students => tab.click("All students")
-    :my_correction => tab.click("My correction")
-    :back => tab.back()
-  }
-
+  take_way_out(tab, way_out)
   stays = model.any(box => (box.typed else "").size > 200)
   expect (tab.texts(css("h1")) == ["Ann"]) == stays
   for edit box in model {
@@ -320,19 +314,13 @@ fn leave(tab: BrowserTab, edit model: List<ModelBox>, way_out: WayOut) {
   if not stays { open_anns_checklist(tab) }
 }
 
-pub fn open_anns_checklist(tab: BrowserTab) {
-  tab.click("Notes")
-  tab.click(css(".roster b", text: "Ann"))
-}
-
 test "whatever he does on a checklist, a remark is in its field or saved, unless he let it go" (
   steps: Steps,
 ) {
   set_time_limit(5m)
   play(() => {
     circle = new_circle()
-    tab = circle.bo.open_tab("/")
-    open_anns_checklist(tab)
+    tab = on_anns_checklist(circle)
     var model = Box.all.map(_ => ModelBox {})
     for step in steps {
       match step {

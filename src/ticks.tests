@@ -4,25 +4,19 @@ import test_server
 import test_tabs { BrowserTab, css }
 import server/scenarios { move_clock, wait }
 import ./account { sign_in_by_form }
+import ./checklist { WayOut, on_anns_checklist, take_way_out }
 import ./common_faults { leaning, looking_down, rushing, stance }
 import ./faults { deleting }
 import ./main { play }
 import ./morning { seen_by }
 import ./notes { SheetRow, march, marked, marking, noting }
 import ./ready
-import ./remarks { open_anns_checklist }
 import ./small_circle { Circle, new_circle }
 
 with scenarios, test_tabs
 
 const watched = "I watched their whole form"
 const three_faults: List<Text> = ["Narrow stance", "Leaning", "Rushing"]
-
-fn on_anns_checklist(circle: Circle) -> BrowserTab {
-  tab = circle.bo.open_tab("/")
-  open_anns_checklist(tab)
-  tab
-}
 
 fn open_faults(circle: Circle, student_id: Str) -> List<Int> {
   circle.page(student_id).open.map(it => it.id).sorted()
@@ -218,7 +212,6 @@ table Pause | time: Duration {
   too_long  | 50s
 }
 
-type WayOut = next | all_students | my_correction | back
 data Tap { line: Line, box: Box, then: Pause }
 type Taps = List<Tap> where 1 <= it.size <= 5
 
@@ -229,15 +222,6 @@ fn set_line(tab: BrowserTab, line: Line) {
     :slow => tab.set_network(:late_request(5s), optional: true)
     :losing_requests => tab.set_network(:lost_request(test_server.every_time), optional: true)
     :losing_replies => tab.set_network(:lost_reply(test_server.every_time), optional: true)
-  }
-}
-
-fn go(tab: BrowserTab, way_out: WayOut) {
-  match way_out {
-    :next => tab.click("Next: Cy")
-    :all_students => tab.click("All students")
-    :my_correction => tab.click("My correction")
-    :back => tab.back()
   }
 }
 
@@ -278,7 +262,7 @@ test "whatever the line does, he only leaves with each box as he set it, or know
     }
 
     warned_before = warned_of(tab)
-    go(tab, way_out)
+    take_way_out(tab, way_out)
     wait(until_good.time)
     set_line(tab, :good)
     wait(1m)
@@ -288,7 +272,7 @@ test "whatever the line does, he only leaves with each box as he set it, or know
     if tab.texts(css("h1")) == ["Ann"] {
       expect not warned_of(tab).is_empty() and lost.all(box => warned_of(tab).has(box))
       expect Box.all.filter(box => tab.is_checked(box.label)) == saved
-      go(tab, way_out)
+      take_way_out(tab, way_out)
       expect tab.texts(css("h1")) != ["Ann"]
     } else {
       expect lost.all(box => warned_before.has(box))
@@ -320,7 +304,7 @@ test "whatever the page takes while the next screen loads is saved for Ann, or h
     for control in ["Leaning", "Rushing", "Remark on Leaning"] { tab.click(control) }
     query = if way_out is :my_correction { "/_calls/morning/mine" } else { "/_calls/notes/sheet" }
     tab.set_network(:late_request(4s), only: query)
-    go(tab, way_out)
+    take_way_out(tab, way_out)
     wait(1s)
     expect tab.texts(css("h1")) == ["Ann"]
 
