@@ -99,6 +99,16 @@ test "a correction that's refused changes nothing, and mails nobody" {
   })
 }
 
+test "an invitation that was withdrawn has no address to correct" {
+  play(() => {
+    teacher = new_circle().teacher
+    (id, _) = invite_di(teacher, "dj")
+    teacher.send(Server.people.withdraw(id))
+    expect teacher.send(correcting(id, "dj", "di")) fails e
+      and e.message == "That invitation has been withdrawn."
+  })
+}
+
 test "the new address is held as an invited one is, and the old one is free" {
   play(() => {
     teacher = signed_in("teacher")

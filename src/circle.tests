@@ -1,10 +1,12 @@
 import test_tabs { css }
 import server/scenarios { wait }
 import ./account { joined, signed_in }
+import ./common_faults { looking_down, stance }
 import ./main { play }
 import ./notes { marking, noting }
 import ./people { id_of, invited }
 import ./short_list { short, teacher_with_chart }
+import ./small_circle { Circle, new_circle }
 import ./students { resolving }
 
 with scenarios, test_tabs
@@ -40,6 +42,30 @@ test "the teacher sees each student's correction, and the totals for those who h
   })
 }
 
+test "the overview lists 25 to a page, and a search changes neither the totals nor what to teach" {
+  play(() => {
+    Circle { teacher, bo, ann_id, cy_id, .. } = new_circle()
+    more = List.filled_by(30, i => "Student {10 + i}")
+    for i, name in more {
+      teacher.send(Server.people.invite(name, "s{i}@example.com", :student))
+    }
+
+    bo.send(noting(ann_id, stance))
+    bo.send(noting(cy_id, looking_down))
+
+    tab = teacher.open_tab("/students")
+    summary = css(".stats dd, .bars span, .bars b")
+    whole_circle: List<Text> = ["33", "2", "2", "0", "Looking down", "1", "Narrow stance", "1"]
+    expect tab.texts(summary) == whole_circle
+    expect tab.texts(css("tbody .name")) == ["Ann", "Bo", "Cy"] + more[..22]
+    tab.click("Next page")
+    expect tab.texts(css("tbody .name")) == more[22..]
+    tab.type("Search", "Cy")
+    wait(1s)
+    expect tab.texts(css("tbody .name")) == ["Cy"] and tab.texts(summary) == whole_circle
+  })
+}
+
 test "a new circle shows the first steps, and then who is waiting but not who was turned away" {
   play(() => {
     tab = signed_in("teacher").open_tab("/students")
@@ -64,5 +90,13 @@ test "a senior member who reads Chinese is refused the teacher's screen in Chine
   play(() => {
     tab = invited("Bo", :senior).0.open_tab("/students?lang=zh-TW")
     expect tab.texts(css("h2")) == ["您沒有這項權限。"]
+  })
+}
+
+test "an address with no screen says so, and links to the first page" {
+  play(() => {
+    tab = signed_in("teacher").open_tab("/nowhere")
+    expect tab.texts(css("h2")) == ["There's nothing at this address."]
+    expect tab.attribute("Go to the first page", "href") == "/"
   })
 }

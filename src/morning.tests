@@ -1,12 +1,14 @@
 import test_tabs { css }
-import server/scenarios { TestClient, becomes_true, wait }
+import server/scenarios { TestClient, becomes_true, move_clock, wait }
 import ../share/fault { Fault }
 import ./account { joined }
+import ./common_faults { rushing }
 import ./links
 import ./main { play }
 import ./notes { noting }
 import ./people { id_of, invited }
 import ./short_list { short, teacher_with_chart }
+import ./small_circle { Circle, new_circle }
 import ./students { resolving }
 import ./faults
 
@@ -98,6 +100,40 @@ test "the teacher's word is shown with the correction that it's about, and with 
     expect becomes_true(5s, () => tab.texts(css("h1, .advice")) == ["Narrow stance"])
     expect becomes_true(5s, () => record.texts(css(".chosen h2, .advice")) == ["Narrow stance"])
   })
+}
+
+test "a word of up to 500 characters comes back with its fault, until it's edited to nothing" {
+  play(() => {
+    Circle { teacher, ann, bo, ann_id, .. } = new_circle()
+    bo.send(noting(ann_id, rushing))
+    record = teacher.open_tab("/students/{ann_id}")
+    record.click("Add a personal word")
+    record.type("Your word", "慢".repeat(501))
+    record.click("Save")
+    expect record.is_visible("Keep this to 500 characters.")
+    record.type("Your word", "慢".repeat(500))
+    record.click("Save")
+    expect words_shown_to(ann) == ["A word from your teacher", "慢".repeat(500)]
+
+    record.click("Resolve Rushing")
+    move_clock(24h)
+    bo.send(noting(ann_id, rushing, on: 2))
+    expect words_shown_to(ann) == ["A word from your teacher", "慢".repeat(500)]
+
+    record.reload()
+    record.click("Edit your word")
+    record.type("Your word", "")
+    record.click("Save")
+    expect seen_by(ann) == "Rushing" and words_shown_to(ann).is_empty()
+    expect record.is_visible("Add a personal word")
+  })
+}
+
+fn words_shown_to(student: TestClient) -> List<Text> {
+  tab = student.open_tab("/")
+  shown = tab.texts(css(".advice p"))
+  tab.close()
+  shown
 }
 
 test "the figure marks the part of the body that the correction is about, and no other" {

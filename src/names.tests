@@ -10,6 +10,7 @@ import ./morning { seen_by }
 import ./notes { noting }
 import ./people { id_of, invited, renaming }
 import ./short_list { short, teacher_with_chart }
+import ./small_circle { new_circle }
 
 fn taken_by(name: Str) -> Text { "{name} already has that name, or one like it." }
 
@@ -77,6 +78,49 @@ test "nobody is invited under the name of a student, an invitee or someone who h
 
     expect consistently(20s, () => since.outgoing_calls("MAIL").is_empty())
     expect names_of(teacher) == ["Teacher", "Ann", "Cy", "陳美玲"]
+  })
+}
+
+test "a name that's only alike is refused at an invited address, and at any other" with scenarios {
+  play(() => {
+    teacher = new_circle().teacher
+    for name in ["Mei Ling", "MEI LING"] {
+      teacher.send(Server.people.invite(name, "mei@example.com", :student))
+    }
+
+    for name in ["MeiLing", "\u{ff2d}ei Ling"] {
+      expect teacher.send(Server.people.invite(name, "mei@example.com", :student)) fails e
+        and e.message
+          == "Mei Ling is already invited at that address. To invite them again, enter that name."
+    }
+
+    for name in ["MEI LING", "MeiLing", "\u{ff2d}ei Ling"] {
+      expect teacher.send(Server.people.invite(name, "ling@example.com", :student)) fails e
+        and e.message == taken_by("Mei Ling")
+    }
+
+    expect names_of(teacher).sorted() == ["Ann", "Bo", "Cy", "Mei Ling", "Teacher"]
+  })
+}
+
+test "a fault's name can have 60 Chinese characters, and a person's 100" with scenarios, test_tabs {
+  (path, field, most) = each(("/faults", "Fault name", 60), ("/people", "Their name", 100))
+  play(() => {
+    tab = new_circle().teacher.open_tab(path)
+    if path == "/faults" {
+      tab.click("Add a fault")
+    } else {
+      tab.click("Change Ann")
+      tab.click("Rename")
+    }
+
+    tab.type(field, "長".repeat(most + 1))
+    tab.click("Save")
+    expect tab.is_visible("Enter a name of up to {most} characters.")
+    tab.type(field, "長".repeat(most))
+    tab.click("Save")
+    tab.reload()
+    expect tab.is_visible("長".repeat(most))
   })
 }
 

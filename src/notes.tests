@@ -2,7 +2,7 @@ import calls { ExportCall }
 import tasks
 import test_tabs { css }
 import server/scenarios { TestClient, becomes_true, kill, start, wait }
-import ./account { joined }
+import ./account { joined, signed_in }
 import ./main { play }
 import ./people { id_of, invited }
 import ./short_list { short, teacher_with_chart }
@@ -192,6 +192,16 @@ test "a senior member goes from student to student, and the tiles count their ti
     tab.click("Finish")
     expect tab.texts(css(".roster b")) == ["Ann", "Cy", "Di"]
     expect tab.texts(css(".roster small")) == ["2 faults noted", "Nothing noted", "1 fault noted"]
+  })
+}
+
+test "a new book has nobody to take notes on, and then no faults to tick" with test_tabs {
+  play(() => {
+    tab = signed_in("teacher").open_tab("/notes")
+    expect tab.is_visible("There's nobody to take notes on yet.")
+    tab.visit("/notes/{invited("Ann").1}")
+    expect tab.is_visible("The teacher hasn't listed any faults yet.")
+    expect tab.texts(css(".next-bar a")) == ["Finish"]
   })
 }
 

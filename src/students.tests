@@ -2,12 +2,14 @@ import calls { Edit, ExportCall }
 import test_tabs { css }
 import server/scenarios { TestClient, becomes_true, kill, move_clock, power_loss, start, wait }
 import ./account { signed_in }
+import ./common_faults { rushing }
 import ./links { arrows }
 import ./main { play }
 import ./notes { Tick, march, marking, noting }
-import ./people { invited }
+import ./people { id_of, invited }
 import ./faults
 import ./short_list { short, teacher_with_chart }
+import ./small_circle { Circle, new_circle }
 
 with scenarios
 
@@ -202,6 +204,23 @@ test "a fault can't be deleted while it's in anyone's record, even as resolved" 
   })
 }
 
+test "a word is refused for someone who was withdrawn, or about a fault that isn't listed" {
+  play(() => {
+    Circle { teacher, ann_id, .. } = new_circle()
+    teacher.send(Server.people.invite("Di", "di@example.com", :student))
+    di_id = id_of(teacher, "di")
+    teacher.send(Server.people.withdraw(di_id))
+    for (student_id, fault_id, reason) in [
+      (copy di_id, rushing, "That person isn't a student in the circle."),
+      (ann_id, 99, "That fault is no longer on the list."),
+      (di_id, 99, "That person isn't a student in the circle."),
+    ] {
+      advising = Server.students.advise(student_id, fault_id, Edit.of("", "Slow down."))
+      expect teacher.send(advising) fails e and e.message == reason
+    }
+  })
+}
+
 // ## Through the page
 
 test "the teacher sees the correction, why it was chosen, and who noted what" with test_tabs {
@@ -231,6 +250,26 @@ test "the teacher sees the correction, why it was chosen, and who noted what" wi
       "Held breath",
       "Feb 28 · Teacher",
     ]
+  })
+}
+
+test "a fault's notes fold once there are four, and the newest is first" with test_tabs {
+  play(() => {
+    Circle { teacher, bo, ann_id, .. } = new_circle()
+    for day in [1, 0] { bo.send(noting(ann_id, rushing, on: day)) }
+    teacher.send(noting(ann_id, rushing))
+    tab = teacher.open_tab("/students/{ann_id}")
+    expect tab.texts(css(".why")) == ["It explains no others, and none has been open for longer."]
+    expect tab.texts(css(".open-faults :is(summary, .notes p)"))
+      == ["Mar 1 · Teacher", "Mar 1 · Bo", "Feb 28 · Bo"]
+
+    teacher.send(noting(ann_id, rushing, on: 0))
+    expect becomes_true(5s, () => tab.is_visible("4 notes"))
+    expect not tab.is_visible("Mar 1 · Bo")
+    tab.click("4 notes")
+    expect tab.is_visible("Mar 1 · Bo")
+    expect tab.texts(css(".notes p"))
+      == ["Mar 1 · Teacher", "Mar 1 · Bo", "Feb 28 · Teacher", "Feb 28 · Bo"]
   })
 }
 
