@@ -328,8 +328,8 @@
   "site/src/checklist_screen.Say.untick: Untick {name} and delete its remark?": "要取消勾選「{name}」，並刪除它的備註嗎？",
   "text: Untick it": "確定刪除",
   "text: Leave without saving your changes?": "變更尚未儲存。仍要離開嗎？",
-  "site/src/checklist_screen.Say.not_saved: Your change to “{box}” wasn't saved for {name}. {reason}": "您對{name}的「{box}」所做的變更未儲存。{reason}",
-  "site/src/checklist_screen.Say.in_doubt: Your change to “{box}” may not have been saved for {name}. Please check.": "您對{name}的「{box}」所做的變更可能未儲存，請確認。",
+  "site/src/checklist_saving.Say.not_saved: Your change to “{box}” wasn't saved for {name}. {reason}": "您對{name}的「{box}」所做的變更未儲存。{reason}",
+  "site/src/checklist_saving.Say.in_doubt: Your change to “{box}” may not have been saved for {name}. Please check.": "您對{name}的「{box}」所做的變更可能未儲存，請確認。",
   "text: An invitation can only make a student or a senior member.": "邀請時只能指定為學員或資深學員。",
   "text: Nobody can be made a teacher until they've accepted their invitation.": "對方接受邀請之後，才能設為老師。",
   "text: I watched their whole form": "我看完了整套拳",

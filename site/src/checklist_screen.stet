@@ -1,63 +1,28 @@
-// The boxes that an observer ticks for one student. Each tick or mark is saved as it's made, and
-// each remark by the time that they leave. Leaving waits for all of those.
-import calls { CallError }
+// The boxes that an observer ticks for one student. checklist_saving.stet saves what they enter,
+// and says when they may leave.
 import editing { Draft }
 import form_state
 import icons { Icon }
 import locale
 import messages { translate }
 import notices { Notices }
-import router { hold_before_leaving }
 import time { Date }
 import widgets/dialog
-import ../../share/fault { BodyArea, Fault, FaultId, ListedFault }
+import ../../share/fault { BodyArea, Fault, ListedFault }
 import ../../src/faults
 import ../../src/notes { MarkBox, Practice, Remark, SheetRow, Tick }
+import ./checklist_saving { checklist_exit, remark_form_id, remark_sender, unsaved_box }
 import ./layout { BackLink, Shell }
 import ./notes_screen { by_name }
 import ./words { area_name }
 
-table Say                                        | text: Literal? {
-  next(name: Text)                               | `Next: {name}`
-  remark_on(name: Text)                          | `Remark on {name}`
-  untick(name: Text)                             | `Untick {name} and delete its remark?`
-  not_saved(box: Text, name: Text, reason: Text) | `Your change to “{box}” wasn't saved for {name}. {reason}`
-  in_doubt(box: Text, name: Text)                | `Your change to “{box}” may not have been saved for {name}. Please check.`
+table Say               | text: Literal? {
+  next(name: Text)      | `Next: {name}`
+  remark_on(name: Text) | `Remark on {name}`
+  untick(name: Text)    | `Untick {name} and delete its remark?`
 }
 
 Say is translated
-
-type Box = tick(Tick) | mark(MarkBox)
-
-const unsaved_box = "unsaved_box"  // The code of a notice from `save_box`.
-var failed_saves = 0
-
-// A notice can outlast the checklist, so it says whose box it's about.
-action save_box(box: Box, is_on: Bool, label: Text, student_name: Text) {
-  overlap if running
-
-  {
-    match box {
-      :tick(tick) => await Server.notes.set_seen(tick, is_on)
-      :mark(mark) => await Server.notes.set_watched(mark, is_on)
-    }
-  } catch error {
-    @failed_saves += 1
-    message = if error.kind is :uncertain {
-      say(:in_doubt(label, student_name))
-    } else {
-      say(:not_saved(label, student_name, error.message))
-    }
-
-    // After a sign-in, the page would reword a `:signed_out` notice, and drop the name.
-    kind = if error.kind is :signed_out { calls.CallErrorKind.failed } else { error.kind }
-    fail CallError { ..error, kind, message, code: unsaved_box }
-  }
-}
-
-// The checklist stays up while the next screen loads. It's too late then to hold the move for a
-// save, so it takes nothing more.
-live is_moving_on = router.url != router.shown_url()
 
 view ChecklistScreen(id: Text, practice: Practice = :today) at "/notes/{id}" in Shell {
   live sheet = await Server.notes.sheet(practice)
@@ -76,26 +41,14 @@ view ChecklistScreen(id: Text, practice: Practice = :today) at "/notes/{id}" in 
 }
 
 view Checklist(student: SheetRow, day: Date, listed: List<ListedFault>) {
-  live is_typing = listed.any(it => form_state.is_dirty(remark_form_id(it.id)))
-  live is_unsaved = @is_typing or save_box.running
-
-  // While a move is held, each remark's form sends itself, and cancels the move if that fails.
-  live leaving = hold_before_leaving(@is_unsaved, translate("Leave without saving your changes?"))
-
-  task leave_once_saved {
-    run while @leaving.is_held
-
-    failed_before = @failed_saves
-    await until @failed_saves != failed_before or not @is_unsaved
-    if @failed_saves == failed_before { @leaving.go_on() } else { @leaving.cancel() }
-  }
+  live exit = checklist_exit(listed.map(it => it.id))
 
   <title>{student.name}</title>
   <header><hgroup><h1>{student.name}</h1><p>{locale.date(day, :full)}</p></hgroup></header>
   if listed.is_empty() {
     <p class="empty">{translate("The teacher hasn't listed any faults yet.")}</p>
   }
-  <fieldset class="checklist" disabled={@is_moving_on}>
+  <fieldset class="checklist" disabled={checklist_saving.is_moving_on}>
     for area in BodyArea.all if listed.any(it => it.fault.area == area) {
       <section>
         <h2 class="eyebrow">{area_name(area)}</h2>
@@ -105,7 +58,7 @@ view Checklist(student: SheetRow, day: Date, listed: List<ListedFault>) {
             student_name={student.name}
             tick={Tick { student_id: student.id, fault_id: each.id, day }}
             remark={student.notes.first_where(note => note.fault_id == each.id)?.remark}
-            leaving={@leaving}
+            exit={@exit}
           />
         }
       </section>
@@ -148,8 +101,8 @@ view WatchedBox(student: SheetRow, day: Date) {
         type="checkbox"
         aria-label={label}
         checked={@is_watched}
-        disabled={@is_moving_on}
-        on.change={save_box(:mark(@box), checked, label, student.name)}
+        disabled={checklist_saving.is_moving_on}
+        on.change={checklist_saving.save_box(:mark(@box), checked, label, student.name)}
       />
       <span><b>{label}</b><small>{translate("Whatever is unticked wasn't seen.")}</small></span>
     </label>
@@ -157,13 +110,7 @@ view WatchedBox(student: SheetRow, day: Date) {
 }
 
 // `remark` is none until the box's tick has been saved.
-view FaultBox(
-  fault: Fault,
-  student_name: Str,
-  tick: Tick,
-  remark: Remark?,
-  leaving: hold_before_leaving,
-) {
+view FaultBox(fault: Fault, student_name: Str, tick: Tick, remark: Remark?, exit: checklist_exit) {
   live is_seen = Server.notes.set_seen.pending_for(tick)?.is_seen else (remark is not none)
   var is_remarking = false
 
@@ -182,7 +129,7 @@ view FaultBox(
     }
 
     @is_remarking = false
-    save_box(:tick(tick), false, fault.name, student_name)
+    checklist_saving.save_box(:tick(tick), false, fault.name, student_name)
   }
 
   <div class="fault-box" class.is-seen={@is_seen}>
@@ -194,7 +141,7 @@ view FaultBox(
         on.change={
           if not checked { return await untick() }
           @is_remarking = false
-          save_box(:tick(tick), true, fault.name, student_name)
+          checklist_saving.save_box(:tick(tick), true, fault.name, student_name)
         }
       />
       <span><b>{fault.name}</b><small>{fault.sign}</small></span>
@@ -206,7 +153,7 @@ view FaultBox(
           tick={tick}
           remark={saved}
           label={label}
-          leaving={leaving}
+          exit={exit}
           on.close={@is_remarking = false}
         />
       } else {
@@ -223,34 +170,21 @@ view FaultBox(
   </div>
 }
 
-fn remark_form_id(fault_id: FaultId) -> Text { "remark-{fault_id}" }
-
-view RemarkForm(tick: Tick, remark: Remark, label: Str, leaving: hold_before_leaving, on.close) {
+view RemarkForm(tick: Tick, remark: Remark, label: Str, exit: checklist_exit, on.close) {
   live id = remark_form_id(tick.fault_id)
   var draft = Draft.of(remark)
   var is_saved = false
-
-  // The reason is shown in this form, which may be far from the link that was tapped.
-  fn stay() {
-    if leaving.is_held { Window.scroll_into_view(@id) }
-    leaving.cancel()
-  }
-
-  task save_to_leave {
-    run while leaving.is_held
-
-    if form_state.is_dirty(@id) { Window.click_match("#{@id} > button", 0) }
-  }
+  live sender = remark_sender(@id, exit)
 
   <form
-    id="remark-{tick.fault_id}"
+    id={@id}
     class="row"
     edits={edit @draft}
     key={"{tick.student_id} {tick.fault_id} {tick.day}"}
-    on.input={leaving.cancel()}
+    on.input={exit.cancel()}
     on.submit={
       // No `catch` would run for text that doesn't fit, or that has changed on another device.
-      on_exit(() => if not @is_saved { stay() })
+      on_exit(() => if not @is_saved { @sender.stay() })
       await Server.notes.set_remark(tick, form)
       @is_saved = true
       on.close()
