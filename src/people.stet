@@ -204,7 +204,15 @@ export mutation withdraw(teacher: Staff, edit db: State, edit tx: Tx, id: Text) 
 
   members.withdraw_invitation(edit tx, id, members.as_staff(teacher), database)
   db.names.remove(id)
-  for key in db.notes.all().under(id).keys() { db.notes.remove(key) }
+  for note_key in db.notes.all().under(id).keys() {
+    // This tells the rules about notes that none is added or changed.
+    invariant every key: RecordKey {
+      not db.notes.has(key) or identical(db.notes.row(key), (old db).notes.row(key))
+    }
+
+    db.notes.remove(note_key)
+  }
+
   for key in db.resolutions.all().under(id).keys() { db.resolutions.remove(key) }
   db.advice.remove(id)
   db.pins.remove(id)

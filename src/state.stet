@@ -1,12 +1,12 @@
 // What the server saves, and the rules that it follows. Rows are held in memory, and each change is
 // synced to a log on disk before the reply is sent.
-part state_proofs
+part state_proofs, state_rules
 
 import time { Date }
 import unicode
 import server/members
 import server/private_rows { Private }
-import server/saved_state
+import server/saved_state { Tx }
 import server/store
 import ../share/causes { Links }
 import ../share/fault { Fault, FaultId }
@@ -81,146 +81,107 @@ pub State is saved_state.Stored {
   staff_role = Role.teacher.rank()
 
   // This runs after every change, whichever mutation, job or sign-up made it. If a rule is broken,
-  // nothing is saved. A `proved require` has it proved that no change breaks the rule above it.
-  fn rules(before: State, after: State, edit tx: saved_state.Tx) {
+  // nothing is saved. A `proved require` has it proved that no change breaks the rule above it, and
+  // only does so in this function. What each rule checks is in state_rules.stet.
+  fn rules(before: State, after: State, edit tx: Tx) {
+    // A new table won't compile until it's listed here.
     State {
-      names,
-      faults,
+      names: _,
+      faults: _,
       last_fault_id: _,
-      links,
-      notes,
-      resolutions,
-      advice,
-      pins,
-      marks,
-      needed_practices,
+      links: _,
+      notes: _,
+      resolutions: _,
+      advice: _,
+      pins: _,
+      marks: _,
+      needed_practices: _,
     } = after
 
-    is_teacher = tx.role >= Role.teacher.rank()
+    // ## People's names
 
-    only_own_name = names.all_changes(before.names, (member_id, _, _) => member_id == tx.user_id)
     tx.guard_rule(
       "only the teacher adds or removes someone else's name",
-      only_own_name or is_teacher,
+      teacher_names_others(before, after, tx),
     )
 
-    // The circle knows whose record is whose by its name, so another name would hand it over.
-    teacher_renames = names.all_old_rows(before.names, _ => is_teacher)
-    kept_names = tx.keeps_rule("only the teacher changes or removes a name", teacher_renames)
+    kept_names = tx.keeps_rule(
+      "only the teacher changes or removes a name",
+      teacher_renames(before, after, tx),
+    )
     proved require kept_names
 
-    // These three aren't invariants or types, since a book that already has such names has to open.
-    names_differ = names.all_changes(before.names, (member_id, _, saved) => {
-      name = saved else return true
-      not is_in_circle(tx.members, member_id)
-        or namesake(after, tx.members, member_id, name) is none
-    })
+    tx.guard_rule(
+      "nobody in the circle is given a name like another's",
+      names_differ(before, after, tx),
+    )
 
-    tx.guard_rule("nobody in the circle is given a name like another's", names_differ)
+    tx.guard_rule("nobody is given a blank name", names_show(before, after))
 
-    faults_differ = faults.all_changes(before.faults, (id, previous, saved) => {
-      saved is not some(fault)
-        or previous?.name == fault.name
-        or not has_twin_fault(after, id, fault.name)
-    })
+    // ## Faults and their links
 
-    tx.guard_rule("no fault is given a name like another's", faults_differ)
-
-    names_show = names.all_new_values(before.names, it => copy it, name => not shows_nothing(name))
-      and faults.all_new_values(before.faults, it => copy it.name, name => not shows_nothing(name))
-    tx.guard_rule("nobody and no fault is given a blank name", names_show)
-
-    teacher_lists = faults.all_changes(before.faults, (_, _, _) => is_teacher)
-      and (is_teacher or links == before.links)
-    kept_list = tx.keeps_rule("only the teacher changes the faults and their links", teacher_lists)
+    kept_list = tx.keeps_rule(
+      "only the teacher changes the faults and their links",
+      teacher_lists(before, after, tx),
+    )
     proved require kept_list
 
-    // A fault that nobody has can still be what lets one of their faults explain another.
-    chains_stay = faults.all_changes(before.faults, (id, _, saved) => {
-      saved is not none or before.links.all(into => before.links.all(onward => {
-        into.effect != id
-          or onward.cause != id
-          or causes.effects_of(links, into.cause).has(onward.effect)
-      }))
-    })
-
-    kept_chains = tx.keeps_rule("deleting a fault breaks no chain between others", chains_stay)
+    kept_chains =
+      tx.keeps_rule("deleting a fault breaks no chain between others", chains_stay(before, after))
     proved require kept_chains
 
-    teacher_judges = resolutions.all_changes(before.resolutions, (_, _, _) => is_teacher)
-      and advice.all_changes(before.advice, (_, _, _) => is_teacher)
-    kept_judging =
-      tx.keeps_rule("only the teacher resolves a fault or writes advice", teacher_judges)
-    proved require kept_judging
+    tx.guard_rule("no fault is given a name like another's", fault_names_differ(before, after))
 
-    teacher_pins = pins.all_changes(before.pins, (_, _, _) => is_teacher)
-    kept_pinning = tx.keeps_rule("only the teacher pins or unpins", teacher_pins)
-    proved require kept_pinning
+    tx.guard_rule("no fault is given a blank name", fault_names_show(before, after))
 
-    // A pin that was left would only wait, and take over again when its fault returned. One with
-    // another owner isn't this student's, and the invariants refuse it.
-    resolving_unpins = resolutions.all_changes(before.resolutions, (key, _, saved) => {
-      stored = saved else return true
-      pins.get(key.0) is not some(pin)
-        or pin.owner != key.0
-        or inside(pin) != inside(stored).fault_id
-    })
-
-    kept_unpinning = tx.keeps_rule("resolving a fault ends its pin", resolving_unpins)
-    proved require kept_unpinning
-
-    observers_note = notes.all_changes(before.notes, (key, _, saved) => {
-      stored = saved else return true
-      tx.role >= Role.senior.rank()
-        and stored.owner == key.0
-        and stored.owner != tx.user_id
-        and inside(stored).observer_id == tx.user_id
-    })
+    // ## Notes
 
     kept_observers = tx.keeps_rule(
       "only observers note faults, in their own name and about others",
-      observers_note,
+      observers_note(before, after, tx),
     )
     proved require kept_observers
 
-    authors_edit = notes.all_changes(before.notes, (_, previous, saved) => {
-      stored = previous else return true
-      inside(stored).observer_id == tx.user_id or (is_teacher and saved is none)
-    })
-
-    kept_authors =
-      tx.keeps_rule("only its author changes a note, or the teacher removes it", authors_edit)
+    kept_authors = tx.keeps_rule(
+      "only its author changes a note, or the teacher removes it",
+      authors_edit(before, after, tx),
+    )
     proved require kept_authors
 
-    // The teacher can remove a mistake however old it is.
-    are_recent = notes.all_changes(before.notes, (_, previous, saved) => {
-      stored = previous else return true
-      days.is_recent(inside(stored).day, tx.now) or (is_teacher and saved is none)
-    })
-      and notes.all_new_values(
-        before.notes,
-        it => inside(it).day,
-        day => days.is_recent(day, tx.now),
-      )
-
-    kept_recent = tx.keeps_rule("a note is only made or changed on its day or the next", are_recent)
+    kept_recent = tx.keeps_rule(
+      "a note is only made or changed on its day or the next",
+      notes_are_recent(before, after, tx),
+    )
     proved require kept_recent
 
-    observers_mark = marks.all_changes(before.marks, (key, _, saved) => {
-      (student_id, day, observer_id) = key
-      (is_teacher and saved is none)
-        or (tx.role >= Role.senior.rank()
-          and observer_id == tx.user_id
-          and student_id != tx.user_id
-          and days.is_recent(day, tx.now))
-    })
+    // ## Marks and the number of clear practices
 
-    kept_marks = tx.keeps_rule("a mark is made and removed as a tick is", observers_mark)
+    kept_marks =
+      tx.keeps_rule("a mark is made and removed as a tick is", observers_mark(before, after, tx))
     proved require kept_marks
 
-    teacher_sets = is_teacher or needed_practices == before.needed_practices
-    kept_number = tx.keeps_rule("only the teacher sets the number of clear practices", teacher_sets)
+    kept_number = tx.keeps_rule(
+      "only the teacher sets the number of clear practices",
+      teacher_sets_number(before, after, tx),
+    )
     proved require kept_number
+
+    // ## Resolutions and personal words
+
+    kept_judging = tx.keeps_rule(
+      "only the teacher resolves a fault or writes advice",
+      teacher_judges(before, after, tx),
+    )
+    proved require kept_judging
+
+    // ## Pins
+
+    kept_pinning = tx.keeps_rule("only the teacher pins or unpins", teacher_pins(before, after, tx))
+    proved require kept_pinning
+
+    kept_unpinning =
+      tx.keeps_rule("resolving a fault ends its pin", resolving_unpins(before, after))
+    proved require kept_unpinning
   }
 
   // These are tested on the saved rows too, when a new release starts.
