@@ -86,7 +86,7 @@ Where the proofs stop:
 - That no other reply, count or refusal gives away a record, a pin, someone else's mark or what looks gone. The compiler checks that only the rules and three functions in src/access.stet can look inside one, and each of the three is proved to return only the rows that it should. Any code can still count rows, though, can tell who has a pin but not of what, can read from an index who noted whom on which day, and can read the marks, which say no more than that. So tests play a scene with a secret and without it, and compare all that is then sent to a student, a newcomer or a senior member, whose own record is one of the secrets. They don't compare how long a reply takes, and a student's does take about 0.15 ms longer for each 1,000 notes about them.
 - That only an observer gets the list of faults.
 - That it all fits together. src/model.tests plays generated days of ticks, marks, links, resolutions, pins, changes of the number, undoing and restarts on the server and on a plain model, and compares them after each step. It ends by resolving faults together, and trying to delete each one.
-- Accounts, invitations, corrected addresses, and the teacher's other changes, such as editing a fault. src/names.tests compares generated invitations, renamings and lettings-in with a plain model, and does the same for faults, so that a name is refused only if it's taken or blank. It also has the marks on a book that already has names alike, and src/twins.tests opens one that has twin faults and blank names.
+- Accounts, invitations, corrected addresses, and the teacher's other changes, such as editing a fault. src/names.tests compares generated invitations, renamings and lettings-in with a plain model, and does the same for faults, so that a name is refused only if it's taken or blank. It also has the marks on a book that already has names alike, and src/old_names.tests opens one that has faults' names alike and blank names.
 - That a tick or a mark is saved, or its author is warned before they leave. src/ticks.tests plays generated taps and ways out on a line that's dead, slow or losing messages.
 - That a remark isn't lost. src/remarks.tests plays generated taps, typing and ways out of a checklist against a plain model. src/ticks.tests also tries entering things while the next screen loads.
 - Everything on the page, including the map and the Chinese. So are people who act at once, lost replies, crashes and midnight in Taipei.

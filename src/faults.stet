@@ -32,18 +32,9 @@ fn save(edit db: State, id: FaultId, fault: Fault) {
   // A name that an older book already has is kept, so that the fault's other details can change.
   claim succeeds
     == ((old db).faults.row(id)?.name == fault.name
-      or not (names.shows_nothing(fault.name) or names.has_twin_fault(old db, id, fault.name)))
+      or not (names.shows_nothing(fault.name) or names.fault_has_namesake(old db, id, fault.name)))
 
-  if db.faults.get(id)?.name != fault.name {
-    if names.shows_nothing(fault.name) {
-      fail calls.invalid("Enter a name of up to 60 characters.", field: "name")
-    }
-
-    if names.has_twin_fault(db, id, fault.name) {
-      fail calls.invalid("Another fault already has that name.", field: "name")
-    }
-  }
-
+  if db.faults.get(id)?.name != fault.name { names.check_for_fault(db, id, fault.name) }
   db.faults.put(id, fault)
 }
 

@@ -1,14 +1,14 @@
 // Scenes run the real main on a simulated network, disk and clock.
 import server/rules
 import server/scenarios { kill, start }
+import ./old_names { write_old_names }
 import ./roles { Role }
 import ./sample_circle { sample_circle }  // so that stet eval has it
-import ./twins { write_book_with_twins }
 
 // Starts the server and runs a scene.
 pub fn play(scene: fn()) { play_on(:new, scene) }
 
-// A scene that calls `give_role_unchecked` needs `old_roles`. src/twins.tests writes `old_names`.
+// A scene that calls `give_role_unchecked` needs `old_roles`. old_names.tests writes the other.
 pub type Book = new | old_roles | old_names
 
 pub fn play_on(book: Book, scene: fn()) {
@@ -28,7 +28,7 @@ pub fn play_on(book: Book, scene: fn()) {
 }
 
 fn main_on_old_names() -> u8 {
-  _ = write_book_with_twins() catch e { panic("{e}") }
+  _ = write_old_names() catch e { panic("{e}") }
   main()
 }
 

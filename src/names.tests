@@ -4,7 +4,8 @@ import test_tabs { css }
 import server/scenarios { Reply, TestClient, anonymous, checkpoint, consistently, kill, start }
 import ../share/fault { Fault }
 import ./account { joined, mailed_code, signed_in }
-import ./faults
+import ./common_faults { leaning, stance }
+import ./faults { add_fault }
 import ./main { give_role_unchecked, play, play_on }
 import ./morning { seen_by }
 import ./notes { noting }
@@ -213,6 +214,91 @@ test "a teacher who reads Chinese is told in Chinese whose name it is" with scen
     tab.type("姓名", "Teacher")
     tab.click("儲存")
     expect tab.is_visible("Teacher已使用相同或相近的姓名。")
+  })
+}
+
+// ## Faults, and blank names
+
+pub const fault_is_taken = "Another fault already has that name."
+
+pub fn rename_fault(teacher: TestClient, id: FaultId, name: Str) {
+  fault = teacher.send(Server.faults.one(id)).fault
+  _ = teacher.send(Server.faults.update(id, Edit.of(fault, Fault { ..fault, name })))
+}
+
+test "no fault is added or renamed as another's namesake, though one can be respelled"
+    with scenarios {
+  play(() => {
+    teacher = new_circle().teacher
+    listed = teacher.send(Server.faults.list())
+    for name in [
+      "Narrow  stance",
+      "Narrowstance",
+      "Narrow\u{200b} stance",
+      "\u{ff2e}arrow stance",
+    ] {
+      expect add_fault(teacher, name) fails e and e.message == fault_is_taken
+      expect rename_fault(teacher, leaning, name) fails e and e.message == fault_is_taken
+    }
+
+    expect teacher.send(Server.faults.list()) == listed
+    rename_fault(teacher, stance, "Narrow Stance")
+    expect teacher.send(Server.faults.one(stance)).fault.name == "Narrow Stance"
+  })
+}
+
+test "a name that shows as nothing is refused wherever one is entered, and no mail goes"
+    with scenarios {
+  blank = each("\u{3164}", "\u{2800}")
+  play(() => {
+    circle = new_circle()
+    (teacher, since) = (copy circle.teacher, checkpoint())
+    for_fault = "Enter a name of up to 60 characters."
+    expect add_fault(teacher, blank) fails e and e.message == for_fault
+    expect rename_fault(teacher, leaning, blank) fails e and e.message == for_fault
+
+    for_person = "Enter a name of up to 100 characters."
+    expect anonymous()
+        .send(Server.account.join(blank, "di@example.com", "a-password", none)) fails e
+      and e.message == for_person
+    expect teacher.send(Server.people.invite(blank, "di@example.com", :student)) fails e
+      and e.message == for_person
+    expect teacher.send(renaming(teacher, circle.ann_id, blank)) fails e and e.message == for_person
+    expect teacher.send(Server.account.rename(Edit.of("Teacher", blank))) fails e
+      and e.message == for_person
+    expect consistently(20s, () => since.outgoing_calls("MAIL").is_empty())
+  })
+}
+
+test "the forms say why a name that shows as nothing is refused" with scenarios, test_tabs {
+  play(() => {
+    tab = new_circle().teacher.open_tab("/people")
+    if each(true, false) {
+      tab.click("Invite someone")
+      tab.type("Their email", "di@example.com")
+    } else {
+      tab.click("Change Ann")
+      tab.click("Rename")
+    }
+
+    tab.type("Their name", "\u{3164}")
+    tab.press_in("Their name", "enter")
+    expect tab.has_text(css("dialog form"), "Enter a name of up to 100 characters.")
+  })
+}
+
+test "a name that shows as nothing is refused in Chinese too" with scenarios, test_tabs {
+  (path, opener, field, told) = each(
+    ("/faults", "新增毛病", "名稱", "請輸入名稱，最多 60 字。"),
+    ("/account", "", "大家怎麼稱呼您", "請輸入姓名，最多 100 字。"),
+  )
+
+  play(() => {
+    tab = signed_in("teacher").open_tab("{path}?lang=zh-TW")
+    if opener != "" { tab.click(opener) }
+    tab.type(field, "\u{3164}")
+    tab.press_in(field, "enter")
+    expect tab.has_text(css("body"), told)
   })
 }
 

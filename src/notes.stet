@@ -98,7 +98,7 @@ export mutation set_seen(user: User, edit db: State, edit tx: Tx, tick: Tick, is
     note = Note { id: tx.new_id(), fault_id: tick.fault_id, observer_id: user.id, day: tick.day }
     spec key = (tick.student_id, note.id)
     db.notes.insert((tick.student_id, note.id), Private(tick.student_id, note))
-    prove db.notes.row(key) is some(stored) and not db.is_twinned(key, stored)
+    prove db.notes.row(key) is some(stored) and not db.is_repeated_tick(key, stored)
   }
 }
 

@@ -91,6 +91,9 @@ Invitation is backend.Change {
 
     // An address that's already invited keeps its account, and so its record.
     if db.names.get(member.id) is some(invited_as) {
+      // A match lets the invitation through, so this is narrower than `names.key_of`, whose match
+      // refuses. Only capitals and outer spaces may differ, and a new spelling isn't quietly
+      // dropped.
       if unicode.name_key(invited_as) != unicode.name_key(@name) {
         fail calls.invalid(
           `{name} is already invited at that address. To invite them again, enter that name.`,
@@ -172,11 +175,7 @@ export mutation rename(
 fn give_name(edit db: State, everyone: Members, id: Str, name: UserName) {
   claim succeeds == (not names.shows_nothing(name) and names.is_free(old db, everyone, id, name))
 
-  names.check_shows(name)
-  if names.namesake(db, everyone, id, name) is some(other) {
-    fail calls.invalid(`{name} already has that name, or one like it.`).with_value("name", other)
-  }
-
+  names.check_for_person(db, everyone, id, name)
   db.names.put(id, name)
 }
 

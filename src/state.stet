@@ -12,14 +12,16 @@ import ../share/causes { Links }
 import ../share/fault { Fault, FaultId }
 import ./absence { NeededPractices }
 import ./days
-import ./names { has_twin_fault, is_in_circle, namesake, shows_nothing }
+import ./names { fault_has_namesake, is_in_circle, namesake, shows_nothing }
 import ./record { Advice, Note, Record, Resolution }
 import ./roles { Role }
 
 pub type UserName = Text
   where not it.is_blank() and it.char_count() <= 100, "Enter a name of up to 100 characters."
 
-// This holds in every book. The rules have a stricter test, for names that are given now.
+// No two faults' names differ only in capitals or outer spaces. Every book has kept to that, so it
+// can be a unique index, which covers all the saved rows. An index of `names.key_of` couldn't hold
+// an older book's namesakes, so the rules compare by that, and only when a name is given.
 pub data FaultIndexes { name: store.Index<Text> }
 
 pub FaultIndexes is store.Indexes<FaultId, Fault> {
@@ -221,7 +223,7 @@ pub State is saved_state.Stored {
 
     ticks_once = notes.all_changes(before.notes, (key, previous, saved) => {
       stored = saved else return true
-      (previous is some(was) and is_same_tick(was, stored)) or not after.has_twin(key, stored)
+      (previous is some(was) and is_same_tick(was, stored)) or not after.repeats_a_tick(key, stored)
     })
 
     kept_once = checks.keeps_rule("one person's tick counts once", ticks_once)
@@ -269,8 +271,8 @@ fn is_same_tick(one: Private<Note>, other: Private<Note>) -> Bool {
 
 // Whether another note is of the same fault in the same student, by the same person on the same
 // day.
-fn State.has_twin(self, key: RecordKey, stored: Private<Note>) -> Bool {
-  claim result == @is_twinned(key, stored)
+fn State.repeats_a_tick(self, key: RecordKey, stored: Private<Note>) -> Bool {
+  claim result == @is_repeated_tick(key, stored)
 
   sheet_row = (copy inside(stored).observer_id, copy stored.owner, inside(stored).day)
   rows = @notes.all_with_key(it => it.sheet_row, sheet_row).to_list()

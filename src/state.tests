@@ -88,7 +88,7 @@ test "no fault is given a name like another's, and nobody and no fault a blank o
   expect not is_allowed("lin", :teacher, db => db.names.put(each("di", "ed"), "\u{3164}"))
 }
 
-test "a fault that's already a twin or blank can keep its name while its cue changes" {
+test "a fault that's already a namesake or blank can keep its name while its cue changes" {
   var before = sample_state(), tx = saved_state.fake_tx("lin", Moment.epoch(), Role.teacher.rank())
   fault = fault_named(each("Narrow  stance", "\u{3164}"))
   before.faults.insert(5, fault)

@@ -177,7 +177,7 @@ pub spec fn State.is_ticked(
   }
 }
 
-pub spec fn State.is_twinned(self, key: RecordKey, stored: Private<Note>) -> Bool {
+pub spec fn State.is_repeated_tick(self, key: RecordKey, stored: Private<Note>) -> Bool {
   any other_key: RecordKey {
     other_key != key and @notes.row(other_key) is some(other) and is_same_tick(stored, other)
   }

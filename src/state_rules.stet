@@ -51,7 +51,7 @@ fn fault_names_differ(before: State, after: State) -> Bool {
   after.faults.all_changes(before.faults, (id, previous, saved) => {
     saved is not some(fault)
       or previous?.name == fault.name
-      or not has_twin_fault(after, id, fault.name)
+      or not fault_has_namesake(after, id, fault.name)
   })
 }
 
