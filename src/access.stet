@@ -35,6 +35,8 @@ pub fn fault(db: State, id: FaultId) -> Fault {
   db.faults.get(id) else fail calls.not_found("That fault is no longer on the list.")
 }
 
+pub fn check_listed(db: State, id: FaultId) { _ = fault(db, id) }
+
 // ## Students
 
 // Senior members are students too, and so is someone who hasn't yet accepted their invitation.

@@ -24,7 +24,8 @@ export mutation add(teacher: Staff, edit db: State, cause: FaultId, effect: Faul
     if other != Link { cause, effect } { db.links.has(other) == (old db.links).has(other) }
   }
 
-  (name, _) = (access.fault(db, cause).name, access.fault(db, effect))
+  name = access.fault(db, cause).name
+  access.check_listed(db, effect)
   db.links = causes.with_link(db.links, Link { cause, effect }) else {
     way_back = chart(teacher, db).chain_text(effect, cause)
     fail calls.invalid(`That link would make a fault cause itself: {loop}.`)

@@ -140,7 +140,7 @@ fn find_note(db: State, tx: Tx, user: User, tick: Tick) -> Note? {
   }
 
   access.check_may_observe(tx.members, user, tick.student_id)
-  _ = access.fault(db, tick.fault_id)
+  access.check_listed(db, tick.fault_id)
   check_recent(tick.day, tx.now)
   notes = access.own_notes(db, user, tick.student_id, tick.day)
   notes.first_where(note => note.fault_id == tick.fault_id)

@@ -3,7 +3,6 @@ import calls { Edit }
 import time { Date }
 import server/backend { Now, Staff, Tx, User }
 import server/http
-import server/private_rows { Private }
 import server/saved_state
 import ../share/chart { Chart }
 import ../share/correction
@@ -13,8 +12,9 @@ import ./access
 import ./account
 import ./days
 import ./links
-import ./record { Record, Resolution }
-import ./state { RecordKey, database, State }
+import ./record { Record }
+import ./resolutions
+import ./state { database, State }
 import ./students { Evidence }
 
 pub type NeededPractices = absence.NeededPractices
@@ -155,8 +155,7 @@ export mutation resolve(
 
   // A fault that a request names twice is still resolved once.
   fault_ids = Set.of(selected.map(seen => seen.fault_id)).keys()
-  add_resolutions(edit db, edit tx, student_id, fault_ids, today)
-  if student.pin is some(id) and fault_ids.has(id) { db.pins.remove(student_id) }
+  resolutions.add(edit db, edit tx, student_id, student.pin, fault_ids)
   proof state.resolving_leaves_the_rest(
     old db,
     db,
@@ -164,31 +163,6 @@ export mutation resolve(
     selected.map(seen => seen.fault_id),
     today,
   )
-}
-
-fn add_resolutions(edit db: State, edit tx: Tx, student_id: Str, fault_ids: [FaultId], day: Date) {
-  proved require every j in 0..fault_ids.size {
-    every i in 0..j { fault_ids[i] != fault_ids[j] }
-  }
-
-  claim db.resolves_just(old db, student_id, fault_ids, day) and identical(db.pins, old db.pins)
-
-  for done, fault_id in fault_ids {
-    invariant db.resolves_just(old db, student_id, fault_ids[..done], day)
-    invariant identical(db.pins, old db.pins)
-
-    spec so_far = db
-    resolution = Resolution { id: tx.new_id(), fault_id, day }
-    spec new_key = (student_id, resolution.id)
-    db.resolutions.insert((student_id, resolution.id), Private(student_id, resolution))
-    prove not (old db).resolutions.has(new_key)
-    prove db.added_resolution(old db, new_key) == Resolution { id: new_key.1, fault_id, day }
-    prove every key: RecordKey {
-      if key != new_key {
-        db.added_resolution(old db, key) == so_far.added_resolution(old db, key)
-      }
-    }
-  }
 }
 
 fn check_still_gone(db: State, student: ReadyStudent, seen: Evidence) {

@@ -10,6 +10,7 @@ import ./access
 import ./account
 import ./days
 import ./record { Note, Record, Resolution }
+import ./resolutions
 import ./state { State }
 
 pub data ShownNote { key id: Text, observer: Text, day: Date, remark: Text }
@@ -71,10 +72,10 @@ export query page(teacher: Staff, db: State, now: Now, id: Text) -> StudentPage 
     }
   }
 
-  name = student_name(db, id)
+  check_has_account(db, id)
   record = access.record(db, teacher, id)
   StudentPage {
-    name,
+    name: account.name_of(db, id),
     correction: record.correction(db.links),
     pin: record.pin.map(fault_id => ShownPin {
       fault_id,
@@ -95,8 +96,11 @@ export query page(teacher: Staff, db: State, now: Now, id: Text) -> StudentPage 
   }
 }
 
-fn student_name(db: State, id: Str) -> Text {
-  db.names.get(id) else fail calls.not_found("That person isn't a student in the circle.")
+// Someone who has left still has a name and a record, but a withdrawn invitee has neither.
+fn check_has_account(db: State, id: Str) {
+  if not db.names.has(id) {
+    fail calls.not_found("That person isn't a student in the circle.")
+  }
 }
 
 fn open_faults(
@@ -175,9 +179,7 @@ export mutation resolve(teacher: Staff, edit db: State, edit tx: Tx, seen: Seen<
     message: "The notes of this fault have changed. Look them over, and try again.",
   )
 
-  resolution = Resolution { id: tx.new_id(), fault_id, day: days.today(tx.now) }
-  db.resolutions.insert((student_id, resolution.id), Private(student_id, resolution))
-  if record.pin == fault_id { db.pins.remove(student_id) }
+  resolutions.add(edit db, edit tx, student_id, record.pin, [fault_id])
 }
 
 // The notes that the resolution had settled count again. A pin that it ended doesn't come back.
@@ -229,7 +231,8 @@ export mutation advise(
     }
   }
 
-  _ = (student_name(db, student_id), access.fault(db, fault_id))
+  check_has_account(db, student_id)
+  access.check_listed(db, fault_id)
   var record = access.record(db, teacher, student_id)
   record.advice[fault_id] = change.over(record.advice_on(fault_id))
   db.advice.put(student_id, Private(student_id, record.advice))
