@@ -84,20 +84,29 @@ fn student_row(db: State, teacher: Staff, id: Str, today: Date) -> StudentRow {
   claim if succeeds { shows_what_looks_gone(db, teacher, today, result) }
 
   record = access.record(db, teacher, id)
-  (correction, open) = (record.correction(db.links), record.open_faults())
+  correction = record.correction(db.links)
   watched_days = access.watched_days(db, teacher, id, today)
-  absences = open.map(fault => absence.of(record, fault, watched_days, db.needed_practices))
+  absences = absence.of_open_faults(record, watched_days, db.needed_practices)
+  prove every fault: FaultId {
+    absences.any(it => it.id == fault and it.absence.looks_gone)
+      == absence.looks_gone(db.record_of(id), fault, watched_days, db.needed_practices)
+  }
+
+  is_ready = absences.any(it => it.absence.looks_gone)
+  prove is_ready == any fault: FaultId {
+    absence.looks_gone(db.record_of(id), fault, watched_days, db.needed_practices)
+  }
+
   StudentRow {
     id,
     name: account.name_of(db, id),
     correction: correction.map(chosen => copy access.fault(db, chosen).name),
-    open: open.size,
+    open: absences.size,
     resolved: record.resolutions.size,
     last_noted: record.notes.map(note => note.day).max(),
     last_watched: watched_days.max(),
     correction_is_pinned: correction is some(chosen) and record.pin == chosen,
-    correction_looks_gone: correction is some(chosen)
-      and absence.of(record, chosen, watched_days, db.needed_practices).looks_gone,
-    is_ready: absences.any(it => it.looks_gone),
+    correction_looks_gone: absences.any(it => it.id == correction and it.absence.looks_gone),
+    is_ready,
   }
 }

@@ -88,22 +88,31 @@ fn ready_student(db: State, teacher: Staff, id: Str, today: Date) -> ReadyStuden
 
   record = access.record(db, teacher, id)
   watched_days = access.watched_days(db, teacher, id, today)
-  (open, notes) = (record.open_faults(), record.open_notes())
-  faults = open.sorted().map(fault_id => GoneFault {
-    id: fault_id,
-    absence: absence.of(record, fault_id, watched_days, db.needed_practices),
-    evidence: students.evidence(id, fault_id, notes),
-  })
-
-  prove every fault_id in open {
-    any fault in faults { fault.id == fault_id }
+  absences = absence.of_open_faults(record, watched_days, db.needed_practices)
+  (open, notes) = (absences.map(it => it.id), record.open_notes())
+  looking_gone = absences.filter(it => it.absence.looks_gone).sorted_by(it => it.id)
+  prove every it in looking_gone { absences.has(it) and it.absence.looks_gone }
+  prove every it in absences {
+    if it.absence.looks_gone { looking_gone.has(it) }
   }
 
-  gone = faults.filter(fault => fault.absence.looks_gone)
+  gone = looking_gone.map(it => GoneFault {
+    id: it.id,
+    absence: it.absence,
+    evidence: students.evidence(id, it.id, notes),
+  })
+
+  prove every it in looking_gone {
+    any fault in gone { fault.id == it.id }
+  }
+
   prove every fault_id: FaultId {
-    if absence.looks_gone(record, fault_id, watched_days, db.needed_practices) {
-      any fault in gone { fault.id == fault_id }
-    }
+    (any fault in gone { fault.id == fault_id })
+      == absence.looks_gone(record, fault_id, watched_days, db.needed_practices)
+  }
+
+  prove every fault in gone {
+    fault.absence.is_true_of(record, fault.id, watched_days, db.needed_practices)
   }
 
   ReadyStudent { id, name: account.name_of(db, id), open, pin: record.pin, gone }

@@ -71,18 +71,19 @@ fn settles(resolution: Resolution, note: Note) -> Bool {
     and (note.id < resolution.id or 0 <= resolution.day.day_number() - note.day.day_number() <= 1)
 }
 
+fn Record.is_settled(self, note: Note) -> Bool {
+  @resolutions.any(resolution => settles(resolution, note))
+}
+
 pub fn Record.open_notes(self) -> List<Note> {
   claim identical(result, @notes.filter(note => @counts(note)))
 
-  @notes.filter(note => not @resolutions.any(resolution => settles(resolution, note)))
+  @notes.filter(note => not @is_settled(note))
 }
 
 // The latest day for which a note of this fault still counts.
 pub fn Record.last_seen(self, fault_id: FaultId) -> Date? {
-  counting = @notes.filter(note => {
-    note.fault_id == fault_id and not @resolutions.any(resolution => settles(resolution, note))
-  })
-
+  counting = @notes.filter(note => note.fault_id == fault_id and not @is_settled(note))
   counting.map(note => note.day).max()
 }
 

@@ -15,11 +15,13 @@ pub fn add(edit db: State, edit tx: Tx, student_id: Str, pin: FaultId?, fault_id
   }
 
   claim db.resolves_just(old db, student_id, fault_ids, days.today((old tx).now))
+  claim db.resolutions.has_same_origin(old db.resolutions)
   claim db.ends_pin(old db, student_id, fault_ids)
 
   day = days.today(tx.now)
   for done, fault_id in fault_ids {
     invariant db.resolves_just(old db, student_id, fault_ids[..done], day)
+    invariant db.resolutions.has_same_origin(old db.resolutions)
     invariant identical(db.pins, old db.pins)
 
     spec so_far = db

@@ -11,7 +11,7 @@ import ./account
 import ./days
 import ./record { Note, Record, Resolution }
 import ./resolutions
-import ./state { State }
+import ./state { RecordKey, State }
 
 pub data ShownNote { key id: Text, observer: Text, day: Date, remark: Text }
 
@@ -117,14 +117,15 @@ fn open_faults(
     shown.absence.is_true_of(record, shown.id, watched_days, db.needed_practices)
   }
 
-  (open, notes) = (record.open_faults(), record.open_notes())
-  faults = open.map(id => OpenFault {
-    id,
-    explains: correction.explained_by(db.links, open, id),
-    notes: newest_first(db, notes.filter(note => note.fault_id == id)),
-    evidence: evidence(student_id, id, notes),
-    advice: record.advice_on(id),
-    absence: absence.of(record, id, watched_days, db.needed_practices),
+  absences = absence.of_open_faults(record, watched_days, db.needed_practices)
+  (open, notes) = (absences.map(it => it.id), record.open_notes())
+  faults = absences.map(it => OpenFault {
+    id: it.id,
+    explains: correction.explained_by(db.links, open, it.id),
+    notes: newest_first(db, notes.filter(note => note.fault_id == it.id)),
+    evidence: evidence(student_id, it.id, notes),
+    advice: record.advice_on(it.id),
+    absence: it.absence,
   })
 
   faults.sorted_by(fault => -fault.explains.size)
@@ -180,6 +181,17 @@ export mutation resolve(teacher: Staff, edit db: State, edit tx: Tx, seen: Seen<
   )
 
   resolutions.add(edit db, edit tx, student_id, record.pin, [fault_id])
+  prove any key: RecordKey { db.added_resolution(old db, key)?.fault_id == fault_id }
+  prove every key: RecordKey {
+    if db.added_resolution(old db, key) is not none {
+      db.resolutions.differs_only_at(old db.resolutions, (student_id, key.1))
+        and db.has_resolution(student_id, Resolution {
+          id: key.1,
+          fault_id,
+          day: days.today(tx.now),
+        })
+    }
+  }
 }
 
 // The notes that the resolution had settled count again. A pin that it ended doesn't come back.
