@@ -298,7 +298,6 @@
   "text: To keep someone out, disable their account.": "若不想讓某人使用，請停用其帳號。",
   "text: You can only note today's practice or yesterday's.": "只能記錄今天或昨天的練習。",
   "text: You don't have enough storage left for that.": "您的儲存空間不足。",
-  "text: You need an invitation to join.": "需要邀請才能加入。",
   "text: You sign in with your organization's account, so you can't add another way to sign in.": "您是用所屬組織的帳號登入，無法新增其他登入方式。",
   "text: You've already been invited. To choose a password, open the link in your invitation. If that's lost or has expired, ask to be invited again.": "您已受邀。請開啟邀請信中的連結來設定密碼。如果信件遺失或已過期，請老師重新邀請。",
   "text: You've already begun a list of your own.": "您已經建立了自己的清單。",
