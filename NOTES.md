@@ -9,7 +9,7 @@ These are the rules that must always hold, and then the other rules that neither
 | A senior member | The same, and the students' names, the list of faults and their own notes and marks of today and yesterday | Notes the faults that they saw in others, and marks whom they watched |
 | The teacher | Everything | Notes and marks too. Only she changes the faults and their links, resolves a fault, pins or unpins, sets the number of clear practices, gives roles, and changes a name or an address |
 
-- Nobody can find out more than the table shows them. So only a teacher learns of anyone else's notes or marks, how many there are or who made them, another student's correction or resolved faults, what looks gone, or a pin.
+- Nobody can find out or do more than the table gives them. So neither a student nor a senior member can find out what else was noted about them, how much, or by whom. Only a teacher learns of a note or a mark that someone else made, another student's correction or resolved faults, what looks gone, or a pin.
 - A student has exactly one correction while any fault of theirs is open, and otherwise none. The student, their page and the overview always have the same one.
 - The correction is the pinned fault, unless the pin is waiting. Otherwise it's the open fault that explains the most of the student's other open faults. Pinned or not, a fault is never chosen while one of its causes is open.
 - A fault that was resolved today isn't that student's correction today, unless the teacher undoes it. The one exception takes a clock that was wrong by a day or more: a note that was saved after the resolution, and is dated later than today or earlier than yesterday, counts until the fault is resolved again.
