@@ -28,9 +28,8 @@ Invitation is backend.Change {
 
     // An address that's already invited keeps its account, and so its record.
     if db.names.get(member.id) is some(invited_as) {
-      // A match lets the invitation through, so this is narrower than `names.key_of`, whose match
-      // refuses. Only capitals and outer spaces may differ, and a new spelling isn't quietly
-      // dropped.
+      // Only capitals and outer spaces may differ here. `names.key_of` is made to refuse any name
+      // that's alike, so it would take "MeiLing" for "Mei Ling", and quietly drop the new spelling.
       if unicode.name_key(invited_as) != unicode.name_key(@name) {
         fail calls.invalid(
           `{name} is already invited at that address. To invite them again, enter that name.`,

@@ -15,8 +15,10 @@ pub fn add(edit db: State, edit tx: Tx, student_id: Str, pin: FaultId?, fault_id
   }
 
   claim db.resolves_just(old db, student_id, fault_ids, days.today((old tx).now))
-  claim db.resolutions.has_same_origin(old db.resolutions)
   claim db.ends_pin(old db, student_id, fault_ids)
+
+  // A caller needs this to say that the table `differs_only_at` one key.
+  claim db.resolutions.has_same_origin(old db.resolutions)
 
   day = days.today(tx.now)
   for done, fault_id in fault_ids {
